@@ -1,0 +1,62 @@
+# Notes
+
+## Open questions
+
+1. **Should the housing office see who is away?** The brief says that residents never see one
+   another's absences, and whoever runs the office is likely to be a resident too. So it doesn't. It
+   sees only its own home, and homes where nobody is listed.
+2. **What does a new family learn of the last one?** They see the empty spell that's running when
+   the home is handed over, from its first day, with the checks that were done in it. Their home's
+   idle days count from that day, so it can't be hidden. They see nothing from before it.
+3. **Is a check needed if it would fall due on the very day of the return?** We say yes, and bring
+   it forward to the day before, so that nobody walks in on a check that's due.
+
+## Rules that always hold
+
+### Who may see and do what
+
+| | Resident | Handyman | Office |
+|-|-|-|-|
+| See a home's absences, notes and checks | their own | every home | their own, or where nobody is listed |
+| Record, change or cancel an absence, or come home early | their own | every home | the same homes |
+| List the checks, tick them off, and see the rounds, the planner and the logbook | no | yes | no |
+| Set the time zone and the days off | no | yes | yes |
+| Add homes, say who lives where, invite people and give roles | no | no | yes |
+
+- Residents never see one another's absences, nor anything that gives one away.
+- Nobody in the office can add themselves to another family's home.
+- Nobody joins without an invitation.
+
+### The rounds
+
+- Nothing falls due while a home is occupied, and nothing can be ticked off there.
+- Idle days count from the later of the last check and the day the house emptied.
+- A check falls due no later than the day its idle days run out.
+- Whatever falls due does so before the day the family returns.
+- A resident's early return takes that home off the rounds at once.
+- A home's absences never overlap.
+- A tick carries the day it was made and the handyman who made it, and its note is never rewritten.
+
+## Other rules that people will notice
+
+- A home is empty from the day the family leaves, and occupied on the day they return. Days change
+  at midnight in the embassy's time zone, which is UTC until someone sets it.
+- A return date may be left open. The checks then repeat until one is given.
+- A home counts as occupied from its return date, whether or not anyone has said that they're back.
+  A family that's delayed changes the date, even after it has passed.
+- Two absences need a night at home between them. Otherwise they are one absence, and recording
+  them as two would start the idle days again.
+- A date that's entered has to be within three years of today.
+- A check can also be wanted in the last few days before a return, or only then. That's skipped for
+  a trip that's no longer than those days.
+- A check that would fall due on one of the handyman's days off moves back to his last working day,
+  if there's been one since it was last done.
+- A check can be done early, but only once a day at each home.
+- A tick can be undone on the day it was made, unless it's a problem that has been put right.
+- A problem needs a note, and stays open until the handyman says how it was put right.
+- A check that's added during an absence counts from the day the house emptied, so it may be late
+  at once. Removing a check keeps its entries in the logbook.
+- A person lives in one home at a time.
+- Handing a home over takes everyone off it, erases their dates and notes, and leaves it empty until
+  the next family arrives. It's the only way to take off the last resident.
+- A home can only be removed once nobody is listed there. Its logbook entries go with it.
