@@ -39,3 +39,5 @@
 .sign-in-again > .row { order: -1 }
 .sign-in-again::backdrop { background: var(--background) }
 fieldset[name=code] { display: contents }
+
+.inline-form { display: grid; grid-template-columns: 1fr auto; align-items: end }

@@ -2,8 +2,13 @@
 // themselves.
 import calls
 import server/backend { User }
+import server/private_rows { Private }
+import ./household { Household }
 import ./roles
 import ./roles { Role }
+import ./state { State }
+
+// ## Duties
 
 pub type Duty = list_homes | manage_homes
 
@@ -25,4 +30,54 @@ pub fn duties(user: User) -> List<Duty> {
 
 pub fn permit(user: User, duty: Duty) {
   if not has_duty(roles.with_rank(user.role), duty) { fail calls.forbidden(refusal(duty)) }
+}
+
+// ## Homes
+
+// Whether `user` may see when this home is empty. Whoever may see that may also change it.
+pub fn may_see(db: State, user: User, home_id: Str) -> Bool {
+  if db.residents.get(user.id) == home_id { return true }
+  match roles.with_rank(user.role) {
+    :handyman => true
+    :office => db.homes.has(home_id) and db.resident_count(home_id) == 0
+    :resident => false
+  }
+}
+
+// The only way to look inside a private row. It returns none if `user` may not.
+pub fn open<T>(db: State, user: User, stored: Private<T>) -> read T? {
+  from stored
+
+  // Only the handyman gets into a home where other people live.
+  claim if result is not none and user.role != Role.handyman.rank() {
+    db.residents.get(user.id) == stored.owner
+      or (user.role == Role.office.rank() and db.resident_count(stored.owner) == 0)
+  }
+
+  // A family always gets into their own, and the handyman into all.
+  claim if db.residents.get(user.id) == stored.owner or user.role == Role.handyman.rank() {
+    result is not none
+  }
+
+  if may_see(db, user, stored.owner) {
+    stored.read(private_rows.read_as(stored.owner))
+  } else {
+    none
+  }
+}
+
+// A stranger gets the same answer whether or not the home exists.
+pub fn household(db: State, user: User, home_id: Str) -> Household {
+  if db.households.get(home_id) is some(stored) and open(db, user, stored) is some(found) {
+    return found
+  }
+
+  fail calls.not_found("That home isn't yours to see, or has been removed.")
+}
+
+pub fn check_may_move_in(db: State, user: User, person_id: Str, home_id: Str) {
+  permit(user, :manage_homes)
+  if person_id == user.id and db.resident_count(home_id) > 0 {
+    fail calls.forbidden("You can't add yourself to a home where others live. Ask a colleague.")
+  }
 }

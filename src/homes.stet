@@ -1,21 +1,28 @@
-// The embassy's homes, which the office keeps the list of.
-import calls
+// The embassy's homes, and who lives in each. The office keeps both lists.
+import calls { Edit }
 import fields
 import unicode
 import extra/text_order
 import server/backend { User }
 import ./access
+import ./account
+import ./household { Household }
 import ./state { Address, Home, Name, State }
 
 pub data HomeDetails { name: Name, address: Address = "" }
 
-pub data ListedHome { key id: Text, name: Text, address: Text }
+pub data ListedHome { key id: Text, name: Text, address: Text, family: Text }
 
 pub ListedHome is fields.Fields
 
 export query list(user: User, db: State) -> List<ListedHome> {
   access.permit(user, :list_homes)
-  by_name(db).map(((id, home)) => ListedHome { id, name: home.name, address: home.address })
+  by_name(db).map(((id, home)) => ListedHome {
+    id,
+    name: home.name,
+    address: home.address,
+    family: family_of(db, id),
+  })
 }
 
 // Every home with its id, in the order that people would look for them.
@@ -25,12 +32,43 @@ pub fn by_name(db: State) -> List<(Text, Home)> {
   homes
 }
 
+pub fn find(db: State, id: Str) -> Home {
+  db.homes.get(id) else fail calls.not_found("That home has been removed.")
+}
+
+// The names of those who live there, or "" if nobody is listed.
+pub fn family_of(db: State, home_id: Str) -> Text {
+  user_ids = db.residents.all_with_key(it => it.home, home_id).keys()
+  user_ids.map(id => account.name_of(db, id)).sorted().join(", ")
+}
+
+export query details(user: User, db: State, home_id: Text) -> HomeDetails {
+  access.permit(user, :manage_homes)
+  home = find(db, home_id)
+  HomeDetails { name: home.name, address: home.address }
+}
+
 export mutation add(user: User, edit db: State, details: HomeDetails) -> Text {
   access.permit(user, :manage_homes)
   id = db.new_public_id("home")
   check_name_is_free(db, id, details.name)
   db.homes.insert(id, Home { name: details.name, address: details.address })
+  db.save_household(id, Household {})
   id
+}
+
+export mutation update(
+  user: User,
+  edit db: State,
+  home_id: Text,
+  change: Edit<HomeDetails>,
+) -> HomeDetails {
+  access.permit(user, :manage_homes)
+  saved = find(db, home_id)
+  typed = change.over(HomeDetails { name: saved.name, address: saved.address })
+  check_name_is_free(db, home_id, typed.name)
+  db.homes.put(home_id, Home { name: typed.name, address: typed.address })
+  typed
 }
 
 // The handyman goes by a home's name, so two alike would send him to the wrong door.
@@ -40,4 +78,33 @@ fn check_name_is_free(db: State, id: Str, name: Str) {
       fail calls.invalid("Another home has that name.", field: "name")
     }
   }
+}
+
+export mutation move_in(user: User, edit db: State, home_id: Text, person_id: Text) {
+  access.check_may_move_in(db, user, person_id, home_id)
+  _ = find(db, home_id)
+  if not db.names.has(person_id) {
+    fail calls.not_found("That person's invitation was withdrawn.")
+  }
+
+  check_has_no_home(db, person_id)
+  db.residents.put(person_id, home_id)
+}
+
+pub fn check_has_no_home(db: State, person_id: Str) {
+  home = find(db, db.residents.get(person_id) else return)
+  name = account.name_of(db, person_id)
+  fail calls.invalid("{name} is listed at {home.name}. Take them off that home first.")
+}
+
+export mutation move_out(user: User, edit db: State, home_id: Text, person_id: Text) {
+  access.permit(user, :manage_homes)
+  if db.residents.get(person_id) != home_id { return }
+
+  // The office can see a home where nobody is listed, so this would show them the family's dates.
+  if db.resident_count(home_id) == 1 {
+    fail calls.invalid("They're the last one listed here. If they've left, hand the home over.")
+  }
+
+  db.residents.remove(person_id)
 }

@@ -10,6 +10,7 @@ import server/password_reset
 import ./account
 import ./account { UserName }
 import ./account_mail
+import ./homes
 import ./roles
 import ./roles { Role }
 import ./state { database, State }
@@ -31,6 +32,8 @@ pub data Person {
   name: Text,
   email: Text,
   role: Role,
+  home_id: Text?,
+  home: Text,
   is_invited: Bool,
   is_disabled: Bool,
   may_change: Bool,
@@ -39,11 +42,14 @@ pub data Person {
 pub Person is fields.Fields
 
 export query list(staff: Staff) -> List<Person> {
+  db = database.state()
   database.members().list().items.map(member => Person {
     id: member.id,
-    name: account.name_of(database.state(), member.id),
+    name: account.name_of(db, member.id),
     email: member.name,
     role: roles.with_rank(member.role),
+    home_id: db.residents.get(member.id),
+    home: db.homes.get(db.residents.get(member.id) else "")?.name else "",
     is_invited: member.invited,
     is_disabled: member.disabled,
     may_change: member.id != staff.id,
@@ -70,6 +76,7 @@ Invitation is backend.Change {
 
 // Removes someone who hasn't accepted, which ends their link and frees their address.
 export mutation withdraw(staff: Staff, edit db: State, edit tx: Tx, id: Text) {
+  homes.check_has_no_home(db, id)
   members.withdraw_invitation(edit tx, id, members.as_staff(staff), database)
   db.names.remove(id)
 }

@@ -6,6 +6,7 @@ import ../../src/account
 import ./layout { Layout, Porch, Shell }
 import ./account_screen
 import ./homes_screen
+import ./manage_screen
 import ./people_screen
 import ./reset_screens
 import ./sign_in { SignInForm }

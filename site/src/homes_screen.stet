@@ -9,7 +9,11 @@ import ./layout { DialogButtons, Field, Shell }
 view HomesScreen() at "/homes" in Shell {
   live me = await Server.account.me()
   live listed = await Server.homes.list()
-  live columns = [data_table.column("name", "Home"), data_table.column("address", "Address")]
+  live columns = [
+    data_table.column("name", "Home"),
+    data_table.column("address", "Address"),
+    data_table.column("family", "Residents"),
+  ]
   live table = data_table.table(@listed, home => home.id, @columns)
   var is_adding = false
 
@@ -23,7 +27,20 @@ view HomesScreen() at "/homes" in Shell {
       </button>
     }
   </header>
-  <DataTable table={@table} label="Homes" empty="The office hasn't added any homes yet."/>
+  <DataTable table={@table} label="Homes" empty="The office hasn't added any homes yet.">
+    view cell(home, field) {
+      match field {
+        "name" if @me.duties.has(:manage_homes) => <a
+          class="row-link"
+          href="/homes/{home.id}/manage"
+        >
+          {home.name}
+        </a>
+        "family" if home.family.is_empty() => <span class="muted">"Nobody listed"</span>
+        else => "{@table.cell_text(home, field)}"
+      }
+    }
+  </DataTable>
   if @is_adding { <NewHomeDialog on.close={@is_adding = false}/> }
 }
 

@@ -26,6 +26,7 @@ view PeopleScreen() at "/people" in Shell {
     data_table.column("name", "Name"),
     data_table.column("email", "Email"),
     data_table.column("role", "Role"),
+    data_table.column("home", "Home"),
     data_table.actions_column("Change"),
   ]
   live table = data_table.table(@everyone, person => person.id, @columns, default_sort: "name")

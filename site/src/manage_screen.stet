@@ -1,0 +1,104 @@
+// The office's screen for one home, with its details and who lives there.
+import avatar { Avatar }
+import editing { Draft }
+import text_search
+import widgets/combobox
+import widgets/toasts
+import ../../src/homes { HomeDetails }
+import ../../src/people { Person }
+import ./layout { Field, Shell }
+
+view ManageScreen(home_id: Text) at "/homes/{home_id}/manage" in Shell {
+  live details = await Server.homes.details(home_id)
+  live everyone = await Server.people.list()
+  live residents = @everyone.filter(person => person.home_id == home_id)
+
+  <title>{@details.name}</title>
+  <header>
+    <h1>{@details.name}</h1>
+  </header>
+  <div class="columns">
+    <section class="stack">
+      <h2>"Who lives here"</h2>
+      <Residents home_id={home_id} residents={@residents}/>
+      <MoveInForm home_id={home_id} people={@everyone}/>
+    </section>
+    <section class="stack">
+      <h2>"Details"</h2>
+      <DetailsForm home_id={home_id} details={@details}/>
+    </section>
+  </div>
+}
+
+view Residents(home_id: Text, residents: List<Person>) {
+  if residents.is_empty() {
+    <p class="muted">"Nobody is listed. Whoever you add can see and change this home's dates."</p>
+  }
+  <ul class="list residents">
+    for person in residents {
+      <li>
+        <Avatar name={person.name}/>
+        <div><strong>{person.name}</strong><small>{person.email}</small></div>
+        if residents.size > 1 {
+          <button
+            class="ghost small"
+            aria-label="Take off {person.name}"
+            on.click={await Server.homes.move_out(home_id, person.id)}
+          >
+            "Take off"
+          </button>
+        }
+      </li>
+    }
+  </ul>
+}
+
+view MoveInForm(home_id: Text, people: List<Person>) {
+  var search = ""
+
+  // Each option has an email address, since picking a namesake would show them a family's dates.
+  live options = people
+    .filter(person => person.home_id is none and not person.is_disabled)
+    .map(person => combobox.Option { value: person.id, label: "{person.name} ({person.email})" })
+    .filter(option => text_search.contains(option.label, @search))
+
+  <form
+    class="inline-form"
+    on.submit={
+      await Server.homes.move_in(home_id, form)
+      form.reset()
+      @search = ""
+    }
+  >
+    <div>
+      <label>
+        "Add a resident"
+        <combobox.SearchableSelect
+          name="person_id"
+          required
+          options={@options}
+          no_options="Nobody by that name needs a home. You can invite them from People."
+          on.search={@search = value}
+        />
+      </label>
+    </div>
+    <button>"Add"</button>
+  </form>
+}
+
+view DetailsForm(home_id: Text, details: HomeDetails) {
+  var draft = Draft.of(details)
+
+  <form
+    edits={edit @draft}
+    key={home_id}
+    on.submit={
+      await Server.homes.update(home_id, form)
+      toasts.show("The details are saved.", kind: :success)
+    }
+  >
+    <Field label="Name" value={edit @draft.name} required/>
+    <Field label="Address" value={edit @draft.address}/>
+    <footer><button>"Save details"</button></footer>
+  </form>
+}
