@@ -41,3 +41,4 @@
 fieldset[name=code] { display: contents }
 
 .inline-form { display: grid; grid-template-columns: 1fr auto; align-items: end }
+.weekdays { display: grid; grid-template-columns: repeat(auto-fill, minmax(7.5rem, 1fr)); gap: 0.5rem }

@@ -10,17 +10,17 @@ import ./state { State }
 
 // ## Duties
 
-pub type Duty = list_homes | manage_homes
+pub type Duty = list_homes | set_calendar | manage_homes
 
 table has_duty(role: Role, duty: Duty) -> Bool {
-  :handyman | :list_homes                  => true
-  :office   | :list_homes or :manage_homes => true
-  _         | _                            => false
+  :handyman or :office | :list_homes or :set_calendar => true
+  :office              | :manage_homes                => true
+  _                    | _                            => false
 }
 
 table refusal(duty: Duty) -> Str {
-  :list_homes   => "Only the handyman and the office can do that."
-  :manage_homes => "Only the office can do that."
+  :list_homes or :set_calendar => "Only the handyman and the office can do that."
+  :manage_homes                => "Only the office can do that."
 }
 
 // The page asks this too, so that it offers only what the server would allow.

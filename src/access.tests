@@ -39,7 +39,7 @@ fn set_up_users(name: Str) -> Customer {
   Customer {
     people: [user],
     staff: [copy office, copy handyman],
-    staff_only: ["/_calls/people/*", "/_calls/homes/*"],
+    staff_only: ["/_calls/people/*", "/_calls/homes/*", "/_calls/calendar/*"],
     refused: [
       (signed_out, "/_calls/account/me"),
       (handyman, "/_calls/people/* /_calls/homes/* except /_calls/homes/list"),

@@ -1,11 +1,14 @@
 // What the server saves. Rows are held in memory, and each change is synced to a log on disk before
 // the reply is sent.
+import time { Date }
+import tzdata
 import server/members
 import server/private_rows { Private }
 import server/saved_state
 import server/store
 import ./household { Household }
 import ./roles { Role }
+import ./schedule { Weekday }
 
 // A form shows the message that follows each `where`.
 pub type UserName = Text
@@ -17,6 +20,14 @@ pub type Name = Text
 pub type Address = Text where it.char_count() <= 200, "Keep the address to 200 characters."
 
 pub data Home { name: Name, address: Address = "" }
+
+// `zone` is none until someone has chosen one.
+pub data Calendar { zone: Text? = none, days_off: List<Weekday> = [] }
+
+pub fn Calendar.today(self, now: Moment) -> Date {
+  zone = tzdata.load(@zone else "UTC") else panic("a zone is looked up before it's saved")
+  zone.to_local(now).date
+}
 
 pub data ResidentIndexes { home: store.Index<Text> }
 
@@ -33,6 +44,7 @@ pub type State {
 
   // By home id, which is each row's owner too. Every home has one, so its being here tells nothing.
   pub households: store.Table<Text, Private<Household>> = store.Table(),
+  pub calendar: Calendar = Calendar {},
   ids_made: Int = 0,
 }
 
@@ -72,7 +84,7 @@ pub State is saved_state.Stored {
   // This runs after every change, whichever mutation, job or sign-up made it. If a rule is broken,
   // nothing is saved. state.tests breaks each one on purpose.
   fn rules(before: State, after: State, edit tx: saved_state.Tx) {
-    State { names, homes, residents, households, ids_made: _ } = after
+    State { names, homes, residents, households, calendar, ids_made: _ } = after
     is_office = tx.role == Role.office.rank()
     is_handyman = tx.role == Role.handyman.rank()
 
@@ -82,6 +94,9 @@ pub State is saved_state.Stored {
     same_homes = homes.all_changes(before.homes, (_, _, _) => false)
       and residents.all_changes(before.residents, (_, _, _) => false)
     tx.guard_rule("only the office changes the homes, or who lives where", same_homes or is_office)
+
+    may_set_calendar = calendar == before.calendar or is_office or is_handyman
+    tx.guard_rule("a resident can't change the time zone or the days off", may_set_calendar)
 
     is_no_intruder = residents.all_changes(before.residents, (user_id, _, new_home) => {
       home_id = new_home else return true

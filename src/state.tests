@@ -51,3 +51,8 @@ test "a household belongs to its own home" {
   misfiled = Private("flat", Household {})
   expect not is_allowed("hal", :handyman, db => db.households.put("lodge", misfiled))
 }
+
+test "a resident can't change the time zone or the days off" {
+  role = each(Role.all)
+  expect is_allowed("ann", role, db => db.calendar.zone = "Asia/Tokyo") == (role is not :resident)
+}

@@ -9,6 +9,7 @@ import ./homes_screen
 import ./manage_screen
 import ./people_screen
 import ./reset_screens
+import ./settings_screen
 import ./sign_in { SignInForm }
 
 const config = site.Config {}

@@ -35,6 +35,9 @@ pub view Shell(children: view()) in Layout {
           <NavLink to="homes" icon={icons.building_2} label="Homes"/>
         }
         if @me.role is :office { <NavLink to="people" icon={icons.users} label="People"/> }
+        if @me.duties.has(:set_calendar) {
+          <NavLink to="settings" icon={icons.settings} label="Settings"/>
+        }
       </nav>
       <div class="row">
         <a class="my-account" href="/account">{@me.name}</a>
