@@ -42,3 +42,9 @@ fieldset[name=code] { display: contents }
 
 .inline-form { display: grid; grid-template-columns: 1fr auto; align-items: end }
 .weekdays { display: grid; grid-template-columns: repeat(auto-fill, minmax(7.5rem, 1fr)); gap: 0.5rem }
+.pair { display: grid; grid-template-columns: repeat(auto-fit, minmax(9rem, 1fr)); gap: 1rem }
+.sections { --gap: 2.25rem }
+.sections > * { --gap: 0.75rem }
+
+/* Something that a person wrote. */
+.note { white-space: pre-line; overflow-wrap: anywhere }

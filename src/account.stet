@@ -13,10 +13,15 @@ pub type UserName = state.UserName
 
 pub fn name_of(db: State, user_id: Str) -> Text { db.names.get(user_id) else "" }
 
-pub data Me { name: Text, role: Role, duties: List<Duty> }
+pub data Me { name: Text, role: Role, duties: List<Duty>, home_id: Text? }
 
 export query me(user: User, db: State) -> Me {
-  Me { name: name_of(db, user.id), role: roles.with_rank(user.role), duties: access.duties(user) }
+  Me {
+    name: name_of(db, user.id),
+    role: roles.with_rank(user.role),
+    duties: access.duties(user),
+    home_id: db.residents.get(user.id),
+  }
 }
 
 // The page calls this twice: the first call mails a code, and the second brings it. Without that, a

@@ -1,9 +1,11 @@
 // The server's routes.
 import server/backend
 import server/http
+import ./absences
 import ./account
 import ./account_mail
 import ./calendar
+import ./home_page
 import ./homes
 import ./people
 import ./reset
@@ -18,8 +20,10 @@ pub fn config() -> http.Config {
 
 // A file's add_routes serves its queries and mutations.
 pub fn add(edit router: backend.Router) {
+  absences.add_routes(edit router)
   account.add_routes(edit router)
   calendar.add_routes(edit router)
+  home_page.add_routes(edit router)
   homes.add_routes(edit router)
   people.add_routes(edit router)
   reset.add_routes(edit router)

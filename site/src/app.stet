@@ -5,6 +5,7 @@ import site
 import ../../src/account
 import ./layout { Layout, Porch, Shell }
 import ./account_screen
+import ./home_screen
 import ./homes_screen
 import ./manage_screen
 import ./people_screen
@@ -17,12 +18,26 @@ const config = site.Config {}
 // Sends each person on to the screen that they came for.
 view Start() at "/" in Shell {
   live me = await Server.account.me()
+  live destination = first_screen(@me)
 
   task go_on {
-    if @me.duties.has(:list_homes) { router.replace("/homes") }
+    restart on @destination
+
+    if @destination is some(address) { router.replace(address) }
   }
 
-  <h1>"Welcome, {@me.name}"</h1>
+  if @destination is none {
+    <h1>"Welcome, {@me.name}"</h1>
+    <p class="empty">
+      "The housing office hasn't listed you at a home. It will open here once they do."
+    </p>
+  }
+}
+
+fn first_screen(me: account.Me) -> Href? {
+  if me.home_id is some(home_id) { return "/homes/{home_id}" }
+  if me.duties.has(:list_homes) { return "/homes" }
+  none
 }
 
 // This takes a screen's place if there's no such address, or if a query that the screen awaits is

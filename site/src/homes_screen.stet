@@ -36,6 +36,7 @@ view HomesScreen() at "/homes" in Shell {
         >
           {home.name}
         </a>
+        "name" => <a class="row-link" href="/homes/{home.id}">{home.name}</a>
         "family" if home.family.is_empty() => <span class="muted">"Nobody listed"</span>
         else => "{@table.cell_text(home, field)}"
       }

@@ -23,6 +23,7 @@ pub view Layout(children: view()) {
 // Goes around the screens that need an account.
 pub view Shell(children: view()) in Layout {
   live me = await Server.account.me()
+  live is_at_own_home = @me.home_id is some(id) and router.segments() == ["homes", id]
 
   // This shows other people's changes, and turns the rounds over at midnight.
   task live { await Server.follow_changes() }
@@ -31,8 +32,19 @@ pub view Shell(children: view()) in Layout {
     <header>
       <a class="brand" href="/"><Icon name={icons.key_round}/>"Stands Empty"</a>
       <nav>
+        if @me.home_id is some(home_id) {
+          <a href="/homes/{home_id}" aria-current={if @is_at_own_home { "page" }}>
+            <Icon name={icons.house}/>
+            "My home"
+          </a>
+        }
         if @me.duties.has(:list_homes) {
-          <NavLink to="homes" icon={icons.building_2} label="Homes"/>
+          <NavLink
+            to="homes"
+            icon={icons.building_2}
+            label="Homes"
+            can_be_current={not @is_at_own_home}
+          />
         }
         if @me.role is :office { <NavLink to="people" icon={icons.users} label="People"/> }
         if @me.duties.has(:set_calendar) {
@@ -48,8 +60,8 @@ pub view Shell(children: view()) in Layout {
   </div>
 }
 
-view NavLink(to: Str, icon: icons.Drawing, label: Str) {
-  <a href="/{to}" aria-current={if router.segments().first() == to { "page" }}>
+view NavLink(to: Str, icon: icons.Drawing, label: Str, can_be_current: Bool = true) {
+  <a href="/{to}" aria-current={if can_be_current and router.segments().first() == to { "page" }}>
     <Icon name={icon}/>
     {label}
   </a>

@@ -1,0 +1,33 @@
+// How the screens put dates and the like into words.
+import locale
+import time
+import time { Date }
+import ../../src/household { AbsenceKind }
+
+// As in "Mon, Mar 8". The year is only given if it isn't this one.
+pub fn date(day: Date, today: Date) -> Text {
+  rest = if day.year == today.year { locale.date(day, :month_and_day) } else { locale.date(day) }
+  "{locale.date(day, :short_weekday)}, {rest}"
+}
+
+// As in "tomorrow" or "3 days ago". It keeps to days, since those are what the checks count.
+pub fn distance(day: Date, today: Date) -> Text {
+  match time.days_between(today, day) {
+    -1 => "yesterday"
+    0 => "today"
+    1 => "tomorrow"
+    ahead if ahead > 0 => "in {ahead} days"
+    behind => "{-behind} days ago"
+  }
+}
+
+pub fn date_and_distance(day: Date, today: Date) -> Text {
+  "{date(day, today)}, {distance(day, today)}"
+}
+
+pub fn days(count: Int) -> Text { count.with_noun("day", "days") }
+
+pub table absence_kind(kind: AbsenceKind) -> Str {
+  :leave            => "Leave"
+  :between_postings => "Between postings"
+}

@@ -1,0 +1,107 @@
+import test_tabs { css }
+import server/scenarios { TestClient, day, move_clock }
+import ./home_page
+import ./homes { added_home, resident_of }
+import ./household { march, trip }
+import ./main { play }
+import ./people { invited }
+
+// Scenes start on Monday, March 1. This adds a home whose resident is away on these days of March.
+pub fn family_away(home: Str, name: Str, leaves: Int, returns: Int?) -> (TestClient, Text) {
+  home_id = added_home(home)
+  resident = resident_of(home_id, name)
+  resident.send(Server.absences.record(home_id, trip(leaves, returns)))
+  (resident, home_id)
+}
+
+pub fn running_absence(client: TestClient, home_id: Str) -> Absence {
+  client.send(Server.home_page.get(home_id)).current else panic("the home is occupied")
+}
+
+test "a resident records an absence, changes it and cancels it" with scenarios, test_tabs {
+  play(() => {
+    tab = resident_of(added_home("Lodge"), "ann").open_tab("/")
+    expect tab.is_visible("Nothing falls due while someone is home.")
+    tab.click("Record an absence")
+    tab.type("Empty from", "2027-03-05")
+    tab.type("Back on", "2027-03-04")
+    tab.click("Save absence")
+    expect tab.is_visible("The return has to be after the day the house empties.")
+    tab.type("Back on", "2027-03-19")
+    tab.click("Save absence")
+    expect tab.texts(css("#absences small")) == ["Leave, 14 days"]
+    expect tab.is_visible("Nothing falls due until it empties on Fri, Mar 5, in 4 days.")
+
+    tab.click("Options for Fri, Mar 5 to Fri, Mar 19")
+    tab.click("Change dates or note")
+    tab.type("Reason", "between_postings")
+    tab.type("Back on", "")
+    tab.click("Save absence")
+    expect tab.texts(css("#absences small")) == ["Between postings, no return date yet"]
+
+    tab.click("Options for From Fri, Mar 5")
+    tab.click("Cancel absence")
+    tab.click("Cancel it")
+    expect tab.is_visible("None is planned.")
+  })
+}
+
+test "a resident sees how long the house has stood empty, and comes home early"
+    with scenarios, test_tabs {
+  play(() => {
+    (ann, lodge) = family_away("Lodge", "ann", 2, 20)
+    ann.send(Server.absences.record(lodge, trip(28, 30)))
+    ann.send(Server.absences.record(lodge, trip(22, 25)))
+    move_clock(day * 5)
+    tab = ann.open_tab("/")
+    expect tab.is_visible("Empty for 4 days")
+    expect tab.is_visible("The family is due on Sat, Mar 20, in 14 days.")
+    expect tab.attribute(css("progress"), "max") == "18"
+
+    tab.click("We're home now")
+    tab.click("End the absence")
+    expect tab.is_visible("Occupied")
+    expect tab.texts(css("#absences small")) == ["Leave, 3 days", "Leave, 2 days"]
+    tab.click("Earlier absences")
+    expect tab.texts(css("#earlier-absences strong")) == ["Tue, Mar 2 to Sat, Mar 6"]
+  })
+}
+
+test "a delayed family moves a return that has already passed" with scenarios {
+  play(() => {
+    (ann, lodge) = family_away("Lodge", "ann", 1, 3)
+    move_clock(day * 3)
+    expect ann.send(Server.home_page.get(lodge)).current is none
+    _ = ann.send(Server.absences.change(lodge, 1, Edit.of(trip(1, 3), trip(1, 8))))
+    expect running_absence(ann, lodge).plan.returns == march(8)
+  })
+}
+
+test "a screen that's out of date can't undo a partner's change" with scenarios {
+  play(() => {
+    (ann, lodge) = family_away("Lodge", "ann", 1, 10)
+    (bo, stale) = (resident_of(lodge, "bo"), running_absence(ann, lodge))
+    _ = bo.send(Server.absences.change(lodge, stale.id, Edit.of(stale.plan, trip(1, 20))))
+
+    expect ann.send(
+      Server.absences.change(lodge, stale.id, Edit.of(stale.plan, trip(1, 5)))
+    ) fails _
+    expect ann.send(Server.absences.cancel(lodge, Seen.of(stale))) fails _
+    expect ann.send(Server.absences.come_home(lodge, Seen.of(stale))) fails e
+      and e.message.contains("changed since you saw it")
+    expect running_absence(ann, lodge).plan == trip(1, 20)
+  })
+}
+
+test "the handyman reads a family's notes, and records their dates" with scenarios, test_tabs {
+  play(() => {
+    (lodge, (hal, _)) = (added_home("Lodge"), invited("hal", :handyman))
+    ann = resident_of(lodge, "ann")
+    tab = ann.open_tab("/")
+    tab.type("Notes for the handyman", "The stopcock is under the stairs.")
+    tab.click("Save notes")
+    expect hal.send(Server.home_page.get(lodge)).notes == "The stopcock is under the stairs."
+    hal.send(Server.absences.record(lodge, trip(1, none)))
+    expect test_tabs.becomes_true(3s, () => tab.is_visible("Empty from today"))
+  })
+}
