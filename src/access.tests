@@ -1,15 +1,20 @@
+import calls { Edit }
 import server/access_test { Customer }
 import server/scenarios { anonymous }
 import server/two_worlds
+import ./absences { family_away }
 import ./account { joined, signed_in }
+import ./homes { added_home, resident_of }
+import ./household { trip }
 import ./main { play }
-import ./people { invited }
+import ./people { id_of, invited }
+import ./home_page
 
 // This fails if a resident can see or change what's another's, or if a role can use what isn't for
 // it. It finds each export by itself, so it covers any that are added later.
 test "each route keeps users apart" with scenarios {
   set_time_limit(5m)
-  access_test.run(play, set_up_users, [
+  access_test.run(play, set_up_family, [
     :shared("/_calls/account/join"),
     :shared("/_calls/reset/*"),
   ])
@@ -30,20 +35,70 @@ test "only the office can tell what a member's email address is" with scenarios 
   })
 }
 
-// This is called for each of two residents, on one server.
-fn set_up_users(name: Str) -> Customer {
-  (user, signed_out, office) = (joined(name), joined("old-{name}"), signed_in("admin"))
+test "no neighbor, colleague in the office or visitor can tell that a family is away"
+    with scenarios {
+  set_time_limit(5m)
+  two_worlds.run(play, worlds => {
+    (lodge, (bo, _)) = (added_home("Lodge"), family_away("Villa", "bo", 1, 9))
+    (ann, office) = (resident_of(lodge, "ann"), signed_in("admin"))
+    _ = worlds.secretly(
+      owner: ann,
+      outsiders: [bo, office, anonymous()],
+      () => ann.post_call(Server.absences.record(lodge, trip(1, 20))),
+    )
+  })
+}
+
+test "a neighbor is told the same of another's home as of one that doesn't exist" with scenarios {
+  play(() => {
+    ((_, lodge), (bo, _)) = (family_away("Lodge", "ann", 1, 9), family_away("Villa", "bo", 1, 9))
+    for id in [lodge, "home-9999"] {
+      expect bo.send(Server.home_page.get(id)) fails e
+        and e.message == "That home isn't yours to see, or has been removed."
+      expect bo.send(Server.absences.record(id, trip(20, 25))) fails e and e.kind is :not_found
+    }
+  })
+}
+
+test "the office sees a home only until someone else is listed there" with scenarios {
+  play(() => {
+    (lodge, office) = (added_home("Lodge"), signed_in("admin"))
+    office.send(Server.absences.record(lodge, trip(1, none)))
+    expect office.send(Server.home_page.get(lodge)).current is not none
+    _ = resident_of(lodge, "ann")
+    expect office.send(Server.home_page.get(lodge)) fails e and e.kind is :not_found
+  })
+}
+
+test "someone who is taken off a home can't see it any more" with scenarios {
+  play(() => {
+    ((_, lodge), office) = (family_away("Lodge", "ann", 1, 9), signed_in("admin"))
+    bo = resident_of(lodge, "bo")
+    expect bo.send(Server.home_page.get(lodge)).current is not none
+    office.send(Server.homes.move_out(lodge, id_of(office, "bo")))
+    expect bo.send(Server.home_page.get(lodge)) fails e and e.kind is :not_found
+  })
+}
+
+const not_for_handyman = "/_calls/people/* /_calls/homes/* except /_calls/homes/list"
+
+// This is called for each of two families, on one server.
+fn set_up_family(name: Str) -> Customer {
+  (office, home_id) = (signed_in("admin"), added_home("House of {name}"))
+  (resident, leaver) = (resident_of(home_id, name), resident_of(home_id, "left-{name}"))
+  resident.send(Server.absences.record(home_id, household.Plan { ..trip(1, 20), note: "{name}" }))
+  resident.send(Server.absences.record(home_id, trip(25, 28)))
+  _ = resident.send(Server.absences.change(home_id, 2, Edit.of(trip(25, 28), trip(25, 29))))
+
+  (signed_out, (handyman, _)) = (joined("old-{name}"), invited("handyman-{name}", :handyman))
   expect signed_out.post("/_calls/sign_out", "").status() == 204
-  ((handyman, _), (leaver, leaver_id)) =
-    (invited("handyman-{name}", :handyman), invited("left-{name}", :handyman))
+  _ = leaver.send(Server.home_page.get(home_id))
+  moving_out = Server.homes.move_out(home_id, id_of(office, "left-{name}"))
   Customer {
-    people: [user],
+    people: [resident],
     staff: [copy office, copy handyman],
     staff_only: ["/_calls/people/*", "/_calls/homes/*", "/_calls/calendar/*"],
-    refused: [
-      (signed_out, "/_calls/account/me"),
-      (handyman, "/_calls/people/* /_calls/homes/* except /_calls/homes/list"),
-    ],
-    leavers: [(leaver, office.new_call(Server.people.set_disabled(leaver_id, true)))],
+    refused: [(signed_out, "/_calls/account/me"), (handyman, not_for_handyman)],
+    leavers: [(leaver, office.new_call(moving_out))],
   }
 }
