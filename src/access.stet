@@ -10,17 +10,19 @@ import ./state { State }
 
 // ## Duties
 
-pub type Duty = list_homes | set_calendar | manage_homes
+pub type Duty = list_homes | set_calendar | manage_homes | do_rounds
 
 table has_duty(role: Role, duty: Duty) -> Bool {
   :handyman or :office | :list_homes or :set_calendar => true
   :office              | :manage_homes                => true
+  :handyman            | :do_rounds                   => true
   _                    | _                            => false
 }
 
 table refusal(duty: Duty) -> Str {
   :list_homes or :set_calendar => "Only the handyman and the office can do that."
   :manage_homes                => "Only the office can do that."
+  :do_rounds                   => "Only the handyman can do that."
 }
 
 // The page asks this too, so that it offers only what the server would allow.

@@ -80,6 +80,7 @@ test "someone who is taken off a home can't see it any more" with scenarios {
   })
 }
 
+const not_for_office = "/_calls/checks/*"
 const not_for_handyman = "/_calls/people/* /_calls/homes/* except /_calls/homes/list"
 
 // This is called for each of two families, on one server.
@@ -97,8 +98,12 @@ fn set_up_family(name: Str) -> Customer {
   Customer {
     people: [resident],
     staff: [copy office, copy handyman],
-    staff_only: ["/_calls/people/*", "/_calls/homes/*", "/_calls/calendar/*"],
-    refused: [(signed_out, "/_calls/account/me"), (handyman, not_for_handyman)],
+    staff_only: ["/_calls/people/*", "/_calls/homes/*", "/_calls/calendar/*", "/_calls/checks/*"],
+    refused: [
+      (signed_out, "/_calls/account/me"),
+      (handyman, not_for_handyman),
+      (copy office, not_for_office),
+    ],
     leavers: [(leaver, office.new_call(moving_out))],
   }
 }

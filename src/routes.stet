@@ -5,6 +5,7 @@ import ./absences
 import ./account
 import ./account_mail
 import ./calendar
+import ./checks
 import ./home_page
 import ./homes
 import ./people
@@ -23,6 +24,7 @@ pub fn add(edit router: backend.Router) {
   absences.add_routes(edit router)
   account.add_routes(edit router)
   calendar.add_routes(edit router)
+  checks.add_routes(edit router)
   home_page.add_routes(edit router)
   homes.add_routes(edit router)
   people.add_routes(edit router)

@@ -6,9 +6,9 @@ import server/members
 import server/private_rows { Private }
 import server/saved_state
 import server/store
-import ./household { Household }
+import ./household { Household, Note }
 import ./roles { Role }
-import ./schedule { Weekday }
+import ./schedule { Timing, Weekday }
 
 // A form shows the message that follows each `where`.
 pub type UserName = Text
@@ -20,6 +20,11 @@ pub type Name = Text
 pub type Address = Text where it.char_count() <= 200, "Keep the address to 200 characters."
 
 pub data Home { name: Name, address: Address = "" }
+
+// `only_at` has the ids of the homes that need it, or is empty if they all do.
+pub data Check { name: Name, instructions: Note, timing: Timing, only_at: List<Text> }
+
+pub fn Check.applies_to(self, home_id: Str) -> Bool { @only_at.is_empty() or @only_at.has(home_id) }
 
 // `zone` is none until someone has chosen one.
 pub data Calendar { zone: Text? = none, days_off: List<Weekday> = [] }
@@ -38,6 +43,7 @@ pub ResidentIndexes is store.Indexes<Text, Text> {
 pub type State {
   pub names: store.Table<Text, UserName> = store.Table(),  // by user id
   pub homes: store.Table<Text, Home> = store.Table(),      // by id
+  pub checks: store.Table<Text, Check> = store.Table(),    // by id
 
   // The id of the home where each person lives, by user id.
   pub residents: store.Table<Text, Text, store.InMemory, ResidentIndexes> = store.Table(),
@@ -84,7 +90,7 @@ pub State is saved_state.Stored {
   // This runs after every change, whichever mutation, job or sign-up made it. If a rule is broken,
   // nothing is saved. state.tests breaks each one on purpose.
   fn rules(before: State, after: State, edit tx: saved_state.Tx) {
-    State { names, homes, residents, households, calendar, ids_made: _ } = after
+    State { names, homes, checks, residents, households, calendar, ids_made: _ } = after
     is_office = tx.role == Role.office.rank()
     is_handyman = tx.role == Role.handyman.rank()
 
@@ -94,6 +100,9 @@ pub State is saved_state.Stored {
     same_homes = homes.all_changes(before.homes, (_, _, _) => false)
       and residents.all_changes(before.residents, (_, _, _) => false)
     tx.guard_rule("only the office changes the homes, or who lives where", same_homes or is_office)
+
+    same_checks = checks.all_changes(before.checks, (_, _, _) => false)
+    tx.guard_rule("only the handyman changes the checks", same_checks or is_handyman)
 
     may_set_calendar = calendar == before.calendar or is_office or is_handyman
     tx.guard_rule("a resident can't change the time zone or the days off", may_set_calendar)

@@ -56,3 +56,15 @@ test "a resident can't change the time zone or the days off" {
   role = each(Role.all)
   expect is_allowed("ann", role, db => db.calendar.zone = "Asia/Tokyo") == (role is not :resident)
 }
+
+test "only the handyman changes the checks" {
+  role = each(Role.all)
+  taps = Check {
+    name: "Taps",
+    instructions: "",
+    timing: Timing { wait: 7, lead: none },
+    only_at: [],
+  }
+
+  expect is_allowed("bo", role, db => db.checks.put("taps", taps)) == (role is :handyman)
+}

@@ -5,6 +5,7 @@ import site
 import ../../src/account
 import ./layout { Layout, Porch, Shell }
 import ./account_screen
+import ./checks_screen
 import ./home_screen
 import ./homes_screen
 import ./manage_screen

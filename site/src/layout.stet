@@ -38,6 +38,9 @@ pub view Shell(children: view()) in Layout {
             "My home"
           </a>
         }
+        if @me.duties.has(:do_rounds) {
+          <NavLink to="checks" icon={icons.wrench} label="Checks"/>
+        }
         if @me.duties.has(:list_homes) {
           <NavLink
             to="homes"

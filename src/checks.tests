@@ -1,0 +1,65 @@
+import test_tabs { css, role }
+import server/scenarios { TestClient }
+import ./account { joined, signed_in }
+import ./homes { added_home }
+import ./main { play }
+import ./people { invited }
+
+pub fn handyman() -> TestClient { invited("hal", :handyman).0 }
+
+pub fn added_check(hal: TestClient, name: Str, wait: IdleDays?, lead: LeadDays? = none) -> Text {
+  hal.send(Server.checks.add(CheckDetails { name, wait, lead }))
+}
+
+test "the handyman adds a check, limits it to one home and removes it" with scenarios, test_tabs {
+  play(() => {
+    _ = (added_home("Lodge"), added_home("Villa"))
+    tab = handyman().open_tab("/checks")
+    tab.click("Add a check")
+    tab.type("Name", "Skim the pool")
+    tab.click("Save check")
+    expect tab.is_visible("Give it idle days, or days before a return, or both.")
+    tab.type("Idle days it can wait", "0")
+    tab.click("Save check")
+    expect tab.is_visible("Enter a number of days from 1 to 365.")
+    tab.type("Idle days it can wait", "3")
+    tab.click("Save check")
+    expect tab.texts(css(".facts li")) == ["Can wait 3 idle days", "Every home"]
+
+    tab.click("Edit Skim the pool")
+    tab.type("Days before a return", "1")
+    tab.type("Only at these homes", "vi")
+    tab.click(role(:option, "Villa"))
+    tab.click("Save check")
+    expect tab.texts(css(".facts li"))
+      == ["Can wait 3 idle days", "Within 1 day before a return", "Only Villa"]
+
+    tab.click("Remove Skim the pool")
+    tab.click("Remove check")
+    expect tab.count(css(".cards > li")) == 0
+  })
+}
+
+test "the usual checks start an empty list, and a name isn't used twice" with scenarios, test_tabs {
+  play(() => {
+    hal = handyman()
+    tab = hal.open_tab("/checks")
+    tab.click("Start with five usual checks")
+    expect tab.count(css(".cards > li")) == 5
+    expect hal.send(Server.checks.add_usual()) fails e and e.message.contains("started the list")
+    expect added_check(hal, "run the TAPS", 3) fails e
+      and e.message == "Another check has that name."
+  })
+}
+
+test "only the handyman keeps the list of checks" with scenarios {
+  play(() => {
+    hal = handyman()
+    _ = added_check(hal, "Taps", 7)
+    taps = copy hal.send(Server.checks.list())[0]
+    for other in [joined("ann"), signed_in("admin")] {
+      expect added_check(other, "Pool", 3) fails e and e.message == "Only the handyman can do that."
+      expect other.send(Server.checks.remove(Seen.of(taps))) fails e and e.kind is :forbidden
+    }
+  })
+}
