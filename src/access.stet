@@ -6,7 +6,7 @@ import server/private_rows { Private }
 import ./household { Household }
 import ./roles
 import ./roles { Role }
-import ./state { State }
+import ./state { State, Tick }
 
 // ## Duties
 
@@ -75,6 +75,17 @@ pub fn household(db: State, user: User, home_id: Str) -> Household {
   }
 
   fail calls.not_found("That home isn't yours to see, or has been removed.")
+}
+
+// The ticks at a home that `user` may see, by id and oldest first.
+pub fn ticks(db: State, user: User, home_id: Str) -> Map<Text, Tick> {
+  var found = Map<Text, Tick>()
+  for row in db.ticks.all().under(home_id) {
+    stored = row.value()
+    if open(db, user, stored) is some(tick) { found[row.key().1] = tick }
+  }
+
+  found
 }
 
 pub fn check_may_move_in(db: State, user: User, person_id: Str, home_id: Str) {

@@ -4,11 +4,13 @@ import server/scenarios { anonymous }
 import server/two_worlds
 import ./absences { family_away }
 import ./account { joined, signed_in }
+import ./checks { added_check }
 import ./homes { added_home, resident_of }
 import ./household { trip }
 import ./main { play }
 import ./people { id_of, invited }
 import ./home_page
+import ./rounds
 
 // This fails if a resident can see or change what's another's, or if a role can use what isn't for
 // it. It finds each export by itself, so it covers any that are added later.
@@ -80,7 +82,7 @@ test "someone who is taken off a home can't see it any more" with scenarios {
   })
 }
 
-const not_for_office = "/_calls/checks/*"
+const not_for_office = "/_calls/checks/* /_calls/rounds/*"
 const not_for_handyman = "/_calls/people/* /_calls/homes/* except /_calls/homes/list"
 
 // This is called for each of two families, on one server.
@@ -94,11 +96,18 @@ fn set_up_family(name: Str) -> Customer {
   (signed_out, (handyman, _)) = (joined("old-{name}"), invited("handyman-{name}", :handyman))
   expect signed_out.post("/_calls/sign_out", "").status() == 204
   _ = leaver.send(Server.home_page.get(home_id))
+  check_id = added_check(handyman, "Taps of {name}", 1)
+  handyman.send(Server.rounds.tick(home_id, check_id, "Dripping for {name}", true))
+  _ = added_check(handyman, "Pool of {name}", 1)
+
   moving_out = Server.homes.move_out(home_id, id_of(office, "left-{name}"))
   Customer {
     people: [resident],
     staff: [copy office, copy handyman],
-    staff_only: ["/_calls/people/*", "/_calls/homes/*", "/_calls/calendar/*", "/_calls/checks/*"],
+    staff_only: [
+      "/_calls/people/*", "/_calls/homes/*", "/_calls/calendar/*", "/_calls/checks/*",
+      "/_calls/rounds/*",
+    ],
     refused: [
       (signed_out, "/_calls/account/me"),
       (handyman, not_for_handyman),

@@ -1,5 +1,7 @@
 // What the server saves. Rows are held in memory, and each change is synced to a log on disk before
-// the reply is sent.
+// the reply is sent. rules.stet says how they may change.
+part rules
+
 import time { Date }
 import tzdata
 import server/members
@@ -26,6 +28,20 @@ pub data Check { name: Name, instructions: Note, timing: Timing, only_at: List<T
 
 pub fn Check.applies_to(self, home_id: Str) -> Bool { @only_at.is_empty() or @only_at.has(home_id) }
 
+// How a problem was put right. `by` is a user id.
+pub data Repair { day: Date, by: Text, note: Note }
+
+// A check that was done. It keeps the check's name, which may later be changed or removed.
+pub data Tick {
+  check_id: Text,
+  check_name: Text,
+  day: Date,
+  by: Text,
+  note: Note,
+  is_problem: Bool,
+  repair: Repair? = none,
+}
+
 // `zone` is none until someone has chosen one.
 pub data Calendar { zone: Text? = none, days_off: List<Weekday> = [] }
 
@@ -50,6 +66,10 @@ pub type State {
 
   // By home id, which is each row's owner too. Every home has one, so its being here tells nothing.
   pub households: store.Table<Text, Private<Household>> = store.Table(),
+
+  // By home id and tick id, and owned by the home. The day is kept out of the key, which isn't
+  // private.
+  pub ticks: store.Table<(Text, Text), Private<Tick>> = store.Table(),
   pub calendar: Calendar = Calendar {},
   ids_made: Int = 0,
 }
@@ -80,52 +100,4 @@ pub const store_options: saved_state.Options = saved_state.Options {
     names: :confirmed_emails,
     top_role: Role.office.rank(),  // So that someone who leaves the office can be removed.
   },
-}
-
-pub State is saved_state.Stored {
-  keeps_members = true
-  keeps_jobs = true
-  staff_role = Role.office.rank()  // An export that takes `Staff` is only for the office.
-
-  // This runs after every change, whichever mutation, job or sign-up made it. If a rule is broken,
-  // nothing is saved. state.tests breaks each one on purpose.
-  fn rules(before: State, after: State, edit tx: saved_state.Tx) {
-    State { names, homes, checks, residents, households, calendar, ids_made: _ } = after
-    is_office = tx.role == Role.office.rank()
-    is_handyman = tx.role == Role.handyman.rank()
-
-    only_own_name = names.all_changes(before.names, (member_id, _, _) => member_id == tx.user_id)
-    tx.guard_rule("only the office can set someone else's name", only_own_name or is_office)
-
-    same_homes = homes.all_changes(before.homes, (_, _, _) => false)
-      and residents.all_changes(before.residents, (_, _, _) => false)
-    tx.guard_rule("only the office changes the homes, or who lives where", same_homes or is_office)
-
-    same_checks = checks.all_changes(before.checks, (_, _, _) => false)
-    tx.guard_rule("only the handyman changes the checks", same_checks or is_handyman)
-
-    may_set_calendar = calendar == before.calendar or is_office or is_handyman
-    tx.guard_rule("a resident can't change the time zone or the days off", may_set_calendar)
-
-    is_no_intruder = residents.all_changes(before.residents, (user_id, _, new_home) => {
-      home_id = new_home else return true
-      user_id != tx.user_id or before.resident_count(home_id) == 0
-    })
-
-    tx.guard_rule("nobody adds themselves to another family's home", is_no_intruder)
-
-    only_own_household = households.all_changes(before.households, (home_id, _, _) => {
-      is_handyman
-        or before.residents.get(tx.user_id) == home_id
-        or (is_office and after.resident_count(home_id) == 0)
-    })
-
-    tx.guard_rule("a family's absences are changed by them or the handyman", only_own_household)
-
-    is_filed_right = households.all_changes(before.households, (home_id, _, stored) => {
-      stored is none or stored?.owner == home_id
-    })
-
-    tx.guard_rule("a household belongs to its own home", is_filed_right)
-  }
 }

@@ -1,8 +1,25 @@
 // These tests break each rule in `State.rules` on purpose. The mutations never do, so nothing else
 // would notice if a rule were weakened or removed.
 
-// Returns whether the rules let `user_id` make this edit, starting from a State in which Ann
-// lives in the lodge, and nobody is listed at the flat.
+fn january(day: Int) -> Date { Date.of(2027, 1, day) else panic("January has no day {day}") }
+
+fn away_from_new_year() -> Household {
+  Household { absences: [household.Absence { id: 1, plan: household.Plan { leaves: january(1) } }] }
+}
+
+fn tick_on(day: Int) -> Tick {
+  Tick {
+    check_id: "taps",
+    check_name: "Taps",
+    day: january(day),
+    by: "hal",
+    note: "",
+    is_problem: true,
+  }
+}
+
+// Returns whether the rules let `user_id` make this edit on January 3. Ann lives in the lodge,
+// which is empty, and has been checked yesterday and today. Nobody is listed at the flat.
 fn is_allowed(user_id: Str, role: Role, make_edit: fn(edit State)) -> Bool {
   var before = State {}
   for id in ["lodge", "flat"] {
@@ -11,7 +28,10 @@ fn is_allowed(user_id: Str, role: Role, make_edit: fn(edit State)) -> Bool {
   }
 
   before.residents.insert("ann", "lodge")
-  var after = copy before, tx = saved_state.fake_tx(user_id, Moment.epoch(), role.rank())
+  before.save_household("lodge", away_from_new_year())
+  before.ticks.insert(("lodge", "old"), Private("lodge", tick_on(2)))
+  before.ticks.insert(("lodge", "fresh"), Private("lodge", tick_on(3)))
+  var after = copy before, tx = saved_state.fake_tx(user_id, january(3).start_of_day(), role.rank())
   make_edit(edit after)
   saved_state.run_rules(before, after, edit tx)
   tx.broken_rule is none
@@ -67,4 +87,26 @@ test "only the handyman changes the checks" {
   }
 
   expect is_allowed("bo", role, db => db.checks.put("taps", taps)) == (role is :handyman)
+}
+
+fn may_save(user_id: Str, role: Role, key: (Text, Text), tick: Tick) -> Bool {
+  is_allowed(user_id, role, db => db.ticks.put(key, Private(key.0, tick)))
+}
+
+test "a tick has the day it was made and the handyman who made it" {
+  expect may_save("hal", :handyman, ("lodge", "new"), tick_on(3))
+  expect not may_save("hal", :handyman, ("lodge", "new"), tick_on(each(2, 4)))
+  expect not may_save("bo", :handyman, ("lodge", "new"), tick_on(3))
+  expect not may_save("hal", each(:resident, :office), ("lodge", "new"), tick_on(3))
+}
+
+test "nothing is ticked off in an occupied home" {
+  expect not may_save("hal", :handyman, (each("flat", "nowhere"), "new"), tick_on(3))
+}
+
+test "a tick is never rewritten, and is only undone on its own day" {
+  expect not may_save("hal", :handyman, ("lodge", "fresh"), Tick { ..tick_on(3), note: "Fine" })
+  expect is_allowed("hal", :handyman, db => db.ticks.remove(("lodge", "fresh")))
+  expect not is_allowed("hal", :handyman, db => db.ticks.remove(("lodge", "old")))
+  expect not is_allowed("ann", each(:resident, :office), db => db.ticks.remove(("lodge", "fresh")))
 }

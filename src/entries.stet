@@ -1,0 +1,47 @@
+// Ticks as the page shows them. A tick's own id counts the server's changes, so it's never sent.
+// The home, the check and the day pick one out just as well.
+import calls { Seen }
+import time { Date }
+import server/backend { User }
+import ./access
+import ./account
+import ./state { State, Tick }
+
+pub data Repair { day: Date, by: Text, note: Text }
+
+pub data Entry {
+  home_id: Text,
+  check_id: Text,
+  check_name: Text,
+  day: Date,
+  by: Text,
+  note: Text,
+  is_problem: Bool,
+  repair: Repair?,
+}
+
+pub fn shown(db: State, home_id: Str, tick: Tick) -> Entry {
+  Tick { check_id, check_name, day, by, note, is_problem, repair } = tick
+  Entry {
+    home_id,
+    check_id,
+    check_name,
+    day,
+    by: account.name_of(db, by),
+    note,
+    is_problem,
+    repair: repair.map(it => Repair { day: it.day, by: account.name_of(db, it.by), note: it.note }),
+  }
+}
+
+// The saved tick that someone was looking at, with its id. It fails if that has gone or changed.
+pub fn find(db: State, user: User, seen: Seen<Entry>) -> (Text, Tick) {
+  Entry { home_id, check_id, day, .. } = seen.value
+  for id, tick in access.ticks(db, user, home_id) {
+    if tick.check_id != check_id or tick.day != day { continue }
+    seen.check_unchanged(shown(db, home_id, tick))
+    return (id, tick)
+  }
+
+  fail calls.not_found("That tick has been undone.")
+}

@@ -1,0 +1,99 @@
+import server/scenarios { TestClient, day, move_clock }
+import ./absences { family_away, running_absence }
+import ./checks { CheckDetails, added_check, handyman }
+import ./household { march }
+import ./main { play }
+
+// What's left to do today, as in "Lodge: Taps".
+pub fn to_do(hal: TestClient) -> List<Text> {
+  hal.send(Server.rounds.today()).visits.flat_map(home => {
+    home.jobs.filter(job => job.is_to_do()).map(job => "{home.name}: {job.name}")
+  })
+}
+
+pub fn first_tick_today(hal: TestClient) -> Entry {
+  ticked =
+    hal.send(Server.rounds.today()).visits.flat_map(home => home.jobs.filter_map(job => job.done))
+  ticked.first() else panic("nothing has been ticked off")
+}
+
+test "a month of rounds follows each house's idle days, and ends before each return"
+    with scenarios {
+  play(() => {
+    (hal, _, _) =
+      (handyman(), family_away("Lodge", "ann", 2, 12), family_away("Villa", "bo", 8, 22))
+    _ = (added_check(hal, "Taps", 5), added_check(hal, "Fridge", none, 2))
+    var done = List<Text>()
+    for date in 1..=24 {
+      for home in hal.send(Server.rounds.today()).visits {
+        for job in home.jobs.filter(it => it.is_to_do()) {
+          hal.send(Server.rounds.tick(home.id, job.check_id))
+          done.push("{date} {home.name} {job.name}")
+        }
+      }
+
+      move_clock(day)
+    }
+
+    expect done == [
+      "7 Lodge Taps", "10 Lodge Fridge", "11 Lodge Taps", "13 Villa Taps", "18 Villa Taps",
+      "20 Villa Fridge",
+    ]
+  })
+}
+
+test "an early return takes a home off the rounds, and a late tick there is refused"
+    with scenarios {
+  play(() => {
+    (hal, (ann, lodge)) = (handyman(), family_away("Lodge", "ann", 1, 20))
+    (_, taps) = (family_away("Villa", "bo", 1, 25), added_check(hal, "Taps", 2))
+    move_clock(day * 3)
+    expect to_do(hal) == ["Lodge: Taps", "Villa: Taps"]
+    ann.send(Server.absences.come_home(lodge, Seen.of(running_absence(ann, lodge))))
+    expect to_do(hal) == ["Villa: Taps"] and hal.send(Server.rounds.today()).can_wait.is_empty()
+    expect hal.send(Server.rounds.tick(lodge, taps)) fails e
+      and e.message == "Lodge is occupied, so it's off the rounds."
+  })
+}
+
+test "a tick from an earlier absence doesn't count against the next" with scenarios {
+  play(() => {
+    (hal, (ann, lodge)) = (handyman(), family_away("Lodge", "ann", 1, 3))
+    ann.send(Server.absences.record(lodge, household.trip(6, 30)))
+    hal.send(Server.rounds.tick(lodge, added_check(hal, "Taps", 4)))
+    move_clock(day * 6)
+    taps = copy hal.send(Server.rounds.today()).can_wait[0].jobs[0]
+    expect taps.idle_days == 1 and taps.next == march(10)
+  })
+}
+
+test "a check that's only for some homes isn't due or ticked at the others" with scenarios {
+  play(() => {
+    (hal, (_, lodge)) = (handyman(), family_away("Lodge", "ann", 1, 20))
+    (_, villa) = family_away("Villa", "bo", 1, 20)
+    pool = hal.send(Server.checks.add(CheckDetails { name: "Pool", wait: 1, only_at: [villa] }))
+    move_clock(day)
+    expect to_do(hal) == ["Villa: Pool"]
+    expect hal.send(Server.rounds.tick(lodge, pool)) fails e
+      and e.message == "Lodge doesn't need that check."
+  })
+}
+
+test "a tick is made once a day, by the handyman, and undone only that day" with scenarios {
+  play(() => {
+    (hal, (ann, lodge)) = (handyman(), family_away("Lodge", "ann", 1, 20))
+    ticking = Server.rounds.tick(lodge, added_check(hal, "Taps", 1))
+    move_clock(day)
+    expect ann.send(ticking) fails e and e.kind is :forbidden
+    hal.send(ticking)
+    expect hal.send(ticking) fails e and e.message == "hal has already ticked that off today."
+
+    undoing = Server.rounds.undo(Seen.of(first_tick_today(hal)))
+    expect ann.send(undoing) fails e and e.kind is :forbidden
+    hal.send(undoing)
+    expect to_do(hal) == ["Lodge: Taps"]
+    hal.send(ticking)
+    move_clock(day)
+    expect hal.send(undoing) fails e and e.message.contains("on the day it was made")
+  })
+}
