@@ -7,6 +7,8 @@
   --font-heading: "Iowan Old Style", "Palatino Linotype", Palatino, Georgia, serif;
   --night: #172c46;
   --brass: #d9b26a;
+  --good: #2f7d56;
+  --bad: #c0402e;
 }
 
 .brand { font-family: var(--font-heading); white-space: nowrap }

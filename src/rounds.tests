@@ -1,3 +1,4 @@
+import test_tabs { css }
 import server/scenarios { TestClient, day, move_clock }
 import ./absences { family_away, running_absence }
 import ./checks { CheckDetails, added_check, handyman }
@@ -95,5 +96,64 @@ test "a tick is made once a day, by the handyman, and undone only that day" with
     hal.send(ticking)
     move_clock(day)
     expect hal.send(undoing) fails e and e.message.contains("on the day it was made")
+  })
+}
+
+// ## Through the page
+
+// It's Monday the 8th when this returns. The taps can wait 5 days, and the fridge is for the eve of
+// a return.
+pub fn busy_week() -> TestClient {
+  hal = handyman()
+  _ = (added_check(hal, "Taps", 5), added_check(hal, "Fridge", none, 1))
+  _ = family_away("Annex", "al", 1, none)  // The taps are 2 days late.
+  _ = family_away("Lodge", "lu", 3, 9)     // The taps are due, and they're back tomorrow.
+  _ = family_away("Mews", "mo", 6, 20)     // The taps can wait until the 11th.
+  _ = family_away("Tower", "ty", 1, 8)     // They came back this morning.
+  _ = family_away("Villa", "vi", 10, 14)   // They haven't left yet.
+  move_clock(day * 7)
+  hal
+}
+
+test "the board shows which houses need him today, and why" with scenarios, test_tabs {
+  play(() => {
+    tab = busy_week().open_tab("/")
+    expect tab.texts(css(".stats dd")) == ["2", "3", "1", "3"]
+    expect tab.texts(css(".visit h2")) == ["Lodge", "Annex"]
+    expect tab.texts(css(".visit hgroup p")) == ["Back Tue, Mar 9, tomorrow", "No return date"]
+    expect tab.texts(css(".job strong")) == ["Taps", "Fridge", "Taps"]
+    expect tab.texts(css(".job .badge")) == ["Due today", "For the return", "2 days late"]
+    expect tab.texts(css(".job .idle")) == ["Idle 5 days, can wait 5", "Idle 7 days, can wait 5"]
+    expect tab.texts(css("#can-wait a")) == ["Mews"]
+    expect tab.texts(css("#can-wait small")) == ["Next visit Thu, Mar 11, in 3 days"]
+  })
+}
+
+test "he ticks checks off, notes a problem and undoes a slip" with scenarios, test_tabs {
+  play(() => {
+    tab = busy_week().open_tab("/rounds")
+    tab.click("Tick off Fridge at Lodge")
+    tab.click("Note for Taps at Lodge")
+    tab.click("Something needs putting right")
+    tab.click("Tick it off")
+    expect tab.is_visible("Say what's wrong.")
+    tab.type("Note", "The bath tap drips.")
+    tab.click("Tick it off")
+    expect tab.texts(css(".job .badge")) == ["Problem found", "Done today", "2 days late"]
+    expect tab.texts(css(".visit > header .badge")) == ["Finished", "1 to do"]
+    expect tab.texts(css(".stats dd")) == ["1", "1", "1", "3"]
+    expect tab.is_visible("The bath tap drips.")
+
+    tab.click("Undo Fridge at Lodge")
+    expect tab.texts(css(".job .badge")) == ["Problem found", "For the return", "2 days late"]
+  })
+}
+
+test "a new board says what's missing" with scenarios, test_tabs {
+  play(() => {
+    tab = handyman().open_tab("/")
+    expect tab.texts(css(".stats dd")) == ["0", "0", "0", "0"]
+    expect tab.is_visible("No house needs you today.") and tab.is_visible("list some checks")
+    expect tab.is_visible("set the time zone")
   })
 }

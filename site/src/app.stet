@@ -11,6 +11,7 @@ import ./homes_screen
 import ./manage_screen
 import ./people_screen
 import ./reset_screens
+import ./rounds_screen
 import ./settings_screen
 import ./sign_in { SignInForm }
 
@@ -36,6 +37,7 @@ view Start() at "/" in Shell {
 }
 
 fn first_screen(me: account.Me) -> Href? {
+  if me.duties.has(:do_rounds) { return "/rounds" }
   if me.home_id is some(home_id) { return "/homes/{home_id}" }
   if me.duties.has(:list_homes) { return "/homes" }
   none

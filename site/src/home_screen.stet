@@ -7,6 +7,7 @@ import ./absence_forms { NewAbsenceDialog }
 import ./absence_list { AbsenceList }
 import ./home_banner { HomeBanner }
 import ./layout { Shell }
+import ./words
 import ../../src/absences
 
 view HomeScreen(home_id: Text) at "/homes/{home_id}" in Shell {
@@ -17,7 +18,7 @@ view HomeScreen(home_id: Text) at "/homes/{home_id}" in Shell {
   <header>
     <hgroup>
       <h1>{@home.name}</h1>
-      <p>{[@home.family, @home.address].filter(it => not it.is_blank()).join(" · ")}</p>
+      <p>{words.dotted([@home.family, @home.address])}</p>
     </hgroup>
     <button class="primary" on.click={@is_recording = true}>
       <Icon name={icons.calendar_plus}/>

@@ -39,6 +39,7 @@ pub view Shell(children: view()) in Layout {
           </a>
         }
         if @me.duties.has(:do_rounds) {
+          <NavLink to="rounds" icon={icons.list_checks} label="Today"/>
           <NavLink to="checks" icon={icons.wrench} label="Checks"/>
         }
         if @me.duties.has(:list_homes) {

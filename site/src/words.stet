@@ -2,7 +2,7 @@
 import locale
 import time
 import time { Date }
-import ../../src/household { AbsenceKind }
+import ../../src/household { AbsenceKind, Plan }
 
 // As in "Mon, Mar 8". The year is only given if it isn't this one.
 pub fn date(day: Date, today: Date) -> Text {
@@ -24,6 +24,17 @@ pub fn distance(day: Date, today: Date) -> Text {
 pub fn date_and_distance(day: Date, today: Date) -> Text {
   "{date(day, today)}, {distance(day, today)}"
 }
+
+pub fn return_day(plan: Plan, today: Date) -> Text {
+  if plan.returns is some(back) {
+    "Back {date_and_distance(back, today)}"
+  } else {
+    "No return date"
+  }
+}
+
+// Joins the parts that aren't blank.
+pub fn dotted(parts: [Text]) -> Text { parts.filter(part => not part.is_blank()).join(" · ") }
 
 pub fn days(count: Int) -> Text { count.with_noun("day", "days") }
 

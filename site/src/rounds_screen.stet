@@ -1,0 +1,111 @@
+// The handyman's board for today.
+import icons { Icon }
+import locale
+import time { Date }
+import ../../src/calendar
+import ../../src/rounds { EmptyHome, Rounds }
+import ./house_picture { HousePicture }
+import ./job_row { JobRow }
+import ./layout { Shell }
+import ./words
+
+view RoundsScreen() at "/rounds" in Shell {
+  live board = await Server.rounds.today()
+  live settings = await Server.calendar.get()
+
+  <title>"Today's rounds"</title>
+  <header>
+    <hgroup>
+      <h1>"Today's rounds"</h1>
+      <p>
+        {locale.date(@board.today, :full)} if @board.is_day_off { " · your day off" }
+      </p>
+    </hgroup>
+  </header>
+  if not @board.has_checks {
+    <p class="alert warning">
+      <span>"Nothing can fall due until you " <a href="/checks">"list some checks"</a> "."</span>
+    </p>
+  }
+  if @settings.settings.zone is none {
+    <p class="alert">
+      <span>
+        "Days change at midnight UTC until you " <a href="/settings">"set the time zone"</a> "."
+      </span>
+    </p>
+  }
+  <Totals board={@board}/>
+  <div class="columns">
+    <div class="wide stack">
+      if @board.visits.is_empty() {
+        <div class="empty">
+          <HousePicture is_empty={not @board.can_wait.is_empty()}/>
+          <p>"No house needs you today."</p>
+        </div>
+      }
+      for home in @board.visits { <Visit home={home} today={@board.today}/> }
+    </div>
+    <div class="stack sections">
+      <CanWait homes={@board.can_wait} today={@board.today}/>
+    </div>
+  </div>
+}
+
+view Totals(board: Rounds) {
+  live jobs = board.visits.flat_map(home => home.jobs)
+  live late = @jobs.count(job => job.standing is :late)
+
+  <dl class="stats">
+    <div><dt>"Houses to visit"</dt><dd>{board.visits.count(home => home.to_do > 0)}</dd></div>
+    <div><dt>"Checks to do"</dt><dd>{board.visits.sum(home => home.to_do)}</dd></div>
+    <div><dt>"Running late"</dt><dd class.danger={@late > 0}>{@late}</dd></div>
+    <div><dt>"Standing empty"</dt><dd>{board.visits.size + board.can_wait.size}</dd></div>
+  </dl>
+}
+
+view Visit(home: EmptyHome, today: Date) {
+  <article class="card visit" class.finished={home.to_do == 0}>
+    <header>
+      <hgroup>
+        <h2><a href="/homes/{home.id}">{home.name}</a></h2>
+        <p>{words.dotted([home.address, words.return_day(home.plan, today)])}</p>
+      </hgroup>
+      if home.to_do == 0 {
+        <span class="badge success">"Finished"</span>
+      } else {
+        <span class="badge">"{home.to_do} to do"</span>
+      }
+    </header>
+    for i, note in [home.plan.note, home.notes].filter(it => not it.is_blank()) key i {
+      <p class="reminder"><Icon name={icons.sticky_note}/><span class="note">{note}</span></p>
+    }
+    <ul class="list">
+      for job in home.jobs if job.standing is not :waiting {
+        <JobRow job={job} home_id={home.id} home_name={home.name} today={today} may_tick={true}/>
+      }
+    </ul>
+  </article>
+}
+
+view CanWait(homes: List<EmptyHome>, today: Date) {
+  <section class="stack" id="can-wait">
+    <h2>"Empty, but can wait"</h2>
+    if homes.is_empty() { <p class="muted">"No other house is empty."</p> }
+    <ul class="list">
+      for home in homes {
+        <li>
+          <div>
+            <a href="/homes/{home.id}">{home.name}</a>
+            <small>
+              if home.jobs.filter_map(job => job.next).min() is some(next) {
+                "Next visit {words.date_and_distance(next, today)}"
+              } else {
+                "Nothing more is due"
+              }
+            </small>
+          </div>
+        </li>
+      }
+    </ul>
+  </section>
+}
