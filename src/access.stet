@@ -25,13 +25,13 @@ table refusal(duty: Duty) -> Str {
   :do_rounds                   => "Only the handyman can do that."
 }
 
+pub fn may(user: User, duty: Duty) -> Bool { has_duty(roles.with_rank(user.role), duty) }
+
 // The page asks this too, so that it offers only what the server would allow.
-pub fn duties(user: User) -> List<Duty> {
-  Duty.all.filter(duty => has_duty(roles.with_rank(user.role), duty))
-}
+pub fn duties(user: User) -> List<Duty> { Duty.all.filter(duty => may(user, duty)) }
 
 pub fn permit(user: User, duty: Duty) {
-  if not has_duty(roles.with_rank(user.role), duty) { fail calls.forbidden(refusal(duty)) }
+  if not may(user, duty) { fail calls.forbidden(refusal(duty)) }
 }
 
 // ## Homes

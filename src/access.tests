@@ -1,10 +1,10 @@
 import calls { Edit }
 import server/access_test { Customer }
-import server/scenarios { anonymous }
+import server/scenarios { TestClient, anonymous }
 import server/two_worlds
 import ./absences { family_away }
 import ./account { joined, signed_in }
-import ./checks { added_check }
+import ./checks { CheckDetails, added_check, handyman }
 import ./homes { added_home, resident_of }
 import ./household { trip }
 import ./main { play }
@@ -41,14 +41,26 @@ test "no neighbor, colleague in the office or visitor can tell that a family is 
     with scenarios {
   set_time_limit(5m)
   two_worlds.run(play, worlds => {
-    (lodge, (bo, _)) = (added_home("Lodge"), family_away("Villa", "bo", 1, 9))
-    (ann, office) = (resident_of(lodge, "ann"), signed_in("admin"))
-    _ = worlds.secretly(
-      owner: ann,
-      outsiders: [bo, office, anonymous()],
-      () => ann.post_call(Server.absences.record(lodge, trip(1, 20))),
-    )
+    (lodge, (bo, villa)) = (added_home("Lodge"), family_away("Villa", "bo", 1, 9))
+    (ann, office, hal) = (resident_of(lodge, "ann"), signed_in("admin"), handyman())
+    taps = added_check(hal, "Taps", 3)
+    _ = worlds.secretly(owner: ann, outsiders: [bo, office, anonymous()], () => {
+      ann.send(Server.absences.record(lodge, trip(1, 20)))
+      hal.post_call(Server.rounds.tick(lodge, taps, "A leak", true))
+    })
+
+    // What's made afterward mustn't count the hidden changes, as an id might.
+    hal.send(Server.rounds.tick(villa, added_check(hal, "Pool", 3)))
+    _ = added_home("Mews")
+    for outsider in [bo, office, anonymous()] { try_to_write_checks(outsider, taps) }
   })
+}
+
+// `two_worlds` can't make up arguments for these two by itself.
+fn try_to_write_checks(outsider: TestClient, check_id: Str) {
+  details = CheckDetails { name: "Taps", wait: 3 }
+  _ = outsider.post_call(Server.checks.add(details))
+  _ = outsider.post_call(Server.checks.update(check_id, Edit.of(details, details)))
 }
 
 test "a neighbor is told the same of another's home as of one that doesn't exist" with scenarios {
@@ -93,24 +105,27 @@ fn set_up_family(name: Str) -> Customer {
   resident.send(Server.absences.record(home_id, trip(25, 28)))
   _ = resident.send(Server.absences.change(home_id, 2, Edit.of(trip(25, 28), trip(25, 29))))
 
-  (signed_out, (handyman, _)) = (joined("old-{name}"), invited("handyman-{name}", :handyman))
+  (signed_out, (hal, _)) = (joined("old-{name}"), invited("handyman-{name}", :handyman))
   expect signed_out.post("/_calls/sign_out", "").status() == 204
   _ = leaver.send(Server.home_page.get(home_id))
-  check_id = added_check(handyman, "Taps of {name}", 1)
-  handyman.send(Server.rounds.tick(home_id, check_id, "Dripping for {name}", true))
-  _ = added_check(handyman, "Pool of {name}", 1)
+
+  // A check that's for every home is shown to every family, so these are just for this one.
+  taps = CheckDetails { name: "Taps of {name}", wait: 1, only_at: [home_id] }
+  check_id = hal.send(Server.checks.add(taps))
+  hal.send(Server.rounds.tick(home_id, check_id, "Dripping for {name}", true))
+  _ = hal.send(Server.checks.add(CheckDetails { ..taps, name: "Pool of {name}" }))
 
   moving_out = Server.homes.move_out(home_id, id_of(office, "left-{name}"))
   Customer {
     people: [resident],
-    staff: [copy office, copy handyman],
+    staff: [copy office, copy hal],
     staff_only: [
       "/_calls/people/*", "/_calls/homes/*", "/_calls/calendar/*", "/_calls/checks/*",
       "/_calls/rounds/*",
     ],
     refused: [
       (signed_out, "/_calls/account/me"),
-      (handyman, not_for_handyman),
+      (hal, not_for_handyman),
       (copy office, not_for_office),
     ],
     leavers: [(leaver, office.new_call(moving_out))],

@@ -9,6 +9,8 @@ import ./state { State, Tick }
 
 pub data Repair { day: Date, by: Text, note: Text }
 
+pub type Outcome = fine | problem | put_right
+
 pub data Entry {
   home_id: Text,
   check_id: Text,
@@ -16,7 +18,7 @@ pub data Entry {
   day: Date,
   by: Text,
   note: Text,
-  is_problem: Bool,
+  outcome: Outcome,
   repair: Repair?,
 }
 
@@ -29,9 +31,15 @@ pub fn shown(db: State, home_id: Str, tick: Tick) -> Entry {
     day,
     by: account.name_of(db, by),
     note,
-    is_problem,
+    outcome: outcome(is_problem, is_repaired: repair is not none),
     repair: repair.map(it => Repair { day: it.day, by: account.name_of(db, it.by), note: it.note }),
   }
+}
+
+table outcome(is_problem: Bool, is_repaired: Bool) -> Outcome {
+  false | _     => :fine
+  true  | false => :problem
+  true  | true  => :put_right
 }
 
 // The saved tick that someone was looking at, with its id. It fails if that has gone or changed.

@@ -2,9 +2,16 @@
 import time { Date }
 import server/backend { Now, User }
 import ./access
+import ./entries
+import ./entries { Entry }
 import ./homes
 import ./household { Absence, Note }
+import ./jobs
+import ./jobs { Job }
+import ./schedule { Timing }
 import ./state { State }
+
+pub data RoutineCheck { key id: Text, name: Text, timing: Timing }
 
 pub data HomePage {
   id: Text,
@@ -12,27 +19,49 @@ pub data HomePage {
   address: Text,
   family: Text,
   is_own: Bool,
+  may_tick: Bool,
   today: Date,
   notes: Note,
   current: Absence?,
-  upcoming: List<Absence>,  // soonest first
-  past: List<Absence>,      // latest first
+  upcoming: List<Absence>,      // soonest first
+  past: List<Absence>,          // latest first
+  routine: List<RoutineCheck>,  // what's done here whenever it's empty
+  jobs: List<Job>,              // how those stand, if it's empty now
+  problems: List<Entry>,        // those that haven't been put right
+  history: List<Entry>,         // latest first
+  has_more_history: Bool,
 }
 
-export query get(user: User, db: State, now: Now, home_id: Text) -> HomePage {
+export query get(
+  user: User,
+  db: State,
+  now: Now,
+  home_id: Text,
+  history_size: Size = 8,
+) -> HomePage {
   household = access.household(db, user, home_id)
   (home, today) = (homes.find(db, home_id), db.calendar.today(now))
   absences = household.absences.sorted_by(absence => absence.plan.spell().leaves)
+  (current, ticks) = (household.absence_on(today.day_number()), access.ticks(db, user, home_id))
+  history = ticks.map((_, tick) => entries.shown(db, home_id, tick)).reversed()
   HomePage {
     id: home_id,
     name: home.name,
     address: home.address,
     family: homes.family_of(db, home_id),
     is_own: db.residents.get(user.id) == home_id,
+    may_tick: access.may(user, :do_rounds),
     today,
     notes: household.notes,
-    current: household.absence_on(today.day_number()),
+    current,
     upcoming: absences.filter(absence => absence.plan.leaves > today),
     past: absences.filter(absence => absence.plan.spell().is_over(today.day_number())).reversed(),
+    routine: jobs.checks_for(db, home_id)
+      .map(((id, check)) => RoutineCheck { id, name: check.name, timing: check.timing }),
+    jobs: current.map(absence => jobs.at_home(db, home_id, absence.plan.spell(), ticks, today))
+      else [],
+    problems: history.filter(entry => entry.outcome is :problem),
+    history: history[..min(history_size, history.size)],
+    has_more_history: history.size > history_size,
   }
 }

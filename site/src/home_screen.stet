@@ -5,13 +5,15 @@ import widgets/toasts
 import ../../src/home_page { HomePage }
 import ./absence_forms { NewAbsenceDialog }
 import ./absence_list { AbsenceList }
+import ./entry_row { EntryRow }
 import ./home_banner { HomeBanner }
+import ./job_row { JobRow }
 import ./layout { Shell }
 import ./words
 import ../../src/absences
 
-view HomeScreen(home_id: Text) at "/homes/{home_id}" in Shell {
-  live home = await Server.home_page.get(home_id)
+view HomeScreen(home_id: Text, edit history: Size = 8) at "/homes/{home_id}" in Shell {
+  live home = await Server.home_page.get(home_id, @history)
   var is_recording = false
 
   <title>{@home.name}</title>
@@ -26,7 +28,20 @@ view HomeScreen(home_id: Text) at "/homes/{home_id}" in Shell {
     </button>
   </header>
   <HomeBanner home={@home}/>
-  <div class="columns">
+  for i, entry in @home.problems key i {
+    <p class="alert danger">
+      <Icon name={icons.triangle_alert}/>
+      <span class="note">
+        <strong>"{entry.check_name}, {words.date(entry.day, @home.today)}: "</strong>
+        {entry.note}
+      </span>
+    </p>
+  }
+  <div class="with-aside">
+    <div class="stack sections">
+      if @home.current is none { <Routine home={@home}/> } else { <Jobs home={@home}/> }
+      <History home={@home} on.more={@history = @home.history.size + 20}/>
+    </div>
     <div class="stack sections">
       <AbsenceList home={@home}/>
       <HouseNotes home={@home}/>
@@ -35,6 +50,53 @@ view HomeScreen(home_id: Text) at "/homes/{home_id}" in Shell {
   if @is_recording {
     <NewAbsenceDialog home_id={home_id} today={@home.today} on.close={@is_recording = false}/>
   }
+}
+
+view Jobs(home: HomePage) {
+  <section class="stack">
+    <h2>"How the checks stand"</h2>
+    if home.jobs.is_empty() {
+      <p class="muted">"The handyman hasn't listed any for this home."</p>
+    }
+    <ul class="list">
+      for job in home.jobs {
+        <JobRow
+          job={job}
+          home_id={home.id}
+          home_name={home.name}
+          today={home.today}
+          may_tick={home.may_tick}
+        />
+      }
+    </ul>
+  </section>
+}
+
+view Routine(home: HomePage) {
+  <section class="stack">
+    <h2>"What's checked while it's empty"</h2>
+    if home.routine.is_empty() {
+      <p class="muted">"The handyman hasn't listed any checks for this home."</p>
+    }
+    <ul class="list" id="routine">
+      for item in home.routine {
+        <li><div><strong>{item.name}</strong><small>{words.timing(item.timing)}</small></div></li>
+      }
+    </ul>
+  </section>
+}
+
+view History(home: HomePage, on.more) {
+  <section class="stack">
+    <h2>"What's been done"</h2>
+    if home.history.is_empty() { <p class="muted">"Nothing has been ticked off here yet."</p> }
+    <ul class="list">
+      for i, entry in home.history key i { <EntryRow entry={entry} today={home.today}/> }
+    </ul>
+    if home.has_more_history {
+      <button class="small" on.click={on.more()}>"Show earlier"</button>
+    }
+  </section>
 }
 
 // These may say where a key is, so what's typed isn't kept on the device.

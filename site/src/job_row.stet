@@ -23,8 +23,8 @@ pub view JobRow(job: Job, home_id: Text, home_name: Text, today: Date, may_tick:
         <Icon name={icons.check}/>
       </button>
     } else if job.done is some(entry) {
-      <span class="mark" class.problem={entry.is_problem}>
-        <Icon name={if entry.is_problem { icons.triangle_alert } else { icons.check }}/>
+      <span class="mark" class.problem={entry.outcome is :problem}>
+        <Icon name={if entry.outcome is :problem { icons.triangle_alert } else { icons.check }}/>
       </span>
     }
     <div class="what">
@@ -58,7 +58,7 @@ pub view JobRow(job: Job, home_id: Text, home_name: Text, today: Date, may_tick:
 }
 
 view StandingBadge(job: Job, today: Date) {
-  live is_problem = job.done?.is_problem == true
+  live is_problem = job.done?.outcome == :problem
 
   <span class="badge {if @is_problem { "danger" } else { tone(job.standing) }}">
     match job.standing {

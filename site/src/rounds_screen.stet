@@ -35,8 +35,8 @@ view RoundsScreen() at "/rounds" in Shell {
     </p>
   }
   <Totals board={@board}/>
-  <div class="columns">
-    <div class="wide stack">
+  <div class="with-aside">
+    <div class="stack">
       if @board.visits.is_empty() {
         <div class="empty">
           <HousePicture is_empty={not @board.can_wait.is_empty()}/>

@@ -3,6 +3,7 @@ import locale
 import time
 import time { Date }
 import ../../src/household { AbsenceKind, Plan }
+import ../../src/schedule { Timing }
 
 // As in "Mon, Mar 8". The year is only given if it isn't this one.
 pub fn date(day: Date, today: Date) -> Text {
@@ -31,6 +32,12 @@ pub fn return_day(plan: Plan, today: Date) -> Text {
   } else {
     "No return date"
   }
+}
+
+pub fn timing(when: Timing) -> Text {
+  every_so_often = when.wait.map(wait => if wait == 1 { "Every day" } else { "Every {wait} days" })
+  for_return = when.lead.map(lead => "Within {days(lead)} before a return")
+  dotted([every_so_often else "", for_return else ""])
 }
 
 // Joins the parts that aren't blank.
