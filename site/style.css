@@ -54,3 +54,4 @@ fieldset[name=code] { display: contents }
 .with-aside { display: grid; gap: 2.25rem 3rem; align-items: start; margin-top: 2rem }
 .with-aside > * { min-width: 0 }
 @media (width >= 56rem) { .with-aside { grid-template-columns: 1fr 21rem } }
+td.wraps { white-space: normal }

@@ -8,6 +8,7 @@ import ./calendar
 import ./checks
 import ./home_page
 import ./homes
+import ./logbook
 import ./people
 import ./reset
 import ./rounds
@@ -28,6 +29,7 @@ pub fn add(edit router: backend.Router) {
   checks.add_routes(edit router)
   home_page.add_routes(edit router)
   homes.add_routes(edit router)
+  logbook.add_routes(edit router)
   people.add_routes(edit router)
   reset.add_routes(edit router)
   rounds.add_routes(edit router)

@@ -66,7 +66,13 @@ pub State is saved_state.Stored {
 
     is_log_kept = ticks.all_changes(before.ticks, (_, old_tick, new_tick) => {
       tick = inside(old_tick else return true)
-      if new_tick is some(stored) { return inside(stored) == tick }
+      if new_tick is some(stored) {
+        // All that can be added to it is how its problem was put right.
+        is_repair = is_handyman and tick.is_problem and tick.repair is none
+        return inside(stored) == tick
+          or (is_repair and Tick { ..inside(stored), repair: none } == tick)
+      }
+
       is_handyman and tick.day >= calendar.today(tx.now) and tick.repair is none
     })
 

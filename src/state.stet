@@ -84,6 +84,12 @@ pub fn State.save_household(edit self, home_id: Str, take household: Household) 
   @households.put(home_id, Private(home_id, household))
 }
 
+// The tick keeps its owner.
+pub fn State.rewrite_tick(edit self, key: (Text, Text), take tick: Tick) {
+  stored = @ticks.get(key) else panic("the caller has just read it")
+  @ticks.put(key, Private(stored.owner, tick))
+}
+
 // An id from `tx.new_id` counts the server's changes, which would hint that somebody is away. So
 // the ids that residents are shown have a counter of their own.
 pub fn State.new_public_id(edit self, kind: Str) -> Text {

@@ -110,3 +110,14 @@ test "a tick is never rewritten, and is only undone on its own day" {
   expect not is_allowed("hal", :handyman, db => db.ticks.remove(("lodge", "old")))
   expect not is_allowed("ann", each(:resident, :office), db => db.ticks.remove(("lodge", "fresh")))
 }
+
+test "only the handyman says that a problem was put right" {
+  (role, repair) = (each(Role.all), Repair { day: january(3), by: "hal", note: "Mended" })
+  expect may_save("ann", role, ("lodge", "old"), Tick { ..tick_on(2), repair })
+    == (role is :handyman)
+  expect not may_save("hal", :handyman, ("lodge", "old"), Tick {
+    ..tick_on(2),
+    repair,
+    note: "Fine",
+  })
+}

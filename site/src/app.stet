@@ -8,6 +8,7 @@ import ./account_screen
 import ./checks_screen
 import ./home_screen
 import ./homes_screen
+import ./logbook_screen
 import ./manage_screen
 import ./people_screen
 import ./reset_screens

@@ -40,6 +40,7 @@ pub view Shell(children: view()) in Layout {
         }
         if @me.duties.has(:do_rounds) {
           <NavLink to="rounds" icon={icons.list_checks} label="Today"/>
+          <NavLink to="logbook" icon={icons.book_open} label="Logbook"/>
           <NavLink to="checks" icon={icons.wrench} label="Checks"/>
         }
         if @me.duties.has(:list_homes) {

@@ -3,6 +3,7 @@ import icons { Icon }
 import locale
 import time { Date }
 import ../../src/calendar
+import ../../src/logbook
 import ../../src/rounds { EmptyHome, Rounds }
 import ./house_picture { HousePicture }
 import ./job_row { JobRow }
@@ -12,6 +13,7 @@ import ./words
 view RoundsScreen() at "/rounds" in Shell {
   live board = await Server.rounds.today()
   live settings = await Server.calendar.get()
+  live problems = await Server.logbook.open_problems()
 
   <title>"Today's rounds"</title>
   <header>
@@ -21,6 +23,12 @@ view RoundsScreen() at "/rounds" in Shell {
         {locale.date(@board.today, :full)} if @board.is_day_off { " · your day off" }
       </p>
     </hgroup>
+    if not @problems.is_empty() {
+      <a class="button" href="/logbook">
+        <Icon name={icons.triangle_alert} class="danger"/>
+        "{@problems.size.with_noun("problem is", "problems are")} still to put right"
+      </a>
+    }
   </header>
   if not @board.has_checks {
     <p class="alert warning">
