@@ -55,3 +55,10 @@ fieldset[name=code] { display: contents }
 .with-aside > * { min-width: 0 }
 @media (width >= 56rem) { .with-aside { grid-template-columns: 1fr 21rem } }
 td.wraps { white-space: normal }
+
+.tiles {
+  display: grid;
+  grid-template-columns: repeat(auto-fill, minmax(min(100%, 19rem), 1fr));
+  gap: 1rem;
+  padding: 0;
+}

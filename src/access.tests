@@ -94,7 +94,7 @@ test "someone who is taken off a home can't see it any more" with scenarios {
   })
 }
 
-const not_for_office = "/_calls/checks/* /_calls/rounds/* /_calls/logbook/*"
+const not_for_office = "/_calls/checks/* /_calls/rounds/* /_calls/logbook/* /_calls/planner/*"
 const not_for_handyman = "/_calls/people/* /_calls/homes/* except /_calls/homes/list"
 
 // This is called for each of two families, on one server.
@@ -121,7 +121,7 @@ fn set_up_family(name: Str) -> Customer {
     staff: [copy office, copy hal],
     staff_only: [
       "/_calls/people/*", "/_calls/homes/*", "/_calls/calendar/*", "/_calls/checks/*",
-      "/_calls/rounds/*", "/_calls/logbook/*",
+      "/_calls/rounds/*", "/_calls/logbook/*", "/_calls/planner/*",
     ],
     refused: [
       (signed_out, "/_calls/account/me"),

@@ -36,7 +36,7 @@ test "the handyman adds a check, limits it to one home and removes it" with scen
 
     tab.click("Remove Skim the pool")
     tab.click("Remove check")
-    expect tab.count(css(".cards > li")) == 0
+    expect tab.count(css(".tiles > li")) == 0
   })
 }
 
@@ -45,7 +45,7 @@ test "the usual checks start an empty list, and a name isn't used twice" with sc
     hal = handyman()
     tab = hal.open_tab("/checks")
     tab.click("Start with five usual checks")
-    expect tab.count(css(".cards > li")) == 5
+    expect tab.count(css(".tiles > li")) == 5
     expect hal.send(Server.checks.add_usual()) fails e and e.message.contains("started the list")
     expect added_check(hal, "run the TAPS", 3) fails e
       and e.message == "Another check has that name."

@@ -10,6 +10,7 @@ import ./home_page
 import ./homes
 import ./logbook
 import ./people
+import ./planner
 import ./reset
 import ./rounds
 import ./state { database }
@@ -31,6 +32,7 @@ pub fn add(edit router: backend.Router) {
   homes.add_routes(edit router)
   logbook.add_routes(edit router)
   people.add_routes(edit router)
+  planner.add_routes(edit router)
   reset.add_routes(edit router)
   rounds.add_routes(edit router)
   backend.add_sign_out(edit router, database)

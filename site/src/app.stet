@@ -11,6 +11,7 @@ import ./homes_screen
 import ./logbook_screen
 import ./manage_screen
 import ./people_screen
+import ./planner_screen
 import ./reset_screens
 import ./rounds_screen
 import ./settings_screen

@@ -1,9 +1,3 @@
-.cards {
-  display: grid;
-  grid-template-columns: repeat(auto-fill, minmax(min(100%, 19rem), 1fr));
-  gap: 1rem;
-  padding: 0;
-}
 .card { display: grid; grid-template-rows: auto auto 1fr auto; gap: 0.75rem; margin: 0 }
 .facts { display: grid; gap: 0.35rem; padding: 0 }
 .facts li { display: flex; gap: 0.5rem; margin: 0 }

@@ -29,7 +29,7 @@ view ChecksScreen() at "/checks" in Shell {
       <button on.click={await Server.checks.add_usual()}>"Start with five usual checks"</button>
     </div>
   }
-  <ul class="cards">
+  <ul class="tiles">
     for item in @listed { <CheckCard item={item} all_homes={@all_homes}/> }
   </ul>
   if @is_adding {

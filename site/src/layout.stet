@@ -40,6 +40,7 @@ pub view Shell(children: view()) in Layout {
         }
         if @me.duties.has(:do_rounds) {
           <NavLink to="rounds" icon={icons.list_checks} label="Today"/>
+          <NavLink to="planner" icon={icons.calendar_range} label="Planner"/>
           <NavLink to="logbook" icon={icons.book_open} label="Logbook"/>
           <NavLink to="checks" icon={icons.wrench} label="Checks"/>
         }

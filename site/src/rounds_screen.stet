@@ -1,10 +1,13 @@
 // The handyman's board for today.
 import icons { Icon }
 import locale
+import time
 import time { Date }
 import ../../src/calendar
 import ../../src/logbook
+import ../../src/planner { Outlook }
 import ../../src/rounds { EmptyHome, Rounds }
+import ./homecoming { HomecomingCard }
 import ./house_picture { HousePicture }
 import ./job_row { JobRow }
 import ./layout { Shell }
@@ -14,6 +17,7 @@ view RoundsScreen() at "/rounds" in Shell {
   live board = await Server.rounds.today()
   live settings = await Server.calendar.get()
   live problems = await Server.logbook.open_problems()
+  live outlook = await Server.planner.outlook()
 
   <title>"Today's rounds"</title>
   <header>
@@ -54,6 +58,7 @@ view RoundsScreen() at "/rounds" in Shell {
       for home in @board.visits { <Visit home={home} today={@board.today}/> }
     </div>
     <div class="stack sections">
+      <ComingHome outlook={@outlook}/>
       <CanWait homes={@board.can_wait} today={@board.today}/>
     </div>
   </div>
@@ -93,6 +98,20 @@ view Visit(home: EmptyHome, today: Date) {
       }
     </ul>
   </article>
+}
+
+view ComingHome(outlook: Outlook) {
+  live soon = outlook.homecomings.filter(it => time.days_between(outlook.today, it.day) <= 7)
+
+  <section class="stack">
+    <h2>"Coming home"</h2>
+    if @soon.is_empty() {
+      <p class="muted">"Nobody is due back in the next seven days."</p>
+    }
+    for homecoming in @soon key (homecoming.home_id, homecoming.day) {
+      <HomecomingCard homecoming={homecoming} today={outlook.today}/>
+    }
+  </section>
 }
 
 view CanWait(homes: List<EmptyHome>, today: Date) {
