@@ -1,10 +1,11 @@
 import calls { Edit }
 import server/access_test { Customer }
-import server/scenarios { TestClient, anonymous }
+import server/scenarios { TestClient, anonymous, day, move_clock }
 import server/two_worlds
 import ./absences { family_away }
 import ./account { joined, signed_in }
 import ./checks { CheckDetails, added_check, handyman }
+import ./handover { tenancy_of }
 import ./homes { added_home, resident_of }
 import ./household { trip }
 import ./main { play }
@@ -63,6 +64,25 @@ fn try_to_write_checks(outsider: TestClient, check_id: Str) {
   _ = outsider.post_call(Server.checks.update(check_id, Edit.of(details, details)))
 }
 
+test "the next family can't tell that the last one was ever away before they left" with scenarios {
+  set_time_limit(5m)
+  two_worlds.run(play, worlds => {
+    (lodge, hal, office) = (added_home("Lodge"), handyman(), signed_in("admin"))
+    (ann, (bo, bo_id), taps) =
+      (resident_of(lodge, "ann"), invited("bo"), added_check(hal, "Taps", 3))
+    _ = worlds.secretly(owner: hal, outsiders: [bo, office], () => {
+      ann.send(Server.absences.record(lodge, trip(1, 3)))
+      ann.send(Server.absences.record(lodge, trip(20, 25)))
+      hal.post_call(Server.rounds.tick(lodge, taps, "A leak", true))
+    })
+
+    move_clock(day * 4)
+    office.send(Server.handover.hand_over(tenancy_of(lodge, "ann"), none))
+    office.send(Server.homes.move_in(lodge, bo_id))
+    for outsider in [bo, office] { try_to_write_checks(outsider, taps) }
+  })
+}
+
 test "a neighbor is told the same of another's home as of one that doesn't exist" with scenarios {
   play(() => {
     ((_, lodge), (bo, _)) = (family_away("Lodge", "ann", 1, 9), family_away("Villa", "bo", 1, 9))
@@ -95,7 +115,9 @@ test "someone who is taken off a home can't see it any more" with scenarios {
 }
 
 const not_for_office = "/_calls/checks/* /_calls/rounds/* /_calls/logbook/* /_calls/planner/*"
-const not_for_handyman = "/_calls/people/* /_calls/homes/* except /_calls/homes/list"
+
+const not_for_handyman =
+  "/_calls/people/* /_calls/handover/* /_calls/homes/* except /_calls/homes/list"
 
 // This is called for each of two families, on one server.
 fn set_up_family(name: Str) -> Customer {
@@ -120,8 +142,8 @@ fn set_up_family(name: Str) -> Customer {
     people: [resident],
     staff: [copy office, copy hal],
     staff_only: [
-      "/_calls/people/*", "/_calls/homes/*", "/_calls/calendar/*", "/_calls/checks/*",
-      "/_calls/rounds/*", "/_calls/logbook/*", "/_calls/planner/*",
+      "/_calls/people/*", "/_calls/homes/*", "/_calls/handover/*", "/_calls/calendar/*",
+      "/_calls/checks/*", "/_calls/rounds/*", "/_calls/logbook/*", "/_calls/planner/*",
     ],
     refused: [
       (signed_out, "/_calls/account/me"),

@@ -36,10 +36,13 @@ pub fn find(db: State, id: Str) -> Home {
   db.homes.get(id) else fail calls.not_found("That home has been removed.")
 }
 
+pub fn resident_ids(db: State, home_id: Str) -> List<Text> {
+  db.residents.all_with_key(it => it.home, home_id).keys().sorted()
+}
+
 // The names of those who live there, or "" if nobody is listed.
 pub fn family_of(db: State, home_id: Str) -> Text {
-  user_ids = db.residents.all_with_key(it => it.home, home_id).keys()
-  user_ids.map(id => account.name_of(db, id)).sorted().join(", ")
+  resident_ids(db, home_id).map(id => account.name_of(db, id)).sorted().join(", ")
 }
 
 export query details(user: User, db: State, home_id: Text) -> HomeDetails {

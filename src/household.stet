@@ -56,7 +56,8 @@ pub fn Household.record(edit self, plan: Plan, today: Day) {
     @absences == old @absences + [Absence { id: @last_id, plan }]
   }
 
-  check_dates(plan, today)
+  check_start(plan, today)
+  check_return(plan, today)
   if plan.spell().is_over(today) {
     fail calls.invalid("Those dates have already passed.", field: "returns")
   }
@@ -69,7 +70,8 @@ pub fn Household.record(edit self, plan: Plan, today: Day) {
 // An absence that has ended can be changed too, since a delayed family may not say so in time.
 pub fn Household.change(edit self, id: Int, plan: Plan, today: Day) {
   saved = @absence(id)
-  check_dates(plan, today)
+  if plan.leaves != saved.plan.leaves { check_start(plan, today) }
+  check_return(plan, today)
   others = @absences.filter(absence => absence != saved)
   check_fits(others, plan)
   @set_absences(others + [Absence { id, plan }])
@@ -98,17 +100,41 @@ pub fn Household.come_home(edit self, today: Date) {
   @set_absences(kept)
 }
 
+// A household for a home that's between families. Only the office's own date can be refused, so a
+// refusal tells them nothing about the family that has left.
+pub fn vacant(since: Date, arrives: Date?, today: Date) -> Household {
+  if arrives is some(day) and not (0 < time.days_between(today, day) <= max_days_away) {
+    fail calls.invalid("Enter a day after today, within three years.", field: "arrives")
+  }
+
+  plan = Plan { kind: :between_postings, leaves: since, returns: arrives }
+  var household = Household { last_id: 1 }
+  household.set_absences([Absence { id: 1, plan }])
+  household
+}
+
+// Whether it says no more than when the home emptied, and when the next family comes.
+pub fn Household.is_bare(self) -> Bool {
+  @notes == ""
+    and @absences.size <= 1
+    and @absences.all(absence => absence.plan.kind is :between_postings and absence.plan.note == "")
+}
+
 // allow(slow-guard): A family has only a few dozen absences in a posting.
 fn Household.set_absences(edit self, take absences: List<Absence>) { @absences = absences }
 
 // A date that's further off than this is taken for a slip in the year.
 const max_days_away = 3 * 366
+const too_far = "Enter a date within three years of today."
 
-fn check_dates(plan: Plan, today: Day) {
-  too_far = "Enter a date within three years of today."
+fn check_start(plan: Plan, today: Day) {
+  if (plan.spell().leaves - today).abs() > max_days_away {
+    fail calls.invalid(too_far, field: "leaves")
+  }
+}
+
+fn check_return(plan: Plan, today: Day) {
   Spell { leaves, returns } = plan.spell()
-  if (leaves - today).abs() > max_days_away { fail calls.invalid(too_far, field: "leaves") }
-
   back = returns else return
   if back <= leaves {
     fail calls.invalid("The return has to be after the day the house empties.", field: "returns")

@@ -71,3 +71,11 @@ test "a canceled absence's id isn't used again" {
   household.record(trip(2, 4), first_of_march)
   expect household.absence(1) fails e and e.message == "That absence has been canceled."
 }
+
+test "a home that has stood empty for years can still be given a return date" {
+  var household = vacant(march(1), none, march(1))
+  years_later = first_of_march + 2_000
+  plan = Plan { leaves: march(1), returns: Date.from_day_number(years_later + 1) }
+  household.change(1, plan, years_later)
+  expect household.absence(1).plan == plan
+}

@@ -6,6 +6,7 @@ import ./account
 import ./account_mail
 import ./calendar
 import ./checks
+import ./handover
 import ./home_page
 import ./homes
 import ./logbook
@@ -28,6 +29,7 @@ pub fn add(edit router: backend.Router) {
   account.add_routes(edit router)
   calendar.add_routes(edit router)
   checks.add_routes(edit router)
+  handover.add_routes(edit router)
   home_page.add_routes(edit router)
   homes.add_routes(edit router)
   logbook.add_routes(edit router)

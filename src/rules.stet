@@ -47,6 +47,15 @@ pub State is saved_state.Stored {
 
     tx.guard_rule("a household belongs to its own home", is_filed_right)
 
+    // The office can see a home where nobody is listed, so it mustn't still have a family's
+    // secrets.
+    is_handed_over = residents.all_old_rows(before.residents, home_id => {
+      household = inside(households.get(home_id) else return true)
+      after.resident_count(home_id) > 0 or household.is_bare()
+    })
+
+    tx.guard_rule("a family's dates and notes go when the last of them does", is_handed_over)
+
     is_tick_true = ticks.all_changes(before.ticks, (_, old_tick, new_tick) => {
       if old_tick is not none { return true }
       tick = inside(new_tick else return true)
@@ -64,7 +73,7 @@ pub State is saved_state.Stored {
 
     tx.guard_rule("nothing is ticked off in an occupied home", was_empty)
 
-    is_log_kept = ticks.all_changes(before.ticks, (_, old_tick, new_tick) => {
+    is_log_kept = ticks.all_changes(before.ticks, ((home_id, _), old_tick, new_tick) => {
       tick = inside(old_tick else return true)
       if new_tick is some(stored) {
         // All that can be added to it is how its problem was put right.
@@ -73,11 +82,30 @@ pub State is saved_state.Stored {
           or (is_repair and Tick { ..inside(stored), repair: none } == tick)
       }
 
-      is_handyman and tick.day >= calendar.today(tx.now) and tick.repair is none
+      is_undone = is_handyman and tick.day >= calendar.today(tx.now) and tick.repair is none
+      is_undone or not homes.has(home_id)
     })
 
     tx.guard_rule("a tick is never rewritten, and is only undone on its own day", is_log_kept)
   }
+
+  // These are true of all the rows, so a release tests them on the data that it starts with.
+  fn invariants(before: State, after: State, edit checks: saved_state.Checks) {
+    State { homes, residents, households, ticks, .. } = after
+
+    is_whole = homes.all_changes(before.homes, (id, _, _) => after.is_whole_or_gone(id))
+      and households.all_changes(before.households, (id, _, _) => after.is_whole_or_gone(id))
+      and residents.all_new_values(before.residents, id => id, id => homes.has(id))
+      and ticks.all_changes(before.ticks, ((id, _), _, _) => after.is_whole_or_gone(id))
+    checks.guard_rule("every home has a household, and a removed one leaves nothing", is_whole)
+  }
+}
+
+fn State.is_whole_or_gone(self, home_id: Str) -> Bool {
+  if @homes.has(home_id) { return @households.has(home_id) }
+  not @households.has(home_id)
+    and @resident_count(home_id) == 0
+    and @ticks.count_under(home_id) == 0
 }
 
 // This reads anyone's row, so a claim in main.stet lets only the rules call it.

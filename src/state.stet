@@ -50,6 +50,10 @@ pub fn Calendar.today(self, now: Moment) -> Date {
   zone.to_local(now).date
 }
 
+// At a handover, the last family's ticks get this owner. It's no home's id, so only the handyman
+// can read them.
+pub const earlier_families = "earlier families"
+
 pub data ResidentIndexes { home: store.Index<Text> }
 
 pub ResidentIndexes is store.Indexes<Text, Text> {

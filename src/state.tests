@@ -44,7 +44,7 @@ test "only the office can set someone else's name" {
 }
 
 test "only the office changes the homes" {
-  (role, id) = (each(Role.all), each("lodge", "villa"))
+  (role, id) = (each(Role.all), each("lodge", "flat"))
   expect is_allowed("bo", role, db => db.homes.put(id, Home { name: "Villa" })) == (role is :office)
 }
 
@@ -120,4 +120,19 @@ test "only the handyman says that a problem was put right" {
     repair,
     note: "Fine",
   })
+}
+
+test "a family's dates and notes go when the last of them does" {
+  expect not is_allowed("bo", :office, db => db.residents.remove("ann"))
+  expect is_allowed("bo", :office, db => {
+    db.residents.remove("ann")
+    db.save_household("lodge", Household {})
+  })
+}
+
+test "every home has a household, and a removed one leaves nothing" {
+  expect not is_allowed("bo", :office, db => db.homes.put("villa", Home { name: "Villa" }))
+  expect not is_allowed("bo", :office, db => db.homes.remove("flat"))
+  expect not is_allowed("bo", :office, db => db.households.remove("flat"))
+  expect not is_allowed("bo", :office, db => db.residents.put("cy", "nowhere"))
 }

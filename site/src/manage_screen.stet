@@ -4,18 +4,24 @@ import editing { Draft }
 import text_search
 import widgets/combobox
 import widgets/toasts
+import ../../src/handover { Tenancy }
 import ../../src/homes { HomeDetails }
 import ../../src/people { Person }
+import ./handover_forms { HandOver, RemoveHome }
 import ./layout { Field, Shell }
 
 view ManageScreen(home_id: Text) at "/homes/{home_id}/manage" in Shell {
   live details = await Server.homes.details(home_id)
   live everyone = await Server.people.list()
   live residents = @everyone.filter(person => person.home_id == home_id)
+  live tenancy = Tenancy { home_id, resident_ids: @residents.map(person => person.id).sorted() }
 
   <title>{@details.name}</title>
   <header>
     <h1>{@details.name}</h1>
+    if @residents.is_empty() {
+      <a class="button" href="/homes/{home_id}">"Dates and checks"</a>
+    }
   </header>
   <div class="columns">
     <section class="stack">
@@ -28,6 +34,14 @@ view ManageScreen(home_id: Text) at "/homes/{home_id}/manage" in Shell {
       <DetailsForm home_id={home_id} details={@details}/>
     </section>
   </div>
+  <section class="stack">
+    <h2>"Moving on"</h2>
+    if @residents.is_empty() {
+      <RemoveHome name={@details.name} home_id={home_id}/>
+    } else {
+      <HandOver name={@details.name} tenancy={@tenancy}/>
+    }
+  </section>
 }
 
 view Residents(home_id: Text, residents: List<Person>) {

@@ -1,0 +1,40 @@
+// The office's buttons for the end of a posting, and the end of a lease.
+import calls
+import router
+import widgets/dialog
+import ../../src/handover { Tenancy }
+import ./layout { DialogButtons, Field }
+
+pub view HandOver(name: Text, tenancy: Tenancy) {
+  live decision = calls.deciding_on(tenancy)
+  var is_asking = false
+
+  <p class="muted">"Once this family has left the post, hand the home over to the next."</p>
+  <div><button on.click={@is_asking = true}>"Hand over…"</button></div>
+  if @is_asking {
+    <dialog.Dialog aria-label="Hand over {name}" on.close={@is_asking = false}>
+      <form on.submit={await Server.handover.hand_over(@decision.seen, form)}>
+        <h2>"Hand over {name}?"</h2>
+        <p>
+          "Everyone is taken off this home, and their dates and notes are erased. It stays on the"
+          " handyman's rounds until the next family arrives. This can't be undone."
+        </p>
+        <Field label="The next family arrives, if that's known" name="arrives" type="date"/>
+        <DialogButtons accept="Hand it over" on.cancel={@is_asking = false}/>
+      </form>
+    </dialog.Dialog>
+  }
+}
+
+pub view RemoveHome(name: Text, home_id: Text) {
+  fn remove() {
+    detail = "Its dates and its entries in the logbook are erased. This can't be undone."
+    if await dialog.confirm("Remove {name}?", detail, accept: "Remove it", is_destructive: true) {
+      await Server.handover.remove_home(home_id)
+      router.replace("/homes")
+    }
+  }
+
+  <p class="muted">"If the embassy has given up this home, take it off the list."</p>
+  <div><button class="danger" on.click={await remove()}>"Remove home…"</button></div>
+}

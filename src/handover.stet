@@ -1,0 +1,50 @@
+// What the office does when a posting ends, or a lease does.
+import calls { Seen }
+import time { Date }
+import server/backend { Now, User }
+import server/private_rows { Private }
+import ./access
+import ./homes
+import ./household
+import ./state { State, earlier_families }
+
+// Who was listed at a home when the office decided to hand it over.
+pub data Tenancy { home_id: Text, resident_ids: List<Text> }
+
+// Takes the family off their home, which then stands empty until the next one `arrives`.
+export mutation hand_over(
+  user: User,
+  edit db: State,
+  now: Now,
+  seen: Seen<Tenancy>,
+  arrives: Date?,
+) {
+  access.permit(user, :manage_homes)
+  home_id = seen.value.home_id
+  _ = homes.find(db, home_id)
+  resident_ids = homes.resident_ids(db, home_id)
+  seen.check_unchanged(Tenancy { home_id, resident_ids })
+  if resident_ids.is_empty() { fail calls.invalid("Nobody is listed at this home.") }
+
+  // With nobody listed, the office may open the household, so this comes first.
+  for id in resident_ids { db.residents.remove(id) }
+  today = db.calendar.today(now)
+  leaving = access.household(db, user, home_id)
+  empty_since = leaving.absence_on(today.day_number())?.plan.leaves else today
+  db.save_household(home_id, household.vacant(empty_since, arrives, today))
+
+  for id, tick in access.ticks(db, user, home_id) {
+    if tick.day < empty_since { db.ticks.put((home_id, id), Private(earlier_families, tick)) }
+  }
+}
+
+export mutation remove_home(user: User, edit db: State, home_id: Text) {
+  access.permit(user, :manage_homes)
+  if db.resident_count(home_id) > 0 {
+    fail calls.invalid("Someone is listed at this home. Hand it over first.")
+  }
+
+  for key in db.ticks.all().under(home_id).keys() { db.ticks.remove(key) }
+  db.households.remove(home_id)
+  db.homes.remove(home_id)
+}

@@ -1,0 +1,82 @@
+import test_tabs { css }
+import server/scenarios { day, move_clock }
+import ./absences { family_away, running_absence }
+import ./account { signed_in }
+import ./checks { added_check, handyman }
+import ./home_page
+import ./homes { added_home, resident_of }
+import ./household { Plan, march, trip }
+import ./logbook
+import ./main { play }
+import ./people { id_of }
+import ./rounds { to_do }
+
+pub fn tenancy_of(home_id: Str, name: Str) -> Seen<Tenancy> {
+  Seen.of(Tenancy { home_id, resident_ids: [id_of(signed_in("admin"), name)] })
+}
+
+test "a handover keeps the idle days running, and hides the last family's past" with scenarios {
+  play(() => {
+    (hal, (ann, lodge)) = (handyman(), family_away("Lodge", "ann", 1, 3))
+    (taps, _) = (added_check(hal, "Taps", 5), added_check(hal, "Pump", 4))
+    hal.send(Server.rounds.tick(lodge, taps, "From their holiday", true))
+    ann.send(Server.absences.record(lodge, Plan { ..trip(5, 25), note: "Call us in Oslo" }))
+    ann.send(Server.absences.record(lodge, trip(27, 30)))
+    move_clock(day * 6)
+    hal.send(Server.rounds.tick(lodge, taps, "Since they left"))
+    move_clock(day * 2)
+
+    signed_in("admin").send(Server.handover.hand_over(tenancy_of(lodge, "ann"), march(20)))
+    expect ann.send(Server.home_page.get(lodge)) fails e and e.kind is :not_found
+    expect to_do(hal) == ["Lodge: Pump"]
+    expect hal.send(Server.logbook.open_problems()).size == 1
+
+    expect signed_in("admin").send(Server.home_page.get(lodge)).history.size == 1
+
+    home = resident_of(lodge, "bo").send(Server.home_page.get(lodge))
+    expect home.current?.plan == Plan { ..trip(5, 20), kind: :between_postings }
+    expect home.past.is_empty() and home.upcoming.is_empty() and home.problems.is_empty()
+    expect home.history.map(entry => entry.note) == ["Since they left"]
+    expect home.jobs.map(job => job.idle_days) == [2, 4]
+  })
+}
+
+test "the office hands over an occupied home, and later removes it" with scenarios, test_tabs {
+  play(() => {
+    (hal, lodge) = (handyman(), added_home("Lodge"))
+    (_, taps) = (resident_of(lodge, "ann"), added_check(hal, "Taps", 5))
+    tab = signed_in("admin").open_tab("/homes/{lodge}/manage")
+    tab.click("Hand over…")
+    tab.type("The next family arrives, if that's known", "2027-03-01")
+    tab.click("Hand it over")
+    expect tab.is_visible("Enter a day after today, within three years.")
+    tab.type("The next family arrives, if that's known", "")
+    tab.click("Hand it over")
+    tab.click("Dates and checks")
+    expect tab.is_visible("Empty from today")
+
+    hal.send(Server.rounds.tick(lodge, taps, "A leak", true))
+    tab.back()
+    tab.click("Remove home…")
+    tab.click("Remove it")
+    expect tab.address() == "/homes" and tab.count(css("tbody a")) == 0
+    expect hal.send(Server.logbook.open_problems()).is_empty()
+    expect hal.send(Server.rounds.tick(lodge, taps)) fails e
+      and e.message == "That home has been removed."
+  })
+}
+
+test "a stale screen can't hand over the next family, or remove their home" with scenarios {
+  play(() => {
+    ((ann, lodge), office) = (family_away("Lodge", "ann", 1, 9), signed_in("admin"))
+    handing_over = Server.handover.hand_over(tenancy_of(lodge, "ann"), none)
+    expect ann.send(handing_over) fails e and e.kind is :forbidden
+    office.send(handing_over)
+
+    bo = resident_of(lodge, "bo")
+    expect office.send(handing_over) fails e and e.message.contains("changed since you saw it")
+    expect office.send(Server.handover.remove_home(lodge)) fails e
+      and e.message.contains("Hand it over first")
+    expect running_absence(bo, lodge).plan.leaves == march(1)
+  })
+}
