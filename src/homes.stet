@@ -1,9 +1,10 @@
 // The embassy's homes, and who lives in each. The office keeps both lists.
 import calls { Edit }
 import fields
+import time { Date }
 import unicode
 import extra/text_order
-import server/backend { User }
+import server/backend { Now, User }
 import ./access
 import ./account
 import ./household { Household }
@@ -11,18 +12,46 @@ import ./state { Address, Home, Name, State }
 
 pub data HomeDetails { name: Name, address: Address = "" }
 
-pub data ListedHome { key id: Text, name: Text, address: Text, family: Text }
+// It's `hidden` for someone who may not know.
+pub type Occupancy = empty | occupied | hidden
+
+// `until` is the day that the occupancy next changes, if that's known.
+pub data ListedHome {
+  key id: Text,
+  name: Text,
+  address: Text,
+  family: Text,
+  occupancy: Occupancy,
+  until: Date?,
+}
 
 pub ListedHome is fields.Fields
 
-export query list(user: User, db: State) -> List<ListedHome> {
+export query list(user: User, db: State, now: Now) -> List<ListedHome> {
   access.permit(user, :list_homes)
-  by_name(db).map(((id, home)) => ListedHome {
-    id,
-    name: home.name,
-    address: home.address,
-    family: family_of(db, id),
+  today = db.calendar.today(now)
+  by_name(db).map(((id, home)) => {
+    (occupancy, until) = occupancy_of(db, user, id, today)
+    ListedHome {
+      id,
+      name: home.name,
+      address: home.address,
+      family: family_of(db, id),
+      occupancy,
+      until,
+    }
   })
+}
+
+fn occupancy_of(db: State, user: User, home_id: Str, today: Date) -> (Occupancy, Date?) {
+  if not access.may_see(db, user, home_id) { return (:hidden, none) }
+  household = access.household(db, user, home_id)
+  if household.absence_on(today.day_number()) is some(absence) {
+    return (:empty, absence.plan.returns)
+  }
+
+  departures = household.absences.map(absence => absence.plan.leaves)
+  (:occupied, departures.filter(day => day > today).min())
 }
 
 // Every home with its id, in the order that people would look for them.

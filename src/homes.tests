@@ -1,6 +1,8 @@
 import test_tabs { css }
 import server/scenarios { TestClient }
+import ./absences { family_away }
 import ./account { joined, signed_in }
+import ./calendar { set_calendar }
 import ./main { play }
 import ./people { id_of, invited }
 
@@ -86,5 +88,40 @@ test "someone in the office can move into a free home, but not in with others" w
     (_, own_id) = (resident_of(lodge, "ann"), id_of(office, "admin"))
     expect office.send(Server.homes.move_in(lodge, own_id)) fails e and e.kind is :forbidden
     office.send(Server.homes.move_in(villa, own_id))
+  })
+}
+
+test "the handyman's list says which homes are empty, and the office's doesn't"
+    with scenarios, test_tabs {
+  play(() => {
+    _ = (family_away("Annex", "al", 1, 9), family_away("Lodge", "lu", 4, 6), added_home("Mews"))
+    today = css("tbody tr > :nth-child(4)")
+    expect invited("hal", :handyman).0.open_tab("/homes").texts(today)
+      == ["Empty until Mar 9, 2027", "Occupied until Mar 4, 2027", "Occupied"]
+    expect signed_in("admin").open_tab("/homes").texts(today) == ["Private", "Private", "Occupied"]
+  })
+}
+
+test "the office is told what's left to set up" with scenarios, test_tabs {
+  play(() => {
+    tab = signed_in("admin").open_tab("/")
+    expect tab.count(css("#first-steps li")) == 4
+    _ = (invited("hal", :handyman), resident_of(added_home("Lodge"), "ann"))
+    tab.reload()
+    expect tab.texts(css("#first-steps li")) == ["Set the embassy's time zone"]
+    set_calendar("Europe/Oslo")
+    tab.reload()
+    expect not tab.is_visible("Before the rounds can begin")
+  })
+}
+
+test "a resident with no home is told so, and taken there once they have one"
+    with scenarios, test_tabs {
+  play(() => {
+    ((ann, ann_id), lodge) = (invited("ann"), added_home("Lodge"))
+    tab = ann.open_tab("/")
+    expect tab.has_text(css("main"), "hasn't listed you at a home")
+    signed_in("admin").send(Server.homes.move_in(lodge, ann_id))
+    expect test_tabs.becomes_true(3s, () => tab.is_visible("Record an absence"))
   })
 }

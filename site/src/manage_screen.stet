@@ -47,6 +47,10 @@ view ManageScreen(home_id: Text) at "/homes/{home_id}/manage" in Shell {
 view Residents(home_id: Text, residents: List<Person>) {
   if residents.is_empty() {
     <p class="muted">"Nobody is listed. Whoever you add can see and change this home's dates."</p>
+  } else {
+    <p class="muted">
+      "Whoever you add sees this family's absences. For a new family, hand it over first."
+    </p>
   }
   <ul class="list residents">
     for person in residents {
