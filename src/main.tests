@@ -1,6 +1,19 @@
 // Scenes run the real main on a simulated network, disk and clock.
-import server/scenarios
+import calls { Seen }
+import tasks
+import test_tabs { becomes_true, css }
+import extra/data_table { Query }
+import server/scenarios { anonymous, day, kill, move_clock, power_loss, start }
+import ./absences { family_away, running_absence }
 import ./account { joined }  // so that stet eval has it
+import ./calendar { set_calendar }
+import ./checks { added_check, handyman }
+import ./home_page
+import ./homes { added_home, resident_of }
+import ./household { trip }
+import ./logbook
+import ./people { invited }
+import ./rounds { busy_week, to_do }
 
 // Starts the server and runs a scene. Put any settings that the server needs here, as in "LIMIT=5".
 pub fn play(scene: fn()) {
@@ -13,4 +26,124 @@ pub fn play(scene: fn()) {
   ]
 
   scenarios.run(main, settings: settings, scene)
+}
+
+// ## What happens between people
+
+test "of two partners who record clashing dates at once, one is told" with scenarios {
+  simulate(only: [], () => play(() => {
+    lodge = added_home("Lodge")
+    partners = [resident_of(lodge, "ann"), resident_of(lodge, "bo")]
+    replies =
+      tasks.map_index(2, i => partners[i].post_call(Server.absences.record(lodge, trip(5 + i, 20))))
+    expect replies.count(reply => reply.contains("That runs into the absence")) == 1
+    expect partners[0].send(Server.home_page.get(lodge)).upcoming.size == 1
+  }))
+}
+
+test "of two handymen who tick off the same check at once, one is told" with scenarios {
+  simulate(only: [], () => play(() => {
+    (crew, (ann, lodge)) =
+      ([handyman(), invited("ivo", :handyman).0], family_away("Lodge", "ann", 1, 9))
+    ticking = Server.rounds.tick(lodge, added_check(crew[0], "Taps", 1))
+    replies = tasks.map_index(2, i => crew[i].post_call(ticking))
+    expect replies.count(reply => reply.contains("has already ticked that off today")) == 1
+    expect ann.send(Server.home_page.get(lodge)).history.size == 1
+  }))
+}
+
+test "a tick that races an early return is either kept or refused" with scenarios {
+  simulate(only: [], () => play(() => {
+    (hal, (ann, lodge)) = (handyman(), family_away("Lodge", "ann", 1, 9))
+    ticking = Server.rounds.tick(lodge, added_check(hal, "Taps", 1))
+    returning = Server.absences.come_home(lodge, Seen.of(running_absence(ann, lodge)))
+    replies = tasks.map_index(2, i => if i == 0 {
+      hal.post_call(ticking)
+    } else {
+      ann.post_call(returning)
+    })
+
+    home = ann.send(Server.home_page.get(lodge))
+    expect home.current is none and hal.send(Server.rounds.today()).visits.is_empty()
+    expect home.history.size == if replies[0].contains("it's off the rounds") { 0 } else { 1 }
+  }))
+}
+
+test "an early return takes the home off the board that he has open" with scenarios, test_tabs {
+  play(() => {
+    (hal, (ann, _)) = (handyman(), family_away("Lodge", "ann", 1, 9))
+    _ = added_check(hal, "Taps", 1)
+    move_clock(day)
+    (board, home) = (hal.open_tab("/rounds"), ann.open_tab("/"))
+    expect board.texts(css(".visit h2")) == ["Lodge"]
+    home.click("We're home now")
+    home.click("End the absence")
+    expect becomes_true(3s, () => board.is_visible("No house needs you today."))
+    expect board.count(css(".homecoming")) == 0
+  })
+}
+
+test "a board that's left open turns over at the embassy's midnight" with scenarios, test_tabs {
+  play(() => {
+    set_calendar("Pacific/Auckland")  // It's 22:00 there.
+    (hal, _) = (handyman(), family_away("Lodge", "ann", 1, 9))
+    _ = added_check(hal, "Taps", 1)
+    board = hal.open_tab("/rounds")
+    expect board.is_visible("No house needs you today.")
+    move_clock(2h)
+    expect becomes_true(5s, () => board.is_visible("Due today"))
+  })
+}
+
+test "moving the time zone west doesn't make a finished check due again" with scenarios {
+  play(() => {
+    (hal, (_, lodge)) = (handyman(), family_away("Lodge", "ann", 1, 9))
+    ticking = Server.rounds.tick(lodge, added_check(hal, "Taps", 1))
+    move_clock(day * 2)
+    hal.send(ticking)
+    set_calendar("Pacific/Honolulu")  // It's still yesterday there.
+    expect hal.send(Server.rounds.today()).visits[0].jobs[0].standing is :done
+    expect hal.send(ticking) fails e and e.message.contains("already ticked")
+  })
+}
+
+test "a tick whose reply is lost is saved once, with no complaint" with scenarios, test_tabs {
+  play(() => {
+    hal = busy_week()
+    board = hal.open_tab("/rounds")
+    board.set_network(:lost_reply(1))
+    board.click("Tick off Taps at Annex")
+    expect becomes_true(30s, () => board.is_visible("Undo Taps at Annex"))
+    expect not board.screen().contains("already ticked")
+    expect hal.send(Server.logbook.page(Query {})).total == 1
+  })
+}
+
+test "the rounds are the same after a crash or a power cut" with scenarios {
+  is_power_cut = each(false, true)
+  play(() => {
+    hal = busy_week()
+    lodge = copy hal.send(Server.rounds.today()).visits[0]
+    same_call = hal.with_header("idempotency-key", "k1")
+    ticking = Server.rounds.tick(lodge.id, lodge.jobs[0].check_id, "Clear.")
+    same_call.send(ticking)
+    before = hal.send(Server.rounds.today())
+    if is_power_cut { power_loss() } else { kill() }
+    start([])
+    same_call.send(ticking)
+    expect hal.send(Server.rounds.today()) == before
+    expect to_do(hal) == ["Lodge: Fridge", "Annex: Taps"]
+  })
+}
+
+test "a visitor is asked to sign in, and a resident is kept off the board"
+    with scenarios, test_tabs {
+  play(() => {
+    (ann, lodge) = family_away("Lodge", "ann", 1, 9)
+    expect anonymous().send(Server.home_page.get(lodge)) fails e and e.kind is :signed_out
+    expect ann.open_tab("/").texts(css("nav a")) == ["My home"]
+    for screen in ["rounds", "planner", "logbook", "checks"] {
+      expect ann.open_tab("/{screen}").has_text(css("h1"), "Only the handyman")
+    }
+  })
 }
