@@ -70,11 +70,18 @@ pub fn open<T>(db: State, user: User, stored: Private<T>) -> read T? {
 
 // A stranger gets the same answer whether or not the home exists.
 pub fn household(db: State, user: User, home_id: Str) -> Household {
-  if db.households.get(home_id) is some(stored) and open(db, user, stored) is some(found) {
+  if may_see(db, user, home_id)
+      and db.households.get(home_id) is some(stored)
+      and open(db, user, stored) is some(found) {
     return found
   }
 
   fail calls.not_found("That home isn't yours to see, or has been removed.")
+}
+
+pub fn tick(db: State, user: User, key: (Text, Text)) -> Tick? {
+  stored = try db.ticks.get(key)
+  open(db, user, stored)
 }
 
 // The ticks at a home that `user` may see, by id and oldest first.
@@ -82,7 +89,7 @@ pub fn ticks(db: State, user: User, home_id: Str) -> Map<Text, Tick> {
   var found = Map<Text, Tick>()
   for row in db.ticks.all().under(home_id) {
     stored = row.value()
-    if open(db, user, stored) is some(tick) { found[row.key().1] = tick }
+    if open(db, user, stored) is some(saved) { found[row.key().1] = saved }
   }
 
   found

@@ -42,14 +42,19 @@ table outcome(is_problem: Bool, is_repaired: Bool) -> Outcome {
   true  | true  => :put_right
 }
 
-// The saved tick that someone was looking at, with its id. It fails if that has gone or changed.
-pub fn find(db: State, user: User, seen: Seen<Entry>) -> (Text, Tick) {
+// The saved tick that someone was looking at, with its key. It fails if that has gone or changed.
+pub fn find(db: State, user: User, seen: Seen<Entry>) -> ((Text, Text), Tick) {
   Entry { home_id, check_id, day, .. } = seen.value
-  for id, tick in access.ticks(db, user, home_id) {
-    if tick.check_id != check_id or tick.day != day { continue }
-    seen.check_unchanged(shown(db, home_id, tick))
-    return (id, tick)
+  key = (copy home_id, id_of(access.ticks(db, user, home_id), check_id, day) else "")
+  saved = access.tick(db, user, key) else fail calls.not_found("That tick has been undone.")
+  seen.check_unchanged(shown(db, home_id, saved))
+  (key, saved)
+}
+
+fn id_of(ticks: Map<Text, Tick>, check_id: Str, day: Date) -> Text? {
+  for id, tick in ticks {
+    if tick.check_id == check_id and tick.day == day { return id }
   }
 
-  fail calls.not_found("That tick has been undone.")
+  none
 }

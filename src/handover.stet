@@ -27,14 +27,32 @@ export mutation hand_over(
   if resident_ids.is_empty() { fail calls.invalid("Nobody is listed at this home.") }
 
   // With nobody listed, the office may open the household, so this comes first.
-  for id in resident_ids { db.residents.remove(id) }
+  take_everyone_off(edit db, home_id)
   today = db.calendar.today(now)
   leaving = access.household(db, user, home_id)
   empty_since = leaving.absence_on(today.day_number())?.plan.leaves else today
   db.save_household(home_id, household.vacant(empty_since, arrives, today))
+  hide_ticks_before(edit db, user, home_id, empty_since)
+}
 
-  for id, tick in access.ticks(db, user, home_id) {
-    if tick.day < empty_since { db.ticks.put((home_id, id), Private(earlier_families, tick)) }
+fn take_everyone_off(edit db: State, home_id: Str) {
+  spec before = db.residents
+  for id in homes.resident_ids(db, home_id) {
+    invariant every other: Text {
+      db.residents.row(other) == before.row(other)
+        or (before.row(other) == home_id and db.residents.row(other) is none)
+    }
+
+    if db.residents.get(id) == home_id { db.residents.remove(id) }
+  }
+
+  if db.resident_count(home_id) > 0 { panic("everyone has just been taken off") }
+}
+
+fn hide_ticks_before(edit db: State, user: User, home_id: Str, day: Date) {
+  for key in db.ticks.keys_in(:under(home_id)) {
+    tick = access.tick(db, user, key) else continue
+    if tick.day < day { db.ticks.put(key, Private(earlier_families, tick)) }
   }
 }
 
@@ -44,7 +62,7 @@ export mutation remove_home(user: User, edit db: State, home_id: Text) {
     fail calls.invalid("Someone is listed at this home. Hand it over first.")
   }
 
-  for key in db.ticks.all().under(home_id).keys() { db.ticks.remove(key) }
+  for key in db.ticks.keys_in(:under(home_id)) { db.ticks.remove(key) }
   db.households.remove(home_id)
   db.homes.remove(home_id)
 }

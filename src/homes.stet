@@ -5,6 +5,7 @@ import time { Date }
 import unicode
 import extra/text_order
 import server/backend { Now, User }
+import server/private_rows { Private }
 import ./access
 import ./account
 import ./household { Household }
@@ -85,7 +86,7 @@ export mutation add(user: User, edit db: State, details: HomeDetails) -> Text {
   id = db.new_public_id("home")
   check_name_is_free(db, id, details.name)
   db.homes.insert(id, Home { name: details.name, address: details.address })
-  db.save_household(id, Household {})
+  db.households.insert(id, Private(id, Household {}))
   id
 }
 

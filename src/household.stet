@@ -103,6 +103,8 @@ pub fn Household.come_home(edit self, today: Date) {
 // A household for a home that's between families. Only the office's own date can be refused, so a
 // refusal tells them nothing about the family that has left.
 pub fn vacant(since: Date, arrives: Date?, today: Date) -> Household {
+  claim if succeeds { result.is_bare() }
+
   if arrives is some(day) and not (0 < time.days_between(today, day) <= max_days_away) {
     fail calls.invalid("Enter a day after today, within three years.", field: "arrives")
   }

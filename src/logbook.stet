@@ -60,7 +60,7 @@ fn all_lines(db: State, user: User) -> List<Line> {
 
 export mutation put_right(user: User, edit db: State, edit tx: Tx, seen: Seen<Entry>, note: Note) {
   access.permit(user, :do_rounds)
-  (id, saved) = entries.find(db, user, seen)
+  (key, saved) = entries.find(db, user, seen)
   if not saved.is_problem or saved.repair is not none {
     fail calls.invalid("There's nothing left to put right there.")
   }
@@ -68,5 +68,5 @@ export mutation put_right(user: User, edit db: State, edit tx: Tx, seen: Seen<En
   if note.is_blank() { fail calls.invalid("Say what was done.", field: "note") }
 
   repair = Repair { day: db.calendar.today(tx.now), by: user.id, note }
-  db.rewrite_tick((seen.value.home_id, id), Tick { ..saved, repair })
+  db.rewrite_tick(key, Tick { ..saved, repair })
 }

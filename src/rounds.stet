@@ -102,7 +102,7 @@ fn check_can_tick(db: State, user: User, home_id: Str, check_id: Str, day: Date)
 
 export mutation undo(user: User, edit db: State, edit tx: Tx, seen: Seen<Entry>) {
   access.permit(user, :do_rounds)
-  (id, saved) = entries.find(db, user, seen)
+  (key, saved) = entries.find(db, user, seen)
   if saved.day < db.calendar.today(tx.now) {
     fail calls.invalid("A tick can only be undone on the day it was made.")
   }
@@ -111,5 +111,5 @@ export mutation undo(user: User, edit db: State, edit tx: Tx, seen: Seen<Entry>)
     fail calls.invalid("That problem has been put right, so it stays in the logbook.")
   }
 
-  db.ticks.remove((seen.value.home_id, id))
+  db.ticks.remove(key)
 }

@@ -96,6 +96,11 @@ fn may_save(user_id: Str, role: Role, key: (Text, Text), tick: Tick) -> Bool {
 test "a tick has the day it was made and the handyman who made it" {
   expect may_save("hal", :handyman, ("lodge", "new"), tick_on(3))
   expect not may_save("hal", :handyman, ("lodge", "new"), tick_on(each(2, 4)))
+  expect not is_allowed(
+    "hal",
+    :handyman,
+    db => db.ticks.put(("lodge", "new"), Private("flat", tick_on(3))),
+  )
   expect not may_save("bo", :handyman, ("lodge", "new"), tick_on(3))
   expect not may_save("hal", each(:resident, :office), ("lodge", "new"), tick_on(3))
 }

@@ -8,7 +8,7 @@ import ./layout { DialogButtons, Field }
 import ./words
 
 pub view NewAbsenceDialog(home_id: Text, today: Date, on.close) {
-  var draft = Draft.of(Plan { leaves: today })
+  var draft = Draft<Plan>.blank().preset((edit plan) => plan.leaves.set(today))
 
   <dialog.Dialog aria-label="New absence" on.close={on.close()}>
     <form

@@ -80,6 +80,7 @@ view MoveInForm(home_id: Text, people: List<Person>) {
     .map(person => combobox.Option { value: person.id, label: "{person.name} ({person.email})" })
     .filter(option => text_search.contains(option.label, @search))
 
+  // allow(unchecked-edit): It only adds someone, and its field starts blank.
   <form
     class="inline-form"
     on.submit={
