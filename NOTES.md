@@ -50,7 +50,8 @@
 - A check can also be wanted in the last few days before a return, or only then. That's skipped for
   a trip that's no longer than those days.
 - A check that would fall due on one of the handyman's days off moves back to his last working day,
-  if there's been one since it was last done.
+  if there's been one since it was last done. One that's wanted for a return takes the first
+  working day of those last few days, and only moves back if he's off on all of them.
 - A check can be done early, but only once a day at each home.
 - A tick can be undone on the day it was made, unless it's a problem that has been put right.
 - A problem needs a note, and stays open until the handyman says how it was put right.

@@ -50,6 +50,19 @@ fn working_day_by(limit: Int, since: Day, days_off: [Weekday]) -> Int {
   limit
 }
 
+fn first_working_day(start: Int, end: Int, days_off: [Weekday]) -> Int? {
+  claim if result is some(found) { start <= found < end and not is_day_off(found, days_off) }
+  claim every day in start..(result else end) { is_day_off(day, days_off) }
+
+  for day in start..end {
+    invariant every earlier in start..day { is_day_off(earlier, days_off) }
+
+    if not is_day_off(day, days_off) { return day }
+  }
+
+  none
+}
+
 // ## Falling due
 
 pub type IdleDays = Int where 1 <= it <= 365, "Enter a number of days from 1 to 365."
@@ -85,10 +98,12 @@ pub fn next_due(timing: Timing, spell: Spell, last_done: Day?, days_off: [Weekda
     back - since < wait or back - since <= 1
   }
 
-  // A check that's wanted for a return stays due until it's done in the days before it. Only days
-  // off can make an earlier one count.
+  // A check that's wanted for a return falls due by the first working day of the days before it,
+  // unless it has already been done in them.
   claim if timing.lead is some(lead) and spell.returns is some(back) and since < back - lead {
-    if not is_day_off(back - lead, days_off) { result is some(due) and due.day <= back - lead }
+    every day in back - lead..back {
+      is_day_off(day, days_off) or (result is some(due) and due.day <= day)
+    }
   }
 
   idle_since = spell.idle_since(last_done)
@@ -114,9 +129,13 @@ fn routine_due(timing: Timing, spell: Spell, since: Day, days_off: [Weekday]) ->
 }
 
 fn homecoming_due(timing: Timing, spell: Spell, since: Day, days_off: [Weekday]) -> Due? {
-  wanted_from = (try spell.returns) - (try timing.lead)
-  if wanted_from <= spell.leaves { return none }
-  day = working_day_by(wanted_from, spell.leaves, days_off)
+  back = try spell.returns
+  wanted_from = back - try timing.lead
+  if wanted_from <= since { return none }
+
+  // It only comes forward if he's off on all of the days that it's wanted in.
+  day = first_working_day(wanted_from, back, days_off)
+    else working_day_by(wanted_from, spell.leaves, days_off)
   if since < day { Due { day, reason: :homecoming } } else { none }
 }
 

@@ -54,6 +54,11 @@ test "a check that falls on a day off moves back to the last working day" {
   expect days_needed(two_days_before, 0, 18, weekend) == [15]
 }
 
+test "a check for the return waits for a working day, if there's one before the return" {
+  expect days_needed(two_days_before, 8, 12, weekend) == [11]
+  expect days_needed(two_days_before, 0, 19, weekend) == [18]
+}
+
 test "a check stays on a day off if there has been no working day since it was done" {
   expect days_needed(Timing { wait: 2, lead: none }, 8, 12, weekend) == [10, 11]
 }
