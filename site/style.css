@@ -5,14 +5,19 @@
 
 :root {
   --font-heading: "Iowan Old Style", "Palatino Linotype", Palatino, Georgia, serif;
+  --font-size: 15px;
   --night: #172c46;
   --brass: #d9b26a;
   --good: #2f7d56;
   --bad: #c0402e;
 }
 
+h2, h3 { font-family: var(--font-heading) }
+main h2 { font-size: 1.3rem }
 .brand { font-family: var(--font-heading); white-space: nowrap }
 .my-account { max-width: 9rem; overflow: hidden; text-overflow: ellipsis; white-space: nowrap }
+input[role=combobox]:not(.multi-select *) { width: 100% }
+p.alert { max-width: none }
 .short-form { max-width: 28rem }
 
 /* The screens for people who aren't signed in. */
@@ -26,6 +31,7 @@
   color: #dfe6ef;
   font-size: 1.125rem;
 }
+.porch > header > * { margin: 0 }
 .porch > header > svg { width: 3rem; height: 3rem; color: var(--brass) }
 .porch .name { font: 600 clamp(1.75rem, 4vw, 3.25rem) / 1.1 var(--font-heading); color: white }
 .porch > main { width: min(100%, 27rem); margin: auto; padding: 1.5rem }
@@ -42,7 +48,8 @@
 .sign-in-again::backdrop { background: var(--background) }
 fieldset[name=code] { display: contents }
 
-.inline-form { display: grid; grid-template-columns: 1fr auto; align-items: end }
+.inline-form { display: grid; grid-template-columns: 1fr auto; gap: 0.5rem }
+.inline-form > button { align-self: start; margin-top: 1.75rem }
 .weekdays { display: grid; grid-template-columns: repeat(auto-fill, minmax(7.5rem, 1fr)); gap: 0.5rem }
 .pair { display: grid; grid-template-columns: repeat(auto-fit, minmax(9rem, 1fr)); gap: 1rem }
 .sections { --gap: 2.25rem }
@@ -54,7 +61,7 @@ fieldset[name=code] { display: contents }
 .with-aside { display: grid; gap: 2.25rem 3rem; align-items: start; margin-top: 2rem }
 .with-aside > * { min-width: 0 }
 @media (width >= 56rem) { .with-aside { grid-template-columns: 1fr 21rem } }
-td.wraps { white-space: normal }
+td.wraps, td .status { white-space: normal }
 
 .tiles {
   display: grid;
@@ -62,3 +69,4 @@ td.wraps { white-space: normal }
   gap: 1rem;
   padding: 0;
 }
+.field { display: grid; gap: 0.4rem }

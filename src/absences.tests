@@ -30,7 +30,7 @@ test "a resident records an absence, changes it and cancels it" with scenarios, 
     tab.type("Back on", "2027-03-19")
     tab.click("Save absence")
     expect tab.texts(css("#absences small")) == ["Leave, 14 days"]
-    expect tab.is_visible("Nothing falls due until it empties on Fri, Mar 5, in 4 days.")
+    expect tab.is_visible("Nothing falls due until it empties on Fri, Mar 5 (in 4 days).")
 
     tab.click("Options for Fri, Mar 5 to Fri, Mar 19")
     tab.click("Change dates or note")
@@ -55,7 +55,7 @@ test "a resident sees how long the house has stood empty, and comes home early"
     move_clock(day * 5)
     tab = ann.open_tab("/")
     expect tab.is_visible("Empty for 4 days")
-    expect tab.is_visible("The family is due on Sat, Mar 20, in 14 days.")
+    expect tab.is_visible("The family is due on Sat, Mar 20 (in 14 days).")
     expect tab.attribute(css("progress"), "max") == "18"
 
     tab.click("We're home now")

@@ -20,7 +20,7 @@ test "the planner charts each empty home, and lists what's needed before each re
     expect tab.texts(css(".homecoming h3")) == ["Lodge", "Villa", "Mews"]
     expect tab.texts(css(".homecoming dt"))
       == ["Today", "Sat, Mar 13", "Thu, Mar 11", "Tue, Mar 16", "Fri, Mar 19"]
-    expect tab.texts(css(".homecoming dd")) == ["Taps, Fridge", "Fridge", "Taps", "Taps", "Fridge"]
+    expect tab.texts(css(".homecoming dd")) == ["Taps · Fridge", "Fridge", "Taps", "Taps", "Fridge"]
   })
 }
 

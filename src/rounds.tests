@@ -120,12 +120,12 @@ test "the board shows which houses need him today, and why" with scenarios, test
     tab = busy_week().open_tab("/")
     expect tab.texts(css(".stats dd")) == ["2", "3", "1", "3"]
     expect tab.texts(css(".visit h2")) == ["Lodge", "Annex"]
-    expect tab.texts(css(".visit hgroup p")) == ["Back Tue, Mar 9, tomorrow", "No return date"]
+    expect tab.texts(css(".visit hgroup p")) == ["Back Tue, Mar 9 (tomorrow)", "No return date"]
     expect tab.texts(css(".job strong")) == ["Taps", "Fridge", "Taps"]
     expect tab.texts(css(".job .badge")) == ["Due today", "For the return", "2 days late"]
     expect tab.texts(css(".job .idle")) == ["Idle 5 days, can wait 5", "Idle 7 days, can wait 5"]
     expect tab.texts(css("#can-wait a")) == ["Mews"]
-    expect tab.texts(css("#can-wait small")) == ["Next visit Thu, Mar 11, in 3 days"]
+    expect tab.texts(css("#can-wait small")) == ["Next visit Thu, Mar 11 (in 3 days)"]
   })
 }
 

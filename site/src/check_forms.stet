@@ -60,7 +60,7 @@ view CheckFields(edit details: Draft<CheckDetails>, all_homes: List<ListedHome>)
   <small class="muted">
     "Fill in either or both. With days before a return, it's also due that close to each homecoming."
   </small>
-  <div>
+  <div class="field">
     <label for="only-at">"Only at these homes"</label>
     <combobox.MultiSelect
       id="only-at"

@@ -8,7 +8,11 @@
   color: #dfe6ef;
 }
 .story { display: grid; flex: 1; gap: 0.75rem; justify-items: start }
-h2 { font-size: clamp(1.35rem, 3vw, 2rem); color: white }
-progress { width: min(100%, 28rem); accent-color: var(--brass); --primary: var(--brass) }
+.story > * { margin: 0 }
+.story h2 { font-size: clamp(1.35rem, 3vw, 2rem); color: white }
+progress { width: min(100%, 28rem); background: #ffffff26 }
+progress::-webkit-progress-bar { background: none }
+progress::-webkit-progress-value { background: var(--brass) }
+progress::-moz-progress-bar { background: var(--brass) }
 button { border-color: #ffffff55; background: #ffffff14; color: white }
 button:hover { background: #ffffff2b }

@@ -28,17 +28,9 @@ view HomeScreen(home_id: Text, edit history: Size = 8) at "/homes/{home_id}" in 
     </button>
   </header>
   <HomeBanner home={@home}/>
-  for i, entry in @home.problems key i {
-    <p class="alert danger">
-      <Icon name={icons.triangle_alert}/>
-      <span class="note">
-        <strong>"{entry.check_name}, {words.date(entry.day, @home.today)}: "</strong>
-        {entry.note}
-      </span>
-    </p>
-  }
   <div class="with-aside">
     <div class="stack sections">
+      if not @home.problems.is_empty() { <Problems home={@home}/> }
       if @home.current is none { <Routine home={@home}/> } else { <Jobs home={@home}/> }
       <History home={@home} on.more={@history = @home.history.size + 20}/>
     </div>
@@ -50,6 +42,21 @@ view HomeScreen(home_id: Text, edit history: Size = 8) at "/homes/{home_id}" in 
   if @is_recording {
     <NewAbsenceDialog home_id={home_id} today={@home.today} on.close={@is_recording = false}/>
   }
+}
+
+view Problems(home: HomePage) {
+  <section class="stack">
+    <h2>"Still to put right"</h2>
+    for i, entry in home.problems key i {
+      <p class="alert danger">
+        <Icon name={icons.triangle_alert}/>
+        <span class="note">
+          <strong>"{entry.check_name}, {words.date(entry.day, home.today)}: "</strong>
+          {entry.note}
+        </span>
+      </p>
+    }
+  </section>
 }
 
 view Jobs(home: HomePage) {
@@ -119,7 +126,7 @@ view HouseNotes(home: HomePage) {
         placeholder="Where the stopcock is, which door sticks…"
         value={edit @draft}
       ></textarea>
-      <footer><button class="small">"Save notes"</button></footer>
+      <div><button class="small">"Save notes"</button></div>
     </form>
   </section>
 }

@@ -1,5 +1,6 @@
 .homecoming { display: grid; gap: 0.25rem; align-content: start; border-top: 3px solid var(--brass) }
 .homecoming > * { margin: 0 }
+h3 { font-size: 1.15rem }
 h3 a { color: inherit; text-decoration: none }
 h3 a:hover { text-decoration: underline }
 .homecoming > .back { margin-bottom: 0.5rem; color: var(--muted-foreground) }

@@ -15,7 +15,7 @@ pub view HomecomingCard(homecoming: Homecoming, today: Date) {
           <dt>
             if visit.day == today { "Today" } else { "{words.date(visit.day, today)}" }
           </dt>
-          <dd>{visit.checks.join(", ")}</dd>
+          <dd>{visit.checks.join(" · ")}</dd>
         }
       </dl>
     }

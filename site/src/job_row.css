@@ -1,5 +1,6 @@
-.job { flex-wrap: nowrap; align-items: start; gap: 0.85rem }
+.job { flex-wrap: nowrap; align-items: center; gap: 0.85rem }
 .what { display: grid; flex: 1; gap: 0.2rem; min-width: 0 }
+.what > * { margin: 0 }
 .title { display: flex; flex-wrap: wrap; gap: 0.2rem 0.6rem; align-items: center }
 
 /* It's big enough to press with a thumb, in work gloves. */
@@ -12,7 +13,7 @@
   padding: 0;
   border: 2px solid var(--input);
   border-radius: 50%;
-  color: var(--border);
+  color: var(--input);
 }
 button.mark:hover { border-color: var(--good); color: var(--good) }
 .done .mark { border: 0; background: var(--good); color: white }

@@ -22,7 +22,7 @@ pub view JobRow(job: Job, home_id: Text, home_name: Text, today: Date, may_tick:
       >
         <Icon name={icons.check}/>
       </button>
-    } else if job.done is some(entry) {
+    } else if may_tick and job.done is some(entry) {
       <span class="mark" class.problem={entry.outcome is :problem}>
         <Icon name={if entry.outcome is :problem { icons.triangle_alert } else { icons.check }}/>
       </span>

@@ -94,6 +94,7 @@ view MoveInForm(home_id: Text, people: List<Person>) {
         "Add a resident"
         <combobox.SearchableSelect
           name="person_id"
+          placeholder="Type a name"
           required
           options={@options}
           no_options="Nobody by that name needs a home. You can invite them from People."

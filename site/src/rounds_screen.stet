@@ -81,7 +81,10 @@ view Visit(home: EmptyHome, today: Date) {
     <header>
       <hgroup>
         <h2><a href="/homes/{home.id}">{home.name}</a></h2>
-        <p>{words.dotted([home.address, words.return_day(home.plan, today)])}</p>
+        <p class="where">
+          if not home.address.is_blank() { <span><Icon name={icons.map_pin}/>{home.address}</span> }
+          <span><Icon name={icons.plane_landing}/>{words.return_day(home.plan, today)}</span>
+        </p>
       </hgroup>
       if home.to_do == 0 {
         <span class="badge success">"Finished"</span>

@@ -23,7 +23,7 @@ pub fn distance(day: Date, today: Date) -> Text {
 }
 
 pub fn date_and_distance(day: Date, today: Date) -> Text {
-  "{date(day, today)}, {distance(day, today)}"
+  "{date(day, today)} ({distance(day, today)})"
 }
 
 pub fn return_day(plan: Plan, today: Date) -> Text {
