@@ -41,6 +41,7 @@
 
 - A home is empty from the day the family leaves, and occupied on the day they return. Days change
   at midnight in the embassy's time zone, which is UTC until someone sets it.
+- A home counts as occupied unless an absence says otherwise, even if nobody is listed there.
 - A return date may be left open. The checks then repeat until one is given.
 - A home counts as occupied from its return date, whether or not anyone has said that they're back.
   A family that's delayed changes the date, even after it has passed.
@@ -57,7 +58,11 @@
 - A problem needs a note, and stays open until the handyman says how it was put right.
 - A check that's added during an absence counts from the day the house emptied, so it may be late
   at once. Removing a check keeps its entries in the logbook.
-- A person lives in one home at a time.
+- A person lives in one home at a time, and whoever is added to a family sees its earlier absences.
+  An invitation can't be withdrawn while its person is listed at a home.
+- No two homes have the same name, and nor do two checks.
+- The planner looks four weeks ahead, and today's board lists the returns of the next seven days.
 - Handing a home over takes everyone off it, erases their dates and notes, and leaves it empty until
-  the next family arrives. It's the only way to take off the last resident.
+  the next family arrives. It's the only way to take off the last resident. If the office gives no
+  date, an arrival that was recorded for the gap between postings is kept.
 - A home can only be removed once nobody is listed there. Its logbook entries go with it.

@@ -30,9 +30,16 @@ export mutation hand_over(
   take_everyone_off(edit db, home_id)
   today = db.calendar.today(now)
   leaving = access.household(db, user, home_id)
-  empty_since = leaving.absence_on(today.day_number())?.plan.leaves else today
-  db.save_household(home_id, household.vacant(empty_since, arrives, today))
+  running = leaving.absence_on(today.day_number())?.plan
+  empty_since = running?.leaves else today
+  db.save_household(home_id, household.vacant(empty_since, arrival(arrives, running), today))
   hide_ticks_before(edit db, user, home_id, empty_since)
+}
+
+// The office can't see a date that's already recorded, so leaving theirs blank doesn't erase one.
+// The end of a leave isn't kept, since that was the old family's own return.
+fn arrival(entered: Date?, running: household.Plan?) -> Date? {
+  if entered is none and running?.kind == :between_postings { running?.returns } else { entered }
 }
 
 fn take_everyone_off(edit db: State, home_id: Str) {

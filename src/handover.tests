@@ -41,6 +41,17 @@ test "a handover keeps the idle days running, and hides the last family's past" 
   })
 }
 
+test "a handover keeps an arrival that's recorded, but not the end of a leave" with scenarios {
+  kind = each(household.AbsenceKind.all)
+  play(() => {
+    (lodge, office) = (added_home("Lodge"), signed_in("admin"))
+    resident_of(lodge, "ann").send(Server.absences.record(lodge, Plan { ..trip(1, 20), kind }))
+    office.send(Server.handover.hand_over(tenancy_of(lodge, "ann"), none))
+    expected = if kind is :between_postings { some(march(20)) } else { none }
+    expect running_absence(office, lodge).plan.returns == expected
+  })
+}
+
 test "the office hands over an occupied home, and later removes it" with scenarios, test_tabs {
   play(() => {
     (hal, lodge) = (handyman(), added_home("Lodge"))

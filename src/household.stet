@@ -100,8 +100,7 @@ pub fn Household.come_home(edit self, today: Date) {
   @set_absences(kept)
 }
 
-// A household for a home that's between families. Only the office's own date can be refused, so a
-// refusal tells them nothing about the family that has left.
+// A household for a home that's between families.
 pub fn vacant(since: Date, arrives: Date?, today: Date) -> Household {
   claim if succeeds { result.is_bare() }
 
