@@ -35,6 +35,8 @@ test "only the office can tell what a member's email address is" with scenarios 
       () => admin.post_call(Server.people.invite("Ann", "ann@example.com", :resident)),
       () => admin.post_call(Server.people.invite("Ann", "amy@example.com", :resident)),
     )
+
+    for outsider in [bo, anonymous()] { try_other_writes(outsider, "home-0001", "check-0002") }
   })
 }
 
@@ -53,13 +55,15 @@ test "no neighbor, colleague in the office or visitor can tell that a family is 
     // What's made afterward mustn't count the hidden changes, as an id might.
     hal.send(Server.rounds.tick(villa, added_check(hal, "Pool", 3)))
     _ = added_home("Mews")
-    for outsider in [bo, office, anonymous()] { try_to_write_checks(outsider, taps) }
+    for outsider in [bo, office, anonymous()] { try_other_writes(outsider, lodge, taps) }
   })
 }
 
-// `two_worlds` can't make up arguments for these two by itself.
-fn try_to_write_checks(outsider: TestClient, check_id: Str) {
+// `two_worlds` can't make up arguments for these by itself.
+fn try_other_writes(outsider: TestClient, home_id: Str, check_id: Str) {
   details = CheckDetails { name: "Taps", wait: 3 }
+  _ = outsider.post_call(Server.absences.set_notes(home_id, Edit.of("", "Hello")))
+  _ = outsider.post_call(Server.checks.add_usual())
   _ = outsider.post_call(Server.checks.add(details))
   _ = outsider.post_call(Server.checks.update(check_id, Edit.of(details, details)))
 }
@@ -79,7 +83,7 @@ test "the next family can't tell that the last one was ever away before they lef
     move_clock(day * 4)
     office.send(Server.handover.hand_over(tenancy_of(lodge, "ann"), none))
     office.send(Server.homes.move_in(lodge, bo_id))
-    for outsider in [bo, office] { try_to_write_checks(outsider, taps) }
+    for outsider in [bo, office] { try_other_writes(outsider, lodge, taps) }
   })
 }
 
@@ -111,6 +115,22 @@ test "someone who is taken off a home can't see it any more" with scenarios {
     expect bo.send(Server.home_page.get(lodge)).current is not none
     office.send(Server.homes.move_out(lodge, id_of(office, "bo")))
     expect bo.send(Server.home_page.get(lodge)) fails e and e.kind is :not_found
+  })
+}
+
+// These only work once, so the first test can't try them as everyone.
+test "only the office moves someone in, and only the handyman ticks" with scenarios {
+  play(() => {
+    (hal, (ann, lodge), (bo, bo_id)) =
+      (handyman(), family_away("Lodge", "ann", 1, 9), invited("bo"))
+    for other in [hal, ann, bo] {
+      expect other.send(Server.homes.move_in(lodge, bo_id)) fails e and e.kind is :forbidden
+    }
+
+    ticking = Server.rounds.tick(lodge, added_check(hal, "Taps", 3))
+    for other in [signed_in("admin"), ann, bo] {
+      expect other.send(ticking) fails e and e.kind is :forbidden
+    }
   })
 }
 
