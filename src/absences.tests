@@ -57,6 +57,7 @@ test "a resident sees how long the house has stood empty, and comes home early"
     expect tab.is_visible("Empty for 4 days")
     expect tab.is_visible("The family is due on Sat, Mar 20 (in 14 days).")
     expect tab.attribute(css("progress"), "max") == "18"
+    expect tab.attribute(css("progress"), "value") == "4"
 
     tab.click("We're home now")
     tab.click("End the absence")
@@ -64,6 +65,10 @@ test "a resident sees how long the house has stood empty, and comes home early"
     expect tab.texts(css("#absences small")) == ["Leave, 3 days", "Leave, 2 days"]
     tab.click("Earlier absences")
     expect tab.texts(css("#earlier-absences strong")) == ["Tue, Mar 2 to Sat, Mar 6"]
+
+    move_clock(day * 20)
+    expect ann.send(Server.home_page.get(lodge)).past.map(it => it.plan)
+      == [trip(22, 25), trip(2, 6)]
   })
 }
 

@@ -23,6 +23,9 @@ test "a resident sees how each check stands, and the handyman's notes" with scen
       == ["Due Mon, Mar 8", "1 day late", "Not due", "Due Thu, Mar 18"]
     expect tab.texts(css(".job .idle"))
       == ["Idle 2 days, can wait 5", "Idle 3 days, can wait 2", "Idle 4 days, can wait 30"]
+    (track, filled) =
+      (tab.bounding_boxes(css(".track"))[0], tab.bounding_boxes(css(".track > span"))[0])
+    expect (filled.width / track.width - 0.4).abs() < 0.01
     expect tab.texts(css(".alert")) == ["Pump, Tue, Mar 2: It rattles."]
     expect tab.texts(css(".entry small")) == ["Wed, Mar 3 · hal", "Tue, Mar 2 · hal"]
     expect tab.texts(css(".entry .note")) == ["All clear.", "It rattles."]

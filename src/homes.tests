@@ -94,7 +94,9 @@ test "someone in the office can move into a free home, but not in with others" w
 test "the handyman's list says which homes are empty, and the office's doesn't"
     with scenarios, test_tabs {
   play(() => {
-    _ = (family_away("Annex", "al", 1, 9), family_away("Lodge", "lu", 4, 6), added_home("Mews"))
+    (_, (lu, lodge), _) =
+      (family_away("Annex", "al", 1, 9), family_away("Lodge", "lu", 20, 25), added_home("Mews"))
+    lu.send(Server.absences.record(lodge, household.trip(4, 6)))
     today = css("tbody tr > :nth-child(4)")
     expect invited("hal", :handyman).0.open_tab("/homes").texts(today)
       == ["Empty until Mar 9, 2027", "Occupied until Mar 4, 2027", "Occupied"]

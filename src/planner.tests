@@ -28,12 +28,15 @@ test "each bar and visit is drawn under its own days" with scenarios, test_tabs 
   play(() => {
     (hal, _) = (handyman(), family_away("Villa", "vi", 3, 9))
     _ = added_check(hal, "Taps", 4)
+    set_calendar(none, [:saturday])
     tab = hal.open_tab("/planner")
     days = tab.bounding_boxes(css(".days > :not(.label)"))
     bar = tab.bounding_box(css(".chart .bar"))
     expect (bar.x - days[2].x).abs() < 1.0 and (bar.x + bar.width - days[8].x).abs() < 1.0
     expect days[6].x < tab.bounding_box(css(".chart .stop")).x < days[7].x
     expect days[8].x < tab.bounding_box(css(".chart .return")).x < days[9].x
+    shaded = tab.bounding_boxes(css(".line:has(a) > .off"))
+    expect shaded.size == 4 and (shaded[0].x - days[5].x).abs() < 1.0
   })
 }
 
@@ -45,6 +48,16 @@ test "today's board follows a return until nothing is left to do" with scenarios
     expect tab.texts(css(".homecoming dd")) == ["Fridge", "Fridge"]
     tab.click("Tick off Fridge at Lodge")
     expect tab.is_visible("Nothing is left to do")
+  })
+}
+
+test "the board has seven days of returns, and the planner four weeks" with scenarios, test_tabs {
+  play(() => {
+    for back in [8, 9, 28, 29] { _ = family_away("Back on {back}", "family{back}", 1, back) }
+    tab = handyman().open_tab("/rounds")
+    expect tab.texts(css(".homecoming h3")) == ["Back on 8"]
+    tab.click("Planner")
+    expect tab.texts(css(".homecoming h3")) == ["Back on 8", "Back on 9", "Back on 28"]
   })
 }
 
