@@ -7,7 +7,8 @@
    sees only its own home, and homes where nobody is listed.
 2. **What does a new family learn of the last one?** They see the empty spell that's running when
    the home is handed over, from its first day, with the checks that were done in it. Their home's
-   idle days count from that day, so it can't be hidden. They see nothing from before it.
+   idle days count from that day, so it can't be hidden. They see nothing from before it. The office
+   sees the same, until it lists them there.
 3. **Is a check needed if it would fall due on the very day of the return?** We say yes, and bring
    it forward to the day before, so that nobody walks in on a check that's due.
 

@@ -16,8 +16,9 @@ pub view HandOver(name: Text, tenancy: Tenancy) {
       <form on.submit={await Server.handover.hand_over(@decision.seen, form)}>
         <h2>"Hand over {name}?"</h2>
         <p>
-          "Everyone is taken off this home, and their dates and notes are erased. It stays on the"
-          " handyman's rounds until the next family arrives. This can't be undone."
+          "Everyone is taken off this home, and their dates and notes are erased. It counts as empty"
+          " until the next family arrives, who will see the checks done since it emptied. This can't"
+          " be undone."
         </p>
         <Field label="The next family arrives, if that's known" name="arrives" type="date"/>
         <DialogButtons accept="Hand it over" on.cancel={@is_asking = false}/>
