@@ -31,15 +31,30 @@ pub fn Spell.idle_since(self, last_done: Day?) -> Day {
 pub type Weekday = monday | tuesday | wednesday | thursday | friday | saturday | sunday
 
 pub fn is_day_off(day: Int, days_off: [Weekday]) -> Bool {
+  // Day 4 was Monday, January 5, 1970.
+  claim result == any weekday in days_off { (day - 4 - Int(weekday)).floor_mod(7) == 0 }
+
   days_off.has(Weekday.all[(day + 3).floor_mod(7)])  // Day 0 was a Thursday.
+}
+
+// Whether he's off on every day from `first` through `last`.
+spec fn is_off_throughout(first: Int, last: Int, days_off: [Weekday]) -> Bool {
+  every day in first..=last { is_day_off(day, days_off) }
+}
+
+// Whether `day` is his last working day between `since` and a deadline, or is the deadline itself
+// and he has none.
+spec fn is_last_chance(day: Int, since: Int, deadline: Int, days_off: [Weekday]) -> Bool {
+  if is_off_throughout(since + 1, deadline, days_off) { return since < day and day == deadline }
+  since < day <= deadline
+    and not is_day_off(day, days_off)
+    and is_off_throughout(day + 1, deadline, days_off)
 }
 
 // The last working day that's after `since` and no later than `limit`, or else `limit` itself.
 fn working_day_by(limit: Int, since: Day, days_off: [Weekday]) -> Int {
   require since < limit
-  claim since < result <= limit
-  claim if not is_day_off(limit, days_off) { result == limit }
-  claim every day in result + 1..=limit { is_day_off(day, days_off) }
+  claim is_last_chance(result, since, limit, days_off)
 
   for day in reverse since + 1..=limit {
     invariant every later in day + 1..=limit { is_day_off(later, days_off) }
@@ -76,9 +91,72 @@ pub type Reason = idle | homecoming
 
 pub data Due { day: Int, reason: Reason }
 
+// The three grounds on which NOTES.md has a check fall due on `day`. Its idle days count from
+// `since`. These are for the claims alone, and the code never calls them.
+spec fn runs_out_by(timing: Timing, spell: Spell, since: Int, off: [Weekday], day: Int) -> Bool {
+  wait = timing.wait else return false
+  spell.covers(since + wait) and is_last_chance(day, since, since + wait, off)
+}
+
+spec fn would_greet_them(
+  timing: Timing,
+  spell: Spell,
+  since: Int,
+  off: [Weekday],
+  day: Int,
+) -> Bool {
+  (some(wait), some(back)) = (timing.wait, spell.returns) else return false
+  since + wait == back and is_last_chance(day, since, back - 1, off)
+}
+
+spec fn is_wanted_for_return(
+  timing: Timing,
+  spell: Spell,
+  since: Int,
+  off: [Weekday],
+  day: Int,
+) -> Bool {
+  (some(lead), some(back)) = (timing.lead, spell.returns) else return false
+  start = back - lead
+  if since >= start or since >= day { return false }
+  if is_off_throughout(start, back - 1, off) {
+    return is_last_chance(day, spell.leaves, start, off)
+  }
+
+  start <= day < back and not is_day_off(day, off) and is_off_throughout(start, day - 1, off)
+}
+
 // When a check is next needed during a spell, or none if it can wait until the family is home.
 pub fn next_due(timing: Timing, spell: Spell, last_done: Day?, days_off: [Weekday]) -> Due? {
   spec since = max(spell.leaves, last_done else spell.leaves)
+
+  // It falls due on the first day for which there are grounds, and it names them truly.
+  claim if result is some(due) {
+    match due.reason {
+      :idle => runs_out_by(timing, spell, since, days_off, due.day)
+      :homecoming => would_greet_them(timing, spell, since, days_off, due.day)
+        or is_wanted_for_return(timing, spell, since, days_off, due.day)
+    }
+  }
+
+  claim every day: Day {
+    if runs_out_by(timing, spell, since, days_off, day)
+        or would_greet_them(timing, spell, since, days_off, day)
+        or is_wanted_for_return(timing, spell, since, days_off, day) {
+      result is some(due) and due.day <= day
+    }
+  }
+
+  // He's never sent while a later working day would do: one before the idle days are over and
+  // before the days for the return have begun.
+  claim if result is some(due) {
+    every later: Day {
+      if later > due.day and spell.covers(later) and not is_day_off(later, days_off) {
+        (timing.wait is some(wait) and later > since + wait)
+          or (timing.lead is some(lead) and spell.returns is some(back) and due.day >= back - lead)
+      }
+    }
+  }
 
   // Whatever falls due does so while the house is empty, and never twice on one day.
   claim if result is some(due) { spell.covers(due.day) and due.day > since }
@@ -147,6 +225,11 @@ pub fn due_today(
   days_off: [Weekday],
   today: Day,
 ) -> Due? {
+  // It's due from the day that `next_due` gives until the family is back, and never before.
+  spec next = next_due(timing, spell, last_done, days_off)
+  claim result
+    == if spell.covers(today) and next is some(due) and due.day <= today { next } else { none }
+
   // Nothing is due while the house is occupied, or on a day that it has already been done.
   claim if not spell.covers(today) or last_done == today { result is none }
 
@@ -160,6 +243,25 @@ pub fn due_today(
   if due.day <= today { due } else { none }
 }
 
+// The visit that follows one on `last_done`, if it's by `last_day`. A late one is made today.
+spec fn visit_after(
+  timing: Timing,
+  spell: Spell,
+  last_done: Day?,
+  days_off: [Weekday],
+  today: Day,
+  last_day: Day,
+) -> Due? {
+  due = try next_due(timing, spell, last_done, days_off)
+  visit = if due.day < today { Due { day: today, reason: due.reason } } else { due }
+  if visit.day <= last_day and spell.covers(visit.day) { visit } else { none }
+}
+
+// The day that a check was last done, once the first `count` of these visits have been made.
+spec fn done_after(last_done: Day?, visits: [Due], count: Int) -> Day? {
+  if visits.get(count - 1) is some(visit) { Day.of(visit.day) } else { last_done }
+}
+
 // The days from `today` through `last_day` that a check will be needed, if each is done on time.
 // One that's already due is put down for today.
 pub fn forecast(
@@ -170,11 +272,46 @@ pub fn forecast(
   today: Day,
   last_day: Day,
 ) -> List<Due> {
+  spec since = max(spell.leaves, last_done else spell.leaves)
   claim every due in result { spell.covers(due.day) and today <= due.day <= last_day }
+
+  // Each visit is the one that falls due after the one before it, and none follows the last.
+  claim every i in 0..=result.size {
+    result.get(i)
+      == visit_after(timing, spell, done_after(last_done, result, i), days_off, today, last_day)
+  }
+
+  // If he keeps to it, no day of these ends with the check having waited as long as it can.
+  claim if timing.wait is some(wait) {
+    every day in today..=last_day {
+      if spell.covers(day) and day - since >= wait {
+        any due in result { day - wait < due.day <= day }
+      }
+    }
+  }
+
+  // If he works on one of the days that it's wanted in for a return, and that's still to come, it's
+  // planned for one of those days.
+  claim if timing.lead is some(lead) and spell.returns is some(back) and since < back - lead {
+    if today < back <= last_day + 1 and not is_off_throughout(back - lead, back - 1, days_off) {
+      any due in result { back - lead <= due.day }
+    }
+  }
 
   var planned = List<Due>(), done = last_done
   loop {
     invariant every due in planned { spell.covers(due.day) and today <= due.day <= last_day }
+    invariant done == done_after(last_done, planned, planned.size)
+    invariant every i in 0..planned.size {
+      planned.get(i)
+        == visit_after(timing, spell, done_after(last_done, planned, i), days_off, today, last_day)
+    }
+
+    invariant if timing.wait is some(wait) {
+      every day in today..spell.idle_since(done) + wait {
+        day - since < wait or any due in planned { day - wait < due.day <= day }
+      }
+    }
 
     next = next_due(timing, spell, done, days_off) else return planned
     day = max(next.day, today)
