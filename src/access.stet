@@ -70,6 +70,15 @@ pub fn open<T>(db: State, user: User, stored: Private<T>) -> read T? {
 
 // A stranger gets the same answer whether or not the home exists.
 pub fn household(db: State, user: User, home_id: Str) -> Household {
+  spec saved = if db.households.get(home_id) is some(stored) {
+    open(db, user, stored)
+  } else {
+    none
+  }
+
+  claim if succeeds { may_see(db, user, home_id) and saved == result }
+  claim if user.role == Role.handyman.rank() and db.households.has(home_id) { succeeds }
+
   if may_see(db, user, home_id)
       and db.households.get(home_id) is some(stored)
       and open(db, user, stored) is some(found) {
@@ -84,12 +93,40 @@ pub fn tick(db: State, user: User, key: (Text, Text)) -> Tick? {
   open(db, user, stored)
 }
 
-// The ticks at a home that `user` may see, by id and oldest first.
-pub fn ticks(db: State, user: User, home_id: Str) -> Map<Text, Tick> {
-  var found = Map<Text, Tick>()
-  for row in db.ticks.all().under(home_id) {
-    stored = row.value()
-    if open(db, user, stored) is some(saved) { found[row.key().1] = saved }
+// The ticks at a home that `user` may see, with their ids, oldest first.
+pub fn ticks(db: State, user: User, home_id: Str) -> List<(Text, Tick)> {
+  claim every (id, saved) in result { tick(db, user, (home_id, id)) == saved }
+  claim every id: Text {
+    if tick(db, user, (home_id, id)) is some(saved) { result.has((id, saved)) }
+  }
+
+  claim result.strictly_sorted((a, b) => a.0 < b.0)
+
+  rows = db.ticks.all().under(home_id).to_list()
+  prove every (key, _) in rows { key.0 == home_id }
+  prove every id: Text {
+    if db.ticks.row((home_id, id)) is not none {
+      any (key, _) in rows { key == (home_id, id) }
+    }
+  }
+
+  prove every j in 0..rows.size {
+    every i in 0..j { rows[i].0.1 < rows[j].0.1 }
+  }
+
+  var found = List<(Text, Tick)>()
+  for at, ((_, id), stored) in rows {
+    invariant every (key, row) in rows[..at] {
+      if open(db, user, row) is some(saved) { found.has((key.1, saved)) }
+    }
+
+    invariant every (seen, _) in found {
+      every (key, _) in rows[at..] { seen < key.1 }
+    }
+
+    invariant found.strictly_sorted((a, b) => a.0 < b.0)
+
+    if open(db, user, stored) is some(saved) { found.push((id, saved)) }
   }
 
   found

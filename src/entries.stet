@@ -51,8 +51,8 @@ pub fn find(db: State, user: User, seen: Seen<Entry>) -> ((Text, Text), Tick) {
   (key, saved)
 }
 
-fn id_of(ticks: Map<Text, Tick>, check_id: Str, day: Date) -> Text? {
-  for id, tick in ticks {
+fn id_of(ticks: [(Text, Tick)], check_id: Str, day: Date) -> Text? {
+  for (id, tick) in ticks {
     if tick.check_id == check_id and tick.day == day { return id }
   }
 

@@ -39,11 +39,28 @@ export query get(
   home_id: Text,
   history_size: Size = 8,
 ) -> HomePage {
+  // A family's checks stand as they do on the board, and there are none while they're home.
+  spec date = db.calendar.today(now)
+  claim if succeeds {
+    match access.household(db, user, home_id).absence_on(date.day_number()) {
+      none => result.current is none and result.jobs.is_empty()
+      some(absence) => result.current == absence
+        and jobs.are_right(
+          result.jobs,
+          db,
+          home_id,
+          absence.plan.spell(),
+          access.ticks(db, user, home_id),
+          date,
+        )
+    }
+  }
+
   household = access.household(db, user, home_id)
   (home, today) = (homes.find(db, home_id), db.calendar.today(now))
   absences = household.absences.sorted_by(absence => absence.plan.spell().leaves)
   (current, ticks) = (household.absence_on(today.day_number()), access.ticks(db, user, home_id))
-  history = ticks.map((_, tick) => entries.shown(db, home_id, tick)).reversed()
+  history = ticks.map(((_, tick)) => entries.shown(db, home_id, tick)).reversed()
   HomePage {
     id: home_id,
     name: home.name,

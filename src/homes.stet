@@ -57,6 +57,8 @@ fn occupancy_of(db: State, user: User, home_id: Str, today: Date) -> (Occupancy,
 
 // Every home with its id, in the order that people would look for them.
 pub fn by_name(db: State) -> List<(Text, Home)> {
+  claim is_permutation(result, db.homes.entries())
+
   var homes = db.homes.all().to_list()
   text_order.sort_by(edit homes, ((_, home)) => home.name)
   homes

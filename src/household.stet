@@ -12,6 +12,11 @@ pub type AbsenceKind = leave | between_postings
 pub data Plan { kind: AbsenceKind = :leave, leaves: Date, returns: Date? = none, note: Note = "" }
 
 pub fn Plan.spell(self) -> Spell {
+  claim every day: Date {
+    result.covers(day.day_number())
+      == (@leaves <= day and not (@returns is some(back) and back <= day))
+  }
+
   Spell { leaves: @leaves.day_number(), returns: @returns.map(back => back.day_number()) }
 }
 

@@ -24,12 +24,25 @@ pub fn Job.is_to_do(self) -> Bool { @standing is :late | :due | :due_for_return 
 
 // The checks that a home needs, with their ids.
 pub fn checks_for(db: State, home_id: Str) -> List<(Text, Check)> {
+  claim every (id, check) in result { db.checks.row(id) == check and check.applies_to(home_id) }
+  claim every id: Text {
+    if db.checks.row(id) is some(check) and check.applies_to(home_id) { result.has((id, check)) }
+  }
+
   db.checks.all().to_list().filter(((_, check)) => check.applies_to(home_id))
 }
 
-pub fn latest_tick(ticks: Map<Text, Tick>, check_id: Str) -> Tick? {
+pub fn latest_tick(ticks: [(Text, Tick)], check_id: Str) -> Tick? {
+  claim if result is some(last) {
+    last.check_id == check_id and any (_, tick) in ticks { tick == last }
+  }
+
+  claim every (_, tick) in ticks {
+    if tick.check_id == check_id { result is some(last) and tick.day <= last.day }
+  }
+
   var latest: Tick? = none
-  for _, tick in ticks {
+  for (_, tick) in ticks {
     is_later = not (latest is some(found) and found.day >= tick.day)
     if tick.check_id == check_id and is_later { latest = tick }
   }
@@ -37,13 +50,53 @@ pub fn latest_tick(ticks: Map<Text, Tick>, check_id: Str) -> Tick? {
   latest
 }
 
+// Whether the schedule wants a check done today, counting from the latest of these ticks.
+pub spec fn is_due(
+  db: State,
+  check_id: Str,
+  spell: Spell,
+  ticks: [(Text, Tick)],
+  today: Date,
+) -> Bool {
+  check = db.checks.row(check_id) else return false
+  last_done = latest_tick(ticks, check_id).map(tick => tick.day.day_number())
+  schedule.due_today(check.timing, spell, last_done, db.calendar.days_off, today.day_number())
+    is not none
+}
+
+// Whether `listed` has the checks that this home needs, and says to do just those that are due.
+pub spec fn are_right(
+  listed: [Job],
+  db: State,
+  home_id: Str,
+  spell: Spell,
+  ticks: [(Text, Tick)],
+  today: Date,
+) -> Bool {
+  has_all = every id: Text {
+    if db.checks.row(id) is some(check) and check.applies_to(home_id) {
+      any job in listed { job.check_id == id }
+    }
+  }
+
+  has_all and every job in listed {
+    db.checks.row(job.check_id) is some(check)
+      and check.applies_to(home_id)
+      and job.name == check.name
+      and (job.standing is :late | :due | :due_for_return)
+        == is_due(db, job.check_id, spell, ticks, today)
+  }
+}
+
 pub fn at_home(
   db: State,
   home_id: Str,
   spell: Spell,
-  ticks: Map<Text, Tick>,
+  ticks: [(Text, Tick)],
   today: Date,
 ) -> List<Job> {
+  claim are_right(result, db, home_id, spell, ticks, today)
+
   checks_for(db, home_id).map(((check_id, check)) => {
     last = latest_tick(ticks, check_id).map(tick => entries.shown(db, home_id, tick))
     job(check_id, check, spell, last, db.calendar.days_off, today)
@@ -58,6 +111,11 @@ fn job(
   days_off: [schedule.Weekday],
   today: Date,
 ) -> Job {
+  spec last_day = last.map(entry => entry.day.day_number())
+  claim result.check_id == check_id and result.name == check.name
+  claim result.is_to_do()
+    == (schedule.due_today(check.timing, spell, last_day, days_off, today.day_number()) is not none)
+
   (last_done, day) = (last.map(entry => entry.day.day_number()), today.day_number())
   due = schedule.due_today(check.timing, spell, last_done, days_off, day)
   next = if due is none {

@@ -49,7 +49,7 @@ export query open_problems(user: User, db: State) -> List<Line> {
 fn all_lines(db: State, user: User) -> List<Line> {
   var lines = List<Line>()
   for (home_id, home) in homes.by_name(db) {
-    for id, tick in access.ticks(db, user, home_id) {
+    for (id, tick) in access.ticks(db, user, home_id) {
       lines.push(Line { id, home: home.name, entry: entries.shown(db, home_id, tick) })
     }
   }

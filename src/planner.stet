@@ -68,7 +68,7 @@ fn visits(
   db: State,
   home_id: Str,
   spell: Spell,
-  ticks: Map<Text, Tick>,
+  ticks: [(Text, Tick)],
   today: Day,
   last_day: Day,
 ) -> List<Visit> {

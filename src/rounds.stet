@@ -12,6 +12,7 @@ import ./homes
 import ./household { Note, Plan }
 import ./jobs
 import ./jobs { Job }
+import ./roles { Role }
 import ./schedule
 import ./state { State, Tick }
 
@@ -34,7 +35,59 @@ pub data Rounds {
   can_wait: List<EmptyHome>,
 }
 
+// The absence that's saved for a home on this day, or none if the home is occupied.
+spec fn absence_at(db: State, user: User, home_id: Str, day: Date) -> Plan? {
+  household = try access.open(db, user, try db.households.row(home_id))
+  household.absence_on(day.day_number())?.plan
+}
+
+// Whether this home is empty, and is shown with its own dates and the checks that are due there.
+spec fn is_shown_truly(home: EmptyHome, db: State, user: User, day: Date) -> Bool {
+  db.homes.row(home.id)?.name == home.name
+    and absence_at(db, user, home.id, day) == home.plan
+    and jobs.are_right(
+      home.jobs,
+      db,
+      home.id,
+      home.plan.spell(),
+      access.ticks(db, user, home.id),
+      day,
+    )
+}
+
 export query today(user: User, db: State, now: Now) -> Rounds {
+  spec date = db.calendar.today(now)
+
+  // The handyman gets the board, and nobody else does.
+  claim if succeeds { user.role == Role.handyman.rank() and result.today == date }
+  claim if user.role == Role.handyman.rank() {
+    succeeds or any id: Text {
+      db.homes.row(id) is not none and db.households.row(id) is none
+    }
+  }
+
+  // No occupied home is on it, and no empty one is missing.
+  claim if succeeds {
+    (every home in result.visits { is_shown_truly(home, db, user, date) })
+      and (every home in result.can_wait { is_shown_truly(home, db, user, date) })
+  }
+
+  claim if succeeds {
+    every id: Text {
+      if db.homes.row(id) is not none and absence_at(db, user, id, date) is not none {
+        (any home in result.visits { home.id == id })
+          or (any home in result.can_wait { home.id == id })
+      }
+    }
+  }
+
+  // He's never told that a home can wait while a check is due there.
+  claim if succeeds {
+    every home in result.can_wait {
+      every job in home.jobs { not job.is_to_do() }
+    }
+  }
+
   access.permit(user, :do_rounds)
   day = db.calendar.today(now)
   empty = empty_homes(db, user, day)
@@ -49,8 +102,32 @@ export query today(user: User, db: State, now: Now) -> Rounds {
 
 // Those whose families return soonest come first.
 fn empty_homes(db: State, user: User, day: Date) -> List<EmptyHome> {
+  claim if succeeds {
+    every home in result { is_shown_truly(home, db, user, day) }
+  }
+
+  claim if succeeds {
+    every id: Text {
+      if db.homes.row(id) is not none and absence_at(db, user, id, day) is not none {
+        any home in result { home.id == id }
+      }
+    }
+  }
+
+  claim if user.role == Role.handyman.rank() {
+    succeeds or any id: Text {
+      db.homes.row(id) is not none and db.households.row(id) is none
+    }
+  }
+
   var found = List<EmptyHome>()
-  for (id, home) in homes.by_name(db) {
+  listed = homes.by_name(db)
+  for at, (id, home) in listed {
+    invariant every shown in found { is_shown_truly(shown, db, user, day) }
+    invariant every (passed, _) in listed[..at] {
+      absence_at(db, user, passed, day) is none or any shown in found { shown.id == passed }
+    }
+
     household = access.household(db, user, id)
     plan = household.absence_on(day.day_number())?.plan else continue
     standings = jobs.at_home(db, id, plan.spell(), access.ticks(db, user, id), day)

@@ -130,6 +130,8 @@ spec fn is_wanted_for_return(
 pub fn next_due(timing: Timing, spell: Spell, last_done: Day?, days_off: [Weekday]) -> Due? {
   spec since = max(spell.leaves, last_done else spell.leaves)
 
+  claim never panics
+
   // It falls due on the first day for which there are grounds, and it names them truly.
   claim if result is some(due) {
     match due.reason {
@@ -225,6 +227,8 @@ pub fn due_today(
   days_off: [Weekday],
   today: Day,
 ) -> Due? {
+  claim never panics
+
   // It's due from the day that `next_due` gives until the family is back, and never before.
   spec next = next_due(timing, spell, last_done, days_off)
   claim result

@@ -26,7 +26,11 @@ pub data Home { name: Name, address: Address = "" }
 // `only_at` has the ids of the homes that need it, or is empty if they all do.
 pub data Check { name: Name, instructions: Note, timing: Timing, only_at: List<Text> }
 
-pub fn Check.applies_to(self, home_id: Str) -> Bool { @only_at.is_empty() or @only_at.has(home_id) }
+pub fn Check.applies_to(self, home_id: Str) -> Bool {
+  claim result == (@only_at.size == 0 or any id in @only_at { id == home_id })
+
+  @only_at.is_empty() or @only_at.has(home_id)
+}
 
 // How a problem was put right. `by` is a user id.
 pub data Repair { day: Date, by: Text, note: Note }
