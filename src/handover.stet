@@ -6,7 +6,7 @@ import server/private_rows { Private }
 import ./access
 import ./homes
 import ./household
-import ./state { State, earlier_families }
+import ./state { State, earlier_families, peek }
 
 // Who was listed at a home when the office decided to hand it over.
 pub data Tenancy { home_id: Text, resident_ids: List<Text> }
@@ -56,8 +56,22 @@ fn take_everyone_off(edit db: State, home_id: Str) {
   if db.resident_count(home_id) > 0 { panic("everyone has just been taken off") }
 }
 
+// Whether a tick is as it was, or is one of this home's and has only been hidden.
+spec fn is_kept_or_hidden(before: State, after: State, home_id: Str, key: (Text, Text)) -> Bool {
+  match (before.ticks.row(key), after.ticks.row(key)) {
+    (some(was), some(now)) => peek(now) == peek(was)
+      and (now.owner == was.owner or (key.0 == home_id and now.owner == earlier_families))
+    (none, none) => true
+    else => false
+  }
+}
+
 fn hide_ticks_before(edit db: State, user: User, home_id: Str, day: Date) {
+  claim every key: (Text, Text) { is_kept_or_hidden(old db, db, home_id, key) }
+
   for key in db.ticks.keys_in(:under(home_id)) {
+    invariant every other: (Text, Text) { is_kept_or_hidden(old db, db, home_id, other) }
+
     tick = access.tick(db, user, key) else continue
     if tick.day < day { db.ticks.put(key, Private(earlier_families, tick)) }
   }

@@ -89,13 +89,42 @@ pub State is saved_state.Stored {
     kept_empty = tx.keeps_rule("nothing is ticked off in an occupied home", while_empty)
     proved require kept_empty
 
-    not_rewritten = ticks.all_changes(before.ticks, ((home_id, _), old_row, new_row) => {
-      tick = inside(old_row else return true)
-      if new_row is some(stored) { return is_same_or_repaired(tick, inside(stored), tx) }
-      may_undo(tick, calendar, tx) or not homes.has(home_id)
+    once_a_day = ticks.all_changes(before.ticks, (key, old_row, new_row) => {
+      if old_row is not none { return true }
+      not after.has_twin(key, inside(new_row else return true))
     })
 
-    tx.guard_rule("a tick is never rewritten, and is only undone on its own day", not_rewritten)
+    kept_once = tx.keeps_rule("a check is ticked off once a day at each home", once_a_day)
+    proved require kept_once
+
+    not_rewritten = ticks.all_changes(before.ticks, (_, old_row, new_row) => {
+      (some(was), some(now)) = (old_row, new_row) else return true
+      inside(now) == inside(was) or is_repaired_now(inside(was), inside(now), calendar, tx)
+    })
+
+    kept_words = tx.keeps_rule("a tick is never rewritten, except to add its repair", not_rewritten)
+    proved require kept_words
+
+    // The owner says who may read it, so a new one would show it to another family.
+    not_given_away = ticks.all_changes(before.ticks, ((home_id, _), old_row, new_row) => {
+      (some(was), some(now)) = (old_row, new_row) else return true
+      now.owner == was.owner
+        or (now.owner == earlier_families and is_office(tx) and after.resident_count(home_id) == 0)
+    })
+
+    kept_tick_owners =
+      tx.keeps_rule("a tick stays its home's, until a handover hides it", not_given_away)
+    proved require kept_tick_owners
+
+    undone_in_time = ticks.all_changes(before.ticks, ((home_id, _), old_row, new_row) => {
+      if new_row is not none { return true }
+      may_undo(inside(old_row else return true), calendar, tx)
+        or (is_office(tx) and not homes.has(home_id))
+    })
+
+    kept_ticks =
+      tx.keeps_rule("a tick is only undone on its own day, or with its home", undone_in_time)
+    proved require kept_ticks
   }
 
   // These are true of all the rows, so a release tests them on the data that it starts with.
@@ -114,12 +143,36 @@ fn is_office(tx: saved_state.Tx) -> Bool { tx.role >= Role.office.rank() }
 fn is_handyman(tx: saved_state.Tx) -> Bool { tx.role == Role.handyman.rank() }
 
 fn is_made_now(tick: Tick, calendar: Calendar, tx: saved_state.Tx) -> Bool {
-  is_handyman(tx) and tick.by == tx.user_id and tick.day == calendar.today(tx.now)
+  is_handyman(tx)
+    and tick.by == tx.user_id
+    and tick.day == calendar.today(tx.now)
+    and tick.repair is none
 }
 
-fn is_same_or_repaired(was: Tick, now: Tick, tx: saved_state.Tx) -> Bool {
-  now == was or (is_handyman(tx) and was.is_problem and Tick { ..now, repair: none } == was)
+// Whether `now` is the open problem `was`, with a repair that this handyman has made today.
+fn is_repaired_now(was: Tick, now: Tick, calendar: Calendar, tx: saved_state.Tx) -> Bool {
+  repair = now.repair else return false
+  was.is_problem
+    and Tick { ..now, repair: none } == was
+    and is_handyman(tx)
+    and repair.by == tx.user_id
+    and repair.day == calendar.today(tx.now)
 }
+
+// Whether the same home has another tick for this check and day, even one that's been hidden.
+fn State.has_twin(self, key: (Text, Text), tick: Tick) -> Bool {
+  claim result == any other: (Text, Text) {
+    other.0 == key.0
+      and other != key
+      and @ticks.row(other) is some(stored)
+      and are_twins(inside(stored), tick)
+  }
+
+  at_home = @ticks.all().under(key.0).to_list()
+  at_home.any(((other, stored)) => other != key and are_twins(inside(stored), tick))
+}
+
+fn are_twins(a: Tick, b: Tick) -> Bool { a.check_id == b.check_id and a.day == b.day }
 
 fn may_undo(tick: Tick, calendar: Calendar, tx: saved_state.Tx) -> Bool {
   is_handyman(tx) and tick.repair is none and tick.day >= calendar.today(tx.now)

@@ -58,6 +58,11 @@ pub fn Calendar.today(self, now: Moment) -> Date {
 // can read them.
 pub const earlier_families = "earlier families"
 
+// What's inside a private row. Only a claim can call this, since it's never compiled.
+pub spec fn peek<T: Copy>(stored: Private<T>) -> T? {
+  stored.read(private_rows.read_as(stored.owner))
+}
+
 pub data ResidentIndexes { home: store.Index<Text> }
 
 pub ResidentIndexes is store.Indexes<Text, Text> {

@@ -18,9 +18,17 @@ fn tick_on(day: Int) -> Tick {
   }
 }
 
-// Returns whether the rules let `user_id` make this edit on January 3. Ann lives in the lodge,
-// which is empty, and has been checked yesterday and today. Nobody is listed at the flat.
-fn is_allowed(user_id: Str, role: Role, make_edit: fn(edit State)) -> Bool {
+fn pump_on(day: Int) -> Tick { Tick { ..tick_on(day), check_id: "pump" } }
+fn repair_by(by: Str, day: Int) -> Repair { Repair { day: january(day), by, note: "Mended" } }
+
+fn mended_roof() -> Tick {
+  Tick { ..tick_on(3), check_id: "roof", repair: repair_by("hal", 3) }
+}
+
+// The rule that stops `user_id` from making this edit on January 3, or "" if none does. Ann lives
+// in the lodge, which is empty. Its taps were checked yesterday and today, and its roof was mended
+// today. Nobody is listed at the flat.
+fn broken_by(user_id: Str, role: Role, make_edit: fn(edit State)) -> Text {
   var before = State {}
   for id in ["lodge", "flat"] {
     before.homes.insert(id, Home { name: "Home" })
@@ -31,10 +39,15 @@ fn is_allowed(user_id: Str, role: Role, make_edit: fn(edit State)) -> Bool {
   before.save_household("lodge", away_from_new_year())
   before.ticks.insert(("lodge", "old"), Private("lodge", tick_on(2)))
   before.ticks.insert(("lodge", "fresh"), Private("lodge", tick_on(3)))
+  before.ticks.insert(("lodge", "mended"), Private("lodge", mended_roof()))
   var after = copy before, tx = saved_state.fake_tx(user_id, january(3).start_of_day(), role.rank())
   make_edit(edit after)
   saved_state.run_rules(before, after, edit tx)
-  tx.broken_rule is none
+  tx.broken_rule.map(rule => "{rule.text()}") else ""
+}
+
+fn is_allowed(user_id: Str, role: Role, make_edit: fn(edit State)) -> Bool {
+  broken_by(user_id, role, make_edit) == ""
 }
 
 test "only the office can set someone else's name" {
@@ -89,42 +102,82 @@ test "only the handyman changes the checks" {
   expect is_allowed("bo", role, db => db.checks.put("taps", taps)) == (role is :handyman)
 }
 
-fn may_save(user_id: Str, role: Role, key: (Text, Text), tick: Tick) -> Bool {
-  is_allowed(user_id, role, db => db.ticks.put(key, Private(key.0, tick)))
+// The rule that stops them from saving this tick at the lodge, or "".
+fn saving(user_id: Str, role: Role, id: Str, tick: Tick, owner: Str = "lodge") -> Text {
+  broken_by(user_id, role, db => db.ticks.put(("lodge", id), Private(owner, tick)))
 }
 
 test "a tick has the day it was made and the handyman who made it" {
-  expect may_save("hal", :handyman, ("lodge", "new"), tick_on(3))
-  expect not may_save("hal", :handyman, ("lodge", "new"), tick_on(each(2, 4)))
-  expect not is_allowed(
-    "hal",
-    :handyman,
-    db => db.ticks.put(("lodge", "new"), Private("flat", tick_on(3))),
-  )
-  expect not may_save("bo", :handyman, ("lodge", "new"), tick_on(3))
-  expect not may_save("hal", each(:resident, :office), ("lodge", "new"), tick_on(3))
+  rule = "a tick has the day it was made and the handyman who made it"
+  expect saving("hal", :handyman, "new", pump_on(3)) == ""
+  expect saving("hal", :handyman, "new", pump_on(each(2, 4))) == rule
+  expect saving("hal", :handyman, "new", pump_on(3), owner: "flat") == rule
+  expect saving("bo", :handyman, "new", pump_on(3)) == rule
+  expect saving("hal", each(:resident, :office), "new", pump_on(3)) == rule
+  expect saving("hal", :handyman, "new", Tick { ..pump_on(3), repair: repair_by("bo", 1) }) == rule
 }
 
 test "nothing is ticked off in an occupied home" {
-  expect not may_save("hal", :handyman, (each("flat", "nowhere"), "new"), tick_on(3))
+  id = each("flat", "nowhere")
+  expect broken_by("hal", :handyman, db => db.ticks.put((id, "new"), Private(id, tick_on(3))))
+    == "nothing is ticked off in an occupied home"
 }
 
-test "a tick is never rewritten, and is only undone on its own day" {
-  expect not may_save("hal", :handyman, ("lodge", "fresh"), Tick { ..tick_on(3), note: "Fine" })
-  expect is_allowed("hal", :handyman, db => db.ticks.remove(("lodge", "fresh")))
-  expect not is_allowed("hal", :handyman, db => db.ticks.remove(("lodge", "old")))
-  expect not is_allowed("ann", each(:resident, :office), db => db.ticks.remove(("lodge", "fresh")))
-}
-
-test "only the handyman says that a problem was put right" {
-  (role, repair) = (each(Role.all), Repair { day: january(3), by: "hal", note: "Mended" })
-  expect may_save("ann", role, ("lodge", "old"), Tick { ..tick_on(2), repair })
-    == (role is :handyman)
-  expect not may_save("hal", :handyman, ("lodge", "old"), Tick {
-    ..tick_on(2),
-    repair,
-    note: "Fine",
+test "a check is ticked off once a day at each home" {
+  rule = "a check is ticked off once a day at each home"
+  expect saving("ivo", :handyman, "new", Tick { ..tick_on(3), by: "ivo" }) == rule
+  expect rule == broken_by("hal", :handyman, db => {
+    for id in ["a", "b"] { db.ticks.put(("lodge", id), Private("lodge", pump_on(3))) }
   })
+
+  // Yesterday's tick doesn't count, and nor does another home's.
+  expect is_allowed("hal", :handyman, db => {
+    db.ticks.remove(("lodge", "fresh"))
+    db.save_household("flat", away_from_new_year())
+    for id in ["lodge", "flat"] { db.ticks.put((id, "new"), Private(id, tick_on(3))) }
+  })
+}
+
+const never_rewritten = "a tick is never rewritten, except to add its repair"
+
+test "a tick is never rewritten" {
+  tick = tick_on(3)
+  rewritten = each(
+    Tick { ..tick, note: "Fine" },
+    Tick { ..tick, day: january(1) },
+    Tick { ..tick, by: "ivo" },
+    Tick { ..tick, check_id: "pump" },
+    Tick { ..tick, is_problem: false },
+  )
+
+  expect saving("hal", :handyman, "fresh", rewritten) == never_rewritten
+  expect saving("hal", :handyman, "fresh", Tick { ..rewritten, repair: repair_by("hal", 3) })
+    == never_rewritten
+}
+
+test "a repair has the day it was made and the handyman who made it, and is final" {
+  role = each(Role.all)
+  expect saving("ivo", role, "old", Tick { ..tick_on(2), repair: repair_by("ivo", 3) })
+    == if role is :handyman { "" } else { never_rewritten }
+
+  for repair in [repair_by("hal", 3), repair_by("ivo", 2), repair_by("ivo", 4)] {
+    expect saving("ivo", :handyman, "old", Tick { ..tick_on(2), repair }) == never_rewritten
+  }
+
+  for repair in [none, some(repair_by("ivo", 3))] {
+    expect saving("ivo", :handyman, "mended", Tick { ..mended_roof(), repair }) == never_rewritten
+  }
+}
+
+test "a tick stays its home's, until a handover hides it" {
+  expect saving("hal", each(Role.all), "old", tick_on(2), owner: each("flat", earlier_families))
+    == "a tick stays its home's, until a handover hides it"
+}
+
+test "a tick is only undone on its own day, and not once it's been put right" {
+  (role, id) = (each(Role.all), each("old", "fresh", "mended"))
+  expect is_allowed("hal", role, db => db.ticks.remove(("lodge", id)))
+    == (role is :handyman and id == "fresh")
 }
 
 test "a family's dates and notes go when the last of them does" {
