@@ -7,8 +7,10 @@
    sees only its own home, and homes where nobody is listed.
 2. **What does a new family learn of the last one?** They see the empty spell that's running when
    the home is handed over, from its first day, with the checks that were done in it. Their home's
-   idle days count from that day, so it can't be hidden. They see nothing from before it. The office
-   sees the same, until it lists them there.
+   idle days count from that day, so it can't be hidden. They see nothing from before it, and if the
+   last family is home at the handover, no checks at all, not even that morning's. The office sees
+   the same, until it lists them there. If that spell began as the last family's leave, this is
+   an exception to the brief, since it tells them the day that family left.
 3. **Is a check needed if it would fall due on the very day of the return?** We say yes, and bring
    it forward to the day before, so that nobody walks in on a check that's due.
 
@@ -36,7 +38,8 @@
 - Whatever falls due does so before the day the family returns.
 - A resident's early return takes that home off the rounds at once.
 - A home's absences never overlap.
-- A tick carries the day it was made and the handyman who made it, and its note is never rewritten.
+- A tick carries the day it was made and the handyman who made it, and so does a repair. Neither is
+  ever rewritten, or moved to another home.
 
 ## Other rules that people will notice
 

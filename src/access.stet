@@ -6,7 +6,7 @@ import server/private_rows { Private }
 import ./household { Household }
 import ./roles
 import ./roles { Role }
-import ./state { State, Tick }
+import ./state { State, Tick, peek }
 
 // ## Duties
 
@@ -47,13 +47,17 @@ pub fn may_see(db: State, user: User, home_id: Str) -> Bool {
 }
 
 // The only way to look inside a private row. It returns none if `user` may not.
-pub fn open<T>(db: State, user: User, stored: Private<T>) -> read T? {
+pub fn open<T: Copy>(db: State, user: User, stored: Private<T>) -> read T? {
   from stored
+
+  claim identical(result, if may_see(db, user, stored.owner) { peek(stored) } else { none })
 
   // Only the handyman gets into a home where other people live.
   claim if result is not none and user.role != Role.handyman.rank() {
     db.residents.get(user.id) == stored.owner
-      or (user.role == Role.office.rank() and db.resident_count(stored.owner) == 0)
+      or (user.role == Role.office.rank()
+        and db.homes.has(stored.owner)
+        and db.resident_count(stored.owner) == 0)
   }
 
   // A family always gets into their own, and the handyman into all.
@@ -70,13 +74,10 @@ pub fn open<T>(db: State, user: User, stored: Private<T>) -> read T? {
 
 // A stranger gets the same answer whether or not the home exists.
 pub fn household(db: State, user: User, home_id: Str) -> Household {
-  spec saved = if db.households.get(home_id) is some(stored) {
-    open(db, user, stored)
-  } else {
-    none
+  claim if succeeds {
+    may_see(db, user, home_id) and identical(db.household_at(home_id), some(result))
   }
 
-  claim if succeeds { may_see(db, user, home_id) and saved == result }
   claim if user.role == Role.handyman.rank() and db.households.has(home_id) { succeeds }
 
   if may_see(db, user, home_id)

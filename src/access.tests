@@ -1,13 +1,14 @@
-import calls { Edit }
+import calls { Edit, Seen }
 import server/access_test { Customer }
-import server/scenarios { TestClient, anonymous, day, move_clock }
+import server/scenarios { Reply, TestClient, anonymous, day, move_clock }
 import server/two_worlds
-import ./absences { family_away }
+import ./absences { family_away, running_absence }
 import ./account { joined, signed_in }
+import ./calendar { set_calendar }
 import ./checks { CheckDetails, added_check, handyman }
 import ./handover { tenancy_of }
 import ./homes { added_home, resident_of }
-import ./household { trip }
+import ./household { Absence, Plan, trip }
 import ./main { play }
 import ./people { id_of, invited }
 import ./home_page
@@ -68,24 +69,103 @@ fn try_other_writes(outsider: TestClient, home_id: Str, check_id: Str) {
   _ = outsider.post_call(Server.checks.update(check_id, Edit.of(details, details)))
 }
 
+// ## What a handover hides
+
+// Ann lives at the lodge, and Bo is to be the next to.
+data Posting { lodge: Text, taps: Text, ann: TestClient, hal: TestClient, bo: TestClient }
+
+fn posting() -> Posting {
+  (lodge, hal) = (added_home("Lodge"), handyman())
+  (ann, (bo, _)) = (resident_of(lodge, "ann"), invited("bo"))
+  Posting { lodge, taps: added_check(hal, "Taps", 3), ann, hal, bo }
+}
+
+fn Posting.record(self, plan: Plan) { @ann.send(Server.absences.record(@lodge, plan)) }
+fn Posting.running(self) -> Seen<Absence> { Seen.of(running_absence(@ann, @lodge)) }
+
+fn Posting.tick(self) -> Reply {
+  @hal.post_call(Server.rounds.tick(@lodge, @taps, "A leak", true))
+}
+
+// The office looks at the home while nobody is listed, and Bo once he has moved in.
+fn Posting.hand_over(self, office: TestClient) {
+  office.send(Server.handover.hand_over(tenancy_of(@lodge, "ann"), none))
+  _ = office.send(Server.home_page.get(@lodge))
+  _ = office.send(Server.homes.list())
+  office.send(Server.homes.move_in(@lodge, id_of(office, "bo")))
+  for outsider in [@bo, office] { try_other_writes(outsider, @lodge, @taps) }
+}
+
 test "the next family can't tell that the last one was ever away before they left" with scenarios {
   set_time_limit(5m)
   two_worlds.run(play, worlds => {
-    (lodge, hal, office) = (added_home("Lodge"), handyman(), signed_in("admin"))
-    (ann, (bo, bo_id), taps) =
-      (resident_of(lodge, "ann"), invited("bo"), added_check(hal, "Taps", 3))
-    _ = worlds.secretly(owner: hal, outsiders: [bo, office], () => {
-      ann.send(Server.absences.record(lodge, trip(1, 3)))
-      ann.send(Server.absences.record(lodge, trip(20, 25)))
-      hal.post_call(Server.rounds.tick(lodge, taps, "A leak", true))
+    (post, office) = (posting(), signed_in("admin"))
+    _ = worlds.secretly(owner: post.hal, outsiders: [post.bo, office], () => {
+      post.record(trip(1, 3))
+      post.record(trip(20, 25))
+      post.tick()
     })
 
     move_clock(day * 4)
-    office.send(Server.handover.hand_over(tenancy_of(lodge, "ann"), none))
-    office.send(Server.homes.move_in(lodge, bo_id))
-    for outsider in [bo, office] { try_other_writes(outsider, lodge, taps) }
+    post.hand_over(office)
   })
 }
+
+test "nor that they came home on the morning of the handover" with scenarios {
+  set_time_limit(5m)
+  two_worlds.run(play, worlds => {
+    (post, office) = (posting(), signed_in("admin"))
+    move_clock(day * 4)
+    _ = worlds.secretly(owner: post.hal, outsiders: [post.bo, office], () => {
+      post.record(trip(1, 20))
+      _ = post.tick()
+      post.ann.post_call(Server.absences.come_home(post.lodge, post.running()))
+    })
+
+    post.hand_over(office)
+  })
+}
+
+test "nor of a canceled absence, whose tick a new time zone has put in the future" with scenarios {
+  set_time_limit(5m)
+  two_worlds.run(play, worlds => {
+    (post, office) = (posting(), signed_in("admin"))
+    _ = worlds.secretly(owner: post.hal, outsiders: [post.bo, office], () => {
+      post.record(trip(1, none))
+      _ = post.tick()
+      post.ann.post_call(Server.absences.cancel(post.lodge, post.running()))
+    })
+
+    set_calendar("Pacific/Honolulu")  // It's still yesterday there.
+    post.hand_over(office)
+  })
+}
+
+test "of a leave that's running at a handover, they learn only its first day and its checks"
+    with scenarios {
+  set_time_limit(5m)
+  two_worlds.run(play, worlds => {
+    (post, office) = (posting(), signed_in("admin"))
+    _ = worlds.secretly_either(
+      owner: post.hal,
+      outsiders: [post.bo, office],
+      () => {
+        post.record(trip(1, 2))
+        post.record(Plan { ..trip(3, 12), note: "Call us in Oslo" })
+        post.record(Plan { ..trip(14, 28), kind: :between_postings })
+        _ = post.ann.send(Server.absences.set_notes(post.lodge, Edit.of("", "We're often away.")))
+        post.tick()
+      },
+      () => post.ann.post_call(Server.absences.record(post.lodge, trip(3, none))),
+    )
+
+    move_clock(day * 4)
+    _ = post.tick()
+    post.hand_over(office)
+  })
+}
+
+// ## Who gets in
 
 test "a neighbor is told the same of another's home as of one that doesn't exist" with scenarios {
   play(() => {
@@ -143,7 +223,7 @@ const not_for_handyman =
 fn set_up_family(name: Str) -> Customer {
   (office, home_id) = (signed_in("admin"), added_home("House of {name}"))
   (resident, leaver) = (resident_of(home_id, name), resident_of(home_id, "left-{name}"))
-  resident.send(Server.absences.record(home_id, household.Plan { ..trip(1, 20), note: "{name}" }))
+  resident.send(Server.absences.record(home_id, Plan { ..trip(1, 20), note: "{name}" }))
   resident.send(Server.absences.record(home_id, trip(25, 28)))
   _ = resident.send(Server.absences.change(home_id, 2, Edit.of(trip(25, 28), trip(25, 29))))
 

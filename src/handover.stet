@@ -6,10 +6,29 @@ import server/private_rows { Private }
 import ./access
 import ./homes
 import ./household
+import ./household { Absence, Household, Plan }
 import ./state { State, earlier_families, peek }
 
 // Who was listed at a home when the office decided to hand it over.
 pub data Tenancy { home_id: Text, resident_ids: List<Text> }
+
+// Whether a household says only since when the home has been empty, and when the next family comes.
+// Not even its count of absences is the last family's.
+spec fn is_all_that_stays(left: Household, running: Plan?, arrives: Date?, today: Date) -> Bool {
+  recorded = if running is some(plan) and plan.kind is :between_postings {
+    plan.returns
+  } else {
+    none
+  }
+
+  gap = Plan {
+    kind: :between_postings,
+    leaves: running?.leaves else today,
+    returns: if arrives is none { recorded } else { arrives },
+  }
+
+  left.notes == "" and left.last_id == 1 and left.absences == [Absence { id: 1, plan: gap }]
+}
 
 // Takes the family off their home, which then stands empty until the next one `arrives`.
 export mutation hand_over(
@@ -19,6 +38,14 @@ export mutation hand_over(
   seen: Seen<Tenancy>,
   arrives: Date?,
 ) {
+  spec date = (old db).calendar.today(now)
+  claim if succeeds {
+    db.household_at(seen.value.home_id) is some(left)
+      and (old db).household_at(seen.value.home_id) is some(was)
+      and left.is_bare()
+      and is_all_that_stays(left, was.absence_on(date.day_number())?.plan, arrives, date)
+  }
+
   access.permit(user, :manage_homes)
   home_id = seen.value.home_id
   _ = homes.find(db, home_id)
@@ -32,17 +59,23 @@ export mutation hand_over(
   leaving = access.household(db, user, home_id)
   running = leaving.absence_on(today.day_number())?.plan
   empty_since = running?.leaves else today
+  hide_ticks(edit db, user, home_id, except_from: running?.leaves)
   db.save_household(home_id, household.vacant(empty_since, arrival(arrives, running), today))
-  hide_ticks_before(edit db, user, home_id, empty_since)
 }
 
 // The office can't see a date that's already recorded, so leaving theirs blank doesn't erase one.
 // The end of a leave isn't kept, since that was the old family's own return.
-fn arrival(entered: Date?, running: household.Plan?) -> Date? {
+fn arrival(entered: Date?, running: Plan?) -> Date? {
   if entered is none and running?.kind == :between_postings { running?.returns } else { entered }
 }
 
 fn take_everyone_off(edit db: State, home_id: Str) {
+  claim db.resident_count(home_id) == 0
+  claim every id: Text {
+    db.residents.row(id) == (old db).residents.row(id)
+      or ((old db).residents.row(id) == home_id and db.residents.row(id) is none)
+  }
+
   spec before = db.residents
   for id in homes.resident_ids(db, home_id) {
     invariant every other: Text {
@@ -66,14 +99,32 @@ spec fn is_kept_or_hidden(before: State, after: State, home_id: Str, key: (Text,
   }
 }
 
-fn hide_ticks_before(edit db: State, user: User, home_id: Str, day: Date) {
-  claim every key: (Text, Text) { is_kept_or_hidden(old db, db, home_id, key) }
+// Whether the next family could read a tick of this home, though it's from before `first_day`.
+spec fn gives_away(db: State, key: (Text, Text), first_day: Date?) -> Bool {
+  stored = db.ticks.row(key) else return false
+  stored.owner == key.0
+    and not (first_day is some(day) and peek(stored) is some(it) and it.day >= day)
+}
 
-  for key in db.ticks.keys_in(:under(home_id)) {
+// A tick says that the house was empty. So if the family is home, even today's are hidden.
+fn hide_ticks(edit db: State, user: User, home_id: Str, except_from: Date?) {
+  proved require access.may_see(db, user, home_id)
+  claim every key: (Text, Text) { is_kept_or_hidden(old db, db, home_id, key) }
+  claim every key: (Text, Text) {
+    key.0 != home_id or home_id == earlier_families or not gives_away(db, key, except_from)
+  }
+
+  keys = db.ticks.keys_in(:under(home_id))
+  for done, key in keys {
     invariant every other: (Text, Text) { is_kept_or_hidden(old db, db, home_id, other) }
+    invariant access.may_see(db, user, home_id)
+    invariant every i in 0..done {
+      home_id == earlier_families or not gives_away(db, keys[i], except_from)
+    }
 
     tick = access.tick(db, user, key) else continue
-    if tick.day < day { db.ticks.put(key, Private(earlier_families, tick)) }
+    is_shown = except_from is some(day) and tick.day >= day
+    if not is_shown { db.ticks.put(key, Private(earlier_families, tick)) }
   }
 }
 

@@ -36,15 +36,15 @@ pub data Rounds {
 }
 
 // The absence that's saved for a home on this day, or none if the home is occupied.
-spec fn absence_at(db: State, user: User, home_id: Str, day: Date) -> Plan? {
-  household = try access.open(db, user, try db.households.row(home_id))
+spec fn absence_at(db: State, home_id: Str, day: Date) -> Plan? {
+  household = try db.household_at(home_id)
   household.absence_on(day.day_number())?.plan
 }
 
 // Whether this home is empty, and is shown with its own dates and the checks that are due there.
 spec fn is_shown_truly(home: EmptyHome, db: State, user: User, day: Date) -> Bool {
   db.homes.row(home.id)?.name == home.name
-    and absence_at(db, user, home.id, day) == home.plan
+    and absence_at(db, home.id, day) == home.plan
     and jobs.are_right(
       home.jobs,
       db,
@@ -74,7 +74,7 @@ export query today(user: User, db: State, now: Now) -> Rounds {
 
   claim if succeeds {
     every id: Text {
-      if db.homes.row(id) is not none and absence_at(db, user, id, date) is not none {
+      if db.homes.row(id) is not none and absence_at(db, id, date) is not none {
         (any home in result.visits { home.id == id })
           or (any home in result.can_wait { home.id == id })
       }
@@ -108,7 +108,7 @@ fn empty_homes(db: State, user: User, day: Date) -> List<EmptyHome> {
 
   claim if succeeds {
     every id: Text {
-      if db.homes.row(id) is not none and absence_at(db, user, id, day) is not none {
+      if db.homes.row(id) is not none and absence_at(db, id, day) is not none {
         any home in result { home.id == id }
       }
     }
@@ -125,7 +125,7 @@ fn empty_homes(db: State, user: User, day: Date) -> List<EmptyHome> {
   for at, (id, home) in listed {
     invariant every shown in found { is_shown_truly(shown, db, user, day) }
     invariant every (passed, _) in listed[..at] {
-      absence_at(db, user, passed, day) is none or any shown in found { shown.id == passed }
+      absence_at(db, passed, day) is none or any shown in found { shown.id == passed }
     }
 
     household = access.household(db, user, id)

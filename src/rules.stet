@@ -69,6 +69,18 @@ pub State is saved_state.Stored {
     kept_bare = tx.keeps_rule("a family's dates and notes go when the last of them does", left_bare)
     proved require kept_bare
 
+    // A tick tells of an absence too. No home has the id that's let off here.
+    left_quiet = residents.all_old_rows(before.residents, home_id => {
+      if after.resident_count(home_id) > 0 or home_id == earlier_families { return true }
+      household = inside(before.households.get(home_id) else return true)
+      running = household.absence_on(calendar.today(tx.now).day_number())
+      after.shows_no_tick_before(home_id, running?.plan.leaves)
+    })
+
+    kept_quiet =
+      tx.keeps_rule("a handover hides every tick but those of the running absence", left_quiet)
+    proved require kept_quiet
+
     honest = ticks.all_changes(before.ticks, ((home_id, _), old_row, new_row) => {
       if old_row is not none { return true }
       stored = new_row else return true
@@ -157,6 +169,20 @@ fn is_repaired_now(was: Tick, now: Tick, calendar: Calendar, tx: saved_state.Tx)
     and is_handyman(tx)
     and repair.by == tx.user_id
     and repair.day == calendar.today(tx.now)
+}
+
+// With no `first_day`, this says whether all of the home's ticks are hidden.
+fn State.shows_no_tick_before(self, home_id: Str, first_day: Date?) -> Bool {
+  claim result == every key: (Text, Text) {
+    if key.0 == home_id and @ticks.row(key) is some(stored) and stored.owner == home_id {
+      first_day is some(day) and inside(stored).day >= day
+    }
+  }
+
+  at_home = @ticks.all().under(home_id).to_list()
+  at_home.all(((_, stored)) => {
+    stored.owner != home_id or (first_day is some(day) and inside(stored).day >= day)
+  })
 }
 
 // Whether the same home has another tick for this check and day, even one that's been hidden.

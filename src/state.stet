@@ -93,7 +93,16 @@ pub fn State.resident_count(self, home_id: Str) -> Int {
   @residents.count_by(it => it.home, home_id)
 }
 
+pub spec fn State.household_at(self, home_id: Str) -> Household? {
+  peek(try @households.row(home_id))
+}
+
 pub fn State.save_household(edit self, home_id: Str, take household: Household) {
+  claim @households.differs_only_at(old @households, home_id)
+  claim @households.row(home_id) is some(stored)
+    and stored.owner == home_id
+    and identical(peek(stored), some(household))
+
   @households.put(home_id, Private(home_id, household))
 }
 

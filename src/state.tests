@@ -3,8 +3,10 @@
 
 fn january(day: Int) -> Date { Date.of(2027, 1, day) else panic("January has no day {day}") }
 
-fn away_from_new_year() -> Household {
-  Household { absences: [household.Absence { id: 1, plan: household.Plan { leaves: january(1) } }] }
+fn away_from(day: Int) -> Household {
+  Household {
+    absences: [household.Absence { id: 1, plan: household.Plan { leaves: january(day) } }],
+  }
 }
 
 fn tick_on(day: Int) -> Tick {
@@ -28,7 +30,12 @@ fn mended_roof() -> Tick {
 // The rule that stops `user_id` from making this edit on January 3, or "" if none does. Ann lives
 // in the lodge, which is empty. Its taps were checked yesterday and today, and its roof was mended
 // today. Nobody is listed at the flat.
-fn broken_by(user_id: Str, role: Role, make_edit: fn(edit State)) -> Text {
+fn broken_by(
+  user_id: Str,
+  role: Role,
+  make_edit: fn(edit State),
+  lodge: Household = away_from(1),
+) -> Text {
   var before = State {}
   for id in ["lodge", "flat"] {
     before.homes.insert(id, Home { name: "Home" })
@@ -36,7 +43,7 @@ fn broken_by(user_id: Str, role: Role, make_edit: fn(edit State)) -> Text {
   }
 
   before.residents.insert("ann", "lodge")
-  before.save_household("lodge", away_from_new_year())
+  before.save_household("lodge", lodge)
   before.ticks.insert(("lodge", "old"), Private("lodge", tick_on(2)))
   before.ticks.insert(("lodge", "fresh"), Private("lodge", tick_on(3)))
   before.ticks.insert(("lodge", "mended"), Private("lodge", mended_roof()))
@@ -133,7 +140,7 @@ test "a check is ticked off once a day at each home" {
   // Yesterday's tick doesn't count, and nor does another home's.
   expect is_allowed("hal", :handyman, db => {
     db.ticks.remove(("lodge", "fresh"))
-    db.save_household("flat", away_from_new_year())
+    db.save_household("flat", away_from(1))
     for id in ["lodge", "flat"] { db.ticks.put((id, "new"), Private(id, tick_on(3))) }
   })
 }
@@ -186,6 +193,31 @@ test "a family's dates and notes go when the last of them does" {
     db.residents.remove("ann")
     db.save_household("lodge", Household {})
   })
+}
+
+// The rule that stops the office from taking Ann off the lodge, or "". It hides these ticks.
+fn handing_over(hidden: [Str], household: Household, owner: Str = earlier_families) -> Text {
+  broken_by("bo", :office, db => {
+    db.residents.remove("ann")
+    db.save_household("lodge", Household {})
+    for id in hidden {
+      stored = db.ticks.get(("lodge", id)) else panic("it's one of the three")
+      db.ticks.put(("lodge", id), Private(owner, inside(stored)))
+    }
+  }, lodge: household)
+}
+
+test "a handover hides every tick but those of the running absence" {
+  rule = "a handover hides every tick but those of the running absence"
+  left_today = away_from(3)
+  expect handing_over([], left_today) == rule
+  expect handing_over(["old"], left_today) == ""
+  expect handing_over(["old"], left_today, owner: "flat")
+    == "a tick stays its home's, until a handover hides it"
+
+  at_home = each(Household {}, away_from(4))
+  expect handing_over(["old", "fresh"], at_home) == rule
+  expect handing_over(["old", "fresh", "mended"], at_home) == ""
 }
 
 test "every home has a household, and a removed one leaves nothing" {
