@@ -36,8 +36,18 @@ pub fn permit(user: User, duty: Duty) {
 
 // ## Homes
 
+// The first row of the table in NOTES.md. The privacy proofs go by this, and not by the code below.
+pub spec fn is_hidden(db: State, user: User, home_id: Str) -> Bool {
+  is_vacant = db.homes.row(home_id) is not none and db.lists_nobody_at(home_id)
+  user.role != Role.handyman.rank()
+    and db.residents.row(user.id) != home_id
+    and not (user.role == Role.office.rank() and is_vacant)
+}
+
 // Whether `user` may see when this home is empty. Whoever may see that may also change it.
 pub fn may_see(db: State, user: User, home_id: Str) -> Bool {
+  claim result == not is_hidden(db, user, home_id)
+
   if db.residents.get(user.id) == home_id { return true }
   match roles.with_rank(user.role) {
     :handyman => true
@@ -50,7 +60,7 @@ pub fn may_see(db: State, user: User, home_id: Str) -> Bool {
 pub fn open<T: Copy>(db: State, user: User, stored: Private<T>) -> read T? {
   from stored
 
-  claim identical(result, if may_see(db, user, stored.owner) { peek(stored) } else { none })
+  claim identical(result, if is_hidden(db, user, stored.owner) { none } else { peek(stored) })
 
   // Only the handyman gets into a home where other people live.
   claim if result is not none and user.role != Role.handyman.rank() {
@@ -72,21 +82,22 @@ pub fn open<T: Copy>(db: State, user: User, stored: Private<T>) -> read T? {
   }
 }
 
+pub fn find_household(db: State, user: User, home_id: Str) -> Household? {
+  if not may_see(db, user, home_id) { return none }
+  stored = try db.households.get(home_id)
+  open(db, user, stored)
+}
+
 // A stranger gets the same answer whether or not the home exists.
 pub fn household(db: State, user: User, home_id: Str) -> Household {
   claim if succeeds {
-    may_see(db, user, home_id) and identical(db.household_at(home_id), some(result))
+    not is_hidden(db, user, home_id) and identical(db.household_at(home_id), some(result))
   }
 
   claim if user.role == Role.handyman.rank() and db.households.has(home_id) { succeeds }
 
-  if may_see(db, user, home_id)
-      and db.households.get(home_id) is some(stored)
-      and open(db, user, stored) is some(found) {
-    return found
-  }
-
-  fail calls.not_found("That home isn't yours to see, or has been removed.")
+  find_household(db, user, home_id)
+    else fail calls.not_found("That home isn't yours to see, or has been removed.")
 }
 
 pub fn tick(db: State, user: User, key: (Text, Text)) -> Tick? {
@@ -94,11 +105,16 @@ pub fn tick(db: State, user: User, key: (Text, Text)) -> Tick? {
   open(db, user, stored)
 }
 
+pub spec fn readable_tick(db: State, user: User, key: (Text, Text)) -> Tick? {
+  stored = try db.ticks.row(key)
+  if is_hidden(db, user, stored.owner) { none } else { peek(stored) }
+}
+
 // The ticks at a home that `user` may see, with their ids, oldest first.
 pub fn ticks(db: State, user: User, home_id: Str) -> List<(Text, Tick)> {
-  claim every (id, saved) in result { tick(db, user, (home_id, id)) == saved }
+  claim every (id, saved) in result { readable_tick(db, user, (home_id, id)) == saved }
   claim every id: Text {
-    if tick(db, user, (home_id, id)) is some(saved) { result.has((id, saved)) }
+    if readable_tick(db, user, (home_id, id)) is some(saved) { result.has((id, saved)) }
   }
 
   claim result.strictly_sorted((a, b) => a.0 < b.0)

@@ -108,7 +108,7 @@ spec fn gives_away(db: State, key: (Text, Text), first_day: Date?) -> Bool {
 
 // A tick says that the house was empty. So if the family is home, even today's are hidden.
 fn hide_ticks(edit db: State, user: User, home_id: Str, except_from: Date?) {
-  proved require access.may_see(db, user, home_id)
+  proved require not access.is_hidden(db, user, home_id)
   claim every key: (Text, Text) { is_kept_or_hidden(old db, db, home_id, key) }
   claim every key: (Text, Text) {
     key.0 != home_id or home_id == earlier_families or not gives_away(db, key, except_from)
@@ -117,7 +117,7 @@ fn hide_ticks(edit db: State, user: User, home_id: Str, except_from: Date?) {
   keys = db.ticks.keys_in(:under(home_id))
   for done, key in keys {
     invariant every other: (Text, Text) { is_kept_or_hidden(old db, db, home_id, other) }
-    invariant access.may_see(db, user, home_id)
+    invariant not access.is_hidden(db, user, home_id)
     invariant every i in 0..done {
       home_id == earlier_families or not gives_away(db, keys[i], except_from)
     }

@@ -45,8 +45,7 @@ export query list(user: User, db: State, now: Now) -> List<ListedHome> {
 }
 
 fn occupancy_of(db: State, user: User, home_id: Str, today: Date) -> (Occupancy, Date?) {
-  if not access.may_see(db, user, home_id) { return (:hidden, none) }
-  household = access.household(db, user, home_id)
+  household = access.find_household(db, user, home_id) else return (:hidden, none)
   if household.absence_on(today.day_number()) is some(absence) {
     return (:empty, absence.plan.returns)
   }

@@ -89,7 +89,13 @@ pub type State {
 
 pub State is store.Tables
 
+pub spec fn State.lists_nobody_at(self, home_id: Str) -> Bool {
+  every user_id: Text { @residents.row(user_id) != home_id }
+}
+
 pub fn State.resident_count(self, home_id: Str) -> Int {
+  claim (result == 0) == @lists_nobody_at(home_id)
+
   @residents.count_by(it => it.home, home_id)
 }
 
