@@ -83,9 +83,21 @@ pub fn open<T: Copy>(db: State, user: User, stored: Private<T>) -> read T? {
 }
 
 pub fn find_household(db: State, user: User, home_id: Str) -> Household? {
+  spec stored = db.households.row(home_id)
+  claim identical(
+    result,
+    if stored is some(row)
+        and not is_hidden(db, user, home_id)
+        and not is_hidden(db, user, row.owner) {
+      peek(row)
+    } else {
+      none
+    },
+  )
+
   if not may_see(db, user, home_id) { return none }
-  stored = try db.households.get(home_id)
-  open(db, user, stored)
+  saved = try db.households.get(home_id)
+  open(db, user, saved)
 }
 
 // A stranger gets the same answer whether or not the home exists.

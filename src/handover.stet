@@ -134,7 +134,24 @@ export mutation remove_home(user: User, edit db: State, home_id: Text) {
     fail calls.invalid("Someone is listed at this home. Hand it over first.")
   }
 
-  for key in db.ticks.keys_in(:under(home_id)) { db.ticks.remove(key) }
+  remove_ticks(edit db, home_id)
   db.households.remove(home_id)
   db.homes.remove(home_id)
+}
+
+fn remove_ticks(edit db: State, home_id: Str) {
+  claim every key: (Text, Text) {
+    identical(db.ticks.row(key), if key.0 == home_id { none } else { (old db).ticks.row(key) })
+  }
+
+  keys = db.ticks.keys_in(:under(home_id))
+  for done, key in keys {
+    invariant every i in 0..done { db.ticks.row(keys[i]) is none }
+    invariant every other: (Text, Text) {
+      identical(db.ticks.row(other), (old db).ticks.row(other))
+        or (other.0 == home_id and db.ticks.row(other) is none)
+    }
+
+    db.ticks.remove(key)
+  }
 }

@@ -74,6 +74,9 @@ pub fn Household.record(edit self, plan: Plan, today: Day) {
 
 // An absence that has ended can be changed too, since a delayed family may not say so in time.
 pub fn Household.change(edit self, id: Int, plan: Plan, today: Day) {
+  claim if succeeds { @absences.has(Absence { id, plan }) }
+  claim every absence in old @absences { absence.id == id or @absences.has(absence) }
+
   saved = @absence(id)
   if plan.leaves != saved.plan.leaves { check_start(plan, today) }
   check_return(plan, today)

@@ -3,18 +3,27 @@
 // Each proof makes one call in two worlds, which may differ in any of the households and ticks that
 // are hidden from the caller, and compares the replies or the refusals. A new export needs a line
 // here.
+import calls { Edit, Seen }
+import time { Date }
 import extra/data_table { Query }
-import server/backend { Now, User }
+import server/backend { Now, Tx, User }
 import server/private_rows { Private }
 import server/store
+import ./absences
 import ./access
 import ./access { is_hidden }
 import ./account
 import ./calendar
+import ./calendar { Settings }
 import ./checks
+import ./checks { CheckDetails, ListedCheck }
+import ./entries { Entry }
+import ./handover
+import ./handover { Tenancy }
 import ./home_page
 import ./homes
-import ./household { Household }
+import ./homes { HomeDetails }
+import ./household { Absence, Household, Note, Plan }
 import ./logbook
 import ./planner
 import ./roles { Role }
@@ -67,23 +76,25 @@ spec fn are_kept_from(secrets: Secrets, db: State, user: User) -> Bool {
   user.role != Role.handyman.rank() and look_alike(db, user, db, with_secrets(db, secrets))
 }
 
-// The proofs below would say nothing if no secret met their condition. Whatever a neighbor records,
-// and whatever is ticked off there, does.
-pub fn a_neighbor_has_secrets(
+// Two worlds that `user` mustn't be able to tell apart: `db` as it is, and with `secrets` put in.
+pub type Worlds { db: State, secrets: Secrets, user: User }
+  claim are_kept_from(@secrets, @db, @user)
+
+// The proofs below would say nothing if there were no such worlds. Whatever a neighbor records, and
+// whatever is ticked off there, makes a pair.
+pub fn with_a_neighbor_away(
   db: State,
-  user: User,
+  take user: User,
   key: (Text, Text),
   household: Private<Household>,
   tick: Private<Tick>,
-) -> Secrets {
-  claim if user.role == Role.resident.rank() and db.residents.row(user.id) != key.0 {
-    are_kept_from(result, db, user)
-  }
+) -> Worlds {
+  require user.role == Role.resident.rank() and db.residents.get(user.id) != key.0
 
   var secrets = Secrets { households: copy db.households, ticks: copy db.ticks }
   secrets.households.put(key.0, household)
   secrets.ticks.put(key, tick)
-  secrets
+  Worlds { db: copy db, secrets, user }
 }
 
 type Outcome<T, E> = replied(T) | refused(E)
@@ -92,32 +103,26 @@ fn outcome<T, E>(call: fn() -> T fails E) -> Outcome<T, E> {
   :replied(call() catch refusal { return :refused(refusal) })
 }
 
+pub type Proved = ProofOnly<Bool>
+
 // ## Queries
 
-fn agree<T, E>(db: State, secrets: Secrets, query: fn(State) -> T fails E) -> ProofOnly<Bool> {
-  other = with_secrets(db, secrets)
-  (first, second) = (outcome(() => query(db)), outcome(() => query(other)))
+fn Worlds.agree<T, E>(self, query: fn(State) -> T fails E) -> Proved {
+  other = with_secrets(@db, @secrets)
+  (first, second) = (outcome(() => query(@db)), outcome(() => query(other)))
   proof_only(identical(first, second))
 }
 
-pub fn a_home_page_tells_nothing(
-  db: State,
-  secrets: Secrets,
-  user: User,
-  now: Now,
-  home_id: Text,
-  size: Size,
-) -> ProofOnly<Bool> fails nothing {
-  proved require are_kept_from(secrets, db, user)
+pub fn Worlds.home_page(self, now: Now, home_id: Text, size: Size) -> Proved fails nothing {
   claim result
 
-  other = with_secrets(db, secrets)
-  first = outcome(() => home_page.get(user, db, now, home_id, size))
-  second = outcome(() => home_page.get(user, other, now, home_id, size))
-  proof if not is_hidden(db, user, home_id) { same_ticks(db, secrets, user, home_id) }
+  other = with_secrets(@db, @secrets)
+  first = outcome(() => home_page.get(@user, @db, now, home_id, size))
+  second = outcome(() => home_page.get(@user, other, now, home_id, size))
+  proof if not is_hidden(@db, @user, home_id) { same_ticks(@db, @secrets, @user, home_id) }
   prove identical(
-    access.find_household(db, user, home_id),
-    access.find_household(other, user, home_id),
+    access.find_household(@db, @user, home_id),
+    access.find_household(other, @user, home_id),
   )
   prove (first is :refused(_)) == (second is :refused(_))
   prove if first is :refused(_) { identical(first, second) }
@@ -155,16 +160,10 @@ proof fn same_ticks(db: State, secrets: Secrets, user: User, home_id: Str) {
   }
 }
 
-pub fn the_list_of_homes_tells_nothing(
-  db: State,
-  secrets: Secrets,
-  user: User,
-  now: Now,
-) -> ProofOnly<Bool> fails nothing {
-  proved require are_kept_from(secrets, db, user)
+pub fn Worlds.list_homes(self, now: Now) -> Proved fails nothing {
   claim result
 
-  agree(db, secrets, world => homes.list(user, world, now))
+  @agree(db => homes.list(@user, db, now))
 }
 
 pub type OtherQuery =
@@ -177,24 +176,134 @@ pub type OtherQuery =
   | planner
   | rounds
 
-pub fn no_other_query_tells(
-  db: State,
-  secrets: Secrets,
-  user: User,
-  now: Now,
-  asked: OtherQuery,
-) -> ProofOnly<Bool> fails nothing {
-  proved require are_kept_from(secrets, db, user)
+pub fn Worlds.other_query(self, now: Now, asked: OtherQuery) -> Proved fails nothing {
   claim result
 
   match asked {
-    :me => agree(db, secrets, world => account.me(user, world))
-    :calendar => agree(db, secrets, world => calendar.get(user, world, now))
-    :checks => agree(db, secrets, world => checks.list(user, world))
-    :details(id) => agree(db, secrets, world => homes.details(user, world, id))
-    :logbook(query) => agree(db, secrets, world => logbook.page(user, world, query))
-    :problems => agree(db, secrets, world => logbook.open_problems(user, world))
-    :planner => agree(db, secrets, world => planner.outlook(user, world, now))
-    :rounds => agree(db, secrets, world => rounds.today(user, world, now))
+    :me => @agree(db => account.me(@user, db))
+    :calendar => @agree(db => calendar.get(@user, db, now))
+    :checks => @agree(db => checks.list(@user, db))
+    :details(id) => @agree(db => homes.details(@user, db, id))
+    :logbook(query) => @agree(db => logbook.page(@user, db, query))
+    :problems => @agree(db => logbook.open_problems(@user, db))
+    :planner => @agree(db => planner.outlook(@user, db, now))
+    :rounds => @agree(db => rounds.today(@user, db, now))
+  }
+}
+
+// ## Mutations
+
+// Whether a mutation ends alike in both worlds, and leaves them differing only in what was hidden.
+fn Worlds.end_alike<T, E>(self, mutation: fn(edit State) -> T fails E) -> Proved {
+  var one = copy @db, other = with_secrets(@db, @secrets)
+
+  // allow(lost-edit): These worlds are only compared.
+  (first, second) = (outcome(() => mutation(edit one)), outcome(() => mutation(edit other)))
+  proof_only(
+    identical(first, second)
+      and one.shares_the_rest_with(other)
+      and look_alike(@db, @user, one, other)
+  )
+}
+
+pub fn Worlds.record(self, now: Now, home_id: Text, plan: Plan) -> Proved fails nothing {
+  claim result
+
+  @end_alike(db => absences.record(@user, edit db, now, home_id, plan))
+}
+
+pub fn Worlds.change(self, now: Now, home_id: Text, id: Int, plan: Edit<Plan>) -> Proved
+    fails nothing {
+  claim result
+
+  @end_alike(db => absences.change(@user, edit db, now, home_id, id, plan))
+}
+
+pub fn Worlds.cancel(self, home_id: Text, seen: Seen<Absence>) -> Proved fails nothing {
+  claim result
+
+  @end_alike(db => absences.cancel(@user, edit db, home_id, seen))
+}
+
+pub fn Worlds.come_home(self, now: Now, home_id: Text, seen: Seen<Absence>) -> Proved
+    fails nothing {
+  claim result
+
+  @end_alike(db => absences.come_home(@user, edit db, now, home_id, seen))
+}
+
+pub fn Worlds.set_notes(self, home_id: Text, notes: Edit<Note>) -> Proved fails nothing {
+  claim result
+
+  @end_alike(db => absences.set_notes(@user, edit db, home_id, notes))
+}
+
+pub fn Worlds.set_calendar(self, settings: Edit<Settings>) -> Proved fails nothing {
+  claim result
+
+  @end_alike(db => calendar.update(@user, edit db, settings))
+}
+
+pub fn Worlds.add_home(self, details: HomeDetails) -> Proved fails nothing {
+  claim result
+
+  @end_alike(db => homes.add(@user, edit db, details))
+}
+
+pub fn Worlds.update_home(self, home_id: Text, details: Edit<HomeDetails>) -> Proved fails nothing {
+  claim result
+
+  @end_alike(db => homes.update(@user, edit db, home_id, details))
+}
+
+pub fn Worlds.move_in(self, home_id: Text, person_id: Text) -> Proved fails nothing {
+  claim result
+
+  @end_alike(db => homes.move_in(@user, edit db, home_id, person_id))
+}
+
+pub fn Worlds.move_out(self, home_id: Text, person_id: Text) -> Proved fails nothing {
+  claim result
+
+  @end_alike(db => homes.move_out(@user, edit db, home_id, person_id))
+}
+
+pub fn Worlds.remove_home(self, home_id: Text) -> Proved fails nothing {
+  claim result
+
+  @end_alike(db => handover.remove_home(@user, edit db, home_id))
+}
+
+// The office is meant to learn a little from a handover, and `hand_over` claims just what.
+pub fn Worlds.hand_over(self, now: Now, seen: Seen<Tenancy>, arrives: Date?) -> Proved
+    fails nothing {
+  require @user.role != Role.office.rank()
+  claim result
+
+  @end_alike(db => handover.hand_over(@user, edit db, now, seen, arrives))
+}
+
+pub type HandymanWork =
+  | add_check(CheckDetails)
+  | update_check(Text, Edit<CheckDetails>)
+  | remove_check(Seen<ListedCheck>)
+  | add_usual
+  | tick(Text, Text, Note, Bool)
+  | undo(Seen<Entry>)
+  | put_right(Seen<Entry>, Note)
+
+pub fn Worlds.handyman_work(self, edit tx: Tx, sent: HandymanWork) -> Proved fails nothing {
+  claim result
+
+  match sent {
+    :add_check(details) => @end_alike(db => checks.add(@user, edit db, details))
+    :update_check(id, details) => @end_alike(db => checks.update(@user, edit db, id, details))
+    :remove_check(seen) => @end_alike(db => checks.remove(@user, edit db, seen))
+    :add_usual => @end_alike(db => checks.add_usual(@user, edit db))
+    :tick(home_id, check_id, note, is_problem) =>
+      @end_alike(db => rounds.tick(@user, edit db, edit tx, home_id, check_id, note, is_problem))
+    :undo(seen) => @end_alike(db => rounds.undo(@user, edit db, edit tx, seen))
+    :put_right(seen, note) =>
+      @end_alike(db => logbook.put_right(@user, edit db, edit tx, seen, note))
   }
 }

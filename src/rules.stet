@@ -10,7 +10,7 @@ pub State is saved_state.Stored {
   // has a `proved require` is also proved for all of them. state.tests breaks each on purpose.
   fn rules(before: State, after: State, edit tx: saved_state.Tx) {
     // A new table won't compile until it's listed here, as a reminder to give it a rule.
-    State { names, homes, checks, residents, households, ticks, calendar, ids_made: _ } = after
+    State { names, homes, checks, residents, households, ticks, calendar, ids_made } = after
 
     own_name = names.all_changes(before.names, (user_id, _, _) => user_id == tx.user_id)
     kept_names =
@@ -59,6 +59,20 @@ pub State is saved_state.Stored {
 
     kept_owners = tx.keeps_rule("a household belongs to its own home", filed_right)
     proved require kept_owners
+
+    // Everyone can see some of the rest, so a count or a copy there would tell of an absence. Only
+    // adding, removing or handing over a home changes both.
+    same_secrets = households.all_changes(before.households, (_, _, _) => false)
+      and ticks.all_changes(before.ticks, (_, _, _) => false)
+    same_rest = names.all_changes(before.names, (_, _, _) => false)
+      and same_checks
+      and calendar == before.calendar
+      and ids_made == before.ids_made
+    kept_traceless = tx.keeps_rule(
+      "an absence or a tick leaves no trace in what others see",
+      same_secrets or same_rest or not same_homes,
+    )
+    proved require kept_traceless
 
     // The office can see a home where nobody is listed, so no secrets may be left in it.
     left_bare = residents.all_old_rows(before.residents, home_id => {

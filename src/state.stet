@@ -89,6 +89,17 @@ pub type State {
 
 pub State is store.Tables
 
+// Whether two states are the same, but for their households and ticks.
+pub spec fn State.shares_the_rest_with(self, other: State) -> Bool {
+  State { names, homes, checks, residents, households: _, ticks: _, calendar, ids_made } = other
+  identical(@names, names)
+    and identical(@homes, homes)
+    and identical(@checks, checks)
+    and identical(@residents, residents)
+    and identical(@calendar, calendar)
+    and @ids_made == ids_made
+}
+
 pub spec fn State.lists_nobody_at(self, home_id: Str) -> Bool {
   every user_id: Text { @residents.row(user_id) != home_id }
 }

@@ -92,6 +92,24 @@ test "a household belongs to its own home" {
   expect not is_allowed("hal", :handyman, db => db.households.put("lodge", misfiled))
 }
 
+test "an absence or a tick leaves no trace in what others see" {
+  (is_tick, trace) = (each(false, true), each(0..3))
+  expect "an absence or a tick leaves no trace in what others see"
+    == broken_by("hal", :handyman, db => {
+      if is_tick {
+        db.ticks.remove(("lodge", "fresh"))
+      } else {
+        db.save_household("lodge", away_from(2))
+      }
+
+      match trace {
+        0 => { _ = db.new_public_id("absence") }
+        1 => db.names.put("hal", "Hal, at the lodge")
+        else => db.calendar.days_off = [:sunday]
+      }
+    })
+}
+
 test "a resident can't change the time zone or the days off" {
   role = each(Role.all)
   expect is_allowed("ann", role, db => db.calendar.zone = "Asia/Tokyo") == (role is not :resident)
