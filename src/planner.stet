@@ -7,7 +7,7 @@ import ./household { AbsenceKind }
 import ./jobs
 import ./schedule
 import ./schedule { Day, Spell }
-import ./state { State, Tick }
+import ./state { Check, State, Tick }
 
 const days_ahead = 28
 
@@ -31,15 +31,112 @@ pub data Outlook {
   homecomings: List<Homecoming>,
 }
 
+// Whether `listed` has a check on each day of its forecast.
+spec fn has_check(
+  listed: [Visit],
+  db: State,
+  check_id: Str,
+  check: Check,
+  spell: Spell,
+  ticks: [(Text, Tick)],
+  today: Day,
+  last_day: Day,
+) -> Bool {
+  last_done = jobs.latest_tick(ticks, check_id).map(tick => tick.day.day_number())
+  if schedule.forecast(
+    check.timing, spell, last_done, db.calendar.days_off, today, last_day,
+  ) returns planned {
+    every due in planned {
+      any visit in listed {
+        visit.day.day_number() == due.day and visit.checks.has(check.name)
+      }
+    }
+  }
+}
+
+// Whether `listed` has all that a home's checks need in a spell, and no day on which it's occupied.
+spec fn is_whole_plan(
+  listed: [Visit],
+  db: State,
+  home_id: Str,
+  spell: Spell,
+  ticks: [(Text, Tick)],
+  today: Day,
+  last_day: Day,
+) -> Bool {
+  opaque
+
+  (every visit in listed { spell.covers(visit.day.day_number()) }) and every id: Text {
+    if db.checks.row(id) is some(check) and check.applies_to(home_id) {
+      has_check(listed, db, id, check, spell, ticks, today, last_day)
+    }
+  }
+}
+
+// Whether `listed` has each absence of a home that touches these days, with its whole plan.
+spec fn has_absences(
+  listed: [Stretch],
+  db: State,
+  user: User,
+  home_id: Str,
+  today: Day,
+  last_day: Day,
+) -> Bool {
+  household = db.household_at(home_id) else return false
+  every absence in household.absences {
+    if not absence.plan.spell().is_over(today) and absence.plan.spell().leaves <= last_day {
+      if access.ticks(db, user, home_id) returns ticks {
+        any stretch in listed {
+          stretch.leaves == absence.plan.leaves
+            and stretch.returns == absence.plan.returns
+            and is_whole_plan(
+              stretch.visits,
+              db,
+              home_id,
+              absence.plan.spell(),
+              ticks,
+              today,
+              last_day,
+            )
+        }
+      }
+    }
+  }
+}
+
 export query outlook(user: User, db: State, now: Now) -> Outlook {
+  // No absence in these four weeks is left out, and no check that it needs.
+  claim if succeeds and Day.of(result.today.day_number() + 27) is some(end) {
+    every id: Text {
+      if db.homes.row(id) is not none {
+        has_absences([], db, user, id, result.today.day_number(), end) or any home in result.homes {
+          home.id == id
+            and has_absences(home.stretches, db, user, id, result.today.day_number(), end)
+        }
+      }
+    }
+  }
+
+  // Each return in them is listed, with all of those visits.
+  claim if succeeds {
+    result.today == db.calendar.today(now) and every home in result.homes {
+      every stretch in home.stretches {
+        if stretch.returns is some(day) and day.day_number() <= result.today.day_number() + 27 {
+          result.homecomings.has(Homecoming {
+            home_id: home.id,
+            home: home.name,
+            day,
+            visits: stretch.visits,
+          })
+        }
+      }
+    }
+  }
+
   access.permit(user, :do_rounds)
   today = db.calendar.today(now)
   (first_day, last_day) = (today.day_number(), today.day_number() + days_ahead - 1)
-  planned = homes.by_name(db).filter_map(((id, home)) => {
-    stretches = stretches_at(db, user, id, first_day, last_day)
-    if stretches.is_empty() { none } else { PlannedHome { id, name: home.name, stretches } }
-  })
-
+  planned = planned_homes(db, user, first_day, last_day)
   last_date = Date.from_day_number(last_day)
   Outlook {
     today,
@@ -49,7 +146,36 @@ export query outlook(user: User, db: State, now: Now) -> Outlook {
   }
 }
 
+fn planned_homes(db: State, user: User, today: Day, last_day: Day) -> List<PlannedHome> {
+  claim if succeeds {
+    every id: Text {
+      if db.homes.row(id) is not none {
+        has_absences([], db, user, id, today, last_day) or any home in result {
+          home.id == id and has_absences(home.stretches, db, user, id, today, last_day)
+        }
+      }
+    }
+  }
+
+  var planned = List<PlannedHome>()
+  listed = homes.by_name(db)
+  for at, (id, home) in listed {
+    invariant every (passed, _) in listed[..at] {
+      has_absences([], db, user, passed, today, last_day) or any it in planned {
+        it.id == passed and has_absences(it.stretches, db, user, passed, today, last_day)
+      }
+    }
+
+    stretches = stretches_at(db, user, id, today, last_day)
+    if not stretches.is_empty() { planned.push(PlannedHome { id, name: home.name, stretches }) }
+  }
+
+  planned
+}
+
 fn stretches_at(db: State, user: User, home_id: Str, today: Day, last_day: Day) -> List<Stretch> {
+  claim if succeeds { has_absences(result, db, user, home_id, today, last_day) }
+
   plans = access.household(db, user, home_id).absences.map(absence => absence.plan)
   in_view =
     plans.filter(plan => not plan.spell().is_over(today) and plan.spell().leaves <= last_day)
@@ -72,14 +198,69 @@ fn visits(
   today: Day,
   last_day: Day,
 ) -> List<Visit> {
+  claim is_whole_plan(result, db, home_id, spell, ticks, today, last_day)
+
   var by_day = Map<Int, List<Text>>()
-  for (check_id, check) in jobs.checks_for(db, home_id) {
-    last_done = jobs.latest_tick(ticks, check_id).map(tick => tick.day.day_number())
-    for due in schedule.forecast(
-      check.timing, spell, last_done, db.calendar.days_off, today, last_day,
-    ) {
-      by_day.get_or_insert(due.day, []).push(check.name)
+  needed = jobs.checks_for(db, home_id)
+  for at, (check_id, check) in needed {
+    invariant every day, _ in by_day { spell.covers(day) and today <= day <= last_day }
+    invariant every (id, earlier) in needed[..at] {
+      if schedule.forecast(
+        earlier.timing,
+        spell,
+        jobs.latest_tick(ticks, id).map(tick => tick.day.day_number()),
+        db.calendar.days_off,
+        today,
+        last_day,
+      ) returns planned {
+        every due in planned {
+          by_day.get(due.day) is some(names) and names.has(earlier.name)
+        }
+      }
     }
+
+    last_done = jobs.latest_tick(ticks, check_id).map(tick => tick.day.day_number())
+    put_down(
+      edit by_day,
+      check.name,
+      schedule.forecast(check.timing, spell, last_done, db.calendar.days_off, today, last_day),
+    )
+  }
+
+  in_order(by_day)
+}
+
+fn put_down(edit by_day: Map<Int, List<Text>>, name: Str, planned: [schedule.Due]) {
+  claim every due in planned { by_day.get(due.day) is some(names) and names.has(name) }
+  claim every day, names in old by_day {
+    by_day.get(day) is some(now) and every kept in names { now.has(kept) }
+  }
+
+  claim every day, _ in by_day {
+    (old by_day).has(day) or any due in planned { due.day == day }
+  }
+
+  for at, due in planned {
+    invariant every earlier in planned[..at] {
+      by_day.get(earlier.day) is some(names) and names.has(name)
+    }
+
+    invariant every day, names in old by_day {
+      by_day.get(day) is some(now) and every kept in names { now.has(kept) }
+    }
+
+    invariant every day, _ in by_day {
+      (old by_day).has(day) or any other in planned { other.day == day }
+    }
+
+    by_day.get_or_insert(due.day, []).push(name)
+  }
+}
+
+fn in_order(by_day: Map<Int, List<Text>>) -> List<Visit> {
+  claim every visit in result { by_day.get(visit.day.day_number()) == visit.checks }
+  claim every day, checks in by_day {
+    any visit in result { visit.day.day_number() == day and visit.checks == checks }
   }
 
   by_day
@@ -99,6 +280,14 @@ fn planned_day(db: State, planned: [PlannedHome], day: Date) -> PlannedDay {
 
 // The soonest comes first.
 fn homecomings(planned: [PlannedHome], last_date: Date) -> List<Homecoming> {
+  claim every home in planned {
+    every stretch in home.stretches {
+      if stretch.returns is some(day) and day <= last_date {
+        result.has(Homecoming { home_id: home.id, home: home.name, day, visits: stretch.visits })
+      }
+    }
+  }
+
   var found = List<Homecoming>()
   for home in planned {
     for stretch in home.stretches {
