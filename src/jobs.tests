@@ -1,0 +1,156 @@
+// The whole server beside a model that's written from NOTES.md. The model lives a day at a time,
+// with a counter of idle days for each check, and shares no code with the schedule.
+import calls { Seen }
+import random
+import server/scenarios { TestClient, day, move_clock }
+import ./absences { running_absence }
+import ./account { signed_in }
+import ./checks { added_check, handyman }
+import ./handover { tenancy_of }
+import ./home_page
+import ./homes { added_home, resident_of }
+import ./household { Plan, march }
+import ./main { play }
+import ./people { id_of }
+import ./rounds
+
+data ModelCheck { id: Text, wait: Int, lead: Int }
+
+// Days are counted from March 1. `trip` is the absence that's running or to come, and `seen_ticks`
+// has the day of each tick that the family can see.
+data ModelHome {
+  id: Text,
+  name: Text,
+  family: TestClient,
+  trip: (Int, Int)? = none,
+  last_return: Int = -1,
+  idle: List<Int> = [0, 0],
+  is_done: List<Bool> = [false, false],
+  seen_ticks: List<Int> = [],
+}
+
+fn date(days_in: Int) -> Date { march(1).plus_days(days_in) else panic("that's a date") }
+
+fn ModelHome.is_empty(self, today: Int) -> Bool { @trip is some(trip) and trip.0 <= today }
+
+fn ModelHome.standing(self, at: Int, check: ModelCheck, today: Int) -> Standing {
+  (idle, nights_left) = (@idle[at], (@trip?.1 else panic("it's occupied")) - today)
+  if @is_done[at] { return :done }
+  if idle > check.wait { return :late }
+
+  // How many days ago each ground arose. The older one is named, or the return if they tie.
+  idle_for = idle - check.wait
+  on_eve = nights_left == 1 and idle > 0 and idle + 1 == check.wait
+  wanted_for = if idle + nights_left > check.lead { check.lead - nights_left } else { -1 }
+  if on_eve or wanted_for >= max(0, idle_for) { return :due_for_return }
+  if idle_for == 0 { :due } else { :waiting }
+}
+
+fn ModelHome.pass_a_night(edit self, today: Int) {
+  @idle = if @is_empty(today) { @idle.map(days => days + 1) } else { [0, 0] }
+  @is_done = [false, false]
+  if @trip?.1 == today + 1 { (@trip, @last_return) = (none, today + 1) }
+}
+
+fn ModelHome.go_away(edit self, today: Int, leaves: Int, returns: Int) {
+  if @trip is not none { return }
+  recording = Server.absences.record(@id, Plan { leaves: date(leaves), returns: date(returns) })
+  if leaves == @last_return {
+    expect @family.send(recording) fails e and e.message.contains("a night at home")
+    return
+  }
+
+  @family.send(recording)
+  @trip = (leaves, returns)
+  if leaves == today { @idle = [0, 0] }
+}
+
+fn ModelHome.come_home(edit self, today: Int) {
+  if not @is_empty(today) { return }
+  @family.send(Server.absences.come_home(@id, Seen.of(running_absence(@family, @id))))
+  if @trip?.0 != today { @last_return = today }
+  @trip = none
+}
+
+fn ModelHome.tick(edit self, hal: TestClient, at: Int, check: ModelCheck, today: Int) {
+  ticking = Server.rounds.tick(@id, check.id)
+  if @is_done[at] or not @is_empty(today) {
+    expect hal.send(ticking) fails e and e.kind is :invalid
+    return
+  }
+
+  hal.send(ticking)
+  @idle[at] = 0
+  @is_done[at] = true
+  @seen_ticks.push(today)
+}
+
+// The same account comes back as the next family, which spares an invitation.
+fn ModelHome.hand_over(edit self, office: TestClient, today: Int, arrives: Int) {
+  office.send(Server.handover.hand_over(tenancy_of(@id, @name), date(arrives)))
+  office.send(Server.homes.move_in(@id, id_of(office, @name)))
+  if @trip is some((leaves, _)) and leaves <= today {
+    @seen_ticks.retain(ticked => ticked >= leaves)
+    @trip = (leaves, arrives)
+  } else {
+    (@trip, @idle, @seen_ticks) = ((today, arrives), [0, 0], [])
+  }
+
+  @last_return = -1
+}
+
+fn ModelHome.compare(self, board: rounds.Rounds, needed: [ModelCheck], today: Int) {
+  page = @family.send(Server.home_page.get(@id, 1_000))
+  expect page.history.map(entry => entry.day) == @seen_ticks.reversed().map(ticked => date(ticked))
+
+  listed = (board.visits + board.can_wait).filter(home => home.id == @id)
+  if not @is_empty(today) {
+    expect listed.is_empty() and page.jobs.is_empty()
+    return
+  }
+
+  standings = List.filled_by(2, at => @standing(at, needed[at], today))
+  expect listed.size == 1 and listed[0].jobs.map(job => job.standing) == standings
+  expect listed[0].to_do == standings.count(it => it is not :done and it is not :waiting)
+  expect board.can_wait.has(listed[0]) == standings.all(it => it is :waiting)
+  for shown in [listed[0].jobs, page.jobs] { expect shown.map(job => job.idle_days) == @idle }
+}
+
+test "the board and each family's screen agree with a model that counts the days" (seed: u8)
+    with scenarios {
+  set_time_limit(2m)
+  play(() => {
+    var rng = random.new(seed), today = 0
+    (hal, office) = (handyman(), signed_in("admin"))
+    needed = [("Taps", 1 + rng.below(3), 0), ("Air", 2 + rng.below(4), 1 + rng.below(3))].map(
+      ((name, wait, lead)) => ModelCheck {
+        id: added_check(hal, name, wait, schedule.LeadDays.of(lead)),
+        wait,
+        lead,
+      }
+    )
+
+    var model = ["ann", "bo"].map(name => {
+      id = added_home(name)
+      ModelHome { id, name, family: resident_of(id, name) }
+    })
+
+    while today < 28 {  // A session lasts 30 days.
+      (which, at, leaves) = (rng.below(2), rng.below(2), today + rng.below(2))
+      match rng.below(16) {
+        0..=3 => model[which].go_away(today, leaves, leaves + 1 + rng.below(9))
+        4..=8 => model[which].tick(hal, at, needed[at], today)
+        9 => model[which].come_home(today)
+        10 => model[which].hand_over(office, today, today + 1 + rng.below(6))
+        else => {
+          move_clock(day)
+          for edit home in model { home.pass_a_night(today) }
+          today += 1
+        }
+      }
+
+      board = hal.send(Server.rounds.today())
+      for home in model { home.compare(board, needed, today) }
+    }
+  })
+}
