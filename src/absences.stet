@@ -6,6 +6,10 @@ import ./household { Absence, Note, Plan }
 import ./state { State }
 
 export mutation record(user: User, edit db: State, now: Now, home_id: Text, plan: Plan) {
+  claim if succeeds {
+    db.household_at(home_id) is some(saved) and saved.absences.last()?.plan == plan
+  }
+
   var household = access.household(db, user, home_id)
   household.record(plan, db.calendar.today(now).day_number())
   db.save_household(home_id, household)
@@ -41,6 +45,20 @@ export mutation come_home(
   home_id: Text,
   seen: Seen<Absence>,
 ) {
+  // The home is then occupied, and so off the board.
+  spec date = (old db).calendar.today(now)
+  claim if succeeds {
+    db.household_at(home_id) is some(saved) and saved.absence_on(date.day_number()) is none
+  }
+
+  // Its family is never refused, unless the absence has changed since they saw it.
+  claim if (old db).residents.row(user.id) == home_id
+      and (old db).households.row(home_id)?.owner == home_id
+      and (old db).household_at(home_id) is some(was)
+      and was.absence_on(date.day_number()) == seen.value {
+    succeeds
+  }
+
   var household = access.household(db, user, home_id)
   today = db.calendar.today(now)
   seen.check_unchanged(household.absence_on(today.day_number()) else return)

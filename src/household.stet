@@ -57,6 +57,12 @@ pub fn Household.absence(self, id: Int) -> Absence {
 }
 
 pub fn Household.record(edit self, plan: Plan, today: Day) {
+  // A trip within the next year is accepted, if it keeps clear of the others.
+  claim if plan.spell().returns is some(back)
+      and today <= plan.spell().leaves < back <= today + 365 {
+    succeeds == every other in old @absences { are_apart(other.plan.spell(), plan.spell()) }
+  }
+
   claim if succeeds {
     @absences == old @absences + [Absence { id: @last_id, plan }]
   }

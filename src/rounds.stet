@@ -14,7 +14,7 @@ import ./jobs
 import ./jobs { Job }
 import ./roles { Role }
 import ./schedule
-import ./state { State, Tick }
+import ./state { State, Tick, peek }
 
 pub data EmptyHome {
   key id: Text,
@@ -154,6 +154,31 @@ export mutation tick(
   note: Note = "",
   is_problem: Bool = false,
 ) {
+  // What's saved is what he entered, at the home that he named.
+  claim if succeeds {
+    any key: (Text, Text) {
+      key.0 == home_id
+        and (old db).ticks.row(key) is none
+        and db.ticks.row(key) is some(stored)
+        and peek(stored) is some(saved)
+        and (saved.check_id, saved.note, saved.is_problem) == (check_id, note, is_problem)
+    }
+  }
+
+  // A check that the board says is due is never refused, unless it's a problem with no note.
+  spec date = (old db).calendar.today(old tx.now)
+  claim if user.role == Role.handyman.rank() and not (is_problem and note.is_blank()) {
+    if access.ticks(old db, user, home_id) returns ticks {
+      if (old db).homes.row(home_id) is not none
+          and (old db).checks.row(check_id) is some(check)
+          and check.applies_to(home_id)
+          and absence_at(old db, home_id, date) is some(plan)
+          and jobs.is_due(old db, check_id, plan.spell(), ticks, date) {
+        succeeds
+      }
+    }
+  }
+
   access.permit(user, :do_rounds)
   day = db.calendar.today(tx.now)
   check_can_tick(db, user, home_id, check_id, day)
