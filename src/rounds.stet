@@ -145,6 +145,15 @@ fn empty_homes(db: State, user: User, day: Date) -> List<EmptyHome> {
   found.sorted_by(home => home.plan.spell().returns else Int.max_value())
 }
 
+// Whether the home is empty, and this check hasn't been ticked off there since the day began.
+spec fn may_tick(db: State, home_id: Str, check_id: Str, day: Date) -> Bool {
+  absence_at(db, home_id, day) is not none and every key: (Text, Text) {
+    if key.0 == home_id and db.ticks.row(key) is some(stored) and peek(stored) is some(earlier) {
+      earlier.check_id != check_id or earlier.day < day
+    }
+  }
+}
+
 export mutation tick(
   user: User,
   edit db: State,
@@ -154,19 +163,23 @@ export mutation tick(
   note: Note = "",
   is_problem: Bool = false,
 ) {
+  spec date = (old db).calendar.today(old tx.now)
+  claim if succeeds { may_tick(old db, home_id, check_id, date) }
+
   // What's saved is what he entered, at the home that he named.
   claim if succeeds {
     any key: (Text, Text) {
       key.0 == home_id
         and (old db).ticks.row(key) is none
+        and db.ticks.differs_only_at((old db).ticks, key)
         and db.ticks.row(key) is some(stored)
         and peek(stored) is some(saved)
-        and (saved.check_id, saved.note, saved.is_problem) == (check_id, note, is_problem)
+        and (saved.check_id, saved.day) == (check_id, date)
+        and (saved.note, saved.is_problem) == (note, is_problem)
     }
   }
 
   // A check that the board says is due is never refused, unless it's a problem with no note.
-  spec date = (old db).calendar.today(old tx.now)
   claim if user.role == Role.handyman.rank() and not (is_problem and note.is_blank()) {
     if access.ticks(old db, user, home_id) returns ticks {
       if (old db).homes.row(home_id) is not none
@@ -190,6 +203,9 @@ export mutation tick(
 }
 
 fn check_can_tick(db: State, user: User, home_id: Str, check_id: Str, day: Date) {
+  proved require user.role == Role.handyman.rank()
+  claim if succeeds { may_tick(db, home_id, check_id, day) }
+
   (home, check) = (homes.find(db, home_id), checks.find(db, check_id))
   if access.household(db, user, home_id).absence_on(day.day_number()) is none {
     fail calls.invalid("{home.name} is occupied, so it's off the rounds.")
