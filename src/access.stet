@@ -139,21 +139,11 @@ pub fn ticks(db: State, user: User, home_id: Str) -> List<(Text, Tick)> {
     }
   }
 
-  prove every j in 0..rows.size {
-    every i in 0..j { rows[i].0.1 < rows[j].0.1 }
-  }
-
   var found = List<(Text, Tick)>()
   for at, ((_, id), stored) in rows {
-    invariant every (key, row) in rows[..at] {
-      if open(db, user, row) is some(saved) { found.has((key.1, saved)) }
-    }
-
     invariant every (seen, _) in found {
       every (key, _) in rows[at..] { seen < key.1 }
     }
-
-    invariant found.strictly_sorted((a, b) => a.0 < b.0)
 
     if open(db, user, stored) is some(saved) { found.push((id, saved)) }
   }

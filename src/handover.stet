@@ -76,13 +76,7 @@ fn take_everyone_off(edit db: State, home_id: Str) {
       or ((old db).residents.row(id) == home_id and db.residents.row(id) is none)
   }
 
-  spec before = db.residents
   for id in homes.resident_ids(db, home_id) {
-    invariant every other: Text {
-      db.residents.row(other) == before.row(other)
-        or (before.row(other) == home_id and db.residents.row(other) is none)
-    }
-
     if db.residents.get(id) == home_id { db.residents.remove(id) }
   }
 
@@ -117,7 +111,6 @@ fn hide_ticks(edit db: State, user: User, home_id: Str, except_from: Date?) {
   keys = db.ticks.keys_in(:under(home_id))
   for done, key in keys {
     invariant every other: (Text, Text) { is_kept_or_hidden(old db, db, home_id, other) }
-    invariant not access.is_hidden(db, user, home_id)
     invariant every i in 0..done {
       home_id == earlier_families or not gives_away(db, keys[i], except_from)
     }
@@ -145,8 +138,7 @@ fn remove_ticks(edit db: State, home_id: Str) {
   }
 
   keys = db.ticks.keys_in(:under(home_id))
-  for done, key in keys {
-    invariant every i in 0..done { db.ticks.row(keys[i]) is none }
+  for key in keys {
     invariant every other: (Text, Text) {
       identical(db.ticks.row(other), (old db).ticks.row(other))
         or (other.0 == home_id and db.ticks.row(other) is none)

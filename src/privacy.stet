@@ -141,18 +141,6 @@ proof fn same_ticks(db: State, secrets: Secrets, user: User, home_id: Str) {
     if access.ticks(other, user, home_id) returns second { identical(first, second) }
   }
 
-  prove every id: Text {
-    identical(
-      unless_hidden(db, user, (home_id, id), db.ticks.row((home_id, id))),
-      unless_hidden(db, user, (home_id, id), other.ticks.row((home_id, id))),
-    )
-  }
-
-  prove every id: Text {
-    access.readable_tick(db, user, (home_id, id))
-      == access.readable_tick(other, user, (home_id, id))
-  }
-
   if access.ticks(db, user, home_id) returns first {
     if access.ticks(other, user, home_id) returns second {
       same_members_sorted(first, second, (a, b) => a.0 < b.0)

@@ -57,8 +57,6 @@ fn working_day_by(limit: Int, since: Day, days_off: [Weekday]) -> Int {
   claim is_last_chance(result, since, limit, days_off)
 
   for day in reverse since + 1..=limit {
-    invariant every later in day + 1..=limit { is_day_off(later, days_off) }
-
     if not is_day_off(day, days_off) { return day }
   }
 
@@ -70,8 +68,6 @@ fn first_working_day(start: Int, end: Int, days_off: [Weekday]) -> Int? {
   claim every day in start..(result else end) { is_day_off(day, days_off) }
 
   for day in start..end {
-    invariant every earlier in start..day { is_day_off(earlier, days_off) }
-
     if not is_day_off(day, days_off) { return day }
   }
 
@@ -304,7 +300,6 @@ pub fn forecast(
 
   var planned = List<Due>(), done = last_done
   loop {
-    invariant every due in planned { spell.covers(due.day) and today <= due.day <= last_day }
     invariant done == done_after(last_done, planned, planned.size)
     invariant every i in 0..planned.size {
       planned.get(i)
