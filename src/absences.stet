@@ -51,6 +51,13 @@ export mutation come_home(
     db.household_at(home_id) is some(saved) and saved.absence_on(date.day_number()) is none
   }
 
+  claim if succeeds and (old db).household_at(home_id) is some(was) {
+    every absence in was.absences {
+      absence.plan.spell().covers(date.day_number())
+        or (db.household_at(home_id) is some(saved) and saved.absences.has(absence))
+    }
+  }
+
   // Its family is never refused, unless the absence has changed since they saw it.
   claim if (old db).residents.row(user.id) == home_id
       and (old db).households.row(home_id)?.owner == home_id
