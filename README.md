@@ -23,27 +23,51 @@ The server is in src/ and the page in site/. Start with src/schedule.stet, which
 
 ## What's proved, and what's only tested
 
-**Proved about the schedule,** for any dates:
+The proofs are about the server's calls that return, and not the page. They take Stet's store and sign-in on trust. They also take today's date as given: working it out from the clock and the time zone is only tested.
+
+**Proved about the schedule,** for any dates and days off:
 - Nothing falls due on a day outside an absence, so whatever falls due does so before the return.
-- Idle days count from the later of the last check and the day the house emptied. While it's empty, a check that has waited as long as it can is always due. For a check with no days before a return, and with no days off, that's its exact day.
+- Idle days count from the later of the last check and the day the house emptied. While it's empty, a check that has waited as long as it can is always due.
+- A check falls due on exactly the day that NOTES.md gives. That's never early while a later working day would do, unless the days before a return have begun. It's due from then until it's done or the family is back, and never before.
 - If nothing is left to do, the family finds no check due, unless it was done on the day before or they were only away for a night.
 - A check that's wanted for a return falls due by the first working day of its last few days, unless it's been done in them or the trip is no longer than they are.
-- After an early return no absence covers that day, and the family's other absences are still there.
+- A forecast has every visit that falls due if each is made on time, and no others.
 
-Working out today's date and its weekday, finding a home's last tick, and putting these answers on the board and the planner are only tested.
+**Proved about what people are shown:**
+- The handyman's board has every empty home and no occupied one. Each has the checks that it needs, and those marked to do are just those that are due, counting from the latest saved tick. No home with a check due is put down as able to wait.
+- A family's screen marks their checks in the same way, from the ticks that they may see, and marks none while they're home.
+- The planner has every absence in its four weeks, with every forecast visit, and lists each return with those visits.
 
-**Proved for every mutation:**
+Whether a check is called late or due, its count of idle days, its next date, the totals, the order of the lists, and that the planner has nothing extra are only tested.
+
+**Proved about privacy,** in src/privacy.stet and src/access.stet:
+- Absences and ticks are private rows, and only one function opens them for a query or a mutation. It lets in a home's own residents and the handyman, and nobody else but the office where nobody is listed.
+- Whatever is saved in the absences, notes and ticks that are hidden from a resident or the office, they get the same reply or refusal. That includes an earlier family's ticks at their own home. It holds for every export about homes, absences, checks, the rounds, the planner, the logbook and the calendar, apart from the office's handover. A mutation that they send also leaves the same things for them to see.
+- A handover leaves one absence, which says only when the house emptied and when the next family comes, and no notes. It hides every tick from before that absence, and all of them if the family is home.
+- Changing an absence or a tick changes no name, check, setting or counter that others can see, unless the office is changing the homes or who lives where.
+
+These are only tested, by playing scenes with and without a secret: inviting people and signing in, the office's reply from a handover, that the handyman's changes copy nothing from one home to another, and any export that's added without a line in src/privacy.stet. How long a reply takes is neither proved nor tested.
+
+**Proved for every mutation,** and checked again on every change:
 - Only the office changes the homes or who lives where, and only the handyman changes the checks. A resident can't change the time zone, the days off or anyone else's name.
 - A family's absences are changed only by them or the handyman, or by the office once nobody is listed there.
 - Nobody adds themselves to a home where others live.
 - When the last resident is taken off, the home keeps no family notes, and at most one absence, which is between postings.
-- A new tick has today's date and the handyman who made it, and is never at an occupied home.
+- A new tick has today's date and the handyman who made it, is never at an occupied home, and is that check's only one there that day.
+- A tick is never rewritten. A problem gains one repair, with today's date and the handyman who made it.
+- A tick is never given to another home. Only a handover hides it.
+- A tick is only removed with its home, or by the handyman before its day is over, and then not if it's been put right.
 
-**Proved about privacy:** absences and ticks are private rows, and only one function gives them to a query. It lets in a home's own residents and the handyman, and nobody else but the office where nobody is listed. That no reply gives an absence away in another way, such as by a count, an id or a refusal, is only tested. So is hiding a family's earlier ticks from the next.
+Those are about changes, so they say nothing of rows that an earlier release saved.
 
-**Checked on every change,** and tested: a home's absences never overlap, a tick is never rewritten and is only undone on its own day, and a removed home leaves no rows behind.
+**Proved about single requests:**
+- A family's early return is accepted, unless the absence has changed since they saw it. The home is then occupied, and their other absences are still there.
+- The dates of a trip that starts and ends in the next year are accepted just when they keep clear of the family's others, and an absence that's accepted is saved as it was entered.
+- The handyman's tick for a check that's due is accepted, unless it's a problem with no note, and is saved as he entered it.
 
-**Only tested:** the screens, what each role may read, the wording of refusals, people acting at once, lost replies and restarts.
+**Checked on every change,** and tested: a home's absences never overlap, every home has a household, and a removed home leaves no rows behind.
+
+**Only tested:** the screens, that joining needs an invitation, which role may list homes, checks and people or open the planner and the logbook, the wording of refusals, people acting at once, lost replies and restarts. src/jobs.tests plays four weeks of random absences, ticks and handovers against a model that counts the days.
 
 The office is trusted with accounts. One of them could invite a second address of their own as a handyman or a resident, and see absences that way, and any of them can demote or disable the others. Whoever can read the server's disk can read everything.
 
