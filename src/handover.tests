@@ -41,6 +41,24 @@ test "a handover keeps the idle days running, and hides the last family's past" 
   })
 }
 
+test "neither the office nor the next family sees the leave that's running at a handover"
+    with scenarios {
+  play(() => {
+    (hal, (_, lodge), office) = (handyman(), family_away("Lodge", "ann", 1, 20), signed_in("admin"))
+    hal.send(Server.rounds.tick(lodge, added_check(hal, "Taps", 5), "Rang Ann at the clinic"))
+    move_clock(day * 8)
+    office.send(Server.handover.hand_over(tenancy_of(lodge, "ann"), none))
+
+    looking = Server.home_page.get(lodge)
+    for home in [office.send(looking), resident_of(lodge, "bo").send(looking)] {
+      expect home.current?.plan.leaves == march(9) and home.history.is_empty()
+      expect home.jobs.map(job => job.idle_days) == [0]
+    }
+
+    expect hal.send(looking).jobs.map(job => job.idle_days) == [8]
+  })
+}
+
 test "a handover keeps an arrival that's recorded, but not the end of a leave" with scenarios {
   kind = each(household.AbsenceKind.all)
   play(() => {
