@@ -141,26 +141,22 @@ test "nor of a canceled absence, whose tick a new time zone has put in the futur
   })
 }
 
-test "of a leave that's running at a handover, they learn only its first day and its checks"
-    with scenarios {
+test "nor of an absence that's running at the handover" with scenarios {
   set_time_limit(5m)
+  kind = each(household.AbsenceKind.all)
   two_worlds.run(play, worlds => {
     (post, office) = (posting(), signed_in("admin"))
-    _ = worlds.secretly_either(
-      owner: post.hal,
-      outsiders: [post.bo, office],
-      () => {
-        post.record(trip(1, 2))
-        post.record(Plan { ..trip(3, 12), note: "Call us in Oslo" })
-        post.record(Plan { ..trip(14, 28), kind: :between_postings })
-        _ = post.ann.send(Server.absences.set_notes(post.lodge, Edit.of("", "We're often away.")))
-        post.tick()
-      },
-      () => post.ann.post_call(Server.absences.record(post.lodge, trip(3, none))),
-    )
+
+    // The end of a gap between postings is the next family's own arrival, which they do see.
+    returns = if kind is :leave { some(12) } else { none }
+    _ = worlds.secretly(owner: post.hal, outsiders: [post.bo, office], () => {
+      post.record(Plan { ..trip(1, returns), kind, note: "Call us in Oslo" })
+      if kind is :leave { post.record(Plan { ..trip(14, 28), kind: :between_postings }) }
+      _ = post.ann.send(Server.absences.set_notes(post.lodge, Edit.of("", "We're often away.")))
+      post.tick()
+    })
 
     move_clock(day * 4)
-    _ = post.tick()
     post.hand_over(office)
   })
 }

@@ -42,7 +42,7 @@ export mutation hand_over(
   claim if succeeds {
     db.household_at(seen.value.home_id) is some(left)
       and (old db).household_at(seen.value.home_id) is some(was)
-      and left.is_bare()
+      and left.is_bare(date)
       and is_all_that_stays(left, was.absence_on(date.day_number())?.plan, arrives, date)
   }
 

@@ -116,7 +116,7 @@ pub fn Household.come_home(edit self, today: Date) {
 
 // A household for a home that's between families.
 pub fn vacant(since: Date, arrives: Date?, today: Date) -> Household {
-  claim if succeeds { result.is_bare() }
+  claim if succeeds { result.is_bare(since) }
 
   if arrives is some(day) and not (0 < time.days_between(today, day) <= max_days_away) {
     fail calls.invalid("Enter a day after today, within three years.", field: "arrives")
@@ -128,11 +128,12 @@ pub fn vacant(since: Date, arrives: Date?, today: Date) -> Household {
   household
 }
 
-// Whether it says no more than when the home emptied, and when the next family comes.
-pub fn Household.is_bare(self) -> Bool {
-  @notes == ""
-    and @absences.size <= 1
-    and @absences.all(absence => absence.plan.kind is :between_postings and absence.plan.note == "")
+// Whether it says no more than that the home is empty from today, and when the next family comes.
+pub fn Household.is_bare(self, today: Date) -> Bool {
+  @notes == "" and @absences.size <= 1 and @absences.all(absence => {
+    Plan { kind, leaves, note, returns: _ } = absence.plan
+    kind is :between_postings and leaves == today and note == ""
+  })
 }
 
 // allow(slow-guard): A family has only a few dozen absences in a posting.

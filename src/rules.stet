@@ -77,7 +77,7 @@ pub State is saved_state.Stored {
     // The office can see a home where nobody is listed, so no secrets may be left in it.
     left_bare = residents.all_old_rows(before.residents, home_id => {
       household = inside(households.get(home_id) else return true)
-      after.resident_count(home_id) > 0 or household.is_bare()
+      after.resident_count(home_id) > 0 or household.is_bare(calendar.today(tx.now))
     })
 
     kept_bare = tx.keeps_rule("a family's dates and notes go when the last of them does", left_bare)
@@ -85,14 +85,12 @@ pub State is saved_state.Stored {
 
     // A tick tells of an absence too. No home has the id that's let off here.
     left_quiet = residents.all_old_rows(before.residents, home_id => {
-      if after.resident_count(home_id) > 0 or home_id == earlier_families { return true }
-      household = inside(before.households.get(home_id) else return true)
-      running = household.absence_on(calendar.today(tx.now).day_number())
-      after.shows_no_tick_before(home_id, running?.plan.leaves)
+      after.resident_count(home_id) > 0
+        or home_id == earlier_families
+        or after.shows_no_tick(home_id)
     })
 
-    kept_quiet =
-      tx.keeps_rule("a handover hides every tick but those of the running absence", left_quiet)
+    kept_quiet = tx.keeps_rule("a handover hides every tick", left_quiet)
     proved require kept_quiet
 
     honest = ticks.all_changes(before.ticks, ((home_id, _), old_row, new_row) => {
@@ -185,18 +183,10 @@ fn is_repaired_now(was: Tick, now: Tick, calendar: Calendar, tx: saved_state.Tx)
     and repair.day == calendar.today(tx.now)
 }
 
-// With no `first_day`, this says whether all of the home's ticks are hidden.
-fn State.shows_no_tick_before(self, home_id: Str, first_day: Date?) -> Bool {
-  claim result == every key: (Text, Text) {
-    if key.0 == home_id and @ticks.row(key) is some(stored) and stored.owner == home_id {
-      first_day is some(day) and inside(stored).day >= day
-    }
-  }
+fn State.shows_no_tick(self, home_id: Str) -> Bool {
+  claim result == every key: (Text, Text) { key.0 != home_id or @ticks.row(key)?.owner != home_id }
 
-  at_home = @ticks.all().under(home_id).to_list()
-  at_home.all(((_, stored)) => {
-    stored.owner != home_id or (first_day is some(day) and inside(stored).day >= day)
-  })
+  @ticks.all().under(home_id).to_list().all(((_, stored)) => stored.owner != home_id)
 }
 
 // Whether the same home has another tick for this check and day, even one that's been hidden.

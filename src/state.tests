@@ -30,12 +30,7 @@ fn mended_roof() -> Tick {
 // The rule that stops `user_id` from making this edit on January 3, or "" if none does. Ann lives
 // in the lodge, which is empty. Its taps were checked yesterday and today, and its roof was mended
 // today. Nobody is listed at the flat.
-fn broken_by(
-  user_id: Str,
-  role: Role,
-  make_edit: fn(edit State),
-  lodge: Household = away_from(1),
-) -> Text {
+fn broken_by(user_id: Str, role: Role, make_edit: fn(edit State)) -> Text {
   var before = State {}
   for id in ["lodge", "flat"] {
     before.homes.insert(id, Home { name: "Home" })
@@ -43,7 +38,7 @@ fn broken_by(
   }
 
   before.residents.insert("ann", "lodge")
-  before.save_household("lodge", lodge)
+  before.save_household("lodge", away_from(1))
   before.ticks.insert(("lodge", "old"), Private("lodge", tick_on(2)))
   before.ticks.insert(("lodge", "fresh"), Private("lodge", tick_on(3)))
   before.ticks.insert(("lodge", "mended"), Private("lodge", mended_roof()))
@@ -205,37 +200,39 @@ test "a tick is only undone on its own day, and not once it's been put right" {
     == (role is :handyman and id == "fresh")
 }
 
-test "a family's dates and notes go when the last of them does" {
-  expect not is_allowed("bo", :office, db => db.residents.remove("ann"))
-  expect is_allowed("bo", :office, db => {
-    db.residents.remove("ann")
-    db.save_household("lodge", Household {})
-  })
-}
-
 // The rule that stops the office from taking Ann off the lodge, or "". It hides these ticks.
-fn handing_over(hidden: [Str], household: Household, owner: Str = earlier_families) -> Text {
+fn handing_over(hidden: [Str], left: Household, owner: Str = earlier_families) -> Text {
   broken_by("bo", :office, db => {
     db.residents.remove("ann")
-    db.save_household("lodge", Household {})
+    db.save_household("lodge", left)
     for id in hidden {
       stored = db.ticks.get(("lodge", id)) else panic("it's one of the three")
       db.ticks.put(("lodge", id), Private(owner, inside(stored)))
     }
-  }, lodge: household)
+  })
 }
 
-test "a handover hides every tick but those of the running absence" {
-  rule = "a handover hides every tick but those of the running absence"
-  left_today = away_from(3)
-  expect handing_over([], left_today) == rule
-  expect handing_over(["old"], left_today) == ""
-  expect handing_over(["old"], left_today, owner: "flat")
-    == "a tick stays its home's, until a handover hides it"
+const all_ticks: [Str] = ["old", "fresh", "mended"]
 
-  at_home = each(Household {}, away_from(4))
-  expect handing_over(["old", "fresh"], at_home) == rule
-  expect handing_over(["old", "fresh", "mended"], at_home) == ""
+fn gap_from(day: Int, note: Note = "") -> Household {
+  plan = household.Plan { kind: :between_postings, leaves: january(day), note }
+  Household { absences: [household.Absence { id: 1, plan }] }
+}
+
+test "a family's dates and notes go when the last of them does" {
+  expect handing_over(all_ticks, each(Household {}, gap_from(3))) == ""
+  for left in [away_from(3), gap_from(1), gap_from(3, "Oslo"), Household { notes: "Oslo" }] {
+    expect handing_over(all_ticks, left)
+      == "a family's dates and notes go when the last of them does"
+  }
+}
+
+test "a handover hides every tick" {
+  shown = each(all_ticks)
+  expect handing_over(all_ticks.filter(id => id != shown), gap_from(3))
+    == "a handover hides every tick"
+  expect handing_over(all_ticks, gap_from(3), owner: "flat")
+    == "a tick stays its home's, until a handover hides it"
 }
 
 test "every home has a household, and a removed one leaves nothing" {
