@@ -5,12 +5,10 @@
 1. **Should the housing office see who is away?** The brief says that residents never see one
    another's absences, and whoever runs the office is likely to be a resident too. So it doesn't. It
    sees only its own home, and homes where nobody is listed.
-2. **What does a new family learn of the last one?** They see the empty spell that's running when
-   the home is handed over, from its first day, with the checks that were done in it. Their home's
-   idle days count from that day, so it can't be hidden. They see nothing from before it, and if the
-   last family is home at the handover, no checks at all, not even that morning's. The office sees
-   the same, until it lists them there. If that spell began as the last family's leave, this is
-   an exception to the brief, since it tells them the day that family left.
+2. **May a new family know how long their home has stood empty?** That would tell them when the last
+   one left, so we say no. Their screen, and the office's, starts at the handover, and only the
+   handyman's idle days go back further. So until a check is next done, they may see it as less
+   urgent than he does. They don't see a problem that he found before the handover, either.
 3. **Is a check needed if it would fall due on the very day of the return?** We say yes, and bring
    it forward to the day before, so that nobody walks in on a check that's due.
 
@@ -26,14 +24,16 @@
 | Set the time zone and the days off | no | yes | yes |
 | Add homes, say who lives where, invite people and give roles | no | no | yes |
 
-- Residents never see one another's absences, nor anything that gives one away.
+- Residents never see one another's absences, nor anything that gives one away. That includes the
+  last family's at their own home.
 - Nobody in the office can add themselves to another family's home.
 - Nobody joins without an invitation.
 
 ### The rounds
 
 - Nothing falls due while a home is occupied, and nothing can be ticked off there.
-- Idle days count from the later of the last check and the day the house emptied.
+- Idle days count from the later of the last check and the day the house emptied. A handover doesn't
+  start them again.
 - A check falls due no later than the day its idle days run out.
 - Whatever falls due does so before the day the family returns.
 - A resident's early return takes that home off the rounds at once.
@@ -68,5 +68,5 @@
 - The planner looks four weeks ahead, and today's board lists the returns of the next seven days.
 - Handing a home over takes everyone off it, erases their dates and notes, and leaves it empty until
   the next family arrives. It's the only way to take off the last resident. If the office gives no
-  date, an arrival that was recorded for the gap between postings is kept.
+  date, and a gap between postings is running, the arrival that was recorded for it is kept.
 - A home can only be removed once nobody is listed there. Its logbook entries go with it.

@@ -35,15 +35,15 @@ The proofs are about the server's calls that return, and not the page. They take
 
 **Proved about what people are shown:**
 - The handyman's board has every empty home and no occupied one. Each has the checks that it needs, and those marked to do are just those that are due, counting from the latest saved tick. No home with a check due is put down as able to wait.
-- A family's screen marks their checks in the same way, from the ticks that they may see, and marks none while they're home.
+- A family's screen marks their checks in the same way, from the ticks and dates that they may see, and marks none while they're home.
 - The planner has every absence in its four weeks, with every forecast visit, and lists each return with those visits.
 
 Whether a check is called late or due, its count of idle days, its next date, the totals, the order of the lists, and that the planner has nothing extra are only tested.
 
 **Proved about privacy,** in src/privacy.stet and src/access.stet:
-- Absences and ticks are private rows, and only one function opens them for a query or a mutation. It lets in a home's own residents and the handyman, and nobody else but the office where nobody is listed.
-- Whatever is saved in the absences, notes and ticks that are hidden from a resident or the office, they get the same reply or refusal. That includes an earlier family's ticks at their own home. It holds for every export about homes, absences, checks, the rounds, the planner, the logbook and the calendar, apart from the office's handover. A mutation that they send also leaves the same things for them to see.
-- A handover leaves one absence, which says only when the house emptied and when the next family comes, and no notes. It hides every tick from before that absence, and all of them if the family is home.
+- Absences, ticks and the day that an earlier family left are private, and only one function opens them for a query or a mutation. It lets in a home's own residents and the handyman, and nobody else but the office where nobody is listed.
+- Whatever is saved in the absences, notes and ticks that are hidden from a resident or the office, they get the same reply or refusal. That includes an earlier family's ticks at their own home, and the day that it left. It holds for every export about homes, absences, checks, the rounds, the planner, the logbook and the calendar, apart from the office's handover. A mutation that they send also leaves the same things for them to see.
+- A handover leaves one absence, which starts that day and says only when the next family comes. It leaves no notes, and hides every tick. The handyman's idle days go on counting through it.
 - Changing an absence or a tick changes no name, check, setting or counter that others can see, unless the office is changing the homes or who lives where.
 
 These are only tested, by playing scenes with and without a secret: inviting people and signing in, the office's reply from a handover, that the handyman's changes copy nothing from one home to another, and any export that's added without a line in src/privacy.stet. How long a reply takes is neither proved nor tested.
@@ -52,7 +52,7 @@ These are only tested, by playing scenes with and without a secret: inviting peo
 - Only the office changes the homes or who lives where, and only the handyman changes the checks. A resident can't change the time zone, the days off or anyone else's name.
 - A family's absences are changed only by them or the handyman, or by the office once nobody is listed there.
 - Nobody adds themselves to a home where others live.
-- When the last resident is taken off, the home keeps no family notes, and at most one absence, which is between postings.
+- When the last resident is taken off, the home keeps no family notes, no tick that the next family can read, and at most one absence, which is between postings and starts that day.
 - A new tick has today's date and the handyman who made it, is never at an occupied home, and is that check's only one there that day.
 - A tick is never rewritten. A problem gains one repair, with today's date and the handyman who made it.
 - A tick is never given to another home. Only a handover hides it.

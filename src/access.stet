@@ -3,9 +3,10 @@
 import calls
 import server/backend { User }
 import server/private_rows { Private }
-import ./household { Household }
+import ./household { Household, Plan }
 import ./roles
 import ./roles { Role }
+import ./schedule { Spell }
 import ./state { State, Tick, peek }
 
 // ## Duties
@@ -110,6 +111,22 @@ pub fn household(db: State, user: User, home_id: Str) -> Household {
 
   find_household(db, user, home_id)
     else fail calls.not_found("That home isn't yours to see, or has been removed.")
+}
+
+// The spell in which an absence's idle days count. Only the handyman's goes back past a handover,
+// since that would tell anyone else when the last family left.
+pub fn spell(db: State, user: User, home_id: Str, plan: Plan) -> Spell {
+  claim result.returns == plan.spell().returns
+  claim if user.role == Role.handyman.rank() {
+    peek(db.empty_since(home_id, plan.leaves)) is some(day) and result.leaves == day.day_number()
+  } else {
+    result == plan.spell()
+  }
+
+  if not may(user, :do_rounds) { return plan.spell() }
+  stored = db.empty_since(home_id, plan.leaves)
+  since = open(db, user, stored) else panic("the handyman may read every row")
+  Spell { ..plan.spell(), leaves: since.day_number() }
 }
 
 pub fn tick(db: State, user: User, key: (Text, Text)) -> Tick? {

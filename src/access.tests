@@ -151,7 +151,10 @@ test "nor of an absence that's running at the handover" with scenarios {
     returns = if kind is :leave { some(12) } else { none }
     _ = worlds.secretly(owner: post.hal, outsiders: [post.bo, office], () => {
       post.record(Plan { ..trip(1, returns), kind, note: "Call us in Oslo" })
-      if kind is :leave { post.record(Plan { ..trip(14, 28), kind: :between_postings }) }
+      if kind is :leave {
+        post.record(Plan { ..trip(14, 28), kind: :between_postings })
+      }
+
       _ = post.ann.send(Server.absences.set_notes(post.lodge, Edit.of("", "We're often away.")))
       post.tick()
     })

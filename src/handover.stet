@@ -7,12 +7,12 @@ import ./access
 import ./homes
 import ./household
 import ./household { Absence, Household, Plan }
-import ./state { State, earlier_families, peek }
+import ./state { Handover, State, earlier_families, peek }
 
 // Who was listed at a home when the office decided to hand it over.
 pub data Tenancy { home_id: Text, resident_ids: List<Text> }
 
-// Whether a household says only since when the home has been empty, and when the next family comes.
+// Whether a household says only that the home is empty from today, and when the next family comes.
 // Not even its count of absences is the last family's.
 spec fn is_all_that_stays(left: Household, running: Plan?, arrives: Date?, today: Date) -> Bool {
   recorded = if running is some(plan) and plan.kind is :between_postings {
@@ -23,7 +23,7 @@ spec fn is_all_that_stays(left: Household, running: Plan?, arrives: Date?, today
 
   gap = Plan {
     kind: :between_postings,
-    leaves: running?.leaves else today,
+    leaves: today,
     returns: if arrives is none { recorded } else { arrives },
   }
 
@@ -42,8 +42,14 @@ export mutation hand_over(
   claim if succeeds {
     db.household_at(seen.value.home_id) is some(left)
       and (old db).household_at(seen.value.home_id) is some(was)
-      and left.is_bare(date)
       and is_all_that_stays(left, was.absence_on(date.day_number())?.plan, arrives, date)
+  }
+
+  // The idle days go on counting, however often an empty home is handed over.
+  claim if succeeds and (old db).household_at(seen.value.home_id) is some(was) {
+    left_on = was.absence_on(date.day_number())?.plan.leaves else date
+    peek(db.empty_since(seen.value.home_id, date))
+      == peek((old db).empty_since(seen.value.home_id, left_on))
   }
 
   access.permit(user, :manage_homes)
@@ -58,9 +64,10 @@ export mutation hand_over(
   today = db.calendar.today(now)
   leaving = access.household(db, user, home_id)
   running = leaving.absence_on(today.day_number())?.plan
-  empty_since = running?.leaves else today
-  hide_ticks(edit db, user, home_id, except_from: running?.leaves)
-  db.save_household(home_id, household.vacant(empty_since, arrival(arrives, running), today))
+  empty_since = db.empty_since(home_id, running?.leaves else today)
+  db.handovers.put(home_id, Handover { day: today, empty_since })
+  hide_ticks(edit db, user, home_id)
+  db.save_household(home_id, household.vacant(today, arrival(arrives, running)))
 }
 
 // The office can't see a date that's already recorded, so leaving theirs blank doesn't erase one.
@@ -93,31 +100,24 @@ spec fn is_kept_or_hidden(before: State, after: State, home_id: Str, key: (Text,
   }
 }
 
-// Whether the next family could read a tick of this home, though it's from before `first_day`.
-spec fn gives_away(db: State, key: (Text, Text), first_day: Date?) -> Bool {
-  stored = db.ticks.row(key) else return false
-  stored.owner == key.0
-    and not (first_day is some(day) and peek(stored) is some(it) and it.day >= day)
-}
+// Whether the family at a tick's home could read it.
+spec fn is_shown(db: State, key: (Text, Text)) -> Bool { db.ticks.row(key)?.owner == key.0 }
 
-// A tick says that the house was empty. So if the family is home, even today's are hidden.
-fn hide_ticks(edit db: State, user: User, home_id: Str, except_from: Date?) {
+// A tick says that the house was empty that day, so the next family sees none of them.
+fn hide_ticks(edit db: State, user: User, home_id: Str) {
   proved require not access.is_hidden(db, user, home_id)
   claim every key: (Text, Text) { is_kept_or_hidden(old db, db, home_id, key) }
   claim every key: (Text, Text) {
-    key.0 != home_id or home_id == earlier_families or not gives_away(db, key, except_from)
+    key.0 != home_id or home_id == earlier_families or not is_shown(db, key)
   }
 
   keys = db.ticks.keys_in(:under(home_id))
   for done, key in keys {
     invariant every other: (Text, Text) { is_kept_or_hidden(old db, db, home_id, other) }
-    invariant every i in 0..done {
-      home_id == earlier_families or not gives_away(db, keys[i], except_from)
-    }
+    invariant every i in 0..done { home_id == earlier_families or not is_shown(db, keys[i]) }
 
     tick = access.tick(db, user, key) else continue
-    is_shown = except_from is some(day) and tick.day >= day
-    if not is_shown { db.ticks.put(key, Private(earlier_families, tick)) }
+    db.ticks.put(key, Private(earlier_families, tick))
   }
 }
 
@@ -129,6 +129,7 @@ export mutation remove_home(user: User, edit db: State, home_id: Text) {
 
   remove_ticks(edit db, home_id)
   db.households.remove(home_id)
+  db.handovers.remove(home_id)
   db.homes.remove(home_id)
 }
 

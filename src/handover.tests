@@ -10,12 +10,14 @@ import ./logbook
 import ./main { play }
 import ./people { id_of }
 import ./rounds { to_do }
+import ./planner
 
 pub fn tenancy_of(home_id: Str, name: Str) -> Seen<Tenancy> {
   Seen.of(Tenancy { home_id, resident_ids: [id_of(signed_in("admin"), name)] })
 }
 
-test "a handover keeps the idle days running, and hides the last family's past" with scenarios {
+test "a handover keeps the idle days running, and hides the last family's past"
+    with scenarios, test_tabs {
   play(() => {
     (hal, (ann, lodge)) = (handyman(), family_away("Lodge", "ann", 1, 3))
     (taps, _) = (added_check(hal, "Taps", 5), added_check(hal, "Pump", 4))
@@ -31,13 +33,15 @@ test "a handover keeps the idle days running, and hides the last family's past" 
     expect to_do(hal) == ["Lodge: Pump"]
     expect hal.send(Server.logbook.open_problems()).size == 1
 
-    expect signed_in("admin").send(Server.home_page.get(lodge)).history.size == 1
+    expect hal.send(Server.home_page.get(lodge)).jobs.map(job => job.idle_days) == [2, 4]
+    expect hal.open_tab("/homes/{lodge}").is_visible("Empty for 4 days")
+    expect hal.send(Server.planner.outlook()).homecomings[0].visits.map(visit => visit.day.day)
+      == [9, 12, 13, 17]
 
     home = resident_of(lodge, "bo").send(Server.home_page.get(lodge))
-    expect home.current?.plan == Plan { ..trip(5, 20), kind: :between_postings }
+    expect home.current?.plan == Plan { ..trip(9, 20), kind: :between_postings }
     expect home.past.is_empty() and home.upcoming.is_empty() and home.problems.is_empty()
-    expect home.history.map(entry => entry.note) == ["Since they left"]
-    expect home.jobs.map(job => job.idle_days) == [2, 4]
+    expect home.history.is_empty() and home.days_empty == 0
   })
 }
 
@@ -56,6 +60,38 @@ test "neither the office nor the next family sees the leave that's running at a 
     }
 
     expect hal.send(looking).jobs.map(job => job.idle_days) == [8]
+  })
+}
+
+test "idle days run on through a second handover, but not into the next family's own leave"
+    with scenarios {
+  play(() => {
+    (hal, (_, lodge), office) = (handyman(), family_away("Lodge", "ann", 1, 20), signed_in("admin"))
+    _ = added_check(hal, "Generator", 14)
+    move_clock(day * 3)
+    office.send(Server.handover.hand_over(tenancy_of(lodge, "ann"), none))
+    _ = resident_of(lodge, "bo")
+    move_clock(day * 3)
+    office.send(Server.handover.hand_over(tenancy_of(lodge, "bo"), march(8)))
+    expect hal.send(Server.rounds.today()).can_wait[0].jobs[0].idle_days == 6
+
+    resident_of(lodge, "cy").send(Server.absences.record(lodge, trip(9, 30)))
+    move_clock(day * 3)
+    expect hal.send(Server.rounds.today()).can_wait[0].jobs[0].idle_days == 1
+  })
+}
+
+test "a next family that only looks in on the day of the handover doesn't restart the idle days"
+    with scenarios {
+  play(() => {
+    (hal, (_, lodge)) = (handyman(), family_away("Lodge", "ann", 1, 20))
+    _ = added_check(hal, "Generator", 14)
+    move_clock(day * 3)
+    signed_in("admin").send(Server.handover.hand_over(tenancy_of(lodge, "ann"), none))
+    bo = resident_of(lodge, "bo")
+    bo.send(Server.absences.come_home(lodge, Seen.of(running_absence(bo, lodge))))
+    bo.send(Server.absences.record(lodge, trip(4, 30)))
+    expect hal.send(Server.rounds.today()).can_wait[0].jobs[0].idle_days == 3
   })
 }
 

@@ -23,6 +23,7 @@ pub data HomePage {
   today: Date,
   notes: Note,
   current: Absence?,
+  days_empty: Int,
   upcoming: List<Absence>,      // soonest first
   past: List<Absence>,          // latest first
   routine: List<RoutineCheck>,  // what's done here whenever it's empty
@@ -49,7 +50,7 @@ export query get(
           result.jobs,
           db,
           home_id,
-          absence.plan.spell(),
+          access.spell(db, user, home_id, absence.plan),
           access.ticks(db, user, home_id),
           date,
         )
@@ -60,6 +61,7 @@ export query get(
   (home, today) = (homes.find(db, home_id), db.calendar.today(now))
   absences = household.absences.sorted_by(absence => absence.plan.spell().leaves)
   (current, ticks) = (household.absence_on(today.day_number()), access.ticks(db, user, home_id))
+  spell = current.map(absence => access.spell(db, user, home_id, absence.plan))
   history = ticks.map(((_, tick)) => entries.shown(db, home_id, tick)).reversed()
   HomePage {
     id: home_id,
@@ -71,12 +73,12 @@ export query get(
     today,
     notes: household.notes,
     current,
+    days_empty: spell.map(it => today.day_number() - it.leaves) else 0,
     upcoming: absences.filter(absence => absence.plan.leaves > today),
     past: absences.filter(absence => absence.plan.spell().is_over(today.day_number())).reversed(),
     routine: jobs.checks_for(db, home_id)
       .map(((id, check)) => RoutineCheck { id, name: check.name, timing: check.timing }),
-    jobs: current.map(absence => jobs.at_home(db, home_id, absence.plan.spell(), ticks, today))
-      else [],
+    jobs: spell.map(it => jobs.at_home(db, home_id, it, ticks, today)) else [],
     problems: history.filter(entry => entry.outcome is :problem),
     history: history[..min(history_size, history.size)],
     has_more_history: history.size > history_size,

@@ -114,15 +114,15 @@ pub fn Household.come_home(edit self, today: Date) {
   @set_absences(kept)
 }
 
-// A household for a home that's between families.
-pub fn vacant(since: Date, arrives: Date?, today: Date) -> Household {
-  claim if succeeds { result.is_bare(since) }
+// A household for a home that's between families from today.
+pub fn vacant(today: Date, arrives: Date?) -> Household {
+  claim if succeeds { result.is_bare(today) }
 
   if arrives is some(day) and not (0 < time.days_between(today, day) <= max_days_away) {
     fail calls.invalid("Enter a day after today, within three years.", field: "arrives")
   }
 
-  plan = Plan { kind: :between_postings, leaves: since, returns: arrives }
+  plan = Plan { kind: :between_postings, leaves: today, returns: arrives }
   var household = Household { last_id: 1 }
   household.set_absences([Absence { id: 1, plan }])
   household

@@ -17,7 +17,8 @@ import ./rounds
 data ModelCheck { id: Text, wait: Int, lead: Int }
 
 // Days are counted from March 1. `trip` is the absence that's running or to come, and `seen_ticks`
-// has the day of each tick that the family can see.
+// has the day of each tick that the family can see. Their own count of idle days, `seen_idle`,
+// starts again at a handover.
 data ModelHome {
   id: Text,
   name: Text,
@@ -25,6 +26,7 @@ data ModelHome {
   trip: (Int, Int)? = none,
   last_return: Int = -1,
   idle: List<Int> = [0, 0],
+  seen_idle: List<Int> = [0, 0],
   is_done: List<Bool> = [false, false],
   seen_ticks: List<Int> = [],
 }
@@ -48,6 +50,7 @@ fn ModelHome.standing(self, at: Int, check: ModelCheck, today: Int) -> Standing 
 
 fn ModelHome.pass_a_night(edit self, today: Int) {
   @idle = if @is_empty(today) { @idle.map(days => days + 1) } else { [0, 0] }
+  @seen_idle = if @is_empty(today) { @seen_idle.map(days => days + 1) } else { [0, 0] }
   @is_done = [false, false]
   if @trip?.1 == today + 1 { (@trip, @last_return) = (none, today + 1) }
 }
@@ -62,7 +65,6 @@ fn ModelHome.go_away(edit self, today: Int, leaves: Int, returns: Int) {
 
   @family.send(recording)
   @trip = (leaves, returns)
-  if leaves == today { @idle = [0, 0] }
 }
 
 fn ModelHome.come_home(edit self, today: Int) {
@@ -81,6 +83,7 @@ fn ModelHome.tick(edit self, hal: TestClient, at: Int, check: ModelCheck, today:
 
   hal.send(ticking)
   @idle[at] = 0
+  @seen_idle[at] = 0
   @is_done[at] = true
   @seen_ticks.push(today)
 }
@@ -89,14 +92,8 @@ fn ModelHome.tick(edit self, hal: TestClient, at: Int, check: ModelCheck, today:
 fn ModelHome.hand_over(edit self, office: TestClient, today: Int, arrives: Int) {
   office.send(Server.handover.hand_over(tenancy_of(@id, @name), date(arrives)))
   office.send(Server.homes.move_in(@id, id_of(office, @name)))
-  if @trip is some((leaves, _)) and leaves <= today {
-    @seen_ticks.retain(ticked => ticked >= leaves)
-    @trip = (leaves, arrives)
-  } else {
-    (@trip, @idle, @seen_ticks) = ((today, arrives), [0, 0], [])
-  }
-
-  @last_return = -1
+  if @last_return == today { @idle = [0, 0] }
+  (@trip, @last_return, @seen_idle, @seen_ticks) = ((today, arrives), -1, [0, 0], [])
 }
 
 fn ModelHome.compare(self, board: rounds.Rounds, needed: [ModelCheck], today: Int) {
@@ -113,7 +110,8 @@ fn ModelHome.compare(self, board: rounds.Rounds, needed: [ModelCheck], today: In
   expect listed.size == 1 and listed[0].jobs.map(job => job.standing) == standings
   expect listed[0].to_do == standings.count(it => it is not :done and it is not :waiting)
   expect board.can_wait.has(listed[0]) == standings.all(it => it is :waiting)
-  for shown in [listed[0].jobs, page.jobs] { expect shown.map(job => job.idle_days) == @idle }
+  expect listed[0].jobs.map(job => job.idle_days) == @idle
+  expect page.jobs.map(job => job.idle_days) == @seen_idle
 }
 
 test "the board and each family's screen agree with a model that counts the days" (seed: u8)

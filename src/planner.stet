@@ -93,7 +93,7 @@ spec fn has_absences(
               stretch.visits,
               db,
               home_id,
-              absence.plan.spell(),
+              access.spell(db, user, home_id, absence.plan),
               ticks,
               today,
               last_day,
@@ -186,7 +186,7 @@ fn stretches_at(db: State, user: User, home_id: Str, today: Day, last_day: Day) 
     kind: plan.kind,
     leaves: plan.leaves,
     returns: plan.returns,
-    visits: visits(db, home_id, plan.spell(), ticks, today, last_day),
+    visits: visits(db, home_id, access.spell(db, user, home_id, plan), ticks, today, last_day),
   })
 }
 

@@ -28,20 +28,23 @@ import ./logbook
 import ./planner
 import ./roles { Role }
 import ./rounds
-import ./state { State, Tick }
+import ./state { Handover, State, Tick }
 
 // ## Two worlds
 
-// Every household and tick of another world. The rest of the saved data is the same in both.
+// Every household, tick and handover of another world. The rest of the saved data is the same in
+// both.
 pub data Secrets {
   households: store.Table<Text, Private<Household>>,
   ticks: store.Table<(Text, Text), Private<Tick>>,
+  handovers: store.Table<Text, Handover>,
 }
 
 fn with_secrets(db: State, secrets: Secrets) -> State {
   var other = copy db
   other.households = copy secrets.households
   other.ticks = copy secrets.ticks
+  other.handovers = copy secrets.handovers
   other
 }
 
@@ -56,7 +59,8 @@ spec fn unless_hidden(
   if is_hidden(db, user, key.0) or is_hidden(db, user, stored.owner) { none } else { stored }
 }
 
-// Whether two worlds agree on each household and tick that `db` doesn't hide from `user`.
+// Whether two worlds agree on each household and tick that `db` doesn't hide from `user`. Their
+// handovers needn't agree at all.
 spec fn look_alike(db: State, user: User, one: State, other: State) -> Bool {
   same_households = every id: Text {
     is_hidden(db, user, id) or identical(one.households.row(id), other.households.row(id))
@@ -91,7 +95,12 @@ pub fn with_a_neighbor_away(
 ) -> Worlds {
   require user.role == Role.resident.rank() and db.residents.get(user.id) != key.0
 
-  var secrets = Secrets { households: copy db.households, ticks: copy db.ticks }
+  var secrets = Secrets {
+    households: copy db.households,
+    ticks: copy db.ticks,
+    handovers: copy db.handovers,
+  }
+
   secrets.households.put(key.0, household)
   secrets.ticks.put(key, tick)
   Worlds { db: copy db, secrets, user }

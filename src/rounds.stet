@@ -49,7 +49,7 @@ spec fn is_shown_truly(home: EmptyHome, db: State, user: User, day: Date) -> Boo
       home.jobs,
       db,
       home.id,
-      home.plan.spell(),
+      access.spell(db, user, home.id, home.plan),
       access.ticks(db, user, home.id),
       day,
     )
@@ -130,7 +130,8 @@ fn empty_homes(db: State, user: User, day: Date) -> List<EmptyHome> {
 
     household = access.household(db, user, id)
     plan = household.absence_on(day.day_number())?.plan else continue
-    standings = jobs.at_home(db, id, plan.spell(), access.ticks(db, user, id), day)
+    spell = access.spell(db, user, id, plan)
+    standings = jobs.at_home(db, id, spell, access.ticks(db, user, id), day)
     found.push(EmptyHome {
       id,
       name: home.name,
@@ -186,7 +187,13 @@ export mutation tick(
           and (old db).checks.row(check_id) is some(check)
           and check.applies_to(home_id)
           and absence_at(old db, home_id, date) is some(plan)
-          and jobs.is_due(old db, check_id, plan.spell(), ticks, date) {
+          and jobs.is_due(
+            old db,
+            check_id,
+            access.spell(old db, user, home_id, plan),
+            ticks,
+            date,
+          ) {
         succeeds
       }
     }

@@ -10,7 +10,8 @@ pub State is saved_state.Stored {
   // has a `proved require` is also proved for all of them. state.tests breaks each on purpose.
   fn rules(before: State, after: State, edit tx: saved_state.Tx) {
     // A new table won't compile until it's listed here, as a reminder to give it a rule.
-    State { names, homes, checks, residents, households, ticks, calendar, ids_made } = after
+    State { names, homes, checks, residents, households, ticks, handovers, calendar, ids_made } =
+      after
 
     own_name = names.all_changes(before.names, (user_id, _, _) => user_id == tx.user_id)
     kept_names =
@@ -64,6 +65,7 @@ pub State is saved_state.Stored {
     // adding, removing or handing over a home changes both.
     same_secrets = households.all_changes(before.households, (_, _, _) => false)
       and ticks.all_changes(before.ticks, (_, _, _) => false)
+      and handovers.all_changes(before.handovers, (_, _, _) => false)
     same_rest = names.all_changes(before.names, (_, _, _) => false)
       and same_checks
       and calendar == before.calendar
@@ -92,6 +94,14 @@ pub State is saved_state.Stored {
 
     kept_quiet = tx.keeps_rule("a handover hides every tick", left_quiet)
     proved require kept_quiet
+
+    by_handover = handovers.all_changes(before.handovers, (home_id, _, _) => {
+      is_office(tx) and after.resident_count(home_id) == 0
+    })
+
+    kept_handovers =
+      tx.keeps_rule("only the office records a handover, and leaves nobody listed", by_handover)
+    proved require kept_handovers
 
     honest = ticks.all_changes(before.ticks, ((home_id, _), old_row, new_row) => {
       if old_row is not none { return true }
@@ -153,12 +163,13 @@ pub State is saved_state.Stored {
 
   // These are true of all the rows, so a release tests them on the data that it starts with.
   fn invariants(before: State, after: State, edit checks: saved_state.Checks) {
-    State { homes, residents, households, ticks, .. } = after
+    State { homes, residents, households, ticks, handovers, .. } = after
 
     is_whole = homes.all_changes(before.homes, (id, _, _) => after.is_whole_or_gone(id))
       and households.all_changes(before.households, (id, _, _) => after.is_whole_or_gone(id))
       and residents.all_new_values(before.residents, id => id, id => homes.has(id))
       and ticks.all_changes(before.ticks, ((id, _), _, _) => after.is_whole_or_gone(id))
+      and handovers.all_changes(before.handovers, (id, _, _) => after.is_whole_or_gone(id))
     checks.guard_rule("every home has a household, and a removed one leaves nothing", is_whole)
   }
 }
@@ -211,6 +222,7 @@ fn may_undo(tick: Tick, calendar: Calendar, tx: saved_state.Tx) -> Bool {
 fn State.is_whole_or_gone(self, home_id: Str) -> Bool {
   if @homes.has(home_id) { return @households.has(home_id) }
   not @households.has(home_id)
+    and not @handovers.has(home_id)
     and @resident_count(home_id) == 0
     and @ticks.count_under(home_id) == 0
 }

@@ -54,9 +54,14 @@ pub fn Calendar.today(self, now: Moment) -> Date {
   zone.to_local(now).date
 }
 
-// At a handover, the last family's ticks get this owner. It's no home's id, so only the handyman
-// can read them.
+// At a handover, what's kept of the last family's gets this owner. It's no home's id, so only the
+// handyman can read that.
 pub const earlier_families = "earlier families"
+
+// The gap that the next family sees starts on the `day` of the handover. The last family may have
+// left before that, and the handyman's idle days go on counting from then.
+pub data Handover { day: Date, empty_since: Private<Date> }
+  where empty_since.owner == earlier_families
 
 // What's inside a private row. Only a claim can call this, since it's never compiled.
 pub spec fn peek<T: Copy>(stored: Private<T>) -> T? {
@@ -83,15 +88,27 @@ pub type State {
   // By home id and tick id, and owned by the home. The day is kept out of the key, which isn't
   // private.
   pub ticks: store.Table<(Text, Text), Private<Tick>> = store.Table(),
+  pub handovers: store.Table<Text, Handover> = store.Table(),  // each home's latest, by home id
   pub calendar: Calendar = Calendar {},
   ids_made: Int = 0,
 }
 
 pub State is store.Tables
 
-// Whether two states are the same, but for their households and ticks.
+// Whether two states are the same, but for their households, ticks and handovers.
 pub spec fn State.shares_the_rest_with(self, other: State) -> Bool {
-  State { names, homes, checks, residents, households: _, ticks: _, calendar, ids_made } = other
+  State {
+    names,
+    homes,
+    checks,
+    residents,
+    households: _,
+    ticks: _,
+    handovers: _,
+    calendar,
+    ids_made,
+  } = other
+
   identical(@names, names)
     and identical(@homes, homes)
     and identical(@checks, checks)
@@ -112,6 +129,18 @@ pub fn State.resident_count(self, home_id: Str) -> Int {
 
 pub spec fn State.household_at(self, home_id: Str) -> Household? {
   peek(try @households.row(home_id))
+}
+
+// The day that the house emptied, for an absence that's recorded from `leaves`. One that starts on
+// the day of a handover goes on from the last family's.
+pub fn State.empty_since(self, home_id: Str, leaves: Date) -> Private<Date> {
+  claim @handovers.row(home_id)?.day == leaves or peek(result) == leaves
+
+  if @handovers.get(home_id) is some(handover) and handover.day == leaves {
+    return handover.empty_since
+  }
+
+  Private(earlier_families, leaves)
 }
 
 pub fn State.save_household(edit self, home_id: Str, take household: Household) {

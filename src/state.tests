@@ -235,9 +235,20 @@ test "a handover hides every tick" {
     == "a tick stays its home's, until a handover hides it"
 }
 
+fn handover_on(day: Int) -> Handover {
+  Handover { day: january(day), empty_since: Private(earlier_families, january(1)) }
+}
+
+test "only the office records a handover, and leaves nobody listed" {
+  (role, id) = (each(Role.all), each("lodge", "flat"))
+  expect is_allowed("ann", role, db => db.handovers.put(id, handover_on(3)))
+    == (role is :office and id == "flat")
+}
+
 test "every home has a household, and a removed one leaves nothing" {
   expect not is_allowed("bo", :office, db => db.homes.put("villa", Home { name: "Villa" }))
   expect not is_allowed("bo", :office, db => db.homes.remove("flat"))
   expect not is_allowed("bo", :office, db => db.households.remove("flat"))
   expect not is_allowed("bo", :office, db => db.residents.put("cy", "nowhere"))
+  expect not is_allowed("bo", :office, db => db.handovers.put("nowhere", handover_on(3)))
 }

@@ -17,8 +17,8 @@ pub view HandOver(name: Text, tenancy: Tenancy) {
         <h2>"Hand over {name}?"</h2>
         <p>
           "Everyone is taken off this home, and their dates and notes are erased. It counts as empty"
-          " until the next family arrives, who will see the checks done since it emptied. This can't"
-          " be undone."
+          " until the next family arrives, who will see nothing from before now. This can't be"
+          " undone."
         </p>
         <Field label="The next family arrives, if that's known" name="arrives" type="date"/>
         <DialogButtons accept="Hand it over" on.cancel={@is_asking = false}/>

@@ -31,7 +31,6 @@ pub view HomeBanner(home: HomePage) {
 
 view StandingEmpty(home: HomePage, absence: Absence) {
   live decision = calls.deciding_on(absence)
-  live days_empty = time.days_between(absence.plan.leaves, home.today)
 
   fn come_home() {
     detail = "The absence ends today, and the home comes off the handyman's rounds."
@@ -42,14 +41,18 @@ view StandingEmpty(home: HomePage, absence: Absence) {
   }
 
   <h2>
-    if @days_empty == 0 { "Empty from today" } else { "Empty for {words.days(@days_empty)}" }
+    if home.days_empty == 0 {
+      "Empty from today"
+    } else {
+      "Empty for {words.days(home.days_empty)}"
+    }
   </h2>
   if absence.plan.returns is some(back) {
     <p>"The family is due on {words.date_and_distance(back, home.today)}."</p>
     <progress
       aria-label="Days gone by"
-      value={@days_empty}
-      max={time.days_between(absence.plan.leaves, back)}
+      value={home.days_empty}
+      max={home.days_empty + time.days_between(home.today, back)}
     ></progress>
   } else {
     <p>"No return date is set, so the checks go on until there is one."</p>
