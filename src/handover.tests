@@ -95,6 +95,18 @@ test "a next family that only looks in on the day of the handover doesn't restar
   })
 }
 
+test "a handover on the day that an absence was to end doesn't restart the idle days"
+    with scenarios {
+  play(() => {
+    (hal, (_, lodge)) = (handyman(), family_away("Lodge", "ann", 1, 11))
+    _ = added_check(hal, "Generator", 14)
+    move_clock(day * 10)
+    signed_in("admin").send(Server.handover.hand_over(tenancy_of(lodge, "ann"), march(25)))
+    move_clock(day * 4)
+    expect to_do(hal) == ["Lodge: Generator"]
+  })
+}
+
 test "a handover keeps an arrival that's recorded, but not the end of a leave" with scenarios {
   kind = each(household.AbsenceKind.all)
   play(() => {
