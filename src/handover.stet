@@ -30,6 +30,11 @@ spec fn is_all_that_stays(left: Household, running: Plan?, arrives: Date?, today
   left.notes == "" and left.last_id == 1 and left.absences == [Absence { id: 1, plan: gap }]
 }
 
+// Whether this absence has begun, and the family hasn't spent a night at home since.
+spec fn is_unbroken(plan: Plan, today: Date) -> Bool {
+  plan.leaves <= today and not (plan.returns is some(back) and back < today)
+}
+
 // Takes the family off their home, which then stands empty until the next one `arrives`.
 export mutation hand_over(
   user: User,
@@ -45,11 +50,18 @@ export mutation hand_over(
       and is_all_that_stays(left, was.absence_on(date.day_number())?.plan, arrives, date)
   }
 
-  // The idle days go on counting, however often an empty home is handed over.
+  // Only a night at home starts the idle days again, however often a home is handed over.
   claim if succeeds and (old db).household_at(seen.value.home_id) is some(was) {
-    left_on = was.absence_on(date.day_number())?.plan.leaves else date
-    peek(db.empty_since(seen.value.home_id, date))
-      == peek((old db).empty_since(seen.value.home_id, left_on))
+    counts_from = peek(db.empty_since(seen.value.home_id, date))
+    if was.absences.any(absence => is_unbroken(absence.plan, date)) {
+      every absence in was.absences {
+        if is_unbroken(absence.plan, date) {
+          counts_from == peek((old db).empty_since(seen.value.home_id, absence.plan.leaves))
+        }
+      }
+    } else {
+      counts_from == peek((old db).empty_since(seen.value.home_id, date))
+    }
   }
 
   access.permit(user, :manage_homes)

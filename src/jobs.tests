@@ -92,7 +92,6 @@ fn ModelHome.tick(edit self, hal: TestClient, at: Int, check: ModelCheck, today:
 fn ModelHome.hand_over(edit self, office: TestClient, today: Int, arrives: Int) {
   office.send(Server.handover.hand_over(tenancy_of(@id, @name), date(arrives)))
   office.send(Server.homes.move_in(@id, id_of(office, @name)))
-  if @last_return == today { @idle = [0, 0] }
   (@trip, @last_return, @seen_idle, @seen_ticks) = ((today, arrives), -1, [0, 0], [])
 }
 
