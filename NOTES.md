@@ -33,7 +33,7 @@
 
 - Nothing falls due while a home is occupied, and nothing can be ticked off there.
 - Idle days count from the later of the last check and the day the house emptied. A handover doesn't
-  start them again.
+  start them again, unless the family has spent a night at home.
 - A check falls due no later than the day its idle days run out.
 - Whatever falls due does so before the day the family returns.
 - A resident's early return takes that home off the rounds at once.

@@ -30,11 +30,6 @@ spec fn is_all_that_stays(left: Household, running: Plan?, arrives: Date?, today
   left.notes == "" and left.last_id == 1 and left.absences == [Absence { id: 1, plan: gap }]
 }
 
-// Whether this absence has begun, and the family hasn't spent a night at home since.
-spec fn is_unbroken(plan: Plan, today: Date) -> Bool {
-  plan.leaves <= today and not (plan.returns is some(back) and back < today)
-}
-
 // Takes the family off their home, which then stands empty until the next one `arrives`.
 export mutation hand_over(
   user: User,
@@ -52,16 +47,8 @@ export mutation hand_over(
 
   // Only a night at home starts the idle days again, however often a home is handed over.
   claim if succeeds and (old db).household_at(seen.value.home_id) is some(was) {
-    counts_from = peek(db.empty_since(seen.value.home_id, date))
-    if was.absences.any(absence => is_unbroken(absence.plan, date)) {
-      every absence in was.absences {
-        if is_unbroken(absence.plan, date) {
-          counts_from == peek((old db).empty_since(seen.value.home_id, absence.plan.leaves))
-        }
-      }
-    } else {
-      counts_from == peek((old db).empty_since(seen.value.home_id, date))
-    }
+    peek(db.empty_since(seen.value.home_id, date))
+      == peek((old db).empty_since(seen.value.home_id, was.away_since(date) else date))
   }
 
   access.permit(user, :manage_homes)
@@ -76,7 +63,7 @@ export mutation hand_over(
   today = db.calendar.today(now)
   leaving = access.household(db, user, home_id)
   running = leaving.absence_on(today.day_number())?.plan
-  empty_since = db.empty_since(home_id, running?.leaves else today)
+  empty_since = db.empty_since(home_id, leaving.away_since(today) else today)
   db.handovers.put(home_id, Handover { day: today, empty_since })
   hide_ticks(edit db, user, home_id)
   db.save_household(home_id, household.vacant(today, arrival(arrives, running)))

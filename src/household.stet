@@ -51,6 +51,26 @@ pub fn Household.absence_on(self, day: Day) -> Absence? {
   @absences.first_where(absence => absence.plan.spell().covers(day))
 }
 
+// Whether it has begun, and the family hasn't spent a night at home since.
+fn Plan.is_unbroken(self, today: Date) -> Bool {
+  @leaves <= today and not (@returns is some(back) and back < today)
+}
+
+// The first day of the absence that's running, or that ends today.
+pub fn Household.away_since(self, today: Date) -> Date? {
+  claim (result is none) == every absence in @absences { not absence.plan.is_unbroken(today) }
+
+  // It's the one that has the house empty today, or had it empty last night.
+  claim every absence in @absences {
+    spell = absence.plan.spell()
+    if spell.covers(today.day_number()) or spell.covers(today.day_number() - 1) {
+      result == absence.plan.leaves
+    }
+  }
+
+  @absences.first_where(absence => absence.plan.is_unbroken(today))?.plan.leaves
+}
+
 pub fn Household.absence(self, id: Int) -> Absence {
   @absences.first_where(absence => absence.id == id)
     else fail calls.not_found("That absence has been canceled.")

@@ -65,6 +65,12 @@ test "coming home on the day they left takes the absence away" {
   expect household.absences.is_empty()
 }
 
+test "a family is still away on the day of their return, until they've spent a night" {
+  household = with_trips([trip(2, 4), trip(6, none)])
+  expect [1, 2, 4, 5, 6, 31].map(day => household.away_since(march(day))?.day else 0)
+    == [0, 2, 2, 0, 6, 6]
+}
+
 test "a canceled absence's id isn't used again" {
   var household = with_trips([trip(2, 4)])
   household.cancel(1)
