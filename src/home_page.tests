@@ -1,7 +1,7 @@
 import test_tabs { css }
 import server/scenarios { day, move_clock }
 import ./absences { family_away }
-import ./checks { added_check, handyman }
+import ./checks { CheckDetails, added_check, handyman }
 import ./main { play }
 import ./rounds
 
@@ -30,6 +30,17 @@ test "a resident sees how each check stands, and the handyman's notes" with scen
     expect tab.texts(css(".entry small")) == ["Wed, Mar 3 · hal", "Tue, Mar 2 · hal"]
     expect tab.texts(css(".entry .note")) == ["All clear.", "It rattles."]
     expect tab.count(css(".job button")) == 0
+  })
+}
+
+test "a check's instructions are sent to the handyman, and not to the family" with scenarios {
+  play(() => {
+    (hal, (ann, lodge)) = (handyman(), family_away("Lodge", "ann", 1, 20))
+    instructions = "Borrow the Villa's hose, since they're away until June."
+    _ = hal.send(Server.checks.add(CheckDetails { name: "Garden", instructions, wait: 3 }))
+    expect hal.send(Server.home_page.get(lodge)).jobs[0].instructions == instructions
+    expect hal.send(Server.rounds.today()).can_wait[0].jobs[0].instructions == instructions
+    expect ann.send(Server.home_page.get(lodge)).jobs[0].instructions == ""
   })
 }
 
