@@ -60,6 +60,27 @@ test "no neighbor, colleague in the office or visitor can tell that a family is 
   })
 }
 
+test "only the handyman can tell what a check's instructions say" with scenarios {
+  set_time_limit(5m)
+  two_worlds.run(play, worlds => {
+    ((ann, lodge), office, hal) =
+      (family_away("Lodge", "ann", 1, 9), signed_in("admin"), handyman())
+
+    // The office sees this one.
+    hal.send(Server.absences.record(added_home("Mews"), trip(1, none)))
+    taps = CheckDetails { name: "Taps", wait: 3 }
+    id = hal.send(Server.checks.add(taps))
+    _ = worlds.secretly(owner: hal, outsiders: [ann, office], () => {
+      hal.post_call(Server.checks.update(id, Edit.of(taps, CheckDetails {
+        ..taps,
+        instructions: "4711",
+      })))
+    })
+
+    for outsider in [ann, office] { try_other_writes(outsider, lodge, id) }
+  })
+}
+
 // `two_worlds` can't make up arguments for these by itself.
 fn try_other_writes(outsider: TestClient, home_id: Str, check_id: Str) {
   details = CheckDetails { name: "Taps", wait: 3 }
