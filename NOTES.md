@@ -60,6 +60,7 @@
 - A check can be done early, but only once a day at each home.
 - A tick can be undone on the day it was made, unless it's a problem that has been put right.
 - A problem needs a note, and stays open until the handyman says how it was put right.
+- Every family that a check applies to can read its name, but only the handyman its instructions.
 - A check that's added during an absence counts from the day the house emptied, so it may be late
   at once. Removing a check keeps its entries in the logbook.
 - A person lives in one home at a time, and whoever is added to a family sees its earlier absences.

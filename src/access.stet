@@ -7,7 +7,7 @@ import ./household { Household, Plan }
 import ./roles
 import ./roles { Role }
 import ./schedule { Spell }
-import ./state { State, Tick, peek }
+import ./state { Check, State, Tick, peek }
 
 // ## Duties
 
@@ -33,6 +33,11 @@ pub fn duties(user: User) -> List<Duty> { Duty.all.filter(duty => may(user, duty
 
 pub fn permit(user: User, duty: Duty) {
   if not may(user, duty) { fail calls.forbidden(refusal(duty)) }
+}
+
+// One check serves many homes, so what the handyman writes about one mustn't reach the others.
+pub fn instructions(user: User, check: Check) -> Text {
+  if may(user, :do_rounds) { check.instructions } else { "" }
 }
 
 // ## Homes

@@ -78,7 +78,7 @@ export query get(
     past: absences.filter(absence => absence.plan.spell().is_over(today.day_number())).reversed(),
     routine: jobs.checks_for(db, home_id)
       .map(((id, check)) => RoutineCheck { id, name: check.name, timing: check.timing }),
-    jobs: spell.map(it => jobs.at_home(db, home_id, it, ticks, today)) else [],
+    jobs: spell.map(it => jobs.at_home(db, user, home_id, it, ticks, today)) else [],
     problems: history.filter(entry => entry.outcome is :problem),
     history: history[..min(history_size, history.size)],
     has_more_history: history.size > history_size,

@@ -1,5 +1,7 @@
 // How each check stands at a home that's empty. The rounds and the family's screen both show this.
 import time { Date }
+import server/backend { User }
+import ./access
 import ./entries
 import ./entries { Entry }
 import ./schedule
@@ -90,6 +92,7 @@ pub spec fn are_right(
 
 pub fn at_home(
   db: State,
+  user: User,
   home_id: Str,
   spell: Spell,
   ticks: [(Text, Tick)],
@@ -99,11 +102,12 @@ pub fn at_home(
 
   checks_for(db, home_id).map(((check_id, check)) => {
     last = latest_tick(ticks, check_id).map(tick => entries.shown(db, home_id, tick))
-    job(check_id, check, spell, last, db.calendar.days_off, today)
+    job(user, check_id, check, spell, last, db.calendar.days_off, today)
   })
 }
 
 fn job(
+  user: User,
   check_id: Str,
   check: Check,
   spell: Spell,
@@ -131,7 +135,7 @@ fn job(
   Job {
     check_id,
     name: check.name,
-    instructions: check.instructions,
+    instructions: access.instructions(user, check),
     standing: standing(is_done: done is not none, is_late, due?.reason),
     wait: check.timing.wait.map(wait => wait),
     idle_days,

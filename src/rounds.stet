@@ -131,7 +131,7 @@ fn empty_homes(db: State, user: User, day: Date) -> List<EmptyHome> {
     household = access.household(db, user, id)
     plan = household.absence_on(day.day_number())?.plan else continue
     spell = access.spell(db, user, id, plan)
-    standings = jobs.at_home(db, id, spell, access.ticks(db, user, id), day)
+    standings = jobs.at_home(db, user, id, spell, access.ticks(db, user, id), day)
     found.push(EmptyHome {
       id,
       name: home.name,
