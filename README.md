@@ -62,10 +62,11 @@ Those are about changes, so they say nothing of rows that an earlier release sav
 
 **Proved about single requests:**
 - A family's early return is accepted, unless the absence has changed since they saw it. The home is then occupied, and their other absences are still there.
-- The dates of a trip that starts and ends in the next year are accepted just when they keep clear of the family's others, and an absence that's accepted is saved as it was entered.
+- A family's trip that starts and ends in the next year is accepted just when there's a night at home between it and each of their others, and an absence that's accepted is saved as it was entered.
+- Recording, changing, canceling or ending an absence, or a handover, never leaves two that overlap. That's checked again on every change.
 - The handyman's tick for a check that's due is accepted, unless it's a problem with no note, and is saved as he entered it.
 
-**Checked on every change,** and tested: a home's absences never overlap, every home has a household, and a removed home leaves no rows behind.
+**Checked on every change,** and tested: every home has a household, and a removed home leaves no rows behind.
 
 **Only tested:** the screens, that joining needs an invitation, which role may list homes, checks and people or open the planner and the logbook, the wording of refusals, people acting at once, lost replies and restarts. src/jobs.tests plays four weeks of random absences, ticks and handovers against a model that counts the days.
 

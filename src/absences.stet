@@ -2,12 +2,22 @@
 import calls { Edit, Seen }
 import server/backend { Now, User }
 import ./access
-import ./household { Absence, Note, Plan }
+import ./household { Absence, Note, Plan, are_apart }
 import ./state { State }
 
 export mutation record(user: User, edit db: State, now: Now, home_id: Text, plan: Plan) {
   claim if succeeds {
     db.household_at(home_id) is some(saved) and saved.absences.last()?.plan == plan
+  }
+
+  // A family's trip within the next year is accepted just when it keeps clear of their others.
+  spec today = (old db).calendar.today(now).day_number()
+  claim if (old db).residents.row(user.id) == home_id
+      and (old db).households.row(home_id)?.owner == home_id
+      and (old db).household_at(home_id) is some(was)
+      and plan.spell().returns is some(back)
+      and today <= plan.spell().leaves < back <= today + 365 {
+    succeeds == every other in was.absences { are_apart(other.plan.spell(), plan.spell()) }
   }
 
   var household = access.household(db, user, home_id)

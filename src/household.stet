@@ -31,10 +31,20 @@ fn are_all_apart(absences: [Absence]) -> Bool {
 }
 
 // Whether the family has at least a night at home between the two.
-fn are_apart(a: Spell, b: Spell) -> Bool {
+pub fn are_apart(a: Spell, b: Spell) -> Bool {
   claim if result {
     every day: Int { not (a.covers(day) and b.covers(day)) }
   }
+
+  claim if result {
+    every day: Day {
+      not (a.covers(day) and (b.covers(day - 1) or b.covers(day + 1)))
+    }
+  }
+
+  // A night at home is enough.
+  claim if a.returns is some(back) and back < b.leaves { result }
+  claim if b.returns is some(back) and back < a.leaves { result }
 
   a.is_over(b.leaves - 1) or b.is_over(a.leaves - 1)
 }
@@ -156,8 +166,11 @@ pub fn Household.is_bare(self, today: Date) -> Bool {
   })
 }
 
-// allow(slow-guard): A family has only a few dozen absences in a posting.
-fn Household.set_absences(edit self, take absences: List<Absence>) { @absences = absences }
+fn Household.set_absences(edit self, take absences: List<Absence>) {
+  proved require are_all_apart(absences)
+
+  @absences = absences
+}
 
 // A date that's further off than this is taken for a slip in the year.
 const max_days_away = 3 * 366
