@@ -42,11 +42,11 @@ Whether a check is called late or due, its count of idle days, its next date, th
 
 **Proved about privacy,** in src/privacy.stet and src/access.stet:
 - Absences, ticks and the day that an earlier family left are private, and only one function opens them for a query or a mutation. It lets in a home's own residents and the handyman, and nobody else but the office where nobody is listed.
-- Whatever is saved in the absences, notes and ticks that are hidden from a resident or the office, they get the same reply or refusal. That includes an earlier family's ticks at their own home, and the day that it left. It holds for every export about homes, absences, checks, the rounds, the planner, the logbook and the calendar, apart from the office's handover. A mutation that they send also leaves the same things for them to see.
-- A handover leaves one absence, which starts that day and says only when the next family comes. It leaves no notes, and hides every tick. The handyman's idle days go on counting through it, unless the family has since spent a night at home.
+- Whatever is saved in the absences, notes and ticks that are hidden from a resident or the office, they get the same reply or refusal. That includes an earlier family's ticks at their own home, and the day that it left. It holds for every export about homes, absences, checks, the rounds, the planner, the logbook and the calendar. A mutation that they send also leaves the same things for them to see, apart from the office's handover, which is next.
+- A handover takes everyone off the home, and leaves one absence, which starts that day and says only when the next family comes. It leaves no notes, and hides every tick. The handyman's idle days go on counting through it, unless the family has since spent a night at home.
 - Changing an absence or a tick changes no name, check, setting or counter that others can see, unless the office is changing the homes or who lives where.
 
-These are only tested, by playing scenes with and without a secret: inviting people and signing in, that only the handyman reads a check's instructions, the office's reply from a handover, that the handyman's changes copy nothing from one home to another, and any export that's added without a line in src/privacy.stet. How long a reply takes is neither proved nor tested.
+These are only tested, by playing scenes with and without a secret: inviting people and signing in, that only the handyman reads a check's instructions, that the handyman's changes copy nothing from one home to another, and any export that's added without a line in src/privacy.stet. How long a reply takes is neither proved nor tested.
 
 **Proved for every mutation,** and checked again on every change:
 - Only the office changes the homes or who lives where, and only the handyman changes the checks. A resident can't change the time zone, the days off or anyone else's name.

@@ -40,7 +40,8 @@ export mutation hand_over(
 ) {
   spec date = (old db).calendar.today(now)
   claim if succeeds {
-    db.household_at(seen.value.home_id) is some(left)
+    db.lists_nobody_at(seen.value.home_id)
+      and db.household_at(seen.value.home_id) is some(left)
       and (old db).household_at(seen.value.home_id) is some(was)
       and is_all_that_stays(left, was.absence_on(date.day_number())?.plan, arrives, date)
   }
@@ -51,22 +52,32 @@ export mutation hand_over(
       == peek((old db).empty_since(seen.value.home_id, was.away_since(date) else date))
   }
 
-  access.permit(user, :manage_homes)
-  home_id = seen.value.home_id
-  _ = homes.find(db, home_id)
-  resident_ids = homes.resident_ids(db, home_id)
-  seen.check_unchanged(Tenancy { home_id, resident_ids })
-  if resident_ids.is_empty() { fail calls.invalid("Nobody is listed at this home.") }
+  // Nothing that the family has saved can make it fail.
+  claim if (old db).households.row(seen.value.home_id)?.owner == seen.value.home_id {
+    succeeds == (check_handover(old db, user, seen, arrives, date) returns _)
+  }
+
+  (home_id, today) = (seen.value.home_id, db.calendar.today(now))
+  check_handover(db, user, seen, arrives, today)
 
   // With nobody listed, the office may open the household, so this comes first.
   take_everyone_off(edit db, home_id)
-  today = db.calendar.today(now)
   leaving = access.household(db, user, home_id)
   running = leaving.absence_on(today.day_number())?.plan
   empty_since = db.empty_since(home_id, leaving.away_since(today) else today)
   db.handovers.put(home_id, Handover { day: today, empty_since })
   hide_ticks(edit db, user, home_id)
   db.save_household(home_id, household.vacant(today, arrival(arrives, running)))
+}
+
+fn check_handover(db: State, user: User, seen: Seen<Tenancy>, arrives: Date?, today: Date) {
+  access.permit(user, :manage_homes)
+  home_id = seen.value.home_id
+  _ = homes.find(db, home_id)
+  resident_ids = homes.resident_ids(db, home_id)
+  seen.check_unchanged(Tenancy { home_id, resident_ids })
+  if resident_ids.is_empty() { fail calls.invalid("Nobody is listed at this home.") }
+  household.check_arrival(arrives, today)
 }
 
 // The office can't see a date that's already recorded, so leaving theirs blank doesn't erase one.
@@ -76,7 +87,7 @@ fn arrival(entered: Date?, running: Plan?) -> Date? {
 }
 
 fn take_everyone_off(edit db: State, home_id: Str) {
-  claim db.resident_count(home_id) == 0
+  claim db.lists_nobody_at(home_id)
   claim every id: Text {
     db.residents.row(id) == (old db).residents.row(id)
       or ((old db).residents.row(id) == home_id and db.residents.row(id) is none)

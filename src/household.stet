@@ -144,13 +144,15 @@ pub fn Household.come_home(edit self, today: Date) {
   @set_absences(kept)
 }
 
-// A household for a home that's between families from today.
-pub fn vacant(today: Date, arrives: Date?) -> Household {
-  claim if succeeds { result.is_bare(today) }
-
+pub fn check_arrival(arrives: Date?, today: Date) {
   if arrives is some(day) and not (0 < time.days_between(today, day) <= max_days_away) {
     fail calls.invalid("Enter a day after today, within three years.", field: "arrives")
   }
+}
+
+// A household for a home that's between families from today.
+pub fn vacant(today: Date, arrives: Date?) -> Household {
+  claim result.is_bare(today)
 
   plan = Plan { kind: :between_postings, leaves: today, returns: arrives }
   var household = Household { last_id: 1 }

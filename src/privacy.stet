@@ -271,13 +271,31 @@ pub fn Worlds.remove_home(self, home_id: Text) -> Proved fails nothing {
   @end_alike(db => handover.remove_home(@user, edit db, home_id))
 }
 
-// The office is meant to learn a little from a handover, and `hand_over` claims just what.
 pub fn Worlds.hand_over(self, now: Now, seen: Seen<Tenancy>, arrives: Date?) -> Proved
     fails nothing {
   require @user.role != Role.office.rank()
   claim result
 
   @end_alike(db => handover.hand_over(@user, edit db, now, seen, arrives))
+}
+
+// The office gets the same reply. What it can see afterward is in `hand_over`'s own claims. The
+// rules give every home a household of its own, so that's asked of both worlds.
+pub fn Worlds.office_hands_over(self, now: Now, seen: Seen<Tenancy>, arrives: Date?) -> Proved
+    fails nothing {
+  require @db.households.get(seen.value.home_id)?.owner == seen.value.home_id
+  require @secrets.households.get(seen.value.home_id)?.owner == seen.value.home_id
+  claim result
+
+  var one = copy @db, other = with_secrets(@db, @secrets)
+
+  // allow(lost-edit): Only the replies are compared.
+  (first, second) = (
+    outcome(() => handover.hand_over(@user, edit one, now, seen, arrives)),
+    outcome(() => handover.hand_over(@user, edit other, now, seen, arrives)),
+  )
+  prove (first is :refused(_)) == (second is :refused(_))
+  proof_only(identical(first, second))
 }
 
 pub type HandymanWork =
