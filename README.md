@@ -46,7 +46,7 @@ Whether a check is called late or due, its count of idle days, its next date, th
 - A handover takes everyone off the home, and leaves one absence, which starts that day and says only when the next family comes. It leaves no notes, and hides every tick. The handyman's idle days go on counting through it, unless the family has since spent a night at home.
 - Changing an absence or a tick changes no name, check, setting or counter that others can see, unless the office is changing the homes or who lives where.
 
-These are only tested, by playing scenes with and without a secret: inviting people and signing in, that only the handyman reads a check's instructions, that the handyman's changes copy nothing from one home to another, and any export that's added without a line in src/privacy.stet. How long a reply takes is neither proved nor tested.
+These are only tested, by playing scenes with and without a secret: inviting people and signing in, that only the handyman reads a check's instructions, and that the handyman's changes copy nothing from one home to another. test/privacy_lines.sh fails if a new export is left out of the proofs. How long a reply takes is neither proved nor tested.
 
 **Proved for every mutation,** and checked again on every change:
 - Only the office changes the homes or who lives where, and only the handyman changes the checks. A resident can't change the time zone, the days off or anyone else's name.
