@@ -51,6 +51,7 @@ These are only tested, by playing scenes with and without a secret: inviting peo
 **Proved for every mutation,** and checked again on every change:
 - Only the office changes the homes or who lives where, and only the handyman changes the checks. A resident can't change the time zone, the days off or anyone else's name.
 - A family's absences are changed only by them or the handyman, or by the office once nobody is listed there.
+- A home is added with its household, keeps it, and leaves no rows behind when it's removed.
 - Nobody adds themselves to a home where others live.
 - When the last resident is taken off, the home keeps no family notes, no tick that the next family can read, and at most one absence, which is between postings and starts that day.
 - A new tick has today's date and the handyman who made it, is never at an occupied home, and is that check's only one there that day.
@@ -65,8 +66,6 @@ Those are about changes, so they say nothing of rows that an earlier release sav
 - A family's trip that starts and ends in the next year is accepted just when there's a night at home between it and each of their others, and an absence that's accepted is saved as it was entered.
 - Recording, changing, canceling or ending an absence, or a handover, never leaves two that overlap. That's checked again on every change.
 - The handyman's tick for a check that's due is accepted, unless it's a problem with no note, and is saved as he entered it.
-
-**Checked on every change,** and tested: every home has a household, and a removed home leaves no rows behind.
 
 **Only tested:** the screens, that joining needs an invitation, which role may list homes, checks and people or open the planner and the logbook, the wording of refusals, people acting at once, lost replies and restarts. src/jobs.tests plays four weeks of random absences, ticks and handovers against a model that counts the days.
 

@@ -165,12 +165,25 @@ pub State is saved_state.Stored {
   fn invariants(before: State, after: State, edit checks: saved_state.Checks) {
     State { homes, residents, households, ticks, handovers, .. } = after
 
-    is_whole = homes.all_changes(before.homes, (id, _, _) => after.is_whole_or_gone(id))
-      and households.all_changes(before.households, (id, _, _) => after.is_whole_or_gone(id))
-      and residents.all_new_values(before.residents, id => id, id => homes.has(id))
-      and ticks.all_changes(before.ticks, ((id, _), _, _) => after.is_whole_or_gone(id))
-      and handovers.all_changes(before.handovers, (id, _, _) => after.is_whole_or_gone(id))
-    checks.guard_rule("every home has a household, and a removed one leaves nothing", is_whole)
+    // Each line asks only what this change did, so the proof needs no facts about the other rows.
+    comes_and_goes_whole = homes.all_changes(before.homes, (id, old_row, new_row) => {
+      (old_row is not none and new_row is not none) or after.is_whole_or_gone(id)
+    })
+
+    keeps_household = households.all_changes(before.households, (id, old_row, new_row) => {
+      if new_row is none { not homes.has(id) } else { old_row is not none or homes.has(id) }
+    })
+
+    residents_fit = residents.all_new_values(before.residents, id => id, id => homes.has(id))
+    ticks_fit =
+      ticks.all_changes(before.ticks, ((id, _), was, _) => was is not none or homes.has(id))
+    handovers_fit =
+      handovers.all_changes(before.handovers, (id, was, _) => was is not none or homes.has(id))
+    kept_whole = checks.keeps_rule(
+      "every home has a household, and a removed one leaves nothing",
+      comes_and_goes_whole and keeps_household and residents_fit and ticks_fit and handovers_fit,
+    )
+    proved require kept_whole
   }
 }
 

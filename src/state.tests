@@ -251,4 +251,5 @@ test "every home has a household, and a removed one leaves nothing" {
   expect not is_allowed("bo", :office, db => db.households.remove("flat"))
   expect not is_allowed("bo", :office, db => db.residents.put("cy", "nowhere"))
   expect not is_allowed("bo", :office, db => db.handovers.put("nowhere", handover_on(3)))
+  expect not is_allowed("bo", :office, db => db.save_household("nowhere", Household {}))
 }
