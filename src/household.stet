@@ -168,6 +168,7 @@ pub fn Household.is_bare(self, today: Date) -> Bool {
   })
 }
 
+// allow(slow-guard): It takes about 10 ms with three years full of absences.
 fn Household.set_absences(edit self, take absences: List<Absence>) {
   proved require are_all_apart(absences)
 
