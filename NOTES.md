@@ -2,14 +2,26 @@
 
 ## Open questions
 
-1. **Should the housing office see who is away?** The brief says that residents never see one
+1. **Should a family have to agree before someone is listed with them?** For now they don't, and
+   whoever is listed sees all of that home's absences. So the office can still show one family's to
+   another: by listing the next family and taking the last one off, with no handover; by listing a
+   friend, or a second address of their own; or by moving into a free home and then listing a family
+   there. The app can't tell those from a partner joining. Asking the family would close all three,
+   though not the office's power to make someone a handyman.
+2. **Will the handyman record absences for a family that has no account?** We assume not. A home
+   where nobody is listed counts as nobody's, so the office and whoever is listed next see all of its
+   absences and ticks, and it can't be handed over. To keep them private, list the family first.
+3. **Should the housing office see who is away?** The brief says that residents never see one
    another's absences, and whoever runs the office is likely to be a resident too. So it doesn't. It
    sees only its own home, and homes where nobody is listed.
-2. **May a new family know how long their home has stood empty?** That would tell them when the last
+4. **May a new family know how long their home has stood empty?** That would tell them when the last
    one left, so we say no. Their screen, and the office's, starts at the handover, and only the
    handyman's idle days go back further. So until a check is next done, they may see it as less
    urgent than he does. They don't see a problem that he found before the handover, either.
-3. **Is a check needed if it would fall due on the very day of the return?** We say yes, and bring
+5. **What if the next family is already in when the office hands over?** A handover always leaves the
+   home empty from that day, and their arrival can't be today. So it's on the rounds until they, the
+   handyman or the office (before listing them) say that they're home. It could accept today instead.
+6. **Is a check needed if it would fall due on the very day of the return?** We say yes, and bring
    it forward to the day before, so that nobody walks in on a check that's due.
 
 ## Rules that always hold
@@ -26,7 +38,7 @@
 
 - Residents never see one another's absences, nor anything that gives one away. That includes the
   last family's at their own home.
-- Nobody in the office can add themselves to another family's home.
+- Nobody in the office can add themselves to a home where others are listed.
 - Nobody joins without an invitation.
 
 ### The rounds
@@ -44,7 +56,9 @@
 ## Other rules that people will notice
 
 - A home is empty from the day the family leaves, and occupied on the day they return. Days change
-  at midnight in the embassy's time zone, which is UTC until someone sets it.
+  at midnight in the embassy's time zone, which is UTC until someone sets it. Moving the zone west
+  can make it yesterday again, and until midnight each home is then as it was yesterday, even if its
+  family has just come home.
 - A home counts as occupied unless an absence says otherwise, even if nobody is listed there.
 - A return date may be left open. The checks then repeat until one is given.
 - A home counts as occupied from its return date, whether or not anyone has said that they're back.

@@ -64,12 +64,12 @@ Those are about changes, so they say nothing of rows that an earlier release sav
 **Proved about single requests:**
 - A family's early return is accepted, unless the absence has changed since they saw it. The home is then occupied, and their other absences are still there.
 - A family's trip that starts and ends in the next year is accepted just when there's a night at home between it and each of their others, and an absence that's accepted is saved as it was entered.
-- Recording, changing, canceling or ending an absence, or a handover, never leaves two that overlap. That's checked again on every change.
+- Recording, changing, canceling or ending an absence, or a handover, never leaves two different ones that overlap. That's checked again on every change.
 - The handyman's tick for a check that's due is accepted, unless it's a problem with no note, and is saved as he entered it.
 
 **Only tested:** the screens, that joining needs an invitation, which role may list homes, checks and people or open the planner and the logbook, the wording of refusals, people acting at once, lost replies and restarts. src/jobs.tests plays four weeks of random absences, ticks and handovers against a model that counts the days.
 
-The office is trusted with accounts. One of them could invite a second address of their own as a handyman or a resident, and see absences that way, and any of them can demote or disable the others. Whoever can read the server's disk can read everything.
+The office is trusted with accounts, and with who lives where. The proofs go by who is listed, so one of them could list a friend with a family, or invite a second address of their own as a handyman, and see absences that way (NOTES.md, question 1). Any of them can demote or disable the others. Whoever can read the server's disk can read everything.
 
 ## Parts of Stet's that it leaves
 
