@@ -206,12 +206,25 @@ export mutation tick(
 
   check_name = checks.find(db, check_id).name
   done = Tick { check_id, check_name, day, by: user.id, note, is_problem }
-  db.ticks.insert((home_id, tx.new_id()), Private(home_id, done))
+  spec entered = done
+  new_key = (copy home_id, tx.new_id())
+  db.ticks.insert(new_key, Private(home_id, done))
+  prove (old db).ticks.row(new_key) is none and db.ticks.differs_only_at((old db).ticks, new_key)
+  prove db.ticks.row(new_key) is some(stored) and peek(stored) == entered
 }
 
 fn check_can_tick(db: State, user: User, home_id: Str, check_id: Str, day: Date) {
   proved require user.role == Role.handyman.rank()
   claim if succeeds { may_tick(db, home_id, check_id, day) }
+  claim if access.ticks(db, user, home_id) returns ticks {
+    if db.homes.row(home_id) is not none
+        and db.checks.row(check_id) is some(check)
+        and check.applies_to(home_id)
+        and absence_at(db, home_id, day) is some(plan)
+        and jobs.is_due(db, check_id, access.spell(db, user, home_id, plan), ticks, day) {
+      succeeds
+    }
+  }
 
   (home, check) = (homes.find(db, home_id), checks.find(db, check_id))
   if access.household(db, user, home_id).absence_on(day.day_number()) is none {
