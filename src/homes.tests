@@ -1,10 +1,13 @@
 import test_tabs { css }
-import server/scenarios { TestClient }
+import server/scenarios { TestClient, day, move_clock }
 import ./absences { family_away }
 import ./account { joined, signed_in }
 import ./calendar { set_calendar }
+import ./checks { added_check, handyman }
+import ./home_page
 import ./main { play }
 import ./people { id_of, invited }
+import ./rounds
 
 pub fn added_home(name: Str) -> Text {
   signed_in("admin").send(Server.homes.add(HomeDetails { name }))
@@ -125,5 +128,57 @@ test "a resident with no home is told so, and taken there once they have one"
     expect tab.has_text(css("main"), "hasn't listed you at a home")
     signed_in("admin").send(Server.homes.move_in(lodge, ann_id))
     expect test_tabs.becomes_true(3s, () => tab.is_visible("Record an absence"))
+  })
+}
+
+// ## Adding someone where a family lives
+
+// It's March 5. Ann is alone at the lodge, and away from the 1st to the 20th. Its taps can wait 3
+// days, and were run yesterday. Cy lives elsewhere, Bo has no home, and nobody is at the cottage.
+pub data Embassy {
+  office: TestClient,
+  hal: TestClient,
+  ann: TestClient,
+  bo: TestClient,
+  cy: TestClient,
+  bo_id: Text,
+  lodge: Text,
+  cottage: Text,
+  taps: Text,
+}
+
+pub fn fifth_of_march() -> Embassy {
+  (office, hal, (bo, bo_id)) = (signed_in("admin"), handyman(), invited("bo"))
+  ((ann, lodge), cy) = (family_away("Lodge", "ann", 1, 20), resident_of(added_home("Mews"), "cy"))
+  taps = added_check(hal, "Taps", 3)
+  move_clock(day * 3)
+  hal.send(Server.rounds.tick(lodge, taps, "All clear."))
+  move_clock(day)
+  Embassy { office, hal, ann, bo, cy, bo_id, lodge, cottage: added_home("Cottage"), taps }
+}
+
+pub fn Embassy.add_bo(self, home_id: Str) { @office.send(Server.homes.move_in(home_id, @bo_id)) }
+
+// Expects that Bo has no home, and is turned away from the lodge just as a neighbor is.
+pub fn Embassy.expect_bo_outside(self) {
+  expect @bo.send(Server.account.me()).home_id is none
+  for outsider in [@bo, @cy] {
+    refusal = "That home isn't yours to see, or has been removed."
+    expect outsider.send(Server.home_page.get(@lodge)) fails e
+      and e.kind is :not_found
+      and e.message == refusal
+    expect outsider.send(Server.absences.record(@lodge, household.trip(25, 28))) fails e
+      and e.kind is :not_found
+      and e.message == refusal
+  }
+}
+
+test "the next tenant isn't shown the leave of a family that's still listed" with scenarios {
+  play(() => {
+    embassy = fifth_of_march()
+    embassy.add_bo(embassy.lodge)
+    embassy.expect_bo_outside()
+    taking_off = Server.homes.move_out(embassy.lodge, id_of(embassy.office, "ann"))
+    expect embassy.office.send(taking_off) fails e and e.message.contains("the last one listed")
   })
 }
