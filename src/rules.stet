@@ -10,8 +10,18 @@ pub State is saved_state.Stored {
   // has a `proved require` is also proved for all of them. state.tests breaks each on purpose.
   fn rules(before: State, after: State, edit tx: saved_state.Tx) {
     // A new table won't compile until it's listed here, as a reminder to give it a rule.
-    State { names, homes, checks, residents, households, ticks, handovers, calendar, ids_made } =
-      after
+    State {
+      names,
+      homes,
+      checks,
+      residents,
+      requests,
+      households,
+      ticks,
+      handovers,
+      calendar,
+      ids_made,
+    } = after
 
     own_name = names.all_changes(before.names, (user_id, _, _) => user_id == tx.user_id)
     kept_names =
@@ -19,12 +29,41 @@ pub State is saved_state.Stored {
     proved require kept_names
 
     same_homes = homes.all_changes(before.homes, (_, _, _) => false)
-      and residents.all_changes(before.residents, (_, _, _) => false)
+    all_stay = residents.all_old_rows(before.residents, _ => false)
     kept_homes = tx.keeps_rule(
-      "only the office changes the homes, or who lives where",
-      same_homes or is_office(tx),
+      "only the office changes the homes, or takes someone off one",
+      (same_homes and all_stay) or is_office(tx),
     )
     proved require kept_homes
+
+    // Whoever is listed at a home sees all of its absences.
+    welcome = residents.all_changes(before.residents, (user_id, _, new_home) => {
+      home_id = new_home else return true
+      if before.resident_count(home_id) == 0 { return is_office(tx) }
+      before.requests.get(user_id)?.home_id == home_id
+        and before.residents.get(tx.user_id) == home_id
+    })
+
+    kept_welcome = tx.keeps_rule(
+      "the office lists someone, but with a family only if one of them agrees",
+      welcome,
+    )
+    proved require kept_welcome
+
+    asked_by_office = requests.all_changes(before.requests, (user_id, _, new_row) => {
+      new_row is none or (is_office(tx) and user_id != tx.user_id)
+    })
+
+    kept_asking =
+      tx.keeps_rule("only the office makes a request, and not for themselves", asked_by_office)
+    proved require kept_asking
+
+    ended_by_either = requests.all_old_rows(before.requests, request => {
+      is_office(tx) or before.residents.get(tx.user_id) == request.home_id
+    })
+
+    kept_requests = tx.keeps_rule("only the office or that family ends a request", ended_by_either)
+    proved require kept_requests
 
     same_checks = checks.all_changes(before.checks, (_, _, _) => false)
     kept_checks =
@@ -70,9 +109,12 @@ pub State is saved_state.Stored {
       and same_checks
       and calendar == before.calendar
       and ids_made == before.ids_made
+    same_lists = same_homes
+      and residents.all_changes(before.residents, (_, _, _) => false)
+      and requests.all_changes(before.requests, (_, _, _) => false)
     kept_traceless = tx.keeps_rule(
       "an absence or a tick leaves no trace in what others see",
-      same_secrets or same_rest or not same_homes,
+      same_secrets or (if same_lists { same_rest } else { is_office(tx) }),
     )
     proved require kept_traceless
 

@@ -74,6 +74,10 @@ pub ResidentIndexes is store.Indexes<Text, Text> {
   fn add_keys(edit self, _user_id: Text, home_id: Text) { @home.add(home_id) }
 }
 
+// The office has asked a home's family to have someone listed with them. If it asks again, that
+// request has a new `id`. `email` is the person's, which can't change.
+pub data Request { id: Text, home_id: Text, email: Text }
+
 pub type State {
   pub names: store.Table<Text, UserName> = store.Table(),  // by user id
   pub homes: store.Table<Text, Home> = store.Table(),      // by id
@@ -81,6 +85,7 @@ pub type State {
 
   // The id of the home where each person lives, by user id.
   pub residents: store.Table<Text, Text, store.InMemory, ResidentIndexes> = store.Table(),
+  pub requests: store.Table<Text, Request> = store.Table(),  // by the user id of whoever is waiting
 
   // By home id, which is each row's owner too. Every home has one, so its being here tells nothing.
   pub households: store.Table<Text, Private<Household>> = store.Table(),
@@ -102,6 +107,7 @@ pub spec fn State.shares_the_rest_with(self, other: State) -> Bool {
     homes,
     checks,
     residents,
+    requests,
     households: _,
     ticks: _,
     handovers: _,
@@ -113,6 +119,7 @@ pub spec fn State.shares_the_rest_with(self, other: State) -> Bool {
     and identical(@homes, homes)
     and identical(@checks, checks)
     and identical(@residents, residents)
+    and identical(@requests, requests)
     and identical(@calendar, calendar)
     and @ids_made == ids_made
 }

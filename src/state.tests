@@ -27,17 +27,21 @@ fn mended_roof() -> Tick {
   Tick { ..tick_on(3), check_id: "roof", repair: repair_by("hal", 3) }
 }
 
+fn request_at(home_id: Str) -> Request { Request { id: "request", home_id, email: "" } }
+
 // The rule that stops `user_id` from making this edit on January 3, or "" if none does. Ann lives
 // in the lodge, which is empty. Its taps were checked yesterday and today, and its roof was mended
-// today. Nobody is listed at the flat.
+// today. Di is waiting to be listed with her. Eli lives in the mews, and nobody in the flat.
 fn broken_by(user_id: Str, role: Role, make_edit: fn(edit State)) -> Text {
   var before = State {}
-  for id in ["lodge", "flat"] {
+  for id in ["lodge", "mews", "flat"] {
     before.homes.insert(id, Home { name: "Home" })
     before.save_household(id, Household {})
   }
 
   before.residents.insert("ann", "lodge")
+  before.residents.insert("eli", "mews")
+  before.requests.insert("di", request_at("lodge"))
   before.save_household("lodge", away_from(1))
   before.ticks.insert(("lodge", "old"), Private("lodge", tick_on(2)))
   before.ticks.insert(("lodge", "fresh"), Private("lodge", tick_on(3)))
@@ -63,9 +67,32 @@ test "only the office changes the homes" {
   expect is_allowed("bo", role, db => db.homes.put(id, Home { name: "Villa" })) == (role is :office)
 }
 
-test "only the office says who lives where" {
+test "only the office lists someone where nobody is, or takes someone off" {
   role = each(Role.all)
-  expect is_allowed("bo", role, db => db.residents.put("cy", "lodge")) == (role is :office)
+  expect is_allowed("bo", role, db => db.residents.put("cy", "flat")) == (role is :office)
+  expect is_allowed("eli", role, db => db.residents.remove("eli")) == (role is :office)
+}
+
+test "someone is listed with a family only if the office asked, and one of that family agrees" {
+  (user_id, role) = (each("ann", "bo", "di", "eli"), each(Role.all))
+  (person_id, home_id) = (each("cy", "di"), each("lodge", "mews"))
+  expect (user_id == "ann" and person_id == "di" and home_id == "lodge")
+    == is_allowed(user_id, role, db => {
+      db.requests.remove(person_id)
+      db.residents.put(person_id, home_id)
+    })
+}
+
+test "only the office makes a request, and not for themselves" {
+  (user_id, role) = (each("ann", "bo", "cy"), each(Role.all))
+  expect is_allowed(user_id, role, db => db.requests.put("cy", request_at("lodge")))
+    == (role is :office and user_id != "cy")
+}
+
+test "only the office or that family ends a request" {
+  (user_id, role) = (each("ann", "bo", "di", "eli"), each(Role.all))
+  expect is_allowed(user_id, role, db => db.requests.remove("di"))
+    == (role is :office or user_id == "ann")
 }
 
 test "nobody adds themselves to another family's home" {
@@ -102,6 +129,12 @@ test "an absence or a tick leaves no trace in what others see" {
         1 => db.names.put("hal", "Hal, at the lodge")
         else => db.calendar.days_off = [:sunday]
       }
+    })
+
+  expect "an absence or a tick leaves no trace in what others see"
+    == broken_by("ann", :resident, db => {
+      db.save_household("lodge", away_from(2))
+      db.requests.remove("di")
     })
 }
 
