@@ -2,12 +2,6 @@
 
 ## Open questions
 
-1. **Should a family have to agree before someone is listed with them?** For now they don't, and
-   whoever is listed sees all of that home's absences. So the office can still show one family's to
-   another: by listing the next family and taking the last one off, with no handover; by listing a
-   friend, or a second address of their own; or by moving into a free home and then listing a family
-   there. The app can't tell those from a partner joining. Asking the family would close all three,
-   though not the office's power to make someone a handyman.
 2. **Will the handyman record absences for a family that has no account?** We assume not. A home
    where nobody is listed counts as nobody's, so the office and whoever is listed next see all of its
    absences and ticks, and it can't be handed over. To keep them private, list the family first.
@@ -34,11 +28,14 @@
 | Record, change or cancel an absence, or come home early | their own | every home | the same homes |
 | List the checks, tick them off, and see the rounds, the planner and the logbook | no | yes | no |
 | Set the time zone and the days off | no | yes | yes |
-| Add homes, say who lives where, invite people and give roles | no | no | yes |
+| Add homes, add people to them or take them off, invite people and give roles | no | no | yes |
+| Agree to a request to list someone, or decline it | at their own home | the same | the same |
 
 - Residents never see one another's absences, nor anything that gives one away. That includes the
   last family's at their own home.
-- Nobody in the office can add themselves to a home where others are listed.
+- Nobody comes to be listed with a family unless the office asked for it and one of that family
+  agreed. Until then it's only a request, and that person can see and do no more there than before.
+- Nobody in the office can ask for themselves.
 - Nobody joins without an invitation.
 
 ### The rounds
@@ -77,8 +74,12 @@
 - Every family that a check applies to can read its name, but only the handyman its instructions.
 - A check that's added during an absence counts from the day the house emptied, so it may be late
   at once. Removing a check keeps its entries in the logbook.
-- A person lives in one home at a time, and whoever is added to a family sees its earlier absences.
-  An invitation can't be withdrawn while its person is listed at a home.
+- Someone who is added where nobody is listed is listed at once. Whoever a family agrees to sees all
+  of its absences, past and future.
+- A person is listed or waiting at one home at a time, and meanwhile their invitation can't be
+  withdrawn.
+- A request lasts until it's answered or withdrawn, or the home is handed over. A later answer to it
+  is refused, even if the office has since asked again. Nobody is sent a mail about it.
 - No two homes have the same name, and nor do two checks.
 - The planner looks four weeks ahead, and today's board lists the returns of the next seven days.
 - Handing a home over takes everyone off it, erases their dates and notes, and leaves it empty until

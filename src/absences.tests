@@ -5,6 +5,7 @@ import ./homes { added_home, resident_of }
 import ./household { march, trip }
 import ./main { play }
 import ./people { invited }
+import ./requests { partner_of }
 
 // Scenes start on Monday, March 1. This adds a home whose resident is away on these days of March.
 pub fn family_away(home: Str, name: Str, leaves: Int, returns: Int?) -> (TestClient, Text) {
@@ -85,7 +86,7 @@ test "a delayed family moves a return that has already passed" with scenarios {
 test "a screen that's out of date can't undo a partner's change" with scenarios {
   play(() => {
     (ann, lodge) = family_away("Lodge", "ann", 1, 10)
-    (bo, stale) = (resident_of(lodge, "bo"), running_absence(ann, lodge))
+    (bo, stale) = (partner_of(ann, lodge, "bo"), running_absence(ann, lodge))
     _ = bo.send(Server.absences.change(lodge, stale.id, Edit.of(stale.plan, trip(1, 20))))
 
     expect ann.send(

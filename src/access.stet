@@ -179,3 +179,14 @@ pub fn check_may_move_in(db: State, user: User, person_id: Str, home_id: Str) {
     fail calls.forbidden("You can't add yourself to a home where others live. Ask a colleague.")
   }
 }
+
+// Only those who are listed at a home say who else may be, whatever anyone's role.
+pub fn may_answer(db: State, user: User, home_id: Str) -> Bool {
+  db.residents.get(user.id) == home_id
+}
+
+pub fn check_may_answer(db: State, user: User, home_id: Str) {
+  if not may_answer(db, user, home_id) {
+    fail calls.forbidden("Only someone who is listed at that home can answer.")
+  }
+}

@@ -12,6 +12,7 @@ import ./household { Absence, Plan, trip }
 import ./main { play }
 import ./people { id_of, invited }
 import ./home_page
+import ./requests { partner_of }
 import ./rounds
 
 // This fails if a resident can see or change what's another's, or if a role can use what isn't for
@@ -210,8 +211,8 @@ test "the office sees a home only until someone else is listed there" with scena
 
 test "someone who is taken off a home can't see it any more" with scenarios {
   play(() => {
-    ((_, lodge), office) = (family_away("Lodge", "ann", 1, 9), signed_in("admin"))
-    bo = resident_of(lodge, "bo")
+    ((ann, lodge), office) = (family_away("Lodge", "ann", 1, 9), signed_in("admin"))
+    bo = partner_of(ann, lodge, "bo")
     expect bo.send(Server.home_page.get(lodge)).current is not none
     office.send(Server.homes.move_out(lodge, id_of(office, "bo")))
     expect bo.send(Server.home_page.get(lodge)) fails e and e.kind is :not_found
@@ -242,7 +243,8 @@ const not_for_handyman =
 // This is called for each of two families, on one server.
 fn set_up_family(name: Str) -> Customer {
   (office, home_id) = (signed_in("admin"), added_home("House of {name}"))
-  (resident, leaver) = (resident_of(home_id, name), resident_of(home_id, "left-{name}"))
+  resident = resident_of(home_id, name)
+  leaver = partner_of(resident, home_id, "left-{name}")
   resident.send(Server.absences.record(home_id, Plan { ..trip(1, 20), note: "{name}" }))
   resident.send(Server.absences.record(home_id, trip(25, 28)))
   _ = resident.send(Server.absences.change(home_id, 2, Edit.of(trip(25, 28), trip(25, 29))))
@@ -256,6 +258,9 @@ fn set_up_family(name: Str) -> Customer {
   check_id = hal.send(Server.checks.add(taps))
   hal.send(Server.rounds.tick(home_id, check_id, "Dripping for {name}", true))
   _ = hal.send(Server.checks.add(CheckDetails { ..taps, name: "Pool of {name}" }))
+
+  // This request is left open, for the test to answer.
+  office.send(Server.homes.move_in(home_id, invited("new-{name}").1))
 
   moving_out = Server.homes.move_out(home_id, id_of(office, "left-{name}"))
   Customer {

@@ -7,6 +7,7 @@ import ./access
 import ./homes
 import ./household
 import ./household { Absence, Household, Plan }
+import ./requests
 import ./state { Handover, State, earlier_families, peek }
 
 // Who was listed at a home when the office decided to hand it over.
@@ -62,6 +63,7 @@ export mutation hand_over(
 
   // With nobody listed, the office may open the household, so this comes first.
   take_everyone_off(edit db, home_id)
+  requests.end_all_at(edit db, home_id)
   leaving = access.household(db, user, home_id)
   running = leaving.absence_on(today.day_number())?.plan
   empty_since = db.empty_since(home_id, leaving.away_since(today) else today)

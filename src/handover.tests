@@ -4,11 +4,12 @@ import ./absences { family_away, running_absence }
 import ./account { signed_in }
 import ./checks { added_check, handyman }
 import ./home_page
-import ./homes { added_home, resident_of }
+import ./homes { added_home, fifth_of_march, resident_of }
 import ./household { Plan, march, trip }
 import ./logbook
 import ./main { play }
 import ./people { id_of }
+import ./requests { first_request }
 import ./rounds { to_do }
 import ./planner
 
@@ -155,5 +156,26 @@ test "a stale screen can't hand over the next family, or remove their home" with
     expect office.send(Server.handover.remove_home(lodge)) fails e
       and e.message.contains("Hand it over first")
     expect running_absence(bo, lodge).plan.leaves == march(1)
+  })
+}
+
+test "a handover ends that home's requests, and whoever was waiting can then be listed afresh"
+    with scenarios {
+  play(() => {
+    (embassy, (_, di_id)) = (fifth_of_march(), people.invited("di"))
+    mews = embassy.cy.send(Server.account.me()).home_id else panic("she has a home")
+    embassy.office.send(Server.homes.move_in(mews, di_id))
+    embassy.add_bo(embassy.lodge)
+    request = first_request(embassy.ann, embassy.lodge)
+    embassy.office.send(Server.handover.hand_over(tenancy_of(embassy.lodge, "ann"), march(12)))
+    expect embassy.ann.send(Server.requests.agree(request)) fails e and e.kind is :forbidden
+    expect embassy.office.send(Server.home_page.get(embassy.lodge)).family == ""
+    expect first_request(embassy.cy, mews).value.name == "di"
+
+    embassy.add_bo(embassy.lodge)
+    home = embassy.bo.send(Server.home_page.get(embassy.lodge))
+    expect home.current?.plan == Plan { ..trip(5, 12), kind: :between_postings }
+    expect home.past.is_empty() and home.upcoming.is_empty() and home.history.is_empty()
+    expect home.newcomers.is_empty()
   })
 }

@@ -8,6 +8,8 @@ import ./homes
 import ./household { Absence, Note }
 import ./jobs
 import ./jobs { Job }
+import ./requests
+import ./requests { Newcomer }
 import ./schedule { Timing }
 import ./state { State }
 
@@ -18,6 +20,7 @@ pub data HomePage {
   name: Text,
   address: Text,
   family: Text,
+  newcomers: List<Newcomer>,  // those who are waiting, if it's their own
   is_own: Bool,
   may_tick: Bool,
   today: Date,
@@ -68,6 +71,7 @@ export query get(
     name: home.name,
     address: home.address,
     family: homes.family_of(db, home_id),
+    newcomers: requests.to_answer(db, user, home_id),
     is_own: db.residents.get(user.id) == home_id,
     may_tick: access.may(user, :do_rounds),
     today,

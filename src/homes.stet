@@ -4,12 +4,12 @@ import fields
 import time { Date }
 import unicode
 import extra/text_order
-import server/backend { Now, User }
+import server/backend { Now, Tx, User }
 import server/private_rows { Private }
 import ./access
 import ./account
 import ./household { Household }
-import ./state { Address, Home, Name, State }
+import ./state { Address, Home, Name, Request, State }
 
 pub data HomeDetails { name: Name, address: Address = "" }
 
@@ -114,21 +114,41 @@ fn check_name_is_free(db: State, id: Str, name: Str) {
   }
 }
 
-export mutation move_in(user: User, edit db: State, home_id: Text, person_id: Text) {
+// Lists someone at once where nobody is, and otherwise asks the family.
+export mutation move_in(user: User, edit db: State, edit tx: Tx, home_id: Text, person_id: Text) {
   access.check_may_move_in(db, user, person_id, home_id)
+  check_can_be_listed(db, home_id, person_id)
+  if db.resident_count(home_id) == 0 {
+    db.residents.put(person_id, home_id)
+  } else {
+    email = tx.members.get(person_id)?.name else panic("whoever has a name has an account")
+    db.requests.put(person_id, Request { id: db.new_public_id("request"), home_id, email })
+  }
+}
+
+pub fn check_can_be_listed(db: State, home_id: Str, person_id: Str) {
   _ = find(db, home_id)
   if not db.names.has(person_id) {
     fail calls.not_found("That person's invitation was withdrawn.")
   }
 
   check_has_no_home(db, person_id)
-  db.residents.put(person_id, home_id)
 }
 
+// Refuses someone who is listed at a home, or is waiting to be.
 pub fn check_has_no_home(db: State, person_id: Str) {
-  home = find(db, db.residents.get(person_id) else return)
   name = account.name_of(db, person_id)
-  fail calls.invalid("{name} is listed at {home.name}. Take them off that home first.")
+  if db.residents.get(person_id) is some(home_id) {
+    home = find(db, home_id)
+    fail calls.invalid("{name} is listed at {home.name}. Take them off that home first.")
+  }
+
+  if db.requests.get(person_id) is some(request) {
+    home = find(db, request.home_id)
+    fail calls.invalid(
+      "{name} is waiting to be listed at {home.name}. Withdraw that request first."
+    )
+  }
 }
 
 export mutation move_out(user: User, edit db: State, home_id: Text, person_id: Text) {

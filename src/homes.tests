@@ -7,13 +7,14 @@ import ./checks { added_check, handyman }
 import ./home_page
 import ./main { play }
 import ./people { id_of, invited }
+import ./requests { first_request }
 import ./rounds
 
 pub fn added_home(name: Str) -> Text {
   signed_in("admin").send(Server.homes.add(HomeDetails { name }))
 }
 
-// Returns someone who has been invited, and listed at this home.
+// Returns someone who has been invited, and listed at a home where nobody was.
 pub fn resident_of(home_id: Str, name: Str) -> TestClient {
   (resident, id) = invited(name)
   signed_in("admin").send(Server.homes.move_in(home_id, id))
@@ -53,13 +54,15 @@ test "only the office adds a home, and a resident can't list them" with scenario
 
 test "the office renames a home, and lists who lives there" with scenarios, test_tabs {
   play(() => {
-    _ = (resident_of(added_home("Lodge"), "ann"), invited("bo"), added_home("Villa"))
+    lodge = added_home("Lodge")
+    (ann, _, _) = (resident_of(lodge, "ann"), invited("bo"), added_home("Villa"))
     tab = signed_in("admin").open_tab("/homes")
     tab.click("Lodge")
     tab.type("Name", "Gate Lodge")
     tab.click("Save details")
     tab.type("Add a resident", "bo (bo@example.com)")
     tab.click("Add")
+    ann.send(Server.requests.agree(first_request(ann, lodge)))
     tab.click("Homes")
     expect tab.texts(css("tbody tr > :first-child")) == ["Gate Lodge", "Villa"]
     expect tab.texts(css("tbody tr > :nth-child(3)")) == ["ann, bo", "Nobody listed"]

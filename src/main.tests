@@ -13,6 +13,7 @@ import ./homes { added_home, resident_of }
 import ./household { trip }
 import ./logbook
 import ./people { invited }
+import ./requests { partner_of }
 import ./rounds { busy_week, to_do }
 
 // Starts the server and runs a scene. Put any settings that the server needs here, as in "LIMIT=5".
@@ -33,7 +34,8 @@ pub fn play(scene: fn()) {
 test "of two partners who record clashing dates at once, one is told" with scenarios {
   simulate(only: [], () => play(() => {
     lodge = added_home("Lodge")
-    partners = [resident_of(lodge, "ann"), resident_of(lodge, "bo")]
+    ann = resident_of(lodge, "ann")
+    partners = [ann, partner_of(ann, lodge, "bo")]
     replies =
       tasks.map_index(2, i => partners[i].post_call(Server.absences.record(lodge, trip(5 + i, 20))))
     expect replies.count(reply => reply.contains("That runs into the absence")) == 1

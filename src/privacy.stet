@@ -26,6 +26,8 @@ import ./homes { HomeDetails }
 import ./household { Absence, Household, Note, Plan }
 import ./logbook
 import ./planner
+import ./requests
+import ./requests { Newcomer }
 import ./roles { Role }
 import ./rounds
 import ./state { Handover, State, Tick }
@@ -253,10 +255,22 @@ pub fn Worlds.update_home(self, home_id: Text, details: Edit<HomeDetails>) -> Pr
   @end_alike(db => homes.update(@user, edit db, home_id, details))
 }
 
-pub fn Worlds.move_in(self, home_id: Text, person_id: Text) -> Proved fails nothing {
+pub fn Worlds.move_in(self, edit tx: Tx, home_id: Text, person_id: Text) -> Proved fails nothing {
   claim result
 
-  @end_alike(db => homes.move_in(@user, edit db, home_id, person_id))
+  @end_alike(db => homes.move_in(@user, edit db, edit tx, home_id, person_id))
+}
+
+pub fn Worlds.agree_to(self, seen: Seen<Newcomer>) -> Proved fails nothing {
+  claim result
+
+  @end_alike(db => requests.agree(@user, edit db, seen))
+}
+
+pub fn Worlds.decline(self, seen: Seen<Newcomer>) -> Proved fails nothing {
+  claim result
+
+  @end_alike(db => requests.decline(@user, edit db, seen))
 }
 
 pub fn Worlds.move_out(self, home_id: Text, person_id: Text) -> Proved fails nothing {

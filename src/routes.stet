@@ -12,6 +12,7 @@ import ./homes
 import ./logbook
 import ./people
 import ./planner
+import ./requests
 import ./reset
 import ./rounds
 import ./state { database }
@@ -35,6 +36,7 @@ pub fn add(edit router: backend.Router) {
   logbook.add_routes(edit router)
   people.add_routes(edit router)
   planner.add_routes(edit router)
+  requests.add_routes(edit router)
   reset.add_routes(edit router)
   rounds.add_routes(edit router)
   backend.add_sign_out(edit router, database)

@@ -1,0 +1,109 @@
+import server/scenarios { TestClient }
+import ./account { signed_in }
+import ./home_page
+import ./homes { fifth_of_march }
+import ./household { trip }
+import ./main { play }
+import ./people { invited }
+import ./roles
+
+// The oldest request on a family's screen.
+pub fn first_request(family: TestClient, home_id: Str) -> Seen<Newcomer> {
+  newcomers = family.send(Server.home_page.get(home_id)).newcomers
+  Seen.of(newcomers.first() else panic("nobody is waiting"))
+}
+
+// Returns someone who has been invited, and whom `family` has agreed to have listed with them.
+pub fn partner_of(family: TestClient, home_id: Str, name: Str) -> TestClient {
+  (partner, id) = invited(name)
+  signed_in("admin").send(Server.homes.move_in(home_id, id))
+  family.send(Server.requests.agree(first_request(family, home_id)))
+  partner
+}
+
+test "only the family can answer, and once they agree he sees all that they do" with scenarios {
+  play(() => {
+    embassy = fifth_of_march()
+    embassy.add_bo(embassy.lodge)
+    request = first_request(embassy.ann, embassy.lodge)
+    for other in [embassy.bo, embassy.cy, embassy.hal, embassy.office] {
+      expect other.send(Server.requests.agree(request)) fails e and e.kind is :forbidden
+      expect other.send(Server.requests.decline(request)) fails e and e.kind is :forbidden
+    }
+
+    embassy.expect_bo_outside()
+    expect embassy.hal.send(Server.home_page.get(embassy.lodge)).newcomers.is_empty()
+    expect first_request(embassy.ann, embassy.lodge).value == request.value
+
+    embassy.ann.send(Server.requests.agree(request))
+    home = embassy.bo.send(Server.home_page.get(embassy.lodge))
+    expect home.family == "ann, bo" and home.current?.plan == trip(1, 20)
+    expect home.history.map(entry => entry.day.day) == [4] and home.newcomers.is_empty()
+  })
+}
+
+test "someone who is waiting can't be added elsewhere until the family declines" with scenarios {
+  play(() => {
+    embassy = fifth_of_march()
+    embassy.add_bo(embassy.lodge)
+    for home_id in [embassy.cottage, embassy.lodge] {
+      expect embassy.add_bo(home_id) fails e
+        and e.message == "bo is waiting to be listed at Lodge. Withdraw that request first."
+    }
+
+    request = first_request(embassy.ann, embassy.lodge)
+    embassy.ann.send(Server.requests.decline(request))
+    expect embassy.ann.send(Server.requests.agree(request)) fails e and e.kind is :not_found
+    expect embassy.ann.send(Server.home_page.get(embassy.lodge)).newcomers.is_empty()
+    embassy.expect_bo_outside()
+
+    embassy.add_bo(embassy.cottage)
+    expect embassy.bo.send(Server.account.me()).home_id == embassy.cottage
+  })
+}
+
+test "a neighbor can't answer a request by passing it off as their own home's" with scenarios {
+  play(() => {
+    embassy = fifth_of_march()
+    embassy.add_bo(embassy.lodge)
+    mews = embassy.cy.send(Server.account.me()).home_id else panic("she has a home")
+    forged = Seen.of(Newcomer { ..first_request(embassy.ann, embassy.lodge).value, home_id: mews })
+    expect embassy.cy.send(Server.requests.agree(forged)) fails e and e.kind is :not_found
+    expect embassy.cy.send(Server.requests.decline(forged)) fails e and e.kind is :not_found
+    expect embassy.cy.send(Server.home_page.get(mews)).newcomers.is_empty()
+  })
+}
+
+test "whoever is listed can answer whatever their role, but is still asked" with scenarios {
+  role = each(roles.Role.all)
+  play(() => {
+    (embassy, (di, di_id)) = (fifth_of_march(), invited("di", role))
+    embassy.office.send(Server.homes.move_in(embassy.cottage, di_id))
+    (if role is :office { di } else { embassy.office }).send(
+      Server.homes.move_in(embassy.cottage, embassy.bo_id)
+    )
+    embassy.expect_bo_outside()
+    di.send(Server.requests.agree(first_request(di, embassy.cottage)))
+    expect embassy.bo.send(Server.account.me()).home_id == embassy.cottage
+  })
+}
+
+test "the invitation of someone who is waiting can't be withdrawn" with scenarios {
+  play(() => {
+    embassy = fifth_of_march()
+    embassy.office.send(Server.people.invite("di", "di@example.com", :resident))
+    di_id = people.id_of(embassy.office, "di")
+    embassy.office.send(Server.homes.move_in(embassy.lodge, di_id))
+    expect embassy.office.send(Server.people.withdraw(di_id)) fails e
+      and e.message.contains("is waiting")
+
+    // Inviting her again can change her name, which the family's answer went by.
+    stale = first_request(embassy.ann, embassy.lodge)
+    embassy.office.send(Server.people.invite("Dinah", "di@example.com", :resident))
+    expect embassy.ann.send(Server.requests.agree(stale)) fails e
+      and e.message.contains("changed since you saw it")
+
+    embassy.ann.send(Server.requests.decline(first_request(embassy.ann, embassy.lodge)))
+    embassy.office.send(Server.people.withdraw(di_id))
+  })
+}
