@@ -1,3 +1,4 @@
+import test_tabs { becomes_true, css }
 import server/scenarios { TestClient }
 import ./account { signed_in }
 import ./home_page
@@ -105,5 +106,27 @@ test "the invitation of someone who is waiting can't be withdrawn" with scenario
 
     embassy.ann.send(Server.requests.decline(first_request(embassy.ann, embassy.lodge)))
     embassy.office.send(Server.people.withdraw(di_id))
+  })
+}
+
+// ## The screens
+
+test "a family's screen says who is waiting, and what they'd see" with scenarios, test_tabs {
+  play(() => {
+    (embassy, (di, di_id)) = (fifth_of_march(), invited("di"))
+    tab = embassy.ann.open_tab("/")
+    expect tab.count(css(".newcomer")) == 0
+    embassy.office.send(Server.homes.move_in(embassy.lodge, di_id))
+    embassy.add_bo(embassy.lodge)
+    expect becomes_true(3s, () => tab.count(css(".newcomer")) == 2)
+    expect tab.texts(css(".newcomer strong")) == ["di (di@example.com)", "bo (bo@example.com)"]
+    expect tab.texts(css(".newcomer p"))
+      .all(text => text.contains("would see all of this home's absences, past and future"))
+    expect tab.texts(css(".newcomer button")) == ["Agree", "Decline", "Agree", "Decline"]
+
+    tab.click("Decline di@example.com")
+    tab.click("Agree to bo@example.com")
+    expect tab.count(css(".newcomer")) == 0 and tab.texts(css("hgroup p")) == ["ann, bo"]
+    expect di.send(Server.account.me()).home_id is none
   })
 }

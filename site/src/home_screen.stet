@@ -9,6 +9,7 @@ import ./entry_row { EntryRow }
 import ./home_banner { HomeBanner }
 import ./job_row { JobRow }
 import ./layout { Shell }
+import ./newcomers { NewcomerCard }
 import ./words
 import ../../src/absences
 
@@ -27,6 +28,7 @@ view HomeScreen(home_id: Text, edit history: Size = 8) at "/homes/{home_id}" in 
       "Record an absence"
     </button>
   </header>
+  for newcomer in @home.newcomers { <NewcomerCard newcomer={newcomer}/> }
   <HomeBanner home={@home}/>
   <div class="with-aside">
     <div class="stack sections">
