@@ -236,9 +236,10 @@ test "only the office moves someone in, and only the handyman ticks" with scenar
 }
 
 const not_for_office = "/_calls/checks/* /_calls/rounds/* /_calls/logbook/* /_calls/planner/*"
+  + " /_calls/requests/agree /_calls/requests/decline"
 
 const not_for_handyman =
-  "/_calls/people/* /_calls/handover/* /_calls/homes/* except /_calls/homes/list"
+  "/_calls/people/* /_calls/handover/* /_calls/requests/* /_calls/homes/* except /_calls/homes/list"
 
 // This is called for each of two families, on one server.
 fn set_up_family(name: Str) -> Customer {
@@ -269,6 +270,7 @@ fn set_up_family(name: Str) -> Customer {
     staff_only: [
       "/_calls/people/*", "/_calls/homes/*", "/_calls/handover/*", "/_calls/calendar/*",
       "/_calls/checks/*", "/_calls/rounds/*", "/_calls/logbook/*", "/_calls/planner/*",
+      "/_calls/requests/withdraw",
     ],
     refused: [
       (signed_out, "/_calls/account/me"),

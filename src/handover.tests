@@ -9,7 +9,7 @@ import ./household { Plan, march, trip }
 import ./logbook
 import ./main { play }
 import ./people { id_of }
-import ./requests { first_request }
+import ./requests { first_request, waiting }
 import ./rounds { to_do }
 import ./planner
 
@@ -170,7 +170,7 @@ test "a handover ends that home's requests, and whoever was waiting can then be 
     embassy.office.send(Server.handover.hand_over(tenancy_of(embassy.lodge, "ann"), march(12)))
     expect embassy.ann.send(Server.requests.agree(request)) fails e and e.kind is :forbidden
     expect embassy.office.send(Server.home_page.get(embassy.lodge)).family == ""
-    expect first_request(embassy.cy, mews).value.name == "di"
+    expect waiting(embassy.office) == ["di at Mews"]
 
     embassy.add_bo(embassy.lodge)
     home = embassy.bo.send(Server.home_page.get(embassy.lodge))

@@ -11,6 +11,8 @@ import ./account
 import ./account { UserName }
 import ./account_mail
 import ./homes
+import ./requests
+import ./requests { Newcomer }
 import ./roles
 import ./roles { Role }
 import ./state { database, State }
@@ -32,8 +34,9 @@ pub data Person {
   name: Text,
   email: Text,
   role: Role,
-  home_id: Text?,
-  home: Text,
+  home_id: Text?,      // where they're listed
+  waiting: Newcomer?,  // the request that's been made for them
+  home: Text,          // the name of the home where they're listed or waiting
   is_invited: Bool,
   is_disabled: Bool,
   may_change: Bool,
@@ -43,16 +46,20 @@ pub Person is fields.Fields
 
 export query list(staff: Staff) -> List<Person> {
   db = database.state()
-  database.members().list().items.map(member => Person {
-    id: member.id,
-    name: account.name_of(db, member.id),
-    email: member.name,
-    role: roles.with_rank(member.role),
-    home_id: db.residents.get(member.id),
-    home: db.homes.get(db.residents.get(member.id) else "")?.name else "",
-    is_invited: member.invited,
-    is_disabled: member.disabled,
-    may_change: member.id != staff.id,
+  database.members().list().items.map(member => {
+    (home_id, waiting) = (db.residents.get(member.id), requests.made_for(db, member.id))
+    Person {
+      id: member.id,
+      name: account.name_of(db, member.id),
+      email: member.name,
+      role: roles.with_rank(member.role),
+      home_id,
+      waiting,
+      home: db.homes.get(home_id else waiting?.home_id else "")?.name else "",
+      is_invited: member.invited,
+      is_disabled: member.disabled,
+      may_change: member.id != staff.id,
+    }
   })
 }
 

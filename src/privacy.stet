@@ -273,6 +273,12 @@ pub fn Worlds.decline(self, seen: Seen<Newcomer>) -> Proved fails nothing {
   @end_alike(db => requests.decline(@user, edit db, seen))
 }
 
+pub fn Worlds.withdraw(self, seen: Seen<Newcomer>) -> Proved fails nothing {
+  claim result
+
+  @end_alike(db => requests.withdraw(@user, edit db, seen))
+}
+
 pub fn Worlds.move_out(self, home_id: Text, person_id: Text) -> Proved fails nothing {
   claim result
 

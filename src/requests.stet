@@ -15,6 +15,10 @@ fn shown(db: State, person_id: Str, request: Request) -> Newcomer {
   Newcomer { request_id: id, home_id, name: account.name_of(db, person_id), email }
 }
 
+pub fn made_for(db: State, person_id: Str) -> Newcomer? {
+  shown(db, person_id, try db.requests.get(person_id))
+}
+
 // Those whom `user` may agree to have at this home, in the order that the office asked.
 pub fn to_answer(db: State, user: User, home_id: Str) -> List<Newcomer> {
   if not access.may_answer(db, user, home_id) { return [] }
@@ -31,6 +35,11 @@ export mutation agree(user: User, edit db: State, seen: Seen<Newcomer>) {
 
 export mutation decline(user: User, edit db: State, seen: Seen<Newcomer>) {
   access.check_may_answer(db, user, seen.value.home_id)
+  _ = end_request(edit db, seen)
+}
+
+export mutation withdraw(user: User, edit db: State, seen: Seen<Newcomer>) {
+  access.permit(user, :manage_homes)
   _ = end_request(edit db, seen)
 }
 

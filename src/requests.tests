@@ -1,5 +1,5 @@
 import test_tabs { becomes_true, css }
-import server/scenarios { TestClient }
+import server/scenarios { TestClient, kill, start }
 import ./account { signed_in }
 import ./home_page
 import ./homes { fifth_of_march }
@@ -22,6 +22,29 @@ pub fn partner_of(family: TestClient, home_id: Str, name: Str) -> TestClient {
   partner
 }
 
+// Who the office sees waiting, and where.
+pub fn waiting(office: TestClient) -> List<Text> {
+  everyone = office.send(Server.people.list())
+  everyone.filter(person => person.waiting is not none).map(it => "{it.name} at {it.home}")
+}
+
+test "a request lists nobody, and is still there after a restart" with scenarios {
+  play(() => {
+    embassy = fifth_of_march()
+    embassy.add_bo(embassy.lodge)
+    taking_off = Server.homes.move_out(embassy.lodge, people.id_of(embassy.office, "ann"))
+    for _ in 0..2 {
+      embassy.expect_bo_outside()
+      expect waiting(embassy.office) == ["bo at Lodge"]
+      newcomers = embassy.ann.send(Server.home_page.get(embassy.lodge)).newcomers
+      expect newcomers.map(it => "{it.name}, {it.email}") == ["bo, bo@example.com"]
+      expect embassy.office.send(taking_off) fails e and e.message.contains("the last one listed")
+      kill()
+      start([])
+    }
+  })
+}
+
 test "only the family can answer, and once they agree he sees all that they do" with scenarios {
   play(() => {
     embassy = fifth_of_march()
@@ -40,6 +63,7 @@ test "only the family can answer, and once they agree he sees all that they do" 
     home = embassy.bo.send(Server.home_page.get(embassy.lodge))
     expect home.family == "ann, bo" and home.current?.plan == trip(1, 20)
     expect home.history.map(entry => entry.day.day) == [4] and home.newcomers.is_empty()
+    expect waiting(embassy.office).is_empty()
   })
 }
 
@@ -56,10 +80,34 @@ test "someone who is waiting can't be added elsewhere until the family declines"
     embassy.ann.send(Server.requests.decline(request))
     expect embassy.ann.send(Server.requests.agree(request)) fails e and e.kind is :not_found
     expect embassy.ann.send(Server.home_page.get(embassy.lodge)).newcomers.is_empty()
+    expect waiting(embassy.office).is_empty()
     embassy.expect_bo_outside()
 
     embassy.add_bo(embassy.cottage)
     expect embassy.bo.send(Server.account.me()).home_id == embassy.cottage
+  })
+}
+
+test "an answer to a withdrawn request is refused, even if the office has asked again"
+    with scenarios {
+  play(() => {
+    embassy = fifth_of_march()
+    embassy.add_bo(embassy.lodge)
+    request = first_request(embassy.ann, embassy.lodge)
+    for other in [embassy.ann, embassy.bo, embassy.cy, embassy.hal] {
+      expect other.send(Server.requests.withdraw(request)) fails e and e.kind is :forbidden
+    }
+
+    embassy.office.send(Server.requests.withdraw(request))
+    is_gone = "That request has already been answered or withdrawn."
+    expect embassy.ann.send(Server.requests.agree(request)) fails e and e.message == is_gone
+    expect waiting(embassy.office).is_empty()
+
+    embassy.add_bo(embassy.lodge)
+    expect embassy.ann.send(Server.requests.agree(request)) fails e and e.message == is_gone
+    expect embassy.ann.send(Server.requests.decline(request)) fails e and e.message == is_gone
+    expect waiting(embassy.office) == ["bo at Lodge"]
+    embassy.expect_bo_outside()
   })
 }
 
@@ -128,5 +176,26 @@ test "a family's screen says who is waiting, and what they'd see" with scenarios
     tab.click("Agree to bo@example.com")
     expect tab.count(css(".newcomer")) == 0 and tab.texts(css("hgroup p")) == ["ann, bo"]
     expect di.send(Server.account.me()).home_id is none
+  })
+}
+
+test "the office sees who is waiting at which home, and withdraws the request"
+    with scenarios, test_tabs {
+  play(() => {
+    embassy = fifth_of_march()
+    tab = embassy.office.open_tab("/homes/{embassy.lodge}/manage")
+    tab.type("Add a resident", "bo (bo@example.com)")
+    tab.click("Add")
+    expect tab.texts(css(".residents strong")) == ["ann"]
+    expect tab.texts(css(".waiting small")) == ["bo@example.com"]
+
+    tab.visit("/homes/{embassy.cottage}/manage")
+    expect tab.count(css(".waiting")) == 0
+    tab.click("People")
+    expect tab.texts(css("tbody tr > :nth-child(4)")) == ["Lodge", "Lodge Waiting", "Mews", "", ""]
+
+    tab.visit("/homes/{embassy.lodge}/manage")
+    tab.click("Withdraw the request for bo@example.com")
+    expect tab.count(css(".waiting")) == 0 and waiting(embassy.office).is_empty()
   })
 }

@@ -9,11 +9,13 @@ import ../../src/homes { HomeDetails }
 import ../../src/people { Person }
 import ./handover_forms { HandOver, RemoveHome }
 import ./layout { Field, Shell }
+import ./newcomers { WaitingRow }
 
 view ManageScreen(home_id: Text) at "/homes/{home_id}/manage" in Shell {
   live details = await Server.homes.details(home_id)
   live everyone = await Server.people.list()
   live residents = @everyone.filter(person => person.home_id == home_id)
+  live waiting = @everyone.filter_map(person => person.waiting).filter(it => it.home_id == home_id)
   live tenancy = Tenancy { home_id, resident_ids: @residents.map(person => person.id).sorted() }
 
   <title>{@details.name}</title>
@@ -27,6 +29,12 @@ view ManageScreen(home_id: Text) at "/homes/{home_id}/manage" in Shell {
     <section class="stack">
       <h2>"Who lives here"</h2>
       <Residents home_id={home_id} residents={@residents}/>
+      if not @waiting.is_empty() {
+        <h3>"Waiting for the family to agree"</h3>
+        <ul class="list waiting">
+          for newcomer in @waiting { <WaitingRow newcomer={newcomer}/> }
+        </ul>
+      }
       <MoveInForm home_id={home_id} people={@everyone}/>
     </section>
     <section class="stack">
@@ -49,7 +57,8 @@ view Residents(home_id: Text, residents: List<Person>) {
     <p class="muted">"Nobody is listed. Whoever you add can see and change this home's dates."</p>
   } else {
     <p class="muted">
-      "Whoever you add sees this family's absences. For a new family, hand it over first."
+      "Whoever you add waits until one of this family agrees, and then sees their absences. For a"
+      " new family, hand it over first."
     </p>
   }
   <ul class="list residents">
@@ -76,7 +85,7 @@ view MoveInForm(home_id: Text, people: List<Person>) {
 
   // Each option has an email address, since picking a namesake would show them a family's dates.
   live options = people
-    .filter(person => person.home_id is none and not person.is_disabled)
+    .filter(person => person.home_id is none and person.waiting is none and not person.is_disabled)
     .map(person => combobox.Option { value: person.id, label: "{person.name} ({person.email})" })
     .filter(option => text_search.contains(option.label, @search))
 

@@ -1,4 +1,5 @@
-// The office's requests to list someone with a family, for that family to answer.
+// A request to list someone with a family, as that family and the office see it.
+import avatar { Avatar }
 import calls
 import widgets/toasts
 import ../../src/requests { Newcomer }
@@ -27,4 +28,20 @@ pub view NewcomerCard(newcomer: Newcomer) {
       </button>
     </div>
   </div>
+}
+
+pub view WaitingRow(newcomer: Newcomer) {
+  live decision = calls.deciding_on(newcomer)
+
+  <li>
+    <Avatar name={newcomer.name}/>
+    <div><strong>{newcomer.name}</strong><small>{newcomer.email}</small></div>
+    <button
+      class="ghost small"
+      aria-label="Withdraw the request for {newcomer.email}"
+      on.click={await Server.requests.withdraw(@decision.seen)}
+    >
+      "Withdraw"
+    </button>
+  </li>
 }

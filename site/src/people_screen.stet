@@ -44,6 +44,10 @@ view PeopleScreen() at "/people" in Shell {
     view cell(person, field) {
       match field {
         "role" => <Standing person={person}/>
+        "home" if person.waiting is not none => <span class="row">
+          {person.home}
+          <span class="badge warning">"Waiting"</span>
+        </span>
         "actions" => if person.may_change { <PersonMenu person={person}/> }
         else => "{@table.cell_text(person, field)}"
       }
