@@ -42,6 +42,7 @@ export mutation hand_over(
   spec date = (old db).calendar.today(now)
   claim if succeeds {
     db.lists_nobody_at(seen.value.home_id)
+      and db.has_nobody_waiting_at(seen.value.home_id)
       and db.household_at(seen.value.home_id) is some(left)
       and (old db).household_at(seen.value.home_id) is some(was)
       and is_all_that_stays(left, was.absence_on(date.day_number())?.plan, arrives, date)

@@ -8,12 +8,13 @@ import ./absences { family_away, running_absence }
 import ./account { joined }  // so that stet eval has it
 import ./calendar { set_calendar }
 import ./checks { added_check, handyman }
+import ./handover { tenancy_of }
 import ./home_page
-import ./homes { added_home, resident_of }
+import ./homes { added_home, fifth_of_march, resident_of }
 import ./household { trip }
 import ./logbook
 import ./people { invited }
-import ./requests { partner_of }
+import ./requests { first_request, partner_of, waiting }
 import ./rounds { busy_week, to_do }
 
 // Starts the server and runs a scene. Put any settings that the server needs here, as in "LIMIT=5".
@@ -68,6 +69,45 @@ test "a tick that races an early return is either kept or refused" with scenario
     home = ann.send(Server.home_page.get(lodge))
     expect home.current is none and hal.send(Server.rounds.today()).visits.is_empty()
     expect home.history.size == if replies[0].contains("it's off the rounds") { 0 } else { 1 }
+  }))
+}
+
+test "of an agreement, a refusal and a withdrawal that come at once, just one counts"
+    with scenarios {
+  simulate(only: [], () => play(() => {
+    embassy = fifth_of_march()
+    al = partner_of(embassy.ann, embassy.lodge, "al")
+    embassy.add_bo(embassy.lodge)
+    request = first_request(al, embassy.lodge)
+    replies = tasks.map_index(3, i => match i {
+      0 => embassy.ann.post_call(Server.requests.agree(request))
+      1 => al.post_call(Server.requests.decline(request))
+      else => embassy.office.post_call(Server.requests.withdraw(request))
+    })
+
+    were_late = replies.map(reply => reply.contains("already been answered or withdrawn"))
+    expect were_late.count(it => it) == 2 and waiting(embassy.office).is_empty()
+    expect (embassy.bo.send(Server.account.me()).home_id is none) == were_late[0]
+  }))
+}
+
+test "of an agreement and a handover that come at once, one is refused" with scenarios {
+  simulate(only: [], () => play(() => {
+    embassy = fifth_of_march()
+    embassy.add_bo(embassy.lodge)
+    agreeing = Server.requests.agree(first_request(embassy.ann, embassy.lodge))
+    handing_over = Server.handover.hand_over(tenancy_of(embassy.lodge, "ann"), none)
+    replies = tasks.map_index(2, i => if i == 0 {
+      embassy.ann.post_call(agreeing)
+    } else {
+      embassy.office.post_call(handing_over)
+    })
+
+    was_agreed = replies[1].contains("changed since you saw it")
+    expect replies[0].contains("Only someone who is listed") == not was_agreed
+    expect embassy.hal.send(Server.home_page.get(embassy.lodge)).family
+      == if was_agreed { "ann, bo" } else { "" }
+    expect waiting(embassy.office).is_empty()
   }))
 }
 

@@ -26,7 +26,24 @@ pub fn to_answer(db: State, user: User, home_id: Str) -> List<Newcomer> {
   here.map(((id, request)) => shown(db, id, request)).sorted_by(it => it.request_id[..])
 }
 
+// Whether the request that was `seen` has gone, and no other. Its person, and nobody else, has been
+// listed at `new_home` if there is one.
+spec fn is_settled(before: State, after: State, seen: Newcomer, new_home: Text?) -> Bool {
+  any id: Text {
+    before.requests.row(id)
+        == Request { id: seen.request_id, home_id: seen.home_id, email: seen.email }
+      and account.name_of(before, id) == seen.name
+      and after.requests.row(id) is none
+      and after.requests.differs_only_at(before.requests, id)
+      and after.residents.row(id)
+        == (if new_home is none { before.residents.row(id) } else { new_home })
+      and after.residents.differs_only_at(before.residents, id)
+  }
+}
+
 export mutation agree(user: User, edit db: State, seen: Seen<Newcomer>) {
+  claim if succeeds { is_settled(old db, db, seen.value, seen.value.home_id) }
+
   access.check_may_answer(db, user, seen.value.home_id)
   person_id = end_request(edit db, seen)
   homes.check_can_be_listed(db, seen.value.home_id, person_id)
@@ -34,11 +51,18 @@ export mutation agree(user: User, edit db: State, seen: Seen<Newcomer>) {
 }
 
 export mutation decline(user: User, edit db: State, seen: Seen<Newcomer>) {
+  claim if succeeds {
+    (old db).residents.row(user.id) == seen.value.home_id
+      and is_settled(old db, db, seen.value, none)
+  }
+
   access.check_may_answer(db, user, seen.value.home_id)
   _ = end_request(edit db, seen)
 }
 
 export mutation withdraw(user: User, edit db: State, seen: Seen<Newcomer>) {
+  claim if succeeds { is_settled(old db, db, seen.value, none) }
+
   access.permit(user, :manage_homes)
   _ = end_request(edit db, seen)
 }
@@ -56,6 +80,11 @@ fn end_request(edit db: State, seen: Seen<Newcomer>) -> Text {
 }
 
 pub fn end_all_at(edit db: State, home_id: Str) {
+  claim every id: Text {
+    was = (old db).requests.row(id)
+    identical(db.requests.row(id), if was?.home_id == home_id { none } else { was })
+  }
+
   for (person_id, request) in db.requests.all().to_list() {
     if request.home_id == home_id { db.requests.remove(person_id) }
   }

@@ -205,7 +205,7 @@ pub State is saved_state.Stored {
 
   // These are true of all the rows, so a release tests them on the data that it starts with.
   fn invariants(before: State, after: State, edit checks: saved_state.Checks) {
-    State { homes, residents, households, ticks, handovers, .. } = after
+    State { names, homes, residents, requests, households, ticks, handovers, .. } = after
 
     // Each line asks only what this change did, so the proof needs no facts about the other rows.
     comes_and_goes_whole = homes.all_changes(before.homes, (id, old_row, new_row) => {
@@ -226,6 +226,31 @@ pub State is saved_state.Stored {
       comes_and_goes_whole and keeps_household and residents_fit and ticks_fit and handovers_fit,
     )
     proved require kept_whole
+
+    // Otherwise a request could outlast its family, and be put to the next one.
+    has_family = requests.all_new_values(
+      before.requests,
+      request => request.home_id,
+      id => after.resident_count(id) > 0,
+    )
+      and residents.all_old_rows(
+        before.residents,
+        id => after.resident_count(id) > 0 or after.has_no_request_at(id),
+      )
+    kept_family = checks.keeps_rule("nobody waits at a home where nobody is listed", has_family)
+    proved require kept_family
+
+    is_free = requests.all_changes(
+      before.requests,
+      (id, _, request) => request is none or (names.has(id) and not residents.has(id)),
+    )
+      and residents.all_changes(
+        before.residents,
+        (id, _, new_home) => new_home is none or not requests.has(id),
+      )
+      and names.all_changes(before.names, (id, _, name) => name is not none or not requests.has(id))
+    kept_free = checks.keeps_rule("whoever is waiting has an invitation, and no home", is_free)
+    proved require kept_free
   }
 }
 
@@ -272,6 +297,15 @@ fn are_twins(a: Tick, b: Tick) -> Bool { a.check_id == b.check_id and a.day == b
 
 fn may_undo(tick: Tick, calendar: Calendar, tx: saved_state.Tx) -> Bool {
   is_handyman(tx) and tick.repair is none and tick.day >= calendar.today(tx.now)
+}
+
+fn State.has_no_request_at(self, home_id: Str) -> Bool {
+  claim result == @has_nobody_waiting_at(home_id)
+
+  (id, _) =
+    @requests.all().to_list().first_where(((_, it)) => it.home_id == home_id) else return true
+  prove @requests.row(id)?.home_id == home_id
+  false
 }
 
 fn State.is_whole_or_gone(self, home_id: Str) -> Bool {

@@ -128,6 +128,10 @@ pub spec fn State.lists_nobody_at(self, home_id: Str) -> Bool {
   every user_id: Text { @residents.row(user_id) != home_id }
 }
 
+pub spec fn State.has_nobody_waiting_at(self, home_id: Str) -> Bool {
+  every user_id: Text { @requests.row(user_id)?.home_id != home_id }
+}
+
 pub fn State.resident_count(self, home_id: Str) -> Int {
   claim (result == 0) == @lists_nobody_at(home_id)
 

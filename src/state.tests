@@ -39,6 +39,7 @@ fn broken_by(user_id: Str, role: Role, make_edit: fn(edit State)) -> Text {
     before.save_household(id, Household {})
   }
 
+  for id in ["cy", "di"] { before.names.insert(id, "Someone") }
   before.residents.insert("ann", "lodge")
   before.residents.insert("eli", "mews")
   before.requests.insert("di", request_at("lodge"))
@@ -237,6 +238,7 @@ test "a tick is only undone on its own day, and not once it's been put right" {
 fn handing_over(hidden: [Str], left: Household, owner: Str = earlier_families) -> Text {
   broken_by("bo", :office, db => {
     db.residents.remove("ann")
+    db.requests.remove("di")
     db.save_household("lodge", left)
     for id in hidden {
       stored = db.ticks.get(("lodge", id)) else panic("it's one of the three")
@@ -285,4 +287,25 @@ test "every home has a household, and a removed one leaves nothing" {
   expect not is_allowed("bo", :office, db => db.residents.put("cy", "nowhere"))
   expect not is_allowed("bo", :office, db => db.handovers.put("nowhere", handover_on(3)))
   expect not is_allowed("bo", :office, db => db.save_household("nowhere", Household {}))
+}
+
+test "nobody waits at a home where nobody is listed" {
+  rule = "nobody waits at a home where nobody is listed"
+  expect broken_by("bo", :office, db => db.requests.put("cy", request_at(each("flat", "nowhere"))))
+    == rule
+  expect rule == broken_by("bo", :office, db => {
+    db.requests.put("cy", request_at("mews"))
+    db.residents.remove("eli")
+  })
+}
+
+test "whoever is waiting has an invitation, and no home" {
+  rule = "whoever is waiting has an invitation, and no home"
+  expect broken_by("bo", :office, db => db.residents.put("di", "flat")) == rule
+  expect broken_by("bo", :office, db => db.names.remove("di")) == rule
+  expect broken_by("bo", :office, db => db.requests.put("stranger", request_at("lodge"))) == rule
+  expect rule == broken_by("bo", :office, db => {
+    db.names.put("eli", "Eli")
+    db.requests.put("eli", request_at("lodge"))
+  })
 }
