@@ -1,5 +1,6 @@
 import test_tabs { css }
-import server/scenarios { day, move_clock }
+import extra/data_table { Query }
+import server/scenarios { TestClient, day, move_clock }
 import ./absences { family_away, running_absence }
 import ./account { signed_in }
 import ./checks { added_check, handyman }
@@ -16,6 +17,8 @@ import ./planner
 pub fn tenancy_of(home_id: Str, name: Str) -> Seen<Tenancy> {
   Seen.of(Tenancy { home_id, resident_ids: [id_of(signed_in("admin"), name)] })
 }
+
+pub fn nobody_at(home_id: Str) -> Seen<Tenancy> { Seen.of(Tenancy { home_id, resident_ids: [] }) }
 
 test "a handover keeps the idle days running, and hides the last family's past"
     with scenarios, test_tabs {
@@ -177,5 +180,47 @@ test "a handover ends that home's requests, and whoever was waiting can then be 
     expect home.current?.plan == Plan { ..trip(5, 12), kind: :between_postings }
     expect home.past.is_empty() and home.upcoming.is_empty() and home.history.is_empty()
     expect home.newcomers.is_empty()
+  })
+}
+
+// ## Where nobody is listed
+
+// The handyman records a leave at the villa for a family with no account, and runs its taps on the
+// 4th. On this day the office hands it over, and adds Bo. Returns the handyman and Bo's screen.
+fn villa_handed_over_on(day_of_month: Int) -> (TestClient, home_page.HomePage) {
+  (hal, villa, office) = (handyman(), added_home("Villa"), signed_in("admin"))
+  hal.send(Server.absences.record(villa, Plan { ..trip(1, 10), note: "In Lisbon" }))
+  _ = hal.send(Server.absences.set_notes(villa, calls.Edit.of("", "They're often away.")))
+  taps = added_check(hal, "Taps", 3)
+  move_clock(day * 3)
+  hal.send(Server.rounds.tick(villa, taps, "All clear."))
+  move_clock(day * (day_of_month - 4))
+  office.send(Server.handover.hand_over(nobody_at(villa), march(22)))
+
+  looking = Server.home_page.get(villa)
+  (seen_by_office, seen_by_bo) = (office.send(looking), resident_of(villa, "bo").send(looking))
+  for home in [seen_by_office, seen_by_bo] {
+    expect home.current?.plan == Plan { ..trip(day_of_month, 22), kind: :between_postings }
+    expect home.past.is_empty() and home.upcoming.is_empty() and home.history.is_empty()
+    expect home.notes == ""
+  }
+
+  (hal, seen_by_bo)
+}
+
+test "a handover hides a leave that's over, of a family with no account" with scenarios {
+  play(() => {
+    (hal, _) = villa_handed_over_on(15)
+    expect hal.send(Server.logbook.page(Query {})).total == 1
+    expect hal.send(Server.rounds.today()).can_wait[0].jobs[0].idle_days == 0
+  })
+}
+
+test "it hides one that's running too, and keeps its idle days for the handyman" with scenarios {
+  play(() => {
+    (hal, seen_by_bo) = villa_handed_over_on(8)
+    taps = copy hal.send(Server.rounds.today()).visits[0].jobs[0]
+    expect taps.standing is :late and taps.idle_days == 4
+    expect seen_by_bo.jobs.map(job => job.idle_days) == [0]
   })
 }
