@@ -8,6 +8,7 @@ import ./homes
 import ./household
 import ./household { Absence, Household, Plan }
 import ./requests
+import ./roles { Role }
 import ./state { Handover, State, earlier_families, peek }
 
 // Who was listed at a home when the office decided to hand it over.
@@ -48,6 +49,11 @@ export mutation hand_over(
       and is_all_that_stays(left, was.absence_on(date.day_number())?.plan, arrives, date)
   }
 
+  // No home has the id that's let off here.
+  claim if succeeds and seen.value.home_id != earlier_families {
+    every key: (Text, Text) { key.0 != seen.value.home_id or not is_shown(db, key) }
+  }
+
   // Only a night at home starts the idle days again, however often a home is handed over.
   claim if succeeds and (old db).household_at(seen.value.home_id) is some(was) {
     peek(db.empty_since(seen.value.home_id, date))
@@ -74,6 +80,12 @@ export mutation hand_over(
 }
 
 fn check_handover(db: State, user: User, seen: Seen<Tenancy>, arrives: Date?, today: Date) {
+  // The office can hand over any home, as long as its screen is up to date.
+  claim succeeds == (user.role == Role.office.rank()
+    and db.homes.row(seen.value.home_id) is not none
+    and seen.value.resident_ids == homes.resident_ids(db, seen.value.home_id)
+    and (household.check_arrival(arrives, today) returns _))
+
   access.permit(user, :manage_homes)
   home_id = seen.value.home_id
   _ = homes.find(db, home_id)

@@ -118,21 +118,21 @@ pub State is saved_state.Stored {
     )
     proved require kept_traceless
 
-    // The office can see a home where nobody is listed, so no secrets may be left in it.
-    left_bare = residents.all_old_rows(before.residents, home_id => {
-      household = inside(households.get(home_id) else return true)
-      after.resident_count(home_id) > 0 or household.is_bare(calendar.today(tx.now))
+    // The office and the next family can see a home that has changed hands, so no secrets may be
+    // left in it.
+    left_bare = all_vacated(before, after, home_id => {
+      inside(households.get(home_id) else return true).is_bare(calendar.today(tx.now))
     })
 
     kept_bare = tx.keeps_rule("a family's dates and notes go when the last of them does", left_bare)
     proved require kept_bare
 
     // A tick tells of an absence too. No home has the id that's let off here.
-    left_quiet = residents.all_old_rows(before.residents, home_id => {
-      after.resident_count(home_id) > 0
-        or home_id == earlier_families
-        or after.shows_no_tick(home_id)
-    })
+    left_quiet = all_vacated(
+      before,
+      after,
+      home_id => home_id == earlier_families or after.shows_no_tick(home_id),
+    )
 
     kept_quiet = tx.keeps_rule("a handover hides every tick", left_quiet)
     proved require kept_quiet
@@ -256,6 +256,12 @@ pub State is saved_state.Stored {
 
 fn is_office(tx: saved_state.Tx) -> Bool { tx.role >= Role.office.rank() }
 fn is_handyman(tx: saved_state.Tx) -> Bool { tx.role == Role.handyman.rank() }
+
+// Tests each home that has lost its last resident, or has been handed over with nobody listed.
+fn all_vacated(before: State, after: State, is_clear: fn(Str) -> Bool) -> Bool {
+  after.residents.all_old_rows(before.residents, id => after.resident_count(id) > 0 or is_clear(id))
+    and after.handovers.all_changes(before.handovers, (id, _, row) => row is none or is_clear(id))
+}
 
 fn is_made_now(tick: Tick, calendar: Calendar, tx: saved_state.Tx) -> Bool {
   is_handyman(tx)

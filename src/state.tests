@@ -32,7 +32,12 @@ fn request_at(home_id: Str) -> Request { Request { id: "request", home_id, email
 // The rule that stops `user_id` from making this edit on January 3, or "" if none does. Ann lives
 // in the lodge, which is empty. Its taps were checked yesterday and today, and its roof was mended
 // today. Di is waiting to be listed with her. Eli lives in the mews, and nobody in the flat.
-fn broken_by(user_id: Str, role: Role, make_edit: fn(edit State)) -> Text {
+fn broken_by(
+  user_id: Str,
+  role: Role,
+  is_ann_listed: Bool = true,
+  make_edit: fn(edit State),
+) -> Text {
   var before = State {}
   for id in ["lodge", "mews", "flat"] {
     before.homes.insert(id, Home { name: "Home" })
@@ -40,9 +45,12 @@ fn broken_by(user_id: Str, role: Role, make_edit: fn(edit State)) -> Text {
   }
 
   for id in ["cy", "di"] { before.names.insert(id, "Someone") }
-  before.residents.insert("ann", "lodge")
   before.residents.insert("eli", "mews")
-  before.requests.insert("di", request_at("lodge"))
+  if is_ann_listed {
+    before.residents.insert("ann", "lodge")
+    before.requests.insert("di", request_at("lodge"))
+  }
+
   before.save_household("lodge", away_from(1))
   before.ticks.insert(("lodge", "old"), Private("lodge", tick_on(2)))
   before.ticks.insert(("lodge", "fresh"), Private("lodge", tick_on(3)))
@@ -234,9 +242,12 @@ test "a tick is only undone on its own day, and not once it's been put right" {
     == (role is :handyman and id == "fresh")
 }
 
-// The rule that stops the office from taking Ann off the lodge, or "". It hides these ticks.
+// The rule that stops the office from clearing the lodge, or "". It hides these ticks. It's tried
+// both by taking Ann off, and by recording a handover where she was never listed.
 fn handing_over(hidden: [Str], left: Household, owner: Str = earlier_families) -> Text {
-  broken_by("bo", :office, db => {
+  is_ann_listed = each(true, false)
+  broken_by("bo", :office, is_ann_listed: is_ann_listed, db => {
+    if not is_ann_listed { db.handovers.put("lodge", handover_on(3)) }
     db.residents.remove("ann")
     db.requests.remove("di")
     db.save_household("lodge", left)
