@@ -2,9 +2,6 @@
 
 ## Open questions
 
-2. **Will the handyman record absences for a family that has no account?** We assume not. A home
-   where nobody is listed counts as nobody's, so the office and whoever is listed next see all of its
-   absences and ticks, and it can't be handed over. To keep them private, list the family first.
 3. **Should the housing office see who is away?** The brief says that residents never see one
    another's absences, and whoever runs the office is likely to be a resident too. So it doesn't. It
    sees only its own home, and homes where nobody is listed.
@@ -36,6 +33,8 @@
 - Nobody comes to be listed with a family unless the office asked for it and one of that family
   agreed. Until then it's only a request, and that person can see and do no more there than before.
 - Nobody in the office can ask for themselves.
+- After any handover, neither the office nor the next family can see an absence, a note or a tick
+  from before it.
 - Nobody joins without an invitation.
 
 ### The rounds
@@ -82,7 +81,8 @@
   is refused, even if the office has since asked again. Nobody is sent a mail about it.
 - No two homes have the same name, and nor do two checks.
 - The planner looks four weeks ahead, and today's board lists the returns of the next seven days.
-- Handing a home over takes everyone off it, erases their dates and notes, and leaves it empty until
-  the next family arrives. It's the only way to take off the last resident. If the office gives no
-  date, and a gap between postings is running, the arrival that was recorded for it is kept.
+- Any home can be handed over, even if nobody is listed there. That takes everyone off it, erases
+  its dates and notes, and leaves it empty until the next family arrives. It's the only way to take
+  off the last resident. If the office gives no date, and a gap between postings is running, the
+  arrival that was recorded for it is kept.
 - A home can only be removed once nobody is listed there. Its logbook entries go with it.

@@ -32,7 +32,7 @@ spec fn is_all_that_stays(left: Household, running: Plan?, arrives: Date?, today
   left.notes == "" and left.last_id == 1 and left.absences == [Absence { id: 1, plan: gap }]
 }
 
-// Takes the family off their home, which then stands empty until the next one `arrives`.
+// Clears a home of its last family, listed or not. It stands empty until the next one `arrives`.
 export mutation hand_over(
   user: User,
   edit db: State,
@@ -81,17 +81,16 @@ export mutation hand_over(
 
 fn check_handover(db: State, user: User, seen: Seen<Tenancy>, arrives: Date?, today: Date) {
   // The office can hand over any home, as long as its screen is up to date.
-  claim succeeds == (user.role == Role.office.rank()
-    and db.homes.row(seen.value.home_id) is not none
-    and seen.value.resident_ids == homes.resident_ids(db, seen.value.home_id)
-    and (household.check_arrival(arrives, today) returns _))
+  claim succeeds
+    == (user.role == Role.office.rank()
+      and db.homes.row(seen.value.home_id) is not none
+      and seen.value.resident_ids == homes.resident_ids(db, seen.value.home_id)
+      and (household.check_arrival(arrives, today) returns _))
 
   access.permit(user, :manage_homes)
   home_id = seen.value.home_id
   _ = homes.find(db, home_id)
-  resident_ids = homes.resident_ids(db, home_id)
-  seen.check_unchanged(Tenancy { home_id, resident_ids })
-  if resident_ids.is_empty() { fail calls.invalid("Nobody is listed at this home.") }
+  seen.check_unchanged(Tenancy { home_id, resident_ids: homes.resident_ids(db, home_id) })
   household.check_arrival(arrives, today)
 }
 

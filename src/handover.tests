@@ -224,3 +224,34 @@ test "it hides one that's running too, and keeps its idle days for the handyman"
     expect seen_by_bo.jobs.map(job => job.idle_days) == [0]
   })
 }
+
+test "the office hands over such a home from its screen, as often as it needs"
+    with scenarios, test_tabs {
+  play(() => {
+    (hal, villa) = (handyman(), added_home("Villa"))
+    taps = added_check(hal, "Taps", 3)
+    hal.send(Server.absences.record(villa, Plan { ..trip(1, 10), note: "In Lisbon" }))
+    tab = signed_in("admin").open_tab("/homes/{villa}/manage")
+    for arrival in ["2027-03-22", ""] {
+      tab.click("Hand over…")
+      tab.type("The next family arrives, if that's known", arrival)
+      tab.click("Hand it over")
+      expect tab.is_visible("Villa is handed over.") and not tab.is_visible("Hand it over")
+      if arrival != "" { hal.send(Server.rounds.tick(villa, taps, "Between the two")) }
+    }
+
+    tab.click("Dates and checks")
+    expect tab.texts(css("#absences small")) == ["Between postings, 21 days"]
+    expect tab.count(css(".entry")) == 0 and not tab.screen().contains("Lisbon")
+  })
+}
+
+test "a screen that showed nobody listed can't hand over a family that has come since"
+    with scenarios {
+  play(() => {
+    (ann, lodge) = family_away("Lodge", "ann", 1, 9)
+    expect signed_in("admin").send(Server.handover.hand_over(nobody_at(lodge), none)) fails e
+      and e.message.contains("changed since you saw it")
+    expect running_absence(ann, lodge).plan == trip(1, 9)
+  })
+}

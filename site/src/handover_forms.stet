@@ -2,6 +2,7 @@
 import calls
 import router
 import widgets/dialog
+import widgets/toasts
 import ../../src/handover { Tenancy }
 import ./layout { DialogButtons, Field }
 
@@ -9,16 +10,22 @@ pub view HandOver(name: Text, tenancy: Tenancy) {
   live decision = calls.deciding_on(tenancy)
   var is_asking = false
 
-  <p class="muted">"Once this family has left the post, hand the home over to the next."</p>
+  <p class="muted">"Once a family has left the post, hand the home over to the next."</p>
   <div><button on.click={@is_asking = true}>"Hand over…"</button></div>
   if @is_asking {
     <dialog.Dialog aria-label="Hand over {name}" on.close={@is_asking = false}>
-      <form on.submit={await Server.handover.hand_over(@decision.seen, form)}>
+      <form
+        on.submit={
+          await Server.handover.hand_over(@decision.seen, form)
+          @is_asking = false
+          toasts.show("{name} is handed over.", kind: :success)
+        }
+      >
         <h2>"Hand over {name}?"</h2>
         <p>
-          "Everyone is taken off this home, and their dates and notes are erased. It counts as empty"
-          " until the next family arrives, who will see nothing from before now. This can't be"
-          " undone."
+          "Anyone who is listed or waiting is taken off this home, and its dates and notes are erased."
+          " It counts as empty until the next family arrives, who will see nothing from before now."
+          " This can't be undone."
         </p>
         <Field label="The next family arrives, if that's known" name="arrives" type="date"/>
         <DialogButtons accept="Hand it over" on.cancel={@is_asking = false}/>

@@ -44,17 +44,17 @@ view ManageScreen(home_id: Text) at "/homes/{home_id}/manage" in Shell {
   </div>
   <section class="stack">
     <h2>"Moving on"</h2>
-    if @residents.is_empty() {
-      <RemoveHome name={@details.name} home_id={home_id}/>
-    } else {
-      <HandOver name={@details.name} tenancy={@tenancy}/>
-    }
+    <HandOver name={@details.name} tenancy={@tenancy}/>
+    if @residents.is_empty() { <RemoveHome name={@details.name} home_id={home_id}/> }
   </section>
 }
 
 view Residents(home_id: Text, residents: List<Person>) {
   if residents.is_empty() {
-    <p class="muted">"Nobody is listed. Whoever you add can see and change this home's dates."</p>
+    <p class="muted">
+      "Nobody is listed. Whoever you add can see and change this home's dates. If those are an"
+      " earlier family's, hand it over first."
+    </p>
   } else {
     <p class="muted">
       "Whoever you add waits until one of this family agrees, and then sees their absences. For a"
