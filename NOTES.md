@@ -85,4 +85,6 @@
   its dates and notes, and leaves it empty until the next family arrives. It's the only way to take
   off the last resident. If the office gives no date, and a gap between postings is running, the
   arrival that was recorded for it is kept.
+- Where nobody is listed, the office and whoever is listed next can see what's recorded, until the
+  home is handed over. The forms for an absence warn of that.
 - A home can only be removed once nobody is listed there. Its logbook entries go with it.

@@ -111,3 +111,28 @@ test "the handyman reads a family's notes, and records their dates" with scenari
     expect test_tabs.becomes_true(3s, () => tab.is_visible("Empty from today"))
   })
 }
+
+test "the forms warn who can see an absence, only where nobody is listed"
+    with scenarios, test_tabs {
+  is_anyone_listed = each(false, true)
+  play(() => {
+    (villa, (hal, _)) = (added_home("Villa"), invited("hal", :handyman))
+    if is_anyone_listed { _ = resident_of(villa, "ann") }
+    warning: Text =
+      "Nobody is listed at this home. The office and whoever is listed next can see this"
+        + " absence, until the home is handed over."
+    warnings: List<Text> = if is_anyone_listed { [] } else { [warning] }
+
+    tab = hal.open_tab("/homes/{villa}")
+    tab.click("Record an absence")
+    expect tab.texts(css("dialog .alert")) == warnings
+    tab.type("Back on", "2027-03-10")
+    tab.type("Note for the handyman", "In Lisbon")
+    tab.click("Save absence")
+
+    tab.click("Options for Mon, Mar 1 to Wed, Mar 10")
+    tab.click("Change dates or note")
+    expect tab.value("Note for the handyman") == "In Lisbon"
+    expect tab.texts(css("dialog .alert")) == warnings
+  })
+}

@@ -1,33 +1,34 @@
 // The dialogs that record an absence, and change one.
 import editing { Draft }
-import time { Date }
+import icons { Icon }
 import widgets/dialog
 import ../../src/absences
+import ../../src/home_page { HomePage }
 import ../../src/household { Absence, AbsenceKind, Plan }
 import ./layout { DialogButtons, Field }
 import ./words
 
-pub view NewAbsenceDialog(home_id: Text, today: Date, on.close) {
-  var draft = Draft<Plan>.blank().preset((edit plan) => plan.leaves.set(today))
+pub view NewAbsenceDialog(home: HomePage, on.close) {
+  var draft = Draft<Plan>.blank().preset((edit plan) => plan.leaves.set(home.today))
 
   <dialog.Dialog aria-label="New absence" on.close={on.close()}>
     <form
       edits={edit @draft}
-      key={home_id}
+      key={home.id}
       data-never-store=""
       on.submit={
-        await Server.absences.record(home_id, form)
+        await Server.absences.record(home.id, form)
         await on.close()
       }
     >
       <h2>"New absence"</h2>
-      <PlanFields plan={edit @draft}/>
+      <PlanFields plan={edit @draft} is_anyone_listed={not home.family.is_empty()}/>
       <DialogButtons accept="Save absence" on.cancel={on.close()}/>
     </form>
   </dialog.Dialog>
 }
 
-pub view AbsenceEditor(home_id: Text, absence: Absence, on.close) {
+pub view AbsenceEditor(home: HomePage, absence: Absence, on.close) {
   var draft = Draft.of(absence.plan)
 
   <dialog.Dialog aria-label="Change an absence" on.close={on.close()}>
@@ -36,18 +37,27 @@ pub view AbsenceEditor(home_id: Text, absence: Absence, on.close) {
       key={absence.id}
       data-never-store=""
       on.submit={
-        await Server.absences.change(home_id, absence.id, form)
+        await Server.absences.change(home.id, absence.id, form)
         await on.close()
       }
     >
       <h2>"Change an absence"</h2>
-      <PlanFields plan={edit @draft}/>
+      <PlanFields plan={edit @draft} is_anyone_listed={not home.family.is_empty()}/>
       <DialogButtons accept="Save absence" on.cancel={on.close()}/>
     </form>
   </dialog.Dialog>
 }
 
-view PlanFields(edit plan: Draft<Plan>) {
+view PlanFields(edit plan: Draft<Plan>, is_anyone_listed: Bool) {
+  if not is_anyone_listed {
+    <p class="alert warning">
+      <Icon name={icons.eye}/>
+      <span>
+        "Nobody is listed at this home. The office and whoever is listed next can see this absence,"
+        " until the home is handed over."
+      </span>
+    </p>
+  }
   <label>
     "Reason"
     <select value={edit @plan.kind}>

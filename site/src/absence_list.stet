@@ -36,7 +36,7 @@ pub view AbsenceList(home: HomePage) {
     }
   </section>
   if @editing is some(absence) {
-    <AbsenceEditor home_id={home.id} absence={absence} on.close={@editing_id = none}/>
+    <AbsenceEditor home={home} absence={absence} on.close={@editing_id = none}/>
   }
 }
 

@@ -42,7 +42,7 @@ view HomeScreen(home_id: Text, edit history: Size = 8) at "/homes/{home_id}" in 
     </div>
   </div>
   if @is_recording {
-    <NewAbsenceDialog home_id={home_id} today={@home.today} on.close={@is_recording = false}/>
+    <NewAbsenceDialog home={@home} on.close={@is_recording = false}/>
   }
 }
 
