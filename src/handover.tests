@@ -255,3 +255,28 @@ test "a screen that showed nobody listed can't hand over a family that has come 
     expect running_absence(ann, lodge).plan == trip(1, 9)
   })
 }
+
+// ## When the next family is already in
+
+test "a handover with today as the arrival leaves the home occupied" with scenarios {
+  play(() => {
+    embassy = fifth_of_march()
+    (office, hal, lodge) = (embassy.office, embassy.hal, embassy.lodge)
+    expect office.send(Server.handover.hand_over(tenancy_of(lodge, "ann"), march(4))) fails e
+      and e.field == "arrives"
+    expect embassy.ann.send(Server.account.me()).home_id == lodge
+
+    office.send(Server.handover.hand_over(tenancy_of(lodge, "ann"), march(5)))
+    expect embassy.ann.send(Server.account.me()).home_id is none
+    (board, outlook) = (hal.send(Server.rounds.today()), hal.send(Server.planner.outlook()))
+    expect board.visits.is_empty() and board.can_wait.is_empty()
+    expect outlook.homes.is_empty() and outlook.homecomings.is_empty()
+    expect hal.send(Server.rounds.tick(lodge, embassy.taps)) fails e
+      and e.message == "Lodge is occupied, so it's off the rounds."
+
+    embassy.add_bo(lodge)
+    home = embassy.bo.send(Server.home_page.get(lodge))
+    expect home.current is none and home.past.is_empty() and home.upcoming.is_empty()
+    expect home.notes == "" and home.history.is_empty()
+  })
+}
