@@ -14,9 +14,11 @@ import ./state { Handover, State, earlier_families, peek }
 // Who was listed at a home when the office decided to hand it over.
 pub data Tenancy { home_id: Text, resident_ids: List<Text> }
 
-// Whether a household says only that the home is empty from today, and when the next family comes.
-// Not even its count of absences is the last family's.
+// Whether a household says only that the home is empty from today, and when the next family comes,
+// or nothing if they have. Not even its count of absences is the last family's.
 spec fn is_all_that_stays(left: Household, running: Plan?, arrives: Date?, today: Date) -> Bool {
+  if arrives == today { return left == Household {} }
+
   recorded = if running is some(plan) and plan.kind is :between_postings {
     plan.returns
   } else {
@@ -47,6 +49,13 @@ export mutation hand_over(
       and db.household_at(seen.value.home_id) is some(left)
       and (old db).household_at(seen.value.home_id) is some(was)
       and is_all_that_stays(left, was.absence_on(date.day_number())?.plan, arrives, date)
+  }
+
+  // From the day that the next family arrives, the home is occupied, so nothing can fall due.
+  claim if succeeds and arrives is some(first_day) {
+    db.household_at(seen.value.home_id) is some(left) and every day: Date {
+      day < first_day or left.absence_on(day.day_number()) is none
+    }
   }
 
   // No home has the id that's let off here.

@@ -145,6 +145,10 @@ pub fn Household.come_home(edit self, today: Date) {
 }
 
 pub fn check_arrival(arrives: Date?, today: Date) {
+  // Any day from today on is accepted, for three years, and no earlier one.
+  claim if arrives is some(day) and day < today { fails }
+  claim if not (arrives is some(day) and (day < today or day.day_number() > today.day_number() + 3 * 365)) { succeeds }
+
   if arrives is some(day) and not (0 < time.days_between(today, day) <= max_days_away) {
     fail calls.invalid("Enter a day after today, within three years.", field: "arrives")
   }

@@ -92,7 +92,8 @@ fn ModelHome.tick(edit self, hal: TestClient, at: Int, check: ModelCheck, today:
 fn ModelHome.hand_over(edit self, office: TestClient, today: Int, arrives: Int) {
   office.send(Server.handover.hand_over(tenancy_of(@id, @name), date(arrives)))
   office.send(Server.homes.move_in(@id, id_of(office, @name)))
-  (@trip, @last_return, @seen_idle, @seen_ticks) = ((today, arrives), -1, [0, 0], [])
+  @trip = if arrives == today { none } else { (today, arrives) }
+  (@last_return, @seen_idle, @seen_ticks) = (-1, [0, 0], [])
 }
 
 fn ModelHome.compare(self, board: rounds.Rounds, needed: [ModelCheck], today: Int) {
@@ -138,7 +139,7 @@ test "the board and each family's screen agree with a model that counts the days
         0..=3 => model[which].go_away(today, leaves, leaves + 1 + rng.below(9))
         4..=8 => model[which].tick(hal, at, needed[at], today)
         9 => model[which].come_home(today)
-        10 => model[which].hand_over(office, today, today + 1 + rng.below(6))
+        10 => model[which].hand_over(office, today, today + rng.below(7))
         else => {
           move_clock(day)
           for edit home in model { home.pass_a_night(today) }
