@@ -9,9 +9,6 @@
    one left, so we say no. Their screen, and the office's, starts at the handover, and only the
    handyman's idle days go back further. So until a check is next done, they may see it as less
    urgent than he does. They don't see a problem that he found before the handover, either.
-5. **What if the next family is already in when the office hands over?** A handover always leaves the
-   home empty from that day, and their arrival can't be today. So it's on the rounds until they, the
-   handyman or the office (before listing them) say that they're home. It could accept today instead.
 6. **Is a check needed if it would fall due on the very day of the return?** We say yes, and bring
    it forward to the day before, so that nobody walks in on a check that's due.
 
@@ -40,6 +37,7 @@
 ### The rounds
 
 - Nothing falls due while a home is occupied, and nothing can be ticked off there.
+- Nothing falls due at a home whose next family has arrived.
 - Idle days count from the later of the last check and the day the house emptied. A handover doesn't
   start them again, unless the family has spent a night at home.
 - A check falls due no later than the day its idle days run out.
@@ -85,6 +83,8 @@
   its dates and notes, and leaves it empty until the next family arrives. It's the only way to take
   off the last resident. If the office gives no date, and a gap between postings is running, the
   arrival that was recorded for it is kept.
+- If the next family is already in, the office gives today as their arrival. The home is then
+  occupied at once, with no absence left in it. An earlier day is refused.
 - Where nobody is listed, the office and whoever is listed next can see what's recorded, until the
   home is handed over. The forms for an absence warn of that.
 - A home can only be removed once nobody is listed there. Its logbook entries go with it.

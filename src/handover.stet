@@ -53,9 +53,8 @@ export mutation hand_over(
 
   // From the day that the next family arrives, the home is occupied, so nothing can fall due.
   claim if succeeds and arrives is some(first_day) {
-    db.household_at(seen.value.home_id) is some(left) and every day: Date {
-      day < first_day or left.absence_on(day.day_number()) is none
-    }
+    db.household_at(seen.value.home_id) is some(left)
+      and every day: Date { day < first_day or left.absence_on(day.day_number()) is none }
   }
 
   // No home has the id that's let off here.
@@ -85,7 +84,7 @@ export mutation hand_over(
   empty_since = db.empty_since(home_id, leaving.away_since(today) else today)
   db.handovers.put(home_id, Handover { day: today, empty_since })
   hide_ticks(edit db, user, home_id)
-  db.save_household(home_id, household.vacant(today, arrival(arrives, running)))
+  db.save_household(home_id, household.handed_over(today, arrival(arrives, running)))
 }
 
 fn check_handover(db: State, user: User, seen: Seen<Tenancy>, arrives: Date?, today: Date) {

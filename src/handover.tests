@@ -128,9 +128,9 @@ test "the office hands over an occupied home, and later removes it" with scenari
     (_, taps) = (resident_of(lodge, "ann"), added_check(hal, "Taps", 5))
     tab = signed_in("admin").open_tab("/homes/{lodge}/manage")
     tab.click("Hand over…")
-    tab.type("The next family arrives, if that's known", "2027-03-01")
+    tab.type("The next family arrives, if that's known", "2027-02-28")
     tab.click("Hand it over")
-    expect tab.is_visible("Enter a day after today, within three years.")
+    expect tab.is_visible("Enter today or a later day, within three years.")
     tab.type("The next family arrives, if that's known", "")
     tab.click("Hand it over")
     tab.click("Dates and checks")
@@ -278,5 +278,22 @@ test "a handover with today as the arrival leaves the home occupied" with scenar
     home = embassy.bo.send(Server.home_page.get(lodge))
     expect home.current is none and home.past.is_empty() and home.upcoming.is_empty()
     expect home.notes == "" and home.history.is_empty()
+  })
+}
+
+test "the form says that today will do, even where a later arrival was recorded"
+    with scenarios, test_tabs {
+  play(() => {
+    (hal, villa, _) = (handyman(), added_home("Villa"), people.invited("bo"))
+    hal.send(Server.absences.record(villa, Plan { ..trip(1, 20), kind: :between_postings }))
+    tab = signed_in("admin").open_tab("/homes/{villa}/manage")
+    tab.type("Add a resident", "bo (bo@example.com)")
+    tab.click("Add")
+    tab.click("Hand over…")
+    expect tab.is_visible("If they're already in, enter today, and it stays off the rounds.")
+    tab.type("The next family arrives, if that's known", "2027-03-01")
+    tab.click("Hand it over")
+    tab.click("Dates and checks")
+    expect tab.is_visible("Occupied") and tab.is_visible("None is planned.")
   })
 }

@@ -147,17 +147,21 @@ pub fn Household.come_home(edit self, today: Date) {
 pub fn check_arrival(arrives: Date?, today: Date) {
   // Any day from today on is accepted, for three years, and no earlier one.
   claim if arrives is some(day) and day < today { fails }
-  claim if not (arrives is some(day) and (day < today or day.day_number() > today.day_number() + 3 * 365)) { succeeds }
+  claim if not (arrives is some(day)
+      and (day < today or day.day_number() > today.day_number() + 3 * 365)) {
+    succeeds
+  }
 
-  if arrives is some(day) and not (0 < time.days_between(today, day) <= max_days_away) {
-    fail calls.invalid("Enter a day after today, within three years.", field: "arrives")
+  if arrives is some(day) and not (0 <= time.days_between(today, day) <= max_days_away) {
+    fail calls.invalid("Enter today or a later day, within three years.", field: "arrives")
   }
 }
 
-// A household for a home that's between families from today.
-pub fn vacant(today: Date, arrives: Date?) -> Household {
+// What a handover leaves. The home is empty from today, unless the next family is already in.
+pub fn handed_over(today: Date, arrives: Date?) -> Household {
   claim result.is_bare(today)
 
+  if arrives == today { return Household {} }
   plan = Plan { kind: :between_postings, leaves: today, returns: arrives }
   var household = Household { last_id: 1 }
   household.set_absences([Absence { id: 1, plan }])

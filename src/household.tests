@@ -79,7 +79,7 @@ test "a canceled absence's id isn't used again" {
 }
 
 test "a home that has stood empty for years can still be given a return date" {
-  var household = vacant(march(1), none)
+  var household = handed_over(march(1), none)
   years_later = first_of_march + 2_000
   plan = Plan { leaves: march(1), returns: Date.from_day_number(years_later + 1) }
   household.change(1, plan, years_later)
