@@ -2,15 +2,7 @@
 
 ## Open questions
 
-3. **Should the housing office see who is away?** The brief says that residents never see one
-   another's absences, and whoever runs the office is likely to be a resident too. So it doesn't. It
-   sees only its own home, and homes where nobody is listed.
-4. **May a new family know how long their home has stood empty?** That would tell them when the last
-   one left, so we say no. Their screen, and the office's, starts at the handover, and only the
-   handyman's idle days go back further. So until a check is next done, they may see it as less
-   urgent than he does. They don't see a problem that he found before the handover, either.
-6. **Is a check needed if it would fall due on the very day of the return?** We say yes, and bring
-   it forward to the day before, so that nobody walks in on a check that's due.
+None.
 
 ## Rules that always hold
 
@@ -27,11 +19,14 @@
 
 - Residents never see one another's absences, nor anything that gives one away. That includes the
   last family's at their own home.
+- The office doesn't see who is away, since whoever runs it is likely to be a resident too. It sees
+  only its own home, and homes where nobody is listed.
 - Nobody comes to be listed with a family unless the office asked for it and one of that family
   agreed. Until then it's only a request, and that person can see and do no more there than before.
 - Nobody in the office can ask for themselves.
 - After any handover, neither the office nor the next family can see an absence, a note or a tick
-  from before it.
+  from before it. Nor are they shown how long the home had stood empty. Their screens start at the
+  handover, and only the handyman's idle days go back further.
 - Nobody joins without an invitation.
 
 ### The rounds
@@ -41,7 +36,8 @@
 - Idle days count from the later of the last check and the day the house emptied. A handover doesn't
   start them again, unless the family has spent a night at home.
 - A check falls due no later than the day its idle days run out.
-- Whatever falls due does so before the day the family returns.
+- Whatever falls due does so before the day the family returns. A check that would fall due on that
+  very day is still needed, and is brought forward to the day before.
 - A resident's early return takes that home off the rounds at once.
 - A home's absences never overlap.
 - A tick carries the day it was made and the handyman who made it, and so does a repair. Neither is
@@ -77,6 +73,8 @@
   withdrawn.
 - A request lasts until it's answered or withdrawn, or the home is handed over. A later answer to it
   is refused, even if the office has since asked again. Nobody is sent a mail about it.
+- Only someone who can sign in can answer. So a partner waits until the first person who was listed
+  has accepted their invitation.
 - No two homes have the same name, and nor do two checks.
 - The planner looks four weeks ahead, and today's board lists the returns of the next seven days.
 - Any home can be handed over, even if nobody is listed there. That takes everyone off it, erases
@@ -85,6 +83,8 @@
   arrival that was recorded for it is kept.
 - If the next family is already in, the office gives today as their arrival. The home is then
   occupied at once, with no absence left in it. An earlier day is refused.
+- Until a check is next done after a handover, the new family may see it as less urgent than the
+  handyman does. They don't see a problem that he found before the handover.
 - Where nobody is listed, the office and whoever is listed next can see what's recorded, until the
   home is handed over. The forms for an absence warn of that.
 - A home can only be removed once nobody is listed there. Its logbook entries go with it.

@@ -2,11 +2,11 @@
 
 An embassy handyman's rounds board. Checks fall due only while a residence is empty, and finish before the family returns.
 
-- **Residents** record when they're away, say if they're home early, and see how their own home is doing.
+- **Residents** record when they're away, say if they're home early, and see how their own home is doing. Nobody is listed with them until one of them agrees.
 - **The handyman** lists the checks and how many idle days each can wait. He gets today's rounds, what must be done before each return, a four-week planner and a logbook. He ticks checks off with a note, and a problem stays open until he has put it right.
 - **The housing office** adds the homes, invites people, and hands a home over between postings. It doesn't see who is away.
 
-[NOTES.md](NOTES.md) has the rules, and the questions that the brief left open.
+[NOTES.md](NOTES.md) has the rules.
 
 ## Starting it
 
@@ -41,35 +41,39 @@ The proofs are about the server's calls that return, and not the page. They take
 Whether a check is called late or due, its count of idle days, its next date, the totals, the order of the lists, and that the planner has nothing extra are only tested.
 
 **Proved about privacy,** in src/privacy.stet and src/access.stet:
-- Absences, ticks and the day that an earlier family left are private, and only one function opens them for a query or a mutation. It lets in a home's own residents and the handyman, and nobody else but the office where nobody is listed.
-- Whatever is saved in the absences, notes and ticks that are hidden from a resident or the office, they get the same reply or refusal. That includes an earlier family's ticks at their own home, and the day that it left. It holds for every export about homes, absences, checks, the rounds, the planner, the logbook and the calendar. A mutation that they send also leaves the same things for them to see, apart from the office's handover, which is next.
-- A handover takes everyone off the home, and leaves one absence, which starts that day and says only when the next family comes. It leaves no notes, and hides every tick. The handyman's idle days go on counting through it, unless the family has since spent a night at home.
-- Changing an absence or a tick changes no name, check, setting or counter that others can see, unless the office is changing the homes or who lives where.
+- Absences, ticks and the day that an earlier family left are private, and only one function opens them for a query or a mutation. It lets in those who are listed at a home and the handyman, and nobody else but the office where nobody is listed. Someone who is only waiting doesn't get in.
+- Whatever is saved in the absences, notes and ticks that are hidden from a resident or the office, they get the same reply or refusal. That includes an earlier family's ticks at their own home, and the day that it left. It holds for every export about homes, requests, absences, checks, the rounds, the planner, the logbook and the calendar. A mutation that they send also leaves the same things for them to see, apart from the office's handover, which is next.
+- A handover leaves nobody listed or waiting at the home. It leaves one absence, which starts that day and says only when the next family comes, or none if they arrive that day. If the office gives no arrival, that's the one recorded for a gap between postings that was running. It leaves no notes, and hides every tick. The handyman's idle days go on counting through it, unless the family has since spent a night at home.
+- Changing an absence or a tick changes no name, check, request, setting or counter that others can see, unless the office is changing the homes, or who is listed or waiting.
 
 These are only tested, by playing scenes with and without a secret: inviting people and signing in, that only the handyman reads a check's instructions, and that the handyman's changes copy nothing from one home to another. test/privacy_lines.sh fails if a new export is left out of the proofs. How long a reply takes is neither proved nor tested.
 
 **Proved for every mutation,** and checked again on every change:
-- Only the office changes the homes or who lives where, and only the handyman changes the checks. A resident can't change the time zone, the days off or anyone else's name.
+- Only the office changes the homes, takes someone off one, or lists someone where nobody is. Only the handyman changes the checks. A resident can't change the time zone, the days off or anyone else's name.
 - A family's absences are changed only by them or the handyman, or by the office once nobody is listed there.
 - A home is added with its household, keeps it, and leaves no rows behind when it's removed.
-- Nobody adds themselves to a home where others live.
-- When the last resident is taken off, the home keeps no family notes, no tick that the next family can read, and at most one absence, which is between postings and starts that day.
+- Someone is listed with a family only if there's a request for them at that home, and only by one of that family.
+- Only the office makes a request, and never for themselves. Only the office or that family ends one.
+- Whoever is waiting has no home and keeps their invitation, and somebody is listed where they wait.
+- When the last resident is taken off, or a handover is recorded, the home keeps no family notes, no tick that the next family can read, and at most one absence, which is between postings and starts that day.
 - A new tick has today's date and the handyman who made it, is never at an occupied home, and is that check's only one there that day.
 - A tick is never rewritten. A problem gains one repair, with today's date and the handyman who made it.
 - A tick is never given to another home. Only a handover hides it.
 - A tick is only removed with its home, or by the handyman before its day is over, and then not if it's been put right.
 
-Those are about changes, so they say nothing of rows that an earlier release saved.
+Those are about changes, so they say nothing of rows that an earlier release saved. Whoever it listed with a family stays listed.
 
-**Proved about single requests:**
+**Proved about single calls:**
+- Agreeing lists the person whose request was seen, and nobody else. Declining or withdrawing lists nobody. Each ends that request and no other, and is refused if it has gone. Only that family can decline.
+- The office can hand over any home from a screen that's up to date, whether or not anyone is listed. Any arrival from today on is accepted, for three years, and no earlier one. The home is left occupied from that day on.
 - A family's early return is accepted, unless the absence has changed since they saw it. The home is then occupied, and their other absences are still there.
 - A family's trip that starts and ends in the next year is accepted just when there's a night at home between it and each of their others, and an absence that's accepted is saved as it was entered.
 - Recording, changing, canceling or ending an absence, or a handover, never leaves two different ones that overlap. That's checked again on every change.
 - The handyman's tick for a check that's due is accepted, unless it's a problem with no note, and is saved as he entered it.
 
-**Only tested:** the screens, that joining needs an invitation, which role may list homes, checks and people or open the planner and the logbook, the wording of refusals, people acting at once, lost replies and restarts. src/jobs.tests plays four weeks of random absences, ticks and handovers against a model that counts the days.
+**Only tested:** the screens, that joining needs an invitation, that adding someone and answering a request are accepted when they should be, who is shown a request and that its address is that person's, which role may list homes, checks and people or open the planner and the logbook, the wording of refusals, people acting at once, lost replies and restarts. src/jobs.tests plays four weeks of random absences, ticks and handovers against a model that counts the days.
 
-The office is trusted with accounts, and with who lives where. The proofs go by who is listed, so one of them could list a friend with a family, or invite a second address of their own as a handyman, and see absences that way (NOTES.md, question 1). Any of them can demote or disable the others. Whoever can read the server's disk can read everything.
+The office is still trusted with roles, and with whom they add at their own home. One of them could invite a second address of their own as a handyman, and see every absence. Or they could move into a free home, add a family there and agree to it themselves, since whoever is added isn't asked. That family's screen does name everyone who is listed. Any of them can demote or disable the others. Whoever can read the server's disk can read everything.
 
 ## Parts of Stet's that it leaves
 
