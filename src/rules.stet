@@ -228,28 +228,34 @@ pub State is saved_state.Stored {
     proved require kept_whole
 
     // Otherwise a request could outlast its family, and be put to the next one.
-    has_family = requests.all_new_values(
+    asks_a_family = requests.all_new_values(
       before.requests,
       request => request.home_id,
-      id => after.resident_count(id) > 0,
+      id => { after.resident_count(id) > 0 },
     )
-      and residents.all_old_rows(
-        before.residents,
-        id => after.resident_count(id) > 0 or after.has_no_request_at(id),
-      )
-    kept_family = checks.keeps_rule("nobody waits at a home where nobody is listed", has_family)
+
+    goes_with_family = residents.all_old_rows(before.residents, id => {
+      after.resident_count(id) > 0 or after.has_no_request_at(id)
+    })
+
+    kept_family = checks.keeps_rule(
+      "nobody waits at a home where nobody is listed",
+      asks_a_family and goes_with_family,
+    )
     proved require kept_family
 
-    is_free = requests.all_changes(
-      before.requests,
-      (id, _, request) => request is none or (names.has(id) and not residents.has(id)),
+    was_free = requests.all_changes(before.requests, (id, _, request) => {
+      request is none or (names.has(id) and not residents.has(id))
+    })
+
+    stays_unlisted =
+      residents.all_changes(before.residents, (id, _, home) => home is none or not requests.has(id))
+    stays_invited =
+      names.all_changes(before.names, (id, _, name) => name is not none or not requests.has(id))
+    kept_free = checks.keeps_rule(
+      "whoever is waiting has an invitation, and no home",
+      was_free and stays_unlisted and stays_invited,
     )
-      and residents.all_changes(
-        before.residents,
-        (id, _, new_home) => new_home is none or not requests.has(id),
-      )
-      and names.all_changes(before.names, (id, _, name) => name is not none or not requests.has(id))
-    kept_free = checks.keeps_rule("whoever is waiting has an invitation, and no home", is_free)
     proved require kept_free
   }
 }
