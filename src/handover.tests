@@ -297,3 +297,18 @@ test "the form says that today will do, even where a later arrival was recorded"
     expect tab.is_visible("Occupied") and tab.is_visible("None is planned.")
   })
 }
+
+test "a family that arrives at the handover restarts the idle days only by staying a night"
+    with scenarios {
+  nights = each(0, 1)
+  play(() => {
+    embassy = fifth_of_march()
+    embassy.office.send(Server.handover.hand_over(tenancy_of(embassy.lodge, "ann"), march(5)))
+    embassy.add_bo(embassy.lodge)
+    move_clock(day * nights)
+    embassy.bo.send(Server.absences.record(embassy.lodge, trip(5 + nights, 30)))
+    expect embassy.hal.send(Server.rounds.today()).can_wait[0].jobs[0].idle_days
+      == if nights == 0 { 1 } else { 0 }
+    expect embassy.bo.send(Server.home_page.get(embassy.lodge)).jobs[0].idle_days == 0
+  })
+}

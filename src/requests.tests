@@ -157,6 +157,15 @@ test "the invitation of someone who is waiting can't be withdrawn" with scenario
   })
 }
 
+test "asking for someone whose account is disabled is only a request too" with scenarios {
+  play(() => {
+    embassy = fifth_of_march()
+    embassy.office.send(Server.people.set_disabled(embassy.bo_id, true))
+    embassy.add_bo(embassy.lodge)
+    expect first_request(embassy.ann, embassy.lodge).value.email == "bo@example.com"
+  })
+}
+
 // ## The screens
 
 test "a family's screen says who is waiting, and what they'd see" with scenarios, test_tabs {
