@@ -28,7 +28,9 @@ pub view HandOver(name: Text, tenancy: Tenancy) {
           " This can't be undone."
         </p>
         <Field label="The next family arrives, if that's known" name="arrives" type="date"/>
-        <small class="muted">"If they're already in, enter today, and it stays off the rounds."</small>
+        <small class="muted">
+          "If they're already in, enter today, and it stays off the rounds."
+        </small>
         <DialogButtons accept="Hand it over" on.cancel={@is_asking = false}/>
       </form>
     </dialog.Dialog>
