@@ -42,6 +42,10 @@ None.
 - A home's absences never overlap.
 - A tick carries the day it was made and the handyman who made it, and so does a repair. Neither is
   ever rewritten, or moved to another home.
+- Once he has done all that a home's card lists, nothing falls due there before the day that it
+  gave, unless dates, checks, ticks or settings are changed.
+- If he keeps to the planner, no check waits longer than it can, and each return gets its checks.
+- The planner never sends him to a home on more days than it would without extras.
 
 ## Other rules that people will notice
 
@@ -62,6 +66,26 @@ None.
   if there's been one since it was last done. One that's wanted for a return takes the first
   working day of those last few days, and only moves back if he's off on all of them.
 - A check can be done early, but only once a day at each home.
+- A home has a visit today if one of its checks is due or late, or has been ticked off there today.
+  A tick doesn't count once its check has been removed, or is no longer for that home.
+- The visit that he can't avoid is the first day on which anything would fall due if he did all of a
+  home's checks today, apart from those that are marked "Never bring this forward" and aren't due.
+- At a visit, an extra is an unmarked check that isn't due or done today, and would fall due before
+  the visit that he can't avoid, and not on that very day. If there's no such visit, it's any of them
+  that would still fall due. A home with no visit today has no extras.
+- No check is marked at first, and he can still tick a marked one early.
+- An extra isn't due. It's in none of the board's totals, a home with only extras left is finished,
+  and one that he leaves falls due on its own day. One that he ticks off is an ordinary tick, and
+  joins the others above "While you're there". Ticking off one listed check adds or drops no other.
+- A card gives the day of the next visit if he does all that's listed, or says that none is needed
+  in this absence. While extras are left, it also gives the day if he leaves them.
+- A home's own screen shows no extras, even to the handyman, and gives each check its own day.
+- "Tick off all" is offered where two or more checks are left on a card, extras included. It saves
+  all or none, each as its own entry with no note. It's refused if the day has changed, or the checks
+  that are left aren't the ones he saw. A check that has only been edited is still the same one.
+- The planner and the lists for each return assume that he does the extras on each day that
+  something is due. They have no visit for extras alone, so once today's due checks are done, they
+  take the rest as skipped. The end of the four weeks makes no difference to what's an extra.
 - A tick can be undone on the day it was made, unless it's a problem that has been put right.
 - A problem needs a note, and stays open until the handyman says how it was put right.
 - Every family that a check applies to can read its name, but only the handyman its instructions.
