@@ -14,6 +14,7 @@ pub data CheckDetails {
   wait: IdleDays? = none,
   lead: LeadDays? = none,
   only_at: List<Text> = [],
+  is_never_early: Bool = false,
 }
 
 pub data ListedCheck { key id: Text, details: CheckDetails }
@@ -89,7 +90,7 @@ pub fn find(db: State, id: Str) -> Check {
 }
 
 fn save(edit db: State, id: Str, details: CheckDetails) {
-  CheckDetails { name, instructions, wait, lead, only_at } = details
+  CheckDetails { name, instructions, wait, lead, only_at, is_never_early } = details
   if wait is none and lead is none {
     fail calls.invalid("Give it idle days, or days before a return, or both.", field: "wait")
   }
@@ -100,10 +101,11 @@ fn save(edit db: State, id: Str, details: CheckDetails) {
     }
   }
 
-  db.checks.put(id, Check { name, instructions, timing: Timing { wait, lead }, only_at })
+  timing = Timing { wait, lead }
+  db.checks.put(id, Check { name, instructions, timing, only_at, is_never_early })
 }
 
 fn shown(saved: Check) -> CheckDetails {
-  Check { name, instructions, timing, only_at } = saved
-  CheckDetails { name, instructions, wait: timing.wait, lead: timing.lead, only_at }
+  Check { name, instructions, timing, only_at, is_never_early } = saved
+  CheckDetails { name, instructions, wait: timing.wait, lead: timing.lead, only_at, is_never_early }
 }

@@ -1,5 +1,5 @@
 import test_tabs { css, role }
-import server/scenarios { TestClient }
+import server/scenarios { TestClient, kill, start }
 import ./account { joined, signed_in }
 import ./homes { added_home }
 import ./main { play }
@@ -37,6 +37,32 @@ test "the handyman adds a check, limits it to one home and removes it" with scen
     tab.click("Remove Skim the pool")
     tab.click("Remove check")
     expect tab.count(css(".tiles > li")) == 0
+  })
+}
+
+test "a check is only marked never to be brought forward if he says so, and that's saved"
+    with scenarios, test_tabs {
+  play(() => {
+    hal = handyman()
+    hal.send(Server.checks.add_usual())
+    tab = hal.open_tab("/checks")
+    expect not tab.is_visible("Never brought forward")
+    tab.click("Add a check")
+    tab.type("Name", "Dose the pool")
+    tab.type("Idle days it can wait", "3")
+    tab.click("Never bring this forward")
+    tab.click("Save check")
+    kill()
+    start([])
+    marked = hal.send(Server.checks.list()).filter(check => check.details.is_never_early)
+    expect marked.map(check => check.details.name) == ["Dose the pool"]
+    expect tab.count(css(".facts li", text: "Never brought forward")) == 1
+
+    tab.click("Edit Dose the pool")
+    expect tab.is_checked("Never bring this forward")
+    tab.click("Never bring this forward")
+    tab.click("Save check")
+    expect not tab.is_visible("Never brought forward")
   })
 }
 

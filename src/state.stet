@@ -24,7 +24,13 @@ pub type Address = Text where it.char_count() <= 200, "Keep the address to 200 c
 pub data Home { name: Name, address: Address = "" }
 
 // `only_at` has the ids of the homes that need it, or is empty if they all do.
-pub data Check { name: Name, instructions: Note, timing: Timing, only_at: List<Text> }
+pub data Check {
+  name: Name,
+  instructions: Note,
+  timing: Timing,
+  only_at: List<Text>,
+  is_never_early: Bool = false,  // It's marked "Never bring this forward".
+}
 
 pub fn Check.applies_to(self, home_id: Str) -> Bool {
   claim result == (@only_at.size == 0 or any id in @only_at { id == home_id })

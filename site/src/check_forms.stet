@@ -60,6 +60,11 @@ view CheckFields(edit details: Draft<CheckDetails>, all_homes: List<ListedHome>)
   <small class="muted">
     "Fill in either or both. With days before a return, it's also due that close to each homecoming."
   </small>
+  <label>
+    <input type="checkbox" checked={edit @details.is_never_early}/>
+    "Never bring this forward"
+  </label>
+  <small class="muted">"For work such as dosing a pool. It won't be offered early to save a trip."</small>
   <div class="field">
     <label for="only-at">"Only at these homes"</label>
     <combobox.MultiSelect

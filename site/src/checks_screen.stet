@@ -64,6 +64,7 @@ view CheckCard(item: ListedCheck, all_homes: List<ListedHome>) {
       if @details.lead is some(lead) {
         <li><Icon name={icons.plane_landing}/>"Within {words.days(lead)} before a return"</li>
       }
+      if @details.is_never_early { <li><Icon name={icons.pin}/>"Never brought forward"</li> }
       <li>
         <Icon name={icons.house}/>
         if @details.only_at.is_empty() { "Every home" } else { "Only {@homes_named}" }
