@@ -11,6 +11,16 @@ pub fn added_check(hal: TestClient, name: Str, wait: IdleDays?, lead: LeadDays? 
   hal.send(Server.checks.add(CheckDetails { name, wait, lead }))
 }
 
+pub fn listed_check(hal: TestClient, name: Str) -> ListedCheck {
+  hal.send(Server.checks.list()).first_where(it => it.details.name == name) else panic("it's listed")
+}
+
+pub fn mark_never_early(hal: TestClient, name: Str) {
+  ListedCheck { id, details } = listed_check(hal, name)
+  marked = CheckDetails { ..details, is_never_early: true }
+  _ = hal.send(Server.checks.update(id, Edit.of(details, marked)))
+}
+
 test "the handyman adds a check, limits it to one home and removes it" with scenarios, test_tabs {
   play(() => {
     _ = (added_home("Lodge"), added_home("Villa"))

@@ -4,6 +4,7 @@ import server/backend { User }
 import ./access
 import ./entries
 import ./entries { Entry }
+import ./extras { Chore }
 import ./schedule
 import ./schedule { Due, Spell }
 import ./state { Check, State, Tick }
@@ -50,6 +51,17 @@ pub fn latest_tick(ticks: [(Text, Tick)], check_id: Str) -> Tick? {
   }
 
   latest
+}
+
+// The checks that a home needs, each with the day of its latest tick.
+pub fn chores_at(db: State, home_id: Str, ticks: [(Text, Tick)]) -> List<Chore> {
+  checks_for(db, home_id).map(((id, check)) => Chore {
+    id,
+    name: check.name,
+    timing: check.timing,
+    is_never_early: check.is_never_early,
+    last_done: latest_tick(ticks, id).map(tick => tick.day.day_number()),
+  })
 }
 
 // Whether the schedule wants a check done today, counting from the latest of these ticks.

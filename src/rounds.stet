@@ -8,14 +8,18 @@ import ./account
 import ./checks
 import ./entries
 import ./entries { Entry }
+import ./extras { Card, Timetable }
 import ./homes
 import ./household { Note, Plan }
 import ./jobs
 import ./jobs { Job }
 import ./roles { Role }
 import ./schedule
+import ./schedule { Spell }
 import ./state { State, Tick, peek }
 
+// `extras` are those of `jobs` that are worth doing early, and don't count in `to_do`. `next_visit`
+// is when he's needed again if he does them and all that's due.
 pub data EmptyHome {
   key id: Text,
   name: Text,
@@ -24,6 +28,8 @@ pub data EmptyHome {
   plan: Plan,
   jobs: List<Job>,
   to_do: Int,
+  extras: List<Job>,
+  next_visit: Date?,
 }
 
 // A home stays in `visits` once its checks are done, so that the board holds still as he works.
@@ -130,8 +136,9 @@ fn empty_homes(db: State, user: User, day: Date) -> List<EmptyHome> {
 
     household = access.household(db, user, id)
     plan = household.absence_on(day.day_number())?.plan else continue
-    spell = access.spell(db, user, id, plan)
-    standings = jobs.at_home(db, user, id, spell, access.ticks(db, user, id), day)
+    (spell, ticks) = (access.spell(db, user, id, plan), access.ticks(db, user, id))
+    standings = jobs.at_home(db, user, id, spell, ticks, day)
+    card = card_at(db, id, spell, ticks, day)
     found.push(EmptyHome {
       id,
       name: home.name,
@@ -140,10 +147,17 @@ fn empty_homes(db: State, user: User, day: Date) -> List<EmptyHome> {
       plan,
       jobs: standings,
       to_do: standings.count(job => job.is_to_do()),
+      extras: standings.filter(job => card.extras.any(extra => extra.id == job.check_id)),
+      next_visit: card.next_visit.map(next => Date.from_day_number(next)),
     })
   }
 
   found.sorted_by(home => home.plan.spell().returns else Int.max_value())
+}
+
+fn card_at(db: State, home_id: Str, spell: Spell, ticks: [(Text, Tick)], day: Date) -> Card {
+  timetable = Timetable { spell, days_off: db.calendar.days_off }
+  timetable.card(jobs.chores_at(db, home_id, ticks), day.day_number())
 }
 
 // Whether the home is empty, and this check hasn't been ticked off there since the day began.

@@ -1,7 +1,7 @@
 import test_tabs { css }
-import server/scenarios { TestClient, day, move_clock }
+import server/scenarios { TestClient, day, kill, move_clock, start }
 import ./absences { family_away, running_absence }
-import ./checks { CheckDetails, added_check, handyman }
+import ./checks { CheckDetails, added_check, handyman, listed_check, mark_never_early }
 import ./household { march }
 import ./main { play }
 
@@ -155,5 +155,137 @@ test "a new board says what's missing" with scenarios, test_tabs {
     expect tab.texts(css(".stats dd")) == ["0", "0", "0", "0"]
     expect tab.is_visible("No house needs you today.") and tab.is_visible("list some checks")
     expect tab.is_visible("set the time zone")
+  })
+}
+
+// ## Extras
+
+pub data Lodge { id: Text, hal: TestClient, ann: TestClient }
+
+// Ann has been away since March 1, and nothing has been ticked off.
+pub fn lodge_on(date: Int, returns: Int = 20) -> Lodge {
+  (hal, (ann, id)) = (handyman(), family_away("Lodge", "ann", 1, returns))
+  _ = (added_check(hal, "Walk", 4), added_check(hal, "Taps", 6), added_check(hal, "Generator", 14))
+  _ = added_check(hal, "Fridge", none, 1)
+  move_clock(day * (date - 1))
+  Lodge { id, hal, ann }
+}
+
+pub fn Lodge.tick(self, name: Str) {
+  @hal.send(Server.rounds.tick(@id, listed_check(@hal, name).id))
+}
+
+const listed_first = css(".visit > .list .title > *")
+const listed_extras = css(".extras .title > *")
+const next_visit = css(".next-visit p")
+const totals = css(".stats dd")
+
+test "a card lists its extras below what's due, and the family is shown none"
+    with scenarios, test_tabs {
+  play(() => {
+    lodge = lodge_on(1)
+    tab = lodge.hal.open_tab("/rounds")
+    expect tab.texts(css("#can-wait a")) == ["Lodge"] and not tab.is_visible("While you're there")
+    expect lodge.hal.send(Server.rounds.today()).can_wait[0].extras.is_empty()
+
+    move_clock(day * 4)
+    tab.reload()
+    expect tab.texts(listed_first) == ["Walk", "Due today"]
+    expect tab.is_visible("While you're there")
+    expect tab.texts(listed_extras) == ["Taps", "Due Sun, Mar 7"]
+    expect tab.texts(totals) == ["1", "1", "0", "1"]
+    expect tab.texts(css(".visit > header .badge")) == ["1 to do"]
+    expect tab.texts(next_visit)
+      == ["Next visit Tue, Mar 9 (in 4 days)", "If you leave the extra: Sun, Mar 7 (in 2 days)"]
+
+    home = lodge.ann.open_tab("/")
+    expect home.texts(css(".job .badge"))
+      == ["Due today", "Due Sun, Mar 7", "Due Mon, Mar 15", "Due Fri, Mar 19"]
+    expect not home.is_visible("While you're there")
+  })
+}
+
+test "an extra is ticked off, noted and undone like the rest" with scenarios, test_tabs {
+  play(() => {
+    tab = lodge_on(5).hal.open_tab("/rounds")
+    tab.click("Note for Taps at Lodge")
+    tab.type("Note", "Ran clear.")
+    tab.click("Tick it off")
+    expect tab.texts(listed_first) == ["Walk", "Due today", "Taps", "Done today"]
+    expect tab.is_visible("Ran clear.") and not tab.is_visible("While you're there")
+    expect tab.texts(next_visit) == ["Next visit Tue, Mar 9 (in 4 days)"]
+
+    tab.click("Undo Taps at Lodge")
+    tab.click("Undo tick")
+    expect tab.texts(listed_extras) == ["Taps", "Due Sun, Mar 7"]
+  })
+}
+
+test "a home with only extras left is finished, and they fall due on their own days"
+    with scenarios, test_tabs {
+  play(() => {
+    tab = lodge_on(5).hal.open_tab("/rounds")
+    tab.click("Tick off Walk at Lodge")
+    expect tab.texts(css(".visit > header .badge")) == ["Finished"]
+    expect tab.texts(totals) == ["0", "0", "0", "1"]
+    expect tab.texts(listed_extras) == ["Taps", "Due Sun, Mar 7"]
+
+    move_clock(day)
+    tab.reload()
+    expect tab.texts(css("#can-wait small")) == ["Next visit Sun, Mar 7 (tomorrow)"]
+    expect tab.count(css(".visit")) == 0
+
+    move_clock(day)
+    tab.reload()
+    expect tab.texts(listed_first) == ["Taps", "Due today"]
+    expect tab.texts(totals) == ["1", "1", "0", "1"]
+  })
+}
+
+test "a marked check isn't offered, but he can still tick it early" with scenarios, test_tabs {
+  play(() => {
+    lodge = lodge_on(5)
+    mark_never_early(lodge.hal, "Taps")
+    kill()
+    start([])
+    tab = lodge.hal.open_tab("/rounds")
+    expect tab.texts(css(".job strong")) == ["Walk"]
+    expect tab.texts(next_visit) == ["Next visit Sun, Mar 7 (in 2 days)"]
+
+    lodge.tick("Taps")
+    tab.reload()
+    expect tab.texts(next_visit) == ["Next visit Tue, Mar 9 (in 4 days)"]
+  })
+}
+
+test "a card says when the extras would save the last visit" with scenarios, test_tabs {
+  play(() => {
+    hal = lodge_on(5, returns: 8).hal
+    tab = hal.open_tab("/rounds")
+    expect tab.texts(css(".job strong")) == ["Walk"]
+    expect tab.texts(next_visit) == ["Next visit Sun, Mar 7 (in 2 days)"]
+    expect tab.texts(css(".homecoming dd")) == ["Walk", "Taps · Fridge"]
+
+    hal.send(Server.checks.remove(Seen.of(listed_check(hal, "Fridge"))))
+    tab.reload()
+    expect tab.texts(listed_extras) == ["Taps", "Due Sun, Mar 7"]
+    expect tab.texts(next_visit)
+      == ["No further visit is needed", "If you leave the extra: Sun, Mar 7 (in 2 days)"]
+  })
+}
+
+test "a tick in passing makes a visit, until it's undone" with scenarios, test_tabs {
+  play(() => {
+    lodge = lodge_on(4)
+    tab = lodge.hal.open_tab("/homes/{lodge.id}")
+    tab.click("Tick off Generator at Lodge")
+    tab.click("Today")
+    expect tab.texts(listed_extras) == ["Walk", "Due Fri, Mar 5", "Taps", "Due Sun, Mar 7"]
+    expect tab.texts(next_visit)
+      == ["Next visit Mon, Mar 8 (in 4 days)", "If you leave the extras: Fri, Mar 5 (tomorrow)"]
+    expect tab.texts(totals) == ["0", "0", "0", "1"]
+
+    tab.click("Undo Generator at Lodge")
+    expect tab.texts(css("#can-wait a")) == ["Lodge"] and tab.count(css(".job")) == 0
   })
 }

@@ -1,4 +1,4 @@
-.visit { display: grid; gap: 0.6rem; padding-bottom: 0.5rem; break-inside: avoid }
+.visit { display: grid; gap: 0.6rem; break-inside: avoid }
 .visit > * { max-width: none; margin: 0 }
 .visit > header { display: flex; flex-wrap: nowrap; gap: 1rem; align-items: start; justify-content: space-between }
 .visit > header .badge { flex: none }
@@ -8,6 +8,12 @@
 .where { display: flex; flex-wrap: wrap; gap: 0.1rem 1.25rem }
 .where > span { display: flex; gap: 0.4rem; align-items: center }
 .finished { background: color-mix(in srgb, var(--good) 6%, var(--card)) }
+
+.extras > * { margin: 0 }
+.extras h3 { margin-bottom: 0.4rem; font-size: 1.05rem; color: var(--muted-foreground) }
+.visit > footer { padding-top: 0.75rem; border-top: 1px solid var(--border) }
+.next-visit p { margin: 0; font-weight: 600 }
+.next-visit .muted { font-size: 0.9em; font-weight: normal }
 
 .reminder {
   display: flex;

@@ -100,7 +100,34 @@ view Visit(home: EmptyHome, today: Date) {
         <JobRow job={job} home_id={home.id} home_name={home.name} today={today} may_tick={true}/>
       }
     </ul>
+    if not home.extras.is_empty() {
+      <div class="extras">
+        <h3>"While you're there"</h3>
+        <ul class="list">
+          for job in home.extras {
+            <JobRow job={job} home_id={home.id} home_name={home.name} today={today} may_tick={true}/>
+          }
+        </ul>
+      </div>
+    }
+    <footer><NextVisit home={home} today={today}/></footer>
   </article>
+}
+
+view NextVisit(home: EmptyHome, today: Date) {
+  <div class="next-visit">
+    <p>
+      if home.next_visit is some(next) {
+        "Next visit {words.date_and_distance(next, today)}"
+      } else {
+        "No further visit is needed"
+      }
+    </p>
+    if home.extras.filter_map(job => job.next).min() is some(sooner) {
+      left = if home.extras.size == 1 { "the extra" } else { "the extras" }
+      <p class="muted">"If you leave {left}: {words.date_and_distance(sooner, today)}"</p>
+    }
+  </div>
 }
 
 view ComingHome(outlook: Outlook) {
@@ -127,7 +154,7 @@ view CanWait(homes: List<EmptyHome>, today: Date) {
           <div>
             <a href="/homes/{home.id}">{home.name}</a>
             <small>
-              if home.jobs.filter_map(job => job.next).min() is some(next) {
+              if home.next_visit is some(next) {
                 "Next visit {words.date_and_distance(next, today)}"
               } else {
                 "Nothing more is due"
