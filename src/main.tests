@@ -7,7 +7,7 @@ import server/scenarios { anonymous, day, kill, move_clock, power_loss, start }
 import ./absences { family_away, running_absence }
 import ./account { joined }  // so that stet eval has it
 import ./calendar { set_calendar }
-import ./checks { added_check, handyman }
+import ./checks { added_check, handyman, listed_check }
 import ./handover { tenancy_of }
 import ./home_page
 import ./homes { added_home, fifth_of_march, resident_of }
@@ -15,7 +15,7 @@ import ./household { trip }
 import ./logbook
 import ./people { invited }
 import ./requests { first_request, partner_of, waiting }
-import ./rounds { busy_week, to_do }
+import ./rounds { busy_week, lodge_on, to_do }
 
 // Starts the server and runs a scene. Put any settings that the server needs here, as in "LIMIT=5".
 pub fn play(scene: fn()) {
@@ -52,6 +52,27 @@ test "of two handymen who tick off the same check at once, one is told" with sce
     replies = tasks.map_index(2, i => crew[i].post_call(ticking))
     expect replies.count(reply => reply.contains("has already ticked that off today")) == 1
     expect ann.send(Server.home_page.get(lodge)).history.size == 1
+  }))
+}
+
+test "ticking off a whole card saves all or none, whatever else is ticked off at once"
+    with scenarios {
+  simulate(only: [], () => play(() => {
+    (lodge, (ivo, _)) = (lodge_on(5), invited("ivo", :handyman))
+    (all, taps) = (Server.rounds.tick_all(lodge.card()), listed_check(ivo, "Taps").id)
+    replies = tasks.map_index(3, i => match i {
+      0 => lodge.hal.post_call(all)
+      1 => ivo.post_call(all)
+      else => ivo.post_call(Server.rounds.tick(lodge.id, taps))
+    })
+
+    refused = replies.map(it => it.contains("nothing was ticked off") or it.contains("already"))
+    expect refused.count(it => it) == 2
+    expect lodge.logged() == match refused.find(false) {
+      some(0) => ["Walk by hal", "Taps by hal"]
+      some(1) => ["Walk by ivo", "Taps by ivo"]
+      else => ["Taps by ivo"]
+    }
   }))
 }
 
@@ -158,6 +179,18 @@ test "a tick whose reply is lost is saved once, with no complaint" with scenario
     expect becomes_true(30s, () => board.is_visible("Undo Taps at Annex"))
     expect not board.screen().contains("already ticked")
     expect hal.send(Server.logbook.page(Query {})).total == 1
+  })
+}
+
+test "a whole card whose reply is lost is saved once, with no complaint" with scenarios, test_tabs {
+  play(() => {
+    lodge = lodge_on(5)
+    board = lodge.hal.open_tab("/rounds")
+    board.set_network(:lost_reply(1))
+    board.click("Tick off all at Lodge")
+    expect becomes_true(30s, () => board.is_visible("Undo Taps at Lodge"))
+    expect not board.screen().contains("changed")
+    expect lodge.logged() == ["Walk by hal", "Taps by hal"]
   })
 }
 

@@ -30,6 +30,7 @@ import ./requests
 import ./requests { Newcomer }
 import ./roles { Role }
 import ./rounds
+import ./rounds { ChecksLeft }
 import ./state { Handover, State, Tick }
 
 // ## Two worlds
@@ -324,6 +325,7 @@ pub type HandymanWork =
   | remove_check(Seen<ListedCheck>)
   | add_usual
   | tick(Text, Text, Note, Bool)
+  | tick_all(Seen<ChecksLeft>)
   | undo(Seen<Entry>)
   | put_right(Seen<Entry>, Note)
 
@@ -337,6 +339,7 @@ pub fn Worlds.handyman_work(self, edit tx: Tx, sent: HandymanWork) -> Proved fai
     :add_usual => @end_alike(db => checks.add_usual(@user, edit db))
     :tick(home_id, check_id, note, is_problem) =>
       @end_alike(db => rounds.tick(@user, edit db, edit tx, home_id, check_id, note, is_problem))
+    :tick_all(seen) => @end_alike(db => rounds.tick_all(@user, edit db, edit tx, seen))
     :undo(seen) => @end_alike(db => rounds.undo(@user, edit db, edit tx, seen))
     :put_right(seen, note) =>
       @end_alike(db => logbook.put_right(@user, edit db, edit tx, seen, note))

@@ -18,6 +18,9 @@ import ./schedule
 import ./schedule { Spell }
 import ./state { State, Tick, peek }
 
+// The checks that are left on a home's card, extras included.
+pub data ChecksLeft { home_id: Text, day: Date, check_ids: List<Text> }
+
 // `extras` are those of `jobs` that are worth doing early, and don't count in `to_do`. `next_visit`
 // is when he's needed again if he does them and all that's due.
 pub data EmptyHome {
@@ -30,6 +33,7 @@ pub data EmptyHome {
   to_do: Int,
   extras: List<Job>,
   next_visit: Date?,
+  left: ChecksLeft,
 }
 
 // A home stays in `visits` once its checks are done, so that the board holds still as he works.
@@ -149,6 +153,7 @@ fn empty_homes(db: State, user: User, day: Date) -> List<EmptyHome> {
       to_do: standings.count(job => job.is_to_do()),
       extras: standings.filter(job => card.extras.any(extra => extra.id == job.check_id)),
       next_visit: card.next_visit.map(next => Date.from_day_number(next)),
+      left: left_on(card, id, day),
     })
   }
 
@@ -158,6 +163,11 @@ fn empty_homes(db: State, user: User, day: Date) -> List<EmptyHome> {
 fn card_at(db: State, home_id: Str, spell: Spell, ticks: [(Text, Tick)], day: Date) -> Card {
   timetable = Timetable { spell, days_off: db.calendar.days_off }
   timetable.card(jobs.chores_at(db, home_id, ticks), day.day_number())
+}
+
+// The ids are sorted, so that they're the same if an edit has made an extra due.
+fn left_on(card: Card, home_id: Str, day: Date) -> ChecksLeft {
+  ChecksLeft { home_id, day, check_ids: (card.due + card.extras).map(chore => chore.id).sorted() }
 }
 
 // Whether the home is empty, and this check hasn't been ticked off there since the day began.
@@ -241,15 +251,35 @@ fn check_can_tick(db: State, user: User, home_id: Str, check_id: Str, day: Date)
   }
 
   (home, check) = (homes.find(db, home_id), checks.find(db, check_id))
-  if access.household(db, user, home_id).absence_on(day.day_number()) is none {
-    fail calls.invalid("{home.name} is occupied, so it's off the rounds.")
-  }
-
+  _ = running_plan(db, user, home_id, day)
   if not check.applies_to(home_id) { fail calls.invalid("{home.name} doesn't need that check.") }
 
   if jobs.latest_tick(access.ticks(db, user, home_id), check_id) is some(last) and last.day >= day {
     fail calls.invalid("{account.name_of(db, last.by)} has already ticked that off today.")
   }
+}
+
+fn running_plan(db: State, user: User, home_id: Str, day: Date) -> Plan {
+  home = homes.find(db, home_id)
+  access.household(db, user, home_id).absence_on(day.day_number())?.plan
+    else fail calls.invalid("{home.name} is occupied, so it's off the rounds.")
+}
+
+export mutation tick_all(user: User, edit db: State, edit tx: Tx, seen: Seen<ChecksLeft>) {
+  access.permit(user, :do_rounds)
+  (home_id, day) = (seen.value.home_id, db.calendar.today(tx.now))
+  if seen.value.day != day {
+    fail calls.invalid("The day has changed since you saw this card, so nothing was ticked off.")
+  }
+
+  spell = access.spell(db, user, home_id, running_plan(db, user, home_id, day))
+  left = left_on(card_at(db, home_id, spell, access.ticks(db, user, home_id), day), home_id, day)
+  seen.check_unchanged(
+    left,
+    "The checks that are left have changed since you saw them, so nothing was ticked off.",
+  )
+
+  for check_id in left.check_ids { tick(user, edit db, edit tx, home_id, check_id) }
 }
 
 export mutation undo(user: User, edit db: State, edit tx: Tx, seen: Seen<Entry>) {

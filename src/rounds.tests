@@ -1,9 +1,13 @@
-import test_tabs { css }
+import test_tabs { becomes_true, css }
+import extra/data_table { Query }
 import server/scenarios { TestClient, day, kill, move_clock, start }
 import ./absences { family_away, running_absence }
+import ./account { signed_in }
 import ./checks { CheckDetails, added_check, handyman, listed_check, mark_never_early }
 import ./household { march }
+import ./logbook
 import ./main { play }
+import ./people { invited }
 
 // What's left to do today, as in "Lodge: Taps".
 pub fn to_do(hal: TestClient) -> List<Text> {
@@ -287,5 +291,135 @@ test "a tick in passing makes a visit, until it's undone" with scenarios, test_t
 
     tab.click("Undo Generator at Lodge")
     expect tab.texts(css("#can-wait a")) == ["Lodge"] and tab.count(css(".job")) == 0
+  })
+}
+
+// ## Tick off all
+
+pub fn Lodge.card(self) -> Seen<ChecksLeft> {
+  Seen.of(@hal.send(Server.rounds.today()).visits[0].left)
+}
+
+// As in "Walk by hal", oldest first.
+pub fn Lodge.logged(self) -> List<Text> {
+  lines = @hal.send(Server.logbook.page(Query {})).rows
+  lines.reversed().map(line => "{line.entry.check_name} by {line.entry.by}{line.entry.note}")
+}
+
+test "one button ticks off all that's left, and each can be undone alone"
+    with scenarios, test_tabs {
+  play(() => {
+    lodge = lodge_on(5)
+    tab = lodge.hal.open_tab("/rounds")
+    tab.click("Tick off all at Lodge")
+    expect tab.texts(listed_first) == ["Walk", "Done today", "Taps", "Done today"]
+    expect lodge.logged() == ["Walk by hal", "Taps by hal"]
+    expect not tab.is_visible("Tick off all at Lodge")
+
+    tab.click("Undo Taps at Lodge")
+    expect tab.texts(listed_first) == ["Walk", "Done today"]
+    expect tab.texts(listed_extras) == ["Taps", "Due Sun, Mar 7"]
+    expect lodge.logged() == ["Walk by hal"] and not tab.is_visible("Tick off all at Lodge")
+
+    // His own changes don't stop the next press.
+    tab.click("Undo Walk at Lodge")
+    tab.click("Tick off all at Lodge")
+    expect lodge.logged() == ["Walk by hal", "Taps by hal"]
+  })
+}
+
+test "it ticks off extras alone too, and only at that home" with scenarios, test_tabs {
+  play(() => {
+    lodge = lodge_on(4)
+    _ = family_away("Villa", "bo", 1, 25)
+    lodge.tick("Generator")
+    lodge.hal.open_tab("/rounds").click("Tick off all at Lodge")
+    expect lodge.logged() == ["Generator by hal", "Walk by hal", "Taps by hal"]
+    expect lodge.hal.send(Server.rounds.today()).can_wait.map(home => home.name) == ["Villa"]
+  })
+}
+
+const card_changed =
+  "The checks that are left have changed since you saw them, so nothing was ticked off."
+
+test "it's refused once a second handyman has ticked one off" with scenarios {
+  play(() => {
+    (lodge, (ivo, _)) = (lodge_on(5), invited("ivo", :handyman))
+    seen = lodge.card()
+    ivo.send(Server.rounds.tick(lodge.id, listed_check(ivo, "Taps").id))
+    expect lodge.hal.send(Server.rounds.tick_all(seen)) fails e and e.message == card_changed
+    expect lodge.logged() == ["Taps by ivo"]
+  })
+}
+
+test "it's refused once the family is home" with scenarios {
+  play(() => {
+    lodge = lodge_on(5)
+    (seen, absence) = (lodge.card(), running_absence(lodge.ann, lodge.id))
+    lodge.ann.send(Server.absences.come_home(lodge.id, Seen.of(absence)))
+    expect lodge.hal.send(Server.rounds.tick_all(seen)) fails e
+      and e.message == "Lodge is occupied, so it's off the rounds."
+    expect lodge.logged().is_empty()
+  })
+}
+
+test "it's refused on the next day, though the same checks are left" with scenarios {
+  play(() => {
+    lodge = lodge_on(5)
+    seen = lodge.card()
+    move_clock(day)
+    expect lodge.card().value.check_ids == seen.value.check_ids
+    expect lodge.hal.send(Server.rounds.tick_all(seen)) fails e
+      and e.message == "The day has changed since you saw this card, so nothing was ticked off."
+    expect lodge.logged().is_empty()
+  })
+}
+
+test "it's refused from the family and the office" with scenarios {
+  play(() => {
+    lodge = lodge_on(5)
+    for other in [lodge.ann, signed_in("admin")] {
+      expect other.send(Server.rounds.tick_all(lodge.card())) fails e
+        and e.message == "Only the handyman can do that."
+    }
+
+    expect lodge.logged().is_empty()
+  })
+}
+
+test "it's refused if a check has joined the card or left it, but not for an edit" with scenarios {
+  play(() => {
+    lodge = lodge_on(5)
+    (hal, ticking) = (lodge.hal, Server.rounds.tick_all(lodge.card()))
+    _ = added_check(hal, "Air", 5)
+    expect hal.send(ticking) fails e and e.message == card_changed
+    with_air = Server.rounds.tick_all(lodge.card())
+    mark_never_early(hal, "Air")
+    expect hal.send(with_air) fails e and e.message == card_changed
+    expect lodge.logged().is_empty()
+
+    // The walk becomes the extra, and the taps fall due.
+    hal.send(Server.checks.remove(Seen.of(listed_check(hal, "Air"))))
+    for (name, wait) in [("Walk", 5), ("Taps", 4)] {
+      check = listed_check(hal, name)
+      edited = CheckDetails { ..check.details, wait }
+      _ = hal.send(Server.checks.update(check.id, calls.Edit.of(check.details, edited)))
+    }
+
+    hal.send(ticking)
+    expect lodge.logged() == ["Walk by hal", "Taps by hal"]
+  })
+}
+
+test "a press is stopped if the card has changed under his thumb" with scenarios, test_tabs {
+  play(() => {
+    lodge = lodge_on(5)
+    tab = lodge.hal.open_tab("/rounds")
+    _ = added_check(invited("ivo", :handyman).0, "Air", 5)
+    expect becomes_true(5s, () => tab.is_visible("Tick off Air at Lodge"))
+    tab.click("Tick off all at Lodge")
+    expect lodge.logged().is_empty() and tab.screen().contains("changed")
+    tab.click("Tick off all at Lodge")
+    expect lodge.logged() == ["Walk by hal", "Taps by hal", "Air by hal"]
   })
 }

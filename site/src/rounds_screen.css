@@ -11,7 +11,16 @@
 
 .extras > * { margin: 0 }
 .extras h3 { margin-bottom: 0.4rem; font-size: 1.05rem; color: var(--muted-foreground) }
-.visit > footer { padding-top: 0.75rem; border-top: 1px solid var(--border) }
+.visit > footer {
+  display: flex;
+  flex-wrap: wrap;
+  gap: 0.75rem;
+  align-items: center;
+  justify-content: space-between;
+  padding-top: 0.75rem;
+  border-top: 1px solid var(--border);
+}
+.visit > footer button { min-height: 2.75rem }
 .next-visit p { margin: 0; font-weight: 600 }
 .next-visit .muted { font-size: 0.9em; font-weight: normal }
 
@@ -29,4 +38,5 @@
 @media (width < 40rem) {
   .stats { display: grid; grid-template-columns: repeat(4, 1fr); gap: 0.75rem }
   .stats dt { max-width: 4.25rem; font-size: 0.8rem; line-height: 1.2 }
+  .visit > footer button { width: 100% }
 }

@@ -1,4 +1,5 @@
 // The handyman's board for today.
+import calls
 import icons { Icon }
 import locale
 import time
@@ -77,6 +78,8 @@ view Totals(board: Rounds) {
 }
 
 view Visit(home: EmptyHome, today: Date) {
+  live decision = calls.deciding_on(home.left)
+
   <article class="card visit" class.finished={home.to_do == 0}>
     <header>
       <hgroup>
@@ -110,7 +113,18 @@ view Visit(home: EmptyHome, today: Date) {
         </ul>
       </div>
     }
-    <footer><NextVisit home={home} today={today}/></footer>
+    <footer>
+      <NextVisit home={home} today={today}/>
+      if home.left.check_ids.size >= 2 {
+        <button
+          aria-label="Tick off all at {home.name}"
+          on.click={await Server.rounds.tick_all(@decision.seen)}
+        >
+          <Icon name={icons.check_check}/>
+          "Tick off all"
+        </button>
+      }
+    </footer>
   </article>
 }
 
