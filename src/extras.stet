@@ -63,3 +63,35 @@ pub fn Timetable.card(self, chores: [Chore], today: Day) -> Card {
     next_visit: if has_visit { unavoidable } else { @visit_after(chores, today, _ => false) },
   }
 }
+
+// ## Looking ahead
+
+// The names of the checks that he does on a day.
+pub data PlannedVisit { day: Day, due: List<Text>, extras: List<Text> }
+
+// The visits from `today` through `last_day`, if he does all that's listed on each day that
+// something is due. A check that's already due is put down for today.
+pub fn Timetable.forecast(self, chores: [Chore], today: Day, last_day: Day) -> List<PlannedVisit> {
+  var planned = List<PlannedVisit>(), standing: List<Chore> = chores
+  for day in today..last_day + 1 {
+    if standing.any(chore => @is_due(chore, day)) { planned.push(@visit(edit standing, day)) }
+  }
+
+  planned
+}
+
+// Does all that's listed on a day that something is due.
+fn Timetable.visit(self, edit chores: List<Chore>, day: Day) -> PlannedVisit {
+  unavoidable = @unavoidable_visit(chores, day)
+  made = PlannedVisit {
+    day,
+    due: chores.filter(chore => @is_due(chore, day)).map(chore => chore.name),
+    extras: chores.filter(chore => @saves_a_trip(chore, day, unavoidable)).map(chore => chore.name),
+  }
+
+  for edit chore in chores {
+    if @is_due(chore, day) or @saves_a_trip(chore, day, unavoidable) { chore.last_done = day }
+  }
+
+  made
+}

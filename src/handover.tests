@@ -39,8 +39,9 @@ test "a handover keeps the idle days running, and hides the last family's past"
 
     expect hal.send(Server.home_page.get(lodge)).jobs.map(job => job.idle_days) == [2, 4]
     expect hal.open_tab("/homes/{lodge}").is_visible("Empty for 4 days")
+    expect hal.send(Server.rounds.today()).visits[0].extras.map(job => job.next) == [march(12)]
     expect hal.send(Server.planner.outlook()).homecomings[0].visits.map(visit => visit.day.day)
-      == [9, 12, 13, 17]
+      == [9, 13, 17]
 
     home = resident_of(lodge, "bo").send(Server.home_page.get(lodge))
     expect home.current?.plan == Plan { ..trip(9, 20), kind: :between_postings }

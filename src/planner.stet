@@ -1,17 +1,19 @@
-// The next four weeks, if every check is done on the day that it falls due.
+// The next four weeks, if every check is done on the day that it falls due, and the extras with it.
 import time { Date }
 import server/backend { Now, User }
 import ./access
+import ./extras { Timetable }
 import ./homes
 import ./household { AbsenceKind }
 import ./jobs
 import ./schedule
 import ./schedule { Day, Spell }
-import ./state { Check, State, Tick }
+import ./state { State, Tick }
 
 const days_ahead = 28
 
-pub data Visit { key day: Date, checks: List<Text> }
+// `checks` are due that day, and `extras` are brought forward to it.
+pub data Visit { key day: Date, checks: List<Text>, extras: List<Text> }
 
 // One absence, with the visits that it still needs in these weeks.
 pub data Stretch { kind: AbsenceKind, key leaves: Date, returns: Date?, visits: List<Visit> }
@@ -31,30 +33,7 @@ pub data Outlook {
   homecomings: List<Homecoming>,
 }
 
-// Whether `listed` has a check on each day of its forecast.
-spec fn has_check(
-  listed: [Visit],
-  db: State,
-  check_id: Str,
-  check: Check,
-  spell: Spell,
-  ticks: [(Text, Tick)],
-  today: Day,
-  last_day: Day,
-) -> Bool {
-  last_done = jobs.latest_tick(ticks, check_id).map(tick => tick.day.day_number())
-  if schedule.forecast(
-    check.timing, spell, last_done, db.calendar.days_off, today, last_day,
-  ) returns planned {
-    every due in planned {
-      any visit in listed {
-        visit.day.day_number() == due.day and visit.checks.has(check.name)
-      }
-    }
-  }
-}
-
-// Whether `listed` has all that a home's checks need in a spell, and no day on which it's occupied.
+// Whether `listed` has the visits of the forecast for a home's checks in a spell, and no others.
 spec fn is_whole_plan(
   listed: [Visit],
   db: State,
@@ -66,9 +45,11 @@ spec fn is_whole_plan(
 ) -> Bool {
   opaque
 
-  (every visit in listed { spell.covers(visit.day.day_number()) }) and every id: Text {
-    if db.checks.row(id) is some(check) and check.applies_to(home_id) {
-      has_check(listed, db, id, check, spell, ticks, today, last_day)
+  timetable = Timetable { spell, days_off: db.calendar.days_off }
+  if timetable.forecast(jobs.chores_at(db, home_id, ticks), today, last_day) returns planned {
+    listed.size == planned.size and every i, visit in listed {
+      (visit.day.day_number(), visit.checks, visit.extras)
+        == (planned[i].day, planned[i].due, planned[i].extras)
     }
   }
 }
@@ -200,72 +181,12 @@ fn visits(
 ) -> List<Visit> {
   claim is_whole_plan(result, db, home_id, spell, ticks, today, last_day)
 
-  var by_day = Map<Int, List<Text>>()
-  needed = jobs.checks_for(db, home_id)
-  for at, (check_id, check) in needed {
-    invariant every day, _ in by_day { spell.covers(day) and today <= day <= last_day }
-    invariant every (id, earlier) in needed[..at] {
-      if schedule.forecast(
-        earlier.timing,
-        spell,
-        jobs.latest_tick(ticks, id).map(tick => tick.day.day_number()),
-        db.calendar.days_off,
-        today,
-        last_day,
-      ) returns planned {
-        every due in planned {
-          by_day.get(due.day) is some(names) and names.has(earlier.name)
-        }
-      }
-    }
-
-    last_done = jobs.latest_tick(ticks, check_id).map(tick => tick.day.day_number())
-    put_down(
-      edit by_day,
-      check.name,
-      schedule.forecast(check.timing, spell, last_done, db.calendar.days_off, today, last_day),
-    )
-  }
-
-  in_order(by_day)
-}
-
-fn put_down(edit by_day: Map<Int, List<Text>>, name: Str, planned: [schedule.Due]) {
-  claim every due in planned { by_day.get(due.day) is some(names) and names.has(name) }
-  claim every day, names in old by_day {
-    by_day.get(day) is some(now) and every kept in names { now.has(kept) }
-  }
-
-  claim every day, _ in by_day {
-    (old by_day).has(day) or any due in planned { due.day == day }
-  }
-
-  for at, due in planned {
-    invariant every earlier in planned[..at] {
-      by_day.get(earlier.day) is some(names) and names.has(name)
-    }
-
-    invariant every day, names in old by_day {
-      by_day.get(day) is some(now) and every kept in names { now.has(kept) }
-    }
-
-    invariant every day, _ in by_day {
-      (old by_day).has(day) or any other in planned { other.day == day }
-    }
-
-    by_day.get_or_insert(due.day, []).push(name)
-  }
-}
-
-fn in_order(by_day: Map<Int, List<Text>>) -> List<Visit> {
-  claim every visit in result { by_day.get(visit.day.day_number()) == visit.checks }
-  claim every day, checks in by_day {
-    any visit in result { visit.day.day_number() == day and visit.checks == checks }
-  }
-
-  by_day
-    .map((day, checks) => Visit { day: Date.from_day_number(day), checks })
-    .sorted_by(visit => visit.day)
+  timetable = Timetable { spell, days_off: db.calendar.days_off }
+  timetable.forecast(jobs.chores_at(db, home_id, ticks), today, last_day).map(visit => Visit {
+    day: Date.from_day_number(visit.day),
+    checks: visit.due,
+    extras: visit.extras,
+  })
 }
 
 fn planned_day(db: State, planned: [PlannedHome], day: Date) -> PlannedDay {

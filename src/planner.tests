@@ -1,11 +1,11 @@
 import test_tabs { css }
-import server/scenarios { day, move_clock }
+import server/scenarios { TestClient, day, kill, move_clock, start }
 import ./absences { family_away }
 import ./calendar { set_calendar }
-import ./checks { added_check, handyman }
+import ./checks { added_check, handyman, mark_never_early }
 import ./household { march, trip }
 import ./main { play }
-import ./rounds { busy_week, to_do }
+import ./rounds { busy_week, lodge_on, to_do }
 
 test "the planner charts each empty home, and lists what's needed before each return"
     with scenarios, test_tabs {
@@ -91,5 +91,104 @@ test "a Monday return is made ready on Friday, and each day's rounds are as plan
 
       move_clock(day)
     }
+  })
+}
+
+// ## Extras
+
+// The first home's visits, as in "5 Walk +Taps".
+fn planned_visits(hal: TestClient) -> List<Text> {
+  hal.send(Server.planner.outlook()).homes[0].stretches[0].visits.map(visit => {
+    "{visit.day.day} {(visit.checks + visit.extras.map(name => "+{name}")).join(" ")}"
+  })
+}
+
+test "the planner does the extras at each visit, and shows which they are"
+    with scenarios, test_tabs {
+  play(() => {
+    hal = lodge_on(1).hal
+    expect planned_visits(hal)
+      == ["5 Walk +Taps", "9 Walk +Taps", "13 Walk +Taps +Generator", "17 Walk", "19 Taps Fridge"]
+
+    tab = hal.open_tab("/planner")
+    expect tab.texts(css(".chart .stop")) == ["1+1", "1+1", "1+2", "1", "2"]
+    expect tab.is_visible("Lodge, Sat, Mar 13: Walk. Extra: Taps, Generator")
+    expect tab.texts(css(".total")).count(total => total == "1") == 5
+    expect tab.texts(css(".homecoming dl > *")) == [
+      "Fri, Mar 5",
+      "Walk",
+      "Extra: Taps",
+      "Tue, Mar 9",
+      "Walk",
+      "Extra: Taps",
+      "Sat, Mar 13",
+      "Walk",
+      "Extra: Taps · Generator",
+      "Wed, Mar 17",
+      "Walk",
+      "Fri, Mar 19",
+      "Taps · Fridge",
+    ]
+  })
+}
+
+test "once today's due checks are done, the extras that are left count as skipped" with scenarios {
+  play(() => {
+    lodge = lodge_on(5)
+    expect planned_visits(lodge.hal)[0] == "5 Walk +Taps"
+    lodge.tick("Walk")
+    expect planned_visits(lodge.hal)
+      == ["7 Taps +Walk", "11 Walk +Taps", "15 Walk Generator +Taps", "19 Walk Fridge"]
+  })
+}
+
+test "the board's list for a return shows the extras too" with scenarios, test_tabs {
+  play(() => {
+    tab = lodge_on(5, returns: 9).hal.open_tab("/rounds")
+    expect tab.texts(css(".homecoming dl > *"))
+      == ["Today", "Walk", "Extra: Taps", "Mon, Mar 8", "Walk · Fridge"]
+    tab.click("Tick off Walk at Lodge")
+    expect tab.texts(css(".homecoming dl > *"))
+      == ["Sun, Mar 7", "Taps", "Mon, Mar 8", "Walk · Fridge"]
+  })
+}
+
+test "a marked check keeps its own days in the planner" with scenarios {
+  play(() => {
+    hal = lodge_on(5).hal
+    mark_never_early(hal, "Taps")
+    kill()
+    start([])
+    expect planned_visits(hal) == [
+      "5 Walk",
+      "7 Taps +Walk",
+      "11 Walk",
+      "13 Taps +Walk +Generator",
+      "17 Walk",
+      "19 Taps Fridge",
+    ]
+  })
+}
+
+test "the extras go by his days off" with scenarios {
+  play(() => {
+    set_calendar(none, [:saturday, :sunday])
+    expect planned_visits(lodge_on(1, returns: 22).hal) == [
+      "5 Walk Taps",
+      "9 Walk +Taps",
+      "12 Walk +Taps +Generator",
+      "16 Walk +Taps",
+      "19 Walk Taps Fridge",
+    ]
+  })
+}
+
+test "the end of the four weeks makes no difference to what's an extra" with scenarios {
+  play(() => {
+    (hal, _) = (handyman(), family_away("Lodge", "ann", 1, none))
+
+    // The last day is the 28th. The next visit is 26 days after the 27th, when Roof falls due.
+    _ = (added_check(hal, "Walk", 26), added_check(hal, "Air", 51), added_check(hal, "Roof", 52))
+    expect planned_visits(hal) == ["27 Walk +Air"]
   })
 }

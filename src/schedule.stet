@@ -242,80 +242,3 @@ pub fn due_today(
   due = try next_due(timing, spell, last_done, days_off)
   if due.day <= today { due } else { none }
 }
-
-// The visit that follows one on `last_done`, if it's by `last_day`. A late one is made today.
-spec fn visit_after(
-  timing: Timing,
-  spell: Spell,
-  last_done: Day?,
-  days_off: [Weekday],
-  today: Day,
-  last_day: Day,
-) -> Due? {
-  due = try next_due(timing, spell, last_done, days_off)
-  visit = if due.day < today { Due { day: today, reason: due.reason } } else { due }
-  if visit.day <= last_day and spell.covers(visit.day) { visit } else { none }
-}
-
-// The day that a check was last done, once the first `count` of these visits have been made.
-spec fn done_after(last_done: Day?, visits: [Due], count: Int) -> Day? {
-  if visits.get(count - 1) is some(visit) { Day.of(visit.day) } else { last_done }
-}
-
-// The days from `today` through `last_day` that a check will be needed, if each is done on time.
-// One that's already due is put down for today.
-pub fn forecast(
-  timing: Timing,
-  spell: Spell,
-  last_done: Day?,
-  days_off: [Weekday],
-  today: Day,
-  last_day: Day,
-) -> List<Due> {
-  spec since = max(spell.leaves, last_done else spell.leaves)
-  claim every due in result { spell.covers(due.day) and today <= due.day <= last_day }
-
-  // Each visit is the one that falls due after the one before it, and none follows the last.
-  claim every i in 0..=result.size {
-    result.get(i)
-      == visit_after(timing, spell, done_after(last_done, result, i), days_off, today, last_day)
-  }
-
-  // If he keeps to it, no day of these ends with the check having waited as long as it can.
-  claim if timing.wait is some(wait) {
-    every day in today..=last_day {
-      if spell.covers(day) and day - since >= wait {
-        any due in result { day - wait < due.day <= day }
-      }
-    }
-  }
-
-  // If he works on one of the days that it's wanted in for a return, and that's still to come, it's
-  // planned for one of those days.
-  claim if timing.lead is some(lead) and spell.returns is some(back) and since < back - lead {
-    if today < back <= last_day + 1 and not is_off_throughout(back - lead, back - 1, days_off) {
-      any due in result { back - lead <= due.day }
-    }
-  }
-
-  var planned = List<Due>(), done = last_done
-  loop {
-    invariant done == done_after(last_done, planned, planned.size)
-    invariant every i in 0..planned.size {
-      planned.get(i)
-        == visit_after(timing, spell, done_after(last_done, planned, i), days_off, today, last_day)
-    }
-
-    invariant if timing.wait is some(wait) {
-      every day in today..spell.idle_since(done) + wait {
-        day - since < wait or any due in planned { day - wait < due.day <= day }
-      }
-    }
-
-    next = next_due(timing, spell, done, days_off) else return planned
-    day = max(next.day, today)
-    if day > last_day or not spell.covers(day) { return planned }
-    planned.push(Due { day, reason: next.reason })
-    done = day
-  }
-}

@@ -1,11 +1,19 @@
+import ./extras { Chore, Timetable }
+
 // Day 4 was a Monday, so days 9 and 10 are a weekend, and so are 16 and 17.
 const weekend: List<Weekday> = [:saturday, :sunday]
 
 const weekly = Timing { wait: 7, lead: none }
 const two_days_before = Timing { wait: none, lead: 2 }
 
+// A check that's alone at its home is never an extra, so its forecast has just its own days.
+fn forecast(timing: Timing, timetable: Timetable, today: Day, last_day: Day) -> List<Int> {
+  alone = Chore { id: "taps", name: "Taps", timing, is_never_early: false, last_done: none }
+  timetable.forecast([alone], today, last_day).map(visit => visit.day)
+}
+
 fn days_needed(timing: Timing, leaves: Day, returns: Day?, days_off: [Weekday] = []) -> List<Int> {
-  forecast(timing, Spell { leaves, returns }, none, days_off, leaves, 30).map(due => due.day)
+  forecast(timing, Timetable { spell: Spell { leaves, returns }, days_off }, leaves, 30)
 }
 
 test "the days off fall on the calendar's weekdays" (day: Day) {
@@ -64,9 +72,10 @@ test "a check stays on a day off if there has been no working day since it was d
 }
 
 test "a late check is put down for today, and the next counts from then" {
-  planned = forecast(weekly, Spell { leaves: 0, returns: none }, none, [], 10, 25)
-  expect planned.map(due => due.day) == [10, 17, 24]
-  expect forecast(weekly, Spell { leaves: 0, returns: 10 }, none, [], 10, 25).is_empty()
+  away = Timetable { spell: Spell { leaves: 0, returns: none }, days_off: [] }
+  expect forecast(weekly, away, 10, 25) == [10, 17, 24]
+  back = Timetable { ..away, spell: Spell { leaves: 0, returns: 10 } }
+  expect forecast(weekly, back, 10, 25).is_empty()
 }
 
 type Nights = Int where 0 <= it <= 30

@@ -7,3 +7,4 @@ h3 a:hover { text-decoration: underline }
 dl { display: grid; grid-template-columns: auto 1fr; gap: 0.4rem 0.85rem; font-size: 0.9em }
 dt { margin: 0; font-weight: 600; color: var(--foreground); white-space: nowrap }
 dd { margin: 0 }
+.early { grid-column: 2; margin-top: -0.4rem; color: var(--muted-foreground) }

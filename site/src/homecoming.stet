@@ -16,6 +16,9 @@ pub view HomecomingCard(homecoming: Homecoming, today: Date) {
             if visit.day == today { "Today" } else { "{words.date(visit.day, today)}" }
           </dt>
           <dd>{visit.checks.join(" · ")}</dd>
+          if not visit.extras.is_empty() {
+            <dd class="early">"Extra: {visit.extras.join(" · ")}"</dd>
+          }
         }
       </dl>
     }

@@ -16,7 +16,7 @@ view PlannerScreen() at "/planner" in Shell {
   <header>
     <hgroup>
       <h1>"Planner"</h1>
-      <p>"The next four weeks, if each check is done on its day."</p>
+      <p>"The next four weeks, if you do the extras on each day that something is due."</p>
     </hgroup>
   </header>
   if @outlook.homes.is_empty() {
@@ -91,7 +91,8 @@ view Bar(home: Text, stretch: Stretch, outlook: Outlook) {
     style.grid-column-end={min(end, edge)}
   ></span>
   for visit in stretch.visits {
-    told = "{words.date(visit.day, today)}: {visit.checks.join(", ")}"
+    early: Text = if visit.extras.is_empty() { "" } else { ". Extra: {visit.extras.join(", ")}" }
+    told = "{words.date(visit.day, today)}: {visit.checks.join(", ")}{early}"
     <span
       class="stop"
       role="img"
@@ -100,7 +101,7 @@ view Bar(home: Text, stretch: Stretch, outlook: Outlook) {
       data-tip={told}
       style.grid-column-start={column_of(visit.day, today)}
     >
-      {visit.checks.size}
+      if visit.extras.is_empty() { "{visit.checks.size}" } else { "{visit.checks.size}+{visit.extras.size}" }
     </span>
   }
   if end < edge {
@@ -112,7 +113,8 @@ view Legend() {
   <p class="legend muted">
     <span><i class="bar leave"></i>"Leave"</span>
     <span><i class="bar between_postings"></i>"Between postings"</span>
-    <span><i class="stop">"2"</i>"Checks that day"</span>
+    <span><i class="stop">"2"</i>"Checks due that day"</span>
+    <span><i class="stop">"2+1"</i>"With an extra"</span>
     <span><i class="return"><Icon name={icons.plane_landing}/></i>"Return"</span>
   </p>
 }
