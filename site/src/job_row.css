@@ -19,7 +19,7 @@ button.mark:hover { border-color: var(--good); color: var(--good) }
 .done .mark { border: 0; background: var(--good); color: white }
 .done .mark.problem { background: var(--bad) }
 
-.idle { display: flex; gap: 0.5rem; align-items: center }
+.idle { display: flex; flex-wrap: wrap; gap: 0.15rem 0.5rem; align-items: center }
 .track { display: flex; flex: none; width: 3.5rem; height: 5px; overflow: hidden; border-radius: 3px; background: var(--border) }
 .track > span { background: var(--primary-text) }
 .track.over > span { background: var(--bad) }

@@ -49,7 +49,7 @@
   font-style: normal;
   font-weight: 600;
 }
-.stop { width: auto; min-width: 1.45rem; padding-inline: 0.15rem; border-radius: 1rem }
+.stop { width: auto; min-width: 1.45rem; padding-inline: 0.2rem; border-radius: 1rem }
 .stop { background: var(--primary); color: var(--primary-foreground); cursor: default }
 .return { background: var(--brass); color: var(--night) }
 
