@@ -5,7 +5,7 @@ import random
 import server/scenarios { TestClient, day, move_clock }
 import ./absences { running_absence }
 import ./account { signed_in }
-import ./checks { added_check, handyman }
+import ./checks { added_check, handyman, mark_never_early }
 import ./handover { tenancy_of }
 import ./home_page
 import ./homes { added_home, resident_of }
@@ -14,7 +14,7 @@ import ./main { play }
 import ./people { id_of }
 import ./rounds
 
-data ModelCheck { id: Text, wait: Int, lead: Int }
+data ModelCheck { id: Text, wait: Int, lead: Int, is_marked: Bool }
 
 // Days are counted from March 1. `trip` is the absence that's running or to come, and `seen_ticks`
 // has the day of each tick that the family can see. Their own count of idle days, `seen_idle`,
@@ -55,6 +55,40 @@ fn ModelHome.pass_a_night(edit self, today: Int) {
   if @trip?.1 == today + 1 { (@trip, @last_return) = (none, today + 1) }
 }
 
+fn ModelHome.due(self, needed: [ModelCheck], today: Int) -> List<Bool> {
+  List.filled_by(2, at => @standing(at, needed[at], today) is :late | :due | :due_for_return)
+}
+
+// The day on which each check would fall due, if he did today those that `does` says.
+fn ModelHome.days_due(self, needed: [ModelCheck], today: Int, does: [Bool]) -> List<Int?> {
+  var home = copy self, found: List<Int?> = [none, none], now = today
+  for at in 0..2 {
+    if does[at] { home.idle[at] = 0 }
+  }
+
+  loop {
+    home.pass_a_night(now)
+    now += 1
+    if not home.is_empty(now) { return found }
+    for at, is_due in home.due(needed, now) {
+      if is_due and found[at] is none { found[at] = now }
+    }
+  }
+}
+
+// Whether each check is due or an extra.
+fn ModelHome.left(self, needed: [ModelCheck], today: Int) -> List<Bool> {
+  due = @due(needed, today)
+  if not due.has(true) and not @is_done.has(true) { return due }
+  own_days = @days_due(needed, today, [false, false])
+  all_he_may = List.filled_by(2, at => due[at] or not needed[at].is_marked)
+  unavoidable = @days_due(needed, today, all_he_may).filter_map(it => it).min() else 1_000
+  List.filled_by(2, at => {
+    is_sooner = own_days[at] is some(own) and own < unavoidable
+    due[at] or (not needed[at].is_marked and not @is_done[at] and is_sooner)
+  })
+}
+
 fn ModelHome.go_away(edit self, today: Int, leaves: Int, returns: Int) {
   if @trip is not none { return }
   recording = Server.absences.record(@id, Plan { leaves: date(leaves), returns: date(returns) })
@@ -82,6 +116,19 @@ fn ModelHome.tick(edit self, hal: TestClient, at: Int, check: ModelCheck, today:
   }
 
   hal.send(ticking)
+  @note_tick(at, today)
+}
+
+fn ModelHome.tick_all(edit self, hal: TestClient, needed: [ModelCheck], today: Int) {
+  if not @is_empty(today) { return }
+  places = [0, 1].filter(at => @left(needed, today)[at])
+  check_ids = places.map(at => needed[at].id)
+  seen = rounds.ChecksLeft { home_id: @id, day: date(today), check_ids }
+  hal.send(Server.rounds.tick_all(Seen.of(seen)))
+  for at in places { @note_tick(at, today) }
+}
+
+fn ModelHome.note_tick(edit self, at: Int, today: Int) {
   @idle[at] = 0
   @seen_idle[at] = 0
   @is_done[at] = true
@@ -112,6 +159,13 @@ fn ModelHome.compare(self, board: rounds.Rounds, needed: [ModelCheck], today: In
   expect board.can_wait.has(listed[0]) == standings.all(it => it is :waiting)
   expect listed[0].jobs.map(job => job.idle_days) == @idle
   expect page.jobs.map(job => job.idle_days) == @seen_idle
+
+  (due, left) = (@due(needed, today), @left(needed, today))
+  extras = [0, 1].filter(at => left[at] and not due[at])
+  own_days = @days_due(needed, today, [false, false])
+  expect listed[0].extras.map(job => (job.check_id, job.next))
+    == extras.map(at => (needed[at].id, own_days[at].map(date)))
+  expect listed[0].next_visit == @days_due(needed, today, left).filter_map(it => it).min().map(date)
 }
 
 test "the board and each family's screen agree with a model that counts the days" (seed: u8)
@@ -125,8 +179,13 @@ test "the board and each family's screen agree with a model that counts the days
         id: added_check(hal, name, wait, schedule.LeadDays.of(lead)),
         wait,
         lead,
+        is_marked: rng.below(4) == 0,
       }
     )
+
+    for at, name in ["Taps", "Air"] {
+      if needed[at].is_marked { mark_never_early(hal, name) }
+    }
 
     var model = ["ann", "bo"].map(name => {
       id = added_home(name)
@@ -135,11 +194,12 @@ test "the board and each family's screen agree with a model that counts the days
 
     while today < 28 {  // A session lasts 30 days.
       (which, at, leaves) = (rng.below(2), rng.below(2), today + rng.below(2))
-      match rng.below(16) {
+      match rng.below(17) {
         0..=3 => model[which].go_away(today, leaves, leaves + 1 + rng.below(9))
         4..=8 => model[which].tick(hal, at, needed[at], today)
         9 => model[which].come_home(today)
         10 => model[which].hand_over(office, today, today + rng.below(7))
+        11 => model[which].tick_all(hal, needed, today)
         else => {
           move_clock(day)
           for edit home in model { home.pass_a_night(today) }
