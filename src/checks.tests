@@ -12,7 +12,8 @@ pub fn added_check(hal: TestClient, name: Str, wait: IdleDays?, lead: LeadDays? 
 }
 
 pub fn listed_check(hal: TestClient, name: Str) -> ListedCheck {
-  hal.send(Server.checks.list()).first_where(it => it.details.name == name) else panic("it's listed")
+  hal.send(Server.checks.list()).first_where(it => it.details.name == name)
+    else panic("it's listed")
 }
 
 pub fn mark_never_early(hal: TestClient, name: Str) {

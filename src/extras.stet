@@ -9,8 +9,6 @@ pub data Chore { id: Text, name: Text, timing: Timing, is_never_early: Bool, las
 // A tick can have a later date than today's, if the time zone has been moved west since.
 fn Chore.is_done(self, today: Day) -> Bool { @last_done is some(day) and day >= today }
 
-fn Chore.last_done_if_ticked(self, today: Day) -> Day { max(@last_done else today, today) }
-
 // What all of a home's checks go by during one absence.
 pub data Timetable { spell: Spell, days_off: List<Weekday> }
 
@@ -22,26 +20,87 @@ fn Timetable.is_due(self, chore: Chore, today: Day) -> Bool {
   schedule.due_today(chore.timing, @spell, chore.last_done, @days_off, today) is not none
 }
 
+// ## The rule, as NOTES.md gives it
+
+// These are for the claims alone, and go straight to the schedule.
+pub spec fn Timetable.needs(self, chore: Chore, day: Day) -> Bool {
+  schedule.due_today(chore.timing, @spell, chore.last_done, @days_off, day) is not none
+}
+
+spec fn Timetable.own_day(self, chore: Chore) -> Int? {
+  schedule.next_due(chore.timing, @spell, chore.last_done, @days_off)?.day
+}
+
+spec fn was_done(chore: Chore, today: Day) -> Bool { chore.last_done is some(day) and day >= today }
+
+spec fn ticked(chore: Chore, today: Day) -> Chore {
+  if was_done(chore, today) { chore } else { Chore { ..chore, last_done: today } }
+}
+
+// A check as it would stand if he did all that he may today.
+spec fn Timetable.at_best(self, chore: Chore, today: Day) -> Chore {
+  if chore.is_never_early and not @needs(chore, today) { chore } else { ticked(chore, today) }
+}
+
+pub spec fn Timetable.is_extra(self, chore: Chore, chores: [Chore], today: Day) -> Bool {
+  opaque
+
+  day = @own_day(chore) else return false
+  (any other in chores { @needs(other, today) or was_done(other, today) })
+    and not (chore.is_never_early or @needs(chore, today) or was_done(chore, today))
+    and every other in chores {
+      not (@own_day(@at_best(other, today)) is some(next) and next <= day)
+    }
+}
+
+// A check as it stands once he has done all that's listed.
+spec fn Timetable.after_card(self, chore: Chore, chores: [Chore], today: Day) -> Chore {
+  if @needs(chore, today) or @is_extra(chore, chores, today) { ticked(chore, today) } else { chore }
+}
+
+// Whether he's next needed on just that day once he has done all that's listed, or never if it's
+// none.
+pub spec fn Timetable.is_next_visit(self, next: Int?, chores: [Chore], today: Day) -> Bool {
+  opaque
+
+  is_quiet_until_then = every chore in chores {
+    every day: Day {
+      not @needs(@after_card(chore, chores, today), day) or (next is some(first) and first <= day)
+    }
+  }
+
+  is_quiet_until_then
+    and if next is some(first) {
+      first > today and any chore in chores { @own_day(@after_card(chore, chores, today)) == first }
+    }
+}
+
+// ## Today's card
+
 // Whether `day` comes first. None stands for a day that never comes.
 fn is_before(day: Int?, other: Int?) -> Bool {
   day is some(first) and not (other is some(second) and second <= first)
 }
 
-// The first day on which anything would fall due, if he did today the checks that `does` picks.
-fn Timetable.visit_after(self, chores: [Chore], today: Day, does: fn(Chore) -> Bool) -> Int? {
-  var first: Int? = none
-  for chore in chores {
-    last_done = if does(chore) { some(chore.last_done_if_ticked(today)) } else { chore.last_done }
-    day = @falls_due(chore.timing, last_done)
-    if is_before(day, first) { first = day }
-  }
+// The first day on which anything falls due, as the checks stand.
+fn Timetable.first_due(self, chores: [Chore]) -> Int? {
+  claim every chore in chores { not is_before(@own_day(chore), result) }
+  claim result is none or any chore in chores { @own_day(chore) == result }
 
-  first
+  chores.filter_map(chore => @falls_due(chore.timing, chore.last_done)).min()
 }
 
 // The visit that he can't avoid however much he does today, or none if he needn't come again.
 fn Timetable.unavoidable_visit(self, chores: [Chore], today: Day) -> Int? {
-  @visit_after(chores, today, chore => not chore.is_never_early or @is_due(chore, today))
+  claim every chore in chores { not is_before(@own_day(@at_best(chore, today)), result) }
+  claim result is none or any chore in chores { @own_day(@at_best(chore, today)) == result }
+
+  days = chores.filter_map(chore => {
+    is_left = chore.is_done(today) or (chore.is_never_early and not @is_due(chore, today))
+    @falls_due(chore.timing, if is_left { chore.last_done } else { today })
+  })
+
+  days.min()
 }
 
 fn Timetable.saves_a_trip(self, chore: Chore, today: Day, unavoidable: Int?) -> Bool {
@@ -55,12 +114,41 @@ fn Timetable.saves_a_trip(self, chore: Chore, today: Day, unavoidable: Int?) -> 
 pub data Card { due: List<Chore>, extras: List<Chore>, next_visit: Int? }
 
 pub fn Timetable.card(self, chores: [Chore], today: Day) -> Card {
+  require not @spell.is_over(today)
+  claim result.due == chores.filter(chore => @needs(chore, today))
+  claim result.extras == chores.filter(chore => @is_extra(chore, chores, today))
+  claim @is_next_visit(result.next_visit, chores, today)
+
   has_visit = chores.any(chore => @is_due(chore, today) or chore.is_done(today))
   unavoidable = @unavoidable_visit(chores, today)
+  prove every chore in chores {
+    (has_visit and @saves_a_trip(chore, today, unavoidable)) == @is_extra(chore, chores, today)
+  }
+
   Card {
     due: chores.filter(chore => @is_due(chore, today)),
     extras: chores.filter(chore => has_visit and @saves_a_trip(chore, today, unavoidable)),
-    next_visit: if has_visit { unavoidable } else { @visit_after(chores, today, _ => false) },
+    next_visit: if has_visit { unavoidable } else { @first_due(chores) },
+  }
+}
+
+// Ticking off one listed check adds or drops no other.
+pub proof fn card_holds_still(
+  timetable: Timetable,
+  before: [Chore],
+  after: [Chore],
+  at: Int,
+  today: Day,
+) {
+  require 0 <= at < before.size and after.size == before.size
+  require timetable.needs(before[at], today) or timetable.is_extra(before[at], before, today)
+  require every i, chore in before {
+    after[i] == if i == at { ticked(chore, today) } else { chore }
+  }
+
+  claim every i, chore in before {
+    timetable.is_extra(after[i], after, today)
+      == (i != at and timetable.is_extra(chore, before, today))
   }
 }
 

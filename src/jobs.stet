@@ -53,8 +53,28 @@ pub fn latest_tick(ticks: [(Text, Tick)], check_id: Str) -> Tick? {
   latest
 }
 
+// Whether `listed` has just the checks that a home needs, as they're saved, with their latest
+// ticks.
+pub spec fn are_chores(listed: [Chore], db: State, home_id: Str, ticks: [(Text, Tick)]) -> Bool {
+  has_all = every id: Text {
+    if db.checks.row(id) is some(check) and check.applies_to(home_id) {
+      any chore in listed { chore.id == id }
+    }
+  }
+
+  has_all and every chore in listed {
+    db.checks.row(chore.id) is some(check)
+      and check.applies_to(home_id)
+      and (chore.name, chore.timing, chore.is_never_early)
+        == (check.name, check.timing, check.is_never_early)
+      and chore.last_done == latest_tick(ticks, chore.id).map(tick => tick.day.day_number())
+  }
+}
+
 // The checks that a home needs, each with the day of its latest tick.
 pub fn chores_at(db: State, home_id: Str, ticks: [(Text, Tick)]) -> List<Chore> {
+  claim are_chores(result, db, home_id, ticks)
+
   checks_for(db, home_id).map(((id, check)) => Chore {
     id,
     name: check.name,

@@ -8,7 +8,7 @@ import ./account
 import ./checks
 import ./entries
 import ./entries { Entry }
-import ./extras { Card, Timetable }
+import ./extras { Card, Chore, Timetable }
 import ./homes
 import ./household { Note, Plan }
 import ./jobs
@@ -63,6 +63,35 @@ spec fn is_shown_truly(home: EmptyHome, db: State, user: User, day: Date) -> Boo
       access.ticks(db, user, home.id),
       day,
     )
+    and has_its_card(
+      home,
+      db,
+      access.spell(db, user, home.id, home.plan),
+      access.ticks(db, user, home.id),
+      day,
+    )
+}
+
+// Whether a home is shown with just its extras, and the day that he's next needed if he does them.
+spec fn has_its_card(
+  home: EmptyHome,
+  db: State,
+  spell: Spell,
+  ticks: [(Text, Tick)],
+  day: Date,
+) -> Bool {
+  opaque
+
+  (timetable, today) = (Timetable { spell, days_off: db.calendar.days_off }, day.day_number())
+  if jobs.chores_at(db, home.id, ticks) returns chores {
+    (every job in home.extras { home.jobs.has(job) })
+      and (every job in home.jobs {
+        home.extras.has(job) == any chore in chores {
+          chore.id == job.check_id and timetable.is_extra(chore, chores, today)
+        }
+      })
+      and timetable.is_next_visit(home.next_visit.map(next => next.day_number()), chores, today)
+  }
 }
 
 export query today(user: User, db: State, now: Now) -> Rounds {
@@ -143,7 +172,7 @@ fn empty_homes(db: State, user: User, day: Date) -> List<EmptyHome> {
     (spell, ticks) = (access.spell(db, user, id, plan), access.ticks(db, user, id))
     standings = jobs.at_home(db, user, id, spell, ticks, day)
     card = card_at(db, id, spell, ticks, day)
-    found.push(EmptyHome {
+    listed_home = EmptyHome {
       id,
       name: home.name,
       address: home.address,
@@ -154,19 +183,40 @@ fn empty_homes(db: State, user: User, day: Date) -> List<EmptyHome> {
       extras: standings.filter(job => card.extras.any(extra => extra.id == job.check_id)),
       next_visit: card.next_visit.map(next => Date.from_day_number(next)),
       left: left_on(card, id, day),
-    })
+    }
+
+    prove has_its_card(listed_home, db, spell, ticks, day)
+    prove is_shown_truly(listed_home, db, user, day)
+    found.push(listed_home)
   }
 
   found.sorted_by(home => home.plan.spell().returns else Int.max_value())
 }
 
+spec fn is_card_for(card: Card, chores: [Chore], db: State, spell: Spell, day: Date) -> Bool {
+  (timetable, today) = (Timetable { spell, days_off: db.calendar.days_off }, day.day_number())
+  card.due == chores.filter(chore => timetable.needs(chore, today))
+    and card.extras == chores.filter(chore => timetable.is_extra(chore, chores, today))
+    and timetable.is_next_visit(card.next_visit, chores, today)
+}
+
 fn card_at(db: State, home_id: Str, spell: Spell, ticks: [(Text, Tick)], day: Date) -> Card {
+  require not spell.is_over(day.day_number())
+  claim is_card_for(result, jobs.chores_at(db, home_id, ticks), db, spell, day)
+
   timetable = Timetable { spell, days_off: db.calendar.days_off }
   timetable.card(jobs.chores_at(db, home_id, ticks), day.day_number())
 }
 
 // The ids are sorted, so that they're the same if an edit has made an extra due.
 fn left_on(card: Card, home_id: Str, day: Date) -> ChecksLeft {
+  claim result.home_id == home_id and result.day == day
+  claim every id: Text {
+    result.check_ids.has(id)
+      == ((any chore in card.due { chore.id == id })
+        or (any chore in card.extras { chore.id == id }))
+  }
+
   ChecksLeft { home_id, day, check_ids: (card.due + card.extras).map(chore => chore.id).sorted() }
 }
 
@@ -201,6 +251,7 @@ export mutation tick(
         and peek(stored) is some(saved)
         and (saved.check_id, saved.day) == (check_id, date)
         and (saved.note, saved.is_problem) == (note, is_problem)
+        and (stored.owner, saved.by, saved.repair) == (home_id, user.id, none)
     }
   }
 
@@ -265,7 +316,68 @@ fn running_plan(db: State, user: User, home_id: Str, day: Date) -> Plan {
     else fail calls.invalid("{home.name} is occupied, so it's off the rounds.")
 }
 
+// Whether these are just the checks that are due or extra.
+spec fn are_left(left: ChecksLeft, db: State, spell: Spell, ticks: [(Text, Tick)]) -> Bool {
+  (timetable, today) = (Timetable { spell, days_off: db.calendar.days_off }, left.day.day_number())
+  if jobs.chores_at(db, left.home_id, ticks) returns chores {
+    every id: Text {
+      left.check_ids.has(id) == any chore in chores {
+        chore.id == id
+          and (timetable.needs(chore, today) or timetable.is_extra(chore, chores, today))
+      }
+    }
+  }
+}
+
+// Whether `after` has a tick with no note for each of these checks, and no other tick is touched.
+spec fn adds_just(
+  before: State,
+  after: State,
+  user: User,
+  home_id: Str,
+  day: Date,
+  check_ids: [Text],
+) -> Bool {
+  has_each = every check_id in check_ids {
+    any key: (Text, Text) {
+      before.ticks.row(key) is none
+        and after.ticks.row(key) is some(stored)
+        and peek(stored)?.check_id == check_id
+    }
+  }
+
+  has_each and every key: (Text, Text) {
+    if before.ticks.row(key) is none and after.ticks.row(key) is some(stored) {
+      peek(stored) is some(saved)
+        and (key.0, stored.owner) == (home_id, home_id)
+        and check_ids.has(saved.check_id)
+        and (saved.day, saved.by) == (day, user.id)
+        and saved.note == ""
+        and not saved.is_problem
+        and saved.repair is none
+    } else {
+      identical(after.ticks.row(key), before.ticks.row(key))
+    }
+  }
+}
+
 export mutation tick_all(user: User, edit db: State, edit tx: Tx, seen: Seen<ChecksLeft>) {
+  claim if succeeds {
+    seen.value.day == (old db).calendar.today(old tx.now)
+      and adds_just(old db, db, user, seen.value.home_id, seen.value.day, seen.value.check_ids)
+  }
+
+  // They're the checks that are left there now, and not just when he looked.
+  claim if succeeds {
+    absence_at(old db, seen.value.home_id, seen.value.day) is some(plan)
+      and are_left(
+        seen.value,
+        old db,
+        access.spell(old db, user, seen.value.home_id, plan),
+        access.ticks(old db, user, seen.value.home_id),
+      )
+  }
+
   access.permit(user, :do_rounds)
   (home_id, day) = (seen.value.home_id, db.calendar.today(tx.now))
   if seen.value.day != day {
@@ -273,13 +385,33 @@ export mutation tick_all(user: User, edit db: State, edit tx: Tx, seen: Seen<Che
   }
 
   spell = access.spell(db, user, home_id, running_plan(db, user, home_id, day))
-  left = left_on(card_at(db, home_id, spell, access.ticks(db, user, home_id), day), home_id, day)
+  ticks = access.ticks(db, user, home_id)
+  left = left_on(card_at(db, home_id, spell, ticks, day), home_id, day)
+  prove are_left(left, db, spell, ticks)
   seen.check_unchanged(
     left,
     "The checks that are left have changed since you saw them, so nothing was ticked off.",
   )
 
-  for check_id in left.check_ids { tick(user, edit db, edit tx, home_id, check_id) }
+  for at, check_id in left.check_ids {
+    invariant adds_just(old db, db, user, home_id, day, left.check_ids[..at])
+    invariant every key: (Text, Text) {
+      if (old db).ticks.row(key) is none
+          and db.ticks.row(key) is some(stored)
+          and peek(stored) is some(saved) {
+        every other: (Text, Text) {
+          if other != key
+              and other.0 == home_id
+              and db.ticks.row(other) is some(row)
+              and peek(row) is some(earlier) {
+            earlier.check_id != saved.check_id or earlier.day != day
+          }
+        }
+      }
+    }
+
+    tick(user, edit db, edit tx, home_id, check_id)
+  }
 }
 
 export mutation undo(user: User, edit db: State, edit tx: Tx, seen: Seen<Entry>) {

@@ -242,3 +242,18 @@ pub fn due_today(
   due = try next_due(timing, spell, last_done, days_off)
   if due.day <= today { due } else { none }
 }
+
+// Doing a check later never makes it fall due sooner.
+pub proof fn later_is_no_sooner(
+  timing: Timing,
+  spell: Spell,
+  earlier: Day?,
+  later: Day?,
+  days_off: [Weekday],
+) {
+  require spell.idle_since(earlier) <= spell.idle_since(later)
+
+  claim if next_due(timing, spell, later, days_off) is some(second) {
+    next_due(timing, spell, earlier, days_off) is some(first) and first.day <= second.day
+  }
+}

@@ -64,7 +64,9 @@ view CheckFields(edit details: Draft<CheckDetails>, all_homes: List<ListedHome>)
     <input type="checkbox" checked={edit @details.is_never_early}/>
     "Never bring this forward"
   </label>
-  <small class="muted">"For work such as dosing a pool. It won't be offered early to save a trip."</small>
+  <small class="muted">
+    "For work such as dosing a pool. It won't be offered early to save a trip."
+  </small>
   <div class="field">
     <label for="only-at">"Only at these homes"</label>
     <combobox.MultiSelect

@@ -101,7 +101,11 @@ view Bar(home: Text, stretch: Stretch, outlook: Outlook) {
       data-tip={told}
       style.grid-column-start={column_of(visit.day, today)}
     >
-      if visit.extras.is_empty() { "{visit.checks.size}" } else { "{visit.checks.size}+{visit.extras.size}" }
+      if visit.extras.is_empty() {
+        "{visit.checks.size}"
+      } else {
+        "{visit.checks.size}+{visit.extras.size}"
+      }
     </span>
   }
   if end < edge {

@@ -108,7 +108,13 @@ view Visit(home: EmptyHome, today: Date) {
         <h3>"While you're there"</h3>
         <ul class="list">
           for job in home.extras {
-            <JobRow job={job} home_id={home.id} home_name={home.name} today={today} may_tick={true}/>
+            <JobRow
+              job={job}
+              home_id={home.id}
+              home_name={home.name}
+              today={today}
+              may_tick={true}
+            />
           }
         </ul>
       </div>
