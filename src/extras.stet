@@ -1,5 +1,7 @@
 // What else to do at a visit, so as to save a trip. These are pure functions, which leave it to
 // schedule.stet to say when a check falls due.
+part proofs/extras
+
 import ./schedule
 import ./schedule { Day, Spell, Timing, Weekday }
 
@@ -157,12 +159,127 @@ pub proof fn card_holds_still(
 // The names of the checks that he does on a day.
 pub data PlannedVisit { day: Day, due: List<Text>, extras: List<Text> }
 
+spec fn PlannedVisit.has(self, chore: Chore) -> Bool {
+  @due.has(chore.name) or @extras.has(chore.name)
+}
+
+spec fn Timetable.needs_any(self, chores: [Chore], day: Day) -> Bool {
+  any chore in chores { @needs(chore, day) }
+}
+
+// Whether a visit has just what that day's card would list.
+spec fn Timetable.is_as_listed(self, visit: PlannedVisit, chores: [Chore]) -> Bool {
+  visit.due == chores.filter(chore => @needs(chore, visit.day)).map(chore => chore.name)
+    and visit.extras
+      == chores.filter(chore => @is_extra(chore, chores, visit.day)).map(chore => chore.name)
+}
+
+// The checks on the morning of `day`, if since `today` he has done all that was listed whenever
+// something was due.
+spec fn Timetable.kept_to(self, chores: [Chore], today: Day, day: Int) -> [Chore] {
+  decreases max(day - today, 0)
+
+  if day <= today { return chores }
+  eve = Day.of(day - 1) else return chores
+  before = @kept_to(chores, today, eve)
+  if @needs_any(before, eve) {
+    before.map(chore => @after_card(chore, before, eve))
+  } else {
+    before
+  }
+}
+
+// The same, if he had only ever done what was due.
+spec fn Timetable.without_extras(self, chores: [Chore], today: Day, day: Int) -> [Chore] {
+  decreases max(day - today, 0)
+
+  if day <= today { return chores }
+  eve = Day.of(day - 1) else return chores
+  @without_extras(chores, today, eve)
+    .map(chore => if @needs(chore, eve) { ticked(chore, eve) } else { chore })
+}
+
+// On how many days before `end` he would then be needed.
+spec fn Timetable.visits_without_extras(self, chores: [Chore], today: Day, end: Int) -> Int {
+  decreases max(end - today, 0)
+
+  if end <= today { return 0 }
+  day = Day.of(end - 1) else return 0
+  is_needed = @needs_any(@without_extras(chores, today, day), day)
+  @visits_without_extras(chores, today, day) + if is_needed { 1 } else { 0 }
+}
+
+// Whether no day from `today` until `end` closes with this check having waited as long as it can.
+spec fn Timetable.is_in_time(
+  self,
+  chore: Chore,
+  planned: [PlannedVisit],
+  today: Day,
+  end: Int,
+) -> Bool {
+  wait = chore.timing.wait else return true
+  every day in today..end {
+    if @spell.covers(day) and day - @spell.idle_since(chore.last_done) >= wait {
+      any visit in planned { day - wait < visit.day <= day and visit.has(chore) }
+    }
+  }
+}
+
 // The visits from `today` through `last_day`, if he does all that's listed on each day that
 // something is due. A check that's already due is put down for today.
 pub fn Timetable.forecast(self, chores: [Chore], today: Day, last_day: Day) -> List<PlannedVisit> {
+  // There's one visit on each day that something is due, with what its card lists, and no other.
+  claim result.strictly_sorted((a, b) => a.day < b.day)
+  claim every visit in result {
+    today <= visit.day <= last_day
+      and @spell.covers(visit.day)
+      and @needs_any(@kept_to(chores, today, visit.day), visit.day)
+      and @is_as_listed(visit, @kept_to(chores, today, visit.day))
+  }
+
+  claim every day in today..=last_day {
+    if @needs_any(@kept_to(chores, today, day), day) {
+      any visit in result { visit.day == day }
+    }
+  }
+
+  // If he keeps to it, no check waits longer than it can.
+  claim every chore in chores { @is_in_time(chore, result, today, last_day + 1) }
+
+  // Nothing is left to do at a return, on any of the schedule's grounds.
+  claim if @spell.returns is some(back) and today < back <= last_day + 1 {
+    every chore in @kept_to(chores, today, back) { @own_day(chore) is none }
+  }
+
+  // If he works on one of the days that a check is wanted in for a return, and that's still to
+  // come, it's planned for one of those days.
+  claim if @spell.returns is some(back) and today < back <= last_day + 1 {
+    every chore in chores {
+      if chore.timing.lead is some(lead)
+          and @spell.idle_since(chore.last_done) < back - lead
+          and any day in back - lead..back { not schedule.is_day_off(day, @days_off) } {
+        any visit in result { back - lead <= visit.day and visit.has(chore) }
+      }
+    }
+  }
+
+  // The extras never cost him a trip.
+  claim result.size <= @visits_without_extras(chores, today, last_day + 1)
+
   var planned = List<PlannedVisit>(), standing: List<Chore> = chores
   for day in today..last_day + 1 {
+    invariant standing == @kept_to(chores, today, day)
+    invariant planned.size == @visit_count(chores, today, day)
+    invariant planned.strictly_sorted((a, b) => a.day < b.day)
+    invariant @is_plan_until(planned, chores, today, day)
+
     if standing.any(chore => @is_due(chore, day)) { planned.push(@visit(edit standing, day)) }
+  }
+
+  proof {
+    stays_ahead(self, chores, today, last_day + 1)
+    all_in_time(self, planned, chores, today, last_day + 1)
+    ready_for_return(self, planned, chores, today, last_day + 1)
   }
 
   planned
@@ -170,7 +287,15 @@ pub fn Timetable.forecast(self, chores: [Chore], today: Day, last_day: Day) -> L
 
 // Does all that's listed on a day that something is due.
 fn Timetable.visit(self, edit chores: List<Chore>, day: Day) -> PlannedVisit {
+  proved require @needs_any(chores, day)
+  claim result.day == day and @is_as_listed(result, old chores)
+  claim chores == (old chores).map(chore => @after_card(chore, old chores, day))
+
   unavoidable = @unavoidable_visit(chores, day)
+  prove every chore in chores {
+    @saves_a_trip(chore, day, unavoidable) == @is_extra(chore, chores, day)
+  }
+
   made = PlannedVisit {
     day,
     due: chores.filter(chore => @is_due(chore, day)).map(chore => chore.name),
