@@ -127,6 +127,7 @@ pub fn Timetable.card(self, chores: [Chore], today: Day) -> Card {
     (has_visit and @saves_a_trip(chore, today, unavoidable)) == @is_extra(chore, chores, today)
   }
 
+  proof if has_visit { keeps_its_word(self, chores, today, unavoidable) }
   Card {
     due: chores.filter(chore => @is_due(chore, today)),
     extras: chores.filter(chore => has_visit and @saves_a_trip(chore, today, unavoidable)),

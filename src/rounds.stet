@@ -361,10 +361,32 @@ spec fn adds_just(
   }
 }
 
+// Whether each new tick is its check's only one at this home on its day.
+spec fn adds_no_twin(before: State, after: State, home_id: Str) -> Bool {
+  every key: (Text, Text) {
+    if before.ticks.row(key) is none
+        and after.ticks.row(key) is some(stored)
+        and peek(stored) is some(saved) {
+      every other: (Text, Text) {
+        if other != key
+            and other.0 == home_id
+            and after.ticks.row(other) is some(row)
+            and peek(row) is some(tick) {
+          tick.check_id != saved.check_id or tick.day != saved.day
+        }
+      }
+    }
+  }
+}
+
 export mutation tick_all(user: User, edit db: State, edit tx: Tx, seen: Seen<ChecksLeft>) {
+  // The handyman ticks off each of the checks that he saw, once, on the day that he saw them.
   claim if succeeds {
-    seen.value.day == (old db).calendar.today(old tx.now)
+    user.role == Role.handyman.rank()
+      and db.homes.row(seen.value.home_id) is not none
+      and seen.value.day == (old db).calendar.today(old tx.now)
       and adds_just(old db, db, user, seen.value.home_id, seen.value.day, seen.value.check_ids)
+      and adds_no_twin(old db, db, seen.value.home_id)
   }
 
   // They're the checks that are left there now, and not just when he looked.
@@ -395,20 +417,7 @@ export mutation tick_all(user: User, edit db: State, edit tx: Tx, seen: Seen<Che
 
   for at, check_id in left.check_ids {
     invariant adds_just(old db, db, user, home_id, day, left.check_ids[..at])
-    invariant every key: (Text, Text) {
-      if (old db).ticks.row(key) is none
-          and db.ticks.row(key) is some(stored)
-          and peek(stored) is some(saved) {
-        every other: (Text, Text) {
-          if other != key
-              and other.0 == home_id
-              and db.ticks.row(other) is some(row)
-              and peek(row) is some(earlier) {
-            earlier.check_id != saved.check_id or earlier.day != day
-          }
-        }
-      }
-    }
+    invariant adds_no_twin(old db, db, home_id)
 
     tick(user, edit db, edit tx, home_id, check_id)
   }

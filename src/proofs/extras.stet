@@ -1,5 +1,43 @@
-// The lemmas behind the claims of `Timetable.forecast`.
+// The lemmas behind the claims of `Timetable.card` and `Timetable.forecast`.
 part of extras
+
+// ## The next visit
+
+// Doing just what's listed puts the next visit off as far as doing everything would.
+proof fn keeps_its_word(timetable: Timetable, chores: [Chore], today: Day, unavoidable: Int?) {
+  require not timetable.spell.is_over(today)
+  require any chore in chores { timetable.needs(chore, today) or was_done(chore, today) }
+  require every chore in chores {
+    not is_before(timetable.own_day(timetable.at_best(chore, today)), unavoidable)
+  }
+
+  require unavoidable is none or any chore in chores {
+    timetable.own_day(timetable.at_best(chore, today)) == unavoidable
+  }
+
+  claim timetable.is_next_visit(unavoidable, chores, today)
+
+  prove every chore in chores {
+    not is_before(timetable.own_day(timetable.after_card(chore, chores, today)), unavoidable)
+  }
+
+  prove every chore in chores {
+    not is_before(
+      timetable.own_day(timetable.at_best(chore, today)),
+      timetable.own_day(timetable.after_card(chore, chores, today)),
+    )
+  } by {
+    schedule.later_is_no_sooner(
+      chore.timing,
+      timetable.spell,
+      timetable.after_card(chore, chores, today).last_done,
+      timetable.at_best(chore, today).last_done,
+      timetable.days_off,
+    )
+  }
+}
+
+// ## The planned visits
 
 // Whether these are just the visits that he would make from `today` until `end`.
 spec fn Timetable.is_plan_until(
