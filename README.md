@@ -3,7 +3,7 @@
 An embassy handyman's rounds board. Checks fall due only while a residence is empty, and finish before the family returns.
 
 - **Residents** record when they're away, say if they're home early, and see how their own home is doing. Nobody is listed with them until one of them agrees.
-- **The handyman** lists the checks and how many idle days each can wait. He gets today's rounds, what must be done before each return, a four-week planner and a logbook. He ticks checks off with a note, and a problem stays open until he has put it right.
+- **The handyman** lists the checks and how many idle days each can wait. He gets today's rounds, what must be done before each return, a four-week planner and a logbook. He ticks checks off with a note, or a whole card at once, and a problem stays open until he has put it right. Each card also offers the *extras* that would save him a trip, and says when he's next needed.
 - **The housing office** adds the homes, invites people, and hands a home over between postings. It doesn't see who is away.
 
 [NOTES.md](NOTES.md) has the rules.
@@ -19,7 +19,7 @@ Open http://127.0.0.1:8081 and sign in with those, as the office. The first scre
     stet accept             # records the saved types, after they change
     stet release            # writes the server, with the page in it, to out/
 
-The server is in src/ and the page in site/. Start with src/schedule.stet, which says when a check falls due, src/access.stet, which says who may see and do what, and src/rules.stet, which every saved change has to pass.
+The server is in src/ and the page in site/. Start with src/schedule.stet, which says when a check falls due, src/extras.stet, which says what else to do at a visit, src/access.stet, which says who may see and do what, and src/rules.stet, which every saved change has to pass.
 
 ## What's proved, and what's only tested
 
@@ -31,14 +31,20 @@ The proofs are about the server's calls that return, and not the page. They take
 - A check falls due on exactly the day that NOTES.md gives. That's never early while a later working day would do, unless the days before a return have begun. It's due from then until it's done or the family is back, and never before.
 - If nothing is left to do, the family finds no check due, unless it was done on the day before or they were only away for a night.
 - A check that's wanted for a return falls due by the first working day of its last few days, unless it's been done in them or the trip is no longer than they are.
-- A forecast has every visit that falls due if each is made on time, and no others.
+
+**Proved about extras,** for any checks, dates and days off:
+- A card's extras are just those that NOTES.md gives, and ticking off one listed check adds or drops no other.
+- Once he has done all that's listed, nothing falls due in that absence before the day that the card gave, and something does on that day. If it gave none, nothing more falls due in it.
+- A forecast has one visit on each day that something is due, with just what that day's card would list, and no other visit.
+- If he keeps to it, no day ends with a check having waited as long as it can, and nothing is left to do at a return. A check that's wanted for a return is planned in its last few days, if he works on one of them, it hasn't been done in them and the trip is longer than they are.
+- It never has more visits than it would without extras, wherever it ends.
 
 **Proved about what people are shown:**
-- The handyman's board has every empty home and no occupied one. Each has the checks that it needs, and those marked to do are just those that are due, counting from the latest saved tick. No home with a check due is put down as able to wait.
+- The handyman's board has every empty home and no occupied one. Each has the checks that it needs, and those marked to do are just those that are due, counting from the latest saved tick. No home with a check due is put down as able to wait. Each has just its extras, and that day for its next visit.
 - A family's screen marks their checks in the same way, from the ticks and dates that they may see, and marks none while they're home.
-- The planner has every absence in its four weeks, with every forecast visit, and lists each return with those visits.
+- The planner has every absence in its four weeks, with just the forecast's visits, and lists each return with those visits.
 
-Whether a check is called late or due, its count of idle days, its next date, the totals, the order of the lists, and that the planner has nothing extra are only tested.
+Whether a check is called late or due, its count of idle days, its next date, the day of the next visit if he leaves the extras, the totals, the order of the lists, that the planner has no other absence, and that a family's screen has no extras are only tested.
 
 **Proved about privacy,** in src/privacy.stet and src/access.stet:
 - Absences, ticks and the day that an earlier family left are private, and only one function opens them for a query or a mutation. It lets in those who are listed at a home and the handyman, and nobody else but the office where nobody is listed. Someone who is only waiting doesn't get in.
@@ -70,8 +76,9 @@ Those are about changes, so they say nothing of rows that an earlier release sav
 - A family's trip that starts and ends in the next year is accepted just when there's a night at home between it and each of their others, and an absence that's accepted is saved as it was entered.
 - Recording, changing, canceling or ending an absence, or a handover, never leaves two different ones that overlap. That's checked again on every change.
 - The handyman's tick for a check that's due is accepted, unless it's a problem with no note, and is saved as he entered it.
+- "Tick off all" is accepted only from the handyman, on the day that he saw the card, and if the checks that he saw are just those that are left. It then saves one tick for each, with no note, and touches no other. That it's accepted when it should be, and saves nothing when it's refused, are only tested.
 
-**Only tested:** the screens, that joining needs an invitation, that adding someone and answering a request are accepted when they should be, who is shown a request and that its address is that person's, which role may list homes, checks and people or open the planner and the logbook, the wording of refusals, people acting at once, lost replies and restarts. src/jobs.tests plays four weeks of random absences, ticks and handovers against a model that counts the days.
+**Only tested:** the screens, that joining needs an invitation, that adding someone and answering a request are accepted when they should be, who is shown a request and that its address is that person's, which role may list homes, checks and people or open the planner and the logbook, the wording of refusals, people acting at once, lost replies and restarts. src/jobs.tests plays four weeks of random absences, ticks and handovers against a model that counts the days, and src/extras.tests compares cards and forecasts with one that tries each day in turn.
 
 The office is still trusted with roles, and with whom they add at their own home. One of them could invite a second address of their own as a handyman, and see every absence. Or they could move into a free home, add a family there and agree to it themselves, since whoever is added isn't asked. That family's screen does name everyone who is listed. Any of them can demote or disable the others. Whoever can read the server's disk can read everything.
 
