@@ -1,4 +1,4 @@
-import test_tabs { becomes_true, css }
+import test_tabs { becomes_true, css, wait }
 import extra/data_table { Query }
 import server/scenarios { TestClient, day, kill, move_clock, start }
 import ./absences { family_away, running_absence }
@@ -421,5 +421,32 @@ test "a press is stopped if the card has changed under his thumb" with scenarios
     expect lodge.logged().is_empty() and tab.screen().contains("changed")
     tab.click("Tick off all at Lodge")
     expect lodge.logged() == ["Walk by hal", "Taps by hal", "Air by hal"]
+  })
+}
+
+test "he's told why a press was refused, even if its button has gone by then"
+    with scenarios, test_tabs {
+  is_family_home = each(false, true)
+  play(() => {
+    (lodge, (ivo, _)) = (lodge_on(5), invited("ivo", :handyman))
+    tab = lodge.hal.open_tab("/rounds")
+    tab.set_network(:late_request(5s))
+    tab.click("Tick off all at Lodge")
+    if is_family_home {
+      absence = running_absence(lodge.ann, lodge.id)
+      lodge.ann.send(Server.absences.come_home(lodge.id, Seen.of(absence)))
+    } else {
+      ivo.send(Server.rounds.tick(lodge.id, listed_check(ivo, "Taps").id))
+    }
+
+    reason = if is_family_home {
+      "Lodge is occupied, so it's off the rounds."
+    } else {
+      card_changed
+    }
+
+    expect becomes_true(20s, () => tab.is_visible(reason))
+    wait(10s)  // The page sent it again, and the first copy is still on its way.
+    expect lodge.logged() == if is_family_home { [] } else { ["Taps by ivo"] }
   })
 }
