@@ -2,7 +2,10 @@
 
 ## Open questions
 
-None.
+- May a new family be given the handyman's days straight after a handover? His planner then counts
+  from the day that the last family left and from their ticks, so its days would give both away, and
+  days counted from the handover would be wrong. Until the owner says otherwise, their screen gives
+  no days until those no longer depend on the time before it. The rule is below.
 
 ## Rules that always hold
 
@@ -46,6 +49,8 @@ None.
   gave, unless dates, checks, ticks or settings are changed.
 - If he keeps to the planner, no check waits longer than it can, and each return gets its checks.
 - The planner never sends him to a home on more days than it would without extras.
+- Whenever a home's screen lists days, they're just those that his planner has for that home, with
+  none missing. No day is listed on which the home is occupied.
 
 ## Other rules that people will notice
 
@@ -86,6 +91,9 @@ None.
 - The planner and the lists for each return assume that he does the extras on each day that
   something is due. They have no visit for extras alone, so once today's due checks are done, they
   take the rest as skipped. The end of the four weeks makes no difference to what's an extra.
+- A home's screen lists the days of the planner's visits there, soonest first and each once, with
+  their weekdays and no checks. That takes in absences that haven't begun. "Today" is listed while
+  something is due or late. If there are no days, one line says so.
 - A tick can be undone on the day it was made, unless it's a problem that has been put right.
 - A problem needs a note, and stays open until the handyman says how it was put right.
 - Every family that a check applies to can read its name, but only the handyman its instructions.
@@ -109,6 +117,16 @@ None.
   occupied at once, with no absence left in it. An earlier day is refused.
 - Until a check is next done after a handover, the new family may see it as less urgent than the
   handyman does. They don't see a problem that he found before the handover.
+- While an absence that began on or before the day of a handover is running or to come, only the
+  handyman is given the home's days. Anyone else gets one line that says to ask him, and none of a
+  later absence's days either. The list comes back once he has done each check that has idle days
+  since the handover. A check that's only for a return needn't be done, if its days begin after the
+  handover. If a check is wanted for the return, he also has to have a working day between the two.
+- A tick from before a handover can have a later date, if the time zone was moved west. So in that
+  rule, an absence or a check's days also have to be clear of the date that it then was in the zone
+  furthest east: the absence starts no sooner, and the days start later.
+- If moving the zone west puts a planned visit before a handover, on a day when the home counts as
+  occupied, the handyman gets no list there either.
 - Where nobody is listed, the office and whoever is listed next can see what's recorded, until the
   home is handed over. The forms for an absence warn of that.
 - A home can only be removed once nobody is listed there. Its logbook entries go with it.
