@@ -7,7 +7,7 @@ import ./household { Household, Plan }
 import ./roles
 import ./roles { Role }
 import ./schedule { Spell }
-import ./state { Check, State, Tick, peek }
+import ./state { Check, Handover, State, Tick, peek }
 
 // ## Duties
 
@@ -132,6 +132,11 @@ pub fn spell(db: State, user: User, home_id: Str, plan: Plan) -> Spell {
   stored = db.empty_since(home_id, plan.leaves)
   since = open(db, user, stored) else panic("the handyman may read every row")
   Spell { ..plan.spell(), leaves: since.day_number() }
+}
+
+// The handover that hides a home's past from `user`, if there's one.
+pub fn hiding_handover(db: State, user: User, home_id: Str) -> Handover? {
+  if may(user, :do_rounds) { none } else { db.handovers.get(home_id) }
 }
 
 pub fn tick(db: State, user: User, key: (Text, Text)) -> Tick? {

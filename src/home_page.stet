@@ -12,6 +12,7 @@ import ./requests
 import ./requests { Newcomer }
 import ./schedule { Timing }
 import ./state { State }
+import ./visit_days
 
 pub data RoutineCheck { key id: Text, name: Text, timing: Timing }
 
@@ -29,6 +30,7 @@ pub data HomePage {
   days_empty: Int,
   upcoming: List<Absence>,      // soonest first
   past: List<Absence>,          // latest first
+  visit_days: List<Date>?,      // when the handyman is coming, unless that can't be given
   routine: List<RoutineCheck>,  // what's done here whenever it's empty
   jobs: List<Job>,              // how those stand, if it's empty now
   problems: List<Entry>,        // those that haven't been put right
@@ -80,6 +82,7 @@ export query get(
     days_empty: spell.map(it => today.day_number() - it.leaves) else 0,
     upcoming: absences.filter(absence => absence.plan.leaves > today),
     past: absences.filter(absence => absence.plan.spell().is_over(today.day_number())).reversed(),
+    visit_days: visit_days.at_home(db, user, home_id, today),
     routine: jobs.checks_for(db, home_id)
       .map(((id, check)) => RoutineCheck { id, name: check.name, timing: check.timing }),
     jobs: spell.map(it => jobs.at_home(db, user, home_id, it, ticks, today)) else [],

@@ -12,11 +12,15 @@ import ./state { State, Tick }
 
 const days_ahead = 28
 
+pub fn last_day_from(today: Date) -> Day { today.day_number() + days_ahead - 1 }
+
 // `checks` are due that day, and `extras` are brought forward to it.
 pub data Visit { key day: Date, checks: List<Text>, extras: List<Text> }
 
 // One absence, with the visits that it still needs in these weeks.
 pub data Stretch { kind: AbsenceKind, key leaves: Date, returns: Date?, visits: List<Visit> }
+
+pub fn Stretch.has_visit_on(self, day: Date) -> Bool { @visits.any(visit => visit.day == day) }
 
 pub data PlannedHome { key id: Text, name: Text, stretches: List<Stretch> }
 
@@ -116,7 +120,7 @@ export query outlook(user: User, db: State, now: Now) -> Outlook {
 
   access.permit(user, :do_rounds)
   today = db.calendar.today(now)
-  (first_day, last_day) = (today.day_number(), today.day_number() + days_ahead - 1)
+  (first_day, last_day) = (today.day_number(), last_day_from(today))
   planned = planned_homes(db, user, first_day, last_day)
   last_date = Date.from_day_number(last_day)
   Outlook {
@@ -154,7 +158,14 @@ fn planned_homes(db: State, user: User, today: Day, last_day: Day) -> List<Plann
   planned
 }
 
-fn stretches_at(db: State, user: User, home_id: Str, today: Day, last_day: Day) -> List<Stretch> {
+// The visits count from the ticks and the dates that `user` may see.
+pub fn stretches_at(
+  db: State,
+  user: User,
+  home_id: Str,
+  today: Day,
+  last_day: Day,
+) -> List<Stretch> {
   claim if succeeds { has_absences(result, db, user, home_id, today, last_day) }
 
   plans = access.household(db, user, home_id).absences.map(absence => absence.plan)
@@ -193,9 +204,7 @@ fn planned_day(db: State, planned: [PlannedHome], day: Date) -> PlannedDay {
   PlannedDay {
     day,
     is_off: schedule.is_day_off(day.day_number(), db.calendar.days_off),
-    visit_count: planned.count(
-      home => home.stretches.any(it => it.visits.any(visit => visit.day == day))
-    ),
+    visit_count: planned.count(home => home.stretches.any(it => it.has_visit_on(day))),
   }
 }
 

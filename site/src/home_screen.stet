@@ -10,6 +10,7 @@ import ./home_banner { HomeBanner }
 import ./job_row { JobRow }
 import ./layout { Shell }
 import ./newcomers { NewcomerCard }
+import ./visit_list { VisitList }
 import ./words
 import ../../src/absences
 
@@ -33,6 +34,7 @@ view HomeScreen(home_id: Text, edit history: Size = 8) at "/homes/{home_id}" in 
   <div class="with-aside">
     <div class="stack sections">
       if not @home.problems.is_empty() { <Problems home={@home}/> }
+      <VisitList home={@home}/>
       if @home.current is none { <Routine home={@home}/> } else { <Jobs home={@home}/> }
       <History home={@home} on.more={@history = @home.history.size + 20}/>
     </div>

@@ -1,0 +1,157 @@
+import calls { Seen }
+import test_tabs { becomes_true, css }
+import server/scenarios { TestClient, day, move_clock }
+import ./absences { family_away, running_absence }
+import ./account { signed_in }
+import ./calendar { set_calendar }
+import ./checks { CheckDetails, listed_check, mark_never_early }
+import ./handover { tenancy_of }
+import ./home_page
+import ./homes { resident_of }
+import ./household { march, trip }
+import ./main { play }
+import ./rounds { lodge_on }
+
+const listed = css("#visit-days li")
+const lines = css("#visit-days p")
+const can_move = "These days cover the next four weeks, and can move as he does the checks."
+const no_visit = "No visit is planned in the next four weeks."
+const ask_him = "Since the handover, his days can't be shown here yet. Please ask him."
+
+// The days of the month that a home's screen lists.
+fn days_for(client: TestClient, home_id: Str) -> List<Int>? {
+  client.send(Server.home_page.get(home_id)).visit_days.map(days => days.map(it => Int(it.day)))
+}
+
+test "the family and the handyman get the same days, and no check's name"
+    with scenarios, test_tabs {
+  play(() => {
+    lodge = lodge_on(1)
+    for client in [lodge.ann, lodge.hal] {
+      expect client.open_tab("/homes/{lodge.id}").texts(css("#visit-days :is(h2, li, p)")) == [
+        "When the handyman is coming",
+        "Fri, Mar 5",
+        "Tue, Mar 9",
+        "Sat, Mar 13",
+        "Wed, Mar 17",
+        "Fri, Mar 19",
+        can_move,
+      ]
+    }
+  })
+}
+
+test "an open screen follows his ticks" with scenarios, test_tabs {
+  play(() => {
+    lodge = lodge_on(5)
+    (tab, board) = (lodge.ann.open_tab("/"), lodge.hal.open_tab("/rounds"))
+    later: List<Text> = ["Tue, Mar 9", "Sat, Mar 13", "Wed, Mar 17", "Fri, Mar 19"]
+    expect tab.texts(listed) == ["Today"] + later
+    board.click("Tick off all at Lodge")
+    expect becomes_true(5s, () => tab.texts(listed) == later)
+    board.click("Undo Taps at Lodge")
+    expect becomes_true(5s, () => {
+      tab.texts(listed) == ["Sun, Mar 7", "Thu, Mar 11", "Mon, Mar 15", "Fri, Mar 19"]
+    })
+  })
+}
+
+test "while he's late, it lists today and moves the rest each night" with scenarios, test_tabs {
+  play(() => {
+    tab = lodge_on(13).ann.open_tab("/")
+    expect tab.texts(listed) == ["Today", "Wed, Mar 17", "Fri, Mar 19"]
+    move_clock(day)
+    expect becomes_true(5s, () => tab.texts(listed) == ["Today", "Thu, Mar 18", "Fri, Mar 19"])
+  })
+}
+
+test "a family that's at home gets four weeks of the absences to come" with scenarios {
+  play(() => {
+    lodge = lodge_on(1)
+    (ann, id) = (lodge.ann, lodge.id)
+    ann.send(Server.absences.cancel(id, Seen.of(running_absence(ann, id))))
+    ann.send(Server.absences.record(id, trip(21, none)))
+    ann.send(Server.absences.record(id, trip(10, 18)))
+    expect days_for(ann, id) == [14, 17, 25]
+    move_clock(day)
+    expect days_for(ann, id) == [14, 17, 25, 29]
+  })
+}
+
+test "the days follow his days off" with scenarios {
+  play(() => {
+    lodge = lodge_on(1, returns: 22)
+    set_calendar(none, [:saturday, :sunday])
+    expect days_for(lodge.ann, lodge.id) == [5, 9, 12, 16, 19]
+  })
+}
+
+test "a check that's never brought forward adds its own days" with scenarios {
+  play(() => {
+    lodge = lodge_on(1)
+    mark_never_early(lodge.hal, "Taps")
+    expect days_for(lodge.ann, lodge.id) == [5, 7, 11, 13, 17, 19]
+  })
+}
+
+test "each home has its own days" with scenarios {
+  play(() => {
+    (lodge, (bo, villa)) = (lodge_on(1), family_away("Villa", "bo", 1, 12))
+    _ = lodge.hal.send(Server.checks.add(CheckDetails { name: "Pool", wait: 3, only_at: [villa] }))
+    expect days_for(bo, villa) == [4, 7, 10, 11]
+    expect days_for(lodge.ann, lodge.id) == [5, 9, 13, 17, 19]
+  })
+}
+
+test "the days follow a new return date, and an early return leaves one line"
+    with scenarios, test_tabs {
+  play(() => {
+    tab = lodge_on(1).ann.open_tab("/")
+    tab.click("Options for Mon, Mar 1 to Sat, Mar 20")
+    tab.click("Change dates or note")
+    tab.type("Back on", "2027-03-12")
+    tab.click("Save absence")
+    expect tab.texts(listed) == ["Fri, Mar 5", "Tue, Mar 9", "Thu, Mar 11"]
+    move_clock(day * 2)
+    tab.click("We're home now")
+    tab.click("End the absence")
+    expect tab.count(css("#visit-days ol")) == 0 and tab.texts(lines) == [no_visit]
+  })
+}
+
+// ## After a handover
+
+// Hands the lodge over from Ann, and returns Bo, who is listed there next.
+fn next_family(home_id: Str, arrives: Int?) -> TestClient {
+  handing_over = Server.handover.hand_over(tenancy_of(home_id, "ann"), arrives.map(it => march(it)))
+  signed_in("admin").send(handing_over)
+  resident_of(home_id, "bo")
+}
+
+test "only the handyman gets days that count from before a handover" with scenarios, test_tabs {
+  play(() => {
+    lodge = lodge_on(3)
+    bo = next_family(lodge.id, 12)
+    bo.send(Server.absences.record(lodge.id, trip(20, 26)))
+    expect days_for(lodge.hal, lodge.id) == [5, 9, 11, 24, 25]
+
+    // The later absence's days alone would be a list with some missing.
+    tab = bo.open_tab("/")
+    expect tab.count(listed) == 0 and tab.texts(lines) == [ask_him]
+    move_clock(day * 9)
+    expect days_for(bo, lodge.id) == [24, 25]
+  })
+}
+
+test "a new family's own trip has its days once they've spent a night at home" with scenarios {
+  leaves = each(2, 5, 6)
+  play(() => {
+    lodge = lodge_on(4)
+    lodge.tick("Walk")
+    move_clock(day)
+    bo = next_family(lodge.id, 5)
+    expect days_for(bo, lodge.id) == []
+    bo.send(Server.absences.record(lodge.id, trip(leaves, 13)))
+    expect days_for(bo, lodge.id) == if leaves == 6 { some([10, 12]) } else { none }
+  })
+}
