@@ -4,7 +4,7 @@ import server/backend { Now, User }
 import ./access
 import ./extras { Timetable }
 import ./homes
-import ./household { AbsenceKind }
+import ./household { AbsenceKind, Plan }
 import ./jobs
 import ./schedule
 import ./schedule { Day, Spell }
@@ -20,6 +20,7 @@ pub data Visit { key day: Date, checks: List<Text>, extras: List<Text> }
 // One absence, with the visits that it still needs in these weeks.
 pub data Stretch { kind: AbsenceKind, key leaves: Date, returns: Date?, visits: List<Visit> }
 
+pub fn Stretch.spell(self) -> Spell { Plan { leaves: @leaves, returns: @returns }.spell() }
 pub fn Stretch.has_visit_on(self, day: Date) -> Bool { @visits.any(visit => visit.day == day) }
 
 pub data PlannedHome { key id: Text, name: Text, stretches: List<Stretch> }

@@ -63,7 +63,7 @@ fn working_day_by(limit: Int, since: Day, days_off: [Weekday]) -> Int {
   limit
 }
 
-fn first_working_day(start: Int, end: Int, days_off: [Weekday]) -> Int? {
+pub fn first_working_day(start: Int, end: Int, days_off: [Weekday]) -> Int? {
   claim if result is some(found) { start <= found < end and not is_day_off(found, days_off) }
   claim every day in start..(result else end) { is_day_off(day, days_off) }
 

@@ -2,7 +2,11 @@
 import time { Date }
 import server/backend { User }
 import ./access
+import ./extras { Chore, Timetable }
+import ./jobs
 import ./planner
+import ./schedule
+import ./schedule { Day, Spell }
 import ./state { State }
 
 // The days of the planner's visits, soonest first. The guard goes by them, so if `user` can't be
@@ -10,10 +14,36 @@ import ./state { State }
 pub fn at_home(db: State, user: User, home_id: Str, today: Date) -> List<Date>? {
   last_day = planner.last_day_from(today)
   stretches = planner.stretches_at(db, user, home_id, today.day_number(), last_day)
-  if access.hiding_handover(db, user, home_id) is some(handover) {
-    if stretches.any(stretch => stretch.leaves <= handover.day) { return none }
-  }
-
+  if not stretches.all(stretch => is_known(db, user, home_id, stretch.spell())) { return none }
   today.through(Date.from_day_number(last_day))
     .filter(day => stretches.any(stretch => stretch.has_visit_on(day)))
+}
+
+// Whether an absence's days are the same whatever a handover hides from `user`. This reads nothing
+// that's hidden, or else the lack of a list would give it away.
+fn is_known(db: State, user: User, home_id: Str, spell: Spell) -> Bool {
+  handover = access.hiding_handover(db, user, home_id) else return true
+  hidden_until = handover.day.day_number()
+  if spell.leaves > hidden_until { return true }
+
+  timetable = Timetable { spell, days_off: db.calendar.days_off }
+  jobs.chores_at(db, home_id, access.ticks(db, user, home_id))
+    .all(chore => is_settled(chore, timetable, hidden_until))
+}
+
+// Whether a check falls due on the same days, however long the house had already stood empty, and
+// whatever was ticked off through `hidden_until`.
+fn is_settled(chore: Chore, timetable: Timetable, hidden_until: Day) -> Bool {
+  Timetable { spell, days_off } = timetable
+  is_ticked = chore.last_done is some(done) and done >= spell.leaves
+  if chore.timing.wait is not none and not is_ticked { return false }
+  (some(lead), some(back)) = (chore.timing.lead, spell.returns) else return true
+
+  // If he has no working day before the return, the check may move back past the handover.
+  if is_ticked {
+    return schedule.first_working_day(spell.leaves + 1, back, days_off) is not none
+  }
+
+  back - lead > hidden_until
+    and schedule.first_working_day(hidden_until + 1, back, days_off) is not none
 }

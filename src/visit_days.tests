@@ -4,7 +4,7 @@ import server/scenarios { TestClient, day, move_clock }
 import ./absences { family_away, running_absence }
 import ./account { signed_in }
 import ./calendar { set_calendar }
-import ./checks { CheckDetails, listed_check, mark_never_early }
+import ./checks { CheckDetails, added_check, handyman, mark_never_early }
 import ./handover { tenancy_of }
 import ./home_page
 import ./homes { resident_of }
@@ -153,5 +153,37 @@ test "a new family's own trip has its days once they've spent a night at home" w
     expect days_for(bo, lodge.id) == []
     bo.send(Server.absences.record(lodge.id, trip(leaves, 13)))
     expect days_for(bo, lodge.id) == if leaves == 6 { some([10, 12]) } else { none }
+  })
+}
+
+test "the list comes back once each check that has idle days has been done since" with scenarios {
+  play(() => {
+    lodge = lodge_on(3)
+    lodge.tick("Generator")
+    move_clock(day * 2)
+    bo = next_family(lodge.id, 20)
+    lodge.tick("Walk")
+    lodge.tick("Taps")
+    expect days_for(bo, lodge.id) is none
+    lodge.tick("Generator")
+    expect days_for(bo, lodge.id) == [9, 13, 17, 19]
+    _ = added_check(lodge.hal, "Roof", 16)  // It counts from the 1st, which Bo mustn't learn.
+    expect days_for(bo, lodge.id) is none
+  })
+}
+
+test "a check for the return has no day to give, if a hidden tick or date could move it"
+    with scenarios {
+  // He does the fridge on Friday the 5th, and the handover is later that day.
+  (lead, arrives, is_clear) = each((1, 9, true), (4, 9, false), (1, 8, false))
+  play(() => {
+    (hal, (_, lodge)) = (handyman(), family_away("Lodge", "ann", 1, 20))
+    set_calendar(none, [:saturday, :sunday])
+    move_clock(day * 4)
+    hal.send(
+      Server.rounds.tick(lodge, added_check(hal, "Fridge", none, schedule.LeadDays.of(lead)))
+    )
+    expect days_for(next_family(lodge, arrives), lodge) == if is_clear { some([8]) } else { none }
+    expect days_for(hal, lodge) == if is_clear { some([8]) } else { some([]) }
   })
 }
