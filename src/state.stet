@@ -2,6 +2,7 @@
 // the reply is sent. rules.stet says how they may change.
 part rules
 
+import time
 import time { Date }
 import tzdata
 import server/members
@@ -60,14 +61,25 @@ pub fn Calendar.today(self, now: Moment) -> Date {
   zone.to_local(now).date
 }
 
+pub fn Calendar.zone_lag(self, now: Moment) -> ZoneLag {
+  time.days_between(@today(now), time.date(now + 14h))
+}
+
 // At a handover, what's kept of the last family's gets this owner. It's no home's id, so only the
 // handyman can read that.
 pub const earlier_families = "earlier families"
 
+// How many days the embassy's date is behind that of the zone furthest east.
+pub type ZoneLag = Int where 0 <= it <= 2
+
 // The gap that the next family sees starts on the `day` of the handover. The last family may have
-// left before that, and the handyman's idle days go on counting from then.
-pub data Handover { day: Date, empty_since: Private<Date> }
+// left before that, and the handyman's idle days go on counting from then. An earlier release
+// didn't save `zone_lag`, so its rows assume the most.
+pub data Handover { day: Date, empty_since: Private<Date>, zone_lag: ZoneLag = 2 }
   where empty_since.owner == earlier_families
+
+// The latest day that a tick from before it can have, since the time zone may have been moved west.
+pub fn Handover.hidden_until(self) -> Int { @day.day_number() + @zone_lag }
 
 // What's inside a private row. Only a claim can call this, since it's never compiled.
 pub spec fn peek<T: Copy>(stored: Private<T>) -> T? {

@@ -6,7 +6,7 @@ import ./extras { Chore, Timetable }
 import ./jobs
 import ./planner
 import ./schedule
-import ./schedule { Day, Spell }
+import ./schedule { Spell }
 import ./state { State }
 
 // The days of the planner's visits, soonest first. The guard goes by them, so if `user` can't be
@@ -15,16 +15,21 @@ pub fn at_home(db: State, user: User, home_id: Str, today: Date) -> List<Date>? 
   last_day = planner.last_day_from(today)
   stretches = planner.stretches_at(db, user, home_id, today.day_number(), last_day)
   if not stretches.all(stretch => is_known(db, user, home_id, stretch.spell())) { return none }
-  today.through(Date.from_day_number(last_day))
+  days = today.through(Date.from_day_number(last_day))
     .filter(day => stretches.any(stretch => stretch.has_visit_on(day)))
+
+  // If the time zone is moved west after a handover, his planner can start before the gap does.
+  household = access.household(db, user, home_id)
+  if days.any(day => household.absence_on(day.day_number()) is none) { return none }
+  days
 }
 
 // Whether an absence's days are the same whatever a handover hides from `user`. This reads nothing
 // that's hidden, or else the lack of a list would give it away.
 fn is_known(db: State, user: User, home_id: Str, spell: Spell) -> Bool {
   handover = access.hiding_handover(db, user, home_id) else return true
-  hidden_until = handover.day.day_number()
-  if spell.leaves > hidden_until { return true }
+  hidden_until = handover.hidden_until()
+  if spell.leaves > handover.day.day_number() and spell.leaves >= hidden_until { return true }
 
   timetable = Timetable { spell, days_off: db.calendar.days_off }
   jobs.chores_at(db, home_id, access.ticks(db, user, home_id))
@@ -33,7 +38,7 @@ fn is_known(db: State, user: User, home_id: Str, spell: Spell) -> Bool {
 
 // Whether a check falls due on the same days, however long the house had already stood empty, and
 // whatever was ticked off through `hidden_until`.
-fn is_settled(chore: Chore, timetable: Timetable, hidden_until: Day) -> Bool {
+fn is_settled(chore: Chore, timetable: Timetable, hidden_until: Int) -> Bool {
   Timetable { spell, days_off } = timetable
   is_ticked = chore.last_done is some(done) and done >= spell.leaves
   if chore.timing.wait is not none and not is_ticked { return false }

@@ -10,6 +10,7 @@ import ./home_page
 import ./homes { resident_of }
 import ./household { march, trip }
 import ./main { play }
+import ./planner
 import ./rounds { lodge_on }
 
 const listed = css("#visit-days li")
@@ -185,5 +186,46 @@ test "a check for the return has no day to give, if a hidden tick or date could 
     )
     expect days_for(next_family(lodge, arrives), lodge) == if is_clear { some([8]) } else { none }
     expect days_for(hal, lodge) == if is_clear { some([8]) } else { some([]) }
+  })
+}
+
+// ## When the time zone moves west
+
+test "a hidden tick that's dated after the handover never makes a list wrong" with scenarios {
+  (zone, ticked_on) = each(("UTC", 5), ("Pacific/Kiritimati", 6))
+  play(() => {
+    (hal, (_, lodge)) = (handyman(), family_away("Lodge", "ann", 1, 20))
+    move_clock(day * 4 + 90m)
+    set_calendar(zone)
+    hal.send(Server.rounds.tick(lodge, added_check(hal, "Walk", 4)))
+    set_calendar("Pacific/Pago_Pago")  // It's 23:30 on the 4th there.
+    bo = next_family(lodge, 4)
+    bo.send(Server.absences.record(lodge, trip(5, 12)))
+    expect days_for(hal, lodge) == [ticked_on + 4] and days_for(bo, lodge) is none
+    _ = bo.send(Server.absences.change(lodge, 1, calls.Edit.of(trip(5, 12), trip(6, 12))))
+    expect days_for(hal, lodge) == [10] and days_for(bo, lodge) == [10]
+  })
+}
+
+test "nor does one for the return" with scenarios {
+  play(() => {
+    lodge = lodge_on(5)
+    lodge.tick("Fridge")
+    set_calendar("Pacific/Honolulu")  // It's still the 4th there.
+    bo = next_family(lodge.id, 6)
+    for name in ["Walk", "Taps", "Generator"] { lodge.tick(name) }
+    expect days_for(lodge.hal, lodge.id) == [] and days_for(bo, lodge.id) is none
+  })
+}
+
+test "a visit that's planned before the handover isn't listed, since the home counts as occupied"
+    with scenarios {
+  play(() => {
+    lodge = lodge_on(7)
+    bo = next_family(lodge.id, 20)
+    set_calendar("Pacific/Honolulu")
+    expect lodge.hal.send(Server.planner.outlook()).homes[0].stretches[0].visits[0].day == march(6)
+    expect lodge.hal.send(Server.home_page.get(lodge.id)).current is none
+    expect days_for(lodge.hal, lodge.id) is none and days_for(bo, lodge.id) is none
   })
 }
