@@ -186,6 +186,24 @@ test "nor of an absence that's running at the handover" with scenarios {
   })
 }
 
+test "nor from the handyman's days, or from when those are first given" with scenarios {
+  set_time_limit(5m)
+  two_worlds.run(play, worlds => {
+    (post, office) = (posting(), signed_in("admin"))
+    _ = worlds.secretly(owner: post.hal, outsiders: [post.bo, office], () => {
+      post.record(trip(1, 20))
+      post.tick()
+    })
+
+    move_clock(day * 2)
+    post.hand_over(office)
+    looking = Server.home_page.get(post.lodge)
+    expect post.bo.send(looking).visit_days is none
+    post.hal.send(Server.rounds.tick(post.lodge, post.taps))
+    expect post.bo.send(looking).visit_days?.size == 9
+  })
+}
+
 // ## Who gets in
 
 test "a neighbor is told the same of another's home as of one that doesn't exist" with scenarios {

@@ -18,7 +18,7 @@ data ModelCheck { id: Text, wait: Int, lead: Int, is_marked: Bool }
 
 // Days are counted from March 1. `trip` is the absence that's running or to come, and `seen_ticks`
 // has the day of each tick that the family can see. Their own count of idle days, `seen_idle`,
-// starts again at a handover.
+// starts again at a handover, and `is_seen_done` says which checks have been done since.
 data ModelHome {
   id: Text,
   name: Text,
@@ -29,6 +29,8 @@ data ModelHome {
   seen_idle: List<Int> = [0, 0],
   is_done: List<Bool> = [false, false],
   seen_ticks: List<Int> = [],
+  handed_over_on: Int? = none,
+  is_seen_done: List<Bool> = [false, false],
 }
 
 fn date(days_in: Int) -> Date { march(1).plus_days(days_in) else panic("that's a date") }
@@ -89,6 +91,30 @@ fn ModelHome.left(self, needed: [ModelCheck], today: Int) -> List<Bool> {
   })
 }
 
+// The days of the next four weeks on which he'd come, if he did all that's left on each.
+fn ModelHome.visit_days(self, needed: [ModelCheck], today: Int) -> List<Date> {
+  var home = copy self, found = List<Date>()
+  for now in today..today + 28 {
+    if home.is_empty(now) and home.due(needed, now).has(true) {
+      found.push(date(now))
+      left = home.left(needed, now)
+      for at in 0..2 {
+        if left[at] { home.idle[at] = 0 }
+      }
+    }
+
+    home.pass_a_night(now)
+  }
+
+  found
+}
+
+// Both checks have idle days, and one is wanted for the return.
+fn ModelHome.keeps_days_from_family(self) -> Bool {
+  (leaves, returns) = @trip else return false
+  @handed_over_on == leaves and (@is_seen_done.has(false) or returns == leaves + 1)
+}
+
 fn ModelHome.go_away(edit self, today: Int, leaves: Int, returns: Int) {
   if @trip is not none { return }
   recording = Server.absences.record(@id, Plan { leaves: date(leaves), returns: date(returns) })
@@ -132,6 +158,7 @@ fn ModelHome.note_tick(edit self, at: Int, today: Int) {
   @idle[at] = 0
   @seen_idle[at] = 0
   @is_done[at] = true
+  @is_seen_done[at] = true
   @seen_ticks.push(today)
 }
 
@@ -141,11 +168,14 @@ fn ModelHome.hand_over(edit self, office: TestClient, today: Int, arrives: Int) 
   office.send(Server.homes.move_in(@id, id_of(office, @name)))
   @trip = if arrives == today { none } else { (today, arrives) }
   (@last_return, @seen_idle, @seen_ticks) = (-1, [0, 0], [])
+  (@handed_over_on, @is_seen_done) = (today, [false, false])
 }
 
 fn ModelHome.compare(self, board: rounds.Rounds, needed: [ModelCheck], today: Int) {
   page = @family.send(Server.home_page.get(@id, 1_000))
   expect page.history.map(entry => entry.day) == @seen_ticks.reversed().map(ticked => date(ticked))
+  expect page.visit_days
+    == if @keeps_days_from_family() { none } else { some(@visit_days(needed, today)) }
 
   listed = (board.visits + board.can_wait).filter(home => home.id == @id)
   if not @is_empty(today) {

@@ -1,4 +1,5 @@
 import calls { Seen }
+import random
 import test_tabs { becomes_true, css }
 import server/scenarios { TestClient, day, move_clock }
 import ./absences { family_away, running_absence }
@@ -7,8 +8,9 @@ import ./calendar { set_calendar }
 import ./checks { CheckDetails, added_check, handyman, mark_never_early }
 import ./handover { tenancy_of }
 import ./home_page
-import ./homes { resident_of }
-import ./household { march, trip }
+import ./homes { added_home, resident_of }
+import ./household { Plan, march, trip }
+import ./people { id_of }
 import ./main { play }
 import ./planner
 import ./rounds { lodge_on }
@@ -227,5 +229,61 @@ test "a visit that's planned before the handover isn't listed, since the home co
     expect lodge.hal.send(Server.planner.outlook()).homes[0].stretches[0].visits[0].day == march(6)
     expect lodge.hal.send(Server.home_page.get(lodge.id)).current is none
     expect days_for(lodge.hal, lodge.id) is none and days_for(bo, lodge.id) is none
+  })
+}
+
+// ## Beside the planner
+
+// Expects that whatever a home's screen lists is what the planner has, on days when it's empty.
+fn expect_as_planned(client: TestClient, hal: TestClient, home_id: Str) {
+  page = client.send(Server.home_page.get(home_id))
+  days = page.visit_days else return
+  stretches = hal.send(Server.planner.outlook()).homes.flat_map(home => home.stretches)
+  expect days == stretches.flat_map(it => it.visits.map(visit => visit.day)).sorted()
+  plans = (page.upcoming + [page.current].filter_map(it => it)).map(absence => absence.plan)
+  expect days.all(date => plans.any(plan => plan.spell().covers(date.day_number())))
+}
+
+test "a list is the planner's through any handovers, backdated absences, zones and days off" (
+  seed: u8,
+) with scenarios {
+  set_time_limit(2m)
+  play(() => {
+    var rng = random.new(seed)
+    (hal, office, lodge) = (handyman(), signed_in("admin"), added_home("Lodge"))
+    (ann, ann_id) = (resident_of(lodge, "ann"), id_of(office, "ann"))
+    check_ids = [
+      added_check(hal, "Walk", 1 + rng.below(6), schedule.LeadDays.of(rng.below(3))),
+      added_check(hal, "Fridge", none, 1 + rng.below(4)),
+    ]
+
+    move_clock(90m)  // From 10:00 in UTC, the zones below are on three different dates.
+    for _ in 0..60 {
+      page = hal.send(Server.home_page.get(lodge))
+      in_days = [rng.below(7) - 3, 1 + rng.below(9), rng.below(8)]
+      [leaves, returns, arrives] =
+        in_days.filter_map(it => page.today.plus_days(it)) else panic("those are dates")
+
+      // A call that's refused changes nothing, which suits this test as well.
+      match rng.below(12) {
+        0 | 1 => _ = ann.post_call(Server.absences.record(lodge, Plan { leaves, returns }))
+        2 => if page.current is some(absence) {
+          change = calls.Edit.of(absence.plan, Plan { ..absence.plan, leaves })
+          _ = ann.post_call(Server.absences.change(lodge, absence.id, change))
+        }
+        3..=6 => _ = hal.post_call(Server.rounds.tick(lodge, check_ids[rng.below(2)]))
+        7 => {
+          office.send(Server.handover.hand_over(tenancy_of(lodge, "ann"), arrives))
+          office.send(Server.homes.move_in(lodge, ann_id))
+        }
+        8 | 9 => {
+          zone = ["UTC", "Pacific/Kiritimati", "Pacific/Pago_Pago"][rng.below(3)]
+          set_calendar(zone, schedule.Weekday.all[1..].filter(_ => rng.below(2) == 0))
+        }
+        else => move_clock(day)
+      }
+
+      for client in [ann, hal] { expect_as_planned(client, hal, lodge) }
+    }
   })
 }
