@@ -82,7 +82,12 @@ export mutation hand_over(
   leaving = access.household(db, user, home_id)
   running = leaving.absence_on(today.day_number())?.plan
   empty_since = db.empty_since(home_id, leaving.away_since(today) else today)
-  db.handovers.put(home_id, Handover { day: today, empty_since, zone_lag: db.calendar.zone_lag(now) })
+  db.handovers.put(home_id, Handover {
+    day: today,
+    empty_since,
+    zone_lag: db.calendar.zone_lag(now),
+  })
+
   hide_ticks(edit db, user, home_id)
   db.save_household(home_id, household.handed_over(today, arrival(arrives, running)))
 }

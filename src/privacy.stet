@@ -21,6 +21,7 @@ import ./entries { Entry }
 import ./handover
 import ./handover { Tenancy }
 import ./home_page
+import ./home_page { HomePage }
 import ./homes
 import ./homes { HomeDetails }
 import ./household { Absence, Household, Note, Plan }
@@ -32,6 +33,7 @@ import ./roles { Role }
 import ./rounds
 import ./rounds { ChecksLeft }
 import ./state { Handover, State, Tick }
+import ./visit_days
 
 // ## Two worlds
 
@@ -125,12 +127,21 @@ fn Worlds.agree<T, E>(self, query: fn(State) -> T fails E) -> Proved {
   proof_only(identical(first, second))
 }
 
-pub fn Worlds.home_page(self, now: Now, home_id: Text, size: Size) -> Proved fails nothing {
+// A home's screen starts at its handover, so when that took place is no secret there.
+spec fn has_same_handover(db: State, secrets: Secrets, home_id: Str) -> Bool {
+  (one, other) = (db.handovers.row(home_id), secrets.handovers.row(home_id))
+  one?.day == other?.day and one?.zone_lag == other?.zone_lag
+}
+
+fn without_days(take page: HomePage) -> HomePage { HomePage { ..page, visit_days: none } }
+
+// The handyman's days are all that depends on when the handover was.
+pub fn Worlds.rest_of_home_page(self, now: Now, home_id: Text, size: Size) -> Proved fails nothing {
   claim result
 
   other = with_secrets(@db, @secrets)
-  first = outcome(() => home_page.get(@user, @db, now, home_id, size))
-  second = outcome(() => home_page.get(@user, other, now, home_id, size))
+  first = outcome(() => without_days(home_page.get(@user, @db, now, home_id, size)))
+  second = outcome(() => without_days(home_page.get(@user, other, now, home_id, size)))
   proof if not is_hidden(@db, @user, home_id) { same_ticks(@db, @secrets, @user, home_id) }
   prove identical(
     access.find_household(@db, @user, home_id),
@@ -141,6 +152,31 @@ pub fn Worlds.home_page(self, now: Now, home_id: Text, size: Size) -> Proved fai
   prove if first is :replied(a) and second is :replied(b) { identical(a.history, b.history) }
   prove if first is :replied(a) and second is :replied(b) { identical(a.jobs, b.jobs) }
   proof_only(identical(first, second))
+}
+
+pub fn Worlds.home_page(self, now: Now, home_id: Text, size: Size) -> Proved fails nothing {
+  proved require is_hidden(@db, @user, home_id) or has_same_handover(@db, @secrets, home_id)
+  claim result
+
+  _ = @rest_of_home_page(now, home_id, size)
+  proof if not is_hidden(@db, @user, home_id) {
+    same_days(@db, @secrets, @user, home_id, @db.calendar.today(now))
+  }
+
+  @agree(db => home_page.get(@user, db, now, home_id, size))
+}
+
+proof fn same_days(db: State, secrets: Secrets, user: User, home_id: Str, today: Date) {
+  spec other = with_secrets(db, secrets)
+
+  require are_kept_from(secrets, db, user) and not is_hidden(db, user, home_id)
+  require has_same_handover(db, secrets, home_id)
+
+  claim if visit_days.at_home(db, user, home_id, today) returns first {
+    if visit_days.at_home(other, user, home_id, today) returns second { identical(first, second) }
+  }
+
+  same_ticks(db, secrets, user, home_id)
 }
 
 // Both lists are in the order of their ids, and have the same ticks.

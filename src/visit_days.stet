@@ -12,6 +12,8 @@ import ./state { State }
 // The days of the planner's visits, soonest first. The guard goes by them, so if `user` can't be
 // given exactly those, this returns none.
 pub fn at_home(db: State, user: User, home_id: Str, today: Date) -> List<Date>? {
+  claim succeeds == (access.find_household(db, user, home_id) is not none)
+
   last_day = planner.last_day_from(today)
   stretches = planner.stretches_at(db, user, home_id, today.day_number(), last_day)
   if not stretches.all(stretch => is_known(db, user, home_id, stretch.spell())) { return none }

@@ -6,8 +6,12 @@ pub view VisitList(home: HomePage) {
   <section class="stack" id="visit-days">
     <h2>"When the handyman is coming"</h2>
     match home.visit_days {
-      none => <p class="muted">"Since the handover, his days can't be shown here yet. Please ask him."</p>
-      some(days) if days.is_empty() => <p class="muted">"No visit is planned in the next four weeks."</p>
+      none => <p class="muted">
+        "Since the handover, his days can't be shown here yet. Please ask him."
+      </p>
+      some(days) if days.is_empty() => <p class="muted">
+        "No visit is planned in the next four weeks."
+      </p>
       some(days) => {
         <ol>
           for day in days key day {
@@ -16,7 +20,9 @@ pub view VisitList(home: HomePage) {
             </li>
           }
         </ol>
-        <p class="muted">"These days cover the next four weeks, and can move as he does the checks."</p>
+        <p class="muted">
+          "These days cover the next four weeks, and can move as he does the checks."
+        </p>
       }
     }
   </section>
