@@ -190,7 +190,14 @@ spec fn Timetable.kept_to(self, chores: [Chore], today: Day, day: Int) -> [Chore
   }
 }
 
-// The same, if he had only ever done what was due.
+// Whether he comes on `day`, if he keeps to that.
+pub spec fn Timetable.has_visit(self, chores: [Chore], today: Day, day: Day) -> Bool {
+  opaque
+
+  @needs_any(@kept_to(chores, today, day), day)
+}
+
+// The checks on the morning of `day`, if he had only ever done what was due.
 spec fn Timetable.without_extras(self, chores: [Chore], today: Day, day: Int) -> [Chore] {
   decreases max(day - today, 0)
 

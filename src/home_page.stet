@@ -62,6 +62,10 @@ export query get(
     }
   }
 
+  claim if succeeds and result.visit_days is some(days) {
+    visit_days.are_planned(days, db, user, home_id, date)
+  }
+
   household = access.household(db, user, home_id)
   (home, today) = (homes.find(db, home_id), db.calendar.today(now))
   absences = household.absences.sorted_by(absence => absence.plan.spell().leaves)

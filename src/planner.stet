@@ -90,6 +90,46 @@ spec fn has_absences(
   }
 }
 
+// Whether the forecast for one of a home's absences has a visit on `day`, counting from the ticks
+// and the dates that `user` may see.
+pub spec fn is_planned(db: State, user: User, home_id: Str, today: Day, day: Day) -> Bool {
+  opaque
+
+  household = db.household_at(home_id) else return false
+  chores = jobs.chores_at(db, home_id, access.ticks(db, user, home_id))
+  today <= day <= today + 27 and any absence in household.absences {
+    timetable = Timetable {
+      spell: access.spell(db, user, home_id, absence.plan),
+      days_off: db.calendar.days_off,
+    }
+
+    not absence.plan.spell().is_over(today)
+      and absence.plan.spell().leaves <= today + 27
+      and timetable.has_visit(chores, today, day)
+  }
+}
+
+// Whether these have a visit on just those days.
+pub spec fn has_planned_days(
+  listed: [Stretch],
+  db: State,
+  user: User,
+  home_id: Str,
+  today: Day,
+) -> Bool {
+  every day: Date {
+    (any stretch in listed { stretch.has_visit_on(day) })
+      == is_planned(db, user, home_id, today, day.day_number())
+  }
+}
+
+// Whether the planner has a visit at this home on `day`.
+pub spec fn has_visit(listed: [PlannedHome], home_id: Str, day: Date) -> Bool {
+  any home in listed {
+    home.id == home_id and any stretch in home.stretches { stretch.has_visit_on(day) }
+  }
+}
+
 export query outlook(user: User, db: State, now: Now) -> Outlook {
   // No absence in these four weeks is left out, and no check that it needs.
   claim if succeeds and Day.of(result.today.day_number() + 27) is some(end) {
@@ -99,6 +139,17 @@ export query outlook(user: User, db: State, now: Now) -> Outlook {
           home.id == id
             and has_absences(home.stretches, db, user, id, result.today.day_number(), end)
         }
+      }
+    }
+  }
+
+  // It has no other visit.
+  claim if succeeds {
+    every id: Text {
+      every day: Date {
+        has_visit(result.homes, id, day)
+          == (db.homes.row(id) is not none
+            and is_planned(db, user, id, result.today.day_number(), day.day_number()))
       }
     }
   }
@@ -143,6 +194,15 @@ fn planned_homes(db: State, user: User, today: Day, last_day: Day) -> List<Plann
     }
   }
 
+  claim if succeeds and last_day == today + 27 {
+    every id: Text {
+      every day: Date {
+        has_visit(result, id, day)
+          == (db.homes.row(id) is not none and is_planned(db, user, id, today, day.day_number()))
+      }
+    }
+  }
+
   var planned = List<PlannedHome>()
   listed = homes.by_name(db)
   for at, (id, home) in listed {
@@ -150,6 +210,17 @@ fn planned_homes(db: State, user: User, today: Day, last_day: Day) -> List<Plann
       has_absences([], db, user, passed, today, last_day) or any it in planned {
         it.id == passed and has_absences(it.stretches, db, user, passed, today, last_day)
       }
+    }
+
+    invariant every it in planned {
+      db.homes.row(it.id) is not none
+        and (last_day != today + 27 or has_planned_days(it.stretches, db, user, it.id, today))
+    }
+
+    invariant every (passed, _) in listed[..at] {
+      last_day != today + 27
+        or has_planned_days([], db, user, passed, today)
+        or any it in planned { it.id == passed }
     }
 
     stretches = stretches_at(db, user, id, today, last_day)
@@ -168,6 +239,9 @@ pub fn stretches_at(
   last_day: Day,
 ) -> List<Stretch> {
   claim if succeeds { has_absences(result, db, user, home_id, today, last_day) }
+  claim if succeeds and last_day == today + 27 {
+    has_planned_days(result, db, user, home_id, today)
+  }
 
   plans = access.household(db, user, home_id).absences.map(absence => absence.plan)
   in_view =
@@ -192,6 +266,15 @@ fn visits(
   last_day: Day,
 ) -> List<Visit> {
   claim is_whole_plan(result, db, home_id, spell, ticks, today, last_day)
+  claim every day: Date {
+    (any visit in result { visit.day == day })
+      == (today <= day.day_number() <= last_day
+        and Timetable { spell, days_off: db.calendar.days_off }.has_visit(
+          jobs.chores_at(db, home_id, ticks),
+          today,
+          day.day_number(),
+        ))
+  }
 
   timetable = Timetable { spell, days_off: db.calendar.days_off }
   timetable.forecast(jobs.chores_at(db, home_id, ticks), today, last_day).map(visit => Visit {

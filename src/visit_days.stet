@@ -9,10 +9,22 @@ import ./schedule
 import ./schedule { Spell }
 import ./state { State }
 
+// Whether these are just the days that are forecast from what `user` may see, soonest first and
+// each once, and the home is empty on all of them.
+pub spec fn are_planned(listed: [Date], db: State, user: User, home_id: Str, today: Date) -> Bool {
+  household = db.household_at(home_id) else return false
+  listed.strictly_sorted((a, b) => a < b)
+    and (every day in listed { household.absence_on(day.day_number()) is not none })
+    and every day: Date {
+      listed.has(day) == planner.is_planned(db, user, home_id, today.day_number(), day.day_number())
+    }
+}
+
 // The days of the planner's visits, soonest first. The guard goes by them, so if `user` can't be
 // given exactly those, this returns none.
 pub fn at_home(db: State, user: User, home_id: Str, today: Date) -> List<Date>? {
   claim succeeds == (access.find_household(db, user, home_id) is not none)
+  claim if succeeds and result is some(listed) { are_planned(listed, db, user, home_id, today) }
 
   last_day = planner.last_day_from(today)
   stretches = planner.stretches_at(db, user, home_id, today.day_number(), last_day)
