@@ -8,6 +8,7 @@ import ./homes
 import ./household { Absence, Note }
 import ./jobs
 import ./jobs { Job }
+import ./planner
 import ./requests
 import ./requests { Newcomer }
 import ./schedule { Timing }
@@ -93,5 +94,31 @@ export query get(
     problems: history.filter(entry => entry.outcome is :problem),
     history: history[..min(history_size, history.size)],
     has_more_history: history.size > history_size,
+  }
+}
+
+// Whenever a home's screen lists days, they're just those that the handyman's planner has there.
+pub proof fn lists_the_planners_days(
+  db: State,
+  user: User,
+  handyman: User,
+  now: Now,
+  home_id: Text,
+  size: Size,
+  day: Date,
+) {
+  require visit_days.hides_only_the_past(db, user, home_id)
+  require visit_days.can_read(db, user, home_id) and visit_days.can_read(db, handyman, home_id)
+
+  claim if get(user, db, now, home_id, size) returns page and page.visit_days is some(days) {
+    if planner.outlook(handyman, db, now) returns outlook {
+      days.has(day) == planner.has_visit(outlook.homes, home_id, day)
+    }
+  }
+
+  if get(user, db, now, home_id, size) returns page and page.visit_days is not none {
+    if planner.outlook(handyman, db, now) returns _ {
+      visit_days.are_the_handymans(db, user, handyman, home_id, page.today, day.day_number())
+    }
   }
 }

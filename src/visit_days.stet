@@ -1,13 +1,18 @@
 // The days on which the handyman is coming to one home, for its own screen.
+part proofs/visit_days
+
 import time { Date }
 import server/backend { User }
 import ./access
+import ./extras
 import ./extras { Chore, Timetable }
+import ./household { Plan }
 import ./jobs
 import ./planner
+import ./roles { Role }
 import ./schedule
-import ./schedule { Spell }
-import ./state { State }
+import ./schedule { Day, Spell }
+import ./state { State, peek }
 
 // Whether these are just the days that are forecast from what `user` may see, soonest first and
 // each once, and the home is empty on all of them.
@@ -18,6 +23,28 @@ pub spec fn are_planned(listed: [Date], db: State, user: User, home_id: Str, tod
     and every day: Date {
       listed.has(day) == planner.is_planned(db, user, home_id, today.day_number(), day.day_number())
     }
+}
+
+// Whether all that's hidden from `user` at a home comes before its handover: the day that the house
+// emptied, and ticks that are no later than any they can see for the same check.
+pub spec fn hides_only_the_past(db: State, user: User, home_id: Str) -> Bool {
+  emptied_before = if db.handovers.row(home_id) is some(handover) {
+    peek(handover.empty_since) is some(day) and day <= handover.day
+  }
+
+  emptied_before and every id: Text {
+    if db.ticks.row((home_id, id)) is some(stored)
+        and peek(stored) is some(hidden)
+        and access.is_hidden(db, user, stored.owner) {
+      db.handovers.row(home_id) is some(handover)
+        and hidden.day.day_number() <= handover.hidden_until()
+        and every other: Text {
+          if access.readable_tick(db, user, (home_id, other)) is some(seen) {
+            seen.check_id != hidden.check_id or hidden.day <= seen.day
+          }
+        }
+    }
+  }
 }
 
 // The days of the planner's visits, soonest first. The guard goes by them, so if `user` can't be

@@ -1,4 +1,5 @@
-// The lemmas behind the claims of `Timetable.card` and `Timetable.forecast`.
+// The lemmas behind the claims of `Timetable.card` and `Timetable.forecast`, and of a home's visit
+// days.
 part of extras
 
 // ## The next visit
@@ -243,4 +244,96 @@ proof fn stays_ahead(timetable: Timetable, chores: [Chore], today: Day, end: Int
       visit_gets_ahead(timetable, before, timetable.without_extras(chores, today, day), day)
     }
   }
+}
+
+// ## Two accounts of one absence
+
+// Whether a check falls due on the same day by both accounts, now and whenever it's next done.
+pub spec fn Timetable.is_alike(self, chore: Chore, other: Timetable, twin: Chore) -> Bool {
+  chore.is_never_early == twin.is_never_early
+    and @own_day(chore) == other.own_day(twin)
+    and every day: Day {
+      day <= @spell.leaves or @own_day(ticked(chore, day)) == other.own_day(ticked(twin, day))
+    }
+}
+
+pub spec fn Timetable.are_alike(self, chores: [Chore], other: Timetable, twins: [Chore]) -> Bool {
+  @spell.returns == other.spell.returns
+    and chores.size == twins.size
+    and every at in 0..chores.size { @is_alike(chores[at], other, twins[at]) }
+}
+
+proof fn same_card(one: Timetable, chores: [Chore], other: Timetable, twins: [Chore], day: Day) {
+  require one.are_alike(chores, other, twins) and one.needs_any(chores, day)
+
+  claim one.are_alike(
+    chores.map(chore => one.after_card(chore, chores, day)),
+    other,
+    twins.map(twin => other.after_card(twin, twins, day)),
+  )
+
+  prove day > one.spell.leaves
+  prove every at in 0..chores.size { one.needs(chores[at], day) == other.needs(twins[at], day) }
+  prove other.needs_any(twins, day)
+  prove every at in 0..chores.size {
+    one.own_day(one.at_best(chores[at], day)) == other.own_day(other.at_best(twins[at], day))
+  }
+
+  prove every at in 0..chores.size {
+    one.is_extra(chores[at], chores, day) == other.is_extra(twins[at], twins, day)
+  }
+
+  prove every at in 0..chores.size {
+    one.is_alike(
+      one.after_card(chores[at], chores, day),
+      other,
+      other.after_card(twins[at], twins, day),
+    )
+  }
+}
+
+proof fn stay_alike(
+  one: Timetable,
+  chores: [Chore],
+  other: Timetable,
+  twins: [Chore],
+  today: Day,
+  day: Day,
+) {
+  require one.are_alike(chores, other, twins)
+
+  claim one.are_alike(one.kept_to(chores, today, day), other, other.kept_to(twins, today, day))
+
+  decreases max(day - today, 0)
+
+  if day > today and Day.of(day - 1) is some(eve) {
+    stay_alike(one, chores, other, twins, today, eve)
+    (before, twins_before) = (one.kept_to(chores, today, eve), other.kept_to(twins, today, eve))
+    same_needs(one, before, other, twins_before, eve)
+    if one.needs_any(before, eve) { same_card(one, before, other, twins_before, eve) }
+  }
+}
+
+proof fn same_needs(one: Timetable, chores: [Chore], other: Timetable, twins: [Chore], day: Day) {
+  require one.are_alike(chores, other, twins)
+
+  claim one.needs_any(chores, day) == other.needs_any(twins, day)
+
+  prove every at in 0..chores.size { one.needs(chores[at], day) == other.needs(twins[at], day) }
+}
+
+pub proof fn same_visits(
+  one: Timetable,
+  chores: [Chore],
+  other: Timetable,
+  twins: [Chore],
+  today: Day,
+  day: Day,
+) {
+  require one.are_alike(chores, other, twins)
+
+  claim one.has_visit(chores, today, day) == other.has_visit(twins, today, day)
+
+  stay_alike(one, chores, other, twins, today, day)
+  same_needs(one, one.kept_to(chores, today, day), other, other.kept_to(twins, today, day), day)
 }

@@ -1,0 +1,144 @@
+// Why the days that are forecast from what a family may see are the handyman's too.
+part of visit_days
+
+// Whether `real` is the same check as `seen`, but for a hidden tick where none can be seen.
+spec fn hides_a_tick(seen: Chore, real: Chore, hidden_until: Int) -> Bool {
+  seen.timing == real.timing
+    and seen.is_never_early == real.is_never_early
+    and (seen.last_done == real.last_done
+      or (seen.last_done is none and real.last_done is some(day) and day <= hidden_until))
+}
+
+proof fn settled_is_alike(
+  one: Timetable,
+  seen: Chore,
+  other: Timetable,
+  real: Chore,
+  hidden_until: Int,
+) {
+  require one.days_off == other.days_off and one.spell.returns == other.spell.returns
+  require other.spell.leaves <= one.spell.leaves <= hidden_until
+  require hides_a_tick(seen, real, hidden_until) and is_settled(seen, one, hidden_until)
+
+  claim one.is_alike(seen, other, real)
+}
+
+spec fn timetable_for(db: State, user: User, home_id: Str, plan: Plan) -> Timetable {
+  Timetable { spell: access.spell(db, user, home_id, plan), days_off: db.calendar.days_off }
+}
+
+// Whether a home's ticks and checks can be read. The store panics if there are too many for memory.
+pub spec fn can_read(db: State, user: User, home_id: Str) -> Bool {
+  access.ticks(db, user, home_id) returns _
+    and jobs.chores_at(db, home_id, access.ticks(db, user, home_id)) returns _
+}
+
+spec fn chores_for(db: State, user: User, home_id: Str) -> [Chore] {
+  jobs.chores_at(db, home_id, access.ticks(db, user, home_id))
+}
+
+// The handyman's latest tick for a check is the family's, unless they can see none.
+proof fn latest_is_seen(db: State, user: User, handyman: User, home_id: Str, check_id: Str) {
+  require handyman.role == Role.handyman.rank() and hides_only_the_past(db, user, home_id)
+  require can_read(db, user, home_id) and can_read(db, handyman, home_id)
+
+  spec seen_ticks = access.ticks(db, user, home_id)
+  spec real_ticks = access.ticks(db, handyman, home_id)
+  spec seen = jobs.latest_tick(seen_ticks, check_id)
+  spec real = jobs.latest_tick(real_ticks, check_id)
+  claim seen?.day == real?.day
+    or (seen is none
+      and real is some(hidden)
+      and access.hiding_handover(db, user, home_id) is some(handover)
+      and hidden.day.day_number() <= handover.hidden_until())
+
+  prove every (id, tick) in seen_ticks { access.readable_tick(db, handyman, (home_id, id)) == tick }
+  prove every entry in seen_ticks { real_ticks.has(entry) }
+  prove if seen is some(mine) { real is some(his) and mine.day <= his.day }
+  if real is some(his) and real_ticks.first_where(((_, tick)) => tick == his) is some((id, _)) {
+    prove access.readable_tick(db, handyman, (home_id, id)) == his
+    if access.readable_tick(db, user, (home_id, id)) is none {
+      prove every (_, tick) in seen_ticks { tick.check_id != check_id or his.day <= tick.day }
+    } else {
+      prove seen_ticks.has((id, his))
+    }
+  }
+}
+
+proof fn known_is_alike(db: State, user: User, handyman: User, home_id: Str, plan: Plan) {
+  require handyman.role == Role.handyman.rank() and hides_only_the_past(db, user, home_id)
+  require is_known(db, user, home_id, plan.spell())
+  require can_read(db, user, home_id) and can_read(db, handyman, home_id)
+
+  spec seen = chores_for(db, user, home_id)
+  spec real = chores_for(db, handyman, home_id)
+  spec one = timetable_for(db, user, home_id, plan)
+  spec other = timetable_for(db, handyman, home_id, plan)
+  claim one.are_alike(seen, other, real)
+
+  prove seen.size == real.size
+  prove every at in 0..seen.size { seen[at].id == real[at].id }
+  prove every at in 0..seen.size {
+    seen[at] == real[at]
+      or (access.hiding_handover(db, user, home_id) is some(handover)
+        and hides_a_tick(seen[at], real[at], handover.hidden_until()))
+  } by {
+    latest_is_seen(db, user, handyman, home_id, seen[at].id)
+  }
+
+  if access.hiding_handover(db, user, home_id) is some(handover) {
+    hidden_until = handover.hidden_until()
+    prove every at in 0..seen.size { hides_a_tick(seen[at], real[at], hidden_until) }
+    if plan.leaves > handover.day and one.spell.leaves >= hidden_until {
+      prove one == other
+      prove every at in 0..seen.size { one.is_alike(seen[at], other, real[at]) }
+    } else {
+      prove every at in 0..seen.size { one.is_alike(seen[at], other, real[at]) } by {
+        settled_is_alike(one, seen[at], other, real[at], hidden_until)
+      }
+    }
+  } else {
+    prove one == other
+    prove every at in 0..seen.size { seen[at] == real[at] }
+  }
+}
+
+pub proof fn are_the_handymans(
+  db: State,
+  user: User,
+  handyman: User,
+  home_id: Str,
+  today: Date,
+  day: Day,
+) {
+  require handyman.role == Role.handyman.rank() and hides_only_the_past(db, user, home_id)
+  require at_home(db, user, home_id, today) returns some(_)
+  require can_read(db, user, home_id) and can_read(db, handyman, home_id)
+
+  spec first = today.day_number()
+  claim planner.is_planned(db, user, home_id, first, day)
+    == planner.is_planned(db, handyman, home_id, first, day)
+
+  household = db.household_at(home_id) else return
+  (seen, real) = (chores_for(db, user, home_id), chores_for(db, handyman, home_id))
+  prove every absence in household.absences {
+    if not absence.plan.spell().is_over(first) and absence.plan.spell().leaves <= first + 27 {
+      is_known(db, user, home_id, absence.plan.spell()) returns _
+        and is_known(db, user, home_id, absence.plan.spell())
+    }
+  }
+
+  prove every absence in household.absences {
+    if is_known(db, user, home_id, absence.plan.spell()) returns true {
+      timetable_for(db, user, home_id, absence.plan).has_visit(seen, first, day)
+        == timetable_for(db, handyman, home_id, absence.plan).has_visit(real, first, day)
+    }
+  } by {
+    if is_known(db, user, home_id, absence.plan.spell()) returns true {
+      known_is_alike(db, user, handyman, home_id, absence.plan)
+      one = timetable_for(db, user, home_id, absence.plan)
+      other = timetable_for(db, handyman, home_id, absence.plan)
+      extras.same_visits(one, seen, other, real, first, day)
+    }
+  }
+}
