@@ -194,6 +194,8 @@ spec fn Timetable.kept_to(self, chores: [Chore], today: Day, day: Int) -> [Chore
 pub spec fn Timetable.has_visit(self, chores: [Chore], today: Day, day: Day) -> Bool {
   opaque
 
+  claim if result { @spell.covers(day) }
+
   @needs_any(@kept_to(chores, today, day), day)
 }
 

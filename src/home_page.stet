@@ -63,6 +63,11 @@ export query get(
     }
   }
 
+  // The handyman's days are only ever kept back because of a handover.
+  claim if succeeds and visit_days.is_clear_of_handover(db, home_id, date) {
+    result.visit_days is not none
+  }
+
   claim if succeeds and result.visit_days is some(days) {
     visit_days.are_planned(days, db, user, home_id, date)
   }

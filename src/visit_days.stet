@@ -47,20 +47,43 @@ pub spec fn hides_only_the_past(db: State, user: User, home_id: Str) -> Bool {
   }
 }
 
+// Whether each absence that's running or to come begins after any handover, and any hidden tick.
+pub spec fn is_clear_of_handover(db: State, home_id: Str, today: Date) -> Bool {
+  handover = db.handovers.row(home_id) else return true
+  household = db.household_at(home_id) else return true
+  every absence in household.absences {
+    spell = absence.plan.spell()
+    spell.is_over(today.day_number())
+      or (absence.plan.leaves > handover.day and spell.leaves >= handover.hidden_until())
+  }
+}
+
 // The days of the planner's visits, soonest first. The guard goes by them, so if `user` can't be
 // given exactly those, this returns none.
 pub fn at_home(db: State, user: User, home_id: Str, today: Date) -> List<Date>? {
   claim succeeds == (access.find_household(db, user, home_id) is not none)
   claim if succeeds and result is some(listed) { are_planned(listed, db, user, home_id, today) }
+  claim if succeeds and is_clear_of_handover(db, home_id, today) { result is not none }
 
   last_day = planner.last_day_from(today)
   stretches = planner.stretches_at(db, user, home_id, today.day_number(), last_day)
   if not stretches.all(stretch => is_known(db, user, home_id, stretch.spell())) { return none }
   days = today.through(Date.from_day_number(last_day))
     .filter(day => stretches.any(stretch => stretch.has_visit_on(day)))
+  prove days.strictly_sorted((a, b) => a < b)
+  prove every day in days {
+    planner.is_planned(db, user, home_id, today.day_number(), day.day_number())
+  }
 
   // If the time zone is moved west after a handover, his planner can start before the gap does.
   household = access.household(db, user, home_id)
+  prove if is_clear_of_handover(db, home_id, today) {
+    every absence in household.absences {
+      absence.plan.spell().is_over(today.day_number())
+        or access.spell(db, user, home_id, absence.plan) == absence.plan.spell()
+    }
+  }
+
   if days.any(day => household.absence_on(day.day_number()) is none) { return none }
   days
 }
