@@ -151,6 +151,19 @@ pub fn Worlds.rest_of_home_page(self, now: Now, home_id: Text, size: Size) -> Pr
   prove if first is :refused(_) { identical(first, second) }
   prove if first is :replied(a) and second is :replied(b) { identical(a.history, b.history) }
   prove if first is :replied(a) and second is :replied(b) { identical(a.jobs, b.jobs) }
+  if first is :replied(a) and second is :replied(b) {
+    prove (a.id, a.name, a.address) == (b.id, b.name, b.address)
+    prove a.family == b.family
+    prove identical(a.newcomers, b.newcomers)
+    prove identical(a.current, b.current) and a.days_empty == b.days_empty
+    prove identical(a.upcoming, b.upcoming)
+    prove identical(a.past, b.past)
+    prove identical(a.routine, b.routine)
+    prove identical(a.problems, b.problems)
+    prove a.has_more_history == b.has_more_history
+    prove identical(a, b)
+  }
+
   proof_only(identical(first, second))
 }
 

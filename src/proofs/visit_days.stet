@@ -52,17 +52,7 @@ proof fn latest_is_seen(db: State, user: User, handyman: User, home_id: Str, che
       and access.hiding_handover(db, user, home_id) is some(handover)
       and hidden.day.day_number() <= handover.hidden_until())
 
-  prove every (id, tick) in seen_ticks { access.readable_tick(db, handyman, (home_id, id)) == tick }
   prove every entry in seen_ticks { real_ticks.has(entry) }
-  prove if seen is some(mine) { real is some(his) and mine.day <= his.day }
-  if real is some(his) and real_ticks.first_where(((_, tick)) => tick == his) is some((id, _)) {
-    prove access.readable_tick(db, handyman, (home_id, id)) == his
-    if access.readable_tick(db, user, (home_id, id)) is none {
-      prove every (_, tick) in seen_ticks { tick.check_id != check_id or his.day <= tick.day }
-    } else {
-      prove seen_ticks.has((id, his))
-    }
-  }
 }
 
 proof fn known_is_alike(db: State, user: User, handyman: User, home_id: Str, plan: Plan) {
@@ -91,7 +81,6 @@ proof fn known_is_alike(db: State, user: User, handyman: User, home_id: Str, pla
     prove every at in 0..seen.size { hides_a_tick(seen[at], real[at], hidden_until) }
     if plan.leaves > handover.day and one.spell.leaves >= hidden_until {
       prove one == other
-      prove every at in 0..seen.size { one.is_alike(seen[at], other, real[at]) }
     } else {
       prove every at in 0..seen.size { one.is_alike(seen[at], other, real[at]) } by {
         settled_is_alike(one, seen[at], other, real[at], hidden_until)
@@ -99,7 +88,6 @@ proof fn known_is_alike(db: State, user: User, handyman: User, home_id: Str, pla
     }
   } else {
     prove one == other
-    prove every at in 0..seen.size { seen[at] == real[at] }
   }
 }
 
