@@ -121,7 +121,8 @@
   handyman is given the home's days. Anyone else gets one line that says to ask him, and none of a
   later absence's days either. The list comes back once he has done each check that has idle days
   since the handover. A check that's only for a return needn't be done, if its days begin after the
-  handover. If a check is wanted for the return, he also has to have a working day between the two.
+  handover. If any check is wanted for the return, he also needs a working day between the handover
+  and the return.
 - A tick from before a handover can have a later date, if the time zone was moved west. So in that
   rule, an absence or a check's days also have to be clear of the date that it then was in the zone
   furthest east: the absence starts no sooner, and the days start later.

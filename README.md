@@ -2,7 +2,7 @@
 
 An embassy handyman's rounds board. Checks fall due only while a residence is empty, and finish before the family returns.
 
-- **Residents** record when they're away, say if they're home early, and see how their own home is doing. Nobody is listed with them until one of them agrees.
+- **Residents** record when they're away, say if they're home early, and see how their own home is doing and which days the handyman is coming. Nobody is listed with them until one of them agrees.
 - **The handyman** lists the checks and how many idle days each can wait. He gets today's rounds, what must be done before each return, a four-week planner and a logbook. He ticks checks off with a note, or a whole card at once, and a problem stays open until he has put it right. Each card also offers the *extras* that would save him a trip, and says when he's next needed.
 - **The housing office** adds the homes, invites people, and hands a home over between postings. It doesn't see who is away.
 
@@ -42,13 +42,16 @@ The proofs are about the server's calls that return, and not the page. They take
 **Proved about what people are shown:**
 - The handyman's board has every empty home and no occupied one. Each has the checks that it needs, and those marked to do are just those that are due, counting from the latest saved tick. No home with a check due is put down as able to wait. Each has just its extras, and that day for its next visit.
 - A family's screen marks their checks in the same way, from the ticks and dates that they may see, and marks none while they're home.
-- The planner has every absence in its four weeks, with just the forecast's visits, and lists each return with those visits.
+- The planner has every absence in its four weeks, with just the forecast's visits, and lists each return with those visits. It has a visit on no other day.
+- Whenever a home's screen lists the handyman's days, they're just those that his planner has for that home, soonest first and each once. After a handover, that takes on trust that what's hidden came before it: the day that the house emptied, and each hidden tick. That part is only tested.
+- No day is listed on which the home is occupied. That's checked on every call, and there's no list if it fails.
+- A list is always given, even if it's empty, unless an absence that's running or to come began by the time of a handover. Just when such an absence gets its list is only tested.
 
 Whether a check is called late or due, its count of idle days, its next date, the day of the next visit if he leaves the extras, the totals, the order of the lists, that the planner has no other absence, and that a family's screen has no extras are only tested.
 
 **Proved about privacy,** in src/privacy.stet and src/access.stet:
 - Absences, ticks and the day that an earlier family left are private, and only one function opens them for a query or a mutation. It lets in those who are listed at a home and the handyman, and nobody else but the office where nobody is listed. Someone who is only waiting doesn't get in.
-- Whatever is saved in the absences, notes and ticks that are hidden from a resident or the office, they get the same reply or refusal. That includes an earlier family's ticks at their own home, and the day that it left. It holds for every export about homes, requests, absences, checks, the rounds, the planner, the logbook and the calendar. A mutation that they send also leaves the same things for them to see, apart from the office's handover, which is next.
+- Whatever is saved in the absences, notes and ticks that are hidden from a resident or the office, they get the same reply or refusal. That includes an earlier family's ticks at their own home, and the day that it left. When their own home was handed over isn't secret, and decides only whether they're given the handyman's days. It holds for every export about homes, requests, absences, checks, the rounds, the planner, the logbook and the calendar. A mutation that they send also leaves the same things for them to see, apart from the office's handover, which is next.
 - A handover leaves nobody listed or waiting at the home. It leaves one absence, which starts that day and says only when the next family comes, or none if they arrive that day. If the office gives no arrival, that's the one recorded for a gap between postings that was running. It leaves no notes, and hides every tick. The handyman's idle days go on counting through it, unless the family has since spent a night at home.
 - Changing an absence or a tick changes no name, check, request, setting or counter that others can see, unless the office is changing the homes, or who is listed or waiting.
 
@@ -78,7 +81,7 @@ Those are about changes, so they say nothing of rows that an earlier release sav
 - The handyman's tick for a check that's due is accepted, unless it's a problem with no note, and is saved as he entered it.
 - "Tick off all" is accepted only from the handyman, on the day that he saw the card, and if the checks that he saw are just those that are left. It then saves one tick for each, with no note, and touches no other. That it's accepted when it should be, and saves nothing when it's refused, are only tested.
 
-**Only tested:** the screens, that joining needs an invitation, that adding someone and answering a request are accepted when they should be, who is shown a request and that its address is that person's, which role may list homes, checks and people or open the planner and the logbook, the wording of refusals, people acting at once, lost replies and restarts. src/jobs.tests plays four weeks of random absences, ticks and handovers against a model that counts the days, and src/extras.tests compares cards and forecasts with one that tries each day in turn.
+**Only tested:** the screens, that joining needs an invitation, that adding someone and answering a request are accepted when they should be, who is shown a request and that its address is that person's, which role may list homes, checks and people or open the planner and the logbook, the wording of refusals, people acting at once, lost replies and restarts. src/jobs.tests plays four weeks of random absences, ticks and handovers against a model that counts the days, and src/extras.tests compares cards and forecasts with one that tries each day in turn. src/visit_days.tests compares a home's days with the planner's through random handovers, backdated absences and time zones.
 
 The office is still trusted with roles, and with whom they add at their own home. One of them could invite a second address of their own as a handyman, and see every absence. Or they could move into a free home, add a family there and agree to it themselves, since whoever is added isn't asked. That family's screen does name everyone who is listed. Any of them can demote or disable the others. Whoever can read the server's disk can read everything.
 

@@ -65,7 +65,7 @@ spec fn unless_hidden(
 }
 
 // Whether two worlds agree on each household and tick that `db` doesn't hide from `user`. Their
-// handovers needn't agree at all.
+// handovers needn't agree at all, except where `home_page` asks for it.
 spec fn look_alike(db: State, user: User, one: State, other: State) -> Bool {
   same_households = every id: Text {
     is_hidden(db, user, id) or identical(one.households.row(id), other.households.row(id))
