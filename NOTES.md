@@ -125,7 +125,8 @@
   and the return.
 - A tick from before a handover can have a later date, if the time zone was moved west. So in that
   rule, an absence or a check's days also have to be clear of the date that it then was in the zone
-  furthest east: the absence starts no sooner, and the days start later.
+  furthest east: the absence starts no sooner, and the days start later. For a handover that an
+  earlier release saved, that date is taken to be two days after it.
 - If moving the zone west puts a planned visit before a handover, on a day when the home counts as
   occupied, the handyman gets no list there either.
 - Where nobody is listed, the office and whoever is listed next can see what's recorded, until the

@@ -45,7 +45,7 @@ The proofs are about the server's calls that return, and not the page. They take
 - The planner has every absence in its four weeks, with just the forecast's visits, and lists each return with those visits. It has a visit on no other day.
 - Whenever a home's screen lists the handyman's days, they're just those that his planner has for that home, soonest first and each once. After a handover, that takes on trust that what's hidden came before it: the day that the house emptied, and each hidden tick. That part is only tested.
 - No day is listed on which the home is occupied. That's checked on every call, and there's no list if it fails.
-- A list is always given, even if it's empty, unless an absence that's running or to come began by the time of a handover. Just when such an absence gets its list is only tested.
+- A list is always given, even if it's empty, unless an absence that's running or to come begins by the day of a handover, or before the latest date that a hidden tick can have. Just when such an absence gets its list is only tested.
 
 Whether a check is called late or due, its count of idle days, its next date, the day of the next visit if he leaves the extras, the totals, the order of the lists, that the planner has no other absence, and that a family's screen has no extras are only tested.
 
