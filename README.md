@@ -6,7 +6,7 @@ An embassy handyman's rounds board. Checks fall due only while a residence is em
 - **The handyman** lists the checks and how many idle days each can wait. He gets today's rounds, what must be done before each return, a four-week planner and a logbook. He ticks checks off with a note, or a whole card at once, and a problem stays open until he has put it right. Each card also offers the *extras* that would save him a trip, and says when he's next needed.
 - **The housing office** adds the homes, invites people, and hands a home over between postings. It doesn't see who is away.
 
-[NOTES.md](NOTES.md) has the rules.
+[NOTES.md](NOTES.md) has the rules, and [REVIEWS.md](REVIEWS.md) the known bugs.
 
 ## Starting it
 
@@ -25,34 +25,42 @@ The server is in src/ and the page in site/. Start with src/schedule.stet, which
 
 The proofs are about the server's calls that return, and not the page. They take Stet's store and sign-in on trust. They also take today's date as given: working it out from the clock and the time zone is only tested.
 
+They don't cover what an earlier release saved. Whoever it listed with a family stays listed. If the first release handed a home over, the next family may still see the day that the last one left and the ticks since then, and may be given the wrong days for the handyman.
+
 **Proved about the schedule,** for any dates and days off:
 - Nothing falls due on a day outside an absence, so whatever falls due does so before the return.
 - Idle days count from the later of the last check and the day the house emptied. While it's empty, a check that has waited as long as it can is always due.
-- A check falls due on exactly the day that NOTES.md gives. That's never early while a later working day would do, unless the days before a return have begun. It's due from then until it's done or the family is back, and never before.
+- A check falls due on the day that NOTES.md gives, except that it never moves back to the day the house emptied. So a weekend trip can have checks on his days off.
+- It isn't brought forward while a later working day would do, unless it's wanted for a return and those last few days have begun.
+- It stays due until it's done or the family is back, and is never due before its day.
 - If nothing is left to do, the family finds no check due, unless it was done on the day before or they were only away for a night.
 - A check that's wanted for a return falls due by the first working day of its last few days, unless it's been done in them or the trip is no longer than they are.
 
-**Proved about extras,** for any checks, dates and days off:
+**Proved about extras and the plan for each absence,** for any checks, dates and days off:
 - A card's extras are just those that NOTES.md gives, and ticking off one listed check adds or drops no other.
 - Once he has done all that's listed, nothing falls due in that absence before the day that the card gave, and something does on that day. If it gave none, nothing more falls due in it.
-- A forecast has one visit on each day that something is due, with just what that day's card would list, and no other visit.
-- If he keeps to it, no day ends with a check having waited as long as it can, and nothing is left to do at a return. A check that's wanted for a return is planned in its last few days, if he works on one of them, it hasn't been done in them and the trip is longer than they are.
-- It never has more visits than it would without extras, wherever it ends.
+- The plan has one visit on each day that something is due, with just what that day's card would list, and no other visit.
+- If he keeps to the plan, each check is done by the day that its idle days run out, or today if it's late already, and no check is left to do at a return.
+- A check that's wanted for a return is planned in its last few days, unless he's off on all of them, it's been done in them or the trip is no longer than they are.
+- Up to any day, the plan has no more visits than it would without extras.
 
 **Proved about what people are shown:**
-- The handyman's board has every empty home and no occupied one. Each has the checks that it needs, and those marked to do are just those that are due, counting from the latest saved tick. No home with a check due is put down as able to wait. Each has just its extras, and that day for its next visit.
-- A family's screen marks their checks in the same way, from the ticks and dates that they may see, and marks none while they're home.
-- The planner has every absence in its four weeks, with just the forecast's visits, and lists each return with those visits. It has a visit on no other day.
-- Whenever a home's screen lists the handyman's days, they're just those that his planner has for that home, soonest first and each once. After a handover, that takes on trust that what's hidden came before it: the day that the house emptied, and each hidden tick. That part is only tested.
+- The handyman's board has every empty home and no occupied one. Each has the checks that it needs, and those marked to do are just those that are due, counting from the latest saved tick. No home with a check due is put down as able to wait. Each card has the extras and the next visit that are described above.
+- A family's screen marks their checks in the same way, from the ticks and dates that they may see, and marks none while they're home. After a handover it needn't agree with his board, and can even show a check as due that he has done.
+- The planner has every absence in its four weeks, with just its plan's visits, and lists each return with those visits. It has a visit on no other day.
+- Whenever a home's screen lists the handyman's days, they're just those that his planner has for that home, soonest first and each once. After a handover, the proof assumes that the house emptied, and the hidden ticks were made, before it. That's only tested.
 - No day is listed on which the home is occupied. That's checked on every call, and there's no list if it fails.
-- A list is always given, even if it's empty, unless an absence that's running or to come begins by the day of a handover, or before the latest date that a hidden tick can have. Just when such an absence gets its list is only tested.
+- Only a handover keeps the list back, and only while an absence that isn't over begins no later than the day after it. Just when the list comes back is only tested.
 
-Whether a check is called late or due, its count of idle days, its next date, the day of the next visit if he leaves the extras, the totals, the order of the lists, that the planner has no other absence, and that a family's screen has no extras are only tested.
+The rest of what's shown is only tested. That includes whether a check is called late or due, its count of idle days and its next date, the next visit if he leaves the extras, the totals, the order of the other lists, the logbook, and a home's history and open problems. It's also only tested that the planner has no other absence, and that a family's screen has no extras.
 
 **Proved about privacy,** in src/privacy.stet and src/access.stet:
 - Absences, ticks and the day that an earlier family left are private, and only one function opens them for a query or a mutation. It lets in those who are listed at a home and the handyman, and nobody else but the office where nobody is listed. Someone who is only waiting doesn't get in.
-- Whatever is saved in the absences, notes and ticks that are hidden from a resident or the office, they get the same reply or refusal. That includes an earlier family's ticks at their own home, and the day that it left. When their own home was handed over isn't secret, and decides only whether they're given the handyman's days. It holds for every export about homes, requests, absences, checks, the rounds, the planner, the logbook and the calendar. A mutation that they send also leaves the same things for them to see, apart from the office's handover, which is next.
-- A handover leaves nobody listed or waiting at the home. It leaves one absence, which starts that day and says only when the next family comes, or none if they arrive that day. If the office gives no arrival, that's the one recorded for a gap between postings that was running. It leaves no notes, and hides every tick. The handyman's idle days go on counting through it, unless the family has since spent a night at home.
+- No reply or refusal that a resident or the office gets depends on an absence, a note or a tick that's hidden from them. That includes an earlier family's ticks at their own home, and the day that it left. It holds for every call about homes, requests, absences, checks, the rounds, the planner, the logbook and the calendar.
+- No change that they make copies any of those into what they can see, apart from the arrival that a handover keeps, as below.
+- When their own home was handed over isn't secret. It decides only whether they're given the handyman's days.
+- A handover leaves nobody listed or waiting at the home. It leaves one absence, which starts that day and says only when the next family comes, or none if they arrive that day. If the office gives no arrival, that's the one recorded for a gap between postings that was running. It leaves no notes, and hides every tick.
+- If the house is empty at a handover, or was the night before, the handyman's idle days go on counting through it. That lasts only while the new absence still starts on the day of the handover. Changing that date starts them again, and so can a second handover after the time zone is moved west.
 - Changing an absence or a tick changes no name, check, request, setting or counter that others can see, unless the office is changing the homes, or who is listed or waiting.
 
 These are only tested, by playing scenes with and without a secret: inviting people and signing in, that only the handyman reads a check's instructions, and that the handyman's changes copy nothing from one home to another. test/privacy_lines.sh fails if a new export is left out of the proofs. How long a reply takes is neither proved nor tested.
@@ -70,18 +78,16 @@ These are only tested, by playing scenes with and without a secret: inviting peo
 - A tick is never given to another home. Only a handover hides it.
 - A tick is only removed with its home, or by the handyman before its day is over, and then not if it's been put right.
 
-Those are about changes, so they say nothing of rows that an earlier release saved. Whoever it listed with a family stays listed.
-
 **Proved about single calls:**
 - Agreeing lists the person whose request was seen, and nobody else. Declining or withdrawing lists nobody. Each ends that request and no other, and is refused if it has gone. Only that family can decline.
 - The office can hand over any home from a screen that's up to date, whether or not anyone is listed. Any arrival from today on is accepted, for three years, and no earlier one. The home is left occupied from that day on.
 - A family's early return is accepted, unless the absence has changed since they saw it. The home is then occupied, and their other absences are still there.
-- A family's trip that starts and ends in the next year is accepted just when there's a night at home between it and each of their others, and an absence that's accepted is saved as it was entered.
+- A family's trip that starts and ends in the next year is accepted just when there's a night at home between it and each of their others. A new absence is saved as it was entered.
 - Recording, changing, canceling or ending an absence, or a handover, never leaves two different ones that overlap. That's checked again on every change.
 - The handyman's tick for a check that's due is accepted, unless it's a problem with no note, and is saved as he entered it.
 - "Tick off all" is accepted only from the handyman, on the day that he saw the card, and if the checks that he saw are just those that are left. It then saves one tick for each, with no note, and touches no other. That it's accepted when it should be, and saves nothing when it's refused, are only tested.
 
-**Only tested:** the screens, that joining needs an invitation, that adding someone and answering a request are accepted when they should be, who is shown a request and that its address is that person's, which role may list homes, checks and people or open the planner and the logbook, the wording of refusals, people acting at once, lost replies and restarts. src/jobs.tests plays four weeks of random absences, ticks and handovers against a model that counts the days, and src/extras.tests compares cards and forecasts with one that tries each day in turn. src/visit_days.tests compares a home's days with the planner's through random handovers, backdated absences and time zones.
+**Only tested:** the screens, that joining needs an invitation, that only the office gives roles, that an edit, a cancellation, an undo or a repair saves what was asked for, that adding someone and answering a request are accepted when they should be, who is shown a request and that its address is that person's, which role may list homes, checks and people or open the planner and the logbook, the wording of refusals, people acting at once, lost replies and restarts. src/jobs.tests plays four weeks of random absences, ticks and handovers against a model that counts the days, and src/extras.tests compares cards and plans with one that tries each day in turn. src/visit_days.tests compares a home's days with the planner's through random handovers, backdated absences and time zones.
 
 The office is still trusted with roles, and with whom they add at their own home. One of them could invite a second address of their own as a handyman, and see every absence. Or they could move into a free home, add a family there and agree to it themselves, since whoever is added isn't asked. That family's screen does name everyone who is listed. Any of them can demote or disable the others. Whoever can read the server's disk can read everything.
 
