@@ -42,3 +42,42 @@ I saw each of these. Most are deliberate, or are gaps that README.md or NOTES.md
 - **A new family may get no days for the guard until they arrive.** This is the open question in NOTES.md. One check that can wait 90 days is enough: it doesn't fall due in the gap, so Bo still had no list after the handyman had done all the others.
 - **A handover a day early loses the next family's arrival.** A gap between postings was recorded from the 2nd to the 25th, and the office handed over on the 1st with no date. The home was left with no return date, so no check for the return would fall due. The office can't see that there was one. Should it be kept, as it is once the gap has begun?
 - **A delayed family's home leaves the rounds without a word.** With `lodge_on(20)`, nothing has been ticked off and nobody has said that they're back, but the board says "No house needs you today". Should he be told to confirm a return?
+
+## January 9, 2027, a second look, at 3b9051b
+
+I looked where the review above didn't, and its findings aren't repeated here. I tried:
+- Five years of ticks: 45,057 of them, at 40 homes with 12 checks. A throwaway copy with its date set back saved them, and the real build served them. The slowest call that I timed took 77 ms, and the longest history was in order.
+- What the forms make of half-finished input: pickers that are typed in with nothing picked, a partly erased date in Chromium, odd numbers, and names that look alike.
+- Forms that add something, left open through a handover, and an invitation that's mistyped or sent again.
+- A full or failing disk during "Tick off all", ticking offline, a board left open through an outage or a disabled account, and signing in again under an open screen.
+- The pages that the server draws for a neighbor, the office and a visitor, six browser languages, a distant device time zone, and long names on a phone.
+
+I found no wrong due date and no lost data. I didn't try a mail outage or a backup. Dates and `lodge_on` are as above.
+
+### Bugs, worst first
+
+1. **An absence that's typed for one family can be saved for the next, who then read it.** The dialog has to stay open through a handover, so this will be rare.
+   - Input: `lodge_on(10)`. On the Lodge's screen the handyman opens "Record an absence", and types the 25th to the 31st, with the note "Ann is in hospital". The office hands the Lodge over with today as the arrival, and lists Bo. The handyman then presses "Save absence".
+   - Right: he's stopped, and told that the home has changed hands. By NOTES.md, residents never see the last family's absences. "Change an absence", "Save notes" and "They're home now" are all stopped after a handover.
+   - Seen: it's saved with no warning. Bo's home has Ann's dates and her note, and lists the 29th and 30th for the guard. On the 29th the board sends the handyman to the Lodge, where Bo is at home.
+   - The dialog for a tick does the same. Hand over with an arrival on the 20th while it's open, and the note that he had typed for Ann goes into Bo's history.
+2. **A check that's entered for one home is saved for every home.**
+   - Input: `lodge_on(1)`, with Bo away from the Villa too. The handyman adds "Dose the pool", which can wait 3 days. He types "Villa" in "Only at these homes" without picking it from the list, clicks in "How to do it", and presses "Save check". The field still reads "Villa".
+   - Right: it's only for the Villa, or he's asked to choose. The pickers for the time zone and for a resident both say "Choose one of the options."
+   - Seen, in Chromium too: it's saved for every home, and the only sign is "Every home" on its card. On the 4th the board has the pool due at the Lodge. Ann's days for the guard change from the 5th, 9th, 13th, 17th and 19th to the 4th, 7th, 10th, 13th, 16th and 19th.
+3. **Two homes can be shown with the same name.** This is small.
+   - Input: the office adds "Villa 1", and then adds it again with two spaces before the 1. A no-break space is accepted too.
+   - Right: "Another home has that name.", as for " villa 1 ". By NOTES.md no two homes have the same name.
+   - Seen: both are saved, and the list of homes has two rows that read "Villa 1".
+
+### For the owner to decide
+
+I saw each of these.
+
+- **A mistyped address for a home's first resident can only be undone by erasing the home's dates.** The office invited anm@example.com for Ann and listed it, and the handyman recorded her leave from the 1st to the 20th. "Withdraw invitation" says to take her off first, and taking her off says to hand the home over. Her right address only waits, since nobody can agree to it. A handover on the 6th either lost her return date or, with today as the arrival, took the empty house off the rounds. Should the office be able to take off someone who has never accepted?
+- **A handover can show the office a family's return date.** Ann recorded the 1st to the 20th as "Between postings". On the 4th the office handed over with no date, and its list of homes had the Lodge empty until the 20th. README.md names this, but her form doesn't warn her. Should it?
+- **Inviting an address again changes that person's name and role, without a word.** The handyman's invitation had expired, and the office sent another to his address, under another name and with the role left at the form's default. He became a resident with that name. Should the form say that the address is already invited?
+- **"Never bring this forward" doesn't stop days off or a return from doing so.** With weekends off and Ann away from the 1st to the 29th, a marked pool that can wait 3 days is planned on both Thursday and Friday of each week. NOTES.md allows it, but the form offers the mark for dosing a pool. Is dosing on two days running all right?
+- **A slip in a return date ends an absence at once.** With `lodge_on(10)`, Ann changed "Back on" to March 2, as she might for April 2. Nothing asked her to confirm, and the house left the board with two checks late. "We're home now" does ask. Should this?
+- **The new family isn't told of a problem that's still open.** He noted a leak on the 10th, the Lodge was handed over that day, and Bo arrived on the 12th. Bo's home had nothing to put right, though the logbook did. NOTES.md says so. Should they see it without its date?
+- **Three small things.** Searching the logbook for a date that it shows, such as "Mar 10", finds nothing. Nor does typing "America/New_York" for the time zone, though "New York" works. A check's name with a 43-letter word runs out of a return's card, and off the side of a phone.
