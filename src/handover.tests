@@ -1,4 +1,4 @@
-import test_tabs { css }
+import test_tabs { becomes_true, css, wait }
 import extra/data_table { Query }
 import server/scenarios { TestClient, day, move_clock }
 import ./absences { family_away, running_absence }
@@ -11,7 +11,7 @@ import ./logbook
 import ./main { play }
 import ./people { id_of }
 import ./requests { first_request, waiting }
-import ./rounds { to_do }
+import ./rounds { lodge_on, to_do }
 import ./planner
 
 pub fn tenancy_of(home_id: Str, name: Str) -> Seen<Tenancy> {
@@ -19,6 +19,13 @@ pub fn tenancy_of(home_id: Str, name: Str) -> Seen<Tenancy> {
 }
 
 pub fn nobody_at(home_id: Str) -> Seen<Tenancy> { Seen.of(Tenancy { home_id, resident_ids: [] }) }
+
+// Hands the lodge over from Ann, and returns Bo, who is listed there next.
+pub fn next_family(home_id: Str, arrives: Int?) -> TestClient {
+  handing_over = Server.handover.hand_over(tenancy_of(home_id, "ann"), arrives.map(it => march(it)))
+  signed_in("admin").send(handing_over)
+  resident_of(home_id, "bo")
+}
 
 test "a handover keeps the idle days running, and hides the last family's past"
     with scenarios, test_tabs {
@@ -311,5 +318,56 @@ test "a family that arrives at the handover restarts the idle days only by stayi
     expect embassy.hal.send(Server.rounds.today()).can_wait[0].jobs[0].idle_days
       == if nights == 0 { 1 } else { 0 }
     expect embassy.bo.send(Server.home_page.get(embassy.lodge)).jobs[0].idle_days == 0
+  })
+}
+
+// ## Forms that were opened before it
+
+const changed_hands = "Lodge has changed hands since you opened this, so nothing was saved."
+
+test "an absence that was typed for one family isn't saved for the next" with scenarios, test_tabs {
+  play(() => {
+    lodge = lodge_on(10)
+    tab = lodge.hal.open_tab("/homes/{lodge.id}")
+    tab.click("Record an absence")
+    tab.type("Empty from", "2027-03-25")
+    tab.type("Back on", "2027-03-31")
+    tab.type("Note for the handyman", "Ann is in hospital")
+    bo = next_family(lodge.id, 10)
+    expect becomes_true(5s, () => tab.is_visible("Occupied"))
+
+    looking = Server.home_page.get(lodge.id)
+    for _ in 0..2 {
+      tab.click("Save absence")
+      expect bo.send(looking).upcoming.is_empty() and tab.is_visible(changed_hands)
+    }
+
+    tab.click("Cancel")
+    tab.click("Record an absence")
+    tab.type("Empty from", "2027-03-12")
+    tab.type("Back on", "2027-03-15")
+    tab.click("Save absence")
+    expect bo.send(looking).upcoming.map(absence => absence.plan) == [trip(12, 15)]
+  })
+}
+
+test "a tick's note that was typed for one family isn't saved for the next"
+    with scenarios, test_tabs {
+  play(() => {
+    lodge = lodge_on(10)
+    tab = lodge.hal.open_tab("/rounds")
+    tab.click("Note for Walk at Lodge")
+    tab.type("Note", "Ann left her passport")
+    bo = next_family(lodge.id, 20)
+    wait(5s)
+    tab.click("Tick it off")
+    expect bo.send(Server.home_page.get(lodge.id)).history.is_empty() and lodge.logged().is_empty()
+    expect tab.is_visible(changed_hands) and tab.texts(css(".job .badge"))[0] == "5 days late"
+
+    tab.click("Cancel")
+    tab.click("Note for Walk at Lodge")
+    expect tab.value("Note") == ""
+    tab.click("Tick it off")
+    expect lodge.logged() == ["Walk by hal"]
   })
 }

@@ -6,7 +6,7 @@ import ./absences { family_away, running_absence }
 import ./account { signed_in }
 import ./calendar { set_calendar }
 import ./checks { CheckDetails, added_check, handyman, mark_never_early }
-import ./handover { tenancy_of }
+import ./handover { next_family, tenancy_of }
 import ./home_page
 import ./homes { added_home, resident_of }
 import ./household { Plan, march, trip }
@@ -123,13 +123,6 @@ test "the days follow a new return date, and an early return leaves one line"
 }
 
 // ## After a handover
-
-// Hands the lodge over from Ann, and returns Bo, who is listed there next.
-fn next_family(home_id: Str, arrives: Int?) -> TestClient {
-  handing_over = Server.handover.hand_over(tenancy_of(home_id, "ann"), arrives.map(it => march(it)))
-  signed_in("admin").send(handing_over)
-  resident_of(home_id, "bo")
-}
 
 test "only the handyman gets days that count from before a handover" with scenarios, test_tabs {
   play(() => {
