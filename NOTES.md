@@ -2,10 +2,7 @@
 
 ## Open questions
 
-- May a new family be given the handyman's days straight after a handover? His planner then counts
-  from the day that the last family left and from their ticks, so its days would give both away, and
-  days counted from the handover would be wrong. Until the owner says otherwise, their screen gives
-  no days until those no longer depend on the time before it. The rule is below.
+There are none.
 
 ## Rules that always hold
 
@@ -29,7 +26,9 @@
 - Nobody in the office can ask for themselves.
 - After any handover, neither the office nor the next family can see an absence, a note or a tick
   from before it. Nor are they shown how long the home had stood empty. Their screens start at the
-  handover, and only the handyman's idle days go back further.
+  handover, and only the handyman's idle days go back further. When their own home was handed over,
+  and how often, is no secret from them.
+- No absence or note that was entered for one family is shown to the next.
 - Nobody joins without an invitation.
 
 ### The rounds
@@ -113,6 +112,12 @@
   its dates and notes, and leaves it empty until the next family arrives. It's the only way to take
   off the last resident. If the office gives no date, and a gap between postings is running, the
   arrival that was recorded for it is kept.
+- A form for an absence or a tick that was opened before a home's handover is refused after it,
+  however often it's sent. It saves nothing, and says that the home has changed hands. Whoever can
+  no longer see the home is told just what a neighbor would be, that it "isn't yours to see, has
+  changed hands or has been removed".
+- Nor can a question that was asked before a handover cancel or end an absence after it. "Good to
+  know" starts afresh at a handover, and a problem from before one can still be put right.
 - If the next family is already in, the office gives today as their arrival. The home is then
   occupied at once, with no absence left in it. An earlier day is refused.
 - Until a check is next done after a handover, the new family may see it as less urgent than the

@@ -58,7 +58,7 @@ The rest of what's shown is only tested. That includes whether a check is called
 - Absences, ticks and the day that an earlier family left are private, and only one function opens them for a query or a mutation. It lets in those who are listed at a home and the handyman, and nobody else but the office where nobody is listed. Someone who is only waiting doesn't get in.
 - No reply or refusal that a resident or the office gets depends on an absence, a note or a tick that's hidden from them. That includes an earlier family's ticks at their own home, and the day that it left. It holds for every call about homes, requests, absences, checks, the rounds, the planner, the logbook and the calendar.
 - No change that they make copies any of those into what they can see, apart from the arrival that a handover keeps, as below.
-- When their own home was handed over isn't secret. It decides only whether they're given the handyman's days.
+- When their own home was handed over isn't secret, and nor is how often. Their screen has that count, and the rest of it is the same, but for whether they're given the handyman's days. A neighbor learns neither.
 - A handover leaves nobody listed or waiting at the home. It leaves one absence, which starts that day and says only when the next family comes, or none if they arrive that day. If the office gives no arrival, that's the one recorded for a gap between postings that was running. It leaves no notes, and hides every tick.
 - If the house is empty at a handover, or was the night before, the handyman's idle days go on counting through it. That lasts only while the new absence still starts on the day of the handover. Changing that date starts them again, and so can a second handover after the time zone is moved west.
 - Changing an absence or a tick changes no name, check, request, setting or counter that others can see, unless the office is changing the homes, or who is listed or waiting.
@@ -75,16 +75,18 @@ These are only tested, by playing scenes with and without a secret: inviting peo
 - When the last resident is taken off, or a handover is recorded, the home keeps no family notes, no tick that the next family can read, and at most one absence, which is between postings and starts that day.
 - A new tick has today's date and the handyman who made it, is never at an occupied home, and is that check's only one there that day.
 - A tick is never rewritten. A problem gains one repair, with today's date and the handyman who made it.
+- Each handover of a home has the next number, and only goes with the home.
 - A tick is never given to another home. Only a handover hides it.
 - A tick is only removed with its home, or by the handyman before its day is over, and then not if it's been put right.
 
 **Proved about single calls:**
 - Agreeing lists the person whose request was seen, and nobody else. Declining or withdrawing lists nobody. Each ends that request and no other, and is refused if it has gone. Only that family can decline.
+- Recording, changing, canceling or ending an absence, saving a home's notes and ticking off a check are refused if the home has been handed over since the screen that the call names. That each form names the screen that it was opened on is only tested.
 - The office can hand over any home from a screen that's up to date, whether or not anyone is listed. Any arrival from today on is accepted, for three years, and no earlier one. The home is left occupied from that day on.
-- A family's early return is accepted, unless the absence has changed since they saw it. The home is then occupied, and their other absences are still there.
-- A family's trip that starts and ends in the next year is accepted just when there's a night at home between it and each of their others. A new absence is saved as it was entered.
+- A family's early return is accepted, unless the absence has changed or the home has changed hands since they saw it. The home is then occupied, and their other absences are still there.
+- From a form that was opened since the last handover, a family's trip that starts and ends in the next year is accepted just when there's a night at home between it and each of their others. A new absence is saved as it was entered.
 - Recording, changing, canceling or ending an absence, or a handover, never leaves two different ones that overlap. That's checked again on every change.
-- The handyman's tick for a check that's due is accepted, unless it's a problem with no note, and is saved as he entered it.
+- The handyman's tick for a check that's due is accepted, unless it's a problem with no note or the home has changed hands, and is saved as he entered it.
 - "Tick off all" is accepted only from the handyman, on the day that he saw the card, and if the checks that he saw are just those that are left. It then saves one tick for each, with no note, and touches no other. That it's accepted when it should be, and saves nothing when it's refused, are only tested.
 
 **Only tested:** the screens, that joining needs an invitation, that only the office gives roles, that an edit, a cancellation, an undo or a repair saves what was asked for, that adding someone and answering a request are accepted when they should be, who is shown a request and that its address is that person's, which role may list homes, checks and people or open the planner and the logbook, the wording of refusals, people acting at once, lost replies and restarts. src/jobs.tests plays four weeks of random absences, ticks and handovers against a model that counts the days, and src/extras.tests compares cards and plans with one that tries each day in turn. src/visit_days.tests compares a home's days with the planner's through random handovers, backdated absences and time zones.

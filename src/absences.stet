@@ -2,49 +2,62 @@
 import calls { Edit, Seen }
 import server/backend { Now, User }
 import ./access
-import ./household { Absence, Note, Plan, are_apart }
-import ./state { State }
+import ./homes
+import ./household { Absence, Household, Note, Plan, are_apart }
+import ./state { SeenHome, State }
 
-export mutation record(user: User, edit db: State, now: Now, home_id: Text, plan: Plan) {
+fn household_to_change(db: State, user: User, home: SeenHome) -> Household {
+  household = access.household(db, user, home.id)
+  homes.check_same_hands(db, home)
+  household
+}
+
+export mutation record(user: User, edit db: State, now: Now, home: SeenHome, plan: Plan) {
+  claim if succeeds { (old db).is_in_same_hands(home) }
   claim if succeeds {
-    db.household_at(home_id) is some(saved) and saved.absences.last()?.plan == plan
+    db.household_at(home.id) is some(saved) and saved.absences.last()?.plan == plan
   }
 
   // A family's trip within the next year is accepted just when it keeps clear of their others.
   spec today = (old db).calendar.today(now).day_number()
-  claim if (old db).residents.row(user.id) == home_id
-      and (old db).households.row(home_id)?.owner == home_id
-      and (old db).household_at(home_id) is some(was)
+  claim if (old db).residents.row(user.id) == home.id
+      and (old db).households.row(home.id)?.owner == home.id
+      and (old db).is_in_same_hands(home)
+      and (old db).household_at(home.id) is some(was)
       and plan.spell().returns is some(back)
       and today <= plan.spell().leaves < back <= today + 365 {
     succeeds == every other in was.absences { are_apart(other.plan.spell(), plan.spell()) }
   }
 
-  var household = access.household(db, user, home_id)
+  var household = household_to_change(db, user, home)
   household.record(plan, db.calendar.today(now).day_number())
-  db.save_household(home_id, household)
+  db.save_household(home.id, household)
 }
 
 export mutation change(
   user: User,
   edit db: State,
   now: Now,
-  home_id: Text,
+  home: SeenHome,
   id: Int,
   change: Edit<Plan>,
 ) -> Plan {
-  var household = access.household(db, user, home_id)
+  claim if succeeds { (old db).is_in_same_hands(home) }
+
+  var household = household_to_change(db, user, home)
   plan = change.over(household.absence(id).plan)
   household.change(id, plan, db.calendar.today(now).day_number())
-  db.save_household(home_id, household)
+  db.save_household(home.id, household)
   plan
 }
 
-export mutation cancel(user: User, edit db: State, home_id: Text, seen: Seen<Absence>) {
-  var household = access.household(db, user, home_id)
+export mutation cancel(user: User, edit db: State, home: SeenHome, seen: Seen<Absence>) {
+  claim if succeeds { (old db).is_in_same_hands(home) }
+
+  var household = household_to_change(db, user, home)
   seen.check_unchanged(household.absence(seen.value.id))
   household.cancel(seen.value.id)
-  db.save_household(home_id, household)
+  db.save_household(home.id, household)
 }
 
 // If the home is occupied already, someone else has said so first, and there's nothing to refuse.
@@ -52,41 +65,46 @@ export mutation come_home(
   user: User,
   edit db: State,
   now: Now,
-  home_id: Text,
+  home: SeenHome,
   seen: Seen<Absence>,
 ) {
+  claim if succeeds { (old db).is_in_same_hands(home) }
+
   // The home is then occupied, and so off the board.
   spec date = (old db).calendar.today(now)
   claim if succeeds {
-    db.household_at(home_id) is some(saved) and saved.absence_on(date.day_number()) is none
+    db.household_at(home.id) is some(saved) and saved.absence_on(date.day_number()) is none
   }
 
-  claim if succeeds and (old db).household_at(home_id) is some(was) {
+  claim if succeeds and (old db).household_at(home.id) is some(was) {
     every absence in was.absences {
       absence.plan.spell().covers(date.day_number())
-        or (db.household_at(home_id) is some(saved) and saved.absences.has(absence))
+        or (db.household_at(home.id) is some(saved) and saved.absences.has(absence))
     }
   }
 
-  // Its family is never refused, unless the absence has changed since they saw it.
-  claim if (old db).residents.row(user.id) == home_id
-      and (old db).households.row(home_id)?.owner == home_id
-      and (old db).household_at(home_id) is some(was)
+  // Its family is never refused, unless the home or the absence has changed since they saw it.
+  claim if (old db).residents.row(user.id) == home.id
+      and (old db).households.row(home.id)?.owner == home.id
+      and (old db).is_in_same_hands(home)
+      and (old db).household_at(home.id) is some(was)
       and was.absence_on(date.day_number()) == seen.value {
     succeeds
   }
 
-  var household = access.household(db, user, home_id)
+  var household = household_to_change(db, user, home)
   today = db.calendar.today(now)
   seen.check_unchanged(household.absence_on(today.day_number()) else return)
   household.come_home(today)
-  db.save_household(home_id, household)
+  db.save_household(home.id, household)
 }
 
-export mutation set_notes(user: User, edit db: State, home_id: Text, change: Edit<Note>) -> Note {
-  var household = access.household(db, user, home_id)
+export mutation set_notes(user: User, edit db: State, home: SeenHome, change: Edit<Note>) -> Note {
+  claim if succeeds { (old db).is_in_same_hands(home) }
+
+  var household = household_to_change(db, user, home)
   notes = change.over(household.notes)
   household.notes = notes
-  db.save_household(home_id, household)
+  db.save_household(home.id, household)
   notes
 }

@@ -106,7 +106,7 @@ pub fn find_household(db: State, user: User, home_id: Str) -> Household? {
   open(db, user, saved)
 }
 
-// A stranger gets the same answer whether or not the home exists.
+// A stranger gets the same answer whether or not the home exists, and so does its last family.
 pub fn household(db: State, user: User, home_id: Str) -> Household {
   claim if succeeds {
     not is_hidden(db, user, home_id) and identical(db.household_at(home_id), some(result))
@@ -114,8 +114,9 @@ pub fn household(db: State, user: User, home_id: Str) -> Household {
 
   claim if user.role == Role.handyman.rank() and db.households.has(home_id) { succeeds }
 
-  find_household(db, user, home_id)
-    else fail calls.not_found("That home isn't yours to see, or has been removed.")
+  find_household(db, user, home_id) else fail calls.not_found(
+    "That home isn't yours to see, has changed hands or has been removed."
+  )
 }
 
 // The spell in which an absence's idle days count. Only the handyman's goes back past a handover,

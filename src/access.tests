@@ -7,7 +7,7 @@ import ./account { joined, signed_in }
 import ./calendar { set_calendar }
 import ./checks { CheckDetails, added_check, handyman }
 import ./handover { tenancy_of }
-import ./homes { added_home, resident_of }
+import ./homes { added_home, as_seen, resident_of }
 import ./household { Absence, Plan, trip }
 import ./main { play }
 import ./people { id_of, invited }
@@ -50,12 +50,12 @@ test "no neighbor, colleague in the office or visitor can tell that a family is 
     (ann, office, hal) = (resident_of(lodge, "ann"), signed_in("admin"), handyman())
     taps = added_check(hal, "Taps", 3)
     _ = worlds.secretly(owner: ann, outsiders: [bo, office, anonymous()], () => {
-      ann.send(Server.absences.record(lodge, trip(1, 20)))
-      hal.post_call(Server.rounds.tick(lodge, taps, "A leak", true))
+      ann.send(Server.absences.record(as_seen(lodge), trip(1, 20)))
+      hal.post_call(Server.rounds.tick(as_seen(lodge), taps, "A leak", true))
     })
 
     // What's made afterward mustn't count the hidden changes, as an id might.
-    hal.send(Server.rounds.tick(villa, added_check(hal, "Pool", 3)))
+    hal.send(Server.rounds.tick(as_seen(villa), added_check(hal, "Pool", 3)))
     _ = added_home("Mews")
     for outsider in [bo, office, anonymous()] { try_other_writes(outsider, lodge, taps) }
   })
@@ -68,7 +68,7 @@ test "only the handyman can tell what a check's instructions say" with scenarios
       (family_away("Lodge", "ann", 1, 9), signed_in("admin"), handyman())
 
     // The office sees this one.
-    hal.send(Server.absences.record(added_home("Mews"), trip(1, none)))
+    hal.send(Server.absences.record(as_seen(added_home("Mews")), trip(1, none)))
     taps = CheckDetails { name: "Taps", wait: 3 }
     id = hal.send(Server.checks.add(taps))
     _ = worlds.secretly(owner: hal, outsiders: [ann, office], () => {
@@ -85,7 +85,10 @@ test "only the handyman can tell what a check's instructions say" with scenarios
 // `two_worlds` can't make up arguments for these by itself.
 fn try_other_writes(outsider: TestClient, home_id: Str, check_id: Str) {
   details = CheckDetails { name: "Taps", wait: 3 }
-  _ = outsider.post_call(Server.absences.set_notes(home_id, Edit.of("", "Hello")))
+  for home in [as_seen(home_id), as_seen(home_id, 1)] {
+    _ = outsider.post_call(Server.absences.set_notes(home, Edit.of("", "Hello")))
+  }
+
   _ = outsider.post_call(Server.checks.add_usual())
   _ = outsider.post_call(Server.checks.add(details))
   _ = outsider.post_call(Server.checks.update(check_id, Edit.of(details, details)))
@@ -102,11 +105,11 @@ fn posting() -> Posting {
   Posting { lodge, taps: added_check(hal, "Taps", 3), ann, hal, bo }
 }
 
-fn Posting.record(self, plan: Plan) { @ann.send(Server.absences.record(@lodge, plan)) }
+fn Posting.record(self, plan: Plan) { @ann.send(Server.absences.record(as_seen(@lodge), plan)) }
 fn Posting.running(self) -> Seen<Absence> { Seen.of(running_absence(@ann, @lodge)) }
 
 fn Posting.tick(self) -> Reply {
-  @hal.post_call(Server.rounds.tick(@lodge, @taps, "A leak", true))
+  @hal.post_call(Server.rounds.tick(as_seen(@lodge), @taps, "A leak", true))
 }
 
 // The office looks at the home while nobody is listed, and Bo once he has moved in.
@@ -116,6 +119,11 @@ fn Posting.hand_over(self, office: TestClient) {
   _ = office.send(Server.homes.list())
   office.send(Server.homes.move_in(@lodge, id_of(office, "bo")))
   for outsider in [@bo, office] { try_other_writes(outsider, @lodge, @taps) }
+
+  // `two_worlds` can't make up an early return here, so Bo makes one, and puts the gap back.
+  (home, gap) = (as_seen(@lodge, 1), running_absence(@bo, @lodge))
+  @bo.send(Server.absences.come_home(home, Seen.of(gap)))
+  @bo.send(Server.absences.record(home, gap.plan))
 }
 
 test "the next family can't tell that the last one was ever away before they left" with scenarios {
@@ -141,7 +149,7 @@ test "nor that they came home on the morning of the handover" with scenarios {
     _ = worlds.secretly(owner: post.hal, outsiders: [post.bo, office], () => {
       post.record(trip(1, 20))
       _ = post.tick()
-      post.ann.post_call(Server.absences.come_home(post.lodge, post.running()))
+      post.ann.post_call(Server.absences.come_home(as_seen(post.lodge), post.running()))
     })
 
     post.hand_over(office)
@@ -155,7 +163,7 @@ test "nor of a canceled absence, whose tick a new time zone has put in the futur
     _ = worlds.secretly(owner: post.hal, outsiders: [post.bo, office], () => {
       post.record(trip(1, none))
       _ = post.tick()
-      post.ann.post_call(Server.absences.cancel(post.lodge, post.running()))
+      post.ann.post_call(Server.absences.cancel(as_seen(post.lodge), post.running()))
     })
 
     set_calendar("Pacific/Honolulu")  // It's still yesterday there.
@@ -177,7 +185,9 @@ test "nor of an absence that's running at the handover" with scenarios {
         post.record(Plan { ..trip(14, 28), kind: :between_postings })
       }
 
-      _ = post.ann.send(Server.absences.set_notes(post.lodge, Edit.of("", "We're often away.")))
+      _ = post.ann.send(
+        Server.absences.set_notes(as_seen(post.lodge), Edit.of("", "We're often away."))
+      )
       post.tick()
     })
 
@@ -199,7 +209,7 @@ test "nor from the handyman's days, or from when those are first given" with sce
     post.hand_over(office)
     looking = Server.home_page.get(post.lodge)
     expect post.bo.send(looking).visit_days is none
-    post.hal.send(Server.rounds.tick(post.lodge, post.taps))
+    post.hal.send(Server.rounds.tick(as_seen(post.lodge, 1), post.taps))
     expect post.bo.send(looking).visit_days?.size == 9
   })
 }
@@ -211,8 +221,9 @@ test "a neighbor is told the same of another's home as of one that doesn't exist
     ((_, lodge), (bo, _)) = (family_away("Lodge", "ann", 1, 9), family_away("Villa", "bo", 1, 9))
     for id in [lodge, "home-9999"] {
       expect bo.send(Server.home_page.get(id)) fails e
-        and e.message == "That home isn't yours to see, or has been removed."
-      expect bo.send(Server.absences.record(id, trip(20, 25))) fails e and e.kind is :not_found
+        and e.message == "That home isn't yours to see, has changed hands or has been removed."
+      expect bo.send(Server.absences.record(as_seen(id), trip(20, 25))) fails e
+        and e.kind is :not_found
     }
   })
 }
@@ -220,7 +231,7 @@ test "a neighbor is told the same of another's home as of one that doesn't exist
 test "the office sees a home only until someone else is listed there" with scenarios {
   play(() => {
     (lodge, office) = (added_home("Lodge"), signed_in("admin"))
-    office.send(Server.absences.record(lodge, trip(1, none)))
+    office.send(Server.absences.record(as_seen(lodge), trip(1, none)))
     expect office.send(Server.home_page.get(lodge)).current is not none
     _ = resident_of(lodge, "ann")
     expect office.send(Server.home_page.get(lodge)) fails e and e.kind is :not_found
@@ -246,7 +257,7 @@ test "only the office moves someone in, and only the handyman ticks" with scenar
       expect other.send(Server.homes.move_in(lodge, bo_id)) fails e and e.kind is :forbidden
     }
 
-    ticking = Server.rounds.tick(lodge, added_check(hal, "Taps", 3))
+    ticking = Server.rounds.tick(as_seen(lodge), added_check(hal, "Taps", 3))
     for other in [signed_in("admin"), ann, bo] {
       expect other.send(ticking) fails e and e.kind is :forbidden
     }
@@ -264,9 +275,11 @@ fn set_up_family(name: Str) -> Customer {
   (office, home_id) = (signed_in("admin"), added_home("House of {name}"))
   resident = resident_of(home_id, name)
   leaver = partner_of(resident, home_id, "left-{name}")
-  resident.send(Server.absences.record(home_id, Plan { ..trip(1, 20), note: "{name}" }))
-  resident.send(Server.absences.record(home_id, trip(25, 28)))
-  _ = resident.send(Server.absences.change(home_id, 2, Edit.of(trip(25, 28), trip(25, 29))))
+  resident.send(Server.absences.record(as_seen(home_id), Plan { ..trip(1, 20), note: "{name}" }))
+  resident.send(Server.absences.record(as_seen(home_id), trip(25, 28)))
+  _ = resident.send(
+    Server.absences.change(as_seen(home_id), 2, Edit.of(trip(25, 28), trip(25, 29)))
+  )
 
   (signed_out, (hal, _)) = (joined("old-{name}"), invited("handyman-{name}", :handyman))
   expect signed_out.post("/_calls/sign_out", "").status() == 204
@@ -275,7 +288,7 @@ fn set_up_family(name: Str) -> Customer {
   // A check that's for every home is shown to every family, so these are just for this one.
   taps = CheckDetails { name: "Taps of {name}", wait: 1, only_at: [home_id] }
   check_id = hal.send(Server.checks.add(taps))
-  hal.send(Server.rounds.tick(home_id, check_id, "Dripping for {name}", true))
+  hal.send(Server.rounds.tick(as_seen(home_id), check_id, "Dripping for {name}", true))
   _ = hal.send(Server.checks.add(CheckDetails { ..taps, name: "Pool of {name}" }))
 
   // This request is left open, for the test to answer.

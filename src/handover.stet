@@ -68,6 +68,11 @@ export mutation hand_over(
       == peek((old db).empty_since(seen.value.home_id, was.away_since(date) else date))
   }
 
+  // It puts every form that's open at this home out of date.
+  claim if succeeds {
+    db.handover_count(seen.value.home_id) > (old db).handover_count(seen.value.home_id)
+  }
+
   // Nothing that the family has saved can make it fail.
   claim if (old db).households.row(seen.value.home_id)?.owner == seen.value.home_id {
     succeeds == (check_handover(old db, user, seen, arrives, date) returns _)
@@ -86,6 +91,7 @@ export mutation hand_over(
     day: today,
     empty_since,
     zone_lag: db.calendar.zone_lag(now),
+    number: db.handover_count(home_id) + 1,
   })
 
   hide_ticks(edit db, user, home_id)

@@ -5,7 +5,7 @@ import ./absences { family_away, running_absence }
 import ./account { signed_in }
 import ./checks { added_check, handyman }
 import ./home_page
-import ./homes { added_home, fifth_of_march, resident_of }
+import ./homes { added_home, as_seen, fifth_of_march, resident_of }
 import ./household { Plan, march, trip }
 import ./logbook
 import ./main { play }
@@ -32,11 +32,15 @@ test "a handover keeps the idle days running, and hides the last family's past"
   play(() => {
     (hal, (ann, lodge)) = (handyman(), family_away("Lodge", "ann", 1, 3))
     (taps, _) = (added_check(hal, "Taps", 5), added_check(hal, "Pump", 4))
-    hal.send(Server.rounds.tick(lodge, taps, "From their holiday", true))
-    ann.send(Server.absences.record(lodge, Plan { ..trip(5, 25), note: "Call us in Oslo" }))
-    ann.send(Server.absences.record(lodge, trip(27, 30)))
+    hal.send(Server.rounds.tick(as_seen(lodge), taps, "From their holiday", true))
+    ann.send(Server.absences.record(as_seen(lodge), Plan {
+      ..trip(5, 25),
+      note: "Call us in Oslo",
+    }))
+
+    ann.send(Server.absences.record(as_seen(lodge), trip(27, 30)))
     move_clock(day * 6)
-    hal.send(Server.rounds.tick(lodge, taps, "Since they left"))
+    hal.send(Server.rounds.tick(as_seen(lodge), taps, "Since they left"))
     move_clock(day * 2)
 
     signed_in("admin").send(Server.handover.hand_over(tenancy_of(lodge, "ann"), march(20)))
@@ -61,7 +65,9 @@ test "neither the office nor the next family sees the leave that's running at a 
     with scenarios {
   play(() => {
     (hal, (_, lodge), office) = (handyman(), family_away("Lodge", "ann", 1, 20), signed_in("admin"))
-    hal.send(Server.rounds.tick(lodge, added_check(hal, "Taps", 5), "Rang Ann at the clinic"))
+    hal.send(
+      Server.rounds.tick(as_seen(lodge), added_check(hal, "Taps", 5), "Rang Ann at the clinic")
+    )
     move_clock(day * 8)
     office.send(Server.handover.hand_over(tenancy_of(lodge, "ann"), none))
 
@@ -87,7 +93,7 @@ test "idle days run on through a second handover, but not into the next family's
     office.send(Server.handover.hand_over(tenancy_of(lodge, "bo"), march(8)))
     expect hal.send(Server.rounds.today()).can_wait[0].jobs[0].idle_days == 6
 
-    resident_of(lodge, "cy").send(Server.absences.record(lodge, trip(9, 30)))
+    resident_of(lodge, "cy").send(Server.absences.record(as_seen(lodge, 2), trip(9, 30)))
     move_clock(day * 3)
     expect hal.send(Server.rounds.today()).can_wait[0].jobs[0].idle_days == 1
   })
@@ -101,8 +107,8 @@ test "a next family that only looks in on the day of the handover doesn't restar
     move_clock(day * 3)
     signed_in("admin").send(Server.handover.hand_over(tenancy_of(lodge, "ann"), none))
     bo = resident_of(lodge, "bo")
-    bo.send(Server.absences.come_home(lodge, Seen.of(running_absence(bo, lodge))))
-    bo.send(Server.absences.record(lodge, trip(4, 30)))
+    bo.send(Server.absences.come_home(as_seen(lodge, 1), Seen.of(running_absence(bo, lodge))))
+    bo.send(Server.absences.record(as_seen(lodge, 1), trip(4, 30)))
     expect hal.send(Server.rounds.today()).can_wait[0].jobs[0].idle_days == 3
   })
 }
@@ -123,7 +129,8 @@ test "a handover keeps an arrival that's recorded, but not the end of a leave" w
   kind = each(household.AbsenceKind.all)
   play(() => {
     (lodge, office) = (added_home("Lodge"), signed_in("admin"))
-    resident_of(lodge, "ann").send(Server.absences.record(lodge, Plan { ..trip(1, 20), kind }))
+    resident_of(lodge, "ann")
+      .send(Server.absences.record(as_seen(lodge), Plan { ..trip(1, 20), kind }))
     office.send(Server.handover.hand_over(tenancy_of(lodge, "ann"), none))
     expected = if kind is :between_postings { some(march(20)) } else { none }
     expect running_absence(office, lodge).plan.returns == expected
@@ -144,13 +151,13 @@ test "the office hands over an occupied home, and later removes it" with scenari
     tab.click("Dates and checks")
     expect tab.is_visible("Empty from today")
 
-    hal.send(Server.rounds.tick(lodge, taps, "A leak", true))
+    hal.send(Server.rounds.tick(as_seen(lodge, 1), taps, "A leak", true))
     tab.back()
     tab.click("Remove home…")
     tab.click("Remove it")
     expect tab.address() == "/homes" and tab.count(css("tbody a")) == 0
     expect hal.send(Server.logbook.open_problems()).is_empty()
-    expect hal.send(Server.rounds.tick(lodge, taps)) fails e
+    expect hal.send(Server.rounds.tick(as_seen(lodge, 1), taps)) fails e
       and e.message == "That home has been removed."
   })
 }
@@ -197,11 +204,11 @@ test "a handover ends that home's requests, and whoever was waiting can then be 
 // 4th. On this day the office hands it over, and adds Bo. Returns the handyman and Bo's screen.
 fn villa_handed_over_on(day_of_month: Int) -> (TestClient, home_page.HomePage) {
   (hal, villa, office) = (handyman(), added_home("Villa"), signed_in("admin"))
-  hal.send(Server.absences.record(villa, Plan { ..trip(1, 10), note: "In Lisbon" }))
-  _ = hal.send(Server.absences.set_notes(villa, calls.Edit.of("", "They're often away.")))
+  hal.send(Server.absences.record(as_seen(villa), Plan { ..trip(1, 10), note: "In Lisbon" }))
+  _ = hal.send(Server.absences.set_notes(as_seen(villa), calls.Edit.of("", "They're often away.")))
   taps = added_check(hal, "Taps", 3)
   move_clock(day * 3)
-  hal.send(Server.rounds.tick(villa, taps, "All clear."))
+  hal.send(Server.rounds.tick(as_seen(villa), taps, "All clear."))
   move_clock(day * (day_of_month - 4))
   office.send(Server.handover.hand_over(nobody_at(villa), march(22)))
 
@@ -238,14 +245,16 @@ test "the office hands over such a home from its screen, as often as it needs"
   play(() => {
     (hal, villa) = (handyman(), added_home("Villa"))
     taps = added_check(hal, "Taps", 3)
-    hal.send(Server.absences.record(villa, Plan { ..trip(1, 10), note: "In Lisbon" }))
+    hal.send(Server.absences.record(as_seen(villa), Plan { ..trip(1, 10), note: "In Lisbon" }))
     tab = signed_in("admin").open_tab("/homes/{villa}/manage")
     for arrival in ["2027-03-22", ""] {
       tab.click("Hand over…")
       tab.type("The next family arrives, if that's known", arrival)
       tab.click("Hand it over")
       expect tab.is_visible("Villa is handed over.") and not tab.is_visible("Hand it over")
-      if arrival != "" { hal.send(Server.rounds.tick(villa, taps, "Between the two")) }
+      if arrival != "" {
+        hal.send(Server.rounds.tick(as_seen(villa, 1), taps, "Between the two"))
+      }
     }
 
     tab.click("Dates and checks")
@@ -279,7 +288,7 @@ test "a handover with today as the arrival leaves the home occupied" with scenar
     (board, outlook) = (hal.send(Server.rounds.today()), hal.send(Server.planner.outlook()))
     expect board.visits.is_empty() and board.can_wait.is_empty()
     expect outlook.homes.is_empty() and outlook.homecomings.is_empty()
-    expect hal.send(Server.rounds.tick(lodge, embassy.taps)) fails e
+    expect hal.send(Server.rounds.tick(as_seen(lodge, 1), embassy.taps)) fails e
       and e.message == "Lodge is occupied, so it's off the rounds."
 
     embassy.add_bo(lodge)
@@ -293,7 +302,11 @@ test "the form says that today will do, even where a later arrival was recorded"
     with scenarios, test_tabs {
   play(() => {
     (hal, villa, _) = (handyman(), added_home("Villa"), people.invited("bo"))
-    hal.send(Server.absences.record(villa, Plan { ..trip(1, 20), kind: :between_postings }))
+    hal.send(Server.absences.record(as_seen(villa), Plan {
+      ..trip(1, 20),
+      kind: :between_postings,
+    }))
+
     tab = signed_in("admin").open_tab("/homes/{villa}/manage")
     tab.type("Add a resident", "bo (bo@example.com)")
     tab.click("Add")
@@ -314,7 +327,7 @@ test "a family that arrives at the handover restarts the idle days only by stayi
     embassy.office.send(Server.handover.hand_over(tenancy_of(embassy.lodge, "ann"), march(5)))
     embassy.add_bo(embassy.lodge)
     move_clock(day * nights)
-    embassy.bo.send(Server.absences.record(embassy.lodge, trip(5 + nights, 30)))
+    embassy.bo.send(Server.absences.record(as_seen(embassy.lodge, 1), trip(5 + nights, 30)))
     expect embassy.hal.send(Server.rounds.today()).can_wait[0].jobs[0].idle_days
       == if nights == 0 { 1 } else { 0 }
     expect embassy.bo.send(Server.home_page.get(embassy.lodge)).jobs[0].idle_days == 0
@@ -428,7 +441,7 @@ test "nothing that was begun before a handover is saved after it" (drawn: Circum
   play(() => {
     (hal, office, lodge) = (handyman(), signed_in("admin"), added_home("Lodge"))
     _ = added_check(hal, "Walk", 4)
-    hal.send(Server.absences.record(lodge, trip(1, 20)))
+    hal.send(Server.absences.record(as_seen(lodge), trip(1, 20)))
     move_clock(day * 9)
     if drawn.was_handed_over {
       office.send(Server.handover.hand_over(nobody_at(lodge), march(20)))

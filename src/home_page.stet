@@ -12,13 +12,14 @@ import ./planner
 import ./requests
 import ./requests { Newcomer }
 import ./schedule { Timing }
-import ./state { State }
+import ./state { SeenHome, State }
 import ./visit_days
 
 pub data RoutineCheck { key id: Text, name: Text, timing: Timing }
 
 pub data HomePage {
   id: Text,
+  as_seen: SeenHome,
   name: Text,
   address: Text,
   family: Text,
@@ -80,6 +81,7 @@ export query get(
   history = ticks.map(((_, tick)) => entries.shown(db, home_id, tick)).reversed()
   HomePage {
     id: home_id,
+    as_seen: db.seen_home(home_id),
     name: home.name,
     address: home.address,
     family: homes.family_of(db, home_id),

@@ -2,6 +2,7 @@ import test_tabs { css }
 import server/scenarios { day, move_clock }
 import ./absences { family_away }
 import ./checks { CheckDetails, added_check, handyman }
+import ./homes { as_seen }
 import ./main { play }
 import ./rounds
 
@@ -12,10 +13,10 @@ test "a resident sees how each check stands, and the handyman's notes" with scen
     (taps, pump) = (added_check(hal, "Taps", 5), added_check(hal, "Pump", 2))
     _ = (added_check(hal, "Roof", 30), added_check(hal, "Fridge", none, 2))
     move_clock(day)
-    hal.send(Server.rounds.tick(lodge, pump, "It rattles.", true))
+    hal.send(Server.rounds.tick(as_seen(lodge), pump, "It rattles.", true))
     move_clock(day)
-    hal.send(Server.rounds.tick(lodge, taps, "All clear."))
-    hal.send(Server.rounds.tick(villa, pump, "Next door's pump."))
+    hal.send(Server.rounds.tick(as_seen(lodge), taps, "All clear."))
+    hal.send(Server.rounds.tick(as_seen(villa), pump, "Next door's pump."))
     move_clock(day * 2)
 
     tab = ann.open_tab("/")
@@ -62,7 +63,7 @@ test "the handyman does a check early, and a long history comes in parts"
     (hal, (_, lodge)) = (handyman(), family_away("Lodge", "ann", 1, none))
     taps = added_check(hal, "Taps", 7)
     for _ in 0..9 {
-      hal.send(Server.rounds.tick(lodge, taps))
+      hal.send(Server.rounds.tick(as_seen(lodge), taps))
       move_clock(day)
     }
 

@@ -14,6 +14,9 @@ pub fn added_home(name: Str) -> Text {
   signed_in("admin").send(Server.homes.add(HomeDetails { name }))
 }
 
+// A home as its screen shows it after that many handovers.
+pub fn as_seen(id: Str, handovers: Int = 0) -> SeenHome { SeenHome { id, handovers } }
+
 // Returns someone who has been invited, and listed at a home where nobody was.
 pub fn resident_of(home_id: Str, name: Str) -> TestClient {
   (resident, id) = invited(name)
@@ -102,7 +105,7 @@ test "the handyman's list says which homes are empty, and the office's doesn't"
   play(() => {
     (_, (lu, lodge), _) =
       (family_away("Annex", "al", 1, 9), family_away("Lodge", "lu", 20, 25), added_home("Mews"))
-    lu.send(Server.absences.record(lodge, household.trip(4, 6)))
+    lu.send(Server.absences.record(as_seen(lodge), household.trip(4, 6)))
     today = css("tbody tr > :nth-child(4)")
     expect invited("hal", :handyman).0.open_tab("/homes").texts(today)
       == ["Empty until Mar 9, 2027", "Occupied until Mar 4, 2027", "Occupied"]
@@ -155,7 +158,7 @@ pub fn fifth_of_march() -> Embassy {
   ((ann, lodge), cy) = (family_away("Lodge", "ann", 1, 20), resident_of(added_home("Mews"), "cy"))
   taps = added_check(hal, "Taps", 3)
   move_clock(day * 3)
-  hal.send(Server.rounds.tick(lodge, taps, "All clear."))
+  hal.send(Server.rounds.tick(as_seen(lodge), taps, "All clear."))
   move_clock(day)
   Embassy { office, hal, ann, bo, cy, bo_id, lodge, cottage: added_home("Cottage"), taps }
 }
@@ -166,11 +169,11 @@ pub fn Embassy.add_bo(self, home_id: Str) { @office.send(Server.homes.move_in(ho
 pub fn Embassy.expect_bo_outside(self) {
   expect @bo.send(Server.account.me()).home_id is none
   for outsider in [@bo, @cy] {
-    refusal = "That home isn't yours to see, or has been removed."
+    refusal = "That home isn't yours to see, has changed hands or has been removed."
     expect outsider.send(Server.home_page.get(@lodge)) fails e
       and e.kind is :not_found
       and e.message == refusal
-    expect outsider.send(Server.absences.record(@lodge, household.trip(25, 28))) fails e
+    expect outsider.send(Server.absences.record(as_seen(@lodge), household.trip(25, 28))) fails e
       and e.kind is :not_found
       and e.message == refusal
   }

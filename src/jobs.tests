@@ -8,7 +8,7 @@ import ./account { signed_in }
 import ./checks { added_check, handyman, mark_never_early }
 import ./handover { tenancy_of }
 import ./home_page
-import ./homes { added_home, resident_of }
+import ./homes { added_home, as_seen, resident_of }
 import ./household { Plan, march }
 import ./main { play }
 import ./people { id_of }
@@ -29,6 +29,7 @@ data ModelHome {
   seen_idle: List<Int> = [0, 0],
   is_done: List<Bool> = [false, false],
   seen_ticks: List<Int> = [],
+  handovers: Int = 0,
   handed_over_on: Int? = none,
   is_seen_done: List<Bool> = [false, false],
 }
@@ -117,7 +118,11 @@ fn ModelHome.keeps_days_from_family(self) -> Bool {
 
 fn ModelHome.go_away(edit self, today: Int, leaves: Int, returns: Int) {
   if @trip is not none { return }
-  recording = Server.absences.record(@id, Plan { leaves: date(leaves), returns: date(returns) })
+  recording = Server.absences.record(as_seen(@id, @handovers), Plan {
+    leaves: date(leaves),
+    returns: date(returns),
+  })
+
   if leaves == @last_return {
     expect @family.send(recording) fails e and e.message.contains("a night at home")
     return
@@ -129,13 +134,15 @@ fn ModelHome.go_away(edit self, today: Int, leaves: Int, returns: Int) {
 
 fn ModelHome.come_home(edit self, today: Int) {
   if not @is_empty(today) { return }
-  @family.send(Server.absences.come_home(@id, Seen.of(running_absence(@family, @id))))
+  @family.send(
+    Server.absences.come_home(as_seen(@id, @handovers), Seen.of(running_absence(@family, @id)))
+  )
   if @trip?.0 != today { @last_return = today }
   @trip = none
 }
 
 fn ModelHome.tick(edit self, hal: TestClient, at: Int, check: ModelCheck, today: Int) {
-  ticking = Server.rounds.tick(@id, check.id)
+  ticking = Server.rounds.tick(as_seen(@id, @handovers), check.id)
   if @is_done[at] or not @is_empty(today) {
     expect hal.send(ticking) fails e and e.kind is :invalid
     return
@@ -169,6 +176,7 @@ fn ModelHome.hand_over(edit self, office: TestClient, today: Int, arrives: Int) 
   @trip = if arrives == today { none } else { (today, arrives) }
   (@last_return, @seen_idle, @seen_ticks) = (-1, [0, 0], [])
   (@handed_over_on, @is_seen_done) = (today, [false, false])
+  @handovers += 1
 }
 
 fn ModelHome.compare(self, board: rounds.Rounds, needed: [ModelCheck], today: Int) {

@@ -2,6 +2,7 @@ import test_tabs { css }
 import server/scenarios { TestClient, day, move_clock }
 import ./absences { family_away }
 import ./checks { added_check, handyman }
+import ./homes { as_seen }
 import ./main { play }
 import ./rounds { first_tick_today }
 
@@ -10,10 +11,10 @@ fn three_ticks() -> (TestClient, TestClient) {
   (hal, (ann, lodge)) = (handyman(), family_away("Lodge", "ann", 1, 20))
   (_, villa) = family_away("Villa", "bo", 1, 20)
   (taps, pump) = (added_check(hal, "Taps", 5), added_check(hal, "Pump", 2))
-  hal.send(Server.rounds.tick(villa, taps, "Clear."))
+  hal.send(Server.rounds.tick(as_seen(villa), taps, "Clear."))
   move_clock(day)
-  hal.send(Server.rounds.tick(lodge, pump, "It rattles.", true))
-  hal.send(Server.rounds.tick(villa, pump, "Quiet."))
+  hal.send(Server.rounds.tick(as_seen(lodge), pump, "It rattles.", true))
+  hal.send(Server.rounds.tick(as_seen(villa), pump, "Quiet."))
   (hal, ann)
 }
 

@@ -3,6 +3,7 @@ import server/scenarios { TestClient, day, kill, move_clock, start }
 import ./absences { family_away }
 import ./calendar { set_calendar }
 import ./checks { added_check, handyman, mark_never_early }
+import ./homes { as_seen }
 import ./household { march, trip }
 import ./main { play }
 import ./rounds { busy_week, lodge_on, to_do }
@@ -73,7 +74,7 @@ test "a Monday return is made ready on Friday, and each day's rounds are as plan
   play(() => {
     set_calendar(none, [:saturday, :sunday])
     (hal, (ann, lodge)) = (handyman(), family_away("Lodge", "ann", 2, 15))
-    ann.send(Server.absences.record(lodge, trip(17, 26)))
+    ann.send(Server.absences.record(as_seen(lodge), trip(17, 26)))
     ids = Map.of(
       [("Taps", added_check(hal, "Taps", 4)), ("Fridge", added_check(hal, "Fridge", none, 1))],
       it => it,
@@ -86,7 +87,7 @@ test "a Monday return is made ready on Friday, and each day's rounds are as plan
       names = planned.first_where(visit => visit.day == march(date))?.checks else []
       expect to_do(hal) == names.map(name => "Lodge: {name}")
       for name in names {
-        hal.send(Server.rounds.tick(lodge, ids.get(name) else panic("it's listed")))
+        hal.send(Server.rounds.tick(as_seen(lodge), ids.get(name) else panic("it's listed")))
       }
 
       move_clock(day)

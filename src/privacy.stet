@@ -32,7 +32,7 @@ import ./requests { Newcomer }
 import ./roles { Role }
 import ./rounds
 import ./rounds { ChecksLeft }
-import ./state { Handover, State, Tick }
+import ./state { Handover, SeenHome, State, Tick }
 import ./visit_days
 
 // ## Two worlds
@@ -65,7 +65,7 @@ spec fn unless_hidden(
 }
 
 // Whether two worlds agree on each household and tick that `db` doesn't hide from `user`. Their
-// handovers needn't agree at all, except where `home_page` asks for it.
+// handovers needn't agree at all, except where a proof asks for it.
 spec fn look_alike(db: State, user: User, one: State, other: State) -> Bool {
   same_households = every id: Text {
     is_hidden(db, user, id) or identical(one.households.row(id), other.households.row(id))
@@ -127,21 +127,27 @@ fn Worlds.agree<T, E>(self, query: fn(State) -> T fails E) -> Proved {
   proof_only(identical(first, second))
 }
 
-// A home's screen starts at its handover, so when that took place is no secret there.
+// When a home was handed over, and how often, is no secret from those who may see it.
 spec fn has_same_handover(db: State, secrets: Secrets, home_id: Str) -> Bool {
   (one, other) = (db.handovers.row(home_id), secrets.handovers.row(home_id))
-  one?.day == other?.day and one?.zone_lag == other?.zone_lag
+  one?.day == other?.day and one?.zone_lag == other?.zone_lag and one?.number == other?.number
 }
 
-fn without_days(take page: HomePage) -> HomePage { HomePage { ..page, visit_days: none } }
+spec fn Worlds.agree_on_handovers(self, home_id: Str) -> Bool {
+  is_hidden(@db, @user, home_id) or has_same_handover(@db, @secrets, home_id)
+}
 
-// The handyman's days are all that depends on when the handover was.
+fn without_handovers(take page: HomePage) -> HomePage {
+  HomePage { ..page, as_seen: SeenHome { ..page.as_seen, handovers: 0 }, visit_days: none }
+}
+
+// The handyman's days and the count of handovers are all that depends on them.
 pub fn Worlds.rest_of_home_page(self, now: Now, home_id: Text, size: Size) -> Proved fails nothing {
   claim result
 
   other = with_secrets(@db, @secrets)
-  first = outcome(() => without_days(home_page.get(@user, @db, now, home_id, size)))
-  second = outcome(() => without_days(home_page.get(@user, other, now, home_id, size)))
+  first = outcome(() => without_handovers(home_page.get(@user, @db, now, home_id, size)))
+  second = outcome(() => without_handovers(home_page.get(@user, other, now, home_id, size)))
   proof if not is_hidden(@db, @user, home_id) { same_ticks(@db, @secrets, @user, home_id) }
   prove identical(
     access.find_household(@db, @user, home_id),
@@ -168,12 +174,21 @@ pub fn Worlds.rest_of_home_page(self, now: Now, home_id: Text, size: Size) -> Pr
 }
 
 pub fn Worlds.home_page(self, now: Now, home_id: Text, size: Size) -> Proved fails nothing {
-  proved require is_hidden(@db, @user, home_id) or has_same_handover(@db, @secrets, home_id)
+  proved require @agree_on_handovers(home_id)
   claim result
 
   _ = @rest_of_home_page(now, home_id, size)
   proof if not is_hidden(@db, @user, home_id) {
     same_days(@db, @secrets, @user, home_id, @db.calendar.today(now))
+  }
+
+  spec other = with_secrets(@db, @secrets)
+  proof if home_page.get(@user, @db, now, home_id, size) returns a {
+    if home_page.get(@user, other, now, home_id, size) returns b {
+      prove a.as_seen == b.as_seen
+      prove identical(a.visit_days, b.visit_days)
+      prove identical(a, b)
+    }
   }
 
   @agree(db => home_page.get(@user, db, now, home_id, size))
@@ -255,36 +270,41 @@ fn Worlds.end_alike<T, E>(self, mutation: fn(edit State) -> T fails E) -> Proved
   )
 }
 
-pub fn Worlds.record(self, now: Now, home_id: Text, plan: Plan) -> Proved fails nothing {
+pub fn Worlds.record(self, now: Now, home: SeenHome, plan: Plan) -> Proved fails nothing {
+  proved require @agree_on_handovers(home.id)
   claim result
 
-  @end_alike(db => absences.record(@user, edit db, now, home_id, plan))
+  @end_alike(db => absences.record(@user, edit db, now, home, plan))
 }
 
-pub fn Worlds.change(self, now: Now, home_id: Text, id: Int, plan: Edit<Plan>) -> Proved
+pub fn Worlds.change(self, now: Now, home: SeenHome, id: Int, plan: Edit<Plan>) -> Proved
     fails nothing {
+  proved require @agree_on_handovers(home.id)
   claim result
 
-  @end_alike(db => absences.change(@user, edit db, now, home_id, id, plan))
+  @end_alike(db => absences.change(@user, edit db, now, home, id, plan))
 }
 
-pub fn Worlds.cancel(self, home_id: Text, seen: Seen<Absence>) -> Proved fails nothing {
+pub fn Worlds.cancel(self, home: SeenHome, seen: Seen<Absence>) -> Proved fails nothing {
+  proved require @agree_on_handovers(home.id)
   claim result
 
-  @end_alike(db => absences.cancel(@user, edit db, home_id, seen))
+  @end_alike(db => absences.cancel(@user, edit db, home, seen))
 }
 
-pub fn Worlds.come_home(self, now: Now, home_id: Text, seen: Seen<Absence>) -> Proved
+pub fn Worlds.come_home(self, now: Now, home: SeenHome, seen: Seen<Absence>) -> Proved
     fails nothing {
+  proved require @agree_on_handovers(home.id)
   claim result
 
-  @end_alike(db => absences.come_home(@user, edit db, now, home_id, seen))
+  @end_alike(db => absences.come_home(@user, edit db, now, home, seen))
 }
 
-pub fn Worlds.set_notes(self, home_id: Text, notes: Edit<Note>) -> Proved fails nothing {
+pub fn Worlds.set_notes(self, home: SeenHome, notes: Edit<Note>) -> Proved fails nothing {
+  proved require @agree_on_handovers(home.id)
   claim result
 
-  @end_alike(db => absences.set_notes(@user, edit db, home_id, notes))
+  @end_alike(db => absences.set_notes(@user, edit db, home, notes))
 }
 
 pub fn Worlds.set_calendar(self, settings: Edit<Settings>) -> Proved fails nothing {
@@ -373,7 +393,7 @@ pub type HandymanWork =
   | update_check(Text, Edit<CheckDetails>)
   | remove_check(Seen<ListedCheck>)
   | add_usual
-  | tick(Text, Text, Note, Bool)
+  | tick(SeenHome, Text, Note, Bool)
   | tick_all(Seen<ChecksLeft>)
   | undo(Seen<Entry>)
   | put_right(Seen<Entry>, Note)
@@ -386,8 +406,8 @@ pub fn Worlds.handyman_work(self, edit tx: Tx, sent: HandymanWork) -> Proved fai
     :update_check(id, details) => @end_alike(db => checks.update(@user, edit db, id, details))
     :remove_check(seen) => @end_alike(db => checks.remove(@user, edit db, seen))
     :add_usual => @end_alike(db => checks.add_usual(@user, edit db))
-    :tick(home_id, check_id, note, is_problem) =>
-      @end_alike(db => rounds.tick(@user, edit db, edit tx, home_id, check_id, note, is_problem))
+    :tick(home, check_id, note, is_problem) =>
+      @end_alike(db => rounds.tick(@user, edit db, edit tx, home, check_id, note, is_problem))
     :tick_all(seen) => @end_alike(db => rounds.tick_all(@user, edit db, edit tx, seen))
     :undo(seen) => @end_alike(db => rounds.undo(@user, edit db, edit tx, seen))
     :put_right(seen, note) =>

@@ -16,7 +16,7 @@ import ./jobs { Job }
 import ./roles { Role }
 import ./schedule
 import ./schedule { Spell }
-import ./state { State, Tick, peek }
+import ./state { SeenHome, State, Tick, peek }
 
 // The checks that are left on a home's card, extras included.
 pub data ChecksLeft { home_id: Text, day: Date, check_ids: List<Text> }
@@ -25,6 +25,7 @@ pub data ChecksLeft { home_id: Text, day: Date, check_ids: List<Text> }
 // is when he's needed again if he does them and all that's due.
 pub data EmptyHome {
   key id: Text,
+  as_seen: SeenHome,
   name: Text,
   address: Text,
   notes: Text,
@@ -174,6 +175,7 @@ fn empty_homes(db: State, user: User, day: Date) -> List<EmptyHome> {
     card = card_at(db, id, spell, ticks, day)
     listed_home = EmptyHome {
       id,
+      as_seen: db.seen_home(id),
       name: home.name,
       address: home.address,
       notes: household.notes,
@@ -233,39 +235,43 @@ export mutation tick(
   user: User,
   edit db: State,
   edit tx: Tx,
-  home_id: Text,
+  home: SeenHome,
   check_id: Text,
   note: Note = "",
   is_problem: Bool = false,
 ) {
   spec date = (old db).calendar.today(old tx.now)
-  claim if succeeds { may_tick(old db, home_id, check_id, date) }
+  claim if succeeds {
+    (old db).is_in_same_hands(home) and may_tick(old db, home.id, check_id, date)
+  }
 
   // What's saved is what he entered, at the home that he named.
   claim if succeeds {
     any key: (Text, Text) {
-      key.0 == home_id
+      key.0 == home.id
         and (old db).ticks.row(key) is none
         and db.ticks.differs_only_at((old db).ticks, key)
         and db.ticks.row(key) is some(stored)
         and peek(stored) is some(saved)
         and (saved.check_id, saved.day) == (check_id, date)
         and (saved.note, saved.is_problem) == (note, is_problem)
-        and (stored.owner, saved.by, saved.repair) == (home_id, user.id, none)
+        and (stored.owner, saved.by, saved.repair) == (home.id, user.id, none)
     }
   }
 
-  // A check that the board says is due is never refused, unless it's a problem with no note.
+  // A check that the board says is due is never refused, unless it's a problem with no note or the
+  // home has changed hands.
   claim if user.role == Role.handyman.rank() and not (is_problem and note.is_blank()) {
-    if access.ticks(old db, user, home_id) returns ticks {
-      if (old db).homes.row(home_id) is not none
+    if access.ticks(old db, user, home.id) returns ticks {
+      if (old db).homes.row(home.id) is not none
+          and (old db).is_in_same_hands(home)
           and (old db).checks.row(check_id) is some(check)
-          and check.applies_to(home_id)
-          and absence_at(old db, home_id, date) is some(plan)
+          and check.applies_to(home.id)
+          and absence_at(old db, home.id, date) is some(plan)
           and jobs.is_due(
             old db,
             check_id,
-            access.spell(old db, user, home_id, plan),
+            access.spell(old db, user, home.id, plan),
             ticks,
             date,
           ) {
@@ -275,15 +281,16 @@ export mutation tick(
   }
 
   access.permit(user, :do_rounds)
+  homes.check_same_hands(db, home)
   day = db.calendar.today(tx.now)
-  check_can_tick(db, user, home_id, check_id, day)
+  check_can_tick(db, user, home.id, check_id, day)
   if is_problem and note.is_blank() { fail calls.invalid("Say what's wrong.", field: "note") }
 
   check_name = checks.find(db, check_id).name
   done = Tick { check_id, check_name, day, by: user.id, note, is_problem }
   spec entered = done
-  new_key = (copy home_id, tx.new_id())
-  db.ticks.insert(new_key, Private(home_id, done))
+  new_key = (copy home.id, tx.new_id())
+  db.ticks.insert(new_key, Private(home.id, done))
   prove (old db).ticks.row(new_key) is none and db.ticks.differs_only_at((old db).ticks, new_key)
   prove db.ticks.row(new_key) is some(stored) and peek(stored) == entered
 }
@@ -419,7 +426,7 @@ export mutation tick_all(user: User, edit db: State, edit tx: Tx, seen: Seen<Che
     invariant adds_just(old db, db, user, home_id, day, left.check_ids[..at])
     invariant adds_no_twin(old db, db, home_id)
 
-    tick(user, edit db, edit tx, home_id, check_id)
+    tick(user, edit db, edit tx, db.seen_home(home_id), check_id)
   }
 }
 

@@ -4,6 +4,8 @@ import server/scenarios { TestClient, day, kill, move_clock, start }
 import ./absences { family_away, running_absence }
 import ./account { signed_in }
 import ./checks { CheckDetails, added_check, handyman, listed_check, mark_never_early }
+import ./home_page
+import ./homes { as_seen }
 import ./household { march }
 import ./logbook
 import ./main { play }
@@ -32,7 +34,7 @@ test "a month of rounds follows each house's idle days, and ends before each ret
     for date in 1..=24 {
       for home in hal.send(Server.rounds.today()).visits {
         for job in home.jobs.filter(it => it.is_to_do()) {
-          hal.send(Server.rounds.tick(home.id, job.check_id))
+          hal.send(Server.rounds.tick(as_seen(home.id), job.check_id))
           done.push("{date} {home.name} {job.name}")
         }
       }
@@ -54,9 +56,9 @@ test "an early return takes a home off the rounds, and a late tick there is refu
     (_, taps) = (family_away("Villa", "bo", 1, 25), added_check(hal, "Taps", 2))
     move_clock(day * 3)
     expect to_do(hal) == ["Lodge: Taps", "Villa: Taps"]
-    ann.send(Server.absences.come_home(lodge, Seen.of(running_absence(ann, lodge))))
+    ann.send(Server.absences.come_home(as_seen(lodge), Seen.of(running_absence(ann, lodge))))
     expect to_do(hal) == ["Villa: Taps"] and hal.send(Server.rounds.today()).can_wait.is_empty()
-    expect hal.send(Server.rounds.tick(lodge, taps)) fails e
+    expect hal.send(Server.rounds.tick(as_seen(lodge), taps)) fails e
       and e.message == "Lodge is occupied, so it's off the rounds."
   })
 }
@@ -64,8 +66,8 @@ test "an early return takes a home off the rounds, and a late tick there is refu
 test "a tick from an earlier absence doesn't count against the next" with scenarios {
   play(() => {
     (hal, (ann, lodge)) = (handyman(), family_away("Lodge", "ann", 1, 3))
-    ann.send(Server.absences.record(lodge, household.trip(6, 30)))
-    hal.send(Server.rounds.tick(lodge, added_check(hal, "Taps", 4)))
+    ann.send(Server.absences.record(as_seen(lodge), household.trip(6, 30)))
+    hal.send(Server.rounds.tick(as_seen(lodge), added_check(hal, "Taps", 4)))
     move_clock(day * 6)
     taps = copy hal.send(Server.rounds.today()).can_wait[0].jobs[0]
     expect taps.idle_days == 1 and taps.next == march(10)
@@ -79,7 +81,7 @@ test "a check that's only for some homes isn't due or ticked at the others" with
     pool = hal.send(Server.checks.add(CheckDetails { name: "Pool", wait: 1, only_at: [villa] }))
     move_clock(day)
     expect to_do(hal) == ["Villa: Pool"]
-    expect hal.send(Server.rounds.tick(lodge, pool)) fails e
+    expect hal.send(Server.rounds.tick(as_seen(lodge), pool)) fails e
       and e.message == "Lodge doesn't need that check."
   })
 }
@@ -87,7 +89,7 @@ test "a check that's only for some homes isn't due or ticked at the others" with
 test "a tick is made once a day, by the handyman, and undone only that day" with scenarios {
   play(() => {
     (hal, (ann, lodge)) = (handyman(), family_away("Lodge", "ann", 1, 20))
-    ticking = Server.rounds.tick(lodge, added_check(hal, "Taps", 1))
+    ticking = Server.rounds.tick(as_seen(lodge), added_check(hal, "Taps", 1))
     move_clock(day)
     expect ann.send(ticking) fails e and e.kind is :forbidden
     hal.send(ticking)
@@ -176,7 +178,8 @@ pub fn lodge_on(date: Int, returns: Int = 20) -> Lodge {
 }
 
 pub fn Lodge.tick(self, name: Str) {
-  @hal.send(Server.rounds.tick(@id, listed_check(@hal, name).id))
+  home = @hal.send(Server.home_page.get(@id)).as_seen
+  @hal.send(Server.rounds.tick(home, listed_check(@hal, name).id))
 }
 
 const listed_first = css(".visit > .list .title > *")
@@ -346,7 +349,7 @@ test "it's refused once a second handyman has ticked one off" with scenarios {
   play(() => {
     (lodge, (ivo, _)) = (lodge_on(5), invited("ivo", :handyman))
     seen = lodge.card()
-    ivo.send(Server.rounds.tick(lodge.id, listed_check(ivo, "Taps").id))
+    ivo.send(Server.rounds.tick(as_seen(lodge.id), listed_check(ivo, "Taps").id))
     expect lodge.hal.send(Server.rounds.tick_all(seen)) fails e and e.message == card_changed
     expect lodge.logged() == ["Taps by ivo"]
   })
@@ -356,7 +359,7 @@ test "it's refused once the family is home" with scenarios {
   play(() => {
     lodge = lodge_on(5)
     (seen, absence) = (lodge.card(), running_absence(lodge.ann, lodge.id))
-    lodge.ann.send(Server.absences.come_home(lodge.id, Seen.of(absence)))
+    lodge.ann.send(Server.absences.come_home(as_seen(lodge.id), Seen.of(absence)))
     expect lodge.hal.send(Server.rounds.tick_all(seen)) fails e
       and e.message == "Lodge is occupied, so it's off the rounds."
     expect lodge.logged().is_empty()
@@ -434,9 +437,9 @@ test "he's told why a press was refused, even if its button has gone by then"
     tab.click("Tick off all at Lodge")
     if is_family_home {
       absence = running_absence(lodge.ann, lodge.id)
-      lodge.ann.send(Server.absences.come_home(lodge.id, Seen.of(absence)))
+      lodge.ann.send(Server.absences.come_home(as_seen(lodge.id), Seen.of(absence)))
     } else {
-      ivo.send(Server.rounds.tick(lodge.id, listed_check(ivo, "Taps").id))
+      ivo.send(Server.rounds.tick(as_seen(lodge.id), listed_check(ivo, "Taps").id))
     }
 
     reason = if is_family_home {

@@ -145,6 +145,15 @@ pub State is saved_state.Stored {
       tx.keeps_rule("only the office records a handover, and leaves nobody listed", by_handover)
     proved require kept_handovers
 
+    // If a count came round again, a form that was opened before a handover would pass after it.
+    counted = handovers.all_changes(before.handovers, (home_id, _, new_row) => {
+      handover = new_row else return not homes.has(home_id)
+      handover.number == before.handover_count(home_id) + 1
+    })
+
+    kept_count = tx.keeps_rule("each handover of a home has the next number", counted)
+    proved require kept_count
+
     honest = ticks.all_changes(before.ticks, ((home_id, _), old_row, new_row) => {
       if old_row is not none { return true }
       stored = new_row else return true

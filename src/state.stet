@@ -74,12 +74,16 @@ pub type ZoneLag = Int where 0 <= it <= 2
 
 // The gap that the next family sees starts on the `day` of the handover. The last family may have
 // left before that, and the handyman's idle days go on counting from then. An earlier release
-// didn't save `zone_lag`, so its rows assume the most.
-pub data Handover { day: Date, empty_since: Private<Date>, zone_lag: ZoneLag = 2 }
+// didn't save `zone_lag`, so its rows assume the most. `number` counts this home's handovers.
+pub data Handover { day: Date, empty_since: Private<Date>, zone_lag: ZoneLag = 2, number: Int = 1 }
   where empty_since.owner == earlier_families
 
 // The latest day that a tick from before it can have, since the time zone may have been moved west.
 pub fn Handover.hidden_until(self) -> Int { @day.day_number() + @zone_lag }
+
+// A home as a screen showed it. A call that's meant for one family takes this in place of the
+// home's id, so that it can't reach the next.
+pub data SeenHome { id: Text, handovers: Int }
 
 // What's inside a private row. Only a claim can call this, since it's never compiled.
 pub spec fn peek<T: Copy>(stored: Private<T>) -> T? {
@@ -158,6 +162,17 @@ pub fn State.resident_count(self, home_id: Str) -> Int {
 
 pub spec fn State.household_at(self, home_id: Str) -> Household? {
   peek(try @households.row(home_id))
+}
+
+pub fn State.handover_count(self, home_id: Str) -> Int { @handovers.get(home_id)?.number else 0 }
+
+pub fn State.seen_home(self, id: Str) -> SeenHome {
+  SeenHome { id, handovers: @handover_count(id) }
+}
+
+// Whether the home hasn't been handed over since it was seen.
+pub spec fn State.is_in_same_hands(self, home: SeenHome) -> Bool {
+  home.handovers == @handover_count(home.id)
 }
 
 // The day that the house emptied, for an absence that's recorded from `leaves`. One that starts on

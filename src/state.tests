@@ -291,6 +291,12 @@ test "only the office records a handover, and leaves nobody listed" {
     == (role is :office and id == "flat")
 }
 
+test "each handover of a home has the next number" {
+  misnumbered = Handover { ..handover_on(3), number: each(0, 2) }
+  expect broken_by("bo", :office, db => db.handovers.put("flat", misnumbered))
+    == "each handover of a home has the next number"
+}
+
 test "every home has a household, and a removed one leaves nothing" {
   expect not is_allowed("bo", :office, db => db.homes.put("villa", Home { name: "Villa" }))
   expect not is_allowed("bo", :office, db => db.homes.remove("flat"))

@@ -8,7 +8,7 @@ import ./calendar { set_calendar }
 import ./checks { CheckDetails, added_check, handyman, mark_never_early }
 import ./handover { next_family, tenancy_of }
 import ./home_page
-import ./homes { added_home, resident_of }
+import ./homes { added_home, as_seen, resident_of }
 import ./household { Plan, march, trip }
 import ./people { id_of }
 import ./main { play }
@@ -72,9 +72,9 @@ test "a family that's at home gets four weeks of the absences to come" with scen
   play(() => {
     lodge = lodge_on(1)
     (ann, id) = (lodge.ann, lodge.id)
-    ann.send(Server.absences.cancel(id, Seen.of(running_absence(ann, id))))
-    ann.send(Server.absences.record(id, trip(21, none)))
-    ann.send(Server.absences.record(id, trip(10, 18)))
+    ann.send(Server.absences.cancel(as_seen(id), Seen.of(running_absence(ann, id))))
+    ann.send(Server.absences.record(as_seen(id), trip(21, none)))
+    ann.send(Server.absences.record(as_seen(id), trip(10, 18)))
     expect days_for(ann, id) == [14, 17, 25]
     move_clock(day)
     expect days_for(ann, id) == [14, 17, 25, 29]
@@ -128,7 +128,7 @@ test "only the handyman gets days that count from before a handover" with scenar
   play(() => {
     lodge = lodge_on(3)
     bo = next_family(lodge.id, 12)
-    bo.send(Server.absences.record(lodge.id, trip(20, 26)))
+    bo.send(Server.absences.record(as_seen(lodge.id, 1), trip(20, 26)))
     expect days_for(lodge.hal, lodge.id) == [5, 9, 11, 24, 25]
 
     // The later absence's days alone would be a list with some missing.
@@ -147,7 +147,7 @@ test "a new family's own trip has its days once they've spent a night at home" w
     move_clock(day)
     bo = next_family(lodge.id, 5)
     expect days_for(bo, lodge.id) == []
-    bo.send(Server.absences.record(lodge.id, trip(leaves, 13)))
+    bo.send(Server.absences.record(as_seen(lodge.id, 1), trip(leaves, 13)))
     expect days_for(bo, lodge.id) == if leaves == 6 { some([10, 12]) } else { none }
   })
 }
@@ -177,7 +177,10 @@ test "a check for the return has no day to give, if a hidden tick or date could 
     set_calendar(none, [:saturday, :sunday])
     move_clock(day * 4)
     hal.send(
-      Server.rounds.tick(lodge, added_check(hal, "Fridge", none, schedule.LeadDays.of(lead)))
+      Server.rounds.tick(
+        as_seen(lodge),
+        added_check(hal, "Fridge", none, schedule.LeadDays.of(lead)),
+      )
     )
     expect days_for(next_family(lodge, arrives), lodge) == if is_clear { some([8]) } else { none }
     expect days_for(hal, lodge) == if is_clear { some([8]) } else { some([]) }
@@ -192,12 +195,14 @@ test "a hidden tick that's dated after the handover never makes a list wrong" wi
     (hal, (_, lodge)) = (handyman(), family_away("Lodge", "ann", 1, 20))
     move_clock(day * 4 + 90m)
     set_calendar(zone)
-    hal.send(Server.rounds.tick(lodge, added_check(hal, "Walk", 4)))
+    hal.send(Server.rounds.tick(as_seen(lodge), added_check(hal, "Walk", 4)))
     set_calendar("Pacific/Pago_Pago")  // It's 23:30 on the 4th there.
     bo = next_family(lodge, 4)
-    bo.send(Server.absences.record(lodge, trip(5, 12)))
+    bo.send(Server.absences.record(as_seen(lodge, 1), trip(5, 12)))
     expect days_for(hal, lodge) == [ticked_on + 4] and days_for(bo, lodge) is none
-    _ = bo.send(Server.absences.change(lodge, 1, calls.Edit.of(trip(5, 12), trip(6, 12))))
+    _ = bo.send(
+      Server.absences.change(as_seen(lodge, 1), 1, calls.Edit.of(trip(5, 12), trip(6, 12)))
+    )
     expect days_for(hal, lodge) == [10] and days_for(bo, lodge) == [10]
   })
 }
@@ -259,12 +264,12 @@ test "a list is the planner's through any handovers, backdated absences, zones a
 
       // A call that's refused changes nothing, which suits this test as well.
       match rng.below(12) {
-        0 | 1 => _ = ann.post_call(Server.absences.record(lodge, Plan { leaves, returns }))
+        0 | 1 => _ = ann.post_call(Server.absences.record(page.as_seen, Plan { leaves, returns }))
         2 => if page.current is some(absence) {
           change = calls.Edit.of(absence.plan, Plan { ..absence.plan, leaves })
-          _ = ann.post_call(Server.absences.change(lodge, absence.id, change))
+          _ = ann.post_call(Server.absences.change(page.as_seen, absence.id, change))
         }
-        3..=6 => _ = hal.post_call(Server.rounds.tick(lodge, check_ids[rng.below(2)]))
+        3..=6 => _ = hal.post_call(Server.rounds.tick(page.as_seen, check_ids[rng.below(2)]))
         7 => {
           office.send(Server.handover.hand_over(tenancy_of(lodge, "ann"), arrives))
           office.send(Server.homes.move_in(lodge, ann_id))

@@ -5,11 +5,13 @@ import widgets/dialog
 import ../../src/absences
 import ../../src/home_page { HomePage }
 import ../../src/household { Absence, AbsenceKind, Plan }
+import ../../src/state { SeenHome }
 import ./layout { DialogButtons, Field }
 import ./words
 
 pub view NewAbsenceDialog(home: HomePage, on.close) {
   var draft = Draft<Plan>.blank().preset((edit plan) => plan.leaves.set(home.today))
+  var opened_at = home.as_seen
 
   <dialog.Dialog aria-label="New absence" on.close={on.close()}>
     <form
@@ -17,7 +19,7 @@ pub view NewAbsenceDialog(home: HomePage, on.close) {
       key={home.id}
       data-never-store=""
       on.submit={
-        await Server.absences.record(home.id, form)
+        await Server.absences.record(@opened_at, form)
         await on.close()
       }
     >
@@ -28,7 +30,7 @@ pub view NewAbsenceDialog(home: HomePage, on.close) {
   </dialog.Dialog>
 }
 
-pub view AbsenceEditor(home: HomePage, absence: Absence, on.close) {
+pub view AbsenceEditor(home: HomePage, opened_at: SeenHome, absence: Absence, on.close) {
   var draft = Draft.of(absence.plan)
 
   <dialog.Dialog aria-label="Change an absence" on.close={on.close()}>
@@ -37,7 +39,7 @@ pub view AbsenceEditor(home: HomePage, absence: Absence, on.close) {
       key={absence.id}
       data-never-store=""
       on.submit={
-        await Server.absences.change(home.id, absence.id, form)
+        await Server.absences.change(opened_at, absence.id, form)
         await on.close()
       }
     >

@@ -6,22 +6,22 @@ import widgets/dialog
 import widgets/menus
 import ../../src/home_page { HomePage }
 import ../../src/household { Absence, Plan }
+import ../../src/state { SeenHome }
 import ./absence_forms { AbsenceEditor }
 import ./words
 import ../../src/absences
 
 pub view AbsenceList(home: HomePage) {
   // The editor is kept here, since a row moves to the other list when its absence ends.
-  var editing_id: Int? = none
+  var opened: (SeenHome, Absence)? = none
   live unfinished = (if home.current is some(running) { [running] } else { [] }) + home.upcoming
-  live editing = (@unfinished + home.past).first_where(absence => absence.id == @editing_id)
 
   <section class="stack">
     <h2>"Absences"</h2>
     if @unfinished.is_empty() { <p class="muted">"None is planned."</p> }
     <ul class="list" id="absences">
       for absence in @unfinished {
-        <AbsenceRow home={home} absence={absence} on.change={@editing_id = absence.id}/>
+        <AbsenceRow home={home} absence={absence} on.change={@opened = (home.as_seen, absence)}/>
       }
     </ul>
     if not home.past.is_empty() {
@@ -29,15 +29,27 @@ pub view AbsenceList(home: HomePage) {
         <summary>"Earlier absences"</summary>
         <ul class="list" id="earlier-absences">
           for absence in home.past {
-            <AbsenceRow home={home} absence={absence} on.change={@editing_id = absence.id}/>
+            <AbsenceRow
+              home={home}
+              absence={absence}
+              on.change={@opened = (home.as_seen, absence)}
+            />
           }
         </ul>
       </details>
     }
   </section>
-  if @editing is some(absence) {
-    <AbsenceEditor home={home} absence={absence} on.close={@editing_id = none}/>
+  if @opened is some((opened_at, was)) and followed(home, opened_at, was) is some(absence) {
+    <AbsenceEditor home={home} opened_at={opened_at} absence={absence} on.close={@opened = none}/>
   }
+}
+
+// The absence that's being edited, as it is now. After a handover its id may be the next family's,
+// so the editor keeps the old one, and says why it can't be saved.
+fn followed(home: HomePage, opened_at: SeenHome, was: Absence) -> Absence? {
+  if home.as_seen != opened_at { return was }
+  if home.current?.id == was.id { return home.current }
+  (home.upcoming + home.past).first_where(absence => absence.id == was.id)
 }
 
 view AbsenceRow(home: HomePage, absence: Absence, on.change) {
@@ -45,6 +57,7 @@ view AbsenceRow(home: HomePage, absence: Absence, on.change) {
   live dates = describe_dates(absence.plan, home.today)
 
   fn cancel() {
+    asked_at = home.as_seen
     detail: Text = "{@dates}. The home will count as occupied on those days."
     if await dialog.confirm(
       "Cancel this absence?",
@@ -53,7 +66,7 @@ view AbsenceRow(home: HomePage, absence: Absence, on.change) {
       decline: "Keep it",
       is_destructive: true,
     ) {
-      await Server.absences.cancel(home.id, @decision.seen)
+      await Server.absences.cancel(asked_at, @decision.seen)
     }
   }
 

@@ -33,9 +33,10 @@ view StandingEmpty(home: HomePage, absence: Absence) {
   live decision = calls.deciding_on(absence)
 
   fn come_home() {
+    asked_at = home.as_seen
     detail = "The absence ends today, and the home comes off the handyman's rounds."
     if await dialog.confirm("Is {home.name} lived in again?", detail, accept: "End the absence") {
-      await Server.absences.come_home(home.id, @decision.seen)
+      await Server.absences.come_home(asked_at, @decision.seen)
       toasts.show("{home.name} is off the rounds.", kind: :success)
     }
   }

@@ -7,7 +7,7 @@ import ./absence_forms { NewAbsenceDialog }
 import ./absence_list { AbsenceList }
 import ./entry_row { EntryRow }
 import ./home_banner { HomeBanner }
-import ./job_row { JobRow }
+import ./job_row { JobRow, Noting, TickDialog }
 import ./layout { Shell }
 import ./newcomers { NewcomerCard }
 import ./visit_list { VisitList }
@@ -17,6 +17,7 @@ import ../../src/absences
 view HomeScreen(home_id: Text, edit history: Size = 8) at "/homes/{home_id}" in Shell {
   live home = await Server.home_page.get(home_id, @history)
   var is_recording = false
+  var noting: Noting? = none
 
   <title>{@home.name}</title>
   <header>
@@ -35,7 +36,11 @@ view HomeScreen(home_id: Text, edit history: Size = 8) at "/homes/{home_id}" in 
     <div class="stack sections">
       if not @home.problems.is_empty() { <Problems home={@home}/> }
       <VisitList home={@home}/>
-      if @home.current is none { <Routine home={@home}/> } else { <Jobs home={@home}/> }
+      if @home.current is none {
+        <Routine home={@home}/>
+      } else {
+        <Jobs home={@home} on.note={@noting = value}/>
+      }
       <History home={@home} on.more={@history = @home.history.size + 20}/>
     </div>
     <div class="stack sections">
@@ -46,6 +51,7 @@ view HomeScreen(home_id: Text, edit history: Size = 8) at "/homes/{home_id}" in 
   if @is_recording {
     <NewAbsenceDialog home={@home} on.close={@is_recording = false}/>
   }
+  if @noting is some(noting) { <TickDialog noting={noting} on.close={@noting = none}/> }
 }
 
 view Problems(home: HomePage) {
@@ -63,7 +69,7 @@ view Problems(home: HomePage) {
   </section>
 }
 
-view Jobs(home: HomePage) {
+view Jobs(home: HomePage, on.note: Noting) {
   <section class="stack">
     <h2>"How the checks stand"</h2>
     if home.jobs.is_empty() {
@@ -73,10 +79,11 @@ view Jobs(home: HomePage) {
       for job in home.jobs {
         <JobRow
           job={job}
-          home_id={home.id}
+          home={home.as_seen}
           home_name={home.name}
           today={home.today}
           may_tick={home.may_tick}
+          on.note={on.note(value)}
         />
       }
     </ul>
@@ -110,7 +117,8 @@ view History(home: HomePage, on.more) {
   </section>
 }
 
-// These may say where a key is, so what's typed isn't kept on the device.
+// These may say where a key is, so what's typed isn't kept on the device. The form is always
+// open, so it starts afresh at a handover.
 view HouseNotes(home: HomePage) {
   var draft = Draft.of(home.notes)
 
@@ -118,10 +126,10 @@ view HouseNotes(home: HomePage) {
     <h2>"Good to know"</h2>
     <form
       edits={edit @draft}
-      key={home.id}
+      key={(home.id, home.as_seen.handovers)}
       data-never-store=""
       on.submit={
-        await Server.absences.set_notes(home.id, form)
+        await Server.absences.set_notes(home.as_seen, form)
         toasts.show("The notes are saved.", kind: :success)
       }
     >

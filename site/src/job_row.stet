@@ -6,19 +6,30 @@ import widgets/dialog
 import ../../src/entries { Entry }
 import ../../src/jobs { Job }
 import ../../src/rounds
+import ../../src/state { SeenHome }
 import ./layout { DialogButtons }
 import ./words
 
-pub view JobRow(job: Job, home_id: Text, home_name: Text, today: Date, may_tick: Bool) {
+// The check that he's writing a note for. A screen keeps this and draws the TickDialog, since a
+// handover can take the row away before he has been told of it.
+pub data Noting { home: SeenHome, check_id: Text, place: Text }
+
+pub view JobRow(
+  job: Job,
+  home: SeenHome,
+  home_name: Text,
+  today: Date,
+  may_tick: Bool,
+  on.note: Noting,
+) {
   live place = "{job.name} at {home_name}"
-  var is_noting = false
 
   <li class="job" class.done={job.done is not none}>
     if may_tick and job.done is none {
       <button
         class="mark plain"
         aria-label="Tick off {@place}"
-        on.click={await Server.rounds.tick(home_id, job.check_id)}
+        on.click={await Server.rounds.tick(home, job.check_id)}
       >
         <Icon name={icons.check}/>
       </button>
@@ -40,19 +51,15 @@ pub view JobRow(job: Job, home_id: Text, home_name: Text, today: Date, may_tick:
       if job.done is some(entry) {
         <UndoButton entry={entry} place={@place}/>
       } else {
-        <button class="small" aria-label="Note for {@place}" on.click={@is_noting = true}>
+        <button
+          class="small"
+          aria-label="Note for {@place}"
+          on.click={on.note(Noting { home, check_id: job.check_id, place: @place })}
+        >
           <Icon name={icons.pencil_line}/>
           <span class="wide-only">"With a note"</span>
         </button>
       }
-    }
-    if @is_noting {
-      <TickDialog
-        place={@place}
-        home_id={home_id}
-        check_id={job.check_id}
-        on.close={@is_noting = false}
-      />
     }
   </li>
 }
@@ -106,15 +113,15 @@ view UndoButton(entry: Entry, place: Str) {
   }
 }
 
-view TickDialog(place: Str, home_id: Text, check_id: Text, on.close) {
+pub view TickDialog(noting: Noting, on.close) {
   <dialog.Dialog aria-label="Tick off with a note" on.close={on.close()}>
     <form
       on.submit={
-        await Server.rounds.tick(home_id, check_id, form)
+        await Server.rounds.tick(noting.home, noting.check_id, form)
         await on.close()
       }
     >
-      <h2>{place}</h2>
+      <h2>{noting.place}</h2>
       <div>
         <label>"Note" <textarea name="note" autofocus></textarea></label>
       </div>

@@ -10,7 +10,7 @@ import ../../src/planner { Outlook }
 import ../../src/rounds { EmptyHome, Rounds }
 import ./homecoming { HomecomingCard }
 import ./house_picture { HousePicture }
-import ./job_row { JobRow }
+import ./job_row { JobRow, Noting, TickDialog }
 import ./layout { Shell }
 import ./words
 
@@ -19,6 +19,7 @@ view RoundsScreen() at "/rounds" in Shell {
   live settings = await Server.calendar.get()
   live problems = await Server.logbook.open_problems()
   live outlook = await Server.planner.outlook()
+  var noting: Noting? = none
 
   <title>"Today's rounds"</title>
   <header>
@@ -56,13 +57,16 @@ view RoundsScreen() at "/rounds" in Shell {
           <p>"No house needs you today."</p>
         </div>
       }
-      for home in @board.visits { <Visit home={home} today={@board.today}/> }
+      for home in @board.visits {
+        <Visit home={home} today={@board.today} on.note={@noting = value}/>
+      }
     </div>
     <div class="stack sections">
       <ComingHome outlook={@outlook}/>
       <CanWait homes={@board.can_wait} today={@board.today}/>
     </div>
   </div>
+  if @noting is some(noting) { <TickDialog noting={noting} on.close={@noting = none}/> }
 }
 
 view Totals(board: Rounds) {
@@ -77,7 +81,7 @@ view Totals(board: Rounds) {
   </dl>
 }
 
-view Visit(home: EmptyHome, today: Date) {
+view Visit(home: EmptyHome, today: Date, on.note: Noting) {
   live decision = calls.deciding_on(home.left)
 
   <article class="card visit" class.finished={home.to_do == 0}>
@@ -100,7 +104,14 @@ view Visit(home: EmptyHome, today: Date) {
     }
     <ul class="list">
       for job in home.jobs if job.standing is not :waiting {
-        <JobRow job={job} home_id={home.id} home_name={home.name} today={today} may_tick={true}/>
+        <JobRow
+          job={job}
+          home={home.as_seen}
+          home_name={home.name}
+          today={today}
+          may_tick={true}
+          on.note={on.note(value)}
+        />
       }
     </ul>
     if not home.extras.is_empty() {
@@ -110,10 +121,11 @@ view Visit(home: EmptyHome, today: Date) {
           for job in home.extras {
             <JobRow
               job={job}
-              home_id={home.id}
+              home={home.as_seen}
               home_name={home.name}
               today={today}
               may_tick={true}
+              on.note={on.note(value)}
             />
           }
         </ul>
