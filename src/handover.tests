@@ -3,6 +3,7 @@ import extra/data_table { Query }
 import server/scenarios { TestClient, day, move_clock }
 import ./absences { family_away, running_absence }
 import ./account { signed_in }
+import ./calendar { set_calendar }
 import ./checks { added_check, handyman }
 import ./home_page
 import ./homes { added_home, as_seen, fifth_of_march, resident_of }
@@ -11,7 +12,7 @@ import ./logbook
 import ./main { play }
 import ./people { id_of }
 import ./requests { first_request, waiting }
-import ./rounds { lodge_on, to_do }
+import ./rounds { Lodge, lodge_on, to_do }
 import ./planner
 
 pub fn tenancy_of(home_id: Str, name: Str) -> Seen<Tenancy> {
@@ -331,6 +332,93 @@ test "a family that arrives at the handover restarts the idle days only by stayi
     expect embassy.hal.send(Server.rounds.today()).can_wait[0].jobs[0].idle_days
       == if nights == 0 { 1 } else { 0 }
     expect embassy.bo.send(Server.home_page.get(embassy.lodge)).jobs[0].idle_days == 0
+  })
+}
+
+// ## Moving the gap's start
+
+// Returns the office, which has handed the lodge over from Ann with no arrival.
+fn Lodge.hand_over(self) -> TestClient {
+  office = signed_in("admin")
+  office.send(Server.handover.hand_over(tenancy_of(@id, "ann"), none))
+  office
+}
+
+fn Lodge.move_gap(self, office: TestClient, leaves: Date) {
+  gap = running_absence(office, @id)
+  moving = calls.Edit.of(gap.plan, Plan { ..gap.plan, leaves })
+  _ = office.send(Server.absences.change(as_seen(@id, 1), gap.id, moving))
+}
+
+// The banner of the lodge's screen, and how Walk and Taps stand there.
+fn Lodge.shown_to(self, client: TestClient) -> List<Text> {
+  client.open_tab("/homes/{@id}").texts(css(".banner h2, .job:nth-child(-n+2) .badge"))
+}
+
+test "late checks stay on the board when the gap's start is moved back" with scenarios, test_tabs {
+  is_recorded_anew = each(false, true)
+  play(() => {
+    lodge = lodge_on(10)
+    office = lodge.hand_over()
+    if is_recorded_anew {
+      home = as_seen(lodge.id, 1)
+      office.send(Server.absences.cancel(home, Seen.of(running_absence(office, lodge.id))))
+      office.send(Server.absences.record(home, trip(8, none)))
+    } else {
+      lodge.move_gap(office, march(8))
+    }
+
+    expect lodge.shown_to(lodge.hal) == ["Empty for 9 days", "5 days late", "3 days late"]
+    expect to_do(lodge.hal) == ["Lodge: Walk", "Lodge: Taps"]
+    as_entered: List<Text> = ["Empty for 2 days", "Due Fri, Mar 12", "Due Sun, Mar 14"]
+    expect lodge.shown_to(office) == as_entered
+    expect lodge.shown_to(resident_of(lodge.id, "bo")) == as_entered
+  })
+}
+
+test "a gap counts from its own start if that's earlier, or is after the handover"
+    with scenarios, test_tabs {
+  play(() => {
+    lodge = lodge_on(10)
+    office = lodge.hand_over()
+    lodge.move_gap(office, Date.of(2027, 2, 25) else panic("that's a date"))
+    for client in [lodge.hal, office] {
+      expect lodge.shown_to(client) == ["Empty for 13 days", "9 days late", "7 days late"]
+    }
+
+    lodge.move_gap(office, march(12))
+    for _ in [10, 11] {
+      expect lodge.shown_to(lodge.hal) == ["Occupied"]
+      move_clock(day)
+    }
+
+    expect lodge.shown_to(lodge.hal) == ["Empty from today", "Due Tue, Mar 16", "Due Thu, Mar 18"]
+  })
+}
+
+test "a second handover keeps the earlier of the two days" with scenarios {
+  (moved_to, days_empty) = each((march(8), 11), (Date.of(2027, 2, 25) else panic("a date"), 15))
+  play(() => {
+    lodge = lodge_on(10)
+    office = lodge.hand_over()
+    lodge.move_gap(office, moved_to)
+    move_clock(day * 2)
+    office.send(Server.handover.hand_over(nobody_at(lodge.id), none))
+    looking = Server.home_page.get(lodge.id)
+    expect lodge.hal.send(looking).days_empty == days_empty
+    expect office.send(looking).days_empty == 0
+  })
+}
+
+test "so does one that a move of the time zone has put before the first" with scenarios {
+  play(() => {
+    lodge = lodge_on(10)
+    office = lodge.hand_over()
+    set_calendar("Pacific/Honolulu")  // It's the 9th there for another hour.
+    office.send(Server.handover.hand_over(nobody_at(lodge.id), none))
+    move_clock(2h)
+    expect lodge.hal.send(Server.home_page.get(lodge.id)).days_empty == 9
+    expect to_do(lodge.hal) == ["Lodge: Walk", "Lodge: Taps"]
   })
 }
 
