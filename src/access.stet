@@ -129,6 +129,19 @@ pub fn spell(db: State, user: User, home_id: Str, plan: Plan) -> Spell {
     result == plan.spell()
   }
 
+  // For him, an absence that takes in the day of a handover counts from its own start or the day
+  // the house had emptied, whichever is earlier. One that begins after it counts from its own.
+  claim if user.role == Role.handyman.rank()
+      and db.handovers.row(home_id) is some(handover)
+      and plan.spell().covers(handover.day.day_number()) {
+    peek(handover.empty_since) is some(emptied)
+      and result.leaves == min(plan.spell().leaves, emptied.day_number())
+  }
+
+  claim if not (db.handovers.row(home_id) is some(handover) and plan.leaves <= handover.day) {
+    result == plan.spell()
+  }
+
   if not may(user, :do_rounds) { return plan.spell() }
   stored = db.empty_since(home_id, plan.leaves)
   since = open(db, user, stored) else panic("the handyman may read every row")

@@ -68,6 +68,19 @@ export mutation hand_over(
       == peek((old db).empty_since(seen.value.home_id, was.away_since(date) else date))
   }
 
+  // It loses no idle day: neither those of the absence that it ends, nor, unless the family has
+  // been home since the last handover, those from before that.
+  claim if succeeds and (old db).household_at(seen.value.home_id) is some(was) {
+    away_since = was.away_since(date) else date
+    db.handovers.row(seen.value.home_id) is some(handover)
+      and handover.day == date
+      and peek(handover.empty_since) is some(emptied)
+      and emptied <= away_since
+      and if (old db).handovers.row(seen.value.home_id) is some(last) and away_since <= last.day {
+        peek(last.empty_since) is some(earlier) and emptied <= earlier
+      }
+  }
+
   // It puts every form that's open at this home out of date.
   claim if succeeds {
     db.handover_count(seen.value.home_id) > (old db).handover_count(seen.value.home_id)
