@@ -35,8 +35,8 @@ There are none.
 
 - Nothing falls due while a home is occupied, and nothing can be ticked off there.
 - Nothing falls due at a home whose next family has arrived.
-- Idle days count from the later of the last check and the day the house emptied. A handover doesn't
-  start them again, unless the family has spent a night at home.
+- Idle days count from the later of the last check and the day the house emptied. Only a night at
+  home starts them again, and a handover doesn't.
 - A check falls due no later than the day its idle days run out.
 - Whatever falls due does so before the day the family returns. A check that would fall due on that
   very day is still needed, and is brought forward to the day before.
@@ -120,6 +120,9 @@ There are none.
   know" starts afresh at a handover, and a problem from before one can still be put right.
 - If the next family is already in, the office gives today as their arrival. The home is then
   occupied at once, with no absence left in it. An earlier day is refused.
+- For the handyman, an absence that begins on or before the day of a handover counts from its own
+  start or the day the house had emptied, whichever is earlier. The office and the next family see
+  only the dates that were entered.
 - Until a check is next done after a handover, the new family may see it as less urgent than the
   handyman does. They don't see a problem that he found before the handover.
 - While an absence that began on or before the day of a handover is running or to come, only the

@@ -55,12 +55,12 @@ They don't cover what an earlier release saved. Whoever it listed with a family 
 The rest of what's shown is only tested. That includes whether a check is called late or due, its count of idle days and its next date, the next visit if he leaves the extras, the totals, the order of the other lists, the logbook, and a home's history and open problems. It's also only tested that the planner has no other absence, and that a family's screen has no extras.
 
 **Proved about privacy,** in src/privacy.stet and src/access.stet:
-- Absences, ticks and the day that an earlier family left are private, and only one function opens them for a query or a mutation. It lets in those who are listed at a home and the handyman, and nobody else but the office where nobody is listed. Someone who is only waiting doesn't get in.
+- Absences, ticks and the day that an earlier family left are private, and only one function opens them for a query or a mutation. (Another compares that day with an absence's start, and its answer is as private.) It lets in those who are listed at a home and the handyman, and nobody else but the office where nobody is listed. Someone who is only waiting doesn't get in.
 - No reply or refusal that a resident or the office gets depends on an absence, a note or a tick that's hidden from them. That includes an earlier family's ticks at their own home, and the day that it left. It holds for every call about homes, requests, absences, checks, the rounds, the planner, the logbook and the calendar.
 - No change that they make copies any of those into what they can see, apart from the arrival that a handover keeps, as below.
 - When their own home was handed over isn't secret, and nor is how often. Their screen has that count, and the rest of it is the same, but for whether they're given the handyman's days. A neighbor learns neither.
 - A handover leaves nobody listed or waiting at the home. It leaves one absence, which starts that day and says only when the next family comes, or none if they arrive that day. If the office gives no arrival, that's the one recorded for a gap between postings that was running. It leaves no notes, and hides every tick.
-- If the house is empty at a handover, or was the night before, the handyman's idle days go on counting through it. That lasts only while the new absence still starts on the day of the handover. Changing that date starts them again, and so can a second handover after the time zone is moved west.
+- If the house is empty at a handover, or was the night before, the handyman's idle days go on counting through it. For him, an absence that takes in the day of the handover counts from its own start or the day the house had emptied, whichever is earlier, and one that begins after it from its own. A later handover loses none of those days.
 - Changing an absence or a tick changes no name, check, request, setting or counter that others can see, unless the office is changing the homes, or who is listed or waiting.
 
 These are only tested, by playing scenes with and without a secret: inviting people and signing in, that only the handyman reads a check's instructions, and that the handyman's changes copy nothing from one home to another. test/privacy_lines.sh fails if a new export is left out of the proofs. How long a reply takes is neither proved nor tested.

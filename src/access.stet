@@ -62,7 +62,7 @@ pub fn may_see(db: State, user: User, home_id: Str) -> Bool {
   }
 }
 
-// The only way to look inside a private row. It returns none if `user` may not.
+// The only way to learn what's in a private row. It returns none if `user` may not.
 pub fn open<T: Copy>(db: State, user: User, stored: Private<T>) -> read T? {
   from stored
 

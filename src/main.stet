@@ -18,8 +18,13 @@ import ./privacy  // so that its proofs are part of the program
 import ./routes
 import ./state { database }
 
-// Only access.open and the rules can look inside a private row. This doesn't cover a copy of one.
-claim never uses private_rows.read_as except [access.open, state.State.rules]
+// Only access.open and the rules can look inside a private row, and `empty_since`, whose answer is
+// as private. This doesn't cover a copy of one.
+claim never uses private_rows.read_as except [
+  access.open,
+  state.State.rules,
+  state.State.empty_since,
+]
 
 fn main() {
   system.private_file_modes()  // so that this machine's other users can't read what it saves

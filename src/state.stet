@@ -175,12 +175,17 @@ pub spec fn State.is_in_same_hands(self, home: SeenHome) -> Bool {
   home.handovers == @handover_count(home.id)
 }
 
-// The day that the house emptied, for an absence that's recorded from `leaves`. One that starts on
-// the day of a handover goes on from the last family's.
+// The day that the house emptied, for an absence that's recorded from `leaves`. One that starts by
+// the day of a handover goes on from the last family's, unless it starts sooner still.
 pub fn State.empty_since(self, home_id: Str, leaves: Date) -> Private<Date> {
-  claim @handovers.row(home_id)?.day == leaves or peek(result) == leaves
+  // This looks inside a handover for any caller, so only the handyman may read its answer.
+  claim result.owner == earlier_families
+  claim peek(result) is some(day) and day <= leaves
+  claim peek(result) == leaves or (@handovers.row(home_id) is some(it) and leaves <= it.day)
 
-  if @handovers.get(home_id) is some(handover) and handover.day == leaves {
+  if @handovers.get(home_id) is some(handover)
+      and leaves <= handover.day
+      and inside(handover.empty_since) < leaves {
     return handover.empty_since
   }
 
