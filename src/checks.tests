@@ -1,9 +1,13 @@
 import test_tabs { css, role }
 import server/scenarios { TestClient, kill, start }
+import ./absences { family_away }
 import ./account { joined, signed_in }
+import ./home_page
 import ./homes { added_home }
+import ./household { march }
 import ./main { play }
 import ./people { invited }
+import ./rounds { lodge_on }
 
 pub fn handyman() -> TestClient { invited("hal", :handyman).0 }
 
@@ -48,6 +52,40 @@ test "the handyman adds a check, limits it to one home and removes it" with scen
     tab.click("Remove Skim the pool")
     tab.click("Remove check")
     expect tab.count(css(".tiles > li")) == 0
+  })
+}
+
+const pick_or_clear = "Pick a home from the list, or clear this field."
+
+test "a home that's typed but not picked stops a check from being saved" with scenarios, test_tabs {
+  play(() => {
+    (lodge, _) = (lodge_on(1), family_away("Villa", "bo", 1, 20))
+    tab = lodge.hal.open_tab("/checks")
+    tab.click("Add a check")
+    tab.type("Name", "Dose the pool")
+    tab.type("Idle days it can wait", "3")
+    tab.type("Only at these homes", "Villa")
+    tab.click("How to do it")
+    tab.click("Save check")
+    expect lodge.hal.send(Server.checks.list()).size == 4
+    expect tab.texts(css(".field .field-error")) == [pick_or_clear]
+
+    tab.click("Only at these homes")
+    tab.click(role(:option, "Villa"))
+    expect not tab.is_visible(pick_or_clear)
+    tab.click("Save check")
+    saved = listed_check(lodge.hal, "Dose the pool")
+    expect tab.is_visible("Only Villa")
+    expect lodge.ann.send(Server.home_page.get(lodge.id)).visit_days
+      == [5, 9, 13, 17, 19].map(date => march(date))
+
+    tab.click("Edit Dose the pool")
+    tab.type("Idle days it can wait", "2")
+    tab.type("Only at these homes", "Lodge")
+    tab.click("How to do it")
+    tab.click("Save check")
+    expect listed_check(lodge.hal, "Dose the pool") == saved
+    expect tab.texts(css(".field .field-error")) == [pick_or_clear]
   })
 }
 
