@@ -89,6 +89,61 @@ test "a home that's typed but not picked stops a check from being saved" with sc
   })
 }
 
+type PickerStep =
+  | type_name
+  | type_part
+  | type_unknown
+  | type_space
+  | pick
+  | clear
+  | backspace
+  | escape
+  | leave
+
+type PickerSteps = List<PickerStep> where it.size <= 5
+
+test "whatever he does in that field, a check is saved for just the homes that it shows" (
+  steps: PickerSteps,
+  is_editing: Bool,
+) with scenarios, test_tabs {
+  set_time_limit(5m)
+  play(() => {
+    homes = ["Lodge", "Villa"].map(name => (name, added_home(name)))
+    (hal, field) = (handyman(), "Only at these homes")
+    if is_editing { _ = added_check(hal, "Pool", 7) }
+    before = hal.send(Server.checks.list())
+    tab = hal.open_tab("/checks")
+    tab.click(if is_editing { "Edit Pool" } else { "Add a check" })
+    tab.type("Name", "Pool")
+    tab.type("Idle days it can wait", "3")
+    for step in steps {
+      offered = tab.texts(role(:option))
+      match step {
+        :type_name => tab.type(field, "Villa")
+        :type_part => tab.type(field, "l")
+        :type_unknown => tab.type(field, "Mews")
+        :type_space => tab.type(field, " ")
+        :pick => if offered.first() is some(name) { tab.click(role(:option, name)) }
+        :clear => tab.type(field, "")
+        :backspace => tab.press_in(field, "backspace")
+        :escape => if not offered.is_empty() { tab.press_in(field, "escape") }
+        :leave => tab.click("Name")
+      }
+    }
+
+    tab.click("Name")
+    picked = homes.filter(((name, _)) => tab.has_text(css(".multi-select"), name)).map(it => it.1)
+    is_unpicked = not tab.value(field).is_blank()
+    tab.click("Save check")
+    if is_unpicked {
+      expect hal.send(Server.checks.list()) == before and tab.is_visible(pick_or_clear)
+    } else {
+      saved = listed_check(hal, "Pool").details
+      expect saved.wait == 3 and saved.only_at.sorted() == picked
+    }
+  })
+}
+
 test "a check is only marked never to be brought forward if he says so, and that's saved"
     with scenarios, test_tabs {
   play(() => {
