@@ -96,6 +96,9 @@ There are none.
 - A tick can be undone on the day it was made, unless it's a problem that has been put right.
 - A problem needs a note, and stays open until the handyman says how it was put right.
 - Every family that a check applies to can read its name, but only the handyman its instructions.
+- While "Only at these homes" holds text that hasn't been picked, a check isn't added or edited, and
+  the field asks him to pick a home or clear it. With no home and no text but spaces, it means every
+  home.
 - A check that's added during an absence counts from the day the house emptied, so it may be late
   at once. Removing a check keeps its entries in the logbook.
 - Someone who is added where nobody is listed is listed at once. Whoever a family agrees to sees all

@@ -132,7 +132,7 @@ test "whatever he does in that field, a check is saved for just the homes that i
     }
 
     tab.click("Name")
-    picked = homes.filter(((name, _)) => tab.has_text(css(".multi-select"), name)).map(it => it.1)
+    picked = homes.filter(((name, _)) => tab.is_visible("Remove: {name}")).map(it => it.1)
     is_unpicked = not tab.value(field).is_blank()
     tab.click("Save check")
     if is_unpicked {

@@ -74,6 +74,8 @@ view CheckFields(edit details: Draft<CheckDetails>, all_homes: List<ListedHome>)
       placeholder={if @chosen.is_empty() { "Every home" }}
       chosen={@chosen}
       options={@options}
+      form-part={edit @details.only_at}
+      form-problem={if not @search.is_blank() { "Pick a home from the list, or clear this field." }}
       on.search={@search = value}
       on.change={@details.only_at.set(value.map(option => option.value))}
     />
