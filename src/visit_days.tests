@@ -13,7 +13,7 @@ import ./household { Plan, march, trip }
 import ./people { id_of }
 import ./main { play }
 import ./planner
-import ./rounds { lodge_on }
+import ./rounds { Lodge, lodge_on, to_do }
 
 const listed = css("#visit-days li")
 const lines = css("#visit-days p")
@@ -86,6 +86,59 @@ test "the days follow his days off" with scenarios {
     lodge = lodge_on(1, returns: 22)
     set_calendar(none, [:saturday, :sunday])
     expect days_for(lodge.ann, lodge.id) == [5, 9, 12, 16, 19]
+  })
+}
+
+// The five usual checks, with weekends off. Ann leaves on that day, and is back on Monday the 8th.
+fn away_for_the_weekend(leaves: Int) -> Lodge {
+  (hal, (ann, id)) = (handyman(), family_away("Lodge", "ann", leaves, 8))
+  hal.send(Server.checks.add_usual())
+  set_calendar(none, [:saturday, :sunday])
+  Lodge { id, hal, ann }
+}
+
+test "a trip from Friday to Monday doesn't send him there on his days off"
+    with scenarios, test_tabs {
+  play(() => {
+    lodge = away_for_the_weekend(5)
+    expect lodge.ann.open_tab("/").texts(lines) == [no_visit]
+    for _ in 1..=8 {
+      expect to_do(lodge.hal).is_empty()
+      move_clock(day)
+    }
+  })
+}
+
+test "one from Thursday is made ready on Friday" with scenarios {
+  play(() => {
+    lodge = away_for_the_weekend(4)
+    expect days_for(lodge.ann, lodge.id) == [5]
+  })
+}
+
+test "a check whose idle days run out on that weekend, or at the return, is still due"
+    with scenarios {
+  wait = each(2, 3)
+  play(() => {
+    lodge = away_for_the_weekend(5)
+    _ = added_check(lodge.hal, "Fish", schedule.IdleDays.of(wait))
+    expect days_for(lodge.ann, lodge.id) == [7]
+    move_clock(day * 6)
+    expect to_do(lodge.hal) == ["Lodge: Fish"]
+  })
+}
+
+test "a family that arrives after such a weekend isn't told of checks that he has done"
+    with scenarios {
+  play(() => {
+    lodge = away_for_the_weekend(1)
+    move_clock(day * 4)
+    bo = next_family(lodge.id, 8)
+    for check in lodge.hal.send(Server.checks.list()) { lodge.tick(check.details.name) }
+    for _ in [6, 7] {
+      move_clock(day)
+      expect not bo.send(Server.home_page.get(lodge.id)).jobs.any(job => job.is_to_do())
+    }
   })
 }
 
