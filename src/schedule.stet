@@ -156,6 +156,15 @@ pub fn next_due(timing: Timing, spell: Spell, last_done: Day?, days_off: [Weekda
     }
   }
 
+  // Nothing falls due on a day off unless its idle days run out then, or at a return the next day,
+  // and he has had no working day since they began.
+  claim if result is some(due) and is_day_off(due.day, days_off) {
+    timing.wait is some(wait)
+      and (since + wait == due.day
+        or (since + wait == due.day + 1 and spell.returns == due.day + 1))
+      and is_off_throughout(since + 1, due.day, days_off)
+  }
+
   // Whatever falls due does so while the house is empty, and never twice on one day.
   claim if result is some(due) { spell.covers(due.day) and due.day > since }
 
