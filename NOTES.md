@@ -65,7 +65,9 @@ There are none.
   them as two would start the idle days again.
 - A date that's entered has to be within three years of today.
 - A check can also be wanted in the last few days before a return, or only then. That's skipped for
-  a trip that's no longer than those days.
+  a trip that's no longer than those days, or if he has no working day after the day the house
+  emptied and before the return. Idle days still count on such a trip, so a check that runs out on a
+  day off, or on the day of the return, can fall due on a day off.
 - A check that would fall due on one of the handyman's days off moves back to his last working day,
   if there's been one since it was last done. One that's wanted for a return takes the first
   working day of those last few days, and only moves back if he's off on all of them.

@@ -30,7 +30,8 @@ They don't cover what an earlier release saved. Whoever it listed with a family 
 **Proved about the schedule,** for any dates and days off:
 - Nothing falls due on a day outside an absence, so whatever falls due does so before the return.
 - Idle days count from the later of the last check and the day the house emptied. While it's empty, a check that has waited as long as it can is always due.
-- A check falls due on the day that NOTES.md gives, except that it never moves back to the day the house emptied. So a weekend trip can have checks on his days off.
+- A check falls due on the day that NOTES.md gives, and never on the day the house emptied.
+- It only falls due on a day off if its idle days run out then, or at a return the next day, and he has had no working day since they began. So a check that's only for a return never does.
 - It isn't brought forward while a later working day would do, unless it's wanted for a return and those last few days have begun.
 - It stays due until it's done or the family is back, and is never due before its day.
 - If nothing is left to do, the family finds no check due, unless it was done on the day before or they were only away for a night.

@@ -115,6 +115,7 @@ spec fn is_wanted_for_return(
   (some(lead), some(back)) = (timing.lead, spell.returns) else return false
   start = back - lead
   if since >= start or since >= day { return false }
+  if is_off_throughout(spell.leaves + 1, back - 1, off) { return false }
   if is_off_throughout(start, back - 1, off) {
     return is_last_chance(day, spell.leaves, start, off)
   }
@@ -217,6 +218,9 @@ fn homecoming_due(timing: Timing, spell: Spell, since: Day, days_off: [Weekday])
   back = try spell.returns
   wanted_from = back - try timing.lead
   if wanted_from <= since { return none }
+
+  // The day that they leave won't do, since they may not go until the evening.
+  if first_working_day(spell.leaves + 1, back, days_off) is none { return none }
 
   // It only comes forward if he's off on all of the days that it's wanted in.
   day = first_working_day(wanted_from, back, days_off)

@@ -67,6 +67,11 @@ test "a check for the return waits for a working day, if there's one before the 
   expect days_needed(two_days_before, 0, 19, weekend) == [18]
 }
 
+test "nothing is wanted for a return if he has no working day after they leave" {
+  expect days_needed(two_days_before, 8, 11, weekend) == []
+  expect days_needed(two_days_before, 7, 11, weekend) == [8]
+}
+
 test "a check stays on a day off if there has been no working day since it was done" {
   expect days_needed(Timing { wait: 2, lead: none }, 8, 12, weekend) == [10, 11]
 }
