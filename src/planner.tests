@@ -1,9 +1,12 @@
 import test_tabs { css }
 import server/scenarios { TestClient, day, kill, move_clock, start }
 import ./absences { family_away }
+import ./account { signed_in }
 import ./calendar { set_calendar }
-import ./checks { added_check, handyman, mark_never_early }
-import ./homes { as_seen }
+import ./checks { added_check, handyman, listed_check, mark_never_early }
+import ./handover { tenancy_of }
+import ./home_page
+import ./homes { as_seen, resident_of }
 import ./household { march, trip }
 import ./main { play }
 import ./rounds { busy_week, lodge_on, to_do }
@@ -191,5 +194,63 @@ test "the end of the four weeks makes no difference to what's an extra" with sce
     // The last day is the 28th. The next visit is 26 days after the 27th, when Roof falls due.
     _ = (added_check(hal, "Walk", 26), added_check(hal, "Air", 51), added_check(hal, "Roof", 52))
     expect planned_visits(hal) == ["27 Walk +Air"]
+  })
+}
+
+// ## Open problems
+
+const named = css(".homecoming .alert")
+const nothing_left = "Nothing is left to do"
+const no_further_visit = "No further visit is needed"
+
+test "a return names a burst pipe, and isn't ready until that's put right"
+    with scenarios, test_tabs {
+  play(() => {
+    lodge = lodge_on(15)
+    taps = listed_check(lodge.hal, "Taps").id
+    lodge.hal.send(Server.rounds.tick(as_seen(lodge.id), taps, "Burst pipe, water is off", true))
+    move_clock(day * 4)
+    (board, plan) = (lodge.hal.open_tab("/rounds"), lodge.hal.open_tab("/planner"))
+    board.click("Tick off all at Lodge")
+    plan.reload()
+    for tab in [board, plan] {
+      expect not tab.is_visible(nothing_left) and not tab.is_visible(no_further_visit)
+      expect tab.texts(named) == ["Taps, Mon, Mar 15: Burst pipe, water is off"]
+    }
+
+    expect board.texts(css(".next-visit p"))
+      == ["No more checks are due, but a problem is still to put right"]
+    expect board.texts(css(".stats dd")) == ["0", "0", "0", "1"]
+    expect lodge.ann.send(Server.home_page.get(lodge.id)).visit_days == []
+
+    board.click("Logbook")
+    board.click("Put right Taps at Lodge")
+    board.type("What was done", "Fitted a new pipe.")
+    board.click("It's put right")
+    board.click("Today")
+    plan.reload()
+    expect board.is_visible(no_further_visit)
+    for tab in [board, plan] {
+      expect tab.is_visible(nothing_left) and tab.count(named) == 0
+    }
+  })
+}
+
+test "it names a problem from before a handover, which nobody else is shown"
+    with scenarios, test_tabs {
+  play(() => {
+    (lodge, office) = (lodge_on(10), signed_in("admin"))
+    lodge.hal.send(
+      Server.rounds.tick(as_seen(lodge.id), listed_check(lodge.hal, "Taps").id, "Leak", true)
+    )
+    office.send(Server.handover.hand_over(tenancy_of(lodge.id, "ann"), march(12)))
+    for screen in ["rounds", "planner"] {
+      tab = lodge.hal.open_tab("/{screen}")
+      expect tab.texts(named) == ["Taps, Wed, Mar 10: Leak"]
+      expect tab.texts(css(".homecoming dl > *")) == ["Today", "Walk", "Thu, Mar 11", "Fridge"]
+    }
+
+    expect not office.open_tab("/homes/{lodge.id}").received_text().contains("Leak")
+    expect not resident_of(lodge.id, "bo").open_tab("/").received_text().contains("Leak")
   })
 }
