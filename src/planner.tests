@@ -1,13 +1,16 @@
+import calls { Seen }
+import random
 import test_tabs { css }
 import server/scenarios { TestClient, day, kill, move_clock, start }
 import ./absences { family_away }
 import ./account { signed_in }
 import ./calendar { set_calendar }
 import ./checks { added_check, handyman, listed_check, mark_never_early }
-import ./handover { tenancy_of }
+import ./handover { nobody_at, tenancy_of }
 import ./home_page
-import ./homes { as_seen, resident_of }
+import ./homes { added_home, as_seen, resident_of }
 import ./household { march, trip }
+import ./logbook
 import ./main { play }
 import ./rounds { busy_week, lodge_on, to_do }
 
@@ -252,5 +255,63 @@ test "it names a problem from before a handover, which nobody else is shown"
 
     expect not office.open_tab("/homes/{lodge.id}").received_text().contains("Leak")
     expect not resident_of(lodge.id, "bo").open_tab("/").received_text().contains("Leak")
+  })
+}
+
+data OpenProblem { home: Int, note: Text, line: Text }
+
+// No check is ever due here, so a return is ready just when no problem is open at its home.
+test "each return and card goes by the problems that are open at its own home" (seed: u8)
+    with scenarios, test_tabs {
+  set_time_limit(2m)
+  play(() => {
+    var rng = random.new(seed), open = List<OpenProblem>(), date = 1
+    (hal, office) = (handyman(), signed_in("admin"))
+    ids = ["Lodge", "Villa"].map(name => added_home(name))
+    for id in ids { hal.send(Server.absences.record(as_seen(id), trip(1, 8))) }
+    for step in 0..6 {
+      (home, name) = (rng.below(2), "Check {6 - step}")
+      at_home = hal.send(Server.home_page.get(ids[home])).as_seen
+      (is_problem, note) = (rng.below(3) > 0, "Note {step}")
+      hal.send(Server.rounds.tick(at_home, added_check(hal, name, 30), note, is_problem))
+      weekday = ["Mon", "Tue", "Wed", "Thu", "Fri", "Sat"][date - 1]
+      if is_problem {
+        open.push(OpenProblem { home, note, line: "{name}, {weekday}, Mar {date}: {note}" })
+      }
+
+      match rng.below(6) {
+        0 => office.send(Server.handover.hand_over(nobody_at(ids[home]), march(8)))
+        1 => hal.send(Server.checks.remove(Seen.of(listed_check(hal, name))))
+        2 | 3 => if not open.is_empty() {
+          mended = open.remove(rng.below(open.size))
+          lines = hal.send(Server.logbook.open_problems())
+          entry =
+            lines.first_where(it => it.entry.note == mended.note)?.entry else panic("it's open")
+          hal.send(Server.logbook.put_right(Seen.of(entry), "Mended"))
+        }
+        else => {
+          move_clock(day)
+          date += 1
+        }
+      }
+    }
+
+    // This gives each home a card today, and the lodge a second return.
+    (last, seen) =
+      (added_check(hal, "Last", 30), ids.map(id => hal.send(Server.home_page.get(id)).as_seen))
+    for home in seen { hal.send(Server.rounds.tick(home, last)) }
+    hal.send(Server.absences.record(seen[0], trip(20, 22)))
+
+    (board, plan) = (hal.open_tab("/rounds"), hal.open_tab("/planner"))
+    for (tab, homes) in [(board, [0, 1][..]), (plan, [0, 1, 0][..])] {
+      expect tab.texts(css(".homecoming > :is(h3, .alert, .status)")) == homes.flat_map(home => {
+        lines = open.filter(it => it.home == home).map(it => it.line)
+        [Text(["Lodge", "Villa"][home])] + if lines.is_empty() { [nothing_left] } else { lines }
+      })
+    }
+
+    expect board.texts(css(".next-visit p")).map(line => line == no_further_visit)
+      == [0, 1].map(home => open.all(it => it.home != home))
+    expect board.texts(css(".stats dd")) == ["0", "0", "0", "2"]
   })
 }
