@@ -47,6 +47,7 @@ There are none.
 - Once he has done all that a home's card lists, nothing falls due there before the day that it
   gave, unless dates, checks, ticks or settings are changed.
 - If he keeps to the planner, no check waits longer than it can, and each return gets its checks.
+- No return is shown as ready while a problem is open at that home.
 - The planner never sends him to a home on more days than it would without extras.
 - Whenever a home's screen lists days, they're just those that his planner has for that home, with
   none missing. No day is listed on which the home is occupied.
@@ -97,6 +98,11 @@ There are none.
   something is due or late. If there are no days, one line says so.
 - A tick can be undone on the day it was made, unless it's a problem that has been put right.
 - A problem needs a note, and stays open until the handyman says how it was put right.
+- Each return, on the board and in the planner, names the problems that are open at that home, in
+  the order they were found, with their check, day and note. That includes any from before a
+  handover. Meanwhile the home's card doesn't say that no further visit is needed.
+- A problem isn't a due check. It adds no visit, and changes no total and no day for the guard. A
+  card is still "Finished" once today's checks are done, and a home can still wait.
 - Every family that a check applies to can read its name, but only the handyman its instructions.
 - While "Only at these homes" holds text that hasn't been picked, a check isn't added or edited, and
   the field asks him to pick a home or clear it. With no home and no text but spaces, it means every

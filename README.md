@@ -3,7 +3,7 @@
 An embassy handyman's rounds board. Checks fall due only while a residence is empty, and finish before the family returns.
 
 - **Residents** record when they're away, say if they're home early, and see how their own home is doing and which days the handyman is coming. Nobody is listed with them until one of them agrees.
-- **The handyman** lists the checks and how many idle days each can wait. He gets today's rounds, what must be done before each return, a four-week planner and a logbook. He ticks checks off with a note, or a whole card at once, and a problem stays open until he has put it right. Each card also offers the *extras* that would save him a trip, and says when he's next needed.
+- **The handyman** lists the checks and how many idle days each can wait. He gets today's rounds, what must be done before each return, a four-week planner and a logbook. He ticks checks off with a note, or a whole card at once, and a problem stays open, and is named at that home's returns, until he has put it right. Each card also offers the *extras* that would save him a trip, and says when he's next needed.
 - **The housing office** adds the homes, invites people, and hands a home over between postings. It doesn't see who is away.
 
 [NOTES.md](NOTES.md) has the rules, and [REVIEWS.md](REVIEWS.md) the known bugs.
@@ -49,11 +49,12 @@ They don't cover what an earlier release saved. Whoever it listed with a family 
 - The handyman's board has every empty home and no occupied one. Each has the checks that it needs, and those marked to do are just those that are due, counting from the latest saved tick. No home with a check due is put down as able to wait. Each card has the extras and the next visit that are described above.
 - A family's screen marks their checks in the same way, from the ticks and dates that they may see, and marks none while they're home. After a handover it needn't agree with his board, and can even show a check as due that he has done.
 - The planner has every absence in its four weeks, with just its plan's visits, and lists each return with those visits. It has a visit on no other day.
+- Each return is sent with just the problems that are open at its home, in the order that they were saved, and each card with whether there's one. That the page then names them, and doesn't call the return ready, is only tested.
 - Whenever a home's screen lists the handyman's days, they're just those that his planner has for that home, soonest first and each once. After a handover, the proof assumes that the house emptied, and the hidden ticks were made, before it. That's only tested.
 - No day is listed on which the home is occupied. That's checked on every call, and there's no list if it fails.
 - Only a handover keeps the list back, and only while an absence that isn't over begins no later than the day after it. Just when the list comes back is only tested.
 
-The rest of what's shown is only tested. That includes whether a check is called late or due, its count of idle days and its next date, the next visit if he leaves the extras, the totals, the order of the other lists, the logbook, and a home's history and open problems. It's also only tested that the planner has no other absence, and that a family's screen has no extras.
+The rest of what's shown is only tested. That includes whether a check is called late or due, its count of idle days and its next date, the next visit if he leaves the extras, the totals, the order of the other lists, the logbook, and the history and open problems on a home's own screen. It's also only tested that the planner has no other absence, and that a family's screen has no extras.
 
 **Proved about privacy,** in src/privacy.stet and src/access.stet:
 - Absences, ticks and the day that an earlier family left are private, and only one function opens them for a query or a mutation. (Another compares that day with an absence's start, and its answer is as private.) It lets in those who are listed at a home and the handyman, and nobody else but the office where nobody is listed. Someone who is only waiting doesn't get in.

@@ -2,6 +2,8 @@
 import time { Date }
 import server/backend { Now, User }
 import ./access
+import ./entries
+import ./entries { Entry }
 import ./extras { Timetable }
 import ./homes
 import ./household { AbsenceKind, Plan }
@@ -27,8 +29,15 @@ pub data PlannedHome { key id: Text, name: Text, stretches: List<Stretch> }
 
 pub data PlannedDay { key day: Date, is_off: Bool, visit_count: Int }
 
-// `visits` has all that must be done before the family is back.
-pub data Homecoming { home_id: Text, home: Text, day: Date, visits: List<Visit> }
+// `visits` has the checks that must be done before the family is back, and `problems` those that
+// are open at their home, oldest first.
+pub data Homecoming {
+  home_id: Text,
+  home: Text,
+  day: Date,
+  visits: List<Visit>,
+  problems: List<Entry>,
+}
 
 // `homes` leaves out those that are occupied throughout.
 pub data Outlook {
@@ -130,6 +139,24 @@ pub spec fn has_visit(listed: [PlannedHome], home_id: Str, day: Date) -> Bool {
   }
 }
 
+// Whether a home's return on `day` is listed, with these visits.
+spec fn has_return(listed: [Homecoming], home: PlannedHome, day: Date, visits: [Visit]) -> Bool {
+  any it in listed {
+    (it.home_id, it.home, it.day) == (home.id, home.name, day) and it.visits == visits
+  }
+}
+
+// Whether a return names just the problems at its home that haven't been put right, in the order
+// that they were saved.
+spec fn names_its_problems(homecoming: Homecoming, db: State, user: User) -> Bool {
+  opaque
+
+  homecoming.problems
+    == access.ticks(db, user, homecoming.home_id)
+      .filter(((_, tick)) => tick.is_problem and tick.repair is none)
+      .map(((_, tick)) => entries.shown(db, homecoming.home_id, tick))
+}
+
 export query outlook(user: User, db: State, now: Now) -> Outlook {
   // No absence in these four weeks is left out, and no check that it needs.
   claim if succeeds and Day.of(result.today.day_number() + 27) is some(end) {
@@ -159,15 +186,14 @@ export query outlook(user: User, db: State, now: Now) -> Outlook {
     result.today == db.calendar.today(now) and every home in result.homes {
       every stretch in home.stretches {
         if stretch.returns is some(day) and day.day_number() <= result.today.day_number() + 27 {
-          result.homecomings.has(Homecoming {
-            home_id: home.id,
-            home: home.name,
-            day,
-            visits: stretch.visits,
-          })
+          has_return(result.homecomings, home, day, stretch.visits)
         }
       }
     }
+  }
+
+  claim if succeeds {
+    every homecoming in result.homecomings { names_its_problems(homecoming, db, user) }
   }
 
   access.permit(user, :do_rounds)
@@ -179,7 +205,7 @@ export query outlook(user: User, db: State, now: Now) -> Outlook {
     today,
     days: today.through(last_date).map(day => planned_day(db, planned, day)),
     homes: planned,
-    homecomings: homecomings(planned, last_date),
+    homecomings: homecomings(db, user, planned, last_date),
   }
 }
 
@@ -293,23 +319,38 @@ fn planned_day(db: State, planned: [PlannedHome], day: Date) -> PlannedDay {
 }
 
 // The soonest comes first.
-fn homecomings(planned: [PlannedHome], last_date: Date) -> List<Homecoming> {
+fn homecomings(db: State, user: User, planned: [PlannedHome], last_date: Date) -> List<Homecoming> {
   claim every home in planned {
     every stretch in home.stretches {
       if stretch.returns is some(day) and day <= last_date {
-        result.has(Homecoming { home_id: home.id, home: home.name, day, visits: stretch.visits })
+        has_return(result, home, day, stretch.visits)
       }
     }
   }
+
+  claim every homecoming in result { names_its_problems(homecoming, db, user) }
 
   var found = List<Homecoming>()
   for home in planned {
     for stretch in home.stretches {
       if stretch.returns is some(day) and day <= last_date {
-        found.push(Homecoming { home_id: home.id, home: home.name, day, visits: stretch.visits })
+        problems = open_problems(db, user, home.id)
+        found.push(Homecoming {
+          home_id: home.id,
+          home: home.name,
+          day,
+          visits: stretch.visits,
+          problems,
+        })
       }
     }
   }
 
   found.sorted_by(homecoming => homecoming.day)
+}
+
+fn open_problems(db: State, user: User, home_id: Str) -> List<Entry> {
+  access.ticks(db, user, home_id)
+    .filter(((_, tick)) => tick.is_open_problem())
+    .map(((_, tick)) => entries.shown(db, home_id, tick))
 }

@@ -34,6 +34,7 @@ pub data EmptyHome {
   to_do: Int,
   extras: List<Job>,
   next_visit: Date?,
+  has_open_problem: Bool,
   left: ChecksLeft,
 }
 
@@ -52,10 +53,13 @@ spec fn absence_at(db: State, home_id: Str, day: Date) -> Plan? {
   household.absence_on(day.day_number())?.plan
 }
 
-// Whether this home is empty, and is shown with its own dates and the checks that are due there.
+// Whether this home is empty, and is shown with its own dates, the checks that are due there and
+// whether a problem is open.
 spec fn is_shown_truly(home: EmptyHome, db: State, user: User, day: Date) -> Bool {
   db.homes.row(home.id)?.name == home.name
     and absence_at(db, home.id, day) == home.plan
+    and home.has_open_problem
+      == (any (_, saved) in access.ticks(db, user, home.id) { saved.is_problem and saved.repair is none })
     and jobs.are_right(
       home.jobs,
       db,
@@ -184,6 +188,7 @@ fn empty_homes(db: State, user: User, day: Date) -> List<EmptyHome> {
       to_do: standings.count(job => job.is_to_do()),
       extras: standings.filter(job => card.extras.any(extra => extra.id == job.check_id)),
       next_visit: card.next_visit.map(next => Date.from_day_number(next)),
+      has_open_problem: ticks.any(((_, saved)) => saved.is_open_problem()),
       left: left_on(card, id, day),
     }
 

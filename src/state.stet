@@ -53,6 +53,8 @@ pub data Tick {
   repair: Repair? = none,
 }
 
+pub fn Tick.is_open_problem(self) -> Bool { @is_problem and @repair is none }
+
 // `zone` is none until someone has chosen one.
 pub data Calendar { zone: Text? = none, days_off: List<Weekday> = [] }
 

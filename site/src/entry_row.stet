@@ -1,4 +1,5 @@
-// A tick in a home's history.
+// A tick in a home's history, or as a problem that's still open.
+import icons { Icon }
 import locale
 import time { Date }
 import ../../src/entries { Entry }
@@ -16,6 +17,16 @@ pub view EntryRow(entry: Entry, today: Date) {
       <EntryNotes entry={entry}/>
     </div>
   </li>
+}
+
+pub view OpenProblem(entry: Entry, today: Date) {
+  <p class="alert danger">
+    <Icon name={icons.triangle_alert}/>
+    <span class="note">
+      <strong>"{entry.check_name}, {words.date(entry.day, today)}: "</strong>
+      {entry.note}
+    </span>
+  </p>
 }
 
 pub view Outcome(entry: Entry) {

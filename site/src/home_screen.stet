@@ -5,7 +5,7 @@ import widgets/toasts
 import ../../src/home_page { HomePage }
 import ./absence_forms { NewAbsenceDialog }
 import ./absence_list { AbsenceList }
-import ./entry_row { EntryRow }
+import ./entry_row { EntryRow, OpenProblem }
 import ./home_banner { HomeBanner }
 import ./job_row { JobRow, Noting, TickDialog }
 import ./layout { Shell }
@@ -58,13 +58,7 @@ view Problems(home: HomePage) {
   <section class="stack">
     <h2>"Still to put right"</h2>
     for i, entry in home.problems key i {
-      <p class="alert danger">
-        <Icon name={icons.triangle_alert}/>
-        <span class="note">
-          <strong>"{entry.check_name}, {words.date(entry.day, home.today)}: "</strong>
-          {entry.note}
-        </span>
-      </p>
+      <OpenProblem entry={entry} today={home.today}/>
     }
   </section>
 }

@@ -151,6 +151,8 @@ view NextVisit(home: EmptyHome, today: Date) {
     <p>
       if home.next_visit is some(next) {
         "Next visit {words.date_and_distance(next, today)}"
+      } else if home.has_open_problem {
+        "No more checks are due, but a problem is still to put right"
       } else {
         "No further visit is needed"
       }
