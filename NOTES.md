@@ -2,7 +2,9 @@
 
 ## Open questions
 
-There are none.
+- On a trip from Friday to Monday, with weekends off, should a check that can wait just 3 days be
+  skipped too? It runs out on the day of the return. That's taken as idle days, and not as being
+  wanted for the return, so it still falls due on Sunday, as a rule below requires.
 
 ## Rules that always hold
 

@@ -77,13 +77,13 @@ These are only tested, by playing scenes with and without a secret: inviting peo
 - When the last resident is taken off, or a handover is recorded, the home keeps no family notes, no tick that the next family can read, and at most one absence, which is between postings and starts that day.
 - A new tick has today's date and the handyman who made it, is never at an occupied home, and is that check's only one there that day.
 - A tick is never rewritten. A problem gains one repair, with today's date and the handyman who made it.
-- Each handover of a home has the next number, and only goes with the home.
+- A home's count of handovers only goes up, by one at a time, until the home is removed.
 - A tick is never given to another home. Only a handover hides it.
 - A tick is only removed with its home, or by the handyman before its day is over, and then not if it's been put right.
 
 **Proved about single calls:**
 - Agreeing lists the person whose request was seen, and nobody else. Declining or withdrawing lists nobody. Each ends that request and no other, and is refused if it has gone. Only that family can decline.
-- Recording, changing, canceling or ending an absence, saving a home's notes and ticking off a check are refused if the home has been handed over since the screen that the call names. That each form names the screen that it was opened on is only tested.
+- Recording, changing, canceling or ending an absence, saving a home's notes and ticking off a check are refused unless the call has the home's current count of handovers, which each handover raises. That a form sends the count from when it was opened is only tested.
 - The office can hand over any home from a screen that's up to date, whether or not anyone is listed. Any arrival from today on is accepted, for three years, and no earlier one. The home is left occupied from that day on.
 - A family's early return is accepted, unless the absence has changed or the home has changed hands since they saw it. The home is then occupied, and their other absences are still there.
 - From a form that was opened since the last handover, a family's trip that starts and ends in the next year is accepted just when there's a night at home between it and each of their others. A new absence is saved as it was entered.
@@ -91,7 +91,7 @@ These are only tested, by playing scenes with and without a secret: inviting peo
 - The handyman's tick for a check that's due is accepted, unless it's a problem with no note or the home has changed hands, and is saved as he entered it.
 - "Tick off all" is accepted only from the handyman, on the day that he saw the card, and if the checks that he saw are just those that are left. It then saves one tick for each, with no note, and touches no other. That it's accepted when it should be, and saves nothing when it's refused, are only tested.
 
-**Only tested:** the screens, that joining needs an invitation, that only the office gives roles, that an edit, a cancellation, an undo or a repair saves what was asked for, that adding someone and answering a request are accepted when they should be, who is shown a request and that its address is that person's, which role may list homes, checks and people or open the planner and the logbook, the wording of refusals, people acting at once, lost replies and restarts. src/jobs.tests plays four weeks of random absences, ticks and handovers against a model that counts the days, and src/extras.tests compares cards and plans with one that tries each day in turn. src/visit_days.tests compares a home's days with the planner's through random handovers, backdated absences and time zones.
+**Only tested:** the screens, that joining needs an invitation, that only the office gives roles, that an edit, a cancellation, an undo or a repair saves what was asked for, that adding someone and answering a request are accepted when they should be, who is shown a request and that its address is that person's, which role may list homes, checks and people or open the planner and the logbook, the wording of refusals, people acting at once, lost replies and restarts. src/jobs.tests plays four weeks of random absences, ticks and handovers against a model that counts the days, and src/extras.tests compares cards and plans with one that tries each day in turn. src/visit_days.tests compares a home's days with the planner's through random handovers, backdated absences and time zones. src/handover.tests leaves each form open through all kinds of handover.
 
 The office is still trusted with roles, and with whom they add at their own home. One of them could invite a second address of their own as a handyman, and see every absence. Or they could move into a free home, add a family there and agree to it themselves, since whoever is added isn't asked. That family's screen does name everyone who is listed. Any of them can demote or disable the others. Whoever can read the server's disk can read everything.
 
