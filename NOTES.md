@@ -130,7 +130,8 @@
   no longer see the home is told just what a neighbor would be, that it "isn't yours to see, has
   changed hands or has been removed".
 - Nor can a question that was asked before a handover cancel or end an absence after it. "Good to
-  know" starts afresh at a handover, and a problem from before one can still be put right.
+  know" starts afresh at a handover, and a problem from before one can still be put right. "Tick
+  off all" has no form or note, and isn't refused just for a handover.
 - If the next family is already in, the office gives today as their arrival. The home is then
   occupied at once, with no absence left in it. An earlier day is refused.
 - For the handyman, an absence that begins on or before the day of a handover counts from its own
