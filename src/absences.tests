@@ -1,22 +1,9 @@
 import test_tabs { css }
-import server/scenarios { TestClient, day, move_clock }
+import server/scenarios { day, move_clock }
 import ./home_page
-import ./homes { added_home, as_seen, resident_of }
-import ./household { march, trip }
-import ./main { play }
-import ./people { invited }
-import ./requests { partner_of }
-
-// Scenes start on Monday, March 1. This adds a home whose resident is away on these days of March.
-pub fn family_away(home: Str, name: Str, leaves: Int, returns: Int?) -> (TestClient, Text) {
-  home_id = added_home(home)
-  resident = resident_of(home_id, name)
-  resident.send(Server.absences.record(as_seen(home_id), trip(leaves, returns)))
-  (resident, home_id)
-}
-
-pub fn running_absence(client: TestClient, home_id: Str) -> Absence {
-  client.send(Server.home_page.get(home_id)).current else panic("the home is occupied")
+import ./scenes {
+  added_home, as_seen, family_away, invited, march, partner_of, play, resident_of, running_absence,
+  trip,
 }
 
 test "a resident records an absence, changes it and cancels it" with scenarios, test_tabs {

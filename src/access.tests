@@ -2,18 +2,18 @@ import calls { Edit, Seen }
 import server/access_test { Customer }
 import server/scenarios { Reply, TestClient, anonymous, day, move_clock }
 import server/two_worlds
-import ./absences { family_away, running_absence }
-import ./account { joined, signed_in }
-import ./calendar { set_calendar }
-import ./checks { CheckDetails, added_check, handyman }
-import ./handover { tenancy_of }
-import ./homes { added_home, as_seen, resident_of }
-import ./household { Absence, Plan, trip }
-import ./main { play }
-import ./people { id_of, invited }
+import ./absences
+import ./checks { CheckDetails }
+import ./handover
 import ./home_page
-import ./requests { partner_of }
+import ./homes
+import ./household { Absence }
+import ./people
 import ./rounds
+import ./scenes {
+  added_check, added_home, as_seen, family_away, handyman, id_of, invited, joined, partner_of, play,
+  resident_of, running_absence, set_calendar, signed_in, tenancy_of, trip,
+}
 
 // This fails if a resident can see or change what's another's, or if a role can use what isn't for
 // it. It finds each export by itself, so it covers any that are added later.

@@ -1,13 +1,6 @@
 import test_tabs
 import server/scenarios { move_clock }
-import ./account { joined, signed_in }
-import ./main { play }
-
-pub fn set_calendar(zone: Text?, days_off: List<Weekday> = []) {
-  office = signed_in("admin")
-  saved = office.send(Server.calendar.get()).settings
-  _ = office.send(Server.calendar.update(Edit.of(saved, Settings { zone, days_off })))
-}
+import ./scenes { joined, play, set_calendar, signed_in }
 
 test "the day changes at midnight in the embassy's time zone" with scenarios, test_tabs {
   play(() => {

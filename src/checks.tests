@@ -1,29 +1,9 @@
 import test_tabs { css, role }
-import server/scenarios { TestClient, kill, start }
-import ./absences { family_away }
-import ./account { joined, signed_in }
+import server/scenarios { kill, start }
 import ./home_page
-import ./homes { added_home }
-import ./household { march }
-import ./main { play }
-import ./people { invited }
-import ./rounds { lodge_on }
-
-pub fn handyman() -> TestClient { invited("hal", :handyman).0 }
-
-pub fn added_check(hal: TestClient, name: Str, wait: IdleDays?, lead: LeadDays? = none) -> Text {
-  hal.send(Server.checks.add(CheckDetails { name, wait, lead }))
-}
-
-pub fn listed_check(hal: TestClient, name: Str) -> ListedCheck {
-  hal.send(Server.checks.list()).first_where(it => it.details.name == name)
-    else panic("it's listed")
-}
-
-pub fn mark_never_early(hal: TestClient, name: Str) {
-  ListedCheck { id, details } = listed_check(hal, name)
-  marked = CheckDetails { ..details, is_never_early: true }
-  _ = hal.send(Server.checks.update(id, Edit.of(details, marked)))
+import ./scenes {
+  added_check, added_home, family_away, handyman, joined, listed_check, lodge_on, march, play,
+  signed_in,
 }
 
 test "the handyman adds a check, limits it to one home and removes it" with scenarios, test_tabs {

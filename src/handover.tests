@@ -1,31 +1,16 @@
 import test_tabs { BrowserTab, becomes_true, css, wait }
 import extra/data_table { Query }
 import server/scenarios { TestClient, day, move_clock }
-import ./absences { family_away, running_absence }
-import ./account { signed_in }
-import ./calendar { set_calendar }
-import ./checks { added_check, handyman }
+import ./absences
+import ./account
 import ./home_page
-import ./homes { added_home, as_seen, fifth_of_march, resident_of }
-import ./household { Plan, march, trip }
 import ./logbook
-import ./main { play }
-import ./people { id_of }
-import ./requests { first_request, waiting }
-import ./rounds { Lodge, lodge_on, to_do }
 import ./planner
-
-pub fn tenancy_of(home_id: Str, name: Str) -> Seen<Tenancy> {
-  Seen.of(Tenancy { home_id, resident_ids: [id_of(signed_in("admin"), name)] })
-}
-
-pub fn nobody_at(home_id: Str) -> Seen<Tenancy> { Seen.of(Tenancy { home_id, resident_ids: [] }) }
-
-// Hands the lodge over from Ann, and returns Bo, who is listed there next.
-pub fn next_family(home_id: Str, arrives: Int?) -> TestClient {
-  handing_over = Server.handover.hand_over(tenancy_of(home_id, "ann"), arrives.map(it => march(it)))
-  signed_in("admin").send(handing_over)
-  resident_of(home_id, "bo")
+import ./rounds
+import ./scenes {
+  Lodge, added_check, added_home, as_seen, family_away, fifth_of_march, first_request, handyman,
+  invited, lodge_on, march, next_family, nobody_at, play, resident_of, running_absence,
+  set_calendar, signed_in, tenancy_of, to_do, trip, waiting,
 }
 
 test "a handover keeps the idle days running, and hides the last family's past"
@@ -181,7 +166,7 @@ test "a stale screen can't hand over the next family, or remove their home" with
 test "a handover ends that home's requests, and whoever was waiting can then be listed afresh"
     with scenarios {
   play(() => {
-    (embassy, (_, di_id)) = (fifth_of_march(), people.invited("di"))
+    (embassy, (_, di_id)) = (fifth_of_march(), invited("di"))
     mews = embassy.cy.send(Server.account.me()).home_id else panic("she has a home")
     embassy.office.send(Server.homes.move_in(mews, di_id))
     embassy.add_bo(embassy.lodge)
@@ -302,7 +287,7 @@ test "a handover with today as the arrival leaves the home occupied" with scenar
 test "the form says that today will do, even where a later arrival was recorded"
     with scenarios, test_tabs {
   play(() => {
-    (hal, villa, _) = (handyman(), added_home("Villa"), people.invited("bo"))
+    (hal, villa, _) = (handyman(), added_home("Villa"), invited("bo"))
     hal.send(Server.absences.record(as_seen(villa), Plan {
       ..trip(1, 20),
       kind: :between_postings,

@@ -1,10 +1,8 @@
 import test_tabs { css }
 import server/scenarios { day, move_clock }
-import ./absences { family_away }
-import ./checks { CheckDetails, added_check, handyman }
-import ./homes { as_seen }
-import ./main { play }
+import ./checks { CheckDetails }
 import ./rounds
+import ./scenes { added_check, as_seen, family_away, handyman, play }
 
 test "a resident sees how each check stands, and the handyman's notes" with scenarios, test_tabs {
   play(() => {

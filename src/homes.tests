@@ -1,27 +1,11 @@
 import test_tabs { css }
-import server/scenarios { TestClient, day, move_clock }
-import ./absences { family_away }
-import ./account { joined, signed_in }
-import ./calendar { set_calendar }
-import ./checks { added_check, handyman }
-import ./home_page
-import ./main { play }
-import ./people { id_of, invited }
-import ./requests { first_request }
-import ./rounds
-
-pub fn added_home(name: Str) -> Text {
-  signed_in("admin").send(Server.homes.add(HomeDetails { name }))
-}
-
-// A home as its screen shows it after that many handovers.
-pub fn as_seen(id: Str, handovers: Int = 0) -> SeenHome { SeenHome { id, handovers } }
-
-// Returns someone who has been invited, and listed at a home where nobody was.
-pub fn resident_of(home_id: Str, name: Str) -> TestClient {
-  (resident, id) = invited(name)
-  signed_in("admin").send(Server.homes.move_in(home_id, id))
-  resident
+import server/scenarios
+import ./absences
+import ./people
+import ./requests
+import ./scenes {
+  added_home, as_seen, family_away, fifth_of_march, first_request, id_of, invited, joined, play,
+  resident_of, set_calendar, signed_in, trip,
 }
 
 test "the office adds homes, which are listed by name" with scenarios, test_tabs {
@@ -105,7 +89,7 @@ test "the handyman's list says which homes are empty, and the office's doesn't"
   play(() => {
     (_, (lu, lodge), _) =
       (family_away("Annex", "al", 1, 9), family_away("Lodge", "lu", 20, 25), added_home("Mews"))
-    lu.send(Server.absences.record(as_seen(lodge), household.trip(4, 6)))
+    lu.send(Server.absences.record(as_seen(lodge), trip(4, 6)))
     today = css("tbody tr > :nth-child(4)")
     expect invited("hal", :handyman).0.open_tab("/homes").texts(today)
       == ["Empty until Mar 9, 2027", "Occupied until Mar 4, 2027", "Occupied"]
@@ -138,46 +122,6 @@ test "a resident with no home is told so, and taken there once they have one"
 }
 
 // ## Adding someone where a family lives
-
-// It's March 5. Ann is alone at the lodge, and away from the 1st to the 20th. Its taps can wait 3
-// days, and were run yesterday. Cy lives elsewhere, Bo has no home, and nobody is at the cottage.
-pub data Embassy {
-  office: TestClient,
-  hal: TestClient,
-  ann: TestClient,
-  bo: TestClient,
-  cy: TestClient,
-  bo_id: Text,
-  lodge: Text,
-  cottage: Text,
-  taps: Text,
-}
-
-pub fn fifth_of_march() -> Embassy {
-  (office, hal, (bo, bo_id)) = (signed_in("admin"), handyman(), invited("bo"))
-  ((ann, lodge), cy) = (family_away("Lodge", "ann", 1, 20), resident_of(added_home("Mews"), "cy"))
-  taps = added_check(hal, "Taps", 3)
-  move_clock(day * 3)
-  hal.send(Server.rounds.tick(as_seen(lodge), taps, "All clear."))
-  move_clock(day)
-  Embassy { office, hal, ann, bo, cy, bo_id, lodge, cottage: added_home("Cottage"), taps }
-}
-
-pub fn Embassy.add_bo(self, home_id: Str) { @office.send(Server.homes.move_in(home_id, @bo_id)) }
-
-// Expects that Bo has no home, and is turned away from the lodge just as a neighbor is.
-pub fn Embassy.expect_bo_outside(self) {
-  expect @bo.send(Server.account.me()).home_id is none
-  for outsider in [@bo, @cy] {
-    refusal = "That home isn't yours to see, has changed hands or has been removed."
-    expect outsider.send(Server.home_page.get(@lodge)) fails e
-      and e.kind is :not_found
-      and e.message == refusal
-    expect outsider.send(Server.absences.record(as_seen(@lodge), household.trip(25, 28))) fails e
-      and e.kind is :not_found
-      and e.message == refusal
-  }
-}
 
 test "the next tenant isn't shown the leave of a family that's still listed" with scenarios {
   play(() => {

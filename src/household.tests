@@ -1,8 +1,4 @@
-pub fn march(day: Int) -> Date { Date.of(2027, 3, day) else panic("March has no day {day}") }
-
-pub fn trip(leaves: Int, returns: Int?) -> Plan {
-  Plan { leaves: march(leaves), returns: returns.map(day => march(day)) }
-}
+import ./scenes { march, trip }
 
 const first_of_march = march(1).day_number()
 

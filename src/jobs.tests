@@ -3,16 +3,16 @@
 import calls { Seen }
 import random
 import server/scenarios { TestClient, day, move_clock }
-import ./absences { running_absence }
-import ./account { signed_in }
-import ./checks { added_check, handyman, mark_never_early }
-import ./handover { tenancy_of }
+import ./absences
+import ./handover
 import ./home_page
-import ./homes { added_home, as_seen, resident_of }
-import ./household { Plan, march }
-import ./main { play }
-import ./people { id_of }
+import ./homes
+import ./household { Plan }
 import ./rounds
+import ./scenes {
+  added_check, added_home, as_seen, handyman, id_of, march, mark_never_early, play, resident_of,
+  running_absence, signed_in, tenancy_of,
+}
 
 data ModelCheck { id: Text, wait: Int, lead: Int, is_marked: Bool }
 

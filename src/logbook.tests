@@ -1,10 +1,8 @@
 import test_tabs { css }
 import server/scenarios { TestClient, day, move_clock }
-import ./absences { family_away }
-import ./checks { added_check, handyman }
-import ./homes { as_seen }
-import ./main { play }
-import ./rounds { first_tick_today }
+import ./checks
+import ./rounds
+import ./scenes { added_check, as_seen, family_away, first_tick_today, handyman, play }
 
 // Returns the handyman and the Lodge's resident, after three ticks on two days.
 fn three_ticks() -> (TestClient, TestClient) {

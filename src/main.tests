@@ -1,33 +1,19 @@
-// Scenes run the real main on a simulated network, disk and clock.
 import calls { Seen }
 import tasks
 import test_tabs { becomes_true, css }
 import extra/data_table { Query }
 import server/scenarios { anonymous, day, kill, move_clock, power_loss, start }
-import ./absences { family_away, running_absence }
-import ./account { joined }  // so that stet eval has it
-import ./calendar { set_calendar }
-import ./checks { added_check, handyman, listed_check }
-import ./handover { tenancy_of }
+import ./absences
+import ./account
+import ./handover
 import ./home_page
-import ./homes { added_home, as_seen, fifth_of_march, resident_of }
-import ./household { march, trip }
 import ./logbook
-import ./people { invited }
-import ./requests { first_request, partner_of, waiting }
-import ./rounds { busy_week, lodge_on, to_do }
-
-// Starts the server and runs a scene. Put any settings that the server needs here, as in "LIMIT=5".
-pub fn play(scene: fn()) {
-  settings: [Str] = [
-    "ADMIN_EMAIL=admin@example.com",
-    "ADMIN_PASSWORD=a-password",
-    "SMTP={scenarios.mail_relay_address("smtp")}",
-    "MAIL_FROM=app@example.com",
-    "SITE_URL=https://app.example",
-  ]
-
-  scenarios.run(main, settings: settings, scene)
+import ./requests
+import ./rounds
+import ./scenes {
+  added_check, added_home, as_seen, busy_week, family_away, fifth_of_march, first_request, handyman,
+  invited, listed_check, lodge_on, march, partner_of, play, resident_of, running_absence,
+  set_calendar, tenancy_of, to_do, trip, waiting,
 }
 
 // ## What happens between people

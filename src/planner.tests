@@ -2,17 +2,16 @@ import calls { Seen }
 import random
 import test_tabs { css }
 import server/scenarios { TestClient, day, kill, move_clock, start }
-import ./absences { family_away }
-import ./account { signed_in }
-import ./calendar { set_calendar }
-import ./checks { added_check, handyman, listed_check, mark_never_early }
-import ./handover { nobody_at, tenancy_of }
+import ./absences
+import ./checks
+import ./handover
 import ./home_page
-import ./homes { added_home, as_seen, resident_of }
-import ./household { march, trip }
 import ./logbook
-import ./main { play }
-import ./rounds { busy_week, lodge_on, to_do }
+import ./rounds
+import ./scenes {
+  added_check, added_home, as_seen, busy_week, family_away, handyman, listed_check, lodge_on, march,
+  mark_never_early, nobody_at, play, resident_of, set_calendar, signed_in, tenancy_of, to_do, trip,
+}
 
 test "the planner charts each empty home, and lists what's needed before each return"
     with scenarios, test_tabs {

@@ -1,38 +1,15 @@
 import test_tabs { becomes_true, css }
-import server/scenarios { TestClient, kill, start }
-import ./account { signed_in }
+import server/scenarios { kill, start }
 import ./home_page
-import ./homes { fifth_of_march }
-import ./household { trip }
-import ./main { play }
-import ./people { invited }
+import ./people
 import ./roles
-
-// The oldest request on a family's screen.
-pub fn first_request(family: TestClient, home_id: Str) -> Seen<Newcomer> {
-  newcomers = family.send(Server.home_page.get(home_id)).newcomers
-  Seen.of(newcomers.first() else panic("nobody is waiting"))
-}
-
-// Returns someone who has been invited, and whom `family` has agreed to have listed with them.
-pub fn partner_of(family: TestClient, home_id: Str, name: Str) -> TestClient {
-  (partner, id) = invited(name)
-  signed_in("admin").send(Server.homes.move_in(home_id, id))
-  family.send(Server.requests.agree(first_request(family, home_id)))
-  partner
-}
-
-// Who the office sees waiting, and where.
-pub fn waiting(office: TestClient) -> List<Text> {
-  everyone = office.send(Server.people.list())
-  everyone.filter(person => person.waiting is not none).map(it => "{it.name} at {it.home}")
-}
+import ./scenes { fifth_of_march, first_request, id_of, invited, play, trip, waiting }
 
 test "a request lists nobody, and is still there after a restart" with scenarios {
   play(() => {
     embassy = fifth_of_march()
     embassy.add_bo(embassy.lodge)
-    taking_off = Server.homes.move_out(embassy.lodge, people.id_of(embassy.office, "ann"))
+    taking_off = Server.homes.move_out(embassy.lodge, id_of(embassy.office, "ann"))
     for _ in 0..2 {
       embassy.expect_bo_outside()
       expect waiting(embassy.office) == ["bo at Lodge"]
@@ -141,7 +118,7 @@ test "the invitation of someone who is waiting can't be withdrawn" with scenario
   play(() => {
     embassy = fifth_of_march()
     embassy.office.send(Server.people.invite("di", "di@example.com", :resident))
-    di_id = people.id_of(embassy.office, "di")
+    di_id = id_of(embassy.office, "di")
     embassy.office.send(Server.homes.move_in(embassy.lodge, di_id))
     expect embassy.office.send(Server.people.withdraw(di_id)) fails e
       and e.message.contains("is waiting")

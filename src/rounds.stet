@@ -58,8 +58,9 @@ spec fn absence_at(db: State, home_id: Str, day: Date) -> Plan? {
 spec fn is_shown_truly(home: EmptyHome, db: State, user: User, day: Date) -> Bool {
   db.homes.row(home.id)?.name == home.name
     and absence_at(db, home.id, day) == home.plan
-    and home.has_open_problem
-      == (any (_, saved) in access.ticks(db, user, home.id) { saved.is_problem and saved.repair is none })
+    and home.has_open_problem == (any (_, saved) in access.ticks(db, user, home.id) {
+      saved.is_problem and saved.repair is none
+    })
     and jobs.are_right(
       home.jobs,
       db,

@@ -1,27 +1,10 @@
 import test_tabs { becomes_true, css, wait }
-import extra/data_table { Query }
-import server/scenarios { TestClient, day, kill, move_clock, start }
-import ./absences { family_away, running_absence }
-import ./account { signed_in }
-import ./checks { CheckDetails, added_check, handyman, listed_check, mark_never_early }
-import ./home_page
-import ./homes { as_seen }
-import ./household { march }
-import ./logbook
-import ./main { play }
-import ./people { invited }
-
-// What's left to do today, as in "Lodge: Taps".
-pub fn to_do(hal: TestClient) -> List<Text> {
-  hal.send(Server.rounds.today()).visits.flat_map(home => {
-    home.jobs.filter(job => job.is_to_do()).map(job => "{home.name}: {job.name}")
-  })
-}
-
-pub fn first_tick_today(hal: TestClient) -> Entry {
-  ticked =
-    hal.send(Server.rounds.today()).visits.flat_map(home => home.jobs.filter_map(job => job.done))
-  ticked.first() else panic("nothing has been ticked off")
+import server/scenarios { day, kill, move_clock, start }
+import ./absences
+import ./checks { CheckDetails }
+import ./scenes {
+  added_check, as_seen, busy_week, family_away, first_tick_today, handyman, invited, listed_check,
+  lodge_on, march, mark_never_early, play, running_absence, signed_in, to_do, trip,
 }
 
 test "a month of rounds follows each house's idle days, and ends before each return"
@@ -66,7 +49,7 @@ test "an early return takes a home off the rounds, and a late tick there is refu
 test "a tick from an earlier absence doesn't count against the next" with scenarios {
   play(() => {
     (hal, (ann, lodge)) = (handyman(), family_away("Lodge", "ann", 1, 3))
-    ann.send(Server.absences.record(as_seen(lodge), household.trip(6, 30)))
+    ann.send(Server.absences.record(as_seen(lodge), trip(6, 30)))
     hal.send(Server.rounds.tick(as_seen(lodge), added_check(hal, "Taps", 4)))
     move_clock(day * 6)
     taps = copy hal.send(Server.rounds.today()).can_wait[0].jobs[0]
@@ -106,20 +89,6 @@ test "a tick is made once a day, by the handyman, and undone only that day" with
 }
 
 // ## Through the page
-
-// It's Monday the 8th when this returns. The taps can wait 5 days, and the fridge is for the eve of
-// a return.
-pub fn busy_week() -> TestClient {
-  hal = handyman()
-  _ = (added_check(hal, "Taps", 5), added_check(hal, "Fridge", none, 1))
-  _ = family_away("Annex", "al", 1, none)  // The taps are 2 days late.
-  _ = family_away("Lodge", "lu", 3, 9)     // The taps are due, and they're back tomorrow.
-  _ = family_away("Mews", "mo", 6, 20)     // The taps can wait until the 11th.
-  _ = family_away("Tower", "ty", 1, 8)     // They came back this morning.
-  _ = family_away("Villa", "vi", 10, 14)   // They haven't left yet.
-  move_clock(day * 7)
-  hal
-}
 
 test "the board shows which houses need him today, and why" with scenarios, test_tabs {
   play(() => {
@@ -165,22 +134,6 @@ test "a new board says what's missing" with scenarios, test_tabs {
 }
 
 // ## Extras
-
-pub data Lodge { id: Text, hal: TestClient, ann: TestClient }
-
-// Ann has been away since March 1, and nothing has been ticked off.
-pub fn lodge_on(date: Int, returns: Int = 20) -> Lodge {
-  (hal, (ann, id)) = (handyman(), family_away("Lodge", "ann", 1, returns))
-  _ = (added_check(hal, "Walk", 4), added_check(hal, "Taps", 6), added_check(hal, "Generator", 14))
-  _ = added_check(hal, "Fridge", none, 1)
-  move_clock(day * (date - 1))
-  Lodge { id, hal, ann }
-}
-
-pub fn Lodge.tick(self, name: Str) {
-  home = @hal.send(Server.home_page.get(@id)).as_seen
-  @hal.send(Server.rounds.tick(home, listed_check(@hal, name).id))
-}
 
 const listed_first = css(".visit > .list .title > *")
 const listed_extras = css(".extras .title > *")
@@ -298,16 +251,6 @@ test "a tick in passing makes a visit, until it's undone" with scenarios, test_t
 }
 
 // ## Tick off all
-
-pub fn Lodge.card(self) -> Seen<ChecksLeft> {
-  Seen.of(@hal.send(Server.rounds.today()).visits[0].left)
-}
-
-// As in "Walk by hal", oldest first.
-pub fn Lodge.logged(self) -> List<Text> {
-  lines = @hal.send(Server.logbook.page(Query {})).rows
-  lines.reversed().map(line => "{line.entry.check_name} by {line.entry.by}{line.entry.note}")
-}
 
 test "one button ticks off all that's left, and each can be undone alone"
     with scenarios, test_tabs {

@@ -2,18 +2,17 @@ import calls { Seen }
 import random
 import test_tabs { becomes_true, css }
 import server/scenarios { TestClient, day, move_clock }
-import ./absences { family_away, running_absence }
-import ./account { signed_in }
-import ./calendar { set_calendar }
-import ./checks { CheckDetails, added_check, handyman, mark_never_early }
-import ./handover { next_family, tenancy_of }
+import ./absences
+import ./checks { CheckDetails }
+import ./handover
 import ./home_page
-import ./homes { added_home, as_seen, resident_of }
-import ./household { Plan, march, trip }
-import ./people { id_of }
-import ./main { play }
-import ./planner
-import ./rounds { Lodge, lodge_on, to_do }
+import ./homes
+import ./rounds
+import ./scenes {
+  Lodge, added_check, added_home, as_seen, family_away, handyman, id_of, lodge_on, march,
+  mark_never_early, next_family, play, resident_of, running_absence, set_calendar, signed_in,
+  tenancy_of, to_do, trip,
+}
 
 const listed = css("#visit-days li")
 const lines = css("#visit-days p")

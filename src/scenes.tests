@@ -1,0 +1,282 @@
+// What the scenes share. A scene runs the real main on a simulated network, disk and clock, and
+// starts on Monday, March 1, 2027. No other test file exports a helper.
+import calls { Edit, Seen }
+import test_tabs { BrowserTab }
+import time { Date }
+import extra/data_table { Query }
+import server/scenarios {
+  Checkpoint, Reply, TestClient, anonymous, as_user, becomes_true, checkpoint, day, last_as_reply,
+  move_clock,
+}
+import ../share/joining { anyone_may_join }
+import ./absences
+import ./account
+import ./calendar { Settings }
+import ./checks { CheckDetails, ListedCheck }
+import ./entries { Entry }
+import ./handover { Tenancy }
+import ./home_page
+import ./homes { HomeDetails }
+import ./household { Absence, Plan }
+import ./logbook
+import ./main
+import ./people
+import ./requests { Newcomer }
+import ./reset
+import ./roles { Role }
+import ./rounds { ChecksLeft }
+import ./schedule { IdleDays, LeadDays, Weekday }
+import ./state { SeenHome }
+
+// Starts the server and runs a scene. Put any settings that the server needs here, as in "LIMIT=5".
+pub fn play(scene: fn()) {
+  settings: [Str] = [
+    "ADMIN_EMAIL=admin@example.com",
+    "ADMIN_PASSWORD=a-password",
+    "SMTP={scenarios.mail_relay_address("smtp")}",
+    "MAIL_FROM=app@example.com",
+    "SITE_URL=https://app.example",
+  ]
+
+  scenarios.run(main.main, settings: settings, scene)
+}
+
+// ## Dates
+
+pub fn march(date: Int) -> Date { Date.of(2027, 3, date) else panic("March has no day {date}") }
+
+pub fn trip(leaves: Int, returns: Int?) -> Plan {
+  Plan { leaves: march(leaves), returns: returns.map(march) }
+}
+
+pub fn set_calendar(zone: Text?, days_off: List<Weekday> = []) {
+  office = signed_in("admin")
+  saved = office.send(Server.calendar.get()).settings
+  _ = office.send(Server.calendar.update(Edit.of(saved, Settings { zone, days_off })))
+}
+
+// ## People
+
+// The settings in `play` add an admin, who is `signed_in("admin")`.
+pub fn signed_in(name: Str) -> TestClient {
+  signing_in = Server.account.sign_in("{name}@example.com", "a-password")
+  as_user(name).with_login(anonymous().post_call(signing_in))
+}
+
+// Returns someone whom the office has invited, and their account's id.
+pub fn invited(name: Str, role: Role = :resident) -> (TestClient, Text) {
+  (admin, since) = (signed_in("admin"), checkpoint())
+  admin.send(Server.people.invite(name, "{name}@example.com", role))
+  anonymous().send(Server.reset.set_password(mailed_code(name, since), "a-password"))
+  (signed_in(name), id_of(admin, name))
+}
+
+pub fn id_of(staff: TestClient, name: Str) -> Text {
+  everyone = staff.send(Server.people.list())
+  copy (everyone.first_where(it => it.email == "{name}@example.com") else panic("not listed")).id
+}
+
+// `Server.FILE.NAME(…)` makes the call that the page would. A client's `send` sends it and returns
+// the result, or fails as it would on the page. `post_call` returns the whole reply.
+pub fn joined(name: Str) -> TestClient {
+  if not anyone_may_join { return invited(name).0 }
+  since = checkpoint()
+  _ = post_join(name, none)
+  as_user(name).with_login(post_join(name, mailed_code(name, since)))
+}
+
+pub fn post_join(name: Str, code: Text?) -> Reply {
+  anonymous().post_call(Server.account.join(name, "{name}@example.com", "a-password", code))
+}
+
+// Returns the code in the newest mail to them, which starts with that or with a link that ends in
+// it.
+pub fn mailed_code(name: Str, since: Checkpoint) -> Text {
+  to_them: Text = "MAIL {name.lower_ascii()}@example.com"
+  expect becomes_true(20s, () => not since.outgoing_calls(to_them).is_empty())
+  line = copy last_as_reply(since.outgoing_calls(to_them)).body.lines()[0]
+  Text(line.cut('#').1 else line)
+}
+
+pub fn sign_in_by_form(tab: BrowserTab, name: Str, password: Str) {
+  tab.type("Email", "{name}@example.com")
+  tab.type("Password", password)
+  tab.click("Sign in")
+}
+
+pub fn handyman() -> TestClient { invited("hal", :handyman).0 }
+
+// ## Homes
+
+pub fn added_home(name: Str) -> Text {
+  signed_in("admin").send(Server.homes.add(HomeDetails { name }))
+}
+
+// A home as its screen shows it after that many handovers.
+pub fn as_seen(id: Str, handovers: Int = 0) -> SeenHome { SeenHome { id, handovers } }
+
+// Returns someone who has been invited, and listed at a home where nobody was.
+pub fn resident_of(home_id: Str, name: Str) -> TestClient {
+  (resident, id) = invited(name)
+  signed_in("admin").send(Server.homes.move_in(home_id, id))
+  resident
+}
+
+// The oldest request on a family's screen.
+pub fn first_request(family: TestClient, home_id: Str) -> Seen<Newcomer> {
+  newcomers = family.send(Server.home_page.get(home_id)).newcomers
+  Seen.of(newcomers.first() else panic("nobody is waiting"))
+}
+
+// Returns someone who has been invited, and whom `family` has agreed to have listed with them.
+pub fn partner_of(family: TestClient, home_id: Str, name: Str) -> TestClient {
+  (partner, id) = invited(name)
+  signed_in("admin").send(Server.homes.move_in(home_id, id))
+  family.send(Server.requests.agree(first_request(family, home_id)))
+  partner
+}
+
+// Who the office sees waiting, and where.
+pub fn waiting(office: TestClient) -> List<Text> {
+  everyone = office.send(Server.people.list())
+  everyone.filter(person => person.waiting is not none).map(it => "{it.name} at {it.home}")
+}
+
+// Adds a home whose resident is away on these days of March.
+pub fn family_away(home: Str, name: Str, leaves: Int, returns: Int?) -> (TestClient, Text) {
+  home_id = added_home(home)
+  resident = resident_of(home_id, name)
+  resident.send(Server.absences.record(as_seen(home_id), trip(leaves, returns)))
+  (resident, home_id)
+}
+
+pub fn running_absence(client: TestClient, home_id: Str) -> Absence {
+  client.send(Server.home_page.get(home_id)).current else panic("the home is occupied")
+}
+
+// ## Handovers
+
+pub fn tenancy_of(home_id: Str, name: Str) -> Seen<Tenancy> {
+  Seen.of(Tenancy { home_id, resident_ids: [id_of(signed_in("admin"), name)] })
+}
+
+pub fn nobody_at(home_id: Str) -> Seen<Tenancy> { Seen.of(Tenancy { home_id, resident_ids: [] }) }
+
+// Hands the lodge over from Ann, and returns Bo, who is listed there next.
+pub fn next_family(home_id: Str, arrives: Int?) -> TestClient {
+  handing_over = Server.handover.hand_over(tenancy_of(home_id, "ann"), arrives.map(it => march(it)))
+  signed_in("admin").send(handing_over)
+  resident_of(home_id, "bo")
+}
+
+// ## Checks and ticks
+
+pub fn added_check(hal: TestClient, name: Str, wait: IdleDays?, lead: LeadDays? = none) -> Text {
+  hal.send(Server.checks.add(CheckDetails { name, wait, lead }))
+}
+
+pub fn listed_check(hal: TestClient, name: Str) -> ListedCheck {
+  hal.send(Server.checks.list()).first_where(it => it.details.name == name)
+    else panic("it's listed")
+}
+
+pub fn mark_never_early(hal: TestClient, name: Str) {
+  ListedCheck { id, details } = listed_check(hal, name)
+  marked = CheckDetails { ..details, is_never_early: true }
+  _ = hal.send(Server.checks.update(id, Edit.of(details, marked)))
+}
+
+// What's left to do today, as in "Lodge: Taps".
+pub fn to_do(hal: TestClient) -> List<Text> {
+  hal.send(Server.rounds.today()).visits.flat_map(home => {
+    home.jobs.filter(job => job.is_to_do()).map(job => "{home.name}: {job.name}")
+  })
+}
+
+pub fn first_tick_today(hal: TestClient) -> Entry {
+  ticked =
+    hal.send(Server.rounds.today()).visits.flat_map(home => home.jobs.filter_map(job => job.done))
+  ticked.first() else panic("nothing has been ticked off")
+}
+
+// It's Monday the 8th when this returns. The taps can wait 5 days, and the fridge is for the eve of
+// a return.
+pub fn busy_week() -> TestClient {
+  hal = handyman()
+  _ = (added_check(hal, "Taps", 5), added_check(hal, "Fridge", none, 1))
+  _ = family_away("Annex", "al", 1, none)  // The taps are 2 days late.
+  _ = family_away("Lodge", "lu", 3, 9)     // The taps are due, and they're back tomorrow.
+  _ = family_away("Mews", "mo", 6, 20)     // The taps can wait until the 11th.
+  _ = family_away("Tower", "ty", 1, 8)     // They came back this morning.
+  _ = family_away("Villa", "vi", 10, 14)   // They haven't left yet.
+  move_clock(day * 7)
+  hal
+}
+
+// ## Ann at the Lodge
+
+pub data Lodge { id: Text, hal: TestClient, ann: TestClient }
+
+// Ann has been away since March 1, and nothing has been ticked off.
+pub fn lodge_on(date: Int, returns: Int = 20) -> Lodge {
+  (hal, (ann, id)) = (handyman(), family_away("Lodge", "ann", 1, returns))
+  _ = (added_check(hal, "Walk", 4), added_check(hal, "Taps", 6), added_check(hal, "Generator", 14))
+  _ = added_check(hal, "Fridge", none, 1)
+  move_clock(day * (date - 1))
+  Lodge { id, hal, ann }
+}
+
+pub fn Lodge.tick(self, name: Str) {
+  home = @hal.send(Server.home_page.get(@id)).as_seen
+  @hal.send(Server.rounds.tick(home, listed_check(@hal, name).id))
+}
+
+pub fn Lodge.card(self) -> Seen<ChecksLeft> {
+  Seen.of(@hal.send(Server.rounds.today()).visits[0].left)
+}
+
+// As in "Walk by hal", oldest first.
+pub fn Lodge.logged(self) -> List<Text> {
+  lines = @hal.send(Server.logbook.page(Query {})).rows
+  lines.reversed().map(line => "{line.entry.check_name} by {line.entry.by}{line.entry.note}")
+}
+
+// It's March 5. Ann is alone at the lodge, and away from the 1st to the 20th. Its taps can wait 3
+// days, and were run yesterday. Cy lives elsewhere, Bo has no home, and nobody is at the cottage.
+pub data Embassy {
+  office: TestClient,
+  hal: TestClient,
+  ann: TestClient,
+  bo: TestClient,
+  cy: TestClient,
+  bo_id: Text,
+  lodge: Text,
+  cottage: Text,
+  taps: Text,
+}
+
+pub fn fifth_of_march() -> Embassy {
+  (office, hal, (bo, bo_id)) = (signed_in("admin"), handyman(), invited("bo"))
+  ((ann, lodge), cy) = (family_away("Lodge", "ann", 1, 20), resident_of(added_home("Mews"), "cy"))
+  taps = added_check(hal, "Taps", 3)
+  move_clock(day * 3)
+  hal.send(Server.rounds.tick(as_seen(lodge), taps, "All clear."))
+  move_clock(day)
+  Embassy { office, hal, ann, bo, cy, bo_id, lodge, cottage: added_home("Cottage"), taps }
+}
+
+pub fn Embassy.add_bo(self, home_id: Str) { @office.send(Server.homes.move_in(home_id, @bo_id)) }
+
+// Expects that Bo has no home, and is turned away from the lodge just as a neighbor is.
+pub fn Embassy.expect_bo_outside(self) {
+  expect @bo.send(Server.account.me()).home_id is none
+  for outsider in [@bo, @cy] {
+    refusal = "That home isn't yours to see, has changed hands or has been removed."
+    expect outsider.send(Server.home_page.get(@lodge)) fails e
+      and e.kind is :not_found
+      and e.message == refusal
+    expect outsider.send(Server.absences.record(as_seen(@lodge), trip(25, 28))) fails e
+      and e.kind is :not_found
+      and e.message == refusal
+  }
+}
