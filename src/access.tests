@@ -7,12 +7,12 @@ import ./checks { CheckDetails }
 import ./handover
 import ./home_page
 import ./homes
-import ./household { Absence }
 import ./people
 import ./rounds
 import ./scenes {
-  added_check, added_home, as_seen, family_away, handyman, id_of, invited, joined, partner_of, play,
-  resident_of, running_absence, set_calendar, signed_in, tenancy_of, trip,
+  Lodge, added_check, added_home, ann_at_home, as_seen, family_away, handyman, id_of, invited,
+  joined, listed_check, office_adds, partner_of, play, resident_of, running_absence, set_calendar,
+  signed_in, tenancy_of, trip,
 }
 
 // This fails if a resident can see or change what's another's, or if a role can use what isn't for
@@ -96,78 +96,82 @@ fn try_other_writes(outsider: TestClient, home_id: Str, check_id: Str) {
 
 // ## What a handover hides
 
-// Ann lives at the lodge, and Bo is to be the next to.
-data Posting { lodge: Text, taps: Text, ann: TestClient, hal: TestClient, bo: TestClient }
-
-fn posting() -> Posting {
-  (lodge, hal) = (added_home("Lodge"), handyman())
-  (ann, (bo, _)) = (resident_of(lodge, "ann"), invited("bo"))
-  Posting { lodge, taps: added_check(hal, "Taps", 3), ann, hal, bo }
+// Ann is at home, and the taps can wait 3 days. This also returns Bo, who is to live there next.
+fn lodge_before_bo() -> (Lodge, TestClient) {
+  lodge = ann_at_home()
+  _ = added_check(lodge.hal, "Taps", 3)
+  (lodge, invited("bo").0)
 }
 
-fn Posting.record(self, plan: Plan) { @ann.send(Server.absences.record(as_seen(@lodge), plan)) }
-fn Posting.running(self) -> Seen<Absence> { Seen.of(running_absence(@ann, @lodge)) }
-
-fn Posting.tick(self) -> Reply {
-  @hal.post_call(Server.rounds.tick(as_seen(@lodge), @taps, "A leak", true))
+// A secret has to end with a whole reply, which `Lodge.tick` doesn't give.
+fn Lodge.post_leak(self) -> Reply {
+  @hal.post_call(Server.rounds.tick(as_seen(@id), listed_check(@hal, "Taps").id, "A leak", true))
 }
 
-// The office looks at the home while nobody is listed, and Bo once he has moved in.
-fn Posting.hand_over(self, office: TestClient) {
-  office.send(Server.handover.hand_over(tenancy_of(@lodge, "ann"), none))
-  _ = office.send(Server.home_page.get(@lodge))
-  _ = office.send(Server.homes.list())
-  office.send(Server.homes.move_in(@lodge, id_of(office, "bo")))
-  for outsider in [@bo, office] { try_other_writes(outsider, @lodge, @taps) }
+// After a handover, the office looks at the home while nobody is listed, and Bo once he has moved
+// in.
+fn Lodge.look_for_traces(self, bo: TestClient) {
+  _ = @office.send(Server.home_page.get(@id))
+  _ = @office.send(Server.homes.list())
+  office_adds(@id, "bo")
+  taps = listed_check(@hal, "Taps").id
+  for outsider in [bo, @office] { try_other_writes(outsider, @id, taps) }
 
   // `two_worlds` can't make up an early return here, so Bo makes one, and puts the gap back.
-  (home, gap) = (as_seen(@lodge, 1), running_absence(@bo, @lodge))
-  @bo.send(Server.absences.come_home(home, Seen.of(gap)))
-  @bo.send(Server.absences.record(home, gap.plan))
+  (home, gap) = (as_seen(@id, 1), running_absence(bo, @id))
+  bo.send(Server.absences.come_home(home, Seen.of(gap)))
+  bo.send(Server.absences.record(home, gap.plan))
 }
 
 test "the next family can't tell that the last one was ever away before they left" with scenarios {
   set_time_limit(5m)
   two_worlds.run(play, worlds => {
-    (post, office) = (posting(), signed_in("admin"))
-    _ = worlds.secretly(owner: post.hal, outsiders: [post.bo, office], () => {
-      post.record(trip(1, 3))
-      post.record(trip(20, 25))
-      post.tick()
+    (lodge, bo) = lodge_before_bo()
+    _ = worlds.secretly(owner: lodge.hal, outsiders: [bo, lodge.office], () => {
+      lodge.ann.send(Server.absences.record(as_seen(lodge.id), trip(1, 3)))
+      lodge.ann.send(Server.absences.record(as_seen(lodge.id), trip(20, 25)))
+      lodge.post_leak()
     })
 
     move_clock(day * 4)
-    post.hand_over(office)
+    lodge.office.send(Server.handover.hand_over(tenancy_of(lodge.id, "ann"), none))
+    lodge.look_for_traces(bo)
   })
 }
 
 test "nor that they came home on the morning of the handover" with scenarios {
   set_time_limit(5m)
   two_worlds.run(play, worlds => {
-    (post, office) = (posting(), signed_in("admin"))
+    (lodge, bo) = lodge_before_bo()
     move_clock(day * 4)
-    _ = worlds.secretly(owner: post.hal, outsiders: [post.bo, office], () => {
-      post.record(trip(1, 20))
-      _ = post.tick()
-      post.ann.post_call(Server.absences.come_home(as_seen(post.lodge), post.running()))
+    _ = worlds.secretly(owner: lodge.hal, outsiders: [bo, lodge.office], () => {
+      lodge.ann.send(Server.absences.record(as_seen(lodge.id), trip(1, 20)))
+      _ = lodge.post_leak()
+      lodge.ann.post_call(
+        Server.absences.come_home(as_seen(lodge.id), Seen.of(running_absence(lodge.ann, lodge.id)))
+      )
     })
 
-    post.hand_over(office)
+    lodge.office.send(Server.handover.hand_over(tenancy_of(lodge.id, "ann"), none))
+    lodge.look_for_traces(bo)
   })
 }
 
 test "nor of a canceled absence, whose tick a new time zone has put in the future" with scenarios {
   set_time_limit(5m)
   two_worlds.run(play, worlds => {
-    (post, office) = (posting(), signed_in("admin"))
-    _ = worlds.secretly(owner: post.hal, outsiders: [post.bo, office], () => {
-      post.record(trip(1, none))
-      _ = post.tick()
-      post.ann.post_call(Server.absences.cancel(as_seen(post.lodge), post.running()))
+    (lodge, bo) = lodge_before_bo()
+    _ = worlds.secretly(owner: lodge.hal, outsiders: [bo, lodge.office], () => {
+      lodge.ann.send(Server.absences.record(as_seen(lodge.id), trip(1, none)))
+      _ = lodge.post_leak()
+      lodge.ann.post_call(
+        Server.absences.cancel(as_seen(lodge.id), Seen.of(running_absence(lodge.ann, lodge.id)))
+      )
     })
 
     set_calendar("Pacific/Honolulu")  // It's still yesterday there.
-    post.hand_over(office)
+    lodge.office.send(Server.handover.hand_over(tenancy_of(lodge.id, "ann"), none))
+    lodge.look_for_traces(bo)
   })
 }
 
@@ -175,42 +179,52 @@ test "nor of an absence that's running at the handover" with scenarios {
   set_time_limit(5m)
   kind = each(household.AbsenceKind.all)
   two_worlds.run(play, worlds => {
-    (post, office) = (posting(), signed_in("admin"))
+    (lodge, bo) = lodge_before_bo()
 
     // The end of a gap between postings is the next family's own arrival, which they do see.
     returns = if kind is :leave { some(12) } else { none }
-    _ = worlds.secretly(owner: post.hal, outsiders: [post.bo, office], () => {
-      post.record(Plan { ..trip(1, returns), kind, note: "Call us in Oslo" })
+    _ = worlds.secretly(owner: lodge.hal, outsiders: [bo, lodge.office], () => {
+      lodge.ann.send(Server.absences.record(as_seen(lodge.id), Plan {
+        ..trip(1, returns),
+        kind,
+        note: "Call us in Oslo",
+      }))
+
       if kind is :leave {
-        post.record(Plan { ..trip(14, 28), kind: :between_postings })
+        lodge.ann.send(Server.absences.record(as_seen(lodge.id), Plan {
+          ..trip(14, 28),
+          kind: :between_postings,
+        }))
       }
 
-      _ = post.ann.send(
-        Server.absences.set_notes(as_seen(post.lodge), Edit.of("", "We're often away."))
+      _ = lodge.ann.send(
+        Server.absences.set_notes(as_seen(lodge.id), Edit.of("", "We're often away."))
       )
-      post.tick()
+      lodge.post_leak()
     })
 
     move_clock(day * 4)
-    post.hand_over(office)
+    lodge.office.send(Server.handover.hand_over(tenancy_of(lodge.id, "ann"), none))
+    lodge.look_for_traces(bo)
   })
 }
 
 test "nor from the handyman's days, or from when those are first given" with scenarios {
   set_time_limit(5m)
   two_worlds.run(play, worlds => {
-    (post, office) = (posting(), signed_in("admin"))
-    _ = worlds.secretly(owner: post.hal, outsiders: [post.bo, office], () => {
-      post.record(trip(1, 20))
-      post.tick()
+    (lodge, bo) = lodge_before_bo()
+    _ = worlds.secretly(owner: lodge.hal, outsiders: [bo, lodge.office], () => {
+      lodge.ann.send(Server.absences.record(as_seen(lodge.id), trip(1, 20)))
+      lodge.post_leak()
     })
 
     move_clock(day * 2)
-    post.hand_over(office)
-    looking = Server.home_page.get(post.lodge)
-    expect post.bo.send(looking).visit_days is none
-    post.hal.send(Server.rounds.tick(as_seen(post.lodge, 1), post.taps))
-    expect post.bo.send(looking).visit_days?.size == 9
+    lodge.office.send(Server.handover.hand_over(tenancy_of(lodge.id, "ann"), none))
+    lodge.look_for_traces(bo)
+    looking = Server.home_page.get(lodge.id)
+    expect bo.send(looking).visit_days is none
+    lodge.tick("Taps")
+    expect bo.send(looking).visit_days?.size == 9
   })
 }
 

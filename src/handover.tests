@@ -8,9 +8,9 @@ import ./logbook
 import ./planner
 import ./rounds
 import ./scenes {
-  Lodge, added_check, added_home, as_seen, family_away, fifth_of_march, first_request, handyman,
-  invited, lodge_on, march, next_family, nobody_at, play, resident_of, running_absence,
-  set_calendar, signed_in, tenancy_of, to_do, trip, waiting,
+  Lodge, added_check, added_home, as_seen, family_away, first_request, handyman, home_named,
+  invited, listed_check, lodge_on, lodge_with_neighbors, march, next_family, nobody_at, office_adds,
+  play, resident_of, running_absence, set_calendar, signed_in, tenancy_of, to_do, trip, waiting,
 }
 
 test "a handover keeps the idle days running, and hides the last family's past"
@@ -166,18 +166,18 @@ test "a stale screen can't hand over the next family, or remove their home" with
 test "a handover ends that home's requests, and whoever was waiting can then be listed afresh"
     with scenarios {
   play(() => {
-    (embassy, (_, di_id)) = (fifth_of_march(), invited("di"))
-    mews = embassy.cy.send(Server.account.me()).home_id else panic("she has a home")
-    embassy.office.send(Server.homes.move_in(mews, di_id))
-    embassy.add_bo(embassy.lodge)
-    request = first_request(embassy.ann, embassy.lodge)
-    embassy.office.send(Server.handover.hand_over(tenancy_of(embassy.lodge, "ann"), march(12)))
-    expect embassy.ann.send(Server.requests.agree(request)) fails e and e.kind is :forbidden
-    expect embassy.office.send(Server.home_page.get(embassy.lodge)).family == ""
-    expect waiting(embassy.office) == ["di at Mews"]
+    (lodge, (_, di_id)) = (lodge_with_neighbors(), invited("di"))
+    mews = home_named("Mews")
+    lodge.office.send(Server.homes.move_in(mews, di_id))
+    office_adds(lodge.id, "bo")
+    request = first_request(lodge.ann, lodge.id)
+    lodge.office.send(Server.handover.hand_over(tenancy_of(lodge.id, "ann"), march(12)))
+    expect lodge.ann.send(Server.requests.agree(request)) fails e and e.kind is :forbidden
+    expect lodge.office.send(Server.home_page.get(lodge.id)).family == ""
+    expect waiting(lodge.office) == ["di at Mews"]
 
-    embassy.add_bo(embassy.lodge)
-    home = embassy.bo.send(Server.home_page.get(embassy.lodge))
+    office_adds(lodge.id, "bo")
+    home = signed_in("bo").send(Server.home_page.get(lodge.id))
     expect home.current?.plan == Plan { ..trip(5, 12), kind: :between_postings }
     expect home.past.is_empty() and home.upcoming.is_empty() and home.history.is_empty()
     expect home.newcomers.is_empty()
@@ -263,22 +263,22 @@ test "a screen that showed nobody listed can't hand over a family that has come 
 
 test "a handover with today as the arrival leaves the home occupied" with scenarios {
   play(() => {
-    embassy = fifth_of_march()
-    (office, hal, lodge) = (embassy.office, embassy.hal, embassy.lodge)
-    expect office.send(Server.handover.hand_over(tenancy_of(lodge, "ann"), march(4))) fails e
+    lodge = lodge_with_neighbors()
+    (office, hal) = (lodge.office, lodge.hal)
+    expect office.send(Server.handover.hand_over(tenancy_of(lodge.id, "ann"), march(4))) fails e
       and e.field == "arrives"
-    expect embassy.ann.send(Server.account.me()).home_id == lodge
+    expect lodge.ann.send(Server.account.me()).home_id == lodge.id
 
-    office.send(Server.handover.hand_over(tenancy_of(lodge, "ann"), march(5)))
-    expect embassy.ann.send(Server.account.me()).home_id is none
+    office.send(Server.handover.hand_over(tenancy_of(lodge.id, "ann"), march(5)))
+    expect lodge.ann.send(Server.account.me()).home_id is none
     (board, outlook) = (hal.send(Server.rounds.today()), hal.send(Server.planner.outlook()))
     expect board.visits.is_empty() and board.can_wait.is_empty()
     expect outlook.homes.is_empty() and outlook.homecomings.is_empty()
-    expect hal.send(Server.rounds.tick(as_seen(lodge, 1), embassy.taps)) fails e
+    expect hal.send(Server.rounds.tick(as_seen(lodge.id, 1), listed_check(hal, "Taps").id)) fails e
       and e.message == "Lodge is occupied, so it's off the rounds."
 
-    embassy.add_bo(lodge)
-    home = embassy.bo.send(Server.home_page.get(lodge))
+    office_adds(lodge.id, "bo")
+    home = signed_in("bo").send(Server.home_page.get(lodge.id))
     expect home.current is none and home.past.is_empty() and home.upcoming.is_empty()
     expect home.notes == "" and home.history.is_empty()
   })
@@ -309,14 +309,14 @@ test "a family that arrives at the handover restarts the idle days only by stayi
     with scenarios {
   nights = each(0, 1)
   play(() => {
-    embassy = fifth_of_march()
-    embassy.office.send(Server.handover.hand_over(tenancy_of(embassy.lodge, "ann"), march(5)))
-    embassy.add_bo(embassy.lodge)
+    lodge = lodge_with_neighbors()
+    lodge.office.send(Server.handover.hand_over(tenancy_of(lodge.id, "ann"), march(5)))
+    office_adds(lodge.id, "bo")
     move_clock(day * nights)
-    embassy.bo.send(Server.absences.record(as_seen(embassy.lodge, 1), trip(5 + nights, 30)))
-    expect embassy.hal.send(Server.rounds.today()).can_wait[0].jobs[0].idle_days
+    signed_in("bo").send(Server.absences.record(as_seen(lodge.id, 1), trip(5 + nights, 30)))
+    expect lodge.hal.send(Server.rounds.today()).can_wait[0].jobs[0].idle_days
       == if nights == 0 { 1 } else { 0 }
-    expect embassy.bo.send(Server.home_page.get(embassy.lodge)).jobs[0].idle_days == 0
+    expect signed_in("bo").send(Server.home_page.get(lodge.id)).jobs[0].idle_days == 0
   })
 }
 

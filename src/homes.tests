@@ -4,8 +4,8 @@ import ./absences
 import ./people
 import ./requests
 import ./scenes {
-  added_home, as_seen, family_away, fifth_of_march, first_request, id_of, invited, joined, play,
-  resident_of, set_calendar, signed_in, trip,
+  added_home, as_seen, family_away, first_request, id_of, invited, joined, play, resident_of,
+  set_calendar, signed_in, trip,
 }
 
 test "the office adds homes, which are listed by name" with scenarios, test_tabs {
@@ -118,17 +118,5 @@ test "a resident with no home is told so, and taken there once they have one"
     expect tab.has_text(css("main"), "hasn't listed you at a home")
     signed_in("admin").send(Server.homes.move_in(lodge, ann_id))
     expect test_tabs.becomes_true(3s, () => tab.is_visible("Record an absence"))
-  })
-}
-
-// ## Adding someone where a family lives
-
-test "the next tenant isn't shown the leave of a family that's still listed" with scenarios {
-  play(() => {
-    embassy = fifth_of_march()
-    embassy.add_bo(embassy.lodge)
-    embassy.expect_bo_outside()
-    taking_off = Server.homes.move_out(embassy.lodge, id_of(embassy.office, "ann"))
-    expect embassy.office.send(taking_off) fails e and e.message.contains("the last one listed")
   })
 }

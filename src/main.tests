@@ -11,9 +11,9 @@ import ./logbook
 import ./requests
 import ./rounds
 import ./scenes {
-  added_check, added_home, as_seen, busy_week, family_away, fifth_of_march, first_request, handyman,
-  invited, listed_check, lodge_on, march, partner_of, play, resident_of, running_absence,
-  set_calendar, tenancy_of, to_do, trip, waiting,
+  added_check, added_home, as_seen, busy_week, family_away, first_request, handyman, invited,
+  listed_check, lodge_on, lodge_with_neighbors, march, office_adds, partner_of, play, resident_of,
+  running_absence, set_calendar, signed_in, tenancy_of, to_do, trip, waiting,
 }
 
 // ## What happens between people
@@ -84,54 +84,54 @@ test "a tick that races an early return is either kept or refused" with scenario
 test "of an agreement, a refusal and a withdrawal that come at once, just one counts"
     with scenarios {
   simulate(only: [], () => play(() => {
-    embassy = fifth_of_march()
-    al = partner_of(embassy.ann, embassy.lodge, "al")
-    embassy.add_bo(embassy.lodge)
-    request = first_request(al, embassy.lodge)
+    lodge = lodge_with_neighbors()
+    al = partner_of(lodge.ann, lodge.id, "al")
+    office_adds(lodge.id, "bo")
+    request = first_request(al, lodge.id)
     replies = tasks.map_index(3, i => match i {
-      0 => embassy.ann.post_call(Server.requests.agree(request))
+      0 => lodge.ann.post_call(Server.requests.agree(request))
       1 => al.post_call(Server.requests.decline(request))
-      else => embassy.office.post_call(Server.requests.withdraw(request))
+      else => lodge.office.post_call(Server.requests.withdraw(request))
     })
 
     were_late = replies.map(reply => reply.contains("already been answered or withdrawn"))
-    expect were_late.count(it => it) == 2 and waiting(embassy.office).is_empty()
-    expect (embassy.bo.send(Server.account.me()).home_id is none) == were_late[0]
+    expect were_late.count(it => it) == 2 and waiting(lodge.office).is_empty()
+    expect (signed_in("bo").send(Server.account.me()).home_id is none) == were_late[0]
   }))
 }
 
 test "of an agreement and a handover that come at once, one is refused" with scenarios {
   simulate(only: [], () => play(() => {
-    embassy = fifth_of_march()
-    embassy.add_bo(embassy.lodge)
-    agreeing = Server.requests.agree(first_request(embassy.ann, embassy.lodge))
-    handing_over = Server.handover.hand_over(tenancy_of(embassy.lodge, "ann"), none)
+    lodge = lodge_with_neighbors()
+    office_adds(lodge.id, "bo")
+    agreeing = Server.requests.agree(first_request(lodge.ann, lodge.id))
+    handing_over = Server.handover.hand_over(tenancy_of(lodge.id, "ann"), none)
     replies = tasks.map_index(2, i => if i == 0 {
-      embassy.ann.post_call(agreeing)
+      lodge.ann.post_call(agreeing)
     } else {
-      embassy.office.post_call(handing_over)
+      lodge.office.post_call(handing_over)
     })
 
     was_agreed = replies[1].contains("changed since you saw it")
     expect replies[0].contains("Only someone who is listed") == not was_agreed
-    expect embassy.hal.send(Server.home_page.get(embassy.lodge)).family
+    expect lodge.hal.send(Server.home_page.get(lodge.id)).family
       == if was_agreed { "ann, bo" } else { "" }
-    expect waiting(embassy.office).is_empty()
+    expect waiting(lodge.office).is_empty()
   }))
 }
 
 test "an absence or a tick that races a handover never reaches the next family" with scenarios {
   simulate(only: [], () => play(() => {
-    embassy = fifth_of_march()
-    (hal, home) = (embassy.hal, as_seen(embassy.lodge))
-    handing_over = Server.handover.hand_over(tenancy_of(embassy.lodge, "ann"), march(20))
+    lodge = lodge_with_neighbors()
+    (hal, home, taps) = (lodge.hal, as_seen(lodge.id), listed_check(lodge.hal, "Taps").id)
+    handing_over = Server.handover.hand_over(tenancy_of(lodge.id, "ann"), march(20))
     replies = tasks.map_index(3, i => match i {
       0 => hal.post_call(Server.absences.record(home, trip(25, 31)))
-      1 => hal.post_call(Server.rounds.tick(home, embassy.taps, "For Ann"))
-      else => embassy.office.post_call(handing_over)
+      1 => hal.post_call(Server.rounds.tick(home, taps, "For Ann"))
+      else => lodge.office.post_call(handing_over)
     })
 
-    page = embassy.office.send(Server.home_page.get(embassy.lodge))
+    page = lodge.office.send(Server.home_page.get(lodge.id))
     expect page.upcoming.is_empty() and page.history.is_empty()
     expect hal.send(Server.logbook.page(Query {})).total
       == if replies[1].contains("has changed hands") { 1 } else { 2 }

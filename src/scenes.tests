@@ -17,7 +17,7 @@ import ./entries { Entry }
 import ./handover { Tenancy }
 import ./home_page
 import ./homes { HomeDetails }
-import ./household { Absence, Plan }
+import ./household { Absence, Note, Plan }
 import ./logbook
 import ./main
 import ./people
@@ -115,10 +115,21 @@ pub fn added_home(name: Str) -> Text {
 // A home as its screen shows it after that many handovers.
 pub fn as_seen(id: Str, handovers: Int = 0) -> SeenHome { SeenHome { id, handovers } }
 
+pub fn home_named(name: Str) -> Text {
+  listed = signed_in("admin").send(Server.homes.list())
+  listed.first_where(home => home.name == name)?.id else panic("the office has added it")
+}
+
+// Lists someone at once where nobody is, and otherwise asks the family.
+pub fn office_adds(home_id: Str, name: Str) {
+  office = signed_in("admin")
+  office.send(Server.homes.move_in(home_id, id_of(office, name)))
+}
+
 // Returns someone who has been invited, and listed at a home where nobody was.
 pub fn resident_of(home_id: Str, name: Str) -> TestClient {
-  (resident, id) = invited(name)
-  signed_in("admin").send(Server.homes.move_in(home_id, id))
+  (resident, _) = invited(name)
+  office_adds(home_id, name)
   resident
 }
 
@@ -130,8 +141,8 @@ pub fn first_request(family: TestClient, home_id: Str) -> Seen<Newcomer> {
 
 // Returns someone who has been invited, and whom `family` has agreed to have listed with them.
 pub fn partner_of(family: TestClient, home_id: Str, name: Str) -> TestClient {
-  (partner, id) = invited(name)
-  signed_in("admin").send(Server.homes.move_in(home_id, id))
+  (partner, _) = invited(name)
+  office_adds(home_id, name)
   family.send(Server.requests.agree(first_request(family, home_id)))
   partner
 }
@@ -215,20 +226,48 @@ pub fn busy_week() -> TestClient {
 
 // ## Ann at the Lodge
 
-pub data Lodge { id: Text, hal: TestClient, ann: TestClient }
+// Ann is listed at the Lodge, whose id this is, and Hal is the handyman.
+pub data Lodge { id: Text, office: TestClient, hal: TestClient, ann: TestClient }
 
-// Ann has been away since March 1, and nothing has been ticked off.
-pub fn lodge_on(date: Int, returns: Int = 20) -> Lodge {
-  (hal, (ann, id)) = (handyman(), family_away("Lodge", "ann", 1, returns))
-  _ = (added_check(hal, "Walk", 4), added_check(hal, "Taps", 6), added_check(hal, "Generator", 14))
-  _ = added_check(hal, "Fridge", none, 1)
-  move_clock(day * (date - 1))
-  Lodge { id, hal, ann }
+// She has recorded no absence, and he has listed no check.
+pub fn ann_at_home() -> Lodge {
+  id = added_home("Lodge")
+  Lodge { id, office: signed_in("admin"), hal: handyman(), ann: resident_of(id, "ann") }
 }
 
-pub fn Lodge.tick(self, name: Str) {
+pub fn ann_away(leaves: Int, returns: Int?) -> Lodge {
+  lodge = ann_at_home()
+  lodge.ann.send(Server.absences.record(as_seen(lodge.id), trip(leaves, returns)))
+  lodge
+}
+
+// Ann has been away since March 1, and none of these four checks has been ticked off.
+pub fn lodge_on(date: Int, returns: Int = 20) -> Lodge {
+  lodge = ann_away(1, returns)
+  for (name, wait) in [("Walk", 4), ("Taps", 6), ("Generator", 14)] {
+    _ = added_check(lodge.hal, name, IdleDays.of(wait))
+  }
+
+  _ = added_check(lodge.hal, "Fridge", none, 1)
+  move_clock(day * (date - 1))
+  lodge
+}
+
+// It's March 5, and Ann is away from the 1st to the 20th. The taps can wait 3 days, and were run
+// yesterday. Cy lives at the Mews, Bo has no home, and nobody is listed at the Cottage.
+pub fn lodge_with_neighbors() -> Lodge {
+  lodge = ann_away(1, 20)
+  _ = (invited("bo"), resident_of(added_home("Mews"), "cy"), added_home("Cottage"))
+  _ = added_check(lodge.hal, "Taps", 3)
+  move_clock(day * 3)
+  lodge.tick("Taps", "All clear.")
+  move_clock(day)
+  lodge
+}
+
+pub fn Lodge.tick(self, name: Str, note: Note = "", is_problem: Bool = false) {
   home = @hal.send(Server.home_page.get(@id)).as_seen
-  @hal.send(Server.rounds.tick(home, listed_check(@hal, name).id))
+  @hal.send(Server.rounds.tick(home, listed_check(@hal, name).id, note, is_problem))
 }
 
 pub fn Lodge.card(self) -> Seen<ChecksLeft> {
@@ -239,44 +278,4 @@ pub fn Lodge.card(self) -> Seen<ChecksLeft> {
 pub fn Lodge.logged(self) -> List<Text> {
   lines = @hal.send(Server.logbook.page(Query {})).rows
   lines.reversed().map(line => "{line.entry.check_name} by {line.entry.by}{line.entry.note}")
-}
-
-// It's March 5. Ann is alone at the lodge, and away from the 1st to the 20th. Its taps can wait 3
-// days, and were run yesterday. Cy lives elsewhere, Bo has no home, and nobody is at the cottage.
-pub data Embassy {
-  office: TestClient,
-  hal: TestClient,
-  ann: TestClient,
-  bo: TestClient,
-  cy: TestClient,
-  bo_id: Text,
-  lodge: Text,
-  cottage: Text,
-  taps: Text,
-}
-
-pub fn fifth_of_march() -> Embassy {
-  (office, hal, (bo, bo_id)) = (signed_in("admin"), handyman(), invited("bo"))
-  ((ann, lodge), cy) = (family_away("Lodge", "ann", 1, 20), resident_of(added_home("Mews"), "cy"))
-  taps = added_check(hal, "Taps", 3)
-  move_clock(day * 3)
-  hal.send(Server.rounds.tick(as_seen(lodge), taps, "All clear."))
-  move_clock(day)
-  Embassy { office, hal, ann, bo, cy, bo_id, lodge, cottage: added_home("Cottage"), taps }
-}
-
-pub fn Embassy.add_bo(self, home_id: Str) { @office.send(Server.homes.move_in(home_id, @bo_id)) }
-
-// Expects that Bo has no home, and is turned away from the lodge just as a neighbor is.
-pub fn Embassy.expect_bo_outside(self) {
-  expect @bo.send(Server.account.me()).home_id is none
-  for outsider in [@bo, @cy] {
-    refusal = "That home isn't yours to see, has changed hands or has been removed."
-    expect outsider.send(Server.home_page.get(@lodge)) fails e
-      and e.kind is :not_found
-      and e.message == refusal
-    expect outsider.send(Server.absences.record(as_seen(@lodge), trip(25, 28))) fails e
-      and e.kind is :not_found
-      and e.message == refusal
-  }
 }

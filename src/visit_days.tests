@@ -9,7 +9,7 @@ import ./home_page
 import ./homes
 import ./rounds
 import ./scenes {
-  Lodge, added_check, added_home, as_seen, family_away, handyman, id_of, lodge_on, march,
+  Lodge, added_check, added_home, ann_away, as_seen, family_away, handyman, id_of, lodge_on, march,
   mark_never_early, next_family, play, resident_of, running_absence, set_calendar, signed_in,
   tenancy_of, to_do, trip,
 }
@@ -90,10 +90,10 @@ test "the days follow his days off" with scenarios {
 
 // The five usual checks, with weekends off. Ann leaves on that day, and is back on Monday the 8th.
 fn away_for_the_weekend(leaves: Int) -> Lodge {
-  (hal, (ann, id)) = (handyman(), family_away("Lodge", "ann", leaves, 8))
-  hal.send(Server.checks.add_usual())
+  lodge = ann_away(leaves, 8)
+  lodge.hal.send(Server.checks.add_usual())
   set_calendar(none, [:saturday, :sunday])
-  Lodge { id, hal, ann }
+  lodge
 }
 
 test "a trip from Friday to Monday doesn't send him there on his days off"
