@@ -4,15 +4,14 @@ import server/scenarios { Reply, TestClient, anonymous, day, move_clock }
 import server/two_worlds
 import ./absences
 import ./checks { CheckDetails }
-import ./handover
 import ./home_page
 import ./homes
 import ./people
 import ./rounds
 import ./scenes {
   Lodge, added_check, added_home, ann_at_home, as_seen, family_away, handyman, id_of, invited,
-  joined, listed_check, office_adds, partner_of, play, resident_of, running_absence, set_calendar,
-  signed_in, tenancy_of, trip,
+  joined, listed_check, office_adds, office_hands_over, partner_of, play, resident_of,
+  running_absence, set_calendar, signed_in, trip,
 }
 
 // This fails if a resident can see or change what's another's, or if a role can use what isn't for
@@ -134,7 +133,7 @@ test "the next family can't tell that the last one was ever away before they lef
     })
 
     move_clock(day * 4)
-    lodge.office.send(Server.handover.hand_over(tenancy_of(lodge.id, "ann"), none))
+    office_hands_over(lodge.id)
     lodge.look_for_traces(bo)
   })
 }
@@ -152,7 +151,7 @@ test "nor that they came home on the morning of the handover" with scenarios {
       )
     })
 
-    lodge.office.send(Server.handover.hand_over(tenancy_of(lodge.id, "ann"), none))
+    office_hands_over(lodge.id)
     lodge.look_for_traces(bo)
   })
 }
@@ -170,7 +169,7 @@ test "nor of a canceled absence, whose tick a new time zone has put in the futur
     })
 
     set_calendar("Pacific/Honolulu")  // It's still yesterday there.
-    lodge.office.send(Server.handover.hand_over(tenancy_of(lodge.id, "ann"), none))
+    office_hands_over(lodge.id)
     lodge.look_for_traces(bo)
   })
 }
@@ -204,7 +203,7 @@ test "nor of an absence that's running at the handover" with scenarios {
     })
 
     move_clock(day * 4)
-    lodge.office.send(Server.handover.hand_over(tenancy_of(lodge.id, "ann"), none))
+    office_hands_over(lodge.id)
     lodge.look_for_traces(bo)
   })
 }
@@ -219,7 +218,7 @@ test "nor from the handyman's days, or from when those are first given" with sce
     })
 
     move_clock(day * 2)
-    lodge.office.send(Server.handover.hand_over(tenancy_of(lodge.id, "ann"), none))
+    office_hands_over(lodge.id)
     lodge.look_for_traces(bo)
     looking = Server.home_page.get(lodge.id)
     expect bo.send(looking).visit_days is none

@@ -9,8 +9,9 @@ import ./planner
 import ./rounds
 import ./scenes {
   Lodge, added_check, added_home, as_seen, family_away, first_request, handyman, home_named,
-  invited, listed_check, lodge_on, lodge_with_neighbors, march, next_family, nobody_at, office_adds,
-  play, resident_of, running_absence, set_calendar, signed_in, tenancy_of, to_do, trip, waiting,
+  invited, listed_check, lodge_on, lodge_with_neighbors, march, next_family, office_adds,
+  office_hands_over, play, resident_of, running_absence, set_calendar, signed_in, tenancy_of, to_do,
+  trip, waiting,
 }
 
 test "a handover keeps the idle days running, and hides the last family's past"
@@ -29,7 +30,7 @@ test "a handover keeps the idle days running, and hides the last family's past"
     hal.send(Server.rounds.tick(as_seen(lodge), taps, "Since they left"))
     move_clock(day * 2)
 
-    signed_in("admin").send(Server.handover.hand_over(tenancy_of(lodge, "ann"), march(20)))
+    office_hands_over(lodge, arrives: march(20))
     expect ann.send(Server.home_page.get(lodge)) fails e and e.kind is :not_found
     expect to_do(hal) == ["Lodge: Pump"]
     expect hal.send(Server.logbook.open_problems()).size == 1
@@ -55,7 +56,7 @@ test "neither the office nor the next family sees the leave that's running at a 
       Server.rounds.tick(as_seen(lodge), added_check(hal, "Taps", 5), "Rang Ann at the clinic")
     )
     move_clock(day * 8)
-    office.send(Server.handover.hand_over(tenancy_of(lodge, "ann"), none))
+    office_hands_over(lodge)
 
     looking = Server.home_page.get(lodge)
     for home in [office.send(looking), resident_of(lodge, "bo").send(looking)] {
@@ -73,10 +74,9 @@ test "idle days run on through a second handover, but not into the next family's
     (hal, (_, lodge), office) = (handyman(), family_away("Lodge", "ann", 1, 20), signed_in("admin"))
     _ = added_check(hal, "Generator", 14)
     move_clock(day * 3)
-    office.send(Server.handover.hand_over(tenancy_of(lodge, "ann"), none))
-    _ = resident_of(lodge, "bo")
+    _ = next_family(lodge)
     move_clock(day * 3)
-    office.send(Server.handover.hand_over(tenancy_of(lodge, "bo"), march(8)))
+    office_hands_over(lodge, arrives: march(8))
     expect hal.send(Server.rounds.today()).can_wait[0].jobs[0].idle_days == 6
 
     resident_of(lodge, "cy").send(Server.absences.record(as_seen(lodge, 2), trip(9, 30)))
@@ -91,8 +91,7 @@ test "a next family that only looks in on the day of the handover doesn't restar
     (hal, (_, lodge)) = (handyman(), family_away("Lodge", "ann", 1, 20))
     _ = added_check(hal, "Generator", 14)
     move_clock(day * 3)
-    signed_in("admin").send(Server.handover.hand_over(tenancy_of(lodge, "ann"), none))
-    bo = resident_of(lodge, "bo")
+    bo = next_family(lodge)
     bo.send(Server.absences.come_home(as_seen(lodge, 1), Seen.of(running_absence(bo, lodge))))
     bo.send(Server.absences.record(as_seen(lodge, 1), trip(4, 30)))
     expect hal.send(Server.rounds.today()).can_wait[0].jobs[0].idle_days == 3
@@ -105,7 +104,7 @@ test "a handover on the day that an absence was to end doesn't restart the idle 
     (hal, (_, lodge)) = (handyman(), family_away("Lodge", "ann", 1, 11))
     _ = added_check(hal, "Generator", 14)
     move_clock(day * 10)
-    signed_in("admin").send(Server.handover.hand_over(tenancy_of(lodge, "ann"), march(25)))
+    office_hands_over(lodge, arrives: march(25))
     move_clock(day * 4)
     expect to_do(hal) == ["Lodge: Generator"]
   })
@@ -117,7 +116,7 @@ test "a handover keeps an arrival that's recorded, but not the end of a leave" w
     (lodge, office) = (added_home("Lodge"), signed_in("admin"))
     resident_of(lodge, "ann")
       .send(Server.absences.record(as_seen(lodge), Plan { ..trip(1, 20), kind }))
-    office.send(Server.handover.hand_over(tenancy_of(lodge, "ann"), none))
+    office_hands_over(lodge)
     expected = if kind is :between_postings { some(march(20)) } else { none }
     expect running_absence(office, lodge).plan.returns == expected
   })
@@ -151,7 +150,7 @@ test "the office hands over an occupied home, and later removes it" with scenari
 test "a stale screen can't hand over the next family, or remove their home" with scenarios {
   play(() => {
     ((ann, lodge), office) = (family_away("Lodge", "ann", 1, 9), signed_in("admin"))
-    handing_over = Server.handover.hand_over(tenancy_of(lodge, "ann"), none)
+    handing_over = Server.handover.hand_over(tenancy_of(lodge), none)
     expect ann.send(handing_over) fails e and e.kind is :forbidden
     office.send(handing_over)
 
@@ -171,7 +170,7 @@ test "a handover ends that home's requests, and whoever was waiting can then be 
     lodge.office.send(Server.homes.move_in(mews, di_id))
     office_adds(lodge.id, "bo")
     request = first_request(lodge.ann, lodge.id)
-    lodge.office.send(Server.handover.hand_over(tenancy_of(lodge.id, "ann"), march(12)))
+    office_hands_over(lodge.id, arrives: march(12))
     expect lodge.ann.send(Server.requests.agree(request)) fails e and e.kind is :forbidden
     expect lodge.office.send(Server.home_page.get(lodge.id)).family == ""
     expect waiting(lodge.office) == ["di at Mews"]
@@ -196,7 +195,7 @@ fn villa_handed_over_on(day_of_month: Int) -> (TestClient, home_page.HomePage) {
   move_clock(day * 3)
   hal.send(Server.rounds.tick(as_seen(villa), taps, "All clear."))
   move_clock(day * (day_of_month - 4))
-  office.send(Server.handover.hand_over(nobody_at(villa), march(22)))
+  office_hands_over(villa, arrives: march(22))
 
   looking = Server.home_page.get(villa)
   (seen_by_office, seen_by_bo) = (office.send(looking), resident_of(villa, "bo").send(looking))
@@ -252,8 +251,11 @@ test "the office hands over such a home from its screen, as often as it needs"
 test "a screen that showed nobody listed can't hand over a family that has come since"
     with scenarios {
   play(() => {
-    (ann, lodge) = family_away("Lodge", "ann", 1, 9)
-    expect signed_in("admin").send(Server.handover.hand_over(nobody_at(lodge), none)) fails e
+    lodge = added_home("Lodge")
+    handing_over = Server.handover.hand_over(tenancy_of(lodge), none)
+    ann = resident_of(lodge, "ann")
+    ann.send(Server.absences.record(as_seen(lodge), trip(1, 9)))
+    expect signed_in("admin").send(handing_over) fails e
       and e.message.contains("changed since you saw it")
     expect running_absence(ann, lodge).plan == trip(1, 9)
   })
@@ -265,11 +267,10 @@ test "a handover with today as the arrival leaves the home occupied" with scenar
   play(() => {
     lodge = lodge_with_neighbors()
     (office, hal) = (lodge.office, lodge.hal)
-    expect office.send(Server.handover.hand_over(tenancy_of(lodge.id, "ann"), march(4))) fails e
-      and e.field == "arrives"
+    expect office_hands_over(lodge.id, arrives: march(4)) fails e and e.field == "arrives"
     expect lodge.ann.send(Server.account.me()).home_id == lodge.id
 
-    office.send(Server.handover.hand_over(tenancy_of(lodge.id, "ann"), march(5)))
+    office_hands_over(lodge.id, arrives: march(5))
     expect lodge.ann.send(Server.account.me()).home_id is none
     (board, outlook) = (hal.send(Server.rounds.today()), hal.send(Server.planner.outlook()))
     expect board.visits.is_empty() and board.can_wait.is_empty()
@@ -310,7 +311,7 @@ test "a family that arrives at the handover restarts the idle days only by stayi
   nights = each(0, 1)
   play(() => {
     lodge = lodge_with_neighbors()
-    lodge.office.send(Server.handover.hand_over(tenancy_of(lodge.id, "ann"), march(5)))
+    office_hands_over(lodge.id, arrives: march(5))
     office_adds(lodge.id, "bo")
     move_clock(day * nights)
     signed_in("bo").send(Server.absences.record(as_seen(lodge.id, 1), trip(5 + nights, 30)))
@@ -322,17 +323,10 @@ test "a family that arrives at the handover restarts the idle days only by stayi
 
 // ## Moving the gap's start
 
-// Returns the office, which has handed the lodge over from Ann with no arrival.
-fn Lodge.hand_over(self) -> TestClient {
-  office = signed_in("admin")
-  office.send(Server.handover.hand_over(tenancy_of(@id, "ann"), none))
-  office
-}
-
-fn Lodge.move_gap(self, office: TestClient, leaves: Date) {
-  gap = running_absence(office, @id)
+fn Lodge.move_gap(self, leaves: Date) {
+  gap = running_absence(@office, @id)
   moving = calls.Edit.of(gap.plan, Plan { ..gap.plan, leaves })
-  _ = office.send(Server.absences.change(as_seen(@id, 1), gap.id, moving))
+  _ = @office.send(Server.absences.change(as_seen(@id, 1), gap.id, moving))
 }
 
 // The banner of the lodge's screen, and how Walk and Taps stand there.
@@ -344,19 +338,21 @@ test "late checks stay on the board when the gap's start is moved back" with sce
   is_recorded_anew = each(false, true)
   play(() => {
     lodge = lodge_on(10)
-    office = lodge.hand_over()
+    office_hands_over(lodge.id)
     if is_recorded_anew {
       home = as_seen(lodge.id, 1)
-      office.send(Server.absences.cancel(home, Seen.of(running_absence(office, lodge.id))))
-      office.send(Server.absences.record(home, trip(8, none)))
+      lodge.office.send(
+        Server.absences.cancel(home, Seen.of(running_absence(lodge.office, lodge.id)))
+      )
+      lodge.office.send(Server.absences.record(home, trip(8, none)))
     } else {
-      lodge.move_gap(office, march(8))
+      lodge.move_gap(march(8))
     }
 
     expect lodge.shown_to(lodge.hal) == ["Empty for 9 days", "5 days late", "3 days late"]
     expect to_do(lodge.hal) == ["Lodge: Walk", "Lodge: Taps"]
     as_entered: List<Text> = ["Empty for 2 days", "Due Fri, Mar 12", "Due Sun, Mar 14"]
-    expect lodge.shown_to(office) == as_entered
+    expect lodge.shown_to(lodge.office) == as_entered
     expect lodge.shown_to(resident_of(lodge.id, "bo")) == as_entered
   })
 }
@@ -365,13 +361,13 @@ test "a gap counts from its own start if that's earlier, or is after the handove
     with scenarios, test_tabs {
   play(() => {
     lodge = lodge_on(10)
-    office = lodge.hand_over()
-    lodge.move_gap(office, Date.of(2027, 2, 25) else panic("that's a date"))
-    for client in [lodge.hal, office] {
+    office_hands_over(lodge.id)
+    lodge.move_gap(Date.of(2027, 2, 25) else panic("that's a date"))
+    for client in [lodge.hal, lodge.office] {
       expect lodge.shown_to(client) == ["Empty for 13 days", "9 days late", "7 days late"]
     }
 
-    lodge.move_gap(office, march(12))
+    lodge.move_gap(march(12))
     for _ in [10, 11] {
       expect lodge.shown_to(lodge.hal) == ["Occupied"]
       move_clock(day)
@@ -385,22 +381,22 @@ test "a second handover keeps the earlier of the two days" with scenarios {
   (moved_to, days_empty) = each((march(8), 11), (Date.of(2027, 2, 25) else panic("a date"), 15))
   play(() => {
     lodge = lodge_on(10)
-    office = lodge.hand_over()
-    lodge.move_gap(office, moved_to)
+    office_hands_over(lodge.id)
+    lodge.move_gap(moved_to)
     move_clock(day * 2)
-    office.send(Server.handover.hand_over(nobody_at(lodge.id), none))
+    office_hands_over(lodge.id)
     looking = Server.home_page.get(lodge.id)
     expect lodge.hal.send(looking).days_empty == days_empty
-    expect office.send(looking).days_empty == 0
+    expect lodge.office.send(looking).days_empty == 0
   })
 }
 
 test "so does one that a move of the time zone has put before the first" with scenarios {
   play(() => {
     lodge = lodge_on(10)
-    office = lodge.hand_over()
+    office_hands_over(lodge.id)
     set_calendar("Pacific/Honolulu")  // It's the 9th there for another hour.
-    office.send(Server.handover.hand_over(nobody_at(lodge.id), none))
+    office_hands_over(lodge.id)
     move_clock(2h)
     expect lodge.hal.send(Server.home_page.get(lodge.id)).days_empty == 9
     expect to_do(lodge.hal) == ["Lodge: Walk", "Lodge: Taps"]
@@ -419,7 +415,7 @@ test "an absence that was typed for one family isn't saved for the next" with sc
     tab.type("Empty from", "2027-03-25")
     tab.type("Back on", "2027-03-31")
     tab.type("Note for the handyman", "Ann is in hospital")
-    bo = next_family(lodge.id, 10)
+    bo = next_family(lodge.id, arrives: march(10))
     expect becomes_true(5s, () => tab.is_visible("Occupied"))
 
     looking = Server.home_page.get(lodge.id)
@@ -444,7 +440,7 @@ test "a tick's note that was typed for one family isn't saved for the next"
     tab = lodge.hal.open_tab("/rounds")
     tab.click("Note for Walk at Lodge")
     tab.type("Note", "Ann left her passport")
-    bo = next_family(lodge.id, 20)
+    bo = next_family(lodge.id, arrives: march(20))
     wait(5s)
     tab.click("Tick it off")
     expect bo.send(Server.home_page.get(lodge.id)).history.is_empty() and lodge.logged().is_empty()
@@ -516,9 +512,7 @@ test "nothing that was begun before a handover is saved after it" (drawn: Circum
     _ = added_check(hal, "Walk", 4)
     hal.send(Server.absences.record(as_seen(lodge), trip(1, 20)))
     move_clock(day * 9)
-    if drawn.was_handed_over {
-      office.send(Server.handover.hand_over(nobody_at(lodge), march(20)))
-    }
+    if drawn.was_handed_over { office_hands_over(lodge, arrives: march(20)) }
 
     other = if drawn.is_anyone_listed { resident_of(lodge, "ann") } else { copy office }
     is_tick = form is :tick_on_board | :tick_at_home
@@ -530,9 +524,7 @@ test "nothing that was begun before a handover is saved after it" (drawn: Circum
       tab.click(form.button)
     }
 
-    tenancy = if drawn.is_anyone_listed { tenancy_of(lodge, "ann") } else { nobody_at(lodge) }
-    arrives = march(if drawn.is_next_family_in { 10 } else { 20 })
-    office.send(Server.handover.hand_over(tenancy, arrives))
+    office_hands_over(lodge, arrives: march(if drawn.is_next_family_in { 10 } else { 20 }))
     if drawn.is_next_family_listed { _ = resident_of(lodge, "bo") }
     looking = Server.home_page.get(lodge)
     left = hal.send(looking)

@@ -4,14 +4,12 @@ import calls { Seen }
 import random
 import server/scenarios { TestClient, day, move_clock }
 import ./absences
-import ./handover
 import ./home_page
-import ./homes
 import ./household { Plan }
 import ./rounds
 import ./scenes {
-  added_check, added_home, as_seen, handyman, id_of, march, mark_never_early, play, resident_of,
-  running_absence, signed_in, tenancy_of,
+  added_check, added_home, as_seen, handyman, march, mark_never_early, office_adds,
+  office_hands_over, play, resident_of, running_absence,
 }
 
 data ModelCheck { id: Text, wait: Int, lead: Int, is_marked: Bool }
@@ -170,9 +168,9 @@ fn ModelHome.note_tick(edit self, at: Int, today: Int) {
 }
 
 // The same account comes back as the next family, which spares an invitation.
-fn ModelHome.hand_over(edit self, office: TestClient, today: Int, arrives: Int) {
-  office.send(Server.handover.hand_over(tenancy_of(@id, @name), date(arrives)))
-  office.send(Server.homes.move_in(@id, id_of(office, @name)))
+fn ModelHome.hand_over(edit self, today: Int, arrives: Int) {
+  office_hands_over(@id, arrives: date(arrives))
+  office_adds(@id, @name)
   @trip = if arrives == today { none } else { (today, arrives) }
   (@last_return, @seen_idle, @seen_ticks) = (-1, [0, 0], [])
   (@handed_over_on, @is_seen_done) = (today, [false, false])
@@ -211,7 +209,7 @@ test "the board and each family's screen agree with a model that counts the days
   set_time_limit(2m)
   play(() => {
     var rng = random.new(seed), today = 0
-    (hal, office) = (handyman(), signed_in("admin"))
+    hal = handyman()
     needed = [("Taps", 1 + rng.below(3), 0), ("Air", 2 + rng.below(4), 1 + rng.below(3))].map(
       ((name, wait, lead)) => ModelCheck {
         id: added_check(hal, name, wait, schedule.LeadDays.of(lead)),
@@ -236,7 +234,7 @@ test "the board and each family's screen agree with a model that counts the days
         0..=3 => model[which].go_away(today, leaves, leaves + 1 + rng.below(9))
         4..=8 => model[which].tick(hal, at, needed[at], today)
         9 => model[which].come_home(today)
-        10 => model[which].hand_over(office, today, today + rng.below(7))
+        10 => model[which].hand_over(today, today + rng.below(7))
         11 => model[which].tick_all(hal, needed, today)
         else => {
           move_clock(day)

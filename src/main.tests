@@ -105,7 +105,7 @@ test "of an agreement and a handover that come at once, one is refused" with sce
     lodge = lodge_with_neighbors()
     office_adds(lodge.id, "bo")
     agreeing = Server.requests.agree(first_request(lodge.ann, lodge.id))
-    handing_over = Server.handover.hand_over(tenancy_of(lodge.id, "ann"), none)
+    handing_over = Server.handover.hand_over(tenancy_of(lodge.id), none)
     replies = tasks.map_index(2, i => if i == 0 {
       lodge.ann.post_call(agreeing)
     } else {
@@ -124,7 +124,7 @@ test "an absence or a tick that races a handover never reaches the next family" 
   simulate(only: [], () => play(() => {
     lodge = lodge_with_neighbors()
     (hal, home, taps) = (lodge.hal, as_seen(lodge.id), listed_check(lodge.hal, "Taps").id)
-    handing_over = Server.handover.hand_over(tenancy_of(lodge.id, "ann"), march(20))
+    handing_over = Server.handover.hand_over(tenancy_of(lodge.id), march(20))
     replies = tasks.map_index(3, i => match i {
       0 => hal.post_call(Server.absences.record(home, trip(25, 31)))
       1 => hal.post_call(Server.rounds.tick(home, taps, "For Ann"))

@@ -4,13 +4,12 @@ import test_tabs { css }
 import server/scenarios { TestClient, day, kill, move_clock, start }
 import ./absences
 import ./checks
-import ./handover
 import ./home_page
 import ./logbook
 import ./rounds
 import ./scenes {
   added_check, added_home, as_seen, busy_week, family_away, handyman, listed_check, lodge_on, march,
-  mark_never_early, nobody_at, play, resident_of, set_calendar, signed_in, tenancy_of, to_do, trip,
+  mark_never_early, office_hands_over, play, resident_of, set_calendar, signed_in, to_do, trip,
 }
 
 test "the planner charts each empty home, and lists what's needed before each return"
@@ -245,7 +244,7 @@ test "it names a problem from before a handover, which nobody else is shown"
     lodge.hal.send(
       Server.rounds.tick(as_seen(lodge.id), listed_check(lodge.hal, "Taps").id, "Leak", true)
     )
-    office.send(Server.handover.hand_over(tenancy_of(lodge.id, "ann"), march(12)))
+    office_hands_over(lodge.id, arrives: march(12))
     for screen in ["rounds", "planner"] {
       tab = lodge.hal.open_tab("/{screen}")
       expect tab.texts(named) == ["Taps, Wed, Mar 10: Leak"]
@@ -279,7 +278,7 @@ test "each return and card goes by the problems that are open at its own home" (
       }
 
       match rng.below(6) {
-        0 => office.send(Server.handover.hand_over(nobody_at(ids[home]), march(8)))
+        0 => office_hands_over(ids[home], arrives: march(8))
         1 => hal.send(Server.checks.remove(Seen.of(listed_check(hal, name))))
         2 | 3 => if not open.is_empty() {
           mended = open.remove(rng.below(open.size))

@@ -167,16 +167,19 @@ pub fn running_absence(client: TestClient, home_id: Str) -> Absence {
 
 // ## Handovers
 
-pub fn tenancy_of(home_id: Str, name: Str) -> Seen<Tenancy> {
-  Seen.of(Tenancy { home_id, resident_ids: [id_of(signed_in("admin"), name)] })
+// Who is listed at a home now, as the office's screen has it.
+pub fn tenancy_of(home_id: Str) -> Seen<Tenancy> {
+  residents = signed_in("admin").send(Server.people.list()).filter(it => it.home_id == home_id)
+  Seen.of(Tenancy { home_id, resident_ids: residents.map(person => person.id).sorted() })
 }
 
-pub fn nobody_at(home_id: Str) -> Seen<Tenancy> { Seen.of(Tenancy { home_id, resident_ids: [] }) }
+pub fn office_hands_over(home_id: Str, arrives: Date? = none) {
+  signed_in("admin").send(Server.handover.hand_over(tenancy_of(home_id), arrives))
+}
 
-// Hands the lodge over from Ann, and returns Bo, who is listed there next.
-pub fn next_family(home_id: Str, arrives: Int?) -> TestClient {
-  handing_over = Server.handover.hand_over(tenancy_of(home_id, "ann"), arrives.map(it => march(it)))
-  signed_in("admin").send(handing_over)
+// Hands a home over, and returns Bo, who is listed there next.
+pub fn next_family(home_id: Str, arrives: Date? = none) -> TestClient {
+  office_hands_over(home_id, arrives)
   resident_of(home_id, "bo")
 }
 

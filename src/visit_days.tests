@@ -4,14 +4,12 @@ import test_tabs { becomes_true, css }
 import server/scenarios { TestClient, day, move_clock }
 import ./absences
 import ./checks { CheckDetails }
-import ./handover
 import ./home_page
-import ./homes
 import ./rounds
 import ./scenes {
-  Lodge, added_check, added_home, ann_away, as_seen, family_away, handyman, id_of, lodge_on, march,
-  mark_never_early, next_family, play, resident_of, running_absence, set_calendar, signed_in,
-  tenancy_of, to_do, trip,
+  Lodge, added_check, added_home, ann_away, as_seen, family_away, handyman, lodge_on, march,
+  mark_never_early, next_family, office_adds, office_hands_over, play, resident_of, running_absence,
+  set_calendar, to_do, trip,
 }
 
 const listed = css("#visit-days li")
@@ -132,7 +130,7 @@ test "a family that arrives after such a weekend isn't told of checks that he ha
   play(() => {
     lodge = away_for_the_weekend(1)
     move_clock(day * 4)
-    bo = next_family(lodge.id, 8)
+    bo = next_family(lodge.id, arrives: march(8))
     for check in lodge.hal.send(Server.checks.list()) { lodge.tick(check.details.name) }
     for _ in [6, 7] {
       move_clock(day)
@@ -179,7 +177,7 @@ test "the days follow a new return date, and an early return leaves one line"
 test "only the handyman gets days that count from before a handover" with scenarios, test_tabs {
   play(() => {
     lodge = lodge_on(3)
-    bo = next_family(lodge.id, 12)
+    bo = next_family(lodge.id, arrives: march(12))
     bo.send(Server.absences.record(as_seen(lodge.id, 1), trip(20, 26)))
     expect days_for(lodge.hal, lodge.id) == [5, 9, 11, 24, 25]
 
@@ -197,7 +195,7 @@ test "a new family's own trip has its days once they've spent a night at home" w
     lodge = lodge_on(4)
     lodge.tick("Walk")
     move_clock(day)
-    bo = next_family(lodge.id, 5)
+    bo = next_family(lodge.id, arrives: march(5))
     expect days_for(bo, lodge.id) == []
     bo.send(Server.absences.record(as_seen(lodge.id, 1), trip(leaves, 13)))
     expect days_for(bo, lodge.id) == if leaves == 6 { some([10, 12]) } else { none }
@@ -209,7 +207,7 @@ test "the list comes back once each check that has idle days has been done since
     lodge = lodge_on(3)
     lodge.tick("Generator")
     move_clock(day * 2)
-    bo = next_family(lodge.id, 20)
+    bo = next_family(lodge.id, arrives: march(20))
     lodge.tick("Walk")
     lodge.tick("Taps")
     expect days_for(bo, lodge.id) is none
@@ -234,7 +232,8 @@ test "a check for the return has no day to give, if a hidden tick or date could 
         added_check(hal, "Fridge", none, schedule.LeadDays.of(lead)),
       )
     )
-    expect days_for(next_family(lodge, arrives), lodge) == if is_clear { some([8]) } else { none }
+    expect days_for(next_family(lodge, arrives: march(arrives)), lodge)
+      == if is_clear { some([8]) } else { none }
     expect days_for(hal, lodge) == if is_clear { some([8]) } else { some([]) }
   })
 }
@@ -249,7 +248,7 @@ test "a hidden tick that's dated after the handover never makes a list wrong" wi
     set_calendar(zone)
     hal.send(Server.rounds.tick(as_seen(lodge), added_check(hal, "Walk", 4)))
     set_calendar("Pacific/Pago_Pago")  // It's 23:30 on the 4th there.
-    bo = next_family(lodge, 4)
+    bo = next_family(lodge, arrives: march(4))
     bo.send(Server.absences.record(as_seen(lodge, 1), trip(5, 12)))
     expect days_for(hal, lodge) == [ticked_on + 4] and days_for(bo, lodge) is none
     _ = bo.send(
@@ -264,7 +263,7 @@ test "nor does one for the return" with scenarios {
     lodge = lodge_on(5)
     lodge.tick("Fridge")
     set_calendar("Pacific/Honolulu")  // It's still the 4th there.
-    bo = next_family(lodge.id, 6)
+    bo = next_family(lodge.id, arrives: march(6))
     for name in ["Walk", "Taps", "Generator"] { lodge.tick(name) }
     expect days_for(lodge.hal, lodge.id) == [] and days_for(bo, lodge.id) is none
   })
@@ -274,7 +273,7 @@ test "a visit that's planned before the handover isn't listed, since the home co
     with scenarios {
   play(() => {
     lodge = lodge_on(7)
-    bo = next_family(lodge.id, 20)
+    bo = next_family(lodge.id, arrives: march(20))
     set_calendar("Pacific/Honolulu")
     expect lodge.hal.send(Server.planner.outlook()).homes[0].stretches[0].visits[0].day == march(6)
     expect lodge.hal.send(Server.home_page.get(lodge.id)).current is none
@@ -300,8 +299,8 @@ test "a list is the planner's through any handovers, backdated absences, zones a
   set_time_limit(2m)
   play(() => {
     var rng = random.new(seed)
-    (hal, office, lodge) = (handyman(), signed_in("admin"), added_home("Lodge"))
-    (ann, ann_id) = (resident_of(lodge, "ann"), id_of(office, "ann"))
+    (hal, lodge) = (handyman(), added_home("Lodge"))
+    ann = resident_of(lodge, "ann")
     check_ids = [
       added_check(hal, "Walk", 1 + rng.below(6), schedule.LeadDays.of(rng.below(3))),
       added_check(hal, "Fridge", none, 1 + rng.below(4)),
@@ -323,8 +322,8 @@ test "a list is the planner's through any handovers, backdated absences, zones a
         }
         3..=6 => _ = hal.post_call(Server.rounds.tick(page.as_seen, check_ids[rng.below(2)]))
         7 => {
-          office.send(Server.handover.hand_over(tenancy_of(lodge, "ann"), arrives))
-          office.send(Server.homes.move_in(lodge, ann_id))
+          office_hands_over(lodge, arrives)
+          office_adds(lodge, "ann")
         }
         8 | 9 => {
           zone = ["UTC", "Pacific/Kiritimati", "Pacific/Pago_Pago"][rng.below(3)]
