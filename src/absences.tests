@@ -2,8 +2,8 @@ import test_tabs { css }
 import server/scenarios { day, move_clock }
 import ./home_page
 import ./scenes {
-  added_home, as_seen, family_away, invited, march, partner_of, play, resident_of, running_absence,
-  trip,
+  added_home, as_seen, family_away, invited, march, partner_of, play, record_absence, resident_of,
+  running_absence, trip,
 }
 
 test "a resident records an absence, changes it and cancels it" with scenarios, test_tabs {
@@ -38,8 +38,8 @@ test "a resident sees how long the house has stood empty, and comes home early"
     with scenarios, test_tabs {
   play(() => {
     (ann, lodge) = family_away("Lodge", "ann", 2, 20)
-    ann.send(Server.absences.record(as_seen(lodge), trip(28, 30)))
-    ann.send(Server.absences.record(as_seen(lodge), trip(22, 25)))
+    record_absence(ann, lodge, trip(28, 30))
+    record_absence(ann, lodge, trip(22, 25))
     move_clock(day * 5)
     tab = ann.open_tab("/")
     expect tab.is_visible("Empty for 4 days")
@@ -65,7 +65,7 @@ test "a delayed family moves a return that has already passed" with scenarios {
     (ann, lodge) = family_away("Lodge", "ann", 1, 3)
     move_clock(day * 3)
     expect ann.send(Server.home_page.get(lodge)).current is none
-    _ = ann.send(Server.absences.change(as_seen(lodge), 1, Edit.of(trip(1, 3), trip(1, 8))))
+    _ = ann.send(Server.absences.change(as_seen(ann, lodge), 1, Edit.of(trip(1, 3), trip(1, 8))))
     expect running_absence(ann, lodge).plan.returns == march(8)
   })
 }
@@ -74,13 +74,15 @@ test "a screen that's out of date can't undo a partner's change" with scenarios 
   play(() => {
     (ann, lodge) = family_away("Lodge", "ann", 1, 10)
     (bo, stale) = (partner_of(ann, lodge, "bo"), running_absence(ann, lodge))
-    _ = bo.send(Server.absences.change(as_seen(lodge), stale.id, Edit.of(stale.plan, trip(1, 20))))
+    _ = bo.send(
+      Server.absences.change(as_seen(bo, lodge), stale.id, Edit.of(stale.plan, trip(1, 20)))
+    )
 
     expect ann.send(
-      Server.absences.change(as_seen(lodge), stale.id, Edit.of(stale.plan, trip(1, 5)))
+      Server.absences.change(as_seen(ann, lodge), stale.id, Edit.of(stale.plan, trip(1, 5)))
     ) fails _
-    expect ann.send(Server.absences.cancel(as_seen(lodge), Seen.of(stale))) fails _
-    expect ann.send(Server.absences.come_home(as_seen(lodge), Seen.of(stale))) fails e
+    expect ann.send(Server.absences.cancel(as_seen(ann, lodge), Seen.of(stale))) fails _
+    expect ann.send(Server.absences.come_home(as_seen(ann, lodge), Seen.of(stale))) fails e
       and e.message.contains("changed since you saw it")
     expect running_absence(ann, lodge).plan == trip(1, 20)
   })
@@ -94,7 +96,7 @@ test "the handyman reads a family's notes, and records their dates" with scenari
     tab.type("Notes for the handyman", "The stopcock is under the stairs.")
     tab.click("Save notes")
     expect hal.send(Server.home_page.get(lodge)).notes == "The stopcock is under the stairs."
-    hal.send(Server.absences.record(as_seen(lodge), trip(1, none)))
+    record_absence(hal, lodge, trip(1, none))
     expect test_tabs.becomes_true(3s, () => tab.is_visible("Empty from today"))
   })
 }

@@ -9,10 +9,11 @@ import ./homes
 import ./people
 import ./rounds
 import ./scenes {
-  Lodge, added_check, added_home, ann_at_home, as_seen, family_away, handyman, id_of, invited,
-  joined, listed_check, office_adds, office_hands_over, partner_of, play, resident_of,
-  running_absence, set_calendar, signed_in, trip,
+  Lodge, added_check, added_home, ann_at_home, as_seen, end_absence, family_away, handyman, id_of,
+  invited, joined, listed_check, office_adds, office_hands_over, partner_of, play, record_absence,
+  resident_of, running_absence, set_calendar, signed_in, tick_off, trip,
 }
+import ./state { SeenHome }
 
 // This fails if a resident can see or change what's another's, or if a role can use what isn't for
 // it. It finds each export by itself, so it covers any that are added later.
@@ -49,12 +50,12 @@ test "no neighbor, colleague in the office or visitor can tell that a family is 
     (ann, office, hal) = (resident_of(lodge, "ann"), signed_in("admin"), handyman())
     taps = added_check(hal, "Taps", 3)
     _ = worlds.secretly(owner: ann, outsiders: [bo, office, anonymous()], () => {
-      ann.send(Server.absences.record(as_seen(lodge), trip(1, 20)))
-      hal.post_call(Server.rounds.tick(as_seen(lodge), taps, "A leak", true))
+      record_absence(ann, lodge, trip(1, 20))
+      hal.post_call(Server.rounds.tick(as_seen(hal, lodge), taps, "A leak", true))
     })
 
     // What's made afterward mustn't count the hidden changes, as an id might.
-    hal.send(Server.rounds.tick(as_seen(villa), added_check(hal, "Pool", 3)))
+    tick_off(hal, villa, added_check(hal, "Pool", 3))
     _ = added_home("Mews")
     for outsider in [bo, office, anonymous()] { try_other_writes(outsider, lodge, taps) }
   })
@@ -67,7 +68,7 @@ test "only the handyman can tell what a check's instructions say" with scenarios
       (family_away("Lodge", "ann", 1, 9), signed_in("admin"), handyman())
 
     // The office sees this one.
-    hal.send(Server.absences.record(as_seen(added_home("Mews")), trip(1, none)))
+    record_absence(hal, added_home("Mews"), trip(1, none))
     taps = CheckDetails { name: "Taps", wait: 3 }
     id = hal.send(Server.checks.add(taps))
     _ = worlds.secretly(owner: hal, outsiders: [ann, office], () => {
@@ -84,7 +85,10 @@ test "only the handyman can tell what a check's instructions say" with scenarios
 // `two_worlds` can't make up arguments for these by itself.
 fn try_other_writes(outsider: TestClient, home_id: Str, check_id: Str) {
   details = CheckDetails { name: "Taps", wait: 3 }
-  for home in [as_seen(home_id), as_seen(home_id, 1)] {
+
+  // An outsider can't see how often the home has been handed over, so they guess.
+  for handovers in 0..=1 {
+    home = SeenHome { id: home_id, handovers }
     _ = outsider.post_call(Server.absences.set_notes(home, Edit.of("", "Hello")))
   }
 
@@ -104,7 +108,9 @@ fn lodge_before_bo() -> (Lodge, TestClient) {
 
 // A secret has to end with a whole reply, which `Lodge.tick` doesn't give.
 fn Lodge.post_leak(self) -> Reply {
-  @hal.post_call(Server.rounds.tick(as_seen(@id), listed_check(@hal, "Taps").id, "A leak", true))
+  @hal.post_call(
+    Server.rounds.tick(as_seen(@hal, @id), listed_check(@hal, "Taps").id, "A leak", true)
+  )
 }
 
 // After a handover, the office looks at the home while nobody is listed, and Bo once he has moved
@@ -117,9 +123,9 @@ fn Lodge.look_for_traces(self, bo: TestClient) {
   for outsider in [bo, @office] { try_other_writes(outsider, @id, taps) }
 
   // `two_worlds` can't make up an early return here, so Bo makes one, and puts the gap back.
-  (home, gap) = (as_seen(@id, 1), running_absence(bo, @id))
-  bo.send(Server.absences.come_home(home, Seen.of(gap)))
-  bo.send(Server.absences.record(home, gap.plan))
+  gap = running_absence(bo, @id)
+  end_absence(bo, @id)
+  record_absence(bo, @id, gap.plan)
 }
 
 test "the next family can't tell that the last one was ever away before they left" with scenarios {
@@ -127,8 +133,8 @@ test "the next family can't tell that the last one was ever away before they lef
   two_worlds.run(play, worlds => {
     (lodge, bo) = lodge_before_bo()
     _ = worlds.secretly(owner: lodge.hal, outsiders: [bo, lodge.office], () => {
-      lodge.ann.send(Server.absences.record(as_seen(lodge.id), trip(1, 3)))
-      lodge.ann.send(Server.absences.record(as_seen(lodge.id), trip(20, 25)))
+      record_absence(lodge.ann, lodge.id, trip(1, 3))
+      record_absence(lodge.ann, lodge.id, trip(20, 25))
       lodge.post_leak()
     })
 
@@ -144,10 +150,13 @@ test "nor that they came home on the morning of the handover" with scenarios {
     (lodge, bo) = lodge_before_bo()
     move_clock(day * 4)
     _ = worlds.secretly(owner: lodge.hal, outsiders: [bo, lodge.office], () => {
-      lodge.ann.send(Server.absences.record(as_seen(lodge.id), trip(1, 20)))
+      record_absence(lodge.ann, lodge.id, trip(1, 20))
       _ = lodge.post_leak()
       lodge.ann.post_call(
-        Server.absences.come_home(as_seen(lodge.id), Seen.of(running_absence(lodge.ann, lodge.id)))
+        Server.absences.come_home(
+          as_seen(lodge.ann, lodge.id),
+          Seen.of(running_absence(lodge.ann, lodge.id)),
+        )
       )
     })
 
@@ -161,10 +170,13 @@ test "nor of a canceled absence, whose tick a new time zone has put in the futur
   two_worlds.run(play, worlds => {
     (lodge, bo) = lodge_before_bo()
     _ = worlds.secretly(owner: lodge.hal, outsiders: [bo, lodge.office], () => {
-      lodge.ann.send(Server.absences.record(as_seen(lodge.id), trip(1, none)))
+      record_absence(lodge.ann, lodge.id, trip(1, none))
       _ = lodge.post_leak()
       lodge.ann.post_call(
-        Server.absences.cancel(as_seen(lodge.id), Seen.of(running_absence(lodge.ann, lodge.id)))
+        Server.absences.cancel(
+          as_seen(lodge.ann, lodge.id),
+          Seen.of(running_absence(lodge.ann, lodge.id)),
+        )
       )
     })
 
@@ -183,21 +195,18 @@ test "nor of an absence that's running at the handover" with scenarios {
     // The end of a gap between postings is the next family's own arrival, which they do see.
     returns = if kind is :leave { some(12) } else { none }
     _ = worlds.secretly(owner: lodge.hal, outsiders: [bo, lodge.office], () => {
-      lodge.ann.send(Server.absences.record(as_seen(lodge.id), Plan {
+      record_absence(lodge.ann, lodge.id, Plan {
         ..trip(1, returns),
         kind,
         note: "Call us in Oslo",
-      }))
+      })
 
       if kind is :leave {
-        lodge.ann.send(Server.absences.record(as_seen(lodge.id), Plan {
-          ..trip(14, 28),
-          kind: :between_postings,
-        }))
+        record_absence(lodge.ann, lodge.id, Plan { ..trip(14, 28), kind: :between_postings })
       }
 
       _ = lodge.ann.send(
-        Server.absences.set_notes(as_seen(lodge.id), Edit.of("", "We're often away."))
+        Server.absences.set_notes(as_seen(lodge.ann, lodge.id), Edit.of("", "We're often away."))
       )
       lodge.post_leak()
     })
@@ -213,7 +222,7 @@ test "nor from the handyman's days, or from when those are first given" with sce
   two_worlds.run(play, worlds => {
     (lodge, bo) = lodge_before_bo()
     _ = worlds.secretly(owner: lodge.hal, outsiders: [bo, lodge.office], () => {
-      lodge.ann.send(Server.absences.record(as_seen(lodge.id), trip(1, 20)))
+      record_absence(lodge.ann, lodge.id, trip(1, 20))
       lodge.post_leak()
     })
 
@@ -235,7 +244,7 @@ test "a neighbor is told the same of another's home as of one that doesn't exist
     for id in [lodge, "home-9999"] {
       expect bo.send(Server.home_page.get(id)) fails e
         and e.message == "That home isn't yours to see, has changed hands or has been removed."
-      expect bo.send(Server.absences.record(as_seen(id), trip(20, 25))) fails e
+      expect bo.send(Server.absences.record(SeenHome { id, handovers: 0 }, trip(20, 25))) fails e
         and e.kind is :not_found
     }
   })
@@ -244,7 +253,7 @@ test "a neighbor is told the same of another's home as of one that doesn't exist
 test "the office sees a home only until someone else is listed there" with scenarios {
   play(() => {
     (lodge, office) = (added_home("Lodge"), signed_in("admin"))
-    office.send(Server.absences.record(as_seen(lodge), trip(1, none)))
+    record_absence(office, lodge, trip(1, none))
     expect office.send(Server.home_page.get(lodge)).current is not none
     _ = resident_of(lodge, "ann")
     expect office.send(Server.home_page.get(lodge)) fails e and e.kind is :not_found
@@ -270,7 +279,7 @@ test "only the office moves someone in, and only the handyman ticks" with scenar
       expect other.send(Server.homes.move_in(lodge, bo_id)) fails e and e.kind is :forbidden
     }
 
-    ticking = Server.rounds.tick(as_seen(lodge), added_check(hal, "Taps", 3))
+    ticking = Server.rounds.tick(as_seen(hal, lodge), added_check(hal, "Taps", 3))
     for other in [signed_in("admin"), ann, bo] {
       expect other.send(ticking) fails e and e.kind is :forbidden
     }
@@ -288,10 +297,10 @@ fn set_up_family(name: Str) -> Customer {
   (office, home_id) = (signed_in("admin"), added_home("House of {name}"))
   resident = resident_of(home_id, name)
   leaver = partner_of(resident, home_id, "left-{name}")
-  resident.send(Server.absences.record(as_seen(home_id), Plan { ..trip(1, 20), note: "{name}" }))
-  resident.send(Server.absences.record(as_seen(home_id), trip(25, 28)))
+  record_absence(resident, home_id, Plan { ..trip(1, 20), note: "{name}" })
+  record_absence(resident, home_id, trip(25, 28))
   _ = resident.send(
-    Server.absences.change(as_seen(home_id), 2, Edit.of(trip(25, 28), trip(25, 29)))
+    Server.absences.change(as_seen(resident, home_id), 2, Edit.of(trip(25, 28), trip(25, 29)))
   )
 
   (signed_out, (hal, _)) = (joined("old-{name}"), invited("handyman-{name}", :handyman))
@@ -301,7 +310,7 @@ fn set_up_family(name: Str) -> Customer {
   // A check that's for every home is shown to every family, so these are just for this one.
   taps = CheckDetails { name: "Taps of {name}", wait: 1, only_at: [home_id] }
   check_id = hal.send(Server.checks.add(taps))
-  hal.send(Server.rounds.tick(as_seen(home_id), check_id, "Dripping for {name}", true))
+  tick_off(hal, home_id, check_id, "Dripping for {name}", is_problem: true)
   _ = hal.send(Server.checks.add(CheckDetails { ..taps, name: "Pool of {name}" }))
 
   // This request is left open, for the test to answer.

@@ -8,10 +8,10 @@ import ./logbook
 import ./planner
 import ./rounds
 import ./scenes {
-  Lodge, added_check, added_home, as_seen, family_away, first_request, handyman, home_named,
-  invited, listed_check, lodge_on, lodge_with_neighbors, march, next_family, office_adds,
-  office_hands_over, play, resident_of, running_absence, set_calendar, signed_in, tenancy_of, to_do,
-  trip, waiting,
+  Lodge, added_check, added_home, as_seen, end_absence, family_away, first_request, handyman,
+  home_named, invited, listed_check, lodge_on, lodge_with_neighbors, march, next_family,
+  office_adds, office_hands_over, play, record_absence, resident_of, running_absence, set_calendar,
+  signed_in, tenancy_of, tick_off, to_do, trip, waiting,
 }
 
 test "a handover keeps the idle days running, and hides the last family's past"
@@ -19,15 +19,12 @@ test "a handover keeps the idle days running, and hides the last family's past"
   play(() => {
     (hal, (ann, lodge)) = (handyman(), family_away("Lodge", "ann", 1, 3))
     (taps, _) = (added_check(hal, "Taps", 5), added_check(hal, "Pump", 4))
-    hal.send(Server.rounds.tick(as_seen(lodge), taps, "From their holiday", true))
-    ann.send(Server.absences.record(as_seen(lodge), Plan {
-      ..trip(5, 25),
-      note: "Call us in Oslo",
-    }))
+    tick_off(hal, lodge, taps, "From their holiday", is_problem: true)
+    record_absence(ann, lodge, Plan { ..trip(5, 25), note: "Call us in Oslo" })
 
-    ann.send(Server.absences.record(as_seen(lodge), trip(27, 30)))
+    record_absence(ann, lodge, trip(27, 30))
     move_clock(day * 6)
-    hal.send(Server.rounds.tick(as_seen(lodge), taps, "Since they left"))
+    tick_off(hal, lodge, taps, "Since they left")
     move_clock(day * 2)
 
     office_hands_over(lodge, arrives: march(20))
@@ -52,9 +49,7 @@ test "neither the office nor the next family sees the leave that's running at a 
     with scenarios {
   play(() => {
     (hal, (_, lodge), office) = (handyman(), family_away("Lodge", "ann", 1, 20), signed_in("admin"))
-    hal.send(
-      Server.rounds.tick(as_seen(lodge), added_check(hal, "Taps", 5), "Rang Ann at the clinic")
-    )
+    tick_off(hal, lodge, added_check(hal, "Taps", 5), "Rang Ann at the clinic")
     move_clock(day * 8)
     office_hands_over(lodge)
 
@@ -79,7 +74,7 @@ test "idle days run on through a second handover, but not into the next family's
     office_hands_over(lodge, arrives: march(8))
     expect hal.send(Server.rounds.today()).can_wait[0].jobs[0].idle_days == 6
 
-    resident_of(lodge, "cy").send(Server.absences.record(as_seen(lodge, 2), trip(9, 30)))
+    record_absence(resident_of(lodge, "cy"), lodge, trip(9, 30))
     move_clock(day * 3)
     expect hal.send(Server.rounds.today()).can_wait[0].jobs[0].idle_days == 1
   })
@@ -92,8 +87,8 @@ test "a next family that only looks in on the day of the handover doesn't restar
     _ = added_check(hal, "Generator", 14)
     move_clock(day * 3)
     bo = next_family(lodge)
-    bo.send(Server.absences.come_home(as_seen(lodge, 1), Seen.of(running_absence(bo, lodge))))
-    bo.send(Server.absences.record(as_seen(lodge, 1), trip(4, 30)))
+    end_absence(bo, lodge)
+    record_absence(bo, lodge, trip(4, 30))
     expect hal.send(Server.rounds.today()).can_wait[0].jobs[0].idle_days == 3
   })
 }
@@ -114,8 +109,7 @@ test "a handover keeps an arrival that's recorded, but not the end of a leave" w
   kind = each(household.AbsenceKind.all)
   play(() => {
     (lodge, office) = (added_home("Lodge"), signed_in("admin"))
-    resident_of(lodge, "ann")
-      .send(Server.absences.record(as_seen(lodge), Plan { ..trip(1, 20), kind }))
+    record_absence(resident_of(lodge, "ann"), lodge, Plan { ..trip(1, 20), kind })
     office_hands_over(lodge)
     expected = if kind is :between_postings { some(march(20)) } else { none }
     expect running_absence(office, lodge).plan.returns == expected
@@ -136,14 +130,14 @@ test "the office hands over an occupied home, and later removes it" with scenari
     tab.click("Dates and checks")
     expect tab.is_visible("Empty from today")
 
-    hal.send(Server.rounds.tick(as_seen(lodge, 1), taps, "A leak", true))
+    tick_off(hal, lodge, taps, "A leak", is_problem: true)
+    ticking = Server.rounds.tick(as_seen(hal, lodge), taps)
     tab.back()
     tab.click("Remove home…")
     tab.click("Remove it")
     expect tab.address() == "/homes" and tab.count(css("tbody a")) == 0
     expect hal.send(Server.logbook.open_problems()).is_empty()
-    expect hal.send(Server.rounds.tick(as_seen(lodge, 1), taps)) fails e
-      and e.message == "That home has been removed."
+    expect hal.send(ticking) fails e and e.message == "That home has been removed."
   })
 }
 
@@ -189,11 +183,13 @@ test "a handover ends that home's requests, and whoever was waiting can then be 
 // 4th. On this day the office hands it over, and adds Bo. Returns the handyman and Bo's screen.
 fn villa_handed_over_on(day_of_month: Int) -> (TestClient, home_page.HomePage) {
   (hal, villa, office) = (handyman(), added_home("Villa"), signed_in("admin"))
-  hal.send(Server.absences.record(as_seen(villa), Plan { ..trip(1, 10), note: "In Lisbon" }))
-  _ = hal.send(Server.absences.set_notes(as_seen(villa), calls.Edit.of("", "They're often away.")))
+  record_absence(hal, villa, Plan { ..trip(1, 10), note: "In Lisbon" })
+  _ = hal.send(
+    Server.absences.set_notes(as_seen(hal, villa), calls.Edit.of("", "They're often away."))
+  )
   taps = added_check(hal, "Taps", 3)
   move_clock(day * 3)
-  hal.send(Server.rounds.tick(as_seen(villa), taps, "All clear."))
+  tick_off(hal, villa, taps, "All clear.")
   move_clock(day * (day_of_month - 4))
   office_hands_over(villa, arrives: march(22))
 
@@ -230,16 +226,14 @@ test "the office hands over such a home from its screen, as often as it needs"
   play(() => {
     (hal, villa) = (handyman(), added_home("Villa"))
     taps = added_check(hal, "Taps", 3)
-    hal.send(Server.absences.record(as_seen(villa), Plan { ..trip(1, 10), note: "In Lisbon" }))
+    record_absence(hal, villa, Plan { ..trip(1, 10), note: "In Lisbon" })
     tab = signed_in("admin").open_tab("/homes/{villa}/manage")
     for arrival in ["2027-03-22", ""] {
       tab.click("Hand over…")
       tab.type("The next family arrives, if that's known", arrival)
       tab.click("Hand it over")
       expect tab.is_visible("Villa is handed over.") and not tab.is_visible("Hand it over")
-      if arrival != "" {
-        hal.send(Server.rounds.tick(as_seen(villa, 1), taps, "Between the two"))
-      }
+      if arrival != "" { tick_off(hal, villa, taps, "Between the two") }
     }
 
     tab.click("Dates and checks")
@@ -254,7 +248,7 @@ test "a screen that showed nobody listed can't hand over a family that has come 
     lodge = added_home("Lodge")
     handing_over = Server.handover.hand_over(tenancy_of(lodge), none)
     ann = resident_of(lodge, "ann")
-    ann.send(Server.absences.record(as_seen(lodge), trip(1, 9)))
+    record_absence(ann, lodge, trip(1, 9))
     expect signed_in("admin").send(handing_over) fails e
       and e.message.contains("changed since you saw it")
     expect running_absence(ann, lodge).plan == trip(1, 9)
@@ -275,7 +269,7 @@ test "a handover with today as the arrival leaves the home occupied" with scenar
     (board, outlook) = (hal.send(Server.rounds.today()), hal.send(Server.planner.outlook()))
     expect board.visits.is_empty() and board.can_wait.is_empty()
     expect outlook.homes.is_empty() and outlook.homecomings.is_empty()
-    expect hal.send(Server.rounds.tick(as_seen(lodge.id, 1), listed_check(hal, "Taps").id)) fails e
+    expect tick_off(hal, lodge.id, listed_check(hal, "Taps").id) fails e
       and e.message == "Lodge is occupied, so it's off the rounds."
 
     office_adds(lodge.id, "bo")
@@ -289,10 +283,7 @@ test "the form says that today will do, even where a later arrival was recorded"
     with scenarios, test_tabs {
   play(() => {
     (hal, villa, _) = (handyman(), added_home("Villa"), invited("bo"))
-    hal.send(Server.absences.record(as_seen(villa), Plan {
-      ..trip(1, 20),
-      kind: :between_postings,
-    }))
+    record_absence(hal, villa, Plan { ..trip(1, 20), kind: :between_postings })
 
     tab = signed_in("admin").open_tab("/homes/{villa}/manage")
     tab.type("Add a resident", "bo (bo@example.com)")
@@ -314,7 +305,7 @@ test "a family that arrives at the handover restarts the idle days only by stayi
     office_hands_over(lodge.id, arrives: march(5))
     office_adds(lodge.id, "bo")
     move_clock(day * nights)
-    signed_in("bo").send(Server.absences.record(as_seen(lodge.id, 1), trip(5 + nights, 30)))
+    record_absence(signed_in("bo"), lodge.id, trip(5 + nights, 30))
     expect lodge.hal.send(Server.rounds.today()).can_wait[0].jobs[0].idle_days
       == if nights == 0 { 1 } else { 0 }
     expect signed_in("bo").send(Server.home_page.get(lodge.id)).jobs[0].idle_days == 0
@@ -326,7 +317,7 @@ test "a family that arrives at the handover restarts the idle days only by stayi
 fn Lodge.move_gap(self, leaves: Date) {
   gap = running_absence(@office, @id)
   moving = calls.Edit.of(gap.plan, Plan { ..gap.plan, leaves })
-  _ = @office.send(Server.absences.change(as_seen(@id, 1), gap.id, moving))
+  _ = @office.send(Server.absences.change(as_seen(@office, @id), gap.id, moving))
 }
 
 // The banner of the lodge's screen, and how Walk and Taps stand there.
@@ -340,10 +331,8 @@ test "late checks stay on the board when the gap's start is moved back" with sce
     lodge = lodge_on(10)
     office_hands_over(lodge.id)
     if is_recorded_anew {
-      home = as_seen(lodge.id, 1)
-      lodge.office.send(
-        Server.absences.cancel(home, Seen.of(running_absence(lodge.office, lodge.id)))
-      )
+      (home, gap) = (as_seen(lodge.office, lodge.id), running_absence(lodge.office, lodge.id))
+      lodge.office.send(Server.absences.cancel(home, Seen.of(gap)))
       lodge.office.send(Server.absences.record(home, trip(8, none)))
     } else {
       lodge.move_gap(march(8))
@@ -510,7 +499,7 @@ test "nothing that was begun before a handover is saved after it" (drawn: Circum
   play(() => {
     (hal, office, lodge) = (handyman(), signed_in("admin"), added_home("Lodge"))
     _ = added_check(hal, "Walk", 4)
-    hal.send(Server.absences.record(as_seen(lodge), trip(1, 20)))
+    record_absence(hal, lodge, trip(1, 20))
     move_clock(day * 9)
     if drawn.was_handed_over { office_hands_over(lodge, arrives: march(20)) }
 

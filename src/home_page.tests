@@ -2,7 +2,7 @@ import test_tabs { css }
 import server/scenarios { day, move_clock }
 import ./checks { CheckDetails }
 import ./rounds
-import ./scenes { added_check, as_seen, family_away, handyman, play }
+import ./scenes { added_check, family_away, handyman, play, tick_off }
 
 test "a resident sees how each check stands, and the handyman's notes" with scenarios, test_tabs {
   play(() => {
@@ -11,10 +11,10 @@ test "a resident sees how each check stands, and the handyman's notes" with scen
     (taps, pump) = (added_check(hal, "Taps", 5), added_check(hal, "Pump", 2))
     _ = (added_check(hal, "Roof", 30), added_check(hal, "Fridge", none, 2))
     move_clock(day)
-    hal.send(Server.rounds.tick(as_seen(lodge), pump, "It rattles.", true))
+    tick_off(hal, lodge, pump, "It rattles.", is_problem: true)
     move_clock(day)
-    hal.send(Server.rounds.tick(as_seen(lodge), taps, "All clear."))
-    hal.send(Server.rounds.tick(as_seen(villa), pump, "Next door's pump."))
+    tick_off(hal, lodge, taps, "All clear.")
+    tick_off(hal, villa, pump, "Next door's pump.")
     move_clock(day * 2)
 
     tab = ann.open_tab("/")
@@ -61,7 +61,7 @@ test "the handyman does a check early, and a long history comes in parts"
     (hal, (_, lodge)) = (handyman(), family_away("Lodge", "ann", 1, none))
     taps = added_check(hal, "Taps", 7)
     for _ in 0..9 {
-      hal.send(Server.rounds.tick(as_seen(lodge), taps))
+      tick_off(hal, lodge, taps)
       move_clock(day)
     }
 

@@ -1,10 +1,9 @@
 import test_tabs { css }
 import server/scenarios
-import ./absences
 import ./people
 import ./requests
 import ./scenes {
-  added_home, as_seen, family_away, first_request, id_of, invited, joined, play, resident_of,
+  added_home, family_away, first_request, id_of, invited, joined, play, record_absence, resident_of,
   set_calendar, signed_in, trip,
 }
 
@@ -89,7 +88,7 @@ test "the handyman's list says which homes are empty, and the office's doesn't"
   play(() => {
     (_, (lu, lodge), _) =
       (family_away("Annex", "al", 1, 9), family_away("Lodge", "lu", 20, 25), added_home("Mews"))
-    lu.send(Server.absences.record(as_seen(lodge), trip(4, 6)))
+    record_absence(lu, lodge, trip(4, 6))
     today = css("tbody tr > :nth-child(4)")
     expect invited("hal", :handyman).0.open_tab("/homes").texts(today)
       == ["Empty until Mar 9, 2027", "Occupied until Mar 4, 2027", "Occupied"]

@@ -11,6 +11,7 @@ import ./scenes {
   added_check, added_home, as_seen, handyman, march, mark_never_early, office_adds,
   office_hands_over, play, resident_of, running_absence,
 }
+import ./state { SeenHome }
 
 data ModelCheck { id: Text, wait: Int, lead: Int, is_marked: Bool }
 
@@ -33,6 +34,9 @@ data ModelHome {
 }
 
 fn date(days_in: Int) -> Date { march(1).plus_days(days_in) else panic("that's a date") }
+
+// The model counts the handovers itself, so the server refuses its calls if the counts differ.
+fn ModelHome.as_seen(self) -> SeenHome { SeenHome { id: @id, handovers: @handovers } }
 
 fn ModelHome.is_empty(self, today: Int) -> Bool { @trip is some(trip) and trip.0 <= today }
 
@@ -116,10 +120,8 @@ fn ModelHome.keeps_days_from_family(self) -> Bool {
 
 fn ModelHome.go_away(edit self, today: Int, leaves: Int, returns: Int) {
   if @trip is not none { return }
-  recording = Server.absences.record(as_seen(@id, @handovers), Plan {
-    leaves: date(leaves),
-    returns: date(returns),
-  })
+  recording =
+    Server.absences.record(@as_seen(), Plan { leaves: date(leaves), returns: date(returns) })
 
   if leaves == @last_return {
     expect @family.send(recording) fails e and e.message.contains("a night at home")
@@ -132,15 +134,13 @@ fn ModelHome.go_away(edit self, today: Int, leaves: Int, returns: Int) {
 
 fn ModelHome.come_home(edit self, today: Int) {
   if not @is_empty(today) { return }
-  @family.send(
-    Server.absences.come_home(as_seen(@id, @handovers), Seen.of(running_absence(@family, @id)))
-  )
+  @family.send(Server.absences.come_home(@as_seen(), Seen.of(running_absence(@family, @id))))
   if @trip?.0 != today { @last_return = today }
   @trip = none
 }
 
 fn ModelHome.tick(edit self, hal: TestClient, at: Int, check: ModelCheck, today: Int) {
-  ticking = Server.rounds.tick(as_seen(@id, @handovers), check.id)
+  ticking = Server.rounds.tick(@as_seen(), check.id)
   if @is_done[at] or not @is_empty(today) {
     expect hal.send(ticking) fails e and e.kind is :invalid
     return

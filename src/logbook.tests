@@ -2,17 +2,17 @@ import test_tabs { css }
 import server/scenarios { TestClient, day, move_clock }
 import ./checks
 import ./rounds
-import ./scenes { added_check, as_seen, family_away, first_tick_today, handyman, play }
+import ./scenes { added_check, family_away, first_tick_today, handyman, play, tick_off }
 
 // Returns the handyman and the Lodge's resident, after three ticks on two days.
 fn three_ticks() -> (TestClient, TestClient) {
   (hal, (ann, lodge)) = (handyman(), family_away("Lodge", "ann", 1, 20))
   (_, villa) = family_away("Villa", "bo", 1, 20)
   (taps, pump) = (added_check(hal, "Taps", 5), added_check(hal, "Pump", 2))
-  hal.send(Server.rounds.tick(as_seen(villa), taps, "Clear."))
+  tick_off(hal, villa, taps, "Clear.")
   move_clock(day)
-  hal.send(Server.rounds.tick(as_seen(lodge), pump, "It rattles.", true))
-  hal.send(Server.rounds.tick(as_seen(villa), pump, "Quiet."))
+  tick_off(hal, lodge, pump, "It rattles.", is_problem: true)
+  tick_off(hal, villa, pump, "Quiet.")
   (hal, ann)
 }
 

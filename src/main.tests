@@ -22,11 +22,9 @@ test "of two partners who record clashing dates at once, one is told" with scena
   simulate(only: [], () => play(() => {
     lodge = added_home("Lodge")
     ann = resident_of(lodge, "ann")
-    partners = [ann, partner_of(ann, lodge, "bo")]
-    replies = tasks.map_index(
-      2,
-      i => partners[i].post_call(Server.absences.record(as_seen(lodge), trip(5 + i, 20))),
-    )
+    (partners, home) = ([ann, partner_of(ann, lodge, "bo")], as_seen(ann, lodge))
+    replies =
+      tasks.map_index(2, i => partners[i].post_call(Server.absences.record(home, trip(5 + i, 20))))
     expect replies.count(reply => reply.contains("That runs into the absence")) == 1
     expect partners[0].send(Server.home_page.get(lodge)).upcoming.size == 1
   }))
@@ -36,7 +34,7 @@ test "of two handymen who tick off the same check at once, one is told" with sce
   simulate(only: [], () => play(() => {
     (crew, (ann, lodge)) =
       ([handyman(), invited("ivo", :handyman).0], family_away("Lodge", "ann", 1, 9))
-    ticking = Server.rounds.tick(as_seen(lodge), added_check(crew[0], "Taps", 1))
+    ticking = Server.rounds.tick(as_seen(ann, lodge), added_check(crew[0], "Taps", 1))
     replies = tasks.map_index(2, i => crew[i].post_call(ticking))
     expect replies.count(reply => reply.contains("has already ticked that off today")) == 1
     expect ann.send(Server.home_page.get(lodge)).history.size == 1
@@ -47,11 +45,12 @@ test "ticking off a whole card saves all or none, whatever else is ticked off at
     with scenarios {
   simulate(only: [], () => play(() => {
     (lodge, (ivo, _)) = (lodge_on(5), invited("ivo", :handyman))
-    (all, taps) = (Server.rounds.tick_all(lodge.card()), listed_check(ivo, "Taps").id)
+    all = Server.rounds.tick_all(lodge.card())
+    taps = Server.rounds.tick(as_seen(ivo, lodge.id), listed_check(ivo, "Taps").id)
     replies = tasks.map_index(3, i => match i {
       0 => lodge.hal.post_call(all)
       1 => ivo.post_call(all)
-      else => ivo.post_call(Server.rounds.tick(as_seen(lodge.id), taps))
+      else => ivo.post_call(taps)
     })
 
     refused = replies.map(it => it.contains("nothing was ticked off") or it.contains("already"))
@@ -67,8 +66,8 @@ test "ticking off a whole card saves all or none, whatever else is ticked off at
 test "a tick that races an early return is either kept or refused" with scenarios {
   simulate(only: [], () => play(() => {
     (hal, (ann, lodge)) = (handyman(), family_away("Lodge", "ann", 1, 9))
-    ticking = Server.rounds.tick(as_seen(lodge), added_check(hal, "Taps", 1))
-    returning = Server.absences.come_home(as_seen(lodge), Seen.of(running_absence(ann, lodge)))
+    ticking = Server.rounds.tick(as_seen(hal, lodge), added_check(hal, "Taps", 1))
+    returning = Server.absences.come_home(as_seen(ann, lodge), Seen.of(running_absence(ann, lodge)))
     replies = tasks.map_index(2, i => if i == 0 {
       hal.post_call(ticking)
     } else {
@@ -123,7 +122,8 @@ test "of an agreement and a handover that come at once, one is refused" with sce
 test "an absence or a tick that races a handover never reaches the next family" with scenarios {
   simulate(only: [], () => play(() => {
     lodge = lodge_with_neighbors()
-    (hal, home, taps) = (lodge.hal, as_seen(lodge.id), listed_check(lodge.hal, "Taps").id)
+    hal = lodge.hal
+    (home, taps) = (as_seen(hal, lodge.id), listed_check(hal, "Taps").id)
     handing_over = Server.handover.hand_over(tenancy_of(lodge.id), march(20))
     replies = tasks.map_index(3, i => match i {
       0 => hal.post_call(Server.absences.record(home, trip(25, 31)))
@@ -167,7 +167,7 @@ test "a board that's left open turns over at the embassy's midnight" with scenar
 test "moving the time zone west doesn't make a finished check due again" with scenarios {
   play(() => {
     (hal, (_, lodge)) = (handyman(), family_away("Lodge", "ann", 1, 9))
-    ticking = Server.rounds.tick(as_seen(lodge), added_check(hal, "Taps", 1))
+    ticking = Server.rounds.tick(as_seen(hal, lodge), added_check(hal, "Taps", 1))
     move_clock(day * 2)
     hal.send(ticking)
     set_calendar("Pacific/Honolulu")  // It's still yesterday there.
@@ -206,7 +206,7 @@ test "the rounds are the same after a crash or a power cut" with scenarios {
     hal = busy_week()
     lodge = copy hal.send(Server.rounds.today()).visits[0]
     same_call = hal.with_header("idempotency-key", "k1")
-    ticking = Server.rounds.tick(as_seen(lodge.id), lodge.jobs[0].check_id, "Clear.")
+    ticking = Server.rounds.tick(lodge.as_seen, lodge.jobs[0].check_id, "Clear.")
     same_call.send(ticking)
     before = hal.send(Server.rounds.today())
     if is_power_cut { power_loss() } else { kill() }

@@ -2,14 +2,13 @@ import calls { Seen }
 import random
 import test_tabs { css }
 import server/scenarios { TestClient, day, kill, move_clock, start }
-import ./absences
 import ./checks
 import ./home_page
 import ./logbook
-import ./rounds
 import ./scenes {
-  added_check, added_home, as_seen, busy_week, family_away, handyman, listed_check, lodge_on, march,
-  mark_never_early, office_hands_over, play, resident_of, set_calendar, signed_in, to_do, trip,
+  added_check, added_home, busy_week, family_away, handyman, listed_check, lodge_on, march,
+  mark_never_early, office_hands_over, play, record_absence, resident_of, set_calendar, signed_in,
+  tick_off, to_do, trip,
 }
 
 test "the planner charts each empty home, and lists what's needed before each return"
@@ -78,7 +77,7 @@ test "a Monday return is made ready on Friday, and each day's rounds are as plan
   play(() => {
     set_calendar(none, [:saturday, :sunday])
     (hal, (ann, lodge)) = (handyman(), family_away("Lodge", "ann", 2, 15))
-    ann.send(Server.absences.record(as_seen(lodge), trip(17, 26)))
+    record_absence(ann, lodge, trip(17, 26))
     ids = Map.of(
       [("Taps", added_check(hal, "Taps", 4)), ("Fridge", added_check(hal, "Fridge", none, 1))],
       it => it,
@@ -91,7 +90,7 @@ test "a Monday return is made ready on Friday, and each day's rounds are as plan
       names = planned.first_where(visit => visit.day == march(date))?.checks else []
       expect to_do(hal) == names.map(name => "Lodge: {name}")
       for name in names {
-        hal.send(Server.rounds.tick(as_seen(lodge), ids.get(name) else panic("it's listed")))
+        tick_off(hal, lodge, ids.get(name) else panic("it's listed"))
       }
 
       move_clock(day)
@@ -209,7 +208,7 @@ test "a return names a burst pipe, and isn't ready until that's put right"
   play(() => {
     lodge = lodge_on(15)
     taps = listed_check(lodge.hal, "Taps").id
-    lodge.hal.send(Server.rounds.tick(as_seen(lodge.id), taps, "Burst pipe, water is off", true))
+    tick_off(lodge.hal, lodge.id, taps, "Burst pipe, water is off", is_problem: true)
     move_clock(day * 4)
     (board, plan) = (lodge.hal.open_tab("/rounds"), lodge.hal.open_tab("/planner"))
     board.click("Tick off all at Lodge")
@@ -241,9 +240,7 @@ test "it names a problem from before a handover, which nobody else is shown"
     with scenarios, test_tabs {
   play(() => {
     (lodge, office) = (lodge_on(10), signed_in("admin"))
-    lodge.hal.send(
-      Server.rounds.tick(as_seen(lodge.id), listed_check(lodge.hal, "Taps").id, "Leak", true)
-    )
+    lodge.tick("Taps", "Leak", is_problem: true)
     office_hands_over(lodge.id, arrives: march(12))
     for screen in ["rounds", "planner"] {
       tab = lodge.hal.open_tab("/{screen}")
@@ -266,12 +263,11 @@ test "each return and card goes by the problems that are open at its own home" (
     var rng = random.new(seed), open = List<OpenProblem>(), date = 1
     (hal, office) = (handyman(), signed_in("admin"))
     ids = ["Lodge", "Villa"].map(name => added_home(name))
-    for id in ids { hal.send(Server.absences.record(as_seen(id), trip(1, 8))) }
+    for id in ids { record_absence(hal, id, trip(1, 8)) }
     for step in 0..6 {
       (home, name) = (rng.below(2), "Check {6 - step}")
-      at_home = hal.send(Server.home_page.get(ids[home])).as_seen
       (is_problem, note) = (rng.below(3) > 0, "Note {step}")
-      hal.send(Server.rounds.tick(at_home, added_check(hal, name, 30), note, is_problem))
+      tick_off(hal, ids[home], added_check(hal, name, 30), note, is_problem)
       weekday = ["Mon", "Tue", "Wed", "Thu", "Fri", "Sat"][date - 1]
       if is_problem {
         open.push(OpenProblem { home, note, line: "{name}, {weekday}, Mar {date}: {note}" })
@@ -295,10 +291,9 @@ test "each return and card goes by the problems that are open at its own home" (
     }
 
     // This gives each home a card today, and the lodge a second return.
-    (last, seen) =
-      (added_check(hal, "Last", 30), ids.map(id => hal.send(Server.home_page.get(id)).as_seen))
-    for home in seen { hal.send(Server.rounds.tick(home, last)) }
-    hal.send(Server.absences.record(seen[0], trip(20, 22)))
+    last = added_check(hal, "Last", 30)
+    for id in ids { tick_off(hal, id, last) }
+    record_absence(hal, ids[0], trip(20, 22))
 
     (board, plan) = (hal.open_tab("/rounds"), hal.open_tab("/planner"))
     for (tab, homes) in [(board, [0, 1][..]), (plan, [0, 1, 0][..])] {

@@ -11,14 +11,14 @@ import ./scenes {
 
 // Expects that Bo has no home, and is turned away from the Lodge just as a neighbor is.
 fn Lodge.expect_bo_outside(self) {
-  (bo, cy) = (signed_in("bo"), signed_in("cy"))
+  (bo, cy, home) = (signed_in("bo"), signed_in("cy"), as_seen(@ann, @id))
   expect bo.send(Server.account.me()).home_id is none
   for outsider in [bo, cy] {
     refusal = "That home isn't yours to see, has changed hands or has been removed."
     expect outsider.send(Server.home_page.get(@id)) fails e
       and e.kind is :not_found
       and e.message == refusal
-    expect outsider.send(Server.absences.record(as_seen(@id), trip(25, 28))) fails e
+    expect outsider.send(Server.absences.record(home, trip(25, 28))) fails e
       and e.kind is :not_found
       and e.message == refusal
   }

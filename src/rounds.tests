@@ -1,10 +1,10 @@
 import test_tabs { becomes_true, css, wait }
 import server/scenarios { day, kill, move_clock, start }
-import ./absences
 import ./checks { CheckDetails }
 import ./scenes {
-  added_check, as_seen, busy_week, family_away, first_tick_today, handyman, invited, listed_check,
-  lodge_on, march, mark_never_early, play, running_absence, signed_in, to_do, trip,
+  added_check, as_seen, busy_week, end_absence, family_away, first_tick_today, handyman, invited,
+  listed_check, lodge_on, march, mark_never_early, play, record_absence, signed_in, tick_off, to_do,
+  trip,
 }
 
 test "a month of rounds follows each house's idle days, and ends before each return"
@@ -17,7 +17,7 @@ test "a month of rounds follows each house's idle days, and ends before each ret
     for date in 1..=24 {
       for home in hal.send(Server.rounds.today()).visits {
         for job in home.jobs.filter(it => it.is_to_do()) {
-          hal.send(Server.rounds.tick(as_seen(home.id), job.check_id))
+          tick_off(hal, home.id, job.check_id)
           done.push("{date} {home.name} {job.name}")
         }
       }
@@ -39,9 +39,9 @@ test "an early return takes a home off the rounds, and a late tick there is refu
     (_, taps) = (family_away("Villa", "bo", 1, 25), added_check(hal, "Taps", 2))
     move_clock(day * 3)
     expect to_do(hal) == ["Lodge: Taps", "Villa: Taps"]
-    ann.send(Server.absences.come_home(as_seen(lodge), Seen.of(running_absence(ann, lodge))))
+    end_absence(ann, lodge)
     expect to_do(hal) == ["Villa: Taps"] and hal.send(Server.rounds.today()).can_wait.is_empty()
-    expect hal.send(Server.rounds.tick(as_seen(lodge), taps)) fails e
+    expect tick_off(hal, lodge, taps) fails e
       and e.message == "Lodge is occupied, so it's off the rounds."
   })
 }
@@ -49,8 +49,8 @@ test "an early return takes a home off the rounds, and a late tick there is refu
 test "a tick from an earlier absence doesn't count against the next" with scenarios {
   play(() => {
     (hal, (ann, lodge)) = (handyman(), family_away("Lodge", "ann", 1, 3))
-    ann.send(Server.absences.record(as_seen(lodge), trip(6, 30)))
-    hal.send(Server.rounds.tick(as_seen(lodge), added_check(hal, "Taps", 4)))
+    record_absence(ann, lodge, trip(6, 30))
+    tick_off(hal, lodge, added_check(hal, "Taps", 4))
     move_clock(day * 6)
     taps = copy hal.send(Server.rounds.today()).can_wait[0].jobs[0]
     expect taps.idle_days == 1 and taps.next == march(10)
@@ -64,15 +64,14 @@ test "a check that's only for some homes isn't due or ticked at the others" with
     pool = hal.send(Server.checks.add(CheckDetails { name: "Pool", wait: 1, only_at: [villa] }))
     move_clock(day)
     expect to_do(hal) == ["Villa: Pool"]
-    expect hal.send(Server.rounds.tick(as_seen(lodge), pool)) fails e
-      and e.message == "Lodge doesn't need that check."
+    expect tick_off(hal, lodge, pool) fails e and e.message == "Lodge doesn't need that check."
   })
 }
 
 test "a tick is made once a day, by the handyman, and undone only that day" with scenarios {
   play(() => {
     (hal, (ann, lodge)) = (handyman(), family_away("Lodge", "ann", 1, 20))
-    ticking = Server.rounds.tick(as_seen(lodge), added_check(hal, "Taps", 1))
+    ticking = Server.rounds.tick(as_seen(hal, lodge), added_check(hal, "Taps", 1))
     move_clock(day)
     expect ann.send(ticking) fails e and e.kind is :forbidden
     hal.send(ticking)
@@ -292,7 +291,7 @@ test "it's refused once a second handyman has ticked one off" with scenarios {
   play(() => {
     (lodge, (ivo, _)) = (lodge_on(5), invited("ivo", :handyman))
     seen = lodge.card()
-    ivo.send(Server.rounds.tick(as_seen(lodge.id), listed_check(ivo, "Taps").id))
+    tick_off(ivo, lodge.id, listed_check(ivo, "Taps").id)
     expect lodge.hal.send(Server.rounds.tick_all(seen)) fails e and e.message == card_changed
     expect lodge.logged() == ["Taps by ivo"]
   })
@@ -301,8 +300,8 @@ test "it's refused once a second handyman has ticked one off" with scenarios {
 test "it's refused once the family is home" with scenarios {
   play(() => {
     lodge = lodge_on(5)
-    (seen, absence) = (lodge.card(), running_absence(lodge.ann, lodge.id))
-    lodge.ann.send(Server.absences.come_home(as_seen(lodge.id), Seen.of(absence)))
+    seen = lodge.card()
+    end_absence(lodge.ann, lodge.id)
     expect lodge.hal.send(Server.rounds.tick_all(seen)) fails e
       and e.message == "Lodge is occupied, so it's off the rounds."
     expect lodge.logged().is_empty()
@@ -379,10 +378,9 @@ test "he's told why a press was refused, even if its button has gone by then"
     tab.set_network(:late_request(5s))
     tab.click("Tick off all at Lodge")
     if is_family_home {
-      absence = running_absence(lodge.ann, lodge.id)
-      lodge.ann.send(Server.absences.come_home(as_seen(lodge.id), Seen.of(absence)))
+      end_absence(lodge.ann, lodge.id)
     } else {
-      ivo.send(Server.rounds.tick(as_seen(lodge.id), listed_check(ivo, "Taps").id))
+      tick_off(ivo, lodge.id, listed_check(ivo, "Taps").id)
     }
 
     reason = if is_family_home {

@@ -112,9 +112,6 @@ pub fn added_home(name: Str) -> Text {
   signed_in("admin").send(Server.homes.add(HomeDetails { name }))
 }
 
-// A home as its screen shows it after that many handovers.
-pub fn as_seen(id: Str, handovers: Int = 0) -> SeenHome { SeenHome { id, handovers } }
-
 pub fn home_named(name: Str) -> Text {
   listed = signed_in("admin").send(Server.homes.list())
   listed.first_where(home => home.name == name)?.id else panic("the office has added it")
@@ -131,6 +128,11 @@ pub fn resident_of(home_id: Str, name: Str) -> TestClient {
   (resident, _) = invited(name)
   office_adds(home_id, name)
   resident
+}
+
+// A home as this person's screen has it now, which any call for its family has to name.
+pub fn as_seen(client: TestClient, home_id: Str) -> SeenHome {
+  client.send(Server.home_page.get(home_id)).as_seen
 }
 
 // The oldest request on a family's screen.
@@ -153,16 +155,28 @@ pub fn waiting(office: TestClient) -> List<Text> {
   everyone.filter(person => person.waiting is not none).map(it => "{it.name} at {it.home}")
 }
 
+// ## Absences
+
+pub fn record_absence(client: TestClient, home_id: Str, plan: Plan) {
+  client.send(Server.absences.record(as_seen(client, home_id), plan))
+}
+
 // Adds a home whose resident is away on these days of March.
 pub fn family_away(home: Str, name: Str, leaves: Int, returns: Int?) -> (TestClient, Text) {
   home_id = added_home(home)
   resident = resident_of(home_id, name)
-  resident.send(Server.absences.record(as_seen(home_id), trip(leaves, returns)))
+  record_absence(resident, home_id, trip(leaves, returns))
   (resident, home_id)
 }
 
 pub fn running_absence(client: TestClient, home_id: Str) -> Absence {
   client.send(Server.home_page.get(home_id)).current else panic("the home is occupied")
+}
+
+// As "We're home now" does.
+pub fn end_absence(client: TestClient, home_id: Str) {
+  running = Seen.of(running_absence(client, home_id))
+  client.send(Server.absences.come_home(as_seen(client, home_id), running))
 }
 
 // ## Handovers
@@ -198,6 +212,16 @@ pub fn mark_never_early(hal: TestClient, name: Str) {
   ListedCheck { id, details } = listed_check(hal, name)
   marked = CheckDetails { ..details, is_never_early: true }
   _ = hal.send(Server.checks.update(id, Edit.of(details, marked)))
+}
+
+pub fn tick_off(
+  hal: TestClient,
+  home_id: Str,
+  check_id: Str,
+  note: Note = "",
+  is_problem: Bool = false,
+) {
+  hal.send(Server.rounds.tick(as_seen(hal, home_id), check_id, note, is_problem))
 }
 
 // What's left to do today, as in "Lodge: Taps".
@@ -240,7 +264,7 @@ pub fn ann_at_home() -> Lodge {
 
 pub fn ann_away(leaves: Int, returns: Int?) -> Lodge {
   lodge = ann_at_home()
-  lodge.ann.send(Server.absences.record(as_seen(lodge.id), trip(leaves, returns)))
+  record_absence(lodge.ann, lodge.id, trip(leaves, returns))
   lodge
 }
 
@@ -269,8 +293,7 @@ pub fn lodge_with_neighbors() -> Lodge {
 }
 
 pub fn Lodge.tick(self, name: Str, note: Note = "", is_problem: Bool = false) {
-  home = @hal.send(Server.home_page.get(@id)).as_seen
-  @hal.send(Server.rounds.tick(home, listed_check(@hal, name).id, note, is_problem))
+  tick_off(@hal, @id, listed_check(@hal, name).id, note, is_problem)
 }
 
 pub fn Lodge.card(self) -> Seen<ChecksLeft> {

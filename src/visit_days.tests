@@ -8,8 +8,8 @@ import ./home_page
 import ./rounds
 import ./scenes {
   Lodge, added_check, added_home, ann_away, as_seen, family_away, handyman, lodge_on, march,
-  mark_never_early, next_family, office_adds, office_hands_over, play, resident_of, running_absence,
-  set_calendar, to_do, trip,
+  mark_never_early, next_family, office_adds, office_hands_over, play, record_absence, resident_of,
+  running_absence, set_calendar, tick_off, to_do, trip,
 }
 
 const listed = css("#visit-days li")
@@ -69,9 +69,9 @@ test "a family that's at home gets four weeks of the absences to come" with scen
   play(() => {
     lodge = lodge_on(1)
     (ann, id) = (lodge.ann, lodge.id)
-    ann.send(Server.absences.cancel(as_seen(id), Seen.of(running_absence(ann, id))))
-    ann.send(Server.absences.record(as_seen(id), trip(21, none)))
-    ann.send(Server.absences.record(as_seen(id), trip(10, 18)))
+    ann.send(Server.absences.cancel(as_seen(ann, id), Seen.of(running_absence(ann, id))))
+    record_absence(ann, id, trip(21, none))
+    record_absence(ann, id, trip(10, 18))
     expect days_for(ann, id) == [14, 17, 25]
     move_clock(day)
     expect days_for(ann, id) == [14, 17, 25, 29]
@@ -178,7 +178,7 @@ test "only the handyman gets days that count from before a handover" with scenar
   play(() => {
     lodge = lodge_on(3)
     bo = next_family(lodge.id, arrives: march(12))
-    bo.send(Server.absences.record(as_seen(lodge.id, 1), trip(20, 26)))
+    record_absence(bo, lodge.id, trip(20, 26))
     expect days_for(lodge.hal, lodge.id) == [5, 9, 11, 24, 25]
 
     // The later absence's days alone would be a list with some missing.
@@ -197,7 +197,7 @@ test "a new family's own trip has its days once they've spent a night at home" w
     move_clock(day)
     bo = next_family(lodge.id, arrives: march(5))
     expect days_for(bo, lodge.id) == []
-    bo.send(Server.absences.record(as_seen(lodge.id, 1), trip(leaves, 13)))
+    record_absence(bo, lodge.id, trip(leaves, 13))
     expect days_for(bo, lodge.id) == if leaves == 6 { some([10, 12]) } else { none }
   })
 }
@@ -226,12 +226,7 @@ test "a check for the return has no day to give, if a hidden tick or date could 
     (hal, (_, lodge)) = (handyman(), family_away("Lodge", "ann", 1, 20))
     set_calendar(none, [:saturday, :sunday])
     move_clock(day * 4)
-    hal.send(
-      Server.rounds.tick(
-        as_seen(lodge),
-        added_check(hal, "Fridge", none, schedule.LeadDays.of(lead)),
-      )
-    )
+    tick_off(hal, lodge, added_check(hal, "Fridge", none, schedule.LeadDays.of(lead)))
     expect days_for(next_family(lodge, arrives: march(arrives)), lodge)
       == if is_clear { some([8]) } else { none }
     expect days_for(hal, lodge) == if is_clear { some([8]) } else { some([]) }
@@ -246,13 +241,13 @@ test "a hidden tick that's dated after the handover never makes a list wrong" wi
     (hal, (_, lodge)) = (handyman(), family_away("Lodge", "ann", 1, 20))
     move_clock(day * 4 + 90m)
     set_calendar(zone)
-    hal.send(Server.rounds.tick(as_seen(lodge), added_check(hal, "Walk", 4)))
+    tick_off(hal, lodge, added_check(hal, "Walk", 4))
     set_calendar("Pacific/Pago_Pago")  // It's 23:30 on the 4th there.
     bo = next_family(lodge, arrives: march(4))
-    bo.send(Server.absences.record(as_seen(lodge, 1), trip(5, 12)))
+    record_absence(bo, lodge, trip(5, 12))
     expect days_for(hal, lodge) == [ticked_on + 4] and days_for(bo, lodge) is none
     _ = bo.send(
-      Server.absences.change(as_seen(lodge, 1), 1, calls.Edit.of(trip(5, 12), trip(6, 12)))
+      Server.absences.change(as_seen(bo, lodge), 1, calls.Edit.of(trip(5, 12), trip(6, 12)))
     )
     expect days_for(hal, lodge) == [10] and days_for(bo, lodge) == [10]
   })
