@@ -1,4 +1,5 @@
 import calls { Edit, Seen }
+import test_tabs { css }
 import server/access_test { Customer }
 import server/scenarios { Reply, TestClient, anonymous, day, move_clock }
 import server/two_worlds
@@ -267,6 +268,18 @@ test "someone who is taken off a home can't see it any more" with scenarios {
     expect bo.send(Server.home_page.get(lodge)).current is not none
     office.send(Server.homes.move_out(lodge, id_of(office, "bo")))
     expect bo.send(Server.home_page.get(lodge)) fails e and e.kind is :not_found
+  })
+}
+
+test "a visitor is asked to sign in, and a resident is kept off the board"
+    with scenarios, test_tabs {
+  play(() => {
+    (ann, lodge) = family_away("Lodge", "ann", 1, 9)
+    expect anonymous().send(Server.home_page.get(lodge)) fails e and e.kind is :signed_out
+    expect ann.open_tab("/").texts(css("nav a")) == ["My home"]
+    for screen in ["rounds", "planner", "logbook", "checks"] {
+      expect ann.open_tab("/{screen}").has_text(css("h1"), "Only the handyman")
+    }
   })
 }
 

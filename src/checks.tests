@@ -1,10 +1,7 @@
 import test_tabs { css, role }
 import server/scenarios { kill, start }
 import ./home_page
-import ./scenes {
-  added_check, added_home, family_away, handyman, joined, listed_check, lodge_on, march, play,
-  signed_in,
-}
+import ./scenes { added_check, added_home, family_away, handyman, joined, listed_check, lodge_on, march, play, signed_in }
 
 test "the handyman adds a check, limits it to one home and removes it" with scenarios, test_tabs {
   play(() => {

@@ -7,12 +7,7 @@ import ./home_page
 import ./logbook
 import ./planner
 import ./rounds
-import ./scenes {
-  Lodge, added_check, added_home, as_seen, end_absence, family_away, first_request, handyman,
-  home_named, invited, listed_check, lodge_on, lodge_with_neighbors, march, next_family,
-  office_adds, office_hands_over, play, record_absence, resident_of, running_absence, set_calendar,
-  signed_in, tenancy_of, tick_off, to_do, trip, waiting,
-}
+import ./scenes { Lodge, added_check, added_home, as_seen, end_absence, family_away, first_request, handyman, home_named, invited, listed_check, lodge_on, lodge_with_neighbors, march, next_family, office_adds, office_hands_over, play, record_absence, resident_of, running_absence, set_calendar, signed_in, tenancy_of, tick_off, to_do, trip, waiting }
 
 test "a handover keeps the idle days running, and hides the last family's past"
     with scenarios, test_tabs {

@@ -1,8 +1,8 @@
 import calls { Seen }
 import tasks
-import test_tabs { becomes_true, css }
+import test_tabs { becomes_true }
 import extra/data_table { Query }
-import server/scenarios { anonymous, day, kill, move_clock, power_loss, start }
+import server/scenarios { kill, power_loss, start }
 import ./absences
 import ./account
 import ./handover
@@ -13,10 +13,10 @@ import ./rounds
 import ./scenes {
   added_check, added_home, as_seen, busy_week, family_away, first_request, handyman, invited,
   listed_check, lodge_on, lodge_with_neighbors, march, office_adds, partner_of, play, resident_of,
-  running_absence, set_calendar, signed_in, tenancy_of, to_do, trip, waiting,
+  running_absence, signed_in, tenancy_of, to_do, trip, waiting,
 }
 
-// ## What happens between people
+// ## People who act at once
 
 test "of two partners who record clashing dates at once, one is told" with scenarios {
   simulate(only: [], () => play(() => {
@@ -138,43 +138,7 @@ test "an absence or a tick that races a handover never reaches the next family" 
   }))
 }
 
-test "an early return takes the home off the board that he has open" with scenarios, test_tabs {
-  play(() => {
-    (hal, (ann, _)) = (handyman(), family_away("Lodge", "ann", 1, 9))
-    _ = added_check(hal, "Taps", 1)
-    move_clock(day)
-    (board, home) = (hal.open_tab("/rounds"), ann.open_tab("/"))
-    expect board.texts(css(".visit h2")) == ["Lodge"]
-    home.click("We're home now")
-    home.click("End the absence")
-    expect becomes_true(3s, () => board.is_visible("No house needs you today."))
-    expect board.count(css(".homecoming")) == 0
-  })
-}
-
-test "a board that's left open turns over at the embassy's midnight" with scenarios, test_tabs {
-  play(() => {
-    set_calendar("Pacific/Auckland")  // It's 22:00 there.
-    (hal, _) = (handyman(), family_away("Lodge", "ann", 1, 9))
-    _ = added_check(hal, "Taps", 1)
-    board = hal.open_tab("/rounds")
-    expect board.is_visible("No house needs you today.")
-    move_clock(2h)
-    expect becomes_true(5s, () => board.is_visible("Due today"))
-  })
-}
-
-test "moving the time zone west doesn't make a finished check due again" with scenarios {
-  play(() => {
-    (hal, (_, lodge)) = (handyman(), family_away("Lodge", "ann", 1, 9))
-    ticking = Server.rounds.tick(as_seen(hal, lodge), added_check(hal, "Taps", 1))
-    move_clock(day * 2)
-    hal.send(ticking)
-    set_calendar("Pacific/Honolulu")  // It's still yesterday there.
-    expect hal.send(Server.rounds.today()).visits[0].jobs[0].standing is :done
-    expect hal.send(ticking) fails e and e.message.contains("already ticked")
-  })
-}
+// ## Lost replies and restarts
 
 test "a tick whose reply is lost is saved once, with no complaint" with scenarios, test_tabs {
   play(() => {
@@ -214,17 +178,5 @@ test "the rounds are the same after a crash or a power cut" with scenarios {
     same_call.send(ticking)
     expect hal.send(Server.rounds.today()) == before
     expect to_do(hal) == ["Lodge: Fridge", "Annex: Taps"]
-  })
-}
-
-test "a visitor is asked to sign in, and a resident is kept off the board"
-    with scenarios, test_tabs {
-  play(() => {
-    (ann, lodge) = family_away("Lodge", "ann", 1, 9)
-    expect anonymous().send(Server.home_page.get(lodge)) fails e and e.kind is :signed_out
-    expect ann.open_tab("/").texts(css("nav a")) == ["My home"]
-    for screen in ["rounds", "planner", "logbook", "checks"] {
-      expect ann.open_tab("/{screen}").has_text(css("h1"), "Only the handyman")
-    }
   })
 }

@@ -4,10 +4,7 @@ import ./absences
 import ./home_page
 import ./people
 import ./roles
-import ./scenes {
-  Lodge, as_seen, first_request, home_named, id_of, invited, lodge_with_neighbors, office_adds,
-  play, signed_in, trip, waiting,
-}
+import ./scenes { Lodge, as_seen, first_request, home_named, id_of, invited, lodge_with_neighbors, office_adds, play, signed_in, trip, waiting }
 
 // Expects that Bo has no home, and is turned away from the Lodge just as a neighbor is.
 fn Lodge.expect_bo_outside(self) {

@@ -1,7 +1,7 @@
 // What the scenes share. A scene runs the real main on a simulated network, disk and clock, and
 // starts on Monday, March 1, 2027. No other test file exports a helper.
 import calls { Edit, Seen }
-import test_tabs { BrowserTab }
+import test_tabs { BrowserTab, css }
 import time { Date }
 import extra/data_table { Query }
 import server/scenarios {
@@ -235,6 +235,15 @@ pub fn first_tick_today(hal: TestClient) -> Entry {
   ticked =
     hal.send(Server.rounds.today()).visits.flat_map(home => home.jobs.filter_map(job => job.done))
   ticked.first() else panic("nothing has been ticked off")
+}
+
+// The names and badges on the board's cards, above "While you're there" and below it.
+pub const listed_first = css(".visit > .list .title > *")
+pub const listed_extras = css(".extras .title > *")
+
+// The days of the month on which a home's screen says that the handyman is coming.
+pub fn days_for(client: TestClient, home_id: Str) -> List<Int>? {
+  client.send(Server.home_page.get(home_id)).visit_days.map(days => days.map(it => Int(it.day)))
 }
 
 // It's Monday the 8th when this returns. The taps can wait 5 days, and the fridge is for the eve of

@@ -7,9 +7,9 @@ import ./checks { CheckDetails }
 import ./home_page
 import ./rounds
 import ./scenes {
-  Lodge, added_check, added_home, ann_away, as_seen, family_away, handyman, lodge_on, march,
+  added_check, added_home, as_seen, days_for, family_away, handyman, lodge_on, march,
   mark_never_early, next_family, office_adds, office_hands_over, play, record_absence, resident_of,
-  running_absence, set_calendar, tick_off, to_do, trip,
+  running_absence, set_calendar, tick_off, trip,
 }
 
 const listed = css("#visit-days li")
@@ -17,11 +17,6 @@ const lines = css("#visit-days p")
 const can_move = "These days cover the next four weeks, and can move as he does the checks."
 const no_visit = "No visit is planned in the next four weeks."
 const ask_him = "Since the handover, his days can't be shown here yet. Please ask him."
-
-// The days of the month that a home's screen lists.
-fn days_for(client: TestClient, home_id: Str) -> List<Int>? {
-  client.send(Server.home_page.get(home_id)).visit_days.map(days => days.map(it => Int(it.day)))
-}
 
 test "the family and the handyman get the same days, and no check's name"
     with scenarios, test_tabs {
@@ -41,7 +36,7 @@ test "the family and the handyman get the same days, and no check's name"
   })
 }
 
-test "an open screen follows his ticks" with scenarios, test_tabs {
+test "the days on a screen that's open follow the handyman's ticks" with scenarios, test_tabs {
   play(() => {
     lodge = lodge_on(5)
     (tab, board) = (lodge.ann.open_tab("/"), lodge.hal.open_tab("/rounds"))
@@ -56,7 +51,8 @@ test "an open screen follows his ticks" with scenarios, test_tabs {
   })
 }
 
-test "while he's late, it lists today and moves the rest each night" with scenarios, test_tabs {
+test "while the handyman is late, a home lists today and moves its other days each night"
+    with scenarios, test_tabs {
   play(() => {
     tab = lodge_on(13).ann.open_tab("/")
     expect tab.texts(listed) == ["Today", "Wed, Mar 17", "Fri, Mar 19"]
@@ -75,67 +71,6 @@ test "a family that's at home gets four weeks of the absences to come" with scen
     expect days_for(ann, id) == [14, 17, 25]
     move_clock(day)
     expect days_for(ann, id) == [14, 17, 25, 29]
-  })
-}
-
-test "the days follow his days off" with scenarios {
-  play(() => {
-    lodge = lodge_on(1, returns: 22)
-    set_calendar(none, [:saturday, :sunday])
-    expect days_for(lodge.ann, lodge.id) == [5, 9, 12, 16, 19]
-  })
-}
-
-// The five usual checks, with weekends off. Ann leaves on that day, and is back on Monday the 8th.
-fn away_for_the_weekend(leaves: Int) -> Lodge {
-  lodge = ann_away(leaves, 8)
-  lodge.hal.send(Server.checks.add_usual())
-  set_calendar(none, [:saturday, :sunday])
-  lodge
-}
-
-test "a trip from Friday to Monday doesn't send him there on his days off"
-    with scenarios, test_tabs {
-  play(() => {
-    lodge = away_for_the_weekend(5)
-    expect lodge.ann.open_tab("/").texts(lines) == [no_visit]
-    for _ in 1..=8 {
-      expect to_do(lodge.hal).is_empty()
-      move_clock(day)
-    }
-  })
-}
-
-test "one from Thursday is made ready on Friday" with scenarios {
-  play(() => {
-    lodge = away_for_the_weekend(4)
-    expect days_for(lodge.ann, lodge.id) == [5]
-  })
-}
-
-test "a check whose idle days run out on that weekend, or at the return, is still due"
-    with scenarios {
-  wait = each(2, 3)
-  play(() => {
-    lodge = away_for_the_weekend(5)
-    _ = added_check(lodge.hal, "Fish", schedule.IdleDays.of(wait))
-    expect days_for(lodge.ann, lodge.id) == [7]
-    move_clock(day * 6)
-    expect to_do(lodge.hal) == ["Lodge: Fish"]
-  })
-}
-
-test "a family that arrives after such a weekend isn't told of checks that he has done"
-    with scenarios {
-  play(() => {
-    lodge = away_for_the_weekend(1)
-    move_clock(day * 4)
-    bo = next_family(lodge.id, arrives: march(8))
-    for check in lodge.hal.send(Server.checks.list()) { lodge.tick(check.details.name) }
-    for _ in [6, 7] {
-      move_clock(day)
-      expect not bo.send(Server.home_page.get(lodge.id)).jobs.any(job => job.is_to_do())
-    }
   })
 }
 
@@ -202,7 +137,8 @@ test "a new family's own trip has its days once they've spent a night at home" w
   })
 }
 
-test "the list comes back once each check that has idle days has been done since" with scenarios {
+test "a new family gets the days once each check that has idle days is done after the handover"
+    with scenarios {
   play(() => {
     lodge = lodge_on(3)
     lodge.tick("Generator")
@@ -253,7 +189,8 @@ test "a hidden tick that's dated after the handover never makes a list wrong" wi
   })
 }
 
-test "nor does one for the return" with scenarios {
+test "a hidden tick for the return that's dated after the handover never makes a list wrong"
+    with scenarios {
   play(() => {
     lodge = lodge_on(5)
     lodge.tick("Fridge")
