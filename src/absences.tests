@@ -1,7 +1,10 @@
 import test_tabs { css }
 import server/scenarios { day, move_clock }
 import ./home_page
-import ./scenes { added_home, as_seen, family_away, invited, march, partner_of, play, record_absence, resident_of, running_absence, trip }
+import ./scenes {
+  added_home, as_seen, family_away, invited, march, partner_of, play, record_absence, resident_of,
+  running_absence, trip,
+}
 
 test "a resident records an absence, changes it and cancels it" with scenarios, test_tabs {
   play(() => {

@@ -145,7 +145,8 @@ test "the next family can't tell that the last one was ever away before they lef
   })
 }
 
-test "nor that they came home on the morning of the handover" with scenarios {
+test "the next family can't tell that the last one came home on the morning of the handover"
+    with scenarios {
   set_time_limit(5m)
   two_worlds.run(play, worlds => {
     (lodge, bo) = lodge_before_bo()
@@ -166,7 +167,8 @@ test "nor that they came home on the morning of the handover" with scenarios {
   })
 }
 
-test "nor of a canceled absence, whose tick a new time zone has put in the future" with scenarios {
+test "the next family can't tell of a canceled absence whose tick a new zone put in the future"
+    with scenarios {
   set_time_limit(5m)
   two_worlds.run(play, worlds => {
     (lodge, bo) = lodge_before_bo()
@@ -187,7 +189,7 @@ test "nor of a canceled absence, whose tick a new time zone has put in the futur
   })
 }
 
-test "nor of an absence that's running at the handover" with scenarios {
+test "the next family can't tell of an absence that was running at the handover" with scenarios {
   set_time_limit(5m)
   kind = each(household.AbsenceKind.all)
   two_worlds.run(play, worlds => {
@@ -218,7 +220,8 @@ test "nor of an absence that's running at the handover" with scenarios {
   })
 }
 
-test "nor from the handyman's days, or from when those are first given" with scenarios {
+test "the next family learns of no leave from the handyman's days, or from when they're given"
+    with scenarios {
   set_time_limit(5m)
   two_worlds.run(play, worlds => {
     (lodge, bo) = lodge_before_bo()
@@ -283,7 +286,7 @@ test "a visitor is asked to sign in, and a resident is kept off the board"
   })
 }
 
-// These only work once, so the first test can't try them as everyone.
+// These only work once, so "each route keeps users apart" can't try them as everyone.
 test "only the office moves someone in, and only the handyman ticks" with scenarios {
   play(() => {
     (hal, (ann, lodge), (bo, bo_id)) =

@@ -1,7 +1,10 @@
 import test_tabs { css, role }
 import server/scenarios { kill, start }
 import ./home_page
-import ./scenes { added_check, added_home, family_away, handyman, joined, listed_check, lodge_on, march, play, signed_in }
+import ./scenes {
+  added_check, added_home, family_away, handyman, joined, listed_check, lodge_on, march, play,
+  signed_in,
+}
 
 test "the handyman adds a check, limits it to one home and removes it" with scenarios, test_tabs {
   play(() => {
@@ -79,7 +82,7 @@ type PickerStep =
 
 type PickerSteps = List<PickerStep> where it.size <= 5
 
-test "whatever he does in that field, a check is saved for just the homes that it shows" (
+test "a check is saved for just the homes that its field shows, whatever he does in it" (
   steps: PickerSteps,
   is_editing: Bool,
 ) with scenarios, test_tabs {

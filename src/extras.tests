@@ -71,7 +71,7 @@ test "a tick that a new time zone has put in the future is a visit, and keeps it
 
 // ## Beside a model
 
-// The model is written from the ticket. It only asks the schedule whether a check is due on a day,
+// The model is written from NOTES.md. It only asks the schedule whether a check is due on a day,
 // and finds any other day by trying each in turn.
 type ShortWait = Int where 1 <= it <= 9
 type ShortLead = Int where 1 <= it <= 4

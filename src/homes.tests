@@ -2,7 +2,10 @@ import test_tabs { css }
 import server/scenarios
 import ./people
 import ./requests
-import ./scenes { added_home, family_away, first_request, id_of, invited, joined, play, record_absence, resident_of, set_calendar, signed_in, trip }
+import ./scenes {
+  added_home, family_away, first_request, id_of, invited, joined, play, record_absence, resident_of,
+  set_calendar, signed_in, trip,
+}
 
 test "the office adds homes, which are listed by name" with scenarios, test_tabs {
   play(() => {

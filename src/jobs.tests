@@ -7,7 +7,10 @@ import ./absences
 import ./home_page
 import ./household { Plan }
 import ./rounds
-import ./scenes { added_check, added_home, as_seen, handyman, march, mark_never_early, office_adds, office_hands_over, play, resident_of, running_absence }
+import ./scenes {
+  added_check, added_home, as_seen, handyman, march, mark_never_early, office_adds,
+  office_hands_over, play, resident_of, running_absence,
+}
 import ./state { SeenHome }
 
 data ModelCheck { id: Text, wait: Int, lead: Int, is_marked: Bool }

@@ -4,7 +4,10 @@ import ./absences
 import ./home_page
 import ./people
 import ./roles
-import ./scenes { Lodge, as_seen, first_request, home_named, id_of, invited, lodge_with_neighbors, office_adds, play, signed_in, trip, waiting }
+import ./scenes {
+  Lodge, as_seen, first_request, home_named, id_of, invited, lodge_with_neighbors, office_adds,
+  play, signed_in, trip, waiting,
+}
 
 // Expects that Bo has no home, and is turned away from the Lodge just as a neighbor is.
 fn Lodge.expect_bo_outside(self) {
@@ -48,7 +51,8 @@ test "a request lists nobody, and is still there after a restart" with scenarios
   })
 }
 
-test "only the family can answer, and once they agree he sees all that they do" with scenarios {
+test "only the family can answer a request, and whoever they agree to sees all that they do"
+    with scenarios {
   play(() => {
     lodge = lodge_with_neighbors()
     office_adds(lodge.id, "bo")
