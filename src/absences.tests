@@ -2,8 +2,8 @@ import test_tabs { css }
 import server/scenarios { day, move_clock }
 import ./home_page
 import ./scenes {
-  added_home, as_seen, family_away, invited, march, partner_of, play, record_absence, resident_of,
-  running_absence, trip,
+  added_home, as_seen, family_away, invited, lodge_on, march, partner_of, play, record_absence,
+  resident_of, running_absence, trip,
 }
 
 test "a resident records an absence, changes it and cancels it" with scenarios, test_tabs {
@@ -98,6 +98,21 @@ test "the handyman reads a family's notes, and records their dates" with scenari
     expect hal.send(Server.home_page.get(lodge)).notes == "The stopcock is under the stairs."
     record_absence(hal, lodge, trip(1, none))
     expect test_tabs.becomes_true(3s, () => tab.is_visible("Empty from today"))
+  })
+}
+
+test "“Good to know” takes 1,000 characters, and no more" with scenarios, test_tabs {
+  play(() => {
+    lodge = lodge_on(1)
+    (tab, looking) = (lodge.ann.open_tab("/"), Server.home_page.get(lodge.id))
+    tab.type("Notes for the handyman", "é".repeat(1_001))
+    tab.click("Save notes")
+    expect tab.is_visible("Keep the note to 1,000 characters.")
+    expect lodge.hal.send(looking).notes == ""
+
+    tab.type("Notes for the handyman", "é".repeat(1_000))
+    tab.click("Save notes")
+    expect lodge.hal.send(looking).notes == "é".repeat(1_000)
   })
 }
 

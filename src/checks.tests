@@ -1,9 +1,11 @@
 import test_tabs { css, role }
-import server/scenarios { kill, start }
+import server/scenarios { day, kill, move_clock, start }
+import ./handover
 import ./home_page
+import ./rounds
 import ./scenes {
-  added_check, added_home, family_away, handyman, joined, listed_check, lodge_on, march, play,
-  signed_in,
+  added_check, added_home, days_for, family_away, handyman, joined, listed_check, lodge_on, march,
+  play, record_absence, signed_in, to_do, trip,
 }
 
 test "the handyman adds a check, limits it to one home and removes it" with scenarios, test_tabs {
@@ -32,6 +34,23 @@ test "the handyman adds a check, limits it to one home and removes it" with scen
     tab.click("Remove Skim the pool")
     tab.click("Remove check")
     expect tab.count(css(".tiles > li")) == 0
+  })
+}
+
+test "a check for a home that's been removed isn't due at a new one with its name, or elsewhere"
+    with scenarios, test_tabs {
+  play(() => {
+    (lodge, villa) = (lodge_on(1), added_home("Villa"))
+    _ = lodge.hal.send(Server.checks.add(CheckDetails { name: "Pool", wait: 3, only_at: [villa] }))
+    lodge.office.send(Server.handover.remove_home(villa))
+    record_absence(lodge.hal, added_home("Villa"), trip(1, 20))
+    expect lodge.hal.open_tab("/checks").texts(css(".tiles > li:last-child :is(h2, li)"))
+      == ["Pool", "Can wait 3 idle days", "Only a removed home"]
+
+    move_clock(day * 3)
+    expect lodge.hal.send(Server.rounds.today()).can_wait.map(home => home.name)
+      == ["Lodge", "Villa"]
+    expect to_do(lodge.hal).is_empty() and days_for(lodge.ann, lodge.id) == [5, 9, 13, 17, 19]
   })
 }
 

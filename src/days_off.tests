@@ -5,10 +5,22 @@ import ./checks
 import ./home_page
 import ./planner
 import ./scenes {
-  Lodge, added_check, ann_away, days_for, family_away, handyman, lodge_on, march, next_family, play,
-  record_absence, set_calendar, tick_off, to_do, trip,
+  Lodge, added_check, ann_away, days_for, family_away, handyman, listed_first, lodge_on, march,
+  next_family, play, record_absence, set_calendar, tick_off, to_do, trip,
 }
 import ./schedule
+
+test "on a day off the board says so, and still lists what's due or late"
+    with scenarios, test_tabs {
+  play(() => {
+    set_calendar(none, [:saturday, :sunday])
+    tab = lodge_on(6).hal.open_tab("/rounds")
+    expect tab.texts(css("main > header p")) == ["Saturday, March 6, 2027 · your day off"]
+    expect tab.texts(listed_first) == ["Walk", "1 day late", "Taps", "Due today"]
+    expect tab.texts(css(".next-visit p")) == ["Next visit Wed, Mar 10 (in 4 days)"]
+    expect tab.texts(css(".stats dd")) == ["1", "2", "1", "1"]
+  })
+}
 
 test "a Monday return is made ready on Friday, and each day's rounds are as planned"
     with scenarios {

@@ -1,8 +1,8 @@
-import test_tabs { css }
+import test_tabs { becomes_true, css }
 import server/scenarios { TestClient, day, move_clock }
 import ./checks
 import ./rounds
-import ./scenes { added_check, family_away, first_tick_today, handyman, play, tick_off }
+import ./scenes { added_check, family_away, first_tick_today, handyman, lodge_on, play, tick_off }
 
 // Returns the handyman and the Lodge's resident, after three ticks on two days.
 fn three_ticks() -> (TestClient, TestClient) {
@@ -30,6 +30,32 @@ test "the logbook has every tick, latest first, and can be searched" with scenar
 
     problems = hal.send(Server.logbook.page(Query {}.with_filter("outcome", "problem", true)))
     expect problems.rows.map(line => line.entry.note) == ["It rattles."]
+  })
+}
+
+test "the logbook sorts by check, and finds a tick by its repair" with scenarios, test_tabs {
+  play(() => {
+    lodge = lodge_on(5)
+    lodge.tick("Walk")
+    lodge.tick("Taps", "Leak", is_problem: true)
+    lodge.tick("Generator")
+    move_clock(day)
+    tab = lodge.hal.open_tab("/logbook")
+    tab.click("Put right Taps at Lodge")
+    tab.type("What was done", "New washer")
+    tab.click("It's put right")
+
+    names = css("tbody tr > :nth-child(3)")
+    tab.click(css("th button", text: "Check"))
+    expect tab.texts(names) == ["Generator", "Taps", "Walk"]
+    expect tab.address() == "/logbook?sort=check"
+    tab.type(css("input[type=search]"), "washer")
+    expect becomes_true(3s, () => tab.texts(names) == ["Taps"])
+    expect tab.texts(css("tbody .badge")) == ["Put right"]
+
+    // Latest first would give that order too, so this tries the other way round.
+    tab.visit("/logbook?sort=-check")
+    expect tab.texts(names) == ["Walk", "Taps", "Generator"]
   })
 }
 

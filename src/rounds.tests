@@ -2,7 +2,7 @@ import test_tabs { becomes_true, css }
 import server/scenarios { day, kill, move_clock, start }
 import ./checks { CheckDetails }
 import ./scenes {
-  added_check, busy_week, end_absence, family_away, handyman, listed_check, listed_extras,
+  added_check, ann_away, busy_week, end_absence, family_away, handyman, listed_check, listed_extras,
   listed_first, lodge_on, march, mark_never_early, play, record_absence, set_calendar, tick_off,
   to_do, trip,
 }
@@ -83,6 +83,45 @@ test "the board shows which houses need him today, and why" with scenarios, test
     expect tab.texts(css(".job .idle")) == ["Idle 5 days, can wait 5", "Idle 7 days, can wait 5"]
     expect tab.texts(css("#can-wait a")) == ["Mews"]
     expect tab.texts(css("#can-wait small")) == ["Next visit Thu, Mar 11 (in 3 days)"]
+  })
+}
+
+test "homes that can wait are listed by return, even one with nothing more due"
+    with scenarios, test_tabs {
+  play(() => {
+    (lodge, _) = (ann_away(1, 4), family_away("Villa", "bo", 1, none))
+    _ = added_check(lodge.hal, "Walk", 4)
+    tab = lodge.hal.open_tab("/rounds")
+    expect tab.texts(css("#can-wait :is(a, small)"))
+      == ["Lodge", "Nothing more is due", "Villa", "Next visit Fri, Mar 5 (in 4 days)"]
+    expect tab.texts(css(".homecoming > :is(h3, .status)")) == ["Lodge", "Nothing is left to do"]
+  })
+}
+
+test "a card has the family's notes, and the year of a return that isn't this year"
+    with scenarios, test_tabs {
+  play(() => {
+    lodge = lodge_on(5)
+    home = lodge.ann.open_tab("/")
+    home.click("Options for Mon, Mar 1 to Sat, Mar 20")
+    home.click("Change dates or note")
+    home.type("Back on", "2028-01-10")
+    home.type("Note for the handyman", "The neighbors feed the cat")
+    home.click("Save absence")
+    home.type("Notes for the handyman", "The stopcock is under the stairs")
+    home.click("Save notes")
+    expect home.texts(css("#visit-days li")) == [
+      "Today", "Tue, Mar 9", "Sat, Mar 13", "Wed, Mar 17", "Sun, Mar 21", "Thu, Mar 25",
+      "Mon, Mar 29",
+    ]
+
+    tab = lodge.hal.open_tab("/rounds")
+    expect tab.texts(css(".visit .where")) == ["Back Mon, Jan 10, 2028 (in 311 days)"]
+    expect tab.texts(css(".visit .reminder"))
+      == ["The neighbors feed the cat", "The stopcock is under the stairs"]
+    tab.click("Planner")
+    expect tab.count(css(".homecoming")) == 0
+      and tab.is_visible("Nobody is due back in these weeks.")
   })
 }
 
