@@ -9,8 +9,10 @@ only_tested="account.join account.sign_in account.change_password calendar.zone_
 
 status=0
 for file in src/*.stet; do
+  # A part's exports go by its module's name.
+  module=$(sed -n 's/^part of //p' "$file")
   for name in $(sed -En 's/^export (query|mutation) ([a-z_0-9]+).*/\2/p' "$file"); do
-    call="$(basename "$file" .stet).$name"
+    call="${module:-$(basename "$file" .stet)}.$name"
     echo "$only_tested" | grep -qwF "$call" && continue
     grep -qF "=> $call(@user, " src/privacy.stet && continue
     echo "$call has no line in src/privacy.stet"
