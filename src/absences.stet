@@ -2,13 +2,13 @@
 import calls { Edit, Seen }
 import server/backend { Now, User }
 import ./access
-import ./homes
+import ./handover
 import ./household { Absence, Household, Note, Plan, are_apart }
 import ./state { SeenHome, State }
 
 fn household_to_change(db: State, user: User, home: SeenHome) -> Household {
   household = access.household(db, user, home.id)
-  homes.check_same_hands(db, home)
+  handover.check_same_hands(db, home)
   household
 }
 

@@ -119,40 +119,6 @@ pub fn household(db: State, user: User, home_id: Str) -> Household {
   )
 }
 
-// The spell in which an absence's idle days count. Only the handyman's goes back past a handover,
-// since that would tell anyone else when the last family left.
-pub fn spell(db: State, user: User, home_id: Str, plan: Plan) -> Spell {
-  claim result.returns == plan.spell().returns
-  claim if user.role == Role.handyman.rank() {
-    peek(db.empty_since(home_id, plan.leaves)) is some(day) and result.leaves == day.day_number()
-  } else {
-    result == plan.spell()
-  }
-
-  // For him, an absence that takes in the day of a handover counts from its own start or the day
-  // the house had emptied, whichever is earlier. One that begins after it counts from its own.
-  claim if user.role == Role.handyman.rank()
-      and db.handovers.row(home_id) is some(handover)
-      and plan.spell().covers(handover.day.day_number()) {
-    peek(handover.empty_since) is some(emptied)
-      and result.leaves == min(plan.spell().leaves, emptied.day_number())
-  }
-
-  claim if not (db.handovers.row(home_id) is some(handover) and plan.leaves <= handover.day) {
-    result == plan.spell()
-  }
-
-  if not may(user, :do_rounds) { return plan.spell() }
-  stored = db.empty_since(home_id, plan.leaves)
-  since = open(db, user, stored) else panic("the handyman may read every row")
-  Spell { ..plan.spell(), leaves: since.day_number() }
-}
-
-// The handover that hides a home's past from `user`, if there's one.
-pub fn hiding_handover(db: State, user: User, home_id: Str) -> Handover? {
-  if may(user, :do_rounds) { none } else { db.handovers.get(home_id) }
-}
-
 pub fn tick(db: State, user: User, key: (Text, Text)) -> Tick? {
   stored = try db.ticks.get(key)
   open(db, user, stored)
@@ -191,6 +157,47 @@ pub fn ticks(db: State, user: User, home_id: Str) -> List<(Text, Tick)> {
 
   found
 }
+
+// ## What a handover hides
+//
+// The top of handover.stet explains this.
+
+// The spell in which an absence's idle days count. Only the handyman's goes back past a handover,
+// since that would tell anyone else when the last family left.
+pub fn spell(db: State, user: User, home_id: Str, plan: Plan) -> Spell {
+  claim result.returns == plan.spell().returns
+  claim if user.role == Role.handyman.rank() {
+    peek(db.idle_days_start(home_id, plan.leaves)) is some(day)
+      and result.leaves == day.day_number()
+  } else {
+    result == plan.spell()
+  }
+
+  // For him, an absence that takes in the day of a handover counts from its own start or the day
+  // the house had emptied, whichever is earlier. One that begins after it counts from its own.
+  claim if user.role == Role.handyman.rank()
+      and db.handovers.row(home_id) is some(handover)
+      and plan.spell().covers(handover.day.day_number()) {
+    peek(handover.empty_since) is some(emptied)
+      and result.leaves == min(plan.spell().leaves, emptied.day_number())
+  }
+
+  claim if not (db.handovers.row(home_id) is some(handover) and plan.leaves <= handover.day) {
+    result == plan.spell()
+  }
+
+  if not may(user, :do_rounds) { return plan.spell() }
+  stored = db.idle_days_start(home_id, plan.leaves)
+  since = open(db, user, stored) else panic("the handyman may read every row")
+  Spell { ..plan.spell(), leaves: since.day_number() }
+}
+
+// The handover that hides a home's past from `user`, if there's one.
+pub fn hiding_handover(db: State, user: User, home_id: Str) -> Handover? {
+  if may(user, :do_rounds) { none } else { db.handovers.get(home_id) }
+}
+
+// ## Listing people
 
 pub fn check_may_move_in(db: State, user: User, person_id: Str, home_id: Str) {
   permit(user, :manage_homes)

@@ -1,5 +1,29 @@
-// What the office does when a posting ends, or a lease does.
+// Handing a home over from one family to the next.
+//
+// The next family, and the office, must learn nothing of the last one's leave. Yet the house may
+// have stood empty for weeks, and the handyman's idle days have to run on. So `hand_over` erases
+// the household, starts a gap between postings today, and saves a `Handover`
+// (handover_record.stet).
+// Four things follow from that:
+//
+// 1. The handyman keeps the past. The ticks, and the day that the house had emptied, get the owner
+//    `earlier_families`, which `access.open` lets only him read. So `access.ticks` gives him more
+//    than anyone else, and `access.spell` starts his absence sooner, at `State.idle_days_start`.
+// 2. Everyone else may therefore work out other days for his visits than he does. visit_days.stet
+//    gives them a list only if nothing that's hidden could move it. It can't look at what's hidden,
+//    or the lack of a list would give that away, so it needs a last day for the hidden ticks.
+// 3. That day is `Handover.hidden_until`. It can be after the handover, since a tick has the date
+//    of the time zone that was then set, which may have been moved west since. No zone's date is
+//    more than `zone_lag` days ahead of the handover's, so it's that many days later.
+// 4. A form can stay open through a handover, and what was typed for one family mustn't reach the
+//    next. So a screen is sent a `SeenHome`, which has the home's count of handovers. A form sends
+//    back the one that it was opened for, and `check_same_hands` refuses it if that has gone up.
+//
+// Under "Handovers" in rules.stet, every change is held to what a handover may leave behind.
+part home_removal
+
 import calls { Seen }
+import time
 import time { Date }
 import server/backend { Now, User }
 import server/private_rows { Private }
@@ -9,7 +33,7 @@ import ./household
 import ./household { Absence, Household, Plan }
 import ./requests
 import ./roles { Role }
-import ./state { Handover, State, earlier_families, peek }
+import ./state { Handover, SeenHome, State, earlier_families, peek }
 
 // Who was listed at a home when the office decided to hand it over.
 pub data Tenancy { home_id: Text, resident_ids: List<Text> }
@@ -64,8 +88,8 @@ export mutation hand_over(
 
   // Only a night at home starts the idle days again, however often a home is handed over.
   claim if succeeds and (old db).household_at(seen.value.home_id) is some(was) {
-    peek(db.empty_since(seen.value.home_id, date))
-      == peek((old db).empty_since(seen.value.home_id, was.away_since(date) else date))
+    peek(db.idle_days_start(seen.value.home_id, date))
+      == peek((old db).idle_days_start(seen.value.home_id, was.away_since(date) else date))
   }
 
   // It loses no idle day: neither those of the absence that it ends, nor, unless the family has
@@ -99,7 +123,7 @@ export mutation hand_over(
   requests.end_all_at(edit db, home_id)
   leaving = access.household(db, user, home_id)
   running = leaving.absence_on(today.day_number())?.plan
-  empty_since = db.empty_since(home_id, leaving.away_since(today) else today)
+  empty_since = db.idle_days_start(home_id, leaving.away_since(today) else today)
   db.handovers.put(home_id, Handover {
     day: today,
     empty_since,
@@ -108,7 +132,7 @@ export mutation hand_over(
   })
 
   hide_ticks(edit db, user, home_id)
-  db.save_household(home_id, household.handed_over(today, arrival(arrives, running)))
+  db.save_household(home_id, fresh_household(today, arrival(arrives, running)))
 }
 
 fn check_handover(db: State, user: User, seen: Seen<Tenancy>, arrives: Date?, today: Date) {
@@ -117,19 +141,40 @@ fn check_handover(db: State, user: User, seen: Seen<Tenancy>, arrives: Date?, to
     == (user.role == Role.office.rank()
       and db.homes.row(seen.value.home_id) is not none
       and seen.value.resident_ids == homes.resident_ids(db, seen.value.home_id)
-      and (household.check_arrival(arrives, today) returns _))
+      and (check_arrival(arrives, today) returns _))
 
   access.permit(user, :manage_homes)
   home_id = seen.value.home_id
   _ = homes.find(db, home_id)
   seen.check_unchanged(Tenancy { home_id, resident_ids: homes.resident_ids(db, home_id) })
-  household.check_arrival(arrives, today)
+  check_arrival(arrives, today)
+}
+
+fn check_arrival(arrives: Date?, today: Date) {
+  // Any day from today on is accepted, for three years of 366 days, and no other.
+  claim succeeds
+    == if arrives is some(day) {
+      today <= day and day.day_number() <= today.day_number() + 3 * 366
+    }
+
+  if arrives is some(day) and not (0 <= time.days_between(today, day) <= household.max_days_away) {
+    fail calls.invalid("Enter today or a later day, within three years.", field: "arrives")
+  }
 }
 
 // The office can't see a date that's already recorded, so leaving theirs blank doesn't erase one.
 // The end of a leave isn't kept, since that was the old family's own return.
 fn arrival(entered: Date?, running: Plan?) -> Date? {
   if entered is none and running?.kind == :between_postings { running?.returns } else { entered }
+}
+
+// What a handover leaves. The home is empty from today, unless the next family is already in.
+fn fresh_household(today: Date, arrives: Date?) -> Household {
+  claim result.is_bare(today)
+
+  if arrives == today { return Household {} }
+  gap = Plan { kind: :between_postings, leaves: today, returns: arrives }
+  Household { absences: [Absence { id: 1, plan: gap }], last_id: 1 }
 }
 
 fn take_everyone_off(edit db: State, home_id: Str) {
@@ -177,30 +222,13 @@ fn hide_ticks(edit db: State, user: User, home_id: Str) {
   }
 }
 
-export mutation remove_home(user: User, edit db: State, home_id: Text) {
-  access.permit(user, :manage_homes)
-  if db.resident_count(home_id) > 0 {
-    fail calls.invalid("Someone is listed at this home. Hand it over first.")
-  }
+// ## Forms that were opened before it
 
-  remove_ticks(edit db, home_id)
-  db.households.remove(home_id)
-  db.handovers.remove(home_id)
-  db.homes.remove(home_id)
-}
+// Only call this for someone who may see the home, since a handover hints that it's empty.
+pub fn check_same_hands(db: State, home: SeenHome) {
+  claim succeeds == db.is_in_same_hands(home)
 
-fn remove_ticks(edit db: State, home_id: Str) {
-  claim every key: (Text, Text) {
-    identical(db.ticks.row(key), if key.0 == home_id { none } else { (old db).ticks.row(key) })
-  }
-
-  keys = db.ticks.keys_in(:under(home_id))
-  for key in keys {
-    invariant every other: (Text, Text) {
-      identical(db.ticks.row(other), (old db).ticks.row(other))
-        or (other.0 == home_id and db.ticks.row(other) is none)
-    }
-
-    db.ticks.remove(key)
-  }
+  if home.handovers == db.handover_count(home.id) { return }
+  name = homes.find(db, home.id).name
+  fail calls.invalid("{name} has changed hands since you opened this, so nothing was saved.")
 }

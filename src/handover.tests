@@ -112,6 +112,20 @@ test "a screen that showed nobody listed can't hand over a family that has come 
 
 // ## The next family's arrival
 
+test "an arrival can be up to three years of 366 days away" {
+  (today, last) = (march(1), march(1).day_number() + 1_098)
+  expect check_arrival(Date.from_day_number(last), today) succeeds
+  expect check_arrival(Date.from_day_number(last + 1), today) fails e and e.field == "arrives"
+}
+
+test "a home that has stood empty for years can still be given a return date" {
+  var gap = fresh_household(march(1), none)
+  years_later = march(1).day_number() + 2_000
+  plan = Plan { leaves: march(1), returns: Date.from_day_number(years_later + 1) }
+  gap.change(1, plan, years_later)
+  expect gap.absence(1).plan == plan
+}
+
 test "a handover keeps an arrival that's recorded, but not the end of a leave" with scenarios {
   kind = each(household.AbsenceKind.all)
   play(() => {

@@ -9,7 +9,7 @@ import server/private_rows { Private }
 import ./access
 import ./account
 import ./household { Household }
-import ./state { Address, Home, Name, Request, SeenHome, State }
+import ./state { Address, Home, Name, Request, State }
 
 pub data HomeDetails { name: Name, address: Address = "" }
 
@@ -65,15 +65,6 @@ pub fn by_name(db: State) -> List<(Text, Home)> {
 
 pub fn find(db: State, id: Str) -> Home {
   db.homes.get(id) else fail calls.not_found("That home has been removed.")
-}
-
-// Only call this for someone who may see the home, since a handover hints that it's empty.
-pub fn check_same_hands(db: State, home: SeenHome) {
-  claim succeeds == db.is_in_same_hands(home)
-
-  if home.handovers == db.handover_count(home.id) { return }
-  name = find(db, home.id).name
-  fail calls.invalid("{name} has changed hands since you opened this, so nothing was saved.")
 }
 
 pub fn resident_ids(db: State, home_id: Str) -> List<Text> {

@@ -144,30 +144,6 @@ pub fn Household.come_home(edit self, today: Date) {
   @set_absences(kept)
 }
 
-pub fn check_arrival(arrives: Date?, today: Date) {
-  // Any day from today on is accepted, for three years, and no earlier one.
-  claim if arrives is some(day) and day < today { fails }
-  claim if not (arrives is some(day)
-      and (day < today or day.day_number() > today.day_number() + 3 * 365)) {
-    succeeds
-  }
-
-  if arrives is some(day) and not (0 <= time.days_between(today, day) <= max_days_away) {
-    fail calls.invalid("Enter today or a later day, within three years.", field: "arrives")
-  }
-}
-
-// What a handover leaves. The home is empty from today, unless the next family is already in.
-pub fn handed_over(today: Date, arrives: Date?) -> Household {
-  claim result.is_bare(today)
-
-  if arrives == today { return Household {} }
-  plan = Plan { kind: :between_postings, leaves: today, returns: arrives }
-  var household = Household { last_id: 1 }
-  household.set_absences([Absence { id: 1, plan }])
-  household
-}
-
 // Whether it says no more than that the home is empty from today, and when the next family comes.
 pub fn Household.is_bare(self, today: Date) -> Bool {
   @notes == "" and @absences.size <= 1 and @absences.all(absence => {
@@ -183,8 +159,9 @@ fn Household.set_absences(edit self, take absences: List<Absence>) {
   @absences = absences
 }
 
-// A date that's further off than this is taken for a slip in the year.
-const max_days_away = 3 * 366
+// A date that's further off than this is taken for a slip in the year. Each year counts as a leap
+// year, so that three whole years always fit.
+pub const max_days_away = 3 * 366
 const too_far = "Enter a date within three years of today."
 
 fn check_start(plan: Plan, today: Day) {

@@ -73,11 +73,3 @@ test "a canceled absence's id isn't used again" {
   household.record(trip(2, 4), first_of_march)
   expect household.absence(1) fails e and e.message == "That absence has been canceled."
 }
-
-test "a home that has stood empty for years can still be given a return date" {
-  var household = handed_over(march(1), none)
-  years_later = first_of_march + 2_000
-  plan = Plan { leaves: march(1), returns: Date.from_day_number(years_later + 1) }
-  household.change(1, plan, years_later)
-  expect household.absence(1).plan == plan
-}

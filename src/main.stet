@@ -18,12 +18,12 @@ import ./privacy  // so that its proofs are part of the program
 import ./routes
 import ./state { database }
 
-// Only access.open and the rules can look inside a private row, and `empty_since`, whose answer is
-// as private. This doesn't cover a copy of one.
+// Only access.open and the rules can look inside a private row, and `idle_days_start`, whose answer
+// is as private. This doesn't cover a copy of one.
 claim never uses private_rows.read_as except [
   access.open,
   state.State.rules,
-  state.State.empty_since,
+  state.State.idle_days_start,
 ]
 
 fn main() {

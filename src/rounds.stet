@@ -11,6 +11,7 @@ import ./checks
 import ./entries
 import ./entries { Entry }
 import ./extras { Card, Chore, Timetable }
+import ./handover
 import ./homes
 import ./household { Note, Plan }
 import ./jobs

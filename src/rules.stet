@@ -337,7 +337,8 @@ fn State.is_whole_or_gone(self, home_id: Str) -> Bool {
     and @ticks.count_under(home_id) == 0
 }
 
-// This reads anyone's row, so a claim in main.stet lets only the rules and `empty_since` call it.
+// This reads anyone's row, so a claim in main.stet lets only the rules and `idle_days_start` call
+// it.
 fn inside<T: Copy>(stored: Private<T>) -> T {
   stored.read(private_rows.read_as(stored.owner)) else panic("its owner may read it")
 }

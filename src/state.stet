@@ -1,6 +1,6 @@
 // What the server saves. Rows are held in memory, and each change is synced to a log on disk before
 // the reply is sent. rules.stet says how they may change.
-part rules
+part handover_record, rules
 
 import time
 import time { Date }
@@ -62,30 +62,6 @@ pub fn Calendar.today(self, now: Moment) -> Date {
   zone = tzdata.load(@zone else "UTC") else panic("a zone is looked up before it's saved")
   zone.to_local(now).date
 }
-
-pub fn Calendar.zone_lag(self, now: Moment) -> ZoneLag {
-  time.days_between(@today(now), time.date(now + 14h))
-}
-
-// At a handover, what's kept of the last family's gets this owner. It's no home's id, so only the
-// handyman can read that.
-pub const earlier_families = "earlier families"
-
-// How many days the embassy's date is behind that of the zone furthest east.
-pub type ZoneLag = Int where 0 <= it <= 2
-
-// The gap that the next family sees starts on the `day` of the handover. The last family may have
-// left before that, and the handyman's idle days go on counting from then. An earlier release
-// didn't save `zone_lag`, so its rows assume the most. `number` counts this home's handovers.
-pub data Handover { day: Date, empty_since: Private<Date>, zone_lag: ZoneLag = 2, number: Int = 1 }
-  where empty_since.owner == earlier_families
-
-// The latest day that a tick from before it can have, since the time zone may have been moved west.
-pub fn Handover.hidden_until(self) -> Int { @day.day_number() + @zone_lag }
-
-// A home as a screen showed it. A call that's meant for one family takes this in place of the
-// home's id, so that it can't reach the next.
-pub data SeenHome { id: Text, handovers: Int }
 
 // What's inside a private row. Only a claim can call this, since it's never compiled.
 pub spec fn peek<T: Copy>(stored: Private<T>) -> T? {
@@ -164,34 +140,6 @@ pub fn State.resident_count(self, home_id: Str) -> Int {
 
 pub spec fn State.household_at(self, home_id: Str) -> Household? {
   peek(try @households.row(home_id))
-}
-
-pub fn State.handover_count(self, home_id: Str) -> Int { @handovers.get(home_id)?.number else 0 }
-
-pub fn State.seen_home(self, id: Str) -> SeenHome {
-  SeenHome { id, handovers: @handover_count(id) }
-}
-
-// Whether the home hasn't been handed over since it was seen.
-pub spec fn State.is_in_same_hands(self, home: SeenHome) -> Bool {
-  home.handovers == @handover_count(home.id)
-}
-
-// The day that the house emptied, for an absence that's recorded from `leaves`. One that starts by
-// the day of a handover goes on from the last family's, unless it starts sooner still.
-pub fn State.empty_since(self, home_id: Str, leaves: Date) -> Private<Date> {
-  // This looks inside a handover for any caller, so only the handyman may read its answer.
-  claim result.owner == earlier_families
-  claim peek(result) is some(day) and day <= leaves
-  claim peek(result) == leaves or (@handovers.row(home_id) is some(it) and leaves <= it.day)
-
-  if @handovers.get(home_id) is some(handover)
-      and leaves <= handover.day
-      and inside(handover.empty_since) < leaves {
-    return handover.empty_since
-  }
-
-  Private(earlier_families, leaves)
 }
 
 pub fn State.save_household(edit self, home_id: Str, take household: Household) {

@@ -61,7 +61,7 @@ export mutation tick(
   }
 
   access.permit(user, :do_rounds)
-  homes.check_same_hands(db, home)
+  handover.check_same_hands(db, home)
   day = db.calendar.today(tx.now)
   check_can_tick(db, user, home.id, check_id, day)
   if is_problem and note.is_blank() { fail calls.invalid("Say what's wrong.", field: "note") }
