@@ -65,6 +65,8 @@ fn is_allowed(user_id: Str, role: Role, make_edit: fn(edit State)) -> Bool {
   broken_by(user_id, role, make_edit) == ""
 }
 
+// ## Homes and people
+
 test "only the office can set someone else's name" {
   expect is_allowed("ann", :resident, db => db.names.put("ann", "Ann"))
   expect not is_allowed("bo", each(:resident, :handyman), db => db.names.put("ann", "Ann"))
@@ -104,10 +106,43 @@ test "only the office or that family ends a request" {
     == (role is :office or user_id == "ann")
 }
 
-test "nobody adds themselves to another family's home" {
+test "nobody adds themselves to another family's home, even if the office has asked for them" {
   expect is_allowed("bo", :office, db => db.residents.put("bo", "flat"))
-  expect not is_allowed("bo", :office, db => db.residents.put("bo", "lodge"))
+  (user_id, role) = (each("bo", "di", "eli"), each(Role.all))
+  rule = broken_by(user_id, role, db => {
+    db.requests.remove(user_id)
+    db.residents.put(user_id, "lodge")
+  })
+
+  // Eli would be leaving the mews, which is the first thing that he may not do.
+  expect rule
+    == if user_id == "eli" and role is not :office {
+      "only the office changes the homes, or takes someone off one"
+    } else {
+      "the office lists someone, but with a family only if one of them agrees"
+    }
 }
+
+// ## The checks and the calendar
+
+test "a resident can't change the time zone or the days off" {
+  role = each(Role.all)
+  expect is_allowed("ann", role, db => db.calendar.zone = "Asia/Tokyo") == (role is not :resident)
+}
+
+test "only the handyman changes the checks" {
+  role = each(Role.all)
+  taps = Check {
+    name: "Taps",
+    instructions: "",
+    timing: Timing { wait: 7, lead: none },
+    only_at: [],
+  }
+
+  expect is_allowed("bo", role, db => db.checks.put("taps", taps)) == (role is :handyman)
+}
+
+// ## Absences
 
 test "a family's absences are changed by them or the handyman" {
   changed = Household { notes: "The key is under the mat." }
@@ -147,22 +182,64 @@ test "an absence or a tick leaves no trace in what others see" {
     })
 }
 
-test "a resident can't change the time zone or the days off" {
-  role = each(Role.all)
-  expect is_allowed("ann", role, db => db.calendar.zone = "Asia/Tokyo") == (role is not :resident)
+// ## Handovers
+
+// The rule that stops the office from clearing the lodge, or "". It hides these ticks. It's tried
+// both by taking Ann off, and by recording a handover where she was never listed.
+fn handing_over(hidden: [Str], left: Household, owner: Str = earlier_families) -> Text {
+  is_ann_listed = each(true, false)
+  broken_by("bo", :office, is_ann_listed: is_ann_listed, db => {
+    if not is_ann_listed { db.handovers.put("lodge", handover_on(3)) }
+    db.residents.remove("ann")
+    db.requests.remove("di")
+    db.save_household("lodge", left)
+    for id in hidden {
+      stored = db.ticks.get(("lodge", id)) else panic("it's one of the three")
+      db.ticks.put(("lodge", id), Private(owner, inside(stored)))
+    }
+  })
 }
 
-test "only the handyman changes the checks" {
-  role = each(Role.all)
-  taps = Check {
-    name: "Taps",
-    instructions: "",
-    timing: Timing { wait: 7, lead: none },
-    only_at: [],
+const all_ticks: [Str] = ["old", "fresh", "mended"]
+
+fn gap_from(day: Int, note: Note = "") -> Household {
+  plan = household.Plan { kind: :between_postings, leaves: january(day), note }
+  Household { absences: [household.Absence { id: 1, plan }] }
+}
+
+test "a family's dates and notes go when the last of them does" {
+  expect handing_over(all_ticks, each(Household {}, gap_from(3))) == ""
+  for left in [away_from(3), gap_from(1), gap_from(3, "Oslo"), Household { notes: "Oslo" }] {
+    expect handing_over(all_ticks, left)
+      == "a family's dates and notes go when the last of them does"
   }
-
-  expect is_allowed("bo", role, db => db.checks.put("taps", taps)) == (role is :handyman)
 }
+
+test "a handover hides every tick" {
+  shown = each(all_ticks)
+  expect handing_over(all_ticks.filter(id => id != shown), gap_from(3))
+    == "a handover hides every tick"
+  expect handing_over(all_ticks, gap_from(3), owner: "flat")
+    == "a tick stays its home's, until a handover hides it"
+}
+
+fn handover_on(day: Int) -> Handover {
+  Handover { day: january(day), empty_since: Private(earlier_families, january(1)) }
+}
+
+test "only the office records a handover, and leaves nobody listed" {
+  (role, id) = (each(Role.all), each("lodge", "flat"))
+  expect is_allowed("ann", role, db => db.handovers.put(id, handover_on(3)))
+    == (role is :office and id == "flat")
+}
+
+test "each handover of a home has the next number" {
+  misnumbered = Handover { ..handover_on(3), number: each(0, 2) }
+  expect broken_by("bo", :office, db => db.handovers.put("flat", misnumbered))
+    == "each handover of a home has the next number"
+}
+
+// ## Ticks
 
 // The rule that stops them from saving this tick at the lodge, or "".
 fn saving(user_id: Str, role: Role, id: Str, tick: Tick, owner: Str = "lodge") -> Text {
@@ -242,60 +319,7 @@ test "a tick is only undone on its own day, and not once it's been put right" {
     == (role is :handyman and id == "fresh")
 }
 
-// The rule that stops the office from clearing the lodge, or "". It hides these ticks. It's tried
-// both by taking Ann off, and by recording a handover where she was never listed.
-fn handing_over(hidden: [Str], left: Household, owner: Str = earlier_families) -> Text {
-  is_ann_listed = each(true, false)
-  broken_by("bo", :office, is_ann_listed: is_ann_listed, db => {
-    if not is_ann_listed { db.handovers.put("lodge", handover_on(3)) }
-    db.residents.remove("ann")
-    db.requests.remove("di")
-    db.save_household("lodge", left)
-    for id in hidden {
-      stored = db.ticks.get(("lodge", id)) else panic("it's one of the three")
-      db.ticks.put(("lodge", id), Private(owner, inside(stored)))
-    }
-  })
-}
-
-const all_ticks: [Str] = ["old", "fresh", "mended"]
-
-fn gap_from(day: Int, note: Note = "") -> Household {
-  plan = household.Plan { kind: :between_postings, leaves: january(day), note }
-  Household { absences: [household.Absence { id: 1, plan }] }
-}
-
-test "a family's dates and notes go when the last of them does" {
-  expect handing_over(all_ticks, each(Household {}, gap_from(3))) == ""
-  for left in [away_from(3), gap_from(1), gap_from(3, "Oslo"), Household { notes: "Oslo" }] {
-    expect handing_over(all_ticks, left)
-      == "a family's dates and notes go when the last of them does"
-  }
-}
-
-test "a handover hides every tick" {
-  shown = each(all_ticks)
-  expect handing_over(all_ticks.filter(id => id != shown), gap_from(3))
-    == "a handover hides every tick"
-  expect handing_over(all_ticks, gap_from(3), owner: "flat")
-    == "a tick stays its home's, until a handover hides it"
-}
-
-fn handover_on(day: Int) -> Handover {
-  Handover { day: january(day), empty_since: Private(earlier_families, january(1)) }
-}
-
-test "only the office records a handover, and leaves nobody listed" {
-  (role, id) = (each(Role.all), each("lodge", "flat"))
-  expect is_allowed("ann", role, db => db.handovers.put(id, handover_on(3)))
-    == (role is :office and id == "flat")
-}
-
-test "each handover of a home has the next number" {
-  misnumbered = Handover { ..handover_on(3), number: each(0, 2) }
-  expect broken_by("bo", :office, db => db.handovers.put("flat", misnumbered))
-    == "each handover of a home has the next number"
-}
+// ## Invariants
 
 test "every home has a household, and a removed one leaves nothing" {
   expect not is_allowed("bo", :office, db => db.homes.put("villa", Home { name: "Villa" }))
