@@ -1,11 +1,11 @@
 // The handyman's list of what an empty house needs.
 import calls { Edit, Seen }
-import unicode
 import server/backend { User }
 import ./access
 import ./household { Note }
 import ./schedule { IdleDays, LeadDays, Timing }
 import ./state { Check, Name, State }
+import ./unique_names
 
 // `only_at` has the ids of the homes that need it, or is empty if they all do.
 pub data CheckDetails {
@@ -95,12 +95,8 @@ fn save(edit db: State, id: Str, details: CheckDetails) {
     fail calls.invalid("Give it idle days, or days before a return, or both.", field: "wait")
   }
 
-  for row in db.checks.all() {
-    if row.key() != id and unicode.name_key(row.value().name) == unicode.name_key(name) {
-      fail calls.invalid("Another check has that name.", field: "name")
-    }
-  }
-
+  saved = db.checks.all().map(row => (row.key(), row.value().name))
+  unique_names.check_is_free("check", id, name, saved)
   timing = Timing { wait, lead }
   db.checks.put(id, Check { name, instructions, timing, only_at, is_never_early })
 }

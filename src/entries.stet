@@ -9,6 +9,7 @@ import ./state { State, Tick }
 
 pub data Repair { day: Date, by: Text, note: Text }
 
+// How the page marks an entry. The server asks `Tick.is_open_problem`.
 pub type Outcome = fine | problem | put_right
 
 pub data Entry {
@@ -23,7 +24,7 @@ pub data Entry {
 }
 
 pub fn shown(db: State, home_id: Str, tick: Tick) -> Entry {
-  Tick { check_id, check_name, day, by, note, is_problem, repair } = tick
+  Tick { check_id, check_name, day, by, note, is_problem: _, repair } = tick
   Entry {
     home_id,
     check_id,
@@ -31,30 +32,26 @@ pub fn shown(db: State, home_id: Str, tick: Tick) -> Entry {
     day,
     by: account.name_of(db, by),
     note,
-    outcome: outcome(is_problem, is_repaired: repair is not none),
+    outcome: outcome(tick),
     repair: repair.map(it => Repair { day: it.day, by: account.name_of(db, it.by), note: it.note }),
   }
 }
 
-table outcome(is_problem: Bool, is_repaired: Bool) -> Outcome {
-  false | _     => :fine
-  true  | false => :problem
-  true  | true  => :put_right
+fn outcome(tick: Tick) -> Outcome {
+  if tick.is_open_problem() { :problem } else if tick.is_problem { :put_right } else { :fine }
+}
+
+// Those of a home's ticks that are open problems, in the same order.
+pub fn open_problems(db: State, home_id: Str, ticks: [(Text, Tick)]) -> List<Entry> {
+  ticks.filter(((_, tick)) => tick.is_open_problem()).map(((_, tick)) => shown(db, home_id, tick))
 }
 
 // The saved tick that someone was looking at, with its key. It fails if that has gone or changed.
 pub fn find(db: State, user: User, seen: Seen<Entry>) -> ((Text, Text), Tick) {
   Entry { home_id, check_id, day, .. } = seen.value
-  key = (copy home_id, id_of(access.ticks(db, user, home_id), check_id, day) else "")
-  saved = access.tick(db, user, key) else fail calls.not_found("That tick has been undone.")
+  ticks = access.ticks(db, user, home_id)
+  (id, saved) = ticks.first_where(((_, tick)) => tick.check_id == check_id and tick.day == day)
+    else fail calls.not_found("That tick has been undone.")
   seen.check_unchanged(shown(db, home_id, saved))
-  (key, saved)
-}
-
-fn id_of(ticks: [(Text, Tick)], check_id: Str, day: Date) -> Text? {
-  for (id, tick) in ticks {
-    if tick.check_id == check_id and tick.day == day { return id }
-  }
-
-  none
+  ((home_id, id), saved)
 }

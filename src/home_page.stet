@@ -98,7 +98,7 @@ export query get(
     routine: jobs.checks_for(db, home_id)
       .map(((id, check)) => RoutineCheck { id, name: check.name, timing: check.timing }),
     jobs: spell.map(it => jobs.at_home(db, user, home_id, it, ticks, today)) else [],
-    problems: history.filter(entry => entry.outcome is :problem),
+    problems: entries.open_problems(db, home_id, ticks).reversed(),
     history: history[..min(history_size, history.size)],
     has_more_history: history.size > history_size,
   }

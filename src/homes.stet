@@ -2,7 +2,6 @@
 import calls { Edit }
 import fields
 import time { Date }
-import unicode
 import extra/text_order
 import server/backend { Now, Tx, User }
 import server/private_rows { Private }
@@ -10,6 +9,7 @@ import ./access
 import ./account
 import ./household { Household }
 import ./state { Address, Home, Name, Request, State }
+import ./unique_names
 
 pub data HomeDetails { name: Name, address: Address = "" }
 
@@ -85,7 +85,7 @@ export query details(user: User, db: State, home_id: Text) -> HomeDetails {
 export mutation add(user: User, edit db: State, details: HomeDetails) -> Text {
   access.permit(user, :manage_homes)
   id = db.new_public_id("home")
-  check_name_is_free(db, id, details.name)
+  unique_names.check_is_free("home", id, details.name, names(db))
   db.homes.insert(id, Home { name: details.name, address: details.address })
   db.households.insert(id, Private(id, Household {}))
   id
@@ -100,18 +100,13 @@ export mutation update(
   access.permit(user, :manage_homes)
   saved = find(db, home_id)
   typed = change.over(HomeDetails { name: saved.name, address: saved.address })
-  check_name_is_free(db, home_id, typed.name)
+  unique_names.check_is_free("home", home_id, typed.name, names(db))
   db.homes.put(home_id, Home { name: typed.name, address: typed.address })
   typed
 }
 
-// The handyman goes by a home's name, so two alike would send him to the wrong door.
-fn check_name_is_free(db: State, id: Str, name: Str) {
-  for row in db.homes.all() {
-    if row.key() != id and unicode.name_key(row.value().name) == unicode.name_key(name) {
-      fail calls.invalid("Another home has that name.", field: "name")
-    }
-  }
+fn names(db: State) -> List<(Text, Name)> {
+  db.homes.all().map(row => (row.key(), row.value().name))
 }
 
 // Lists someone at once where nobody is, and otherwise asks the family.

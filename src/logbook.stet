@@ -19,7 +19,7 @@ pub Line is fields.Fields
 export query page(user: User, db: State, query: Query) -> ServerPage<Line> {
   access.permit(user, :do_rounds)
   (words, outcomes) = (query.search_words(), query.filter_values("outcome"))
-  var found = all_lines(db, user)
+  var found = lines_where(db, user, _ => true)
   found.retain(line => outcomes.is_empty() or outcomes.has(line.entry.outcome.name))
   found.retain(line => words.all(word => text_search.contains(searched_text(line), word)))
 
@@ -42,14 +42,15 @@ fn searched_text(line: Line) -> Text {
 // The oldest comes first.
 export query open_problems(user: User, db: State) -> List<Line> {
   access.permit(user, :do_rounds)
-  all_lines(db, user).filter(line => line.entry.outcome is :problem)
+  lines_where(db, user, tick => tick.is_open_problem())
 }
 
 // In the order that they were ticked off. Only the handyman gets these, so they can have their ids.
-fn all_lines(db: State, user: User) -> List<Line> {
+fn lines_where(db: State, user: User, is_wanted: fn(Tick) -> Bool) -> List<Line> {
   var lines = List<Line>()
   for (home_id, home) in homes.by_name(db) {
     for (id, tick) in access.ticks(db, user, home_id) {
+      if not is_wanted(tick) { continue }
       lines.push(Line { id, home: home.name, entry: entries.shown(db, home_id, tick) })
     }
   }
@@ -61,7 +62,7 @@ fn all_lines(db: State, user: User) -> List<Line> {
 export mutation put_right(user: User, edit db: State, edit tx: Tx, seen: Seen<Entry>, note: Note) {
   access.permit(user, :do_rounds)
   (key, saved) = entries.find(db, user, seen)
-  if not saved.is_problem or saved.repair is not none {
+  if not saved.is_open_problem() {
     fail calls.invalid("There's nothing left to put right there.")
   }
 

@@ -55,12 +55,16 @@ export query list(staff: Staff) -> List<Person> {
       role: roles.with_rank(member.role),
       home_id,
       waiting,
-      home: db.homes.get(home_id else waiting?.home_id else "")?.name else "",
+      home: home_name(db, home_id, waiting) else "",
       is_invited: member.invited,
       is_disabled: member.disabled,
       may_change: member.id != staff.id,
     }
   })
+}
+
+fn home_name(db: State, listed_at: Text?, waiting: Newcomer?) -> Text? {
+  db.homes.get(listed_at else try waiting?.home_id)?.name
 }
 
 // Adds a member, and mails them a link. Until they've used it, inviting them again sends a new one.

@@ -334,7 +334,7 @@ fn homecomings(db: State, user: User, planned: [PlannedHome], last_date: Date) -
   for home in planned {
     for stretch in home.stretches {
       if stretch.returns is some(day) and day <= last_date {
-        problems = open_problems(db, user, home.id)
+        problems = entries.open_problems(db, home.id, access.ticks(db, user, home.id))
         found.push(Homecoming {
           home_id: home.id,
           home: home.name,
@@ -347,10 +347,4 @@ fn homecomings(db: State, user: User, planned: [PlannedHome], last_date: Date) -
   }
 
   found.sorted_by(homecoming => homecoming.day)
-}
-
-fn open_problems(db: State, user: User, home_id: Str) -> List<Entry> {
-  access.ticks(db, user, home_id)
-    .filter(((_, tick)) => tick.is_open_problem())
-    .map(((_, tick)) => entries.shown(db, home_id, tick))
 }

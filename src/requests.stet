@@ -28,7 +28,7 @@ pub fn to_answer(db: State, user: User, home_id: Str) -> List<Newcomer> {
 
 // Whether the request that was `seen` has gone, and no other. Its person, and nobody else, has been
 // listed at `new_home` if there is one.
-spec fn is_settled(before: State, after: State, seen: Newcomer, new_home: Text?) -> Bool {
+spec fn has_ended(before: State, after: State, seen: Newcomer, new_home: Text?) -> Bool {
   any id: Text {
     before.requests.row(id)
         == Request { id: seen.request_id, home_id: seen.home_id, email: seen.email }
@@ -42,7 +42,7 @@ spec fn is_settled(before: State, after: State, seen: Newcomer, new_home: Text?)
 }
 
 export mutation agree(user: User, edit db: State, seen: Seen<Newcomer>) {
-  claim if succeeds { is_settled(old db, db, seen.value, seen.value.home_id) }
+  claim if succeeds { has_ended(old db, db, seen.value, seen.value.home_id) }
 
   access.check_may_answer(db, user, seen.value.home_id)
   person_id = end_request(edit db, seen)
@@ -53,7 +53,7 @@ export mutation agree(user: User, edit db: State, seen: Seen<Newcomer>) {
 export mutation decline(user: User, edit db: State, seen: Seen<Newcomer>) {
   claim if succeeds {
     (old db).residents.row(user.id) == seen.value.home_id
-      and is_settled(old db, db, seen.value, none)
+      and has_ended(old db, db, seen.value, none)
   }
 
   access.check_may_answer(db, user, seen.value.home_id)
@@ -61,7 +61,7 @@ export mutation decline(user: User, edit db: State, seen: Seen<Newcomer>) {
 }
 
 export mutation withdraw(user: User, edit db: State, seen: Seen<Newcomer>) {
-  claim if succeeds { is_settled(old db, db, seen.value, none) }
+  claim if succeeds { has_ended(old db, db, seen.value, none) }
 
   access.permit(user, :manage_homes)
   _ = end_request(edit db, seen)

@@ -97,12 +97,12 @@ fn is_known(db: State, user: User, home_id: Str, spell: Spell) -> Bool {
 
   timetable = Timetable { spell, days_off: db.calendar.days_off }
   jobs.chores_at(db, home_id, access.ticks(db, user, home_id))
-    .all(chore => is_settled(chore, timetable, hidden_until))
+    .all(chore => is_unmoved(chore, timetable, hidden_until))
 }
 
 // Whether a check falls due on the same days, however long the house had already stood empty, and
 // whatever was ticked off through `hidden_until`.
-fn is_settled(chore: Chore, timetable: Timetable, hidden_until: Int) -> Bool {
+fn is_unmoved(chore: Chore, timetable: Timetable, hidden_until: Int) -> Bool {
   Timetable { spell, days_off } = timetable
   is_ticked = chore.last_done is some(done) and done >= spell.leaves
   if chore.timing.wait is not none and not is_ticked { return false }

@@ -9,7 +9,7 @@ spec fn hides_a_tick(seen: Chore, real: Chore, hidden_until: Int) -> Bool {
       or (seen.last_done is none and real.last_done is some(day) and day <= hidden_until))
 }
 
-proof fn settled_is_alike(
+proof fn unmoved_is_alike(
   one: Timetable,
   seen: Chore,
   other: Timetable,
@@ -18,7 +18,7 @@ proof fn settled_is_alike(
 ) {
   require one.days_off == other.days_off and one.spell.returns == other.spell.returns
   require other.spell.leaves <= one.spell.leaves <= hidden_until
-  require hides_a_tick(seen, real, hidden_until) and is_settled(seen, one, hidden_until)
+  require hides_a_tick(seen, real, hidden_until) and is_unmoved(seen, one, hidden_until)
 
   claim one.is_alike(seen, other, real)
 }
@@ -83,7 +83,7 @@ proof fn known_is_alike(db: State, user: User, handyman: User, home_id: Str, pla
       prove one == other
     } else {
       prove every at in 0..seen.size { one.is_alike(seen[at], other, real[at]) } by {
-        settled_is_alike(one, seen[at], other, real[at], hidden_until)
+        unmoved_is_alike(one, seen[at], other, real[at], hidden_until)
       }
     }
   } else {
