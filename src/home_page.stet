@@ -13,6 +13,7 @@ import ./requests
 import ./requests { Newcomer }
 import ./schedule { Timing }
 import ./state { SeenHome, State }
+import ./upkeep { Upkeep, as_seen_by, checks_for }
 import ./visit_days
 
 pub data RoutineCheck { key id: Text, name: Text, timing: Timing }
@@ -53,14 +54,7 @@ export query get(
     match access.household(db, user, home_id).absence_on(date.day_number()) {
       none => result.current is none and result.jobs.is_empty()
       some(absence) => result.current == absence
-        and jobs.are_right(
-          result.jobs,
-          db,
-          home_id,
-          access.spell(db, user, home_id, absence.plan),
-          access.ticks(db, user, home_id),
-          date,
-        )
+        and jobs.are_right(result.jobs, db, as_seen_by(db, user, home_id, absence.plan), date)
     }
   }
 
@@ -77,7 +71,7 @@ export query get(
   (home, today) = (homes.find(db, home_id), db.calendar.today(now))
   absences = household.absences.sorted_by(absence => absence.plan.spell().leaves)
   (current, ticks) = (household.absence_on(today.day_number()), access.ticks(db, user, home_id))
-  spell = current.map(absence => access.spell(db, user, home_id, absence.plan))
+  upkeep = current.map(absence => Upkeep(db, user, home_id, absence.plan, ticks))
   history = ticks.map(((_, tick)) => entries.shown(db, home_id, tick)).reversed()
   HomePage {
     id: home_id,
@@ -91,13 +85,13 @@ export query get(
     today,
     notes: household.notes,
     current,
-    days_empty: spell.map(it => today.day_number() - it.leaves) else 0,
+    days_empty: upkeep.map(it => today.day_number() - it.timetable.spell.leaves) else 0,
     upcoming: absences.filter(absence => absence.plan.leaves > today),
     past: absences.filter(absence => absence.plan.spell().is_over(today.day_number())).reversed(),
     visit_days: visit_days.at_home(db, user, home_id, today),
-    routine: jobs.checks_for(db, home_id)
+    routine: checks_for(db, home_id)
       .map(((id, check)) => RoutineCheck { id, name: check.name, timing: check.timing }),
-    jobs: spell.map(it => jobs.at_home(db, user, home_id, it, ticks, today)) else [],
+    jobs: upkeep.map(it => jobs.at_home(db, user, it, today)) else [],
     problems: entries.open_problems(db, home_id, ticks).reversed(),
     history: history[..min(history_size, history.size)],
     has_more_history: history.size > history_size,

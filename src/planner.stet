@@ -7,7 +7,7 @@ import ./entries { Entry }
 import ./extras { Timetable }
 import ./homes
 import ./household { AbsenceKind, Plan }
-import ./jobs
+import ./upkeep
 import ./schedule
 import ./schedule { Day, Spell }
 import ./state { State, Tick }
@@ -60,7 +60,7 @@ spec fn is_whole_plan(
   opaque
 
   timetable = Timetable { spell, days_off: db.calendar.days_off }
-  if timetable.forecast(jobs.chores_at(db, home_id, ticks), today, last_day) returns planned {
+  if timetable.forecast(upkeep.chores_at(db, home_id, ticks), today, last_day) returns planned {
     listed.size == planned.size and every i, visit in listed {
       (visit.day.day_number(), visit.checks, visit.extras)
         == (planned[i].day, planned[i].due, planned[i].extras)
@@ -105,7 +105,7 @@ pub spec fn is_planned(db: State, user: User, home_id: Str, today: Day, day: Day
   opaque
 
   household = db.household_at(home_id) else return false
-  chores = jobs.chores_at(db, home_id, access.ticks(db, user, home_id))
+  chores = upkeep.chores_at(db, home_id, access.ticks(db, user, home_id))
   today <= day <= today + 27 and any absence in household.absences {
     timetable = Timetable {
       spell: access.spell(db, user, home_id, absence.plan),
@@ -296,14 +296,14 @@ fn visits(
     (any visit in result { visit.day == day })
       == (today <= day.day_number() <= last_day
         and Timetable { spell, days_off: db.calendar.days_off }.has_visit(
-          jobs.chores_at(db, home_id, ticks),
+          upkeep.chores_at(db, home_id, ticks),
           today,
           day.day_number(),
         ))
   }
 
   timetable = Timetable { spell, days_off: db.calendar.days_off }
-  timetable.forecast(jobs.chores_at(db, home_id, ticks), today, last_day).map(visit => Visit {
+  timetable.forecast(upkeep.chores_at(db, home_id, ticks), today, last_day).map(visit => Visit {
     day: Date.from_day_number(visit.day),
     checks: visit.due,
     extras: visit.extras,

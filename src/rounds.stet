@@ -10,7 +10,7 @@ import ./account
 import ./checks
 import ./entries
 import ./entries { Entry }
-import ./extras { Card, Chore, Timetable }
+import ./extras { Card }
 import ./handover
 import ./homes
 import ./household { Note, Plan }
@@ -18,8 +18,8 @@ import ./jobs
 import ./jobs { Job }
 import ./roles { Role }
 import ./schedule
-import ./schedule { Spell }
 import ./state { SeenHome, State, Tick, peek }
+import ./upkeep { Upkeep, as_seen_by, latest_tick }
 
 // The checks that are left on a home's card, extras included.
 pub data ChecksLeft { home_id: Text, day: Date, check_ids: List<Text> }
@@ -64,43 +64,22 @@ spec fn is_shown_truly(home: EmptyHome, db: State, user: User, day: Date) -> Boo
     and home.has_open_problem == (any (_, saved) in access.ticks(db, user, home.id) {
       saved.is_problem and saved.repair is none
     })
-    and jobs.are_right(
-      home.jobs,
-      db,
-      home.id,
-      access.spell(db, user, home.id, home.plan),
-      access.ticks(db, user, home.id),
-      day,
-    )
-    and has_its_card(
-      home,
-      db,
-      access.spell(db, user, home.id, home.plan),
-      access.ticks(db, user, home.id),
-      day,
-    )
+    and jobs.are_right(home.jobs, db, as_seen_by(db, user, home.id, home.plan), day)
+    and has_its_card(home, as_seen_by(db, user, home.id, home.plan), day)
 }
 
 // Whether a home is shown with just its extras, and the day that he's next needed if he does them.
-spec fn has_its_card(
-  home: EmptyHome,
-  db: State,
-  spell: Spell,
-  ticks: [(Text, Tick)],
-  day: Date,
-) -> Bool {
+spec fn has_its_card(home: EmptyHome, upkeep: Upkeep, day: Date) -> Bool {
   opaque
 
-  (timetable, today) = (Timetable { spell, days_off: db.calendar.days_off }, day.day_number())
-  if jobs.chores_at(db, home.id, ticks) returns chores {
-    (every job in home.extras { home.jobs.has(job) })
-      and (every job in home.jobs {
-        home.extras.has(job) == any chore in chores {
-          chore.id == job.check_id and timetable.is_extra(chore, chores, today)
-        }
-      })
-      and timetable.is_next_visit(home.next_visit.map(next => next.day_number()), chores, today)
-  }
+  (timetable, chores, today) = (upkeep.timetable, upkeep.chores, day.day_number())
+  (every job in home.extras { home.jobs.has(job) })
+    and (every job in home.jobs {
+      home.extras.has(job) == any chore in chores {
+        chore.id == job.check_id and timetable.is_extra(chore, chores, today)
+      }
+    })
+    and timetable.is_next_visit(home.next_visit.map(next => next.day_number()), chores, today)
 }
 
 export query today(user: User, db: State, now: Now) -> Rounds {
@@ -178,9 +157,10 @@ fn empty_homes(db: State, user: User, day: Date) -> List<EmptyHome> {
 
     household = access.household(db, user, id)
     plan = household.absence_on(day.day_number())?.plan else continue
-    (spell, ticks) = (access.spell(db, user, id, plan), access.ticks(db, user, id))
-    standings = jobs.at_home(db, user, id, spell, ticks, day)
-    card = card_at(db, id, spell, ticks, day)
+    ticks = access.ticks(db, user, id)
+    upkeep = Upkeep(db, user, id, plan, ticks)
+    spec shown_from = upkeep
+    (standings, card) = (jobs.at_home(db, user, upkeep, day), upkeep.card(day))
     listed_home = EmptyHome {
       id,
       as_seen: db.seen_home(id),
@@ -196,27 +176,12 @@ fn empty_homes(db: State, user: User, day: Date) -> List<EmptyHome> {
       left: left_on(card, id, day),
     }
 
-    prove has_its_card(listed_home, db, spell, ticks, day)
+    prove has_its_card(listed_home, shown_from, day)
     prove is_shown_truly(listed_home, db, user, day)
     found.push(listed_home)
   }
 
   found.sorted_by(home => home.plan.spell().returns else Int.max_value())
-}
-
-spec fn is_card_for(card: Card, chores: [Chore], db: State, spell: Spell, day: Date) -> Bool {
-  (timetable, today) = (Timetable { spell, days_off: db.calendar.days_off }, day.day_number())
-  card.due == chores.filter(chore => timetable.needs(chore, today))
-    and card.extras == chores.filter(chore => timetable.is_extra(chore, chores, today))
-    and timetable.is_next_visit(card.next_visit, chores, today)
-}
-
-fn card_at(db: State, home_id: Str, spell: Spell, ticks: [(Text, Tick)], day: Date) -> Card {
-  require not spell.is_over(day.day_number())
-  claim is_card_for(result, jobs.chores_at(db, home_id, ticks), db, spell, day)
-
-  timetable = Timetable { spell, days_off: db.calendar.days_off }
-  timetable.card(jobs.chores_at(db, home_id, ticks), day.day_number())
 }
 
 // The ids are sorted, so that they're the same if an edit has made an extra due.

@@ -42,19 +42,13 @@ export mutation tick(
   // A check that the board says is due is never refused, unless it's a problem with no note or the
   // home has changed hands.
   claim if user.role == Role.handyman.rank() and not (is_problem and note.is_blank()) {
-    if access.ticks(old db, user, home.id) returns ticks {
+    if access.ticks(old db, user, home.id) returns _ {
       if (old db).homes.row(home.id) is not none
           and (old db).is_in_same_hands(home)
           and (old db).checks.row(check_id) is some(check)
           and check.applies_to(home.id)
           and absence_at(old db, home.id, date) is some(plan)
-          and jobs.is_due(
-            old db,
-            check_id,
-            access.spell(old db, user, home.id, plan),
-            ticks,
-            date,
-          ) {
+          and jobs.is_due(old db, as_seen_by(old db, user, home.id, plan), check_id, date) {
         succeeds
       }
     }
@@ -78,12 +72,12 @@ export mutation tick(
 fn check_can_tick(db: State, user: User, home_id: Str, check_id: Str, day: Date) {
   proved require user.role == Role.handyman.rank()
   claim if succeeds { may_tick(db, home_id, check_id, day) }
-  claim if access.ticks(db, user, home_id) returns ticks {
+  claim if access.ticks(db, user, home_id) returns _ {
     if db.homes.row(home_id) is not none
         and db.checks.row(check_id) is some(check)
         and check.applies_to(home_id)
         and absence_at(db, home_id, day) is some(plan)
-        and jobs.is_due(db, check_id, access.spell(db, user, home_id, plan), ticks, day) {
+        and jobs.is_due(db, as_seen_by(db, user, home_id, plan), check_id, day) {
       succeeds
     }
   }
@@ -92,7 +86,7 @@ fn check_can_tick(db: State, user: User, home_id: Str, check_id: Str, day: Date)
   _ = running_plan(db, user, home_id, day)
   if not check.applies_to(home_id) { fail calls.invalid("{home.name} doesn't need that check.") }
 
-  if jobs.latest_tick(access.ticks(db, user, home_id), check_id) is some(last) and last.day >= day {
+  if latest_tick(access.ticks(db, user, home_id), check_id) is some(last) and last.day >= day {
     fail calls.invalid("{account.name_of(db, last.by)} has already ticked that off today.")
   }
 }
@@ -104,14 +98,11 @@ fn running_plan(db: State, user: User, home_id: Str, day: Date) -> Plan {
 }
 
 // Whether these are just the checks that are due or extra.
-spec fn are_left(left: ChecksLeft, db: State, spell: Spell, ticks: [(Text, Tick)]) -> Bool {
-  (timetable, today) = (Timetable { spell, days_off: db.calendar.days_off }, left.day.day_number())
-  if jobs.chores_at(db, left.home_id, ticks) returns chores {
-    every id: Text {
-      left.check_ids.has(id) == any chore in chores {
-        chore.id == id
-          and (timetable.needs(chore, today) or timetable.is_extra(chore, chores, today))
-      }
+spec fn are_left(left: ChecksLeft, upkeep: Upkeep) -> Bool {
+  (timetable, chores, today) = (upkeep.timetable, upkeep.chores, left.day.day_number())
+  every id: Text {
+    left.check_ids.has(id) == any chore in chores {
+      chore.id == id and (timetable.needs(chore, today) or timetable.is_extra(chore, chores, today))
     }
   }
 }
@@ -179,12 +170,7 @@ export mutation tick_all(user: User, edit db: State, edit tx: Tx, seen: Seen<Che
   // They're the checks that are left there now, and not just when he looked.
   claim if succeeds {
     absence_at(old db, seen.value.home_id, seen.value.day) is some(plan)
-      and are_left(
-        seen.value,
-        old db,
-        access.spell(old db, user, seen.value.home_id, plan),
-        access.ticks(old db, user, seen.value.home_id),
-      )
+      and are_left(seen.value, as_seen_by(old db, user, seen.value.home_id, plan))
   }
 
   access.permit(user, :do_rounds)
@@ -193,10 +179,10 @@ export mutation tick_all(user: User, edit db: State, edit tx: Tx, seen: Seen<Che
     fail calls.invalid("The day has changed since you saw this card, so nothing was ticked off.")
   }
 
-  spell = access.spell(db, user, home_id, running_plan(db, user, home_id, day))
-  ticks = access.ticks(db, user, home_id)
-  left = left_on(card_at(db, home_id, spell, ticks, day), home_id, day)
-  prove are_left(left, db, spell, ticks)
+  (plan, ticks) = (running_plan(db, user, home_id, day), access.ticks(db, user, home_id))
+  upkeep = Upkeep(db, user, home_id, plan, ticks)
+  left = left_on(upkeep.card(day), home_id, day)
+  prove are_left(left, upkeep)
   seen.check_unchanged(
     left,
     "The checks that are left have changed since you saw them, so nothing was ticked off.",

@@ -7,7 +7,7 @@ import ./access
 import ./extras
 import ./extras { Chore, Timetable }
 import ./household { Plan }
-import ./jobs
+import ./upkeep
 import ./planner
 import ./roles { Role }
 import ./schedule
@@ -96,7 +96,7 @@ fn is_known(db: State, user: User, home_id: Str, spell: Spell) -> Bool {
   if spell.leaves > handover.day.day_number() and spell.leaves >= hidden_until { return true }
 
   timetable = Timetable { spell, days_off: db.calendar.days_off }
-  jobs.chores_at(db, home_id, access.ticks(db, user, home_id))
+  upkeep.chores_at(db, home_id, access.ticks(db, user, home_id))
     .all(chore => is_unmoved(chore, timetable, hidden_until))
 }
 

@@ -30,11 +30,11 @@ spec fn timetable_for(db: State, user: User, home_id: Str, plan: Plan) -> Timeta
 // Whether a home's ticks and checks can be read. The store panics if there are too many for memory.
 pub spec fn can_read(db: State, user: User, home_id: Str) -> Bool {
   access.ticks(db, user, home_id) returns _
-    and jobs.chores_at(db, home_id, access.ticks(db, user, home_id)) returns _
+    and upkeep.chores_at(db, home_id, access.ticks(db, user, home_id)) returns _
 }
 
 spec fn chores_for(db: State, user: User, home_id: Str) -> [Chore] {
-  jobs.chores_at(db, home_id, access.ticks(db, user, home_id))
+  upkeep.chores_at(db, home_id, access.ticks(db, user, home_id))
 }
 
 // The handyman's latest tick for a check is the family's, unless they can see none.
@@ -44,8 +44,8 @@ proof fn latest_is_seen(db: State, user: User, handyman: User, home_id: Str, che
 
   spec seen_ticks = access.ticks(db, user, home_id)
   spec real_ticks = access.ticks(db, handyman, home_id)
-  spec seen = jobs.latest_tick(seen_ticks, check_id)
-  spec real = jobs.latest_tick(real_ticks, check_id)
+  spec seen = upkeep.latest_tick(seen_ticks, check_id)
+  spec real = upkeep.latest_tick(real_ticks, check_id)
   claim seen?.day == real?.day
     or (seen is none
       and real is some(hidden)
