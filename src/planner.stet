@@ -4,17 +4,28 @@ import server/backend { Now, User }
 import ./access
 import ./entries
 import ./entries { Entry }
-import ./extras { Timetable }
 import ./homes
 import ./household { AbsenceKind, Plan }
-import ./upkeep
 import ./schedule
-import ./schedule { Day, Spell }
-import ./state { State, Tick }
+import ./schedule { Day }
+import ./state { State }
+import ./upkeep { Upkeep, as_seen_by }
 
 const days_ahead = 28
 
-pub fn last_day_from(today: Date) -> Day { today.day_number() + days_ahead - 1 }
+pub fn last_day_from(today: Day) -> Day { today + days_ahead - 1 }
+
+// The claims' own figure for that day, so that a slip in the code's would fail them.
+pub spec fn end_of_four_weeks(today: Day) -> Int { today + 27 }
+
+// Whether an absence has a day in these weeks.
+pub fn is_in_view(plan: Plan, today: Day) -> Bool {
+  not plan.spell().is_over(today) and plan.spell().leaves <= last_day_from(today)
+}
+
+pub spec fn touches_four_weeks(plan: Plan, today: Day) -> Bool {
+  not plan.spell().is_over(today) and plan.spell().leaves <= end_of_four_weeks(today)
+}
 
 // `checks` are due that day, and `extras` are brought forward to it.
 pub data Visit { key day: Date, checks: List<Text>, extras: List<Text> }
@@ -22,7 +33,6 @@ pub data Visit { key day: Date, checks: List<Text>, extras: List<Text> }
 // One absence, with the visits that it still needs in these weeks.
 pub data Stretch { kind: AbsenceKind, key leaves: Date, returns: Date?, visits: List<Visit> }
 
-pub fn Stretch.spell(self) -> Spell { Plan { leaves: @leaves, returns: @returns }.spell() }
 pub fn Stretch.has_visit_on(self, day: Date) -> Bool { @visits.any(visit => visit.day == day) }
 
 pub data PlannedHome { key id: Text, name: Text, stretches: List<Stretch> }
@@ -47,20 +57,12 @@ pub data Outlook {
   homecomings: List<Homecoming>,
 }
 
-// Whether `listed` has the visits of the forecast for a home's checks in a spell, and no others.
-spec fn is_whole_plan(
-  listed: [Visit],
-  db: State,
-  home_id: Str,
-  spell: Spell,
-  ticks: [(Text, Tick)],
-  today: Day,
-  last_day: Day,
-) -> Bool {
+// Whether `listed` has the visits of the forecast for these four weeks, and no others.
+spec fn is_whole_plan(listed: [Visit], upkeep: Upkeep, today: Day) -> Bool {
   opaque
 
-  timetable = Timetable { spell, days_off: db.calendar.days_off }
-  if timetable.forecast(upkeep.chores_at(db, home_id, ticks), today, last_day) returns planned {
+  last_day = Day.of(end_of_four_weeks(today)) else return true
+  if upkeep.timetable.forecast(upkeep.chores, today, last_day) returns planned {
     listed.size == planned.size and every i, visit in listed {
       (visit.day.day_number(), visit.checks, visit.extras)
         == (planned[i].day, planned[i].due, planned[i].extras)
@@ -68,32 +70,15 @@ spec fn is_whole_plan(
   }
 }
 
-// Whether `listed` has each absence of a home that touches these days, with its whole plan.
-spec fn has_absences(
-  listed: [Stretch],
-  db: State,
-  user: User,
-  home_id: Str,
-  today: Day,
-  last_day: Day,
-) -> Bool {
+// Whether `listed` has each absence of a home that touches these weeks, with its whole plan.
+spec fn has_absences(listed: [Stretch], db: State, user: User, home_id: Str, today: Day) -> Bool {
   household = db.household_at(home_id) else return false
   every absence in household.absences {
-    if not absence.plan.spell().is_over(today) and absence.plan.spell().leaves <= last_day {
-      if access.ticks(db, user, home_id) returns ticks {
-        any stretch in listed {
-          stretch.leaves == absence.plan.leaves
-            and stretch.returns == absence.plan.returns
-            and is_whole_plan(
-              stretch.visits,
-              db,
-              home_id,
-              access.spell(db, user, home_id, absence.plan),
-              ticks,
-              today,
-              last_day,
-            )
-        }
+    if touches_four_weeks(absence.plan, today) and access.ticks(db, user, home_id) returns _ {
+      any stretch in listed {
+        stretch.leaves == absence.plan.leaves
+          and stretch.returns == absence.plan.returns
+          and is_whole_plan(stretch.visits, as_seen_by(db, user, home_id, absence.plan), today)
       }
     }
   }
@@ -105,16 +90,10 @@ pub spec fn is_planned(db: State, user: User, home_id: Str, today: Day, day: Day
   opaque
 
   household = db.household_at(home_id) else return false
-  chores = upkeep.chores_at(db, home_id, access.ticks(db, user, home_id))
-  today <= day <= today + 27 and any absence in household.absences {
-    timetable = Timetable {
-      spell: access.spell(db, user, home_id, absence.plan),
-      days_off: db.calendar.days_off,
-    }
-
-    not absence.plan.spell().is_over(today)
-      and absence.plan.spell().leaves <= today + 27
-      and timetable.has_visit(chores, today, day)
+  today <= day <= end_of_four_weeks(today) and any absence in household.absences {
+    upkeep = as_seen_by(db, user, home_id, absence.plan)
+    touches_four_weeks(absence.plan, today)
+      and upkeep.timetable.has_visit(upkeep.chores, today, day)
   }
 }
 
@@ -159,12 +138,11 @@ spec fn names_its_problems(homecoming: Homecoming, db: State, user: User) -> Boo
 
 export query outlook(user: User, db: State, now: Now) -> Outlook {
   // No absence in these four weeks is left out, and no check that it needs.
-  claim if succeeds and Day.of(result.today.day_number() + 27) is some(end) {
+  claim if succeeds {
     every id: Text {
       if db.homes.row(id) is not none {
-        has_absences([], db, user, id, result.today.day_number(), end) or any home in result.homes {
-          home.id == id
-            and has_absences(home.stretches, db, user, id, result.today.day_number(), end)
+        has_absences([], db, user, id, result.today.day_number()) or any home in result.homes {
+          home.id == id and has_absences(home.stretches, db, user, id, result.today.day_number())
         }
       }
     }
@@ -185,7 +163,8 @@ export query outlook(user: User, db: State, now: Now) -> Outlook {
   claim if succeeds {
     result.today == db.calendar.today(now) and every home in result.homes {
       every stretch in home.stretches {
-        if stretch.returns is some(day) and day.day_number() <= result.today.day_number() + 27 {
+        if stretch.returns is some(day)
+            and day.day_number() <= end_of_four_weeks(result.today.day_number()) {
           has_return(result.homecomings, home, day, stretch.visits)
         }
       }
@@ -198,9 +177,8 @@ export query outlook(user: User, db: State, now: Now) -> Outlook {
 
   access.permit(user, :do_rounds)
   today = db.calendar.today(now)
-  (first_day, last_day) = (today.day_number(), last_day_from(today))
-  planned = planned_homes(db, user, first_day, last_day)
-  last_date = Date.from_day_number(last_day)
+  planned = planned_homes(db, user, today.day_number())
+  last_date = Date.from_day_number(last_day_from(today.day_number()))
   Outlook {
     today,
     days: today.through(last_date).map(day => planned_day(db, planned, day)),
@@ -209,18 +187,18 @@ export query outlook(user: User, db: State, now: Now) -> Outlook {
   }
 }
 
-fn planned_homes(db: State, user: User, today: Day, last_day: Day) -> List<PlannedHome> {
+fn planned_homes(db: State, user: User, today: Day) -> List<PlannedHome> {
   claim if succeeds {
     every id: Text {
       if db.homes.row(id) is not none {
-        has_absences([], db, user, id, today, last_day) or any home in result {
-          home.id == id and has_absences(home.stretches, db, user, id, today, last_day)
+        has_absences([], db, user, id, today) or any home in result {
+          home.id == id and has_absences(home.stretches, db, user, id, today)
         }
       }
     }
   }
 
-  claim if succeeds and last_day == today + 27 {
+  claim if succeeds {
     every id: Text {
       every day: Date {
         has_visit(result, id, day)
@@ -233,23 +211,20 @@ fn planned_homes(db: State, user: User, today: Day, last_day: Day) -> List<Plann
   listed = homes.by_name(db)
   for at, (id, home) in listed {
     invariant every (passed, _) in listed[..at] {
-      has_absences([], db, user, passed, today, last_day) or any it in planned {
-        it.id == passed and has_absences(it.stretches, db, user, passed, today, last_day)
+      has_absences([], db, user, passed, today) or any it in planned {
+        it.id == passed and has_absences(it.stretches, db, user, passed, today)
       }
     }
 
     invariant every it in planned {
-      db.homes.row(it.id) is not none
-        and (last_day != today + 27 or has_planned_days(it.stretches, db, user, it.id, today))
+      db.homes.row(it.id) is not none and has_planned_days(it.stretches, db, user, it.id, today)
     }
 
     invariant every (passed, _) in listed[..at] {
-      last_day != today + 27
-        or has_planned_days([], db, user, passed, today)
-        or any it in planned { it.id == passed }
+      has_planned_days([], db, user, passed, today) or any it in planned { it.id == passed }
     }
 
-    stretches = stretches_at(db, user, id, today, last_day)
+    stretches = stretches_at(db, user, id, today)
     if not stretches.is_empty() { planned.push(PlannedHome { id, name: home.name, stretches }) }
   }
 
@@ -257,21 +232,12 @@ fn planned_homes(db: State, user: User, today: Day, last_day: Day) -> List<Plann
 }
 
 // The visits count from the ticks and the dates that `user` may see.
-pub fn stretches_at(
-  db: State,
-  user: User,
-  home_id: Str,
-  today: Day,
-  last_day: Day,
-) -> List<Stretch> {
-  claim if succeeds { has_absences(result, db, user, home_id, today, last_day) }
-  claim if succeeds and last_day == today + 27 {
-    has_planned_days(result, db, user, home_id, today)
-  }
+pub fn stretches_at(db: State, user: User, home_id: Str, today: Day) -> List<Stretch> {
+  claim if succeeds { has_absences(result, db, user, home_id, today) }
+  claim if succeeds { has_planned_days(result, db, user, home_id, today) }
 
   plans = access.household(db, user, home_id).absences.map(absence => absence.plan)
-  in_view =
-    plans.filter(plan => not plan.spell().is_over(today) and plan.spell().leaves <= last_day)
+  in_view = plans.filter(plan => is_in_view(plan, today))
   if in_view.is_empty() { return [] }
 
   ticks = access.ticks(db, user, home_id)
@@ -279,31 +245,19 @@ pub fn stretches_at(
     kind: plan.kind,
     leaves: plan.leaves,
     returns: plan.returns,
-    visits: visits(db, home_id, access.spell(db, user, home_id, plan), ticks, today, last_day),
+    visits: visits(Upkeep(db, user, home_id, plan, ticks), today),
   })
 }
 
-fn visits(
-  db: State,
-  home_id: Str,
-  spell: Spell,
-  ticks: [(Text, Tick)],
-  today: Day,
-  last_day: Day,
-) -> List<Visit> {
-  claim is_whole_plan(result, db, home_id, spell, ticks, today, last_day)
+fn visits(upkeep: Upkeep, today: Day) -> List<Visit> {
+  claim is_whole_plan(result, upkeep, today)
   claim every day: Date {
     (any visit in result { visit.day == day })
-      == (today <= day.day_number() <= last_day
-        and Timetable { spell, days_off: db.calendar.days_off }.has_visit(
-          upkeep.chores_at(db, home_id, ticks),
-          today,
-          day.day_number(),
-        ))
+      == (today <= day.day_number() <= end_of_four_weeks(today)
+        and upkeep.timetable.has_visit(upkeep.chores, today, day.day_number()))
   }
 
-  timetable = Timetable { spell, days_off: db.calendar.days_off }
-  timetable.forecast(upkeep.chores_at(db, home_id, ticks), today, last_day).map(visit => Visit {
+  upkeep.timetable.forecast(upkeep.chores, today, last_day_from(today)).map(visit => Visit {
     day: Date.from_day_number(visit.day),
     checks: visit.due,
     extras: visit.extras,

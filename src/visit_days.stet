@@ -7,12 +7,12 @@ import ./access
 import ./extras
 import ./extras { Chore, Timetable }
 import ./household { Plan }
-import ./upkeep
 import ./planner
 import ./roles { Role }
 import ./schedule
-import ./schedule { Day, Spell }
+import ./schedule { Day }
 import ./state { State, peek }
+import ./upkeep { Upkeep, as_seen_by, chores_at, latest_tick }
 
 // Whether these are just the days that are forecast from what `user` may see, soonest first and
 // each once, and the home is empty on all of them.
@@ -65,10 +65,12 @@ pub fn at_home(db: State, user: User, home_id: Str, today: Date) -> List<Date>? 
   claim if succeeds and result is some(listed) { are_planned(listed, db, user, home_id, today) }
   claim if succeeds and is_clear_of_handover(db, home_id, today) { result is not none }
 
-  last_day = planner.last_day_from(today)
-  stretches = planner.stretches_at(db, user, home_id, today.day_number(), last_day)
-  if not stretches.all(stretch => is_known(db, user, home_id, stretch.spell())) { return none }
-  days = today.through(Date.from_day_number(last_day))
+  household = access.household(db, user, home_id)
+  in_view = household.absences.filter(it => planner.is_in_view(it.plan, today.day_number()))
+  if not in_view.all(absence => is_known(db, user, home_id, absence.plan)) { return none }
+
+  stretches = planner.stretches_at(db, user, home_id, today.day_number())
+  days = today.through(Date.from_day_number(planner.last_day_from(today.day_number())))
     .filter(day => stretches.any(stretch => stretch.has_visit_on(day)))
   prove days.strictly_sorted((a, b) => a < b)
   prove every day in days {
@@ -76,7 +78,6 @@ pub fn at_home(db: State, user: User, home_id: Str, today: Date) -> List<Date>? 
   }
 
   // If the time zone is moved west after a handover, his planner can start before the gap does.
-  household = access.household(db, user, home_id)
   prove if is_clear_of_handover(db, home_id, today) {
     every absence in household.absences {
       absence.plan.spell().is_over(today.day_number())
@@ -90,14 +91,14 @@ pub fn at_home(db: State, user: User, home_id: Str, today: Date) -> List<Date>? 
 
 // Whether an absence's days are the same whatever a handover hides from `user`. This reads nothing
 // that's hidden, or else the lack of a list would give it away.
-fn is_known(db: State, user: User, home_id: Str, spell: Spell) -> Bool {
+fn is_known(db: State, user: User, home_id: Str, plan: Plan) -> Bool {
   handover = access.hiding_handover(db, user, home_id) else return true
   hidden_until = handover.hidden_until()
-  if spell.leaves > handover.day.day_number() and spell.leaves >= hidden_until { return true }
+  if plan.leaves > handover.day and plan.spell().leaves >= hidden_until { return true }
 
-  timetable = Timetable { spell, days_off: db.calendar.days_off }
-  upkeep.chores_at(db, home_id, access.ticks(db, user, home_id))
-    .all(chore => is_unmoved(chore, timetable, hidden_until))
+  ticks = access.ticks(db, user, home_id)
+  upkeep = Upkeep(db, user, home_id, plan, ticks)
+  upkeep.chores.all(chore => is_unmoved(chore, upkeep.timetable, hidden_until))
 }
 
 // Whether a check falls due on the same days, however long the house had already stood empty, and

@@ -23,18 +23,10 @@ proof fn unmoved_is_alike(
   claim one.is_alike(seen, other, real)
 }
 
-spec fn timetable_for(db: State, user: User, home_id: Str, plan: Plan) -> Timetable {
-  Timetable { spell: access.spell(db, user, home_id, plan), days_off: db.calendar.days_off }
-}
-
 // Whether a home's ticks and checks can be read. The store panics if there are too many for memory.
 pub spec fn can_read(db: State, user: User, home_id: Str) -> Bool {
   access.ticks(db, user, home_id) returns _
-    and upkeep.chores_at(db, home_id, access.ticks(db, user, home_id)) returns _
-}
-
-spec fn chores_for(db: State, user: User, home_id: Str) -> [Chore] {
-  upkeep.chores_at(db, home_id, access.ticks(db, user, home_id))
+    and chores_at(db, home_id, access.ticks(db, user, home_id)) returns _
 }
 
 // The handyman's latest tick for a check is the family's, unless they can see none.
@@ -44,8 +36,8 @@ proof fn latest_is_seen(db: State, user: User, handyman: User, home_id: Str, che
 
   spec seen_ticks = access.ticks(db, user, home_id)
   spec real_ticks = access.ticks(db, handyman, home_id)
-  spec seen = upkeep.latest_tick(seen_ticks, check_id)
-  spec real = upkeep.latest_tick(real_ticks, check_id)
+  spec seen = latest_tick(seen_ticks, check_id)
+  spec real = latest_tick(real_ticks, check_id)
   claim seen?.day == real?.day
     or (seen is none
       and real is some(hidden)
@@ -57,13 +49,15 @@ proof fn latest_is_seen(db: State, user: User, handyman: User, home_id: Str, che
 
 proof fn known_is_alike(db: State, user: User, handyman: User, home_id: Str, plan: Plan) {
   require handyman.role == Role.handyman.rank() and hides_only_the_past(db, user, home_id)
-  require is_known(db, user, home_id, plan.spell())
+  require is_known(db, user, home_id, plan)
   require can_read(db, user, home_id) and can_read(db, handyman, home_id)
 
-  spec seen = chores_for(db, user, home_id)
-  spec real = chores_for(db, handyman, home_id)
-  spec one = timetable_for(db, user, home_id, plan)
-  spec other = timetable_for(db, handyman, home_id, plan)
+  spec theirs = as_seen_by(db, user, home_id, plan)
+  spec his = as_seen_by(db, handyman, home_id, plan)
+  spec one = theirs.timetable
+  spec seen = theirs.chores
+  spec other = his.timetable
+  spec real = his.chores
   claim one.are_alike(seen, other, real)
 
   prove seen.size == real.size
@@ -108,25 +102,26 @@ pub proof fn are_the_handymans(
     == planner.is_planned(db, handyman, home_id, first, day)
 
   household = db.household_at(home_id) else return
-  (seen, real) = (chores_for(db, user, home_id), chores_for(db, handyman, home_id))
   prove every absence in household.absences {
-    if not absence.plan.spell().is_over(first) and absence.plan.spell().leaves <= first + 27 {
-      is_known(db, user, home_id, absence.plan.spell()) returns _
-        and is_known(db, user, home_id, absence.plan.spell())
+    if planner.touches_four_weeks(absence.plan, first) {
+      is_known(db, user, home_id, absence.plan) returns _
+        and is_known(db, user, home_id, absence.plan)
     }
   }
 
   prove every absence in household.absences {
-    if is_known(db, user, home_id, absence.plan.spell()) returns true {
-      timetable_for(db, user, home_id, absence.plan).has_visit(seen, first, day)
-        == timetable_for(db, handyman, home_id, absence.plan).has_visit(real, first, day)
+    if is_known(db, user, home_id, absence.plan) returns true {
+      theirs = as_seen_by(db, user, home_id, absence.plan)
+      his = as_seen_by(db, handyman, home_id, absence.plan)
+      theirs.timetable.has_visit(theirs.chores, first, day)
+        == his.timetable.has_visit(his.chores, first, day)
     }
   } by {
-    if is_known(db, user, home_id, absence.plan.spell()) returns true {
+    if is_known(db, user, home_id, absence.plan) returns true {
       known_is_alike(db, user, handyman, home_id, absence.plan)
-      one = timetable_for(db, user, home_id, absence.plan)
-      other = timetable_for(db, handyman, home_id, absence.plan)
-      extras.same_visits(one, seen, other, real, first, day)
+      theirs = as_seen_by(db, user, home_id, absence.plan)
+      his = as_seen_by(db, handyman, home_id, absence.plan)
+      extras.same_visits(theirs.timetable, theirs.chores, his.timetable, his.chores, first, day)
     }
   }
 }
