@@ -2,8 +2,8 @@ import test_tabs { css }
 import server/scenarios { day, move_clock }
 import ./home_page
 import ./scenes {
-  added_home, as_seen, family_away, invited, lodge_on, march, partner_of, play, record_absence,
-  resident_of, running_absence, trip,
+  added_home, ann_at_home, as_seen, family_away, invited, lodge_on, march, partner_of, play,
+  record_absence, resident_of, running_absence, trip,
 }
 
 test "a resident records an absence, changes it and cancels it" with scenarios, test_tabs {
@@ -31,6 +31,18 @@ test "a resident records an absence, changes it and cancels it" with scenarios, 
     tab.click("Cancel absence")
     tab.click("Cancel it")
     expect tab.is_visible("None is planned.")
+  })
+}
+
+test "an absence's form says what's wrong with each field at once" with scenarios, test_tabs {
+  play(() => {
+    tab = ann_at_home().ann.open_tab("/")
+    tab.click("Record an absence")
+    tab.type("Empty from", "")
+    tab.type("Note for the handyman", "x".repeat(1_001))
+    tab.click("Save absence")
+    expect tab.texts(css(".field-error"))
+      == ["This is required.", "Keep the note to 1,000 characters."]
   })
 }
 

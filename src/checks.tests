@@ -37,6 +37,20 @@ test "the handyman adds a check, limits it to one home and removes it" with scen
   })
 }
 
+test "a check's form says what's wrong with each field at once, whether it adds or edits"
+    with scenarios, test_tabs {
+  button = each("Add a check", "Edit Walk")
+  play(() => {
+    tab = lodge_on(1).hal.open_tab("/checks")
+    tab.click(button)
+    tab.type("Name", "")
+    tab.type("Idle days it can wait", "0")
+    tab.click("Save check")
+    expect tab.texts(css(".field-error"))
+      == ["Enter a name of up to 60 characters.", "Enter a number of days from 1 to 365."]
+  })
+}
+
 test "a check for a home that's been removed isn't due at a new one with its name, or elsewhere"
     with scenarios, test_tabs {
   play(() => {

@@ -1,4 +1,4 @@
-// The dialogs that record an absence, and change one.
+// The dialog that records an absence, or changes one.
 import editing { Draft }
 import icons { Icon }
 import widgets/dialog
@@ -9,48 +9,40 @@ import ../../src/state { SeenHome }
 import ./layout { DialogButtons, Field }
 import ./words
 
-pub view NewAbsenceDialog(home: HomePage, on.close) {
-  var draft = Draft<Plan>.blank().preset((edit plan) => plan.leaves.set(home.today))
-  var opened_at = home.as_seen
+// `saved` is the absence to change, or none for a new one.
+pub view AbsenceDialog(home: HomePage, opened_for: SeenHome, saved: Absence?, on.close) {
+  live title = if saved is none { "New absence" } else { "Change an absence" }
+  var draft =
+    Draft.of(saved?.plan).preset((edit plan) => if saved is none { plan.leaves.set(home.today) })
 
-  <dialog.Dialog aria-label="New absence" on.close={on.close()}>
+  <dialog.Dialog aria-label={@title} on.close={on.close()}>
     <form
       edits={edit @draft}
-      key={home.id}
+      key={(home.id, saved?.id)}
       data-never-store=""
       on.submit={
-        await Server.absences.record(@opened_at, form)
+        check_fields(form)
+        if saved is some(absence) {
+          await Server.absences.change(opened_for, absence.id, form)
+        } else {
+          await Server.absences.record(opened_for, form)
+        }
+
         await on.close()
       }
     >
-      <h2>"New absence"</h2>
+      <h2>{@title}</h2>
       <PlanFields plan={edit @draft} is_anyone_listed={not home.family.is_empty()}/>
       <DialogButtons accept="Save absence" on.cancel={on.close()}/>
     </form>
   </dialog.Dialog>
 }
 
-pub view AbsenceEditor(home: HomePage, opened_at: SeenHome, absence: Absence, on.close) {
-  var draft = Draft.of(absence.plan)
+// If a handler only passes `form` inside an `if`, the browser's messages are shown in place of
+// ours.
+fn check_fields(_plan: Plan) {}
 
-  <dialog.Dialog aria-label="Change an absence" on.close={on.close()}>
-    <form
-      edits={edit @draft}
-      key={absence.id}
-      data-never-store=""
-      on.submit={
-        await Server.absences.change(opened_at, absence.id, form)
-        await on.close()
-      }
-    >
-      <h2>"Change an absence"</h2>
-      <PlanFields plan={edit @draft} is_anyone_listed={not home.family.is_empty()}/>
-      <DialogButtons accept="Save absence" on.cancel={on.close()}/>
-    </form>
-  </dialog.Dialog>
-}
-
-view PlanFields(edit plan: Draft<Plan>, is_anyone_listed: Bool) {
+view PlanFields(edit plan: Draft<Plan?>, is_anyone_listed: Bool) {
   if not is_anyone_listed {
     <p class="alert warning">
       <Icon name={icons.eye}/>

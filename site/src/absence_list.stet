@@ -7,7 +7,7 @@ import widgets/menus
 import ../../src/home_page { HomePage }
 import ../../src/household { Absence, Plan }
 import ../../src/state { SeenHome }
-import ./absence_forms { AbsenceEditor }
+import ./absence_forms { AbsenceDialog }
 import ./words
 import ../../src/absences
 
@@ -39,15 +39,15 @@ pub view AbsenceList(home: HomePage) {
       </details>
     }
   </section>
-  if @opened is some((opened_at, was)) and followed(home, opened_at, was) is some(absence) {
-    <AbsenceEditor home={home} opened_at={opened_at} absence={absence} on.close={@opened = none}/>
+  if @opened is some((opened_for, was)) and followed(home, opened_for, was) is some(absence) {
+    <AbsenceDialog home={home} opened_for={opened_for} saved={absence} on.close={@opened = none}/>
   }
 }
 
 // The absence that's being edited, as it is now. After a handover its id may be the next family's,
 // so the editor keeps the old one, and says why it can't be saved.
-fn followed(home: HomePage, opened_at: SeenHome, was: Absence) -> Absence? {
-  if home.as_seen != opened_at { return was }
+fn followed(home: HomePage, opened_for: SeenHome, was: Absence) -> Absence? {
+  if home.as_seen != opened_for { return was }
   if home.current?.id == was.id { return home.current }
   (home.upcoming + home.past).first_where(absence => absence.id == was.id)
 }

@@ -1,4 +1,4 @@
-// The dialogs that add a check, and edit one.
+// The dialog that adds a check, or edits one.
 import editing { Draft }
 import text_search
 import widgets/combobox
@@ -7,45 +7,38 @@ import ../../src/checks { CheckDetails, ListedCheck }
 import ../../src/homes { ListedHome }
 import ./layout { DialogButtons, Field }
 
-pub view NewCheckDialog(all_homes: List<ListedHome>, on.close) {
-  var draft = Draft<CheckDetails>.blank()
+// `saved` is the check to edit, or none for a new one.
+pub view CheckDialog(saved: ListedCheck?, all_homes: List<ListedHome>, on.close) {
+  live title = if saved is none { "New check" } else { "Edit a check" }
+  var draft = Draft.of(copy saved?.details)
 
-  <dialog.Dialog aria-label="New check" on.close={on.close()}>
+  <dialog.Dialog aria-label={@title} on.close={on.close()}>
     <form
       edits={edit @draft}
-      key={1}
+      key={saved?.id}
       on.submit={
-        _ = await Server.checks.add(form)
+        check_fields(form)
+        if saved is some(check) {
+          await Server.checks.update(check.id, form)
+        } else {
+          _ = await Server.checks.add(form)
+        }
+
         await on.close()
       }
     >
-      <h2>"New check"</h2>
+      <h2>{@title}</h2>
       <CheckFields details={edit @draft} all_homes={all_homes}/>
       <DialogButtons accept="Save check" on.cancel={on.close()}/>
     </form>
   </dialog.Dialog>
 }
 
-pub view CheckEditor(item: ListedCheck, all_homes: List<ListedHome>, on.close) {
-  var draft = Draft.of(item.details)
+// If a handler only passes `form` inside an `if`, the browser's messages are shown in place of
+// ours.
+fn check_fields(_details: CheckDetails) {}
 
-  <dialog.Dialog aria-label="Edit a check" on.close={on.close()}>
-    <form
-      edits={edit @draft}
-      key={item.id}
-      on.submit={
-        await Server.checks.update(item.id, form)
-        await on.close()
-      }
-    >
-      <h2>"Edit a check"</h2>
-      <CheckFields details={edit @draft} all_homes={all_homes}/>
-      <DialogButtons accept="Save check" on.cancel={on.close()}/>
-    </form>
-  </dialog.Dialog>
-}
-
-view CheckFields(edit details: Draft<CheckDetails>, all_homes: List<ListedHome>) {
+view CheckFields(edit details: Draft<CheckDetails?>, all_homes: List<ListedHome>) {
   var search = ""
   live chosen = (@details.only_at.value() else []).map(id => home_option(all_homes, id))
   live options = all_homes

@@ -4,7 +4,7 @@ import icons { Icon }
 import widgets/dialog
 import ../../src/checks { ListedCheck }
 import ../../src/homes { ListedHome }
-import ./check_forms { CheckEditor, NewCheckDialog, home_option }
+import ./check_forms { CheckDialog, home_option }
 import ./layout { Shell }
 import ./words
 
@@ -33,7 +33,7 @@ view ChecksScreen() at "/checks" in Shell {
     for item in @listed { <CheckCard item={item} all_homes={@all_homes}/> }
   </ul>
   if @is_adding {
-    <NewCheckDialog all_homes={@all_homes} on.close={@is_adding = false}/>
+    <CheckDialog saved={none} all_homes={@all_homes} on.close={@is_adding = false}/>
   }
 }
 
@@ -80,7 +80,7 @@ view CheckCard(item: ListedCheck, all_homes: List<ListedHome>) {
       </button>
     </div>
     if @is_editing {
-      <CheckEditor item={item} all_homes={all_homes} on.close={@is_editing = false}/>
+      <CheckDialog saved={copy item} all_homes={all_homes} on.close={@is_editing = false}/>
     }
   </li>
 }

@@ -3,7 +3,8 @@ import editing { Draft }
 import icons { Icon }
 import widgets/toasts
 import ../../src/home_page { HomePage }
-import ./absence_forms { NewAbsenceDialog }
+import ../../src/state { SeenHome }
+import ./absence_forms { AbsenceDialog }
 import ./absence_list { AbsenceList }
 import ./entry_row { EntryRow, OpenProblem }
 import ./home_banner { HomeBanner }
@@ -16,7 +17,7 @@ import ../../src/absences
 
 view HomeScreen(home_id: Text, edit history: Size = 8) at "/homes/{home_id}" in Shell {
   live home = await Server.home_page.get(home_id, @history)
-  var is_recording = false
+  var recording_for: SeenHome? = none
   var noting: Noting? = none
 
   <title>{@home.name}</title>
@@ -25,7 +26,7 @@ view HomeScreen(home_id: Text, edit history: Size = 8) at "/homes/{home_id}" in 
       <h1>{@home.name}</h1>
       <p>{words.dotted([@home.family, @home.address])}</p>
     </hgroup>
-    <button class="primary" on.click={@is_recording = true}>
+    <button class="primary" on.click={@recording_for = @home.as_seen}>
       <Icon name={icons.calendar_plus}/>
       "Record an absence"
     </button>
@@ -48,8 +49,13 @@ view HomeScreen(home_id: Text, edit history: Size = 8) at "/homes/{home_id}" in 
       <HouseNotes home={@home}/>
     </div>
   </div>
-  if @is_recording {
-    <NewAbsenceDialog home={@home} on.close={@is_recording = false}/>
+  if @recording_for is some(opened_for) {
+    <AbsenceDialog
+      home={@home}
+      opened_for={opened_for}
+      saved={none}
+      on.close={@recording_for = none}
+    />
   }
   if @noting is some(noting) { <TickDialog noting={noting} on.close={@noting = none}/> }
 }
