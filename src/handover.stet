@@ -16,8 +16,9 @@
 //    of the time zone that was then set, which may have been moved west since. No zone's date is
 //    more than `zone_lag` days ahead of the handover's, so it's that many days later.
 // 4. A form can stay open through a handover, and what was typed for one family mustn't reach the
-//    next. So a screen is sent a `SeenHome`, which has the home's count of handovers. A form sends
-//    back the one that it was opened for, and `check_same_hands` refuses it if that has gone up.
+//    next. So a screen is sent a `SeenHome`, which has the home's count of handovers. A form keeps
+//    that as its `opened_for` and sends it back, and `check_same_hands` refuses it if the count has
+//    gone up.
 //
 // Under "Handovers" in rules.stet, every change is held to what a handover may leave behind.
 part home_removal

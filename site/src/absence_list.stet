@@ -57,7 +57,8 @@ view AbsenceRow(home: HomePage, absence: Absence, on.change) {
   live dates = describe_dates(absence.plan, home.today)
 
   fn cancel() {
-    asked_at = home.as_seen
+    // By the time that they answer, `home` may be the next family's.
+    opened_for = home.as_seen
     detail: Text = "{@dates}. The home will count as occupied on those days."
     if await dialog.confirm(
       "Cancel this absence?",
@@ -66,7 +67,7 @@ view AbsenceRow(home: HomePage, absence: Absence, on.change) {
       decline: "Keep it",
       is_destructive: true,
     ) {
-      await Server.absences.cancel(asked_at, @decision.seen)
+      await Server.absences.cancel(opened_for, @decision.seen)
     }
   }
 

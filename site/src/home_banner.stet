@@ -33,10 +33,11 @@ view StandingEmpty(home: HomePage, absence: Absence) {
   live decision = calls.deciding_on(absence)
 
   fn come_home() {
-    asked_at = home.as_seen
+    // By the time that they answer, `home` may be the next family's.
+    opened_for = home.as_seen
     detail = "The absence ends today, and the home comes off the handyman's rounds."
     if await dialog.confirm("Is {home.name} lived in again?", detail, accept: "End the absence") {
-      await Server.absences.come_home(asked_at, @decision.seen)
+      await Server.absences.come_home(opened_for, @decision.seen)
       toasts.show("{home.name} is off the rounds.", kind: :success)
     }
   }

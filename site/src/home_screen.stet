@@ -118,7 +118,7 @@ view History(home: HomePage, on.more) {
 }
 
 // These may say where a key is, so what's typed isn't kept on the device. The form is always
-// open, so it starts afresh at a handover.
+// open, so it has no `opened_for` to keep. Its key starts it afresh at a handover instead.
 view HouseNotes(home: HomePage) {
   var draft = Draft.of(home.notes)
 

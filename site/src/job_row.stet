@@ -12,7 +12,7 @@ import ./words
 
 // The check that he's writing a note for. A screen keeps this and draws the TickDialog, since a
 // handover can take the row away before he has been told of it.
-pub data Noting { home: SeenHome, check_id: Text, place: Text }
+pub data Noting { opened_for: SeenHome, check_id: Text, place: Text }
 
 pub view JobRow(
   job: Job,
@@ -54,7 +54,7 @@ pub view JobRow(
         <button
           class="small"
           aria-label="Note for {@place}"
-          on.click={on.note(Noting { home, check_id: job.check_id, place: @place })}
+          on.click={on.note(Noting { opened_for: home, check_id: job.check_id, place: @place })}
         >
           <Icon name={icons.pencil_line}/>
           <span class="wide-only">"With a note"</span>
@@ -117,7 +117,7 @@ pub view TickDialog(noting: Noting, on.close) {
   <dialog.Dialog aria-label="Tick off with a note" on.close={on.close()}>
     <form
       on.submit={
-        await Server.rounds.tick(noting.home, noting.check_id, form)
+        await Server.rounds.tick(noting.opened_for, noting.check_id, form)
         await on.close()
       }
     >

@@ -13,6 +13,10 @@ const outcomes: List<FilterOption> = [
   FilterOption { value: "put_right", label: "Put right" },
 ]
 
+fn query_of(search: Str, filter: Str, sort: Str, page: Int, page_size: Int) -> Query {
+  Query { search, filter, sort, page, page_size }
+}
+
 view LogbookScreen(
   edit search: Text = "",
   edit filter: Text = "",
@@ -21,22 +25,10 @@ view LogbookScreen(
   edit page_size: Int = 25,
 ) at "/logbook" in Shell {
   live problems = await Server.logbook.open_problems()
-  live found = await Server.logbook.page(Query {
-    search: @search,
-    filter: @filter,
-    sort: @sort,
-    page: @page,
-    page_size: @page_size,
-  })
 
-  live query = Query {
-    search: @search,
-    filter: @filter,
-    sort: @sort,
-    page: @page,
-    page_size: @page_size,
-  }
-
+  // An awaited call can only use the screen's parameters, so it can't be given `@query`.
+  live found = await Server.logbook.page(query_of(@search, @filter, @sort, @page, @page_size))
+  live query = query_of(@search, @filter, @sort, @page, @page_size)
   live columns = [
     data_table.column("day", "Day"),
     data_table.column("home", "Home"),

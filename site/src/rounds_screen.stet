@@ -5,6 +5,7 @@ import locale
 import time
 import time { Date }
 import ../../src/calendar
+import ../../src/jobs { Job }
 import ../../src/logbook
 import ../../src/planner { Outlook }
 import ../../src/rounds { EmptyHome, Rounds }
@@ -83,6 +84,7 @@ view Totals(board: Rounds) {
 
 view Visit(home: EmptyHome, today: Date, on.note: Noting) {
   live decision = calls.deciding_on(home.left)
+  live due_or_done = home.jobs.filter(job => job.standing is not :waiting)
 
   <article class="card visit" class.finished={home.to_do == 0}>
     <header>
@@ -102,33 +104,11 @@ view Visit(home: EmptyHome, today: Date, on.note: Noting) {
     for i, note in [home.plan.note, home.notes].filter(it => not it.is_blank()) key i {
       <p class="reminder"><Icon name={icons.sticky_note}/><span class="note">{note}</span></p>
     }
-    <ul class="list">
-      for job in home.jobs if job.standing is not :waiting {
-        <JobRow
-          job={job}
-          home={home.as_seen}
-          home_name={home.name}
-          today={today}
-          may_tick={true}
-          on.note={on.note(value)}
-        />
-      }
-    </ul>
+    <CardJobs home={home} jobs={@due_or_done} today={today} on.note={on.note(value)}/>
     if not home.extras.is_empty() {
       <div class="extras">
         <h3>"While you're there"</h3>
-        <ul class="list">
-          for job in home.extras {
-            <JobRow
-              job={job}
-              home={home.as_seen}
-              home_name={home.name}
-              today={today}
-              may_tick={true}
-              on.note={on.note(value)}
-            />
-          }
-        </ul>
+        <CardJobs home={home} jobs={home.extras} today={today} on.note={on.note(value)}/>
       </div>
     }
     <footer>
@@ -144,6 +124,21 @@ view Visit(home: EmptyHome, today: Date, on.note: Noting) {
       }
     </footer>
   </article>
+}
+
+view CardJobs(home: EmptyHome, jobs: List<Job>, today: Date, on.note: Noting) {
+  <ul class="list">
+    for job in jobs {
+      <JobRow
+        job={job}
+        home={home.as_seen}
+        home_name={home.name}
+        today={today}
+        may_tick={true}
+        on.note={on.note(value)}
+      />
+    }
+  </ul>
 }
 
 view NextVisit(home: EmptyHome, today: Date) {
