@@ -9,7 +9,7 @@ import ./schedule { Day, Spell, Timing, Weekday }
 pub data Chore { id: Text, name: Text, timing: Timing, is_never_early: Bool, last_done: Day? }
 
 // A tick can have a later date than today's, if the time zone has been moved west since.
-fn Chore.is_done(self, today: Day) -> Bool { @last_done is some(day) and day >= today }
+pub fn Chore.is_done(self, today: Day) -> Bool { @last_done is some(day) and day >= today }
 
 // What all of a home's checks go by during one absence.
 pub data Timetable { spell: Spell, days_off: List<Weekday> }

@@ -72,7 +72,7 @@ export query get(
   absences = household.absences.sorted_by(absence => absence.plan.spell().leaves)
   (current, ticks) = (household.absence_on(today.day_number()), access.ticks(db, user, home_id))
   upkeep = current.map(absence => Upkeep(db, user, home_id, absence.plan, ticks))
-  history = ticks.map(((_, tick)) => entries.shown(db, home_id, tick)).reversed()
+  latest = ticks[ticks.size - min(history_size, ticks.size)..]
   HomePage {
     id: home_id,
     as_seen: db.seen_home(home_id),
@@ -93,8 +93,8 @@ export query get(
       .map(((id, check)) => RoutineCheck { id, name: check.name, timing: check.timing }),
     jobs: upkeep.map(it => jobs.at_home(db, user, it, today)) else [],
     problems: entries.open_problems(db, home_id, ticks).reversed(),
-    history: history[..min(history_size, history.size)],
-    has_more_history: history.size > history_size,
+    history: latest.map(((_, tick)) => entries.shown(db, home_id, tick)).reversed(),
+    has_more_history: ticks.size > history_size,
   }
 }
 

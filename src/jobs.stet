@@ -4,10 +4,10 @@ import server/backend { User }
 import ./access
 import ./entries
 import ./entries { Entry }
-import ./extras { Timetable }
+import ./extras { Chore, Timetable }
 import ./schedule
-import ./state { Check, State }
-import ./upkeep { Upkeep, checks_for, latest_tick }
+import ./state { State }
+import ./upkeep { Upkeep, are_chores, latest_tick }
 
 pub type Standing = late | due | due_for_return | done | waiting
 
@@ -51,54 +51,33 @@ pub spec fn are_right(listed: [Job], db: State, upkeep: Upkeep, today: Date) -> 
 }
 
 pub fn at_home(db: State, user: User, upkeep: Upkeep, today: Date) -> List<Job> {
-  claim are_right(result, db, upkeep, today)
-
-  checks_for(db, upkeep.home_id).map(((check_id, check)) => {
-    last = latest_tick(upkeep.ticks, check_id).map(tick => entries.shown(db, upkeep.home_id, tick))
-    job(user, check_id, check, upkeep.timetable, last, today)
-  })
-}
-
-fn job(
-  user: User,
-  check_id: Str,
-  check: Check,
-  timetable: Timetable,
-  last: Entry?,
-  today: Date,
-) -> Job {
-  spec last_day = last.map(entry => entry.day.day_number())
-  claim result.check_id == check_id and result.name == check.name
-  claim result.is_to_do()
-    == (schedule.due_today(
-      check.timing,
-      timetable.spell,
-      last_day,
-      timetable.days_off,
-      today.day_number(),
-    ) is not none)
-
-  Timetable { spell, days_off } = timetable
-  (last_done, day) = (last.map(entry => entry.day.day_number()), today.day_number())
-  due = schedule.due_today(check.timing, spell, last_done, days_off, day)
-  next = if due is none {
-    schedule.next_due(check.timing, spell, last_done, days_off)
-  } else {
-    none
+  claim if are_chores(upkeep.chores, db, upkeep.home_id, upkeep.ticks) {
+    are_right(result, db, upkeep, today)
   }
 
-  // Today's tick can have a later date, if the time zone has been moved west since.
-  done = if last is some(entry) and entry.day >= today { last } else { none }
+  upkeep.chores.map(chore => job(db, user, upkeep, chore, today))
+}
+
+fn job(db: State, user: User, upkeep: Upkeep, chore: Chore, today: Date) -> Job {
+  claim result.check_id == chore.id and result.name == chore.name
+  claim result.is_to_do() == upkeep.timetable.needs(chore, today.day_number())
+
+  Timetable { spell, days_off } = upkeep.timetable
+  (timing, last_done, day) = (chore.timing, chore.last_done, today.day_number())
+  due = schedule.due_today(timing, spell, last_done, days_off, day)
+  next = if due is none { schedule.next_due(timing, spell, last_done, days_off) } else { none }
+  done = if chore.is_done(day) { latest_tick(upkeep.ticks, chore.id) } else { none }
   idle_days = max(0, day - spell.idle_since(last_done))
-  is_late = check.timing.wait is some(wait) and idle_days > wait
+  is_late = timing.wait is some(wait) and idle_days > wait
+  check = db.checks.get(chore.id) else panic("each chore is a check that's saved")
   Job {
-    check_id,
-    name: check.name,
+    check_id: chore.id,
+    name: chore.name,
     instructions: access.instructions(user, check),
-    standing: standing(is_done: done is not none, is_late, due?.reason),
-    wait: check.timing.wait.map(wait => wait),
+    standing: standing(is_done: chore.is_done(day), is_late, due?.reason),
+    wait: timing.wait.map(wait => wait),
     idle_days,
-    done,
+    done: done.map(tick => entries.shown(db, upkeep.home_id, tick)),
     next: next.map(it => Date.from_day_number(it.day)),
   }
 }

@@ -49,10 +49,14 @@ pub fn checks_for(db: State, home_id: Str) -> List<(Text, Check)> {
     if db.checks.row(id) is some(check) and check.applies_to(home_id) { result.has((id, check)) }
   }
 
-  db.checks.all().to_list().filter(((_, check)) => check.applies_to(home_id))
+  var checks = db.checks.all().to_list()
+  checks.retain(((_, check)) => check.applies_to(home_id))
+  checks
 }
 
-pub fn latest_tick(ticks: [(Text, Tick)], check_id: Str) -> Tick? {
+pub fn latest_tick(ticks: [(Text, Tick)], check_id: Str) -> read Tick? {
+  from ticks
+
   claim if result is some(last) {
     last.check_id == check_id and any (_, tick) in ticks { tick == last }
   }
@@ -61,7 +65,7 @@ pub fn latest_tick(ticks: [(Text, Tick)], check_id: Str) -> Tick? {
     if tick.check_id == check_id { result is some(last) and tick.day <= last.day }
   }
 
-  var latest: Tick? = none
+  var latest: read Tick? = none
   for (_, tick) in ticks {
     is_later = not (latest is some(found) and found.day >= tick.day)
     if tick.check_id == check_id and is_later { latest = tick }
