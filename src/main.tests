@@ -1,8 +1,8 @@
 import calls { Seen }
 import tasks
-import test_tabs { becomes_true }
+import test_tabs { becomes_true, css, open_tab }
 import extra/data_table { Query }
-import server/scenarios { kill, power_loss, start }
+import server/scenarios { checkpoint, kill, power_loss, start }
 import ./absences
 import ./account
 import ./handover
@@ -12,8 +12,67 @@ import ./requests
 import ./rounds
 import ./scenes {
   added_check, added_home, as_seen, busy_week, family_away, first_request, handyman, invited,
-  listed_check, lodge_on, lodge_with_neighbors, march, office_adds, partner_of, play, resident_of,
-  running_absence, signed_in, tenancy_of, to_do, trip, waiting,
+  listed_check, listed_first, lodge_on, lodge_with_neighbors, mailed_code, march, office_adds,
+  partner_of, play, resident_of, running_absence, sign_in_by_form, signed_in, tenancy_of, to_do,
+  trip, waiting,
+}
+
+test "README.md's example goes from an empty server to the handyman's first tick"
+    with scenarios, test_tabs {
+  play(() => {
+    (tab, since) = (open_tab("/"), checkpoint())
+    sign_in_by_form(tab, "admin", "a-password")
+    tab.click("Add a home")
+    tab.type("Name", "Lodge")
+    tab.click("Add home")
+
+    tab.click("People")
+    tab.click("Invite someone")
+    tab.type("Their name", "Hal")
+    tab.type("Their email", "hal@example.com")
+    tab.type("Their role", "handyman")
+    tab.click("Send invitation")
+    tab.visit("/reset#{mailed_code("hal", since)}")
+    tab.type("Password", "another-long-password")
+    tab.click("Set password")
+    tab.click("Sign in with it")
+    sign_in_by_form(tab, "hal", "another-long-password")
+
+    for target in [
+      "Checks",
+      "Start with five usual checks",
+      "Homes",
+      "Lodge",
+      "Record an absence",
+    ] {
+      tab.click(target)
+    }
+
+    tab.type("Empty from", "2027-02-25")
+    tab.click("Save absence")
+    tab.click("Today")
+    expect tab.texts(css(".visit :is(h2, .where, header .badge, h3, .title > *, .idle, footer p)"))
+      == [
+        "Lodge",
+        "No return date",
+        "1 to do",
+        "Walk the house",
+        "Due today",
+        "Idle 4 days, can wait 4",
+        "While you're there",
+        "Run the taps",
+        "Due Thu, Mar 4",
+        "Idle 4 days, can wait 7",
+        "Next visit Fri, Mar 5 (in 4 days)",
+        "If you leave the extra: Thu, Mar 4 (in 3 days)",
+      ]
+
+    tab.click("Tick off Walk the house at Lodge")
+    expect tab.texts(listed_first) == ["Walk the house", "Done today"]
+      and tab.is_visible("Finished")
+    tab.click("Logbook")
+    expect tab.texts(css("tbody tr > :nth-child(3)")) == ["Walk the house"]
+  })
 }
 
 // ## People who act at once
