@@ -2,9 +2,8 @@
 //
 // The next family, and the office, must learn nothing of the last one's leave. Yet the house may
 // have stood empty for weeks, and the handyman's idle days have to run on. So `hand_over` erases
-// the household, starts a gap between postings today, and saves a `Handover`
-// (handover_record.stet).
-// Four things follow from that:
+// the household, starts a gap between postings today, and saves a `Handover`, which is in
+// handover_record.stet. Four things follow from that:
 //
 // 1. The handyman keeps the past. The ticks, and the day that the house had emptied, get the owner
 //    `earlier_families`, which `access.open` lets only him read. So `access.ticks` gives him more

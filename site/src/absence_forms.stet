@@ -38,8 +38,8 @@ pub view AbsenceDialog(home: HomePage, opened_for: SeenHome, saved: Absence?, on
   </dialog.Dialog>
 }
 
-// If a handler only passes `form` inside an `if`, the browser's messages are shown in place of
-// ours.
+// Passing `form` to this is what tests the fields. A handler that only passed it inside an `if`
+// would show the browser's messages in place of ours.
 fn check_fields(_plan: Plan) {}
 
 view PlanFields(edit plan: Draft<Plan?>, is_anyone_listed: Bool) {

@@ -34,8 +34,8 @@ pub view CheckDialog(saved: ListedCheck?, all_homes: List<ListedHome>, on.close)
   </dialog.Dialog>
 }
 
-// If a handler only passes `form` inside an `if`, the browser's messages are shown in place of
-// ours.
+// Passing `form` to this is what tests the fields. A handler that only passed it inside an `if`
+// would show the browser's messages in place of ours.
 fn check_fields(_details: CheckDetails) {}
 
 view CheckFields(edit details: Draft<CheckDetails?>, all_homes: List<ListedHome>) {
